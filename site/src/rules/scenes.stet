@@ -1,0 +1,118 @@
+// A scene, what it requires of the story so far, and what it adds to that story.
+import json { Json }
+import ./facts { Fact, Name, SceneId, Topic, is_true, stands }
+
+pub data Scene {
+  id: SceneId,
+  chapter: Int,
+  title: Text,
+  summary: Text = "",
+  cast: List<Name> = [],
+  needs: List<Fact> = [],
+  outcomes: List<Fact> = [],
+}
+
+pub Scene is Json
+
+// What has to be so for an outcome to be possible, though the scene doesn't list it. Only the
+// living can gain, learn or die, unless the scene says that it's about someone dead.
+pub fn Scene.life_implied_by(self, outcome: Fact) -> Fact? {
+  person = try outcome.person()
+  if outcome is :alive(_) or @needs.has(:dead(person)) { none } else { :alive(person) }
+}
+
+// A scene that moves an object without saying who had it can only pick up one that nobody has.
+pub fn Scene.whereabouts_implied_by(self, outcome: Fact) -> Fact? {
+  :holder(object) = outcome.topic() else return none
+  if @needs.any(need => need.topic() == outcome.topic()) { none } else { :unclaimed(object) }
+}
+
+pub spec fn requires(scene: Scene, fact: Fact) -> Bool {
+  scene.needs.has(fact)
+    or (any person in scene.cast { fact == :alive(person) })
+    or (any outcome in scene.outcomes { scene.life_implied_by(outcome) == fact })
+    or (any outcome in scene.outcomes { scene.whereabouts_implied_by(outcome) == fact })
+}
+
+pub fn Scene.requirements(self) -> List<Fact> {
+  claim every fact: Fact { result.has(fact) == requires(self, fact) }
+
+  living = @cast.map(person => Fact.alive(person))
+  lives = @outcomes.filter_map(outcome => @life_implied_by(outcome))
+  whereabouts = @outcomes.filter_map(outcome => @whereabouts_implied_by(outcome))
+  distinct(living + lives + @needs + whereabouts)
+}
+
+pub fn distinct<T: Equal + Copy>(items: [T]) -> List<T> {
+  claim every item: T { result.has(item) == items.has(item) }
+
+  var found = List<T>()
+  for item in items {
+    if not found.has(item) { found.push(item) }
+  }
+
+  found
+}
+
+pub spec fn can_happen(history: [Fact], scene: Scene) -> Bool {
+  every fact: Fact {
+    if requires(scene, fact) { stands(history, fact) }
+  }
+}
+
+// The requirements that this history doesn't meet.
+pub fn Scene.doubts(self, history: [Fact]) -> List<Fact> {
+  claim every fact: Fact {
+    result.has(fact) == (requires(self, fact) and not stands(history, fact))
+  }
+
+  claim result.is_empty() == can_happen(history, self)
+
+  @requirements().filter(fact => not is_true(history, fact))
+}
+
+pub spec fn established(scene: Scene) -> [Fact] { scene.outcomes + [Fact.happened(scene.id)] }
+
+pub fn Scene.results(self) -> List<Fact> {
+  claim result == established(self)
+
+  @outcomes + [Fact.happened(@id)]
+}
+
+pub fn Scene.bears_on(self, topic: Topic) -> Bool {
+  topic == :event(@id) or @outcomes.any(outcome => outcome.topic() == topic)
+}
+
+// The history once these scenes have been told.
+pub spec fn told(opening: [Fact], scenes: [Scene]) -> [Fact] {
+  opening + scenes.flat_map(scene => established(scene))
+}
+
+pub fn history_after(opening: [Fact], scenes: [Scene]) -> List<Fact> {
+  claim result == told(opening, scenes)
+
+  var history: List<Fact> = opening
+  for scene in scenes { history.append(scene.results()) }
+  history
+}
+
+// Each scene has all that it requires, from the opening and the scenes before it.
+pub spec fn is_sound(opening: [Fact], scenes: [Scene]) -> Bool {
+  every at in 0..scenes.size { can_happen(told(opening, scenes[..at]), scenes[at]) }
+}
+
+// The doubts of the first scene that can't happen when these are told in turn.
+pub fn first_doubts(opening: [Fact], scenes: [Scene]) -> List<Fact> {
+  claim result.is_empty() == is_sound(opening, scenes)
+
+  var history: List<Fact> = opening
+  for at, scene in scenes {
+    invariant history == told(opening, scenes[..at])
+
+    doubts = scene.doubts(history)
+    if not doubts.is_empty() { return doubts }
+    history.append(scene.results())
+  }
+
+  []
+}

@@ -1,0 +1,28 @@
+fn scene(cast: List<Name> = [], needs: List<Fact> = [], outcomes: List<Fact> = []) -> Scene {
+  Scene { id: 1, chapter: 1, title: "A scene", cast, needs, outcomes }
+}
+
+test "everyone in a scene has to be alive" {
+  expect scene(cast: ["Ann", "Bo"]).doubts([:dead("Bo")]) == [Fact.alive("Bo")]
+}
+
+test "the dead learn nothing, even if they aren't in the cast" {
+  lesson = scene(outcomes: [:knows("Bo", "the code")])
+  expect lesson.doubts([:dead("Bo")]) == [Fact.alive("Bo")]
+}
+
+test "an object can't be found while someone else has it" {
+  finding = scene(outcomes: [:holds("Ann", "the key")])
+  expect finding.doubts([]).is_empty()
+  expect finding.doubts([:holds("Bo", "the key")]) == [Fact.unclaimed("the key")]
+
+  gift = scene(needs: [:holds("Bo", "the key")], outcomes: [:holds("Ann", "the key")])
+  expect gift.doubts([:holds("Bo", "the key")]).is_empty()
+}
+
+test "a secret can be used after it's learned, and not before" {
+  learning = scene(outcomes: [:knows("Ann", "the code")])
+  using = scene(needs: [:knows("Ann", "the code")])
+  expect first_doubts([], [learning, using]).is_empty()
+  expect first_doubts([], [using, learning]) == [Fact.knows("Ann", "the code")]
+}
