@@ -1,0 +1,36 @@
+// The original story, as a writers' circle lists it.
+import json { Json }
+import ./facts { Fact, Name, SceneId }
+import ./scenes { Scene, history_after }
+
+pub data Saga {
+  title: Text,
+  people: List<Name> = [],
+  objects: List<Name> = [],
+  secrets: List<Name> = [],
+  opening: List<Fact> = [],  // What is so before the first scene.
+  scenes: List<Scene> = [],
+}
+
+pub Saga is Json
+
+pub fn Saga.position(self, id: SceneId) -> Size? { @scenes.find_where(scene => scene.id == id) }
+
+pub fn Saga.scene(self, id: SceneId) -> Scene? { @scenes.first_where(scene => scene.id == id) }
+
+pub fn Saga.history_before(self, id: SceneId) -> List<Fact> {
+  history_after(@opening, @scenes[..(@position(id) else @scenes.size)])
+}
+
+// A scene that requires something which the original story hasn't made so.
+pub data PlotHole { scene: SceneId, need: Fact }
+
+pub fn Saga.plot_holes(self) -> List<PlotHole> {
+  var history = copy @opening, holes = List<PlotHole>()
+  for scene in @scenes {
+    holes.append(scene.doubts(history).map(need => PlotHole { scene: scene.id, need }))
+    history.append(scene.results())
+  }
+
+  holes
+}
