@@ -1,0 +1,99 @@
+// Giving the parts in a scene to other people.
+import json { Json }
+import unicode
+import ./facts { Fact, Name }
+import ./scenes { Scene, distinct }
+
+pub data Swap { from: Name, to: Name }
+
+pub Swap is Json
+
+// All the swaps are made at once, so two people can trade places.
+pub fn stand_in(swaps: [Swap], person: Str) -> Name {
+  swaps.first_where(swap => swap.from == person)?.to else person
+}
+
+pub fn recast_fact(fact: Fact, swaps: [Swap]) -> Fact {
+  match fact {
+    :alive(person) => :alive(stand_in(swaps, person))
+    :dead(person) => :dead(stand_in(swaps, person))
+    :holds(person, object) => :holds(stand_in(swaps, person), object)
+    :knows(person, secret) => :knows(stand_in(swaps, person), secret)
+    :unaware(person, secret) => :unaware(stand_in(swaps, person), secret)
+    :unclaimed(_) | :happened(_) => fact
+  }
+}
+
+pub fn recast(scene: Scene, swaps: [Swap]) -> Scene {
+  // Whoever takes a part needs all that the part needed.
+  claim every need in scene.needs { result.needs.has(recast_fact(need, swaps)) }
+
+  Scene {
+    ..scene,
+    title: reworded(scene.title, swaps),
+    summary: reworded(scene.summary, swaps),
+    cast: scene.cast.map(person => stand_in(swaps, person)),
+    needs: scene.needs.map(need => recast_fact(need, swaps)),
+    outcomes: scene.outcomes.map(outcome => recast_fact(outcome, swaps)),
+  }
+}
+
+// Everyone whom a scene concerns, including those who aren't in it, such as the one being mourned.
+pub fn parts(scene: Scene) -> List<Name> {
+  distinct(scene.cast + (scene.needs + scene.outcomes).filter_map(fact => fact.person()))
+}
+
+// Someone who would have two parts, and so might tell a secret to themselves.
+pub fn doubled_up(scene: Scene, swaps: [Swap]) -> Name? {
+  players = parts(scene).map(part => stand_in(swaps, part))
+  players.first_where(player => players.count(other => other == player) > 1)
+}
+
+// Each way to save a scene by giving one part to someone else. If they have a part already, the two
+// trade places.
+pub fn workable_recasts(scene: Scene, people: [Name], history: [Fact]) -> List<List<Swap>> {
+  taken = parts(scene)
+  var found = List<List<Swap>>()
+  for part in taken {
+    for person in people {
+      if person == part { continue }
+      var swaps: List<Swap> = [Swap { from: part, to: person }]
+      if taken.has(person) { swaps.push(Swap { from: person, to: part }) }
+      swaps.sort_by(swap => taken.find(swap.from) else 0)
+      if recast(scene, swaps).doubts(history).is_empty() { found.push(swaps) }
+    }
+  }
+
+  distinct(found)
+}
+
+// Replaces names where they stand as whole words, and takes the longest where two begin alike.
+pub fn reworded(text: Str, swaps: [Swap]) -> Text {
+  var done = "", resume_at = 0, is_in_word = false
+  for (at, letter) in unicode.char_indices(text) {
+    if at >= resume_at {
+      named = swaps.filter(swap => not is_in_word and starts_with_word(text[at..], swap.from))
+      if named.max_by(swap => swap.from.size) is some(swap) {
+        done.add(swap.to)
+        resume_at = at + swap.from.size
+      } else {
+        done.push_char(letter)
+      }
+    }
+
+    is_in_word = joins_word(letter)
+  }
+
+  done
+}
+
+fn starts_with_word(text: Str, word: Str) -> Bool {
+  rest = text.strip_prefix(word) else return false
+  for letter in rest.chars { return not joins_word(letter) }
+  true
+}
+
+// Only letters that have a case count, since scripts such as Chinese put no spaces round a name.
+fn joins_word(letter: Char) -> Bool {
+  letter.is_digit() or unicode.lower_char(letter) != unicode.upper_char(letter)
+}

@@ -1,0 +1,39 @@
+import ./sample { drowned_bell }
+
+const trade: List<Swap> = [Swap { from: "Ann", to: "Bo" }, Swap { from: "Bo", to: "Ann" }]
+
+expect reworded("Ann robs Bo, and Bo’s dog bites Ann", trade)
+  == "Bo robs Ann, and Ann’s dog bites Bo"
+
+expect reworded("Anna, JoAnn and Annë go Boating", trade) == "Anna, JoAnn and Annë go Boating"
+expect reworded("Ann Lee", trade + [Swap { from: "Ann Lee", to: "Cy" }]) == "Cy"
+expect reworded("阿明走了", [Swap { from: "阿明", to: "小红" }]) == "小红走了"
+
+test "a stand-in takes over a part's needs and outcomes" {
+  scene = recast(drowned_bell().scenes[13], [Swap { from: "Bryn", to: "Pike" }])
+  expect scene.title == "Pike opens the vault" and scene.cast == ["Pike", "Tobit"]
+  expect scene.needs == [:holds("Pike", "the Vault Key"), :knows("Pike", "who the lost heir is")]
+  expect scene.outcomes == [:holds("Pike", "the Silver Clapper")]
+}
+
+test "only someone alive who has what the part needs is suggested for it" {
+  saga = drowned_bell()
+  history = saga.history_before(12) + [Fact.holds("Orrin", "the Tide Lantern")]
+  expect workable_recasts(saga.scenes[11], saga.people, history).is_empty()
+  expect workable_recasts(saga.scenes[11], saga.people, history + [Fact.alive("Orrin")])
+    == [[Swap { from: "Nessa", to: "Orrin" }]]
+}
+
+test "two people in a scene can trade places, but one can't have both parts" {
+  gift = Scene {
+    id: 1,
+    chapter: 1,
+    title: "A gift",
+    cast: ["Ann", "Bo"],
+    needs: [:holds("Ann", "a ring")],
+  }
+
+  expect workable_recasts(gift, ["Ann", "Bo", "Cy"], [:holds("Bo", "a ring")]) == [trade]
+  expect doubled_up(gift, trade) is none
+  expect doubled_up(gift, trade[..1]) == "Bo"
+}
