@@ -1,0 +1,49 @@
+// The three ways in which a writer can settle a scene that's in doubt.
+import json { Json }
+import ./facts { Fact, SceneId }
+import ./recasting { Swap, recast }
+import ./scenes { Scene }
+
+pub type Choice = drop | recast(List<Swap>) | supply(List<Cause>)
+
+// Another cause for one thing that a scene needs.
+pub data Cause { need: Fact, source: Source }
+pub type Source = new_scene(Scene) | earlier_scene(SceneId)
+
+pub Choice is Json
+
+// A motive is why a scene happens, so another can replace it. A person, an object or a secret is
+// how it happens, and nothing can replace those.
+pub fn is_motive(need: Fact) -> Bool { need is :happened(_) | :dead(_) | :unaware(_, _) }
+
+pub fn Cause.new_scene(self) -> Scene? {
+  if @source is :new_scene(scene) { scene } else { none }
+}
+
+fn Cause.new_need(self) -> Fact? {
+  if @source is :earlier_scene(id) { :happened(id) } else { none }
+}
+
+fn with_causes(scene: Scene, causes: [Cause]) -> Scene {
+  kept = scene.needs.filter(need => not (is_motive(need) and causes.any(it => it.need == need)))
+  Scene { ..scene, needs: kept + causes.filter_map(cause => cause.new_need()) }
+}
+
+// The scenes that are told in place of the original, with any new ones first.
+pub fn Choice.scenes(self, original: Scene) -> List<Scene> {
+  claim result.is_empty() == (self is :drop)
+
+  // No cause lets a scene off needing an object or a secret.
+  claim if self is :supply(_) {
+    every need in original.needs {
+      if need is :holds(_, _) | :knows(_, _) { result[result.size - 1].needs.has(need) }
+    }
+  }
+
+  match self {
+    :drop => []
+    :recast(swaps) => [recast(original, swaps)]
+    :supply(causes) =>
+      causes.filter_map(cause => cause.new_scene()) + [with_causes(original, causes)]
+  }
+}
