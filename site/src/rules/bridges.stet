@@ -36,6 +36,8 @@ fn bridges_to(need: Fact, scene: Scene, people: [Name], history: [Fact]) -> List
   new_reason = Scene { id: bridge_id, chapter: 0, title: "A new reason for “{scene.title}”" }
   match need {
     :happened(_) => [new_reason]
+    :knows(person, _) if is_true(history, :dead(person)) => []
+    :unaware(person, _) if is_true(history, :dead(person)) => [new_reason]
     :dead(person) => [new_reason, bridge("{person} dies after all", [person], [], need)]
     :unaware(person, secret) => [
       new_reason,

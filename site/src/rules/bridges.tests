@@ -50,3 +50,7 @@ test "an earlier scene can replace a motive, but can't stand in for a secret" {
   expect first_doubts([:happened(1)], told) == [Fact.knows("Ann", "the code")]
   expect first_doubts([:knows("Ann", "the code")], told) == [Fact.happened(1)]
 }
+
+test "no scene can teach a secret to someone who stays dead" {
+  expect titles([:dead("Bo"), :knows("Bo", "the code")], [:dead("Bo")]).is_empty()
+}

@@ -15,10 +15,11 @@ pub data Scene {
 pub Scene is Json
 
 // What has to be so for an outcome to be possible, though the scene doesn't list it. Only the
-// living can gain, learn or die, unless the scene says that it's about someone dead.
+// living can gain, learn or die, though a scene about someone dead can leave an object with them.
 pub fn Scene.life_implied_by(self, outcome: Fact) -> Fact? {
   person = try outcome.person()
-  if outcome is :alive(_) or @needs.has(:dead(person)) { none } else { :alive(person) }
+  is_burial = outcome is :holds(_, _) and @needs.has(:dead(person))
+  if outcome is :alive(_) or is_burial { none } else { :alive(person) }
 }
 
 // A scene that moves an object without saying who had it can only pick up one that nobody has.
