@@ -1,0 +1,73 @@
+// What becomes of each original scene, and which earlier decisions that relies on.
+import ./choices { Choice }
+import ./facts { Fact, SceneId, Topic }
+import ./scenes { Scene, distinct, requires }
+
+pub type Fate =
+  | as_written
+  | altered  // It's the scene that the writer changed.
+  | settled(Choice)
+  | in_doubt
+  | waiting  // It's in doubt too, but the answer about an earlier scene may save it.
+
+pub data Step {
+  original: Scene,
+  fate: Fate,
+  told: List<Scene>,   // The scenes that the revised story has in the original's place.
+  doubts: List<Fact>,  // What the original requires, and no longer has.
+  relies_on: List<SceneId>,
+}
+
+pub fn Step.is_open(self) -> Bool { @fate is :in_doubt | :waiting }
+
+pub fn Step.decides(self, topic: Topic) -> Bool { @told.any(scene => scene.bears_on(topic)) }
+
+// A step also matters to a topic if it would have decided it, and now doesn't.
+pub fn Step.matters_to(self, topic: Topic) -> Bool { @decides(topic) or @original.bears_on(topic) }
+
+// The decisions that anything which draws on this step relies on.
+pub fn Step.decisions(self) -> List<SceneId> {
+  if @fate is :as_written { @relies_on } else { @relies_on + [@original.id] }
+}
+
+// The positions of the steps that explain how a topic stands: the last to decide it, and any since
+// that would have. The latest comes first.
+pub fn sources(steps: [Step], topic: Topic) -> List<Int> {
+  claim every at in result { 0 <= at < steps.size }
+  claim every at in 0..steps.size { result.has(at) == is_source(steps, at, topic) }
+
+  var found = List<Int>()
+  for at, step in reverse steps {
+    if step.matters_to(topic) { found.push(at) }
+    if step.decides(topic) { break }
+  }
+
+  found
+}
+
+pub spec fn is_source(steps: [Step], at: Int, topic: Topic) -> Bool {
+  0 <= at < steps.size
+    and steps[at].matters_to(topic)
+    and every later in at + 1..steps.size { not steps[later].decides(topic) }
+}
+
+// These ids include every decision behind anything that the scene requires.
+pub spec fn covers(ids: [SceneId], steps: [Step], scene: Scene) -> Bool {
+  every fact: Fact {
+    every at in 0..steps.size {
+      if requires(scene, fact) and is_source(steps, at, fact.topic()) {
+        (steps[at].fate is :as_written or ids.has(steps[at].original.id))
+          and every id in steps[at].relies_on { ids.has(id) }
+      }
+    }
+  }
+}
+
+// The decisions that these scenes would rely on, if they came after these steps.
+pub fn reliance(steps: [Step], scenes: [Scene]) -> List<SceneId> {
+  claim every scene in scenes { covers(result, steps, scene) }
+
+  needs = scenes.flat_map(scene => scene.requirements())
+  positions = needs.flat_map(need => sources(steps, need.topic()))
+  distinct(positions.flat_map(at => steps[at].decisions())).sorted()
+}

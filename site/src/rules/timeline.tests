@@ -1,0 +1,73 @@
+import ./answering { Refusal, answered }
+import ./bridges { gaps }
+import ./change { Change }
+import ./choices { Cause }
+import ./recasting { Swap }
+import ./sample { drowned_bell }
+
+const story = drowned_bell()
+const orrin_for_nessa = Choice.recast([Swap { from: "Nessa", to: "Orrin" }])
+
+fn orrin_survives() -> WhatIf {
+  WhatIf { id: 1, change: Change { scene: 7, twist: :goes_differently([:dead("Orrin")], []) } }
+}
+
+fn ids(what_if: WhatIf, is_wanted: fn(Fate) -> Bool) -> List<SceneId> {
+  follow(story, what_if).filter(step => is_wanted(step.fate)).map(step => step.original.id)
+}
+
+// Answers with the first bridge that's suggested for each gap.
+fn bridged(what_if: WhatIf, id: SceneId) -> WhatIf {
+  history = revised_history(story, follow(story, what_if)[..id - 1])
+  causes = gaps(story.scenes[id - 1], story.people, history)
+    .map(gap => Cause { need: gap.need, source: :new_scene(gap.bridges[0]) })
+  answered(story, what_if, id, :supply(causes))
+}
+
+test "the mentor's survival puts in doubt what needed his death, and the rest waits on those" {
+  expect ids(orrin_survives(), fate => fate is :in_doubt) == [8, 9]
+  expect ids(orrin_survives(), fate => fate is :waiting) == [12, 13, 15, 18, 21, 22, 23, 24]
+}
+
+test "dropping the burial leaves the Lantern with Orrin, and another cause for it doesn't" {
+  expect ids(answered(story, orrin_survives(), 8, :drop), fate => fate is :in_doubt)
+    == [9, 12, 13, 15]
+  expect ids(bridged(orrin_survives(), 8), fate => fate is :in_doubt) == [9, 13]
+}
+
+test "a choice is refused unless it settles a scene that's being asked about" {
+  expect answered(story, orrin_survives(), 10, :drop) fails Refusal.not_asked
+  expect answered(story, orrin_survives(), 12, :drop) fails Refusal.not_asked
+
+  what_if = answered(story, orrin_survives(), 8, :drop)
+  expect answered(story, what_if, 12, :recast([
+    Swap { from: "Nessa", to: "Bryn" },
+  ])) fails Refusal.lacks(:holds("Bryn", "the Tide Lantern"))
+  expect answered(story, what_if, 12, :recast([
+    Swap { from: "Nessa", to: "Pike" },
+  ])) fails Refusal.two_parts("Pike")
+  expect answered(story, what_if, 12, :supply([])) fails Refusal.lacks(
+    :holds("Nessa", "the Tide Lantern")
+  )
+}
+
+test "revising an answer reopens the answers that relied on it, and keeps the others" {
+  var what_if = bridged(answered(story, orrin_survives(), 8, :drop), 9)
+  what_if = bridged(answered(story, bridged(what_if, 12), 13, :drop), 21)
+  what_if = answered(story, what_if, 24, :drop)
+  expect ids(what_if, fate => fate is :settled(_)) == [8, 9, 12, 13, 21, 24]
+
+  // The last scene only gets the Lantern by way of two scenes that were never asked about.
+  what_if.reopen(12)
+  expect what_if.answers.keys() == [8, 9]
+
+  // The same answer again doesn't bring the reopened ones back.
+  expect ids(bridged(what_if, 12), fate => fate is :settled(_)) == [8, 9, 12]
+  expect ids(answered(story, what_if, 12, orrin_for_nessa), fate => fate is :in_doubt) == [13, 15]
+}
+
+test "an answer given out of turn lapses when an earlier one saves its scene" {
+  early = answered(story, answered(story, orrin_survives(), 8, :drop), 15, :drop)
+  expect follow(story, early)[14].told.is_empty()
+  expect follow(story, bridged(early, 12))[14].fate == :as_written
+}
