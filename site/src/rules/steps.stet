@@ -51,16 +51,26 @@ pub spec fn is_source(steps: [Step], at: Int, topic: Topic) -> Bool {
     and every later in at + 1..steps.size { not steps[later].decides(topic) }
 }
 
-// These ids include every decision behind anything that the scene requires.
-pub spec fn covers(ids: [SceneId], steps: [Step], scene: Scene) -> Bool {
-  every fact: Fact {
-    every at in 0..steps.size {
-      if requires(scene, fact) and is_source(steps, at, fact.topic()) {
-        (steps[at].fate is :as_written or ids.has(steps[at].original.id))
-          and every id in steps[at].relies_on { ids.has(id) }
-      }
+// These ids include every decision behind the way that a topic stands.
+pub spec fn explains(ids: [SceneId], steps: [Step], topic: Topic) -> Bool {
+  every at in 0..steps.size {
+    if is_source(steps, at, topic) {
+      (steps[at].fate is :as_written or ids.has(steps[at].original.id))
+        and every id in steps[at].relies_on { ids.has(id) }
     }
   }
+}
+
+pub spec fn covers(ids: [SceneId], steps: [Step], scene: Scene) -> Bool {
+  every fact: Fact {
+    if requires(scene, fact) { explains(ids, steps, fact.topic()) }
+  }
+}
+
+fn decisions_behind(steps: [Step], topic: Topic) -> List<SceneId> {
+  claim explains(result, steps, topic)
+
+  sources(steps, topic).flat_map(at => steps[at].decisions())
 }
 
 // The decisions that these scenes would rely on, if they came after these steps.
@@ -68,6 +78,20 @@ pub fn reliance(steps: [Step], scenes: [Scene]) -> List<SceneId> {
   claim every scene in scenes { covers(result, steps, scene) }
 
   needs = scenes.flat_map(scene => scene.requirements())
-  positions = needs.flat_map(need => sources(steps, need.topic()))
-  distinct(positions.flat_map(at => steps[at].decisions())).sorted()
+  prove every scene in scenes {
+    every fact: Fact {
+      if requires(scene, fact) { needs.has(fact) }
+    }
+  }
+
+  var ids = List<SceneId>()
+  for at, need in needs {
+    invariant every done in needs[..at] { explains(ids, steps, done.topic()) }
+
+    ids.append(decisions_behind(steps, need.topic()))
+  }
+
+  ordered = distinct(ids).sorted()
+  prove every id in ids { ordered.has(id) }
+  ordered
 }

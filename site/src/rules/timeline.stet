@@ -7,9 +7,46 @@ import ./scenes { Scene, can_happen, first_doubts, history_after, is_sound, requ
 import ./steps { Fate, Step, covers, reliance }
 import ./what_if { Answer, WhatIf }
 
+pub spec fn surviving(steps: [Step]) -> [Scene] { steps.flat_map(step => step.told) }
+
+// What a step has to be, given the steps before it and the history that they leave.
+pub spec fn is_due(before: [Step], history: [Fact], what_if: WhatIf, step: Step) -> Bool {
+  opaque
+  is_changed_scene = step.original.id == what_if.change.scene
+  is_sound(history, step.told)
+    and (step.fate is :altered) == is_changed_scene
+    and (step.fate is :as_written) == (not is_changed_scene and can_happen(history, step.original))
+    and covers(step.relies_on, before, step.original)
+    and match step.fate {
+      :as_written => step.told == [step.original]
+      :altered => true
+      :in_doubt | :waiting => step.told.is_empty()
+      :settled(choice) => what_if.answers.get(step.original.id)
+          == Answer { choice, relied_on: step.relies_on }
+        and every scene in step.told { covers(step.relies_on, before, scene) }
+    }
+}
+
+// promises.stet proves the page's three rules of any such timeline.
+pub spec fn is_timeline(saga: Saga, what_if: WhatIf, steps: [Step]) -> Bool {
+  steps.size == saga.scenes.size and begins_timeline(saga, what_if, steps)
+}
+
+pub spec fn begins_timeline(saga: Saga, what_if: WhatIf, steps: [Step]) -> Bool {
+  steps.size <= saga.scenes.size and every at in 0..steps.size {
+    steps[at].original == saga.scenes[at]
+      and is_due(steps[..at], told(saga.opening, surviving(steps[..at])), what_if, steps[at])
+  }
+}
+
 pub fn follow(saga: Saga, what_if: WhatIf) -> List<Step> {
+  claim is_timeline(saga, what_if, result)
+
   var steps = List<Step>(), history = copy saga.opening
-  for scene in saga.scenes {
+  for at, scene in saga.scenes {
+    invariant steps.size == at and begins_timeline(saga, what_if, steps)
+    invariant history == told(saga.opening, surviving(steps))
+
     step = next_step(steps, history, scene, what_if)
     history.append(step.told.flat_map(it => it.results()))
     steps.push(step)
@@ -19,6 +56,8 @@ pub fn follow(saga: Saga, what_if: WhatIf) -> List<Step> {
 }
 
 fn next_step(before: [Step], history: [Fact], original: Scene, what_if: WhatIf) -> Step {
+  claim result.original == original and is_due(before, history, what_if, result)
+
   left_out = Step {
     original,
     fate: :in_doubt,

@@ -11,19 +11,26 @@ pub data WhatIf { id: Int, change: Change, answers: Map<SceneId, Answer> = Map()
 
 pub WhatIf is Json
 
-// Takes back the answer about a scene, and each answer that relied on it, but no other.
-pub fn WhatIf.reopen(edit self, scene: SceneId) {
-  claim every id, answer in old @answers {
-    @answers.has(id) == (id != scene and not answer.relied_on.has(scene))
+// The answers that relied on this scene are gone, and those about other scenes are as they were.
+pub spec fn is_revised(before: WhatIf, after: WhatIf, scene: SceneId) -> Bool {
+  every id: SceneId {
+    id == scene
+      or if before.answers.get(id) is some(answer) and not answer.relied_on.has(scene) {
+        after.answers.get(id) == answer
+      } else {
+        not after.answers.has(id)
+      }
   }
+}
 
-  claim every id, answer in @answers { (old @answers).get(id) == answer }
+pub fn WhatIf.reopen(edit self, scene: SceneId) {
+  claim is_revised(old self, self, scene) and not @answers.has(scene)
 
   @answers.retain((id, answer) => id != scene and not answer.relied_on.has(scene))
 }
 
-pub fn WhatIf.record(edit self, scene: SceneId, take answer: Answer) {
-  claim every id, other in @answers { id == scene or not other.relied_on.has(scene) }
+pub fn WhatIf.record(edit self, scene: SceneId, answer: Answer) {
+  claim is_revised(old self, self, scene) and @answers.get(scene) == answer
 
   @reopen(scene)
   @answers[scene] = answer

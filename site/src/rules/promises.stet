@@ -1,0 +1,179 @@
+// The three rules in SPEC.md, proved of every timeline that `follow` can return.
+import ./facts { Fact, SceneId, Topic, stands }
+import ./saga { Saga }
+import ./scenes { Scene, can_happen, established, is_sound, requires, told }
+import ./steps { Step }
+import ./timeline { is_due, is_timeline, surviving }
+import ./what_if { WhatIf, is_revised }
+
+// No surviving scene uses a secret before its character learns it, or an object held by someone
+// else. More widely, each has all that it requires.
+pub proof fn surviving_scenes_have_what_they_need(saga: Saga, what_if: WhatIf, steps: [Step]) {
+  require is_timeline(saga, what_if, steps)
+
+  claim is_sound(saga.opening, surviving(steps))
+
+  sound_so_far(saga, what_if, steps, steps.size)
+}
+
+// The same rule from the side of the harm, in terms of nothing but what earlier scenes brought
+// about: the secret was learned or the object gained, and nothing has undone that since.
+pub proof fn nothing_comes_from_nowhere(opening: [Fact], scenes: [Scene], at: Int, need: Fact) {
+  require is_sound(opening, scenes) and 0 <= at < scenes.size and scenes[at].needs.has(need)
+  require need is :knows(_, _) | :holds(_, _)
+
+  claim is_last_word(told(opening, scenes[..at]), need)
+
+  prove requires(scenes[at], need)
+
+  standing_is_last_word(told(opening, scenes[..at]), need)
+}
+
+pub spec fn is_last_word(history: [Fact], fact: Fact) -> Bool {
+  any gained in 0..history.size {
+    history[gained] == fact
+      and every since in gained + 1..history.size { not undoes(history[since], fact) }
+  }
+}
+
+pub spec fn undoes(later: Fact, fact: Fact) -> Bool {
+  match fact {
+    :knows(person, secret) => later == :unaware(person, secret)
+    :holds(person, object) => later == :unclaimed(object)
+      or (later is :holds(other, taken) and taken == object and other != person)
+    else => false
+  }
+}
+
+// Whether the change, or anything that followed from it, affects a topic at this step.
+pub spec fn touches(step: Step, topic: Topic) -> Bool {
+  step.fate is not :as_written and step.matters_to(topic)
+}
+
+// Scenes untouched by the change keep their order and are never asked about.
+pub proof fn untouched_scenes_stand(saga: Saga, what_if: WhatIf, steps: [Step], at: Int) {
+  require is_timeline(saga, what_if, steps) and is_sound(saga.opening, saga.scenes)
+  require 0 <= at < steps.size and saga.scenes[at].id != what_if.change.scene
+  require every fact: Fact {
+    if requires(saga.scenes[at], fact) {
+      every earlier in 0..at { not touches(steps[earlier], fact.topic()) }
+    }
+  }
+
+  claim steps[at].fate is :as_written and steps[at].told == [saga.scenes[at]]
+
+  prove every fact: Fact {
+    if requires(saga.scenes[at], fact) { stands(told(saga.opening, surviving(steps[..at])), fact) }
+  } by {
+    untouched_facts_agree(saga, what_if, steps, at, fact)
+  }
+}
+
+// Revising an answer reopens every scene that relied on it. `WhatIf.reopen` and `WhatIf.record` are
+// the only ways to revise one, and both claim `is_revised`.
+pub proof fn revising_reopens(
+  saga: Saga,
+  what_if: WhatIf,
+  steps: [Step],
+  revised: WhatIf,
+  revised_steps: [Step],
+  scene: SceneId,
+) {
+  require is_timeline(saga, what_if, steps) and is_timeline(saga, revised, revised_steps)
+  require is_revised(what_if, revised, scene)
+
+  claim every at in 0..steps.size {
+    if steps[at].fate is :settled(_)
+        and steps[at].relies_on.has(scene)
+        and steps[at].original.id != scene {
+      revised_steps[at].fate is not :settled(_)
+    }
+  }
+}
+
+proof fn sound_so_far(saga: Saga, what_if: WhatIf, steps: [Step], count: Int) {
+  require is_timeline(saga, what_if, steps) and 0 <= count <= steps.size
+
+  claim is_sound(saga.opening, surviving(steps[..count]))
+
+  if count > 0 {
+    sound_so_far(saga, what_if, steps, count - 1)
+    sound_scenes_join(saga.opening, surviving(steps[..count - 1]), steps[count - 1].told)
+  }
+}
+
+proof fn sound_scenes_join(opening: [Fact], first: [Scene], second: [Scene]) {
+  require is_sound(opening, first) and is_sound(told(opening, first), second)
+
+  claim is_sound(opening, first + second)
+
+  prove every at in 0..first.size { (first + second)[..at] == first[..at] }
+  prove every at in first.size..first.size + second.size {
+    told(opening, (first + second)[..at]) == told(told(opening, first), second[..at - first.size])
+  } by {
+    prove (first + second)[..at] == first + second[..at - first.size]
+  }
+}
+
+proof fn standing_is_last_word(history: [Fact], fact: Fact) {
+  require stands(history, fact) and not fact.is_assumed()
+
+  claim is_last_word(history, fact)
+
+  if history.last() is some(last) and last != fact {
+    standing_is_last_word(history[..history.size - 1], fact)
+  }
+}
+
+proof fn untouched_facts_agree(saga: Saga, what_if: WhatIf, steps: [Step], count: Int, fact: Fact) {
+  require is_timeline(saga, what_if, steps) and 0 <= count <= steps.size
+  require every at in 0..count { not touches(steps[at], fact.topic()) }
+
+  claim stands(told(saga.opening, surviving(steps[..count])), fact)
+    == stands(told(saga.opening, saga.scenes[..count]), fact)
+
+  if count == 0 { return }
+  untouched_facts_agree(saga, what_if, steps, count - 1, fact)
+  step = steps[count - 1]
+  revised = told(saga.opening, surviving(steps[..count - 1]))
+  original = told(saga.opening, saga.scenes[..count - 1])
+  prove told(saga.opening, surviving(steps[..count])) == told(revised, step.told)
+  prove told(saga.opening, saga.scenes[..count]) == original + established(step.original)
+  if step.fate is :as_written {
+    same_ending_agrees(revised, original, established(step.original), fact)
+  } else {
+    other_scenes_change_nothing(revised, step.told, fact)
+    other_topics_change_nothing(original, established(step.original), fact)
+  }
+}
+
+proof fn same_ending_agrees(first: [Fact], second: [Fact], ending: [Fact], fact: Fact) {
+  require stands(first, fact) == stands(second, fact)
+
+  claim stands(first + ending, fact) == stands(second + ending, fact)
+
+  if ending.size > 0 {
+    same_ending_agrees(first, second, ending[..ending.size - 1], fact)
+  }
+}
+
+proof fn other_scenes_change_nothing(history: [Fact], scenes: [Scene], fact: Fact) {
+  require every scene in scenes { not scene.bears_on(fact.topic()) }
+
+  claim stands(told(history, scenes), fact) == stands(history, fact)
+
+  if scenes.last() is some(last) {
+    other_scenes_change_nothing(history, scenes[..scenes.size - 1], fact)
+    other_topics_change_nothing(told(history, scenes[..scenes.size - 1]), established(last), fact)
+  }
+}
+
+proof fn other_topics_change_nothing(history: [Fact], ending: [Fact], fact: Fact) {
+  require every other in ending { other.topic() != fact.topic() }
+
+  claim stands(history + ending, fact) == stands(history, fact)
+
+  if ending.size > 0 {
+    other_topics_change_nothing(history, ending[..ending.size - 1], fact)
+  }
+}
