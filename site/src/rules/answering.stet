@@ -37,6 +37,6 @@ pub fn answered(saga: Saga, what_if: WhatIf, scene: SceneId, choice: Choice) -> 
   }
 
   var updated = what_if
-  updated.record(scene, Answer { choice, relied_on })
+  updated.record(steps, scene, Answer { choice, relied_on })
   updated
 }

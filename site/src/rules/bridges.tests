@@ -54,3 +54,10 @@ test "an earlier scene can replace a motive, but can't stand in for a secret" {
 test "no scene can teach a secret to someone who stays dead" {
   expect titles([:dead("Bo"), :knows("Bo", "the code")], [:dead("Bo")]).is_empty()
 }
+
+test "a scene still needs a death that a bridge brings about" {
+  burial = Scene { ..needing([:dead("Bo")]), outcomes: [:holds("Bo", "the key")] }
+  death = gaps(burial, people, [])[0].bridges[1]
+  told = Choice.supply([Cause { need: :dead("Bo"), source: :new_scene(death) }]).scenes(burial)
+  expect told[1] == burial and first_doubts([], told).is_empty()
+}

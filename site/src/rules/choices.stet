@@ -24,8 +24,14 @@ fn Cause.new_need(self) -> Fact? {
   if @source is :earlier_scene(id) { :happened(id) } else { none }
 }
 
+// A cause either brings the need about, or gives the scene another motive in its place.
+fn Cause.replaces(self, need: Fact) -> Bool {
+  brings_it_about = @source is :new_scene(scene) and scene.outcomes.has(need)
+  @need == need and is_motive(need) and not brings_it_about
+}
+
 fn with_causes(scene: Scene, causes: [Cause]) -> Scene {
-  kept = scene.needs.filter(need => not (is_motive(need) and causes.any(it => it.need == need)))
+  kept = scene.needs.filter(need => not causes.any(cause => cause.replaces(need)))
   Scene { ..scene, needs: kept + causes.filter_map(cause => cause.new_need()) }
 }
 

@@ -80,12 +80,10 @@ pub proof fn revising_reopens(
   scene: SceneId,
 ) {
   require is_timeline(saga, what_if, steps) and is_timeline(saga, revised, revised_steps)
-  require is_revised(what_if, revised, scene)
+  require is_revised(revised, steps, scene)
 
   claim every at in 0..steps.size {
-    if steps[at].fate is :settled(_)
-        and steps[at].relies_on.has(scene)
-        and steps[at].original.id != scene {
+    if steps[at].relies_on.has(scene) and steps[at].original.id != scene {
       revised_steps[at].fate is not :settled(_)
     }
   }

@@ -58,7 +58,7 @@ test "revising an answer reopens the answers that relied on it, and keeps the ot
   expect ids(what_if, fate => fate is :settled(_)) == [8, 9, 12, 13, 21, 24]
 
   // The last scene only gets the Lantern by way of two scenes that were never asked about.
-  what_if.reopen(12)
+  what_if.reopen(follow(story, what_if), 12)
   expect what_if.answers.keys() == [8, 9]
 
   // The same answer again doesn't bring the reopened ones back.
@@ -69,5 +69,10 @@ test "revising an answer reopens the answers that relied on it, and keeps the ot
 test "an answer given out of turn lapses when an earlier one saves its scene" {
   early = answered(story, answered(story, orrin_survives(), 8, :drop), 15, :drop)
   expect follow(story, early)[14].told.is_empty()
-  expect follow(story, bridged(early, 12))[14].fate == :as_written
+  var saved = bridged(early, 12)
+  expect follow(story, saved)[14].fate == :as_written
+
+  // The scene now relies on that earlier answer, so revising that has to ask about it afresh.
+  saved.reopen(follow(story, saved), 12)
+  expect follow(story, saved)[14].fate == :in_doubt
 }

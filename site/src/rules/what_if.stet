@@ -3,6 +3,7 @@ import json { Json }
 import ./change { Change }
 import ./choices { Choice }
 import ./facts { SceneId }
+import ./steps { Step }
 
 // `relied_on` has every earlier scene whose fate the answer took for granted, however indirectly.
 pub data Answer { choice: Choice, relied_on: List<SceneId> }
@@ -11,27 +12,35 @@ pub data WhatIf { id: Int, change: Change, answers: Map<SceneId, Answer> = Map()
 
 pub WhatIf is Json
 
-// The answers that relied on this scene are gone, and those about other scenes are as they were.
-pub spec fn is_revised(before: WhatIf, after: WhatIf, scene: SceneId) -> Bool {
-  every id: SceneId {
-    id == scene
-      or if before.answers.get(id) is some(answer) and not answer.relied_on.has(scene) {
-        after.answers.get(id) == answer
-      } else {
-        not after.answers.has(id)
-      }
+// No other scene that relied on this one, in this timeline, has an answer any more.
+pub spec fn is_revised(what_if: WhatIf, timeline: [Step], scene: SceneId) -> Bool {
+  every step in timeline {
+    if step.relies_on.has(scene) and step.original.id != scene {
+      not what_if.answers.has(step.original.id)
+    }
   }
 }
 
-pub fn WhatIf.reopen(edit self, scene: SceneId) {
-  claim is_revised(old self, self, scene) and not @answers.has(scene)
+// Takes back the answer about a scene, and each answer that relied on it. Answers that have lapsed
+// go too, or one could come back into force without the writer being asked.
+pub fn WhatIf.reopen(edit self, timeline: [Step], scene: SceneId) {
+  claim is_revised(self, timeline, scene) and not @answers.has(scene)
+  claim every id, answer in old @answers {
+    if id != scene and outlasts(timeline, id, scene) { @answers.get(id) == answer }
+  }
 
-  @answers.retain((id, answer) => id != scene and not answer.relied_on.has(scene))
+  @answers.retain((id, _) => id != scene and outlasts(timeline, id, scene))
 }
 
-pub fn WhatIf.record(edit self, scene: SceneId, answer: Answer) {
-  claim is_revised(old self, self, scene) and @answers.get(scene) == answer
+pub fn outlasts(timeline: [Step], id: SceneId, revised: SceneId) -> Bool {
+  timeline.all(
+    step => step.original.id != id or (step.fate is :settled(_) and not step.relies_on.has(revised))
+  )
+}
 
-  @reopen(scene)
+pub fn WhatIf.record(edit self, timeline: [Step], scene: SceneId, answer: Answer) {
+  claim is_revised(self, timeline, scene) and @answers.get(scene) == answer
+
+  @reopen(timeline, scene)
   @answers[scene] = answer
 }

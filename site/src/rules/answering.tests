@@ -1,0 +1,81 @@
+import ./generated { Writer }
+import ./scenes { Scene }
+import ./steps { Step }
+
+// A plain model of a story's world, which shares no code with the rules.
+type World {
+  dead: Set<Name> = Set(),
+  holders: Map<Name, Name> = Map(),
+  known: Set<(Name, Name)> = Set(),
+  past: Set<SceneId> = Set(),
+}
+
+fn World.has(self, fact: Fact) -> Bool {
+  match fact {
+    :alive(person) => not @dead.has(person)
+    :dead(person) => @dead.has(person)
+    :holds(person, object) => @holders.get(object) == person
+    :unclaimed(object) => not @holders.has(object)
+    :knows(person, secret) => @known.has((person, secret))
+    :unaware(person, secret) => not @known.has((person, secret))
+    :happened(id) => @past.has(id)
+  }
+}
+
+fn World.play(edit self, scene: Scene) {
+  @past.add(scene.id)
+  for outcome in scene.outcomes {
+    match outcome {
+      :alive(person) => _ = @dead.swap_remove(person)
+      :dead(person) => _ = @dead.add(person)
+      :holds(person, object) => @holders[object] = person
+      :unclaimed(object) => _ = @holders.swap_remove(object)
+      :knows(person, secret) => _ = @known.add((person, secret))
+      :unaware(person, secret) => _ = @known.swap_remove((person, secret))
+      :happened(id) => _ = @past.add(id)
+    }
+  }
+}
+
+fn expect_continuity(timeline_steps: [Step]) {
+  var world = World {}
+  for scene in timeline_steps.flat_map(step => step.told) {
+    expect scene.needs.all(need => world.has(need))
+    expect scene.cast.all(person => not world.dead.has(person))
+    world.play(scene)
+  }
+}
+
+test "suggested answers, given in any order, keep the story whole" (seed: u64) {
+  set_time_limit(120s)
+  var writer = Writer(seed)
+  story = writer.invent_saga()
+  var draft = WhatIf { id: 1, change: writer.invent_change(story) }
+  for _ in 0..10 {
+    before = follow(story, draft)
+    expect_continuity(before)
+
+    // Nothing is asked for a reason other than the change, and no scene waits for ever.
+    expect before.all(step => not step.is_open() or step.relies_on.has(draft.change.scene))
+    expect before.any(step => step.is_open()) == before.any(step => step.fate is :in_doubt)
+
+    questions = before.filter(step => step.fate is :in_doubt | :settled(_))
+    if questions.is_empty() { return }
+    step = writer.pick(questions)
+    id = step.original.id
+    if step.fate is :settled(_) { draft.reopen(before, id) }
+
+    choice = writer.choose(story, step.original, revised_history(story, before[..id - 1]))
+    draft = answered(story, draft, id, choice) catch refusal {
+      // A suggestion is only refused out of turn, when it draws on an earlier scene that's open.
+      expect before[..id - 1].any(it => it.is_open() and refusal == :unsettled(it.original.id))
+      continue
+    }
+
+    after = follow(story, draft)
+    expect after[id - 1].fate == :settled(choice) and after[..id - 1] == before[..id - 1]
+    for at, other in before {
+      if other.relies_on.has(id) { expect after[at].fate is not :settled(_) }
+    }
+  }
+}
