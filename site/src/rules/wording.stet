@@ -1,0 +1,154 @@
+// Facts, changes and refusals, in the words that a writer reads.
+import unicode
+import ./answering { Refusal }
+import ./change { Change, Obstacle }
+import ./choices { Cause, Choice }
+import ./facts { Fact, SceneId, holder_of }
+import ./recasting { Swap }
+import ./saga { Saga }
+
+// Gives "a", "a and b" or "a, b and c".
+pub fn listed(items: [Text]) -> Text {
+  if items.size < 2 { return items.join("") }
+  "{items[..items.size - 1].join(", ")} and {items[items.size - 1]}"
+}
+
+pub fn capitalized(text: Str) -> Text {
+  for first in text.chars {
+    return "{unicode.upper_char(first)}{text[first.utf8_size()..]}"
+  }
+
+  ""
+}
+
+pub fn quoted(saga: Saga, id: SceneId) -> Text {
+  if saga.scene(id) is some(scene) { "“{scene.title}”" } else { "a deleted scene" }
+}
+
+pub fn as_need(saga: Saga, fact: Fact) -> Text {
+  match fact {
+    :alive(person) => "{person} is alive"
+    :dead(person) => "{person} is dead"
+    :holds(person, object) => "{person} has {object}"
+    :unclaimed(object) => "Nobody has {object}"
+    :knows(person, secret) => "{person} knows {secret}"
+    :unaware(person, secret) => "{person} doesn't know {secret}"
+    :happened(id) => "{capitalized(quoted(saga, id))} has happened"
+  }
+}
+
+pub fn as_outcome(saga: Saga, fact: Fact) -> Text {
+  match fact {
+    :alive(person) => "{person} returns"
+    :dead(person) => "{person} dies"
+    :holds(person, object) => "{person} gets {object}"
+    :unclaimed(object) => "{capitalized(object)} is left behind"
+    :knows(person, secret) => "{person} learns {secret}"
+    :unaware(person, secret) => "{person} forgets {secret}"
+    :happened(id) => "{quoted(saga, id)} happens"
+  }
+}
+
+// What is so instead of a need that this history doesn't meet.
+pub fn instead(need: Fact, history: [Fact]) -> Text {
+  match need {
+    :alive(person) => "{person} is dead"
+    :dead(person) => "{person} is alive"
+    :holds(_, object) | :unclaimed(object) => "{holder_of(history, object) else "Nobody"} has it"
+    :knows(person, _) => "{person} doesn't know"
+    :unaware(person, _) => "{person} already knows"
+    :happened(_) => "It hasn't happened"
+  }
+}
+
+// The subject and the past participle of an outcome.
+fn in_the_past(saga: Saga, fact: Fact) -> (Text, Text) {
+  match fact {
+    :alive(person) => (person, "returned")
+    :dead(person) => (person, "died")
+    :holds(person, object) => (person, "come by {object}")
+    :unclaimed(object) => (object, "been left behind")
+    :knows(person, secret) => (person, "learned {secret}")
+    :unaware(person, secret) => (person, "forgotten {secret}")
+    :happened(id) => (quoted(saga, id), "happened")
+  }
+}
+
+pub fn question(saga: Saga, change: Change) -> Text {
+  :goes_differently(struck, added) =
+    change.twist else return "What if {quoted(saga, change.scene)} had never happened?"
+
+  place = if saga.scene(change.scene) is some(scene) {
+    "chapter {scene.chapter}"
+  } else {
+    "a deleted scene"
+  }
+
+  if added.is_empty() and struck[..] is [:dead(person)] {
+    return "What if {person} had survived {place}?"
+  }
+
+  var clauses = List<Text>()
+  for fact in struck {
+    (subject, deed) = in_the_past(saga, fact)
+    clauses.push(if fact is :dead(_) { "{subject} had lived" } else { "{subject} hadn't {deed}" })
+  }
+
+  for fact in added {
+    (subject, deed) = in_the_past(saga, fact)
+    clauses.push("{subject} had {deed}")
+  }
+
+  "What if {listed(clauses)} in {place}?"
+}
+
+pub fn swaps_text(swaps: [Swap]) -> Text {
+  if swaps is [first, second] and first.from == second.to and first.to == second.from {
+    return "{first.from} and {first.to} trade places"
+  }
+
+  listed(swaps.map(swap => "{swap.to} takes {swap.from}'s part"))
+}
+
+pub fn choice_text(saga: Saga, choice: Choice) -> Text {
+  match choice {
+    :drop => "It's cut from the story."
+    :recast(swaps) => "{swaps_text(swaps)}."
+    :supply(causes) => "It now follows from {causes_text(saga, causes)}."
+  }
+}
+
+fn causes_text(saga: Saga, causes: [Cause]) -> Text {
+  var phrases = List<Text>()
+  for cause in causes {
+    if cause.source is :earlier_scene(id) and not phrases.has(quoted(saga, id)) {
+      phrases.push(quoted(saga, id))
+    }
+  }
+
+  match causes.count(cause => cause.source is :new_scene(_)) {
+    0 => {}
+    1 => phrases.push("a new scene")
+    several => phrases.push("{several} new scenes")
+  }
+
+  listed(phrases)
+}
+
+pub fn refusal_text(saga: Saga, refusal: Refusal) -> Text {
+  match refusal {
+    :not_asked => "This scene isn't in doubt any more."
+    :two_parts(person) => "{person} can't play two parts at once."
+    :lacks(need) => "That would need this to be so, and it isn't: {as_need(saga, need)}."
+    :unsettled(id) => "That depends on {quoted(saga, id)}, so settle that scene first."
+  }
+}
+
+pub fn obstacle_text(saga: Saga, obstacle: Obstacle) -> Text {
+  match obstacle {
+    :scene_is_gone => "The scene that this changed is no longer in the story."
+    :plot_holes => "The original story has plot holes, which have to be mended first."
+    :changes_nothing => "That leaves the scene ending just as it does in the original."
+    :impossible(need) => "That would need this to be so, and it isn't: {as_need(saga, need)}."
+  }
+}
