@@ -20,6 +20,12 @@ pub data Step {
 
 pub fn Step.is_open(self) -> Bool { @fate is :in_doubt | :waiting }
 
+// The scene as it's now told, or the original if it isn't.
+pub fn Step.scene(self) -> Scene { @told.last() else @original }
+
+// The new scenes that lead up to it.
+pub fn Step.bridges(self) -> [Scene] { @told[..max(@told.size - 1, 0)] }
+
 pub fn Step.decides(self, topic: Topic) -> Bool { @told.any(scene => scene.bears_on(topic)) }
 
 // A step also matters to a topic if it would have decided it, and now doesn't.

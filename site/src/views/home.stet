@@ -1,0 +1,87 @@
+// The first screen, where a writer picks a change to follow.
+import router
+import ../rules/change { Change, suggested_changes }
+import ../rules/outline { mark_of }
+import ../rules/steps { Step }
+import ../rules/timeline { follow }
+import ../rules/what_if { WhatIf }
+import ../rules/wording { question }
+import ../store
+
+fn begin(chosen: Change) {
+  store.change(book => book.begin(chosen))
+  router.push("/?what_if={store.book.last_id}")
+}
+
+pub view Home() {
+  live suggestions = suggested_changes(store.saga)
+
+  <main class="screen">
+    <hgroup class="opening">
+      <p class="kicker">{store.saga.title}</p>
+      <h1>"Pull one thread. " <em>"See what unravels."</em></h1>
+      <p class="lead">
+        "Alter a single event, and settle each later scene that it puts in doubt. "
+        "You'll end with a timeline that holds together, and a list of the scenes to write."
+      </p>
+    </hgroup>
+    if not store.book.what_ifs.is_empty() {
+      <section>
+        <h2>"Your what-ifs"</h2>
+        <ul class="tiles saved">
+          for draft in store.book.what_ifs.reversed() key draft.id { <Saved draft={draft}/> }
+        </ul>
+      </section>
+    }
+    if not @suggestions.is_empty() {
+      <section>
+        <h2>"Questions to start with"</h2>
+        <ul class="tiles suggested">
+          for at, suggestion in @suggestions key at { <Suggestion suggestion={suggestion}/> }
+        </ul>
+      </section>
+    }
+  </main>
+}
+
+view Suggestion(suggestion: Change) {
+  live followed = follow(store.saga, WhatIf { id: 0, change: suggestion })
+  live title = question(store.saga, suggestion)
+
+  <li class="tile">
+    <button class="plain tile-title" on.click={begin(suggestion)}>{@title}</button>
+    <Strip followed={@followed}/>
+    <small>
+      "Endangers {@followed.count(step => step.is_open()).with_noun("scene", "scenes")}"
+    </small>
+  </li>
+}
+
+view Saved(draft: WhatIf) {
+  live followed = follow(store.saga, draft)
+  live open = @followed.count(step => step.is_open())
+  live title = question(store.saga, draft.change)
+
+  <li class="tile">
+    <a class="tile-title" href="/?what_if={draft.id}">{@title}</a>
+    if draft.change.obstacle(store.saga) is none {
+      <Strip followed={@followed}/>
+      <small>
+        if @open == 0 {
+          "Ready to write"
+        } else {
+          "{@open.with_noun("scene", "scenes")} still in danger"
+        }
+      </small>
+    } else {
+      <small>"Doesn't fit the story as it is now"</small>
+    }
+  </li>
+}
+
+// A whole timeline in miniature, with a tick for each original scene.
+view Strip(followed: [Step]) {
+  <div class="strip" aria-hidden="true">
+    for step in followed key step.original.id { <span class="is-{mark_of(step.fate).name}"></span> }
+  </div>
+}

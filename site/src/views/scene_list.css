@@ -1,0 +1,19 @@
+.timeline h3 { margin: 0.7rem 0 0.15rem; color: var(--muted-foreground); }
+ol { margin: 0; padding: 0; list-style: none; }
+li { position: relative; margin: 0 0 0 5px; padding-left: 0.7rem; border-left: 2px solid var(--border); }
+
+li::before {
+  content: "";
+  position: absolute;
+  top: 0.7rem;
+  left: -6px;
+  width: 10px;
+  height: 10px;
+  border-radius: 50%;
+  background: var(--tone);
+}
+
+.title { font: 1.05rem/1.35 var(--font-heading); }
+.is-dropped .title { color: var(--muted-foreground); text-decoration: line-through; }
+.is-new_scene .title { font-style: italic; }
+.is-waiting::before, .is-dropped::before { border: 2px solid var(--tone); background: var(--paper); }

@@ -1,0 +1,20 @@
+// The revised timeline, chapter by chapter.
+import ../rules/facts { SceneId }
+import ../rules/outline { Entry, chapters }
+
+pub view SceneList(all: [Entry]) {
+  <section class="timeline">
+    <h2>"The revised timeline"</h2>
+    for chapter in chapters(all) {
+      <h3 class="kicker">"Chapter {chapter.number}"</h3>
+      <ol>
+        for at, entry in chapter.entries key at {
+          <li class="is-{entry.mark.name}">
+            <span class="title">{entry.scene.title}</span>
+            if entry.mark != :as_written { <span class="mark">{entry.mark.label}</span> }
+          </li>
+        }
+      </ol>
+    }
+  </section>
+}
