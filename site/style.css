@@ -59,3 +59,32 @@ hgroup { display: grid; gap: 0.3rem; }
   font: 500 0.78rem/1.5 var(--font-sans);
   white-space: nowrap;
 }
+
+.leaf {
+  display: grid;
+  grid-template-columns: minmax(0, 1fr);
+  gap: 1rem;
+  padding: 1.2rem clamp(1rem, 2.5vw, 1.7rem) 1.5rem;
+  border: 1px solid var(--border);
+  border-top: 3px solid var(--tone, var(--primary));
+  border-radius: 4px 4px 12px 12px;
+  background: var(--sheet);
+  box-shadow: var(--lift);
+}
+
+@media (prefers-reduced-motion: no-preference) {
+  .leaf { animation: arrive 0.25s ease-out; }
+}
+
+@keyframes arrive { from { opacity: 0.3; translate: 0 6px; } }
+
+.fields { display: grid; grid-template-columns: repeat(auto-fill, minmax(10rem, 1fr)); gap: 0.7rem; }
+.preview { padding-left: 0.9rem; border-left: 2px solid var(--tone); font: 1.08rem/1.45 var(--font-heading); }
+.cause { display: grid; grid-template-columns: minmax(0, 1fr); gap: 0.5rem; min-width: 0; }
+.cause button, .workable button { height: auto; border-radius: 1rem; white-space: normal; }
+
+:is(.cause, .workable) button[aria-pressed="true"] {
+  border-color: var(--foreground);
+  background: var(--foreground);
+  color: var(--sheet);
+}

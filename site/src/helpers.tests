@@ -11,3 +11,15 @@ pub fn save_the_mentor() -> BrowserTab {
 pub fn marked(tab: BrowserTab, mark: Str) -> List<Text> {
   tab.texts(css(".timeline .is-{mark} .title"))
 }
+
+pub fn asked(tab: BrowserTab) -> Text { tab.texts(css("#desk h2")).join("") }
+
+pub fn visit_scene(tab: BrowserTab, title: Str) { tab.click(css(".timeline .title", text: title)) }
+
+// Answers the questions in turn, each with the first suggestion for one of these remedies.
+pub fn settle(tab: BrowserTab, remedies: [Str]) {
+  for remedy in remedies {
+    tab.click(remedy)
+    tab.click("Settle this scene")
+  }
+}

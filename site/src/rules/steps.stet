@@ -101,3 +101,11 @@ pub fn reliance(steps: [Step], scenes: [Scene]) -> List<SceneId> {
   prove every id in ids { ordered.has(id) }
   ordered
 }
+
+// The scenes that have this fate in one timeline of a story, and didn't in an earlier one.
+pub fn newly(fate: Fate, before: [Step], after: [Step]) -> List<SceneId> {
+  already = before.filter(step => step.fate == fate).map(step => step.original.id)
+  after
+    .filter(step => step.fate == fate and not already.has(step.original.id))
+    .map(step => step.original.id)
+}

@@ -17,3 +17,17 @@ li::before {
 .is-dropped .title { color: var(--muted-foreground); text-decoration: line-through; }
 .is-new_scene .title { font-style: italic; }
 .is-waiting::before, .is-dropped::before { border: 2px solid var(--tone); background: var(--paper); }
+
+button {
+  display: flex;
+  align-items: baseline;
+  justify-content: space-between;
+  gap: 0.6rem;
+  width: 100%;
+  padding: 0.3rem 0.5rem;
+  border-radius: 7px;
+  text-align: start;
+}
+
+button:hover, button[aria-current] { background: var(--sheet); }
+button[aria-current] { box-shadow: inset 0 0 0 1px var(--tone); }

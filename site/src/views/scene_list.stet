@@ -2,7 +2,7 @@
 import ../rules/facts { SceneId }
 import ../rules/outline { Entry, chapters }
 
-pub view SceneList(all: [Entry]) {
+pub view SceneList(all: [Entry], current: SceneId?, on.open: SceneId) {
   <section class="timeline">
     <h2>"The revised timeline"</h2>
     for chapter in chapters(all) {
@@ -10,8 +10,14 @@ pub view SceneList(all: [Entry]) {
       <ol>
         for at, entry in chapter.entries key at {
           <li class="is-{entry.mark.name}">
-            <span class="title">{entry.scene.title}</span>
-            if entry.mark != :as_written { <span class="mark">{entry.mark.label}</span> }
+            <button
+              class="plain"
+              aria-current={if current == entry.original { "step" }}
+              on.click={on.open(entry.original)}
+            >
+              <span class="title">{entry.scene.title}</span>
+              if entry.mark != :as_written { <span class="mark">{entry.mark.label}</span> }
+            </button>
           </li>
         }
       </ol>

@@ -5,6 +5,7 @@ import ../rules/timeline { follow }
 import ../rules/what_if { WhatIf }
 import ../rules/wording { obstacle_text, question }
 import ../store
+import ./scene_card { SceneCard }
 import ./scene_list { SceneList }
 
 pub view Workshop(id: Int) {
@@ -29,11 +30,44 @@ pub view Workshop(id: Int) {
 }
 
 view Revision(draft: WhatIf) {
+  // The scene that the writer went to. Without one, the page visits the first that's in doubt.
+  var opened: SceneId? = none
+
   live steps = follow(store.saga, draft)
   live all = entries(@steps)
+  live position = if @opened is some(id) and store.saga.position(id) is some(at) {
+    some(at)
+  } else {
+    @steps.find_where(step => step.fate is :in_doubt)
+  }
+
+  live current = @position.map(at => @steps[at].original.id)
+
+  fn open(id: SceneId?) {
+    @opened = id
+    Window.focus("desk")
+    Window.scroll_into_view("desk-top")
+  }
 
   <Tally all={@all}/>
-  <SceneList all={@all}/>
+  <div class="workshop">
+    <div id="desk" tabindex="-1">
+      <div id="desk-top"></div>
+      if @position is some(at) {
+        <SceneCard
+          key={at}
+          draft={draft}
+          followed={@steps}
+          at={at}
+          on.open={open(value)}
+          on.done={open(none)}
+        />
+      } else {
+        <h2>"Every scene is settled"</h2>
+      }
+    </div>
+    <SceneList all={@all} current={@current} on.open={open(value)}/>
+  </div>
 }
 
 // How many scenes have each mark, which is also the key to the colors.

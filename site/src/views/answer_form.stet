@@ -1,0 +1,112 @@
+// Asks whether to drop a scene, recast it or supply another cause, and says what would follow.
+import icons { Icon }
+import ../rules/answering { answered }
+import ../rules/bridges { gaps }
+import ../rules/choices { Choice }
+import ../rules/recasting { Swap, workable_recasts }
+import ../rules/saga { Saga }
+import ../rules/steps { Step, newly }
+import ../rules/timeline { follow, revised_history }
+import ../rules/what_if { WhatIf }
+import ../rules/wording { listed, quoted, refusal_text }
+import ../store
+import ./cause_fields { CauseFields, Pick, causes_for }
+import ./recast_fields { RecastFields }
+
+table Remedy | label: Str             | hint: Str                       | tone: Literal {
+  drop       | "Drop it"              | "The story goes on without it." | "is-dropped"
+  recast     | "Recast it"            | "Someone else plays the part."  | "is-recast"
+  supply     | "Supply another cause" | "It comes about another way."   | "is-supplied"
+}
+
+type Verdict = undecided | refused(reason: Text) | accepted(WhatIf)
+
+fn judge(story: Saga, draft: WhatIf, id: Int, choice: Choice?) -> Verdict {
+  updated = answered(story, draft, id, choice else return :undecided) catch refusal {
+    return :refused(refusal_text(story, refusal))
+  }
+
+  :accepted(updated)
+}
+
+pub view AnswerForm(draft: WhatIf, followed: [Step], at: Int, on.done) {
+  live scene = followed[at].original
+  live history = revised_history(store.saga, followed[..at])
+  live recasts = workable_recasts(@scene, store.saga.people, @history)
+  live lacking = gaps(@scene, store.saga.people, @history)
+
+  var remedy: Remedy? = none
+  var swaps: List<Swap> = @recasts.first() else []
+  var picks = @lacking.map(_ => Pick {})
+
+  live choice: Choice? = match @remedy {
+    none => none
+    some(:drop) => Choice.drop
+    some(:recast) => if @swaps.is_empty() { none } else { Choice.recast(@swaps) }
+    some(:supply) => causes_for(@lacking, @picks).map(causes => Choice.supply(causes))
+  }
+
+  live verdict = judge(store.saga, draft, @scene.id, @choice)
+
+  fn settle() {
+    :accepted(updated) = copy @verdict else return
+    store.change(book => book.update(updated))
+    on.done()
+  }
+
+  <form on.submit={settle()}>
+    <div class="remedies" role="group" aria-label="What becomes of this scene?">
+      for offered in Remedy.all {
+        <button
+          type="button"
+          class="plain remedy {offered.tone}"
+          aria-label={offered.label}
+          aria-pressed={@remedy == offered}
+          on.click={@remedy = offered}
+        >
+          <b>
+            match offered {
+              :drop => <Icon name={icons.scissors}/>
+              :recast => <Icon name={icons.drama}/>
+              :supply => <Icon name={icons.feather}/>
+            }
+            {offered.label}
+          </b>
+          <small>{offered.hint}</small>
+        </button>
+      }
+    </div>
+    if @remedy == :recast {
+      <RecastFields scene={@scene} workable={@recasts} swaps={edit @swaps}/>
+    }
+    if @remedy == :supply {
+      for index, gap in @lacking key index {
+        <CauseFields gap={gap} before={followed[..at]} pick={edit @picks[index]}/>
+      }
+    }
+    <div class="verdict">
+      <div role="status">
+        match @verdict {
+          :undecided => <p class="muted">"Make a choice to see what it would lead to."</p>
+          :refused(reason) => <p class="danger">{reason}</p>
+          :accepted(updated) => <Forecast before={followed} after={follow(store.saga, updated)}/>
+        }
+      </div>
+      <button class="primary" disabled={@verdict is not :accepted(_)}>"Settle this scene"</button>
+    </div>
+  </form>
+}
+
+view Forecast(before: [Step], after: [Step]) {
+  live saved = newly(:as_written, before, after).map(id => quoted(store.saga, id))
+  live doubted = newly(:in_doubt, before, after).map(id => quoted(store.saga, id))
+
+  if not @saved.is_empty() {
+    <p><b class="is-new_scene">"Saves"</b>" {listed(@saved)}."</p>
+  }
+  if @doubted.is_empty() {
+    <p>"Raises no new questions."</p>
+  } else {
+    <p><b class="is-in_doubt">"Puts in doubt"</b>" {listed(@doubted)}."</p>
+  }
+}

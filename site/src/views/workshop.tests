@@ -1,0 +1,98 @@
+import test_tabs { css }
+import ../helpers { asked, marked, save_the_mentor, settle, visit_scene }
+
+with test_tabs
+
+const supply = "Supply another cause"
+
+test "the page visits each endangered scene in order, and no other" {
+  tab = save_the_mentor()
+  var visited = List<Text>()
+  while tab.is_visible("Drop it") {
+    visited.push(asked(tab))
+    settle(tab, [supply])
+  }
+
+  expect visited == [
+    "A boat burial for Orrin",
+    "Nessa swears revenge",
+    "A voice in the flame",
+    "A light for Orrin",
+  ]
+  expect asked(tab) == "Every scene is settled" and marked(tab, "as_written").size == 19
+}
+
+test "a question says what's missing and why, and what each choice would lead to" {
+  tab = save_the_mentor()
+  expect tab.texts(css(".doubt dd"))
+    == ["Orrin is dead", "Orrin is alive", "The stand on the causeway The change"]
+  expect tab.is_disabled("Settle this scene")
+  tab.click("Drop it")
+  expect tab.texts(css(".verdict p")) == [
+    "Puts in doubt “Nessa lights the marsh road”, “A voice in the flame” and “Calder takes the night watch”.",
+  ]
+  tab.click(supply)
+  expect tab.texts(css(".verdict p")) == [
+    "Saves “Nessa lights the marsh road” and “Calder takes the night watch”.",
+    "Puts in doubt “A voice in the flame”.",
+  ]
+}
+
+test "a part can only go to someone who has the object that it needs" {
+  tab = save_the_mentor()
+  settle(tab, ["Drop it", "Drop it"])
+  tab.click("Recast it")
+  expect tab.texts(css(".workable button")) == ["Orrin takes Nessa's part"]
+  tab.type("Nessa's part", "Bryn")
+  expect tab.is_visible("That would need this to be so, and it isn't: Bryn has the Tide Lantern.")
+  expect tab.is_disabled("Settle this scene")
+  tab.type("Nessa's part", "Pike")
+  expect tab.is_visible("Pike can't play two parts at once.")
+  settle(tab, ["Orrin takes Nessa's part"])
+  expect marked(tab, "recast") == ["Orrin lights the marsh road"]
+}
+
+test "an earlier scene can be the new cause, but not one that was dropped" {
+  tab = save_the_mentor()
+  settle(tab, ["Drop it"])
+  tab.click(supply)
+  tab.click("An earlier scene is reason enough")
+  expect tab.is_disabled("Settle this scene") and tab.count(css(".cause option")) == 1 + 7
+  tab.type("Earlier scene", "The stand on the causeway")
+  tab.click("Settle this scene")
+  visit_scene(tab, "Nessa swears revenge")
+  expect tab.is_visible("It now follows from “The stand on the causeway”.")
+  expect marked(tab, "new_scene").is_empty()
+}
+
+test "a double click settles one scene" {
+  tab = save_the_mentor()
+  tab.click("Drop it")
+  tab.double_click("Settle this scene")
+  expect marked(tab, "dropped") == ["A boat burial for Orrin"]
+}
+
+test "revising an answer reopens the scenes that the page said it would" {
+  tab = save_the_mentor()
+  settle(tab, ["Drop it", "Drop it", "Recast it"])
+  visit_scene(tab, "A boat burial for Orrin")
+  expect tab.texts(css(".links button")) == ["Orrin lights the marsh road"]
+  tab.click("Revise this answer")
+  expect asked(tab) == "A boat burial for Orrin" and marked(tab, "recast").is_empty()
+  expect marked(tab, "dropped") == ["Nessa swears revenge"]
+  settle(tab, ["Drop it"])
+  expect asked(tab) == "Nessa lights the marsh road"
+}
+
+test "a scene that's untouched or waiting can be read, but isn't asked about" {
+  tab = save_the_mentor()
+  visit_scene(tab, "Bryn picks a pocket")
+  expect tab.texts(css(".particulars dd"))
+    == ["Bryn and Ysolde", "Ysolde has the Vault Key", "Bryn gets the Vault Key"]
+  expect not tab.is_visible("Drop it")
+  visit_scene(tab, "The duel at the weir")
+  expect tab.texts(css(".links button")) == ["A boat burial for Orrin", "Nessa swears revenge"]
+  expect not tab.is_visible("Drop it")
+  tab.click("Carry on")
+  expect tab.is_visible("Drop it")
+}
