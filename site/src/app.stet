@@ -1,5 +1,6 @@
 import icons { Icon }
 import site
+import widgets/tooltips
 import ./store
 import ./views/home { Home }
 import ./views/workshop { Workshop }
@@ -16,5 +17,6 @@ view Page(what_if: Int? = none) at "/" {
       </nav>
     </header>
     if what_if is some(id) { <Workshop key={id} id={id}/> } else { <Home/> }
+    <tooltips.Tooltips/>
   </div>
 }

@@ -4,15 +4,15 @@ import ./saga { Saga }
 import ./scenes { Scene }
 import ./steps { Fate, Step }
 
-pub table Mark | label: Str   | is_told: Bool {
-  as_written   | "As written" | true
-  altered      | "The change" | true
-  in_doubt     | "In doubt"   | false
-  waiting      | "At risk"    | false
-  recast       | "Recast"     | true
-  supplied     | "New cause"  | true
-  new_scene    | "New scene"  | true
-  dropped      | "Dropped"    | false
+pub table Mark | label: Str {
+  as_written   | "As written"
+  altered      | "The change"
+  in_doubt     | "In doubt"
+  waiting      | "At risk"
+  recast       | "Recast"
+  supplied     | "New cause"
+  new_scene    | "New scene"
+  dropped      | "Dropped"
 }
 
 pub fn mark_of(fate: Fate) -> Mark {
@@ -28,14 +28,14 @@ pub fn mark_of(fate: Fate) -> Mark {
 }
 
 // For a new scene, `original` is the scene that it leads up to.
-pub data Entry { original: SceneId, scene: Scene, mark: Mark }
+pub data Entry { original: SceneId, scene: Scene, mark: Mark, is_told: Bool = true }
 
 pub fn entries(timeline: [Step]) -> List<Entry> {
   var found = List<Entry>()
   for step in timeline {
     original = step.original.id
     for scene in step.bridges() { found.push(Entry { original, scene, mark: :new_scene }) }
-    found.push(Entry { original, scene: step.scene(), mark: mark_of(step.fate) })
+    found.push(Entry { original, scene: step.scene(), mark: mark_of(step.fate), is_told: not step.told.is_empty() })
   }
 
   found

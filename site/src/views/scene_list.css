@@ -14,7 +14,7 @@ li::before {
 }
 
 .title { font: 1.05rem/1.35 var(--font-heading); }
-.is-dropped .title { color: var(--muted-foreground); text-decoration: line-through; }
+:is(.is-dropped, .is-altered.untold) .title { color: var(--muted-foreground); text-decoration: line-through; }
 .is-new_scene .title { font-style: italic; }
 .is-waiting::before, .is-dropped::before { border: 2px solid var(--tone); background: var(--paper); }
 

@@ -9,7 +9,7 @@ pub view SceneList(all: [Entry], current: SceneId?, on.open: SceneId) {
       <h3 class="kicker">"Chapter {chapter.number}"</h3>
       <ol>
         for at, entry in chapter.entries key at {
-          <li class="is-{entry.mark.name}">
+          <li class="is-{entry.mark.name}" class.untold={not entry.is_told}>
             <button
               class="plain"
               aria-current={if current == entry.original { "step" }}

@@ -1,4 +1,4 @@
-.tally { display: flex; flex-wrap: wrap; gap: 0.4rem; margin: -0.8rem 0 -0.4rem; padding: 0; }
+.tally { display: flex; flex-wrap: wrap; gap: 0.4rem; margin: 0; padding: 0; }
 .tally li { margin: 0; }
 
 .workshop { display: grid; grid-template-columns: minmax(0, 1fr) 24rem; align-items: start; gap: 2rem; }

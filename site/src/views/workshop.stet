@@ -1,12 +1,14 @@
 // The screen on which one what-if is followed through the story.
 import ../rules/facts { SceneId }
 import ../rules/outline { Entry, Mark, entries }
+import ../rules/storylines { ripples, thread_of }
 import ../rules/timeline { follow }
 import ../rules/what_if { WhatIf }
 import ../rules/wording { obstacle_text, question }
 import ../store
 import ./scene_card { SceneCard }
 import ./scene_list { SceneList }
+import ./story_map { StoryMap }
 
 pub view Workshop(id: Int) {
   <main class="screen">
@@ -42,6 +44,8 @@ view Revision(draft: WhatIf) {
   }
 
   live current = @position.map(at => @steps[at].original.id)
+  live arcs = ripples(@steps)
+  live at_issue = if @position is some(at) { @steps[at].doubts.filter_map(thread_of).first() } else { none }
 
   fn open(id: SceneId?) {
     @opened = id
@@ -49,7 +53,9 @@ view Revision(draft: WhatIf) {
     Window.scroll_into_view("desk-top")
   }
 
-  <Tally all={@all}/>
+  <StoryMap all={@all} arcs={@arcs} current={@current} at_issue={@at_issue} on.open={open(value)}>
+    <Tally all={@all}/>
+  </StoryMap>
   <div class="workshop">
     <div id="desk" tabindex="-1">
       <div id="desk-top"></div>
