@@ -11,6 +11,7 @@
 }
 
 body, .shell, .shell > header { background: var(--paper); }
+.shell > header { padding-inline: max(clamp(0.9rem, 3vw, 2rem), 50% - 38rem); }
 
 /* Each mark that a scene can have has a tone, which is the same wherever the scene is drawn. */
 .is-as_written { --tone: light-dark(#6b635b, #aaa19b); }
@@ -36,7 +37,7 @@ body, .shell, .shell > header { background: var(--paper); }
 
 .screen :is(h1, h2, h3, h4, p) { margin: 0; }
 .screen h1 { font-size: clamp(1.7rem, 3.4vw, 2.4rem); font-weight: 400; line-height: 1.15; }
-.screen h2, dialog h2 { font-size: 1.5rem; font-weight: 400; line-height: 1.2; }
+.screen h2, dialog h2 { font: 1.5rem/1.2 var(--font-heading); }
 .screen > section > h2 { margin-bottom: 0.7rem; }
 hgroup { display: grid; gap: 0.3rem; }
 

@@ -33,7 +33,13 @@ fn bridge(title: Str, cast: [Name], needs: [Fact], outcome: Fact) -> Scene {
 }
 
 fn bridges_to(need: Fact, scene: Scene, people: [Name], history: [Fact]) -> List<Scene> {
-  new_reason = Scene { id: bridge_id, chapter: 0, title: "A new reason for “{scene.title}”" }
+  new_reason = Scene {
+    id: bridge_id,
+    chapter: 0,
+    title: "A new reason for “{scene.title}”",
+    cast: scene.cast.filter(person => is_true(history, :alive(person))),
+  }
+
   match need {
     :happened(_) => [new_reason]
     :knows(person, _) if is_true(history, :dead(person)) => []

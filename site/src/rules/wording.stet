@@ -99,7 +99,7 @@ pub fn question(saga: Saga, change: Change) -> Text {
     clauses.push("{subject} had {deed}")
   }
 
-  "What if {listed(clauses)} in {place}?"
+  "What if, in {place}, {listed(clauses)}?"
 }
 
 pub fn swaps_text(swaps: [Swap]) -> Text {

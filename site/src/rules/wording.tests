@@ -10,7 +10,7 @@ fn asked(struck: List<Fact>, added: List<Fact>) -> Text {
 test "a change is put as a question" {
   expect asked([:dead("Orrin")], []) == "What if Orrin had survived chapter 3?"
   expect asked([:dead("Orrin")], [:dead("Nessa")])
-    == "What if Orrin had lived and Nessa had died in chapter 3?"
+    == "What if, in chapter 3, Orrin had lived and Nessa had died?"
   expect question(drowned_bell(), Change { scene: 3, twist: :never_happens })
     == "What if “Ysolde hires a spy” had never happened?"
 }

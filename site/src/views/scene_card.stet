@@ -32,7 +32,7 @@ pub view SceneCard(draft: WhatIf, followed: [Step], at: Int, on.open: SceneId, o
     match step.fate {
       :as_written | :altered => <Particulars step={step}/>
       :in_doubt => <AnswerForm
-        key={(step.original.id, step.doubts, step.relies_on)}
+        key={step.doubts}
         draft={draft}
         followed={followed}
         at={at}
