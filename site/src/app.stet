@@ -1,5 +1,6 @@
 import icons { Icon }
 import site
+import widgets/toasts
 import widgets/tooltips
 import ./store
 import ./views/home { Home }
@@ -17,6 +18,7 @@ view Page(what_if: Int? = none) at "/" {
       </nav>
     </header>
     if what_if is some(id) { <Workshop key={id} id={id}/> } else { <Home/> }
+    <toasts.ToastList/>
     <tooltips.Tooltips/>
   </div>
 }

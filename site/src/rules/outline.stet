@@ -35,7 +35,12 @@ pub fn entries(timeline: [Step]) -> List<Entry> {
   for step in timeline {
     original = step.original.id
     for scene in step.bridges() { found.push(Entry { original, scene, mark: :new_scene }) }
-    found.push(Entry { original, scene: step.scene(), mark: mark_of(step.fate), is_told: not step.told.is_empty() })
+    found.push(Entry {
+      original,
+      scene: step.scene(),
+      mark: mark_of(step.fate),
+      is_told: not step.told.is_empty(),
+    })
   }
 
   found

@@ -46,6 +46,7 @@ pub fn columns(saga: Saga, all: [Entry], thread: Thread?) -> List<Column> {
       after: after[lane],
       is_present: entry.scene.cast.has(saga.people[lane]),
     })
+
     found.push(Column { entry, cells })
     before = after
   }
@@ -61,7 +62,9 @@ pub fn ripples(timeline: [Step]) -> List<Ripple> {
   for at, step in timeline {
     to = (column_of.last() else -1) + 1 + step.bridges().size
     column_of.push(to)
-    for source in distinct(step.doubts.filter_map(need => sources(timeline[..at], need.topic()).max())) {
+    for source in distinct(
+      step.doubts.filter_map(need => sources(timeline[..at], need.topic()).max())
+    ) {
       found.push(Ripple { from: column_of[source], to, mark: mark_of(step.fate) })
     }
   }

@@ -6,6 +6,7 @@ import ../rules/timeline { follow }
 import ../rules/what_if { WhatIf }
 import ../rules/wording { obstacle_text, question }
 import ../store
+import ./advice_card { AdviceCard }
 import ./scene_card { SceneCard }
 import ./scene_list { SceneList }
 import ./story_map { StoryMap }
@@ -45,7 +46,11 @@ view Revision(draft: WhatIf) {
 
   live current = @position.map(at => @steps[at].original.id)
   live arcs = ripples(@steps)
-  live at_issue = if @position is some(at) { @steps[at].doubts.filter_map(thread_of).first() } else { none }
+  live at_issue = if @position is some(at) {
+    @steps[at].doubts.filter_map(thread_of).first()
+  } else {
+    none
+  }
 
   fn open(id: SceneId?) {
     @opened = id
@@ -69,7 +74,11 @@ view Revision(draft: WhatIf) {
           on.done={open(none)}
         />
       } else {
-        <h2>"Every scene is settled"</h2>
+        <AdviceCard
+          title={question(store.saga, draft.change)}
+          followed={@steps}
+          on.open={open(value)}
+        />
       }
     </div>
     <SceneList all={@all} current={@current} on.open={open(value)}/>

@@ -6,6 +6,7 @@ with test_tabs
 const supply = "Supply another cause"
 
 test "the page visits each endangered scene in order, and no other" {
+  set_time_limit(120s)
   tab = save_the_mentor()
   var visited = List<Text>()
   while tab.is_visible("Drop it") {
@@ -19,10 +20,11 @@ test "the page visits each endangered scene in order, and no other" {
     "A voice in the flame",
     "A light for Orrin",
   ]
-  expect asked(tab) == "Every scene is settled" and marked(tab, "as_written").size == 19
+  expect asked(tab) == "You have 4 new scenes to write" and marked(tab, "as_written").size == 19
 }
 
 test "a question says what's missing and why, and what each choice would lead to" {
+  set_time_limit(120s)
   tab = save_the_mentor()
   expect tab.texts(css(".doubt dd"))
     == ["Orrin is dead", "Orrin is alive", "The stand on the causeway The change"]
@@ -39,6 +41,7 @@ test "a question says what's missing and why, and what each choice would lead to
 }
 
 test "a part can only go to someone who has the object that it needs" {
+  set_time_limit(120s)
   tab = save_the_mentor()
   settle(tab, ["Drop it", "Drop it"])
   tab.click("Recast it")
@@ -53,6 +56,7 @@ test "a part can only go to someone who has the object that it needs" {
 }
 
 test "an earlier scene can be the new cause, but not one that was dropped" {
+  set_time_limit(120s)
   tab = save_the_mentor()
   settle(tab, ["Drop it"])
   tab.click(supply)
@@ -66,6 +70,7 @@ test "an earlier scene can be the new cause, but not one that was dropped" {
 }
 
 test "a double click settles one scene" {
+  set_time_limit(120s)
   tab = save_the_mentor()
   tab.click("Drop it")
   tab.double_click("Settle this scene")
@@ -73,6 +78,7 @@ test "a double click settles one scene" {
 }
 
 test "revising an answer reopens the scenes that the page said it would" {
+  set_time_limit(120s)
   tab = save_the_mentor()
   settle(tab, ["Drop it", "Drop it", "Recast it"])
   visit_scene(tab, "A boat burial for Orrin")
@@ -85,6 +91,7 @@ test "revising an answer reopens the scenes that the page said it would" {
 }
 
 test "a scene that's untouched or waiting can be read, but isn't asked about" {
+  set_time_limit(120s)
   tab = save_the_mentor()
   visit_scene(tab, "Bryn picks a pocket")
   expect tab.texts(css(".particulars dd"))

@@ -1,0 +1,175 @@
+// What a writer has to do to tell a revised story.
+import ./facts { Fact, Name, SceneId, holder_of, is_true }
+import ./outline { Entry, chapters, entries }
+import ./saga { Saga }
+import ./scenes { Scene, history_after }
+import ./steps { Step }
+import ./timeline { revised_history }
+import ./wording { as_outcome, capitalized, choice_text, listed }
+
+// `original` is the scene to go to, to see or revise the decision behind the job.
+pub data Job { original: SceneId, title: Text, note: Text = "", details: List<Text> = [] }
+
+pub data Advice {
+  to_write: List<Job>,
+  to_rework: List<Job>,
+  to_cut: List<Job>,
+  loose_ends: List<Text>,
+}
+
+pub fn advise(saga: Saga, timeline: [Step]) -> Advice {
+  all = entries(timeline)
+  var to_write = List<Job>()
+  for at, entry in all {
+    if entry.mark == :new_scene { to_write.push(writing_job(saga, all, at)) }
+  }
+
+  changed = timeline.filter(step => step.fate is :altered | :settled(_))
+  Advice {
+    to_write,
+    to_rework: changed
+      .filter(step => not step.told.is_empty())
+      .map(step => reworking_job(saga, step)),
+    to_cut: changed
+      .filter(step => step.told.is_empty())
+      .map(step => Job { original: step.original.id, title: step.original.title }),
+    loose_ends: loose_ends(saga, timeline) + repeated_discoveries(saga, timeline),
+  }
+}
+
+fn writing_job(saga: Saga, all: [Entry], at: Int) -> Job {
+  (bridge, original) = (all[at].scene, all[at].original)
+  served =
+    all.last_where(entry => entry.original == original) else panic("a bridge leads to a scene")
+  var details: List<Text> = [
+    if bridge.outcomes.first() is some(outcome) {
+      "It has to show this: {as_outcome(saga, outcome)}."
+    } else {
+      "It has to show why “{served.scene.title}” still happens."
+    },
+  ]
+
+  after = all[earliest_place(all, at) - 1]
+  start = if after.is_told { "“{after.scene.title}”" } else { "the change" }
+  details.push(
+    "Put it after {start} (chapter {after.scene.chapter}), and before “{served.scene.title}” (chapter {served.scene.chapter})."
+  )
+  Job { original, title: bridge.title, note: bridge.summary, details }
+}
+
+// How far a new scene could move toward the change, if every other scene stayed where it is.
+pub fn earliest_place(all: [Entry], at: Int) -> Int {
+  barrier = all[..at].find_last_where(
+    entry => entry.mark == :altered or (entry.is_told and order_matters(entry.scene, all[at].scene))
+  )
+  (barrier else panic("every new scene comes after the change")) + 1
+}
+
+fn order_matters(first: Scene, second: Scene) -> Bool {
+  (first.requirements() + first.outcomes).any(fact => second.bears_on(fact.topic()))
+    or second.requirements().any(fact => first.bears_on(fact.topic()))
+}
+
+fn reworking_job(saga: Saga, step: Step) -> Job {
+  (original, scene) = (step.original, step.scene())
+  details: List<Text> = if step.fate is :settled(choice) {
+    [choice_text(saga, choice)]
+  } else {
+    struck = original.outcomes.filter(fact => not scene.outcomes.has(fact))
+    added = scene.outcomes.filter(fact => not original.outcomes.has(fact))
+    struck.map(fact => "Take out: {as_outcome(saga, fact)}.")
+      + added.map(fact => "Put in: {as_outcome(saga, fact)}.")
+  }
+
+  Job { original: original.id, title: scene.title, details }
+}
+
+// The ways in which the revised story ends differently.
+fn loose_ends(saga: Saga, timeline: [Step]) -> List<Text> {
+  (before, after) = (history_after(saga.opening, saga.scenes), revised_history(saga, timeline))
+  var notes = List<Text>()
+  for person in saga.people {
+    if is_news(:dead(person), before, after) { notes.push("{person} doesn't live to see the end.") }
+    if is_news(:alive(person), before, after) { notes.push(survival(person, timeline)) }
+  }
+
+  for object in saga.objects {
+    (was, now) = (holder_of(before, object), holder_of(after, object))
+    if was == now { continue }
+    notes.push(
+      "{capitalized(object)} ends up with {now else "nobody"}. In the original, {was else "nobody"} has it."
+    )
+  }
+
+  for secret in saga.secrets {
+    for person in saga.people {
+      if is_news(:knows(person, secret), before, after) {
+        notes.push("{person} ends up knowing {secret}.")
+      }
+
+      if is_news(:unaware(person, secret), before, after) {
+        notes.push("{person} ends up not knowing {secret}.")
+      }
+    }
+  }
+
+  notes
+}
+
+fn is_news(fact: Fact, before: [Fact], after: [Fact]) -> Bool {
+  is_true(after, fact) and not is_true(before, fact)
+}
+
+fn survival(person: Name, timeline: [Step]) -> Text {
+  told = timeline.flat_map(step => step.told)
+  last_seen = told.last_where(scene => scene.cast.has(person))
+    else return "{person} lives, but is never seen."
+  if last_seen.chapter == told.last()?.chapter { return "{person} lives to see the end." }
+  "{person} lives, but isn't seen after chapter {last_seen.chapter}. Readers will wonder why."
+}
+
+// Scenes that still work, but that reveal a secret to someone who has now learned it sooner.
+fn repeated_discoveries(saga: Saga, timeline: [Step]) -> List<Text> {
+  var history = copy saga.opening, notes = List<Text>()
+  for scene in timeline.flat_map(step => step.told) {
+    for outcome in scene.outcomes {
+      if outcome is :knows(person, secret) and is_true(history, outcome) {
+        notes.push("{person} already knows {secret} by “{scene.title}”, so it's no surprise there.")
+      }
+    }
+
+    history.append(scene.results())
+  }
+
+  notes
+}
+
+// The advice and the revised timeline, as Markdown to take away.
+pub fn outline_text(saga: Saga, title: Str, timeline: [Step]) -> Text {
+  advice = advise(saga, timeline)
+  var text = "# {title}\n\nAfter *{saga.title}*.\n"
+  text.add(section("## Scenes to write", advice.to_write.map(job_text)))
+  text.add(section("## Scenes to rework", advice.to_rework.map(job_text)))
+  text.add(section("## Scenes to cut", advice.to_cut.map(job_text)))
+  text.add(section("## Loose ends", advice.loose_ends))
+  text.add("\n## The revised timeline\n")
+  for chapter in chapters(entries(timeline).filter(entry => entry.is_told)) {
+    text.add(section("### Chapter {chapter.number}", chapter.entries.map(entry_text)))
+  }
+
+  text
+}
+
+fn section(heading: Str, items: [Text]) -> Text {
+  if items.is_empty() { "" } else { "\n{heading}\n\n- {items.join("\n- ")}\n" }
+}
+
+fn job_text(job: Job) -> Text { "**{job.title}.** {job.details.join(" ")} {job.note}".trim() }
+
+fn entry_text(entry: Entry) -> Text {
+  if entry.mark == :as_written {
+    entry.scene.title
+  } else {
+    "{entry.scene.title} ({entry.mark.label.lower_ascii()})"
+  }
+}

@@ -1,0 +1,46 @@
+import test_tabs { css }
+import ../helpers { asked, save_the_mentor, settle }
+
+with test_tabs
+
+test "a what-if ends with what to write, rework and cut, and an outline to take away" {
+  set_time_limit(120s)
+  tab = save_the_mentor()
+  settle(tab, ["Drop it", "Drop it", "Recast it", "Drop it", "Drop it", "Drop it"])
+  expect asked(tab) == "Nessa rings the Drowned Bell"
+  tab.click("Supply another cause")
+  tab.type(css(".cause:first-of-type input"), "On the ferry, at dawn.")
+  tab.click("Settle this scene")
+  settle(tab, ["Drop it"])
+
+  expect asked(tab) == "You have 2 new scenes to write"
+  expect tab.texts(css(".to-write button"))
+    == ["Orrin gives the Tide Lantern to Nessa", "Orrin tells Nessa the Bell's true name"]
+  deadline = "and before “Nessa rings the Drowned Bell” (chapter 8)."
+  expect tab.texts(css(".to-write p")) == [
+    "On the ferry, at dawn.",
+    "It has to show this: Nessa gets the Tide Lantern. "
+      + "Put it after “Orrin lights the marsh road” (chapter 5), {deadline}",
+    "It has to show this: Nessa learns the Bell's true name. "
+      + "Put it after “The stand on the causeway” (chapter 3), {deadline}",
+  ]
+  expect tab.texts(css(".to-rework p"))
+    == ["Take out: Orrin dies.", "Orrin takes Nessa's part.", "It now follows from 2 new scenes."]
+  expect tab.texts(css(".to-cut button")).size == 6
+  expect tab.texts(css(".loose-ends li")) == [
+    "Orrin lives, but isn't seen after chapter 8. Readers will wonder why.",
+    "Calder lives, but isn't seen after chapter 3. Readers will wonder why.",
+    "The Tide Lantern ends up with Nessa. In the original, nobody has it.",
+    "Nessa ends up not knowing who the spy is.",
+    "Nessa ends up not knowing the way through the marsh.",
+    "Orrin ends up knowing the way through the marsh.",
+  ]
+
+  tab.click("Copy the outline")
+  copied = tab.copied() else ""
+  expect copied.contains("{deadline} On the ferry, at dawn.\n")
+  expect copied.contains(
+    "### Chapter 4\n\n- Tobit confides in Bryn\n\n"
+      + "### Chapter 5\n\n- Pike names a price\n- Orrin lights the marsh road (recast)\n\n"
+  )
+}
