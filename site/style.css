@@ -89,3 +89,7 @@ hgroup { display: grid; gap: 0.3rem; }
   background: var(--foreground);
   color: var(--sheet);
 }
+
+dialog.roomy { width: min(40rem, 100% - 1.5rem); max-width: none; background: var(--sheet); overflow-wrap: anywhere; }
+.picker { display: grid; grid-template-columns: minmax(0, 1fr); gap: 0.35rem; }
+.picker > b { font-weight: 500; }

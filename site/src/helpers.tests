@@ -23,3 +23,8 @@ pub fn settle(tab: BrowserTab, remedies: [Str]) {
     tab.click("Settle this scene")
   }
 }
+
+pub fn pick(tab: BrowserTab, field: Str, option: Str) {
+  tab.type(field, option)
+  tab.click(css("[role=option]", text: option))
+}

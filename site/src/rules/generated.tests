@@ -25,7 +25,7 @@ pub fn Writer.invent_saga(edit self) -> Saga {
 
   while story.scenes.size < 14 {
     history = history_after(story.opening, story.scenes)
-    standing = (all_facts(story) + history).filter(fact => is_true(history, fact))
+    standing = (story.possible_facts([]) + history).filter(fact => is_true(history, fact))
     id = story.scenes.size + 1
     scene = Scene {
       id,
@@ -33,7 +33,7 @@ pub fn Writer.invent_saga(edit self) -> Saga {
       title: "Scene {id}",
       cast: [@pick(story.people)].filter(person => is_true(history, :alive(person))),
       needs: distinct([@pick(standing), @pick(standing)]),
-      outcomes: [@pick(all_facts(story))],
+      outcomes: [@pick(story.possible_facts([]))],
     }
 
     if scene.doubts(history).is_empty() { story.scenes.push(scene) }
@@ -42,22 +42,9 @@ pub fn Writer.invent_saga(edit self) -> Saga {
   story
 }
 
-fn all_facts(story: Saga) -> List<Fact> {
-  var all = story.objects.map(object => Fact.unclaimed(object))
-  for person in story.people {
-    all.append([:alive(person), :dead(person)])
-    for object in story.objects { all.push(:holds(person, object)) }
-    for secret in story.secrets {
-      all.append([:knows(person, secret), :unaware(person, secret)])
-    }
-  }
-
-  all
-}
-
 pub fn Writer.invent_change(edit self, story: Saga) -> Change {
   scene = @pick(story.scenes[..4])
-  twist = Twist.goes_differently(scene.outcomes, [@pick(all_facts(story))])
+  twist = Twist.goes_differently(scene.outcomes, [@pick(story.possible_facts([]))])
   proposed = Change { scene: scene.id, twist: @pick([twist, :never_happens]) }
   if proposed.obstacle(story) is none {
     proposed

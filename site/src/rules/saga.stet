@@ -1,7 +1,7 @@
 // The original story, as a writers' circle lists it.
 import json { Json }
 import ./facts { Fact, Name, SceneId }
-import ./scenes { Scene, history_after }
+import ./scenes { Scene, distinct, history_after }
 
 pub data Saga {
   title: Text,
@@ -20,6 +20,20 @@ pub fn Saga.scene(self, id: SceneId) -> Scene? { @scenes.first_where(scene => sc
 
 pub fn Saga.history_before(self, id: SceneId) -> List<Fact> {
   history_after(@opening, @scenes[..(@position(id) else @scenes.size)])
+}
+
+// Every fact about the story's people, objects and secrets, beginning with these people's.
+pub fn Saga.possible_facts(self, first: [Name]) -> List<Fact> {
+  var all = List<Fact>()
+  for person in distinct(first + @people) {
+    all.append([:dead(person), :alive(person)])
+    for object in @objects { all.push(:holds(person, object)) }
+    for secret in @secrets {
+      all.append([:knows(person, secret), :unaware(person, secret)])
+    }
+  }
+
+  all + @objects.map(object => Fact.unclaimed(object))
 }
 
 // A scene that requires something which the original story hasn't made so.

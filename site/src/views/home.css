@@ -41,3 +41,5 @@
 .strip .is-as_written { height: 25%; opacity: 0.35; }
 .strip .is-altered { height: 100%; }
 .strip .is-waiting { opacity: 0.4; }
+
+.scene-chooser { width: auto; max-width: 100%; font-size: 0.85rem; }

@@ -1,12 +1,15 @@
 // The first screen, where a writer picks a change to follow.
 import router
 import ../rules/change { Change, suggested_changes }
-import ../rules/outline { mark_of }
+import ../rules/facts { SceneId }
+import ../rules/outline { mark_of, original_entries }
 import ../rules/steps { Step }
 import ../rules/timeline { follow }
 import ../rules/what_if { WhatIf }
 import ../rules/wording { question }
 import ../store
+import ./change_dialog { ChangeDialog }
+import ./story_map { StoryMap }
 
 fn begin(chosen: Change) {
   store.change(book => book.begin(chosen))
@@ -14,6 +17,8 @@ fn begin(chosen: Change) {
 }
 
 pub view Home() {
+  var altering: SceneId? = none
+
   live suggestions = suggested_changes(store.saga)
 
   <main class="screen">
@@ -40,6 +45,28 @@ pub view Home() {
           for at, suggestion in @suggestions key at { <Suggestion suggestion={suggestion}/> }
         </ul>
       </section>
+    }
+    if not store.saga.scenes.is_empty() {
+      <section>
+        <h2>"Or alter any scene"</h2>
+        <StoryMap
+          all={original_entries(store.saga)}
+          arcs={[]}
+          current={@altering}
+          at_issue={none}
+          on.open={@altering = value}
+        >
+          <select class="scene-chooser" aria-label="Scene to alter" value={edit @altering}>
+            <option value="">"Choose one here, or on the map…"</option>
+            for scene in store.saga.scenes key scene.id {
+              <option value="{scene.id}">"{scene.chapter}. {scene.title}"</option>
+            }
+          </select>
+        </StoryMap>
+      </section>
+    }
+    if @altering is some(id) and store.saga.scene(id) is some(scene) {
+      <ChangeDialog scene={scene} on.begin={begin(value)} on.close={@altering = none}/>
     }
   </main>
 }

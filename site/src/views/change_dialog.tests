@@ -1,0 +1,40 @@
+import test_tabs { css, open_tab }
+import ../helpers { asked, marked, pick, settle }
+
+with test_tabs
+
+test "if someone else dies in the mentor's place, the burial can be theirs" {
+  set_time_limit(120s)
+  tab = open_tab("/")
+  tab.click("The stand on the causeway: As written")
+  expect tab.is_disabled("Follow this change")
+  tab.click(css(".chip-remove"))
+  pick(tab, "What comes of it", "Nessa dies")
+  pick(tab, "What comes of it", "Pike gets the Tide Lantern")
+  pick(tab, "What comes of it", "Nessa gets the Tide Lantern")
+  tab.click("Follow this change")
+  expect tab.texts(css("h1")) == [
+    "What if, in chapter 3, Orrin had lived, Nessa had died and Nessa had come by the Tide Lantern?",
+  ]
+  settle(tab, ["Recast it"])
+  expect marked(tab, "recast") == ["A boat burial for Nessa"]
+}
+
+test "a change that nothing depends on goes straight to the advice" {
+  set_time_limit(120s)
+  tab = open_tab("/")
+  tab.type("Scene to alter", "8. The eel fleet")
+  tab.click("It never happens")
+  expect tab.texts(css(".preview"))
+    == ["What if “The eel fleet” had never happened? That endangers 0 scenes."]
+
+  // A dialog that was canceled starts afresh.
+  tab.click("Cancel")
+  tab.type("Scene to alter", "8. The eel fleet")
+  expect tab.is_disabled("Follow this change")
+
+  tab.click("It never happens")
+  tab.click("Follow this change")
+  expect asked(tab) == "The story holds without a new scene"
+  expect tab.texts(css(".to-cut button")) == ["The eel fleet"]
+}
