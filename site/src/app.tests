@@ -1,5 +1,5 @@
 import test_tabs { css, open_tab }
-import ./helpers { marked, save_the_mentor }
+import ./helpers { asked, marked, save_the_mentor, settle }
 
 with test_tabs
 
@@ -21,4 +21,31 @@ test "a what-if shows what it puts in doubt, and is kept after a reload" {
 
 test "an address for a what-if that isn't there says so" {
   expect open_tab("/?what_if=99").is_visible("That what-if isn't in this notebook")
+}
+
+test "an answer and a deletion can be undone" {
+  set_time_limit(120s)
+  tab = save_the_mentor()
+  settle(tab, ["Drop it"])
+  tab.press("control+z")
+  expect asked(tab) == "A boat burial for Orrin"
+  tab.click("Redo")
+  expect asked(tab) == "Nessa swears revenge"
+
+  tab.click("What-ifs")
+  tab.click("Delete: What if Orrin had survived chapter 3?")
+  tab.click("Delete")
+  expect tab.count(css(".saved li")) == 0
+  tab.click("Undo")
+  expect tab.texts(css(".saved small")) == ["9 scenes still in danger"]
+}
+
+test "two tabs share their answers, and one can't undo the other's" {
+  set_time_limit(120s)
+  first = save_the_mentor()
+  second = open_tab(first.address())
+  first.click("Drop it")
+  settle(second, ["Supply another cause"])
+  expect asked(first) == "Nessa swears revenge"
+  expect first.is_disabled("Settle this scene") and first.is_disabled("Undo")
 }

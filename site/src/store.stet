@@ -1,15 +1,32 @@
 // The page's state, which is one notebook that the browser keeps.
 import storage
+import extra/undo
 import ./rules/notebook { Notebook }
 import ./rules/sample { drowned_bell }
 
-live saved = storage.slot("notebook", Notebook.of(drowned_bell()))
+var history = undo.History<Notebook>.new(max_steps: 100)
+
+// Undoing after another tab has saved would erase that tab's work.
+live saved =
+  storage.slot("notebook", Notebook.of(drowned_bell()), on.outside_change: @history.clear())
 
 pub live book = @saved.value
 pub live saga = @book.saga
+pub live can_go_back = @history.can_undo()
+pub live can_go_forward = @history.can_redo()
 
 pub fn change(make_change: fn(edit Notebook)) {
   var changed = copy @book
-  make_change(edit changed)
+  @history.change(edit changed, make_change)
   @saved.set(changed)
+}
+
+pub fn go_back() {
+  var earlier = copy @book
+  if @history.undo(edit earlier) { @saved.set(earlier) }
+}
+
+pub fn go_forward() {
+  var later = copy @book
+  if @history.redo(edit later) { @saved.set(later) }
 }

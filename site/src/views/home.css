@@ -43,3 +43,5 @@
 .strip .is-waiting { opacity: 0.4; }
 
 .scene-chooser { width: auto; max-width: 100%; font-size: 0.85rem; }
+.saved .tile-title { padding-inline-end: 1.5rem; }
+.delete { position: absolute; inset: 0.6rem 0.5rem auto auto; }

@@ -1,5 +1,7 @@
 // The first screen, where a writer picks a change to follow.
+import icons { Icon }
 import router
+import widgets/dialog
 import ../rules/change { Change, suggested_changes }
 import ../rules/facts { SceneId }
 import ../rules/outline { mark_of, original_entries }
@@ -14,6 +16,16 @@ import ./story_map { StoryMap }
 fn begin(chosen: Change) {
   store.change(book => book.begin(chosen))
   router.push("/?what_if={store.book.last_id}")
+}
+
+fn delete(id: Int) {
+  if await dialog.confirm(
+    "Delete this what-if and its answers?",
+    accept: "Delete",
+    is_destructive: true,
+  ) {
+    store.change(book => book.what_ifs.retain(it => it.id != id))
+  }
 }
 
 pub view Home() {
@@ -91,6 +103,13 @@ view Saved(draft: WhatIf) {
 
   <li class="tile">
     <a class="tile-title" href="/?what_if={draft.id}">{@title}</a>
+    <button
+      class="ghost icon small delete"
+      aria-label="Delete: {@title}"
+      on.click={await delete(draft.id)}
+    >
+      <Icon name={icons.x}/>
+    </button>
     if draft.change.obstacle(store.saga) is none {
       <Strip followed={@followed}/>
       <small>
