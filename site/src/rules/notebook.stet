@@ -1,7 +1,9 @@
 // All that a circle keeps: the original story, and the what-ifs that they've asked of it.
 import json { Json }
 import ./change { Change }
+import ./facts { SceneId }
 import ./saga { Saga }
+import ./scenes { Scene }
 import ./what_if { WhatIf }
 
 pub data Notebook {
@@ -26,4 +28,35 @@ pub fn Notebook.begin(edit self, change: Change) {
 pub fn Notebook.update(edit self, updated: WhatIf) {
   at = @what_ifs.find_where(it => it.id == updated.id) else return
   @what_ifs[at] = updated
+}
+
+// Gives the scene an id, and puts it at the end of its chapter.
+pub fn Notebook.add_scene(edit self, scene: Scene) {
+  @last_id += 1
+  @saga.scenes.push(Scene { ..scene, id: @last_id })
+  @saga.scenes.sort_by(it => it.chapter)
+}
+
+// Answers about the scene are kept only if it still works in the same way.
+pub fn Notebook.replace_scene(edit self, scene: Scene) {
+  at = @saga.position(scene.id) else return @add_scene(scene)
+  previous = replace(edit @saga.scenes[at], scene)
+  @saga.scenes.sort_by(it => it.chapter)
+  if previous.cast != scene.cast
+      or previous.needs != scene.needs
+      or previous.outcomes != scene.outcomes {
+    @forget_answers(scene.id)
+  }
+}
+
+pub fn Notebook.remove_scene(edit self, id: SceneId) {
+  @saga.scenes.retain(scene => scene.id != id)
+  for edit scene in @saga.scenes { scene.needs.retain(need => need != :happened(id)) }
+  @forget_answers(id)
+}
+
+fn Notebook.forget_answers(edit self, scene: SceneId) {
+  for edit draft in @what_ifs {
+    draft.answers.retain((id, answer) => id != scene and not answer.relied_on.has(scene))
+  }
 }

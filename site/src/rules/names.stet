@@ -1,0 +1,126 @@
+// Adding, renaming and removing a story's people, objects and secrets.
+import text_search
+import ./change { Twist }
+import ./choices { Cause, Choice }
+import ./facts { Fact, Name }
+import ./notebook { Notebook }
+import ./recasting { Swap, recast_fact, reworded }
+import ./saga { Saga }
+import ./scenes { Scene }
+
+pub type Kind = person | object | secret
+
+pub fn names_of(saga: Saga, kind: Kind) -> edit List<Name> {
+  match kind {
+    :person => saga.people
+    :object => saga.objects
+    :secret => saga.secrets
+  }
+}
+
+pub fn name_in(fact: Fact, kind: Kind) -> Name? {
+  match kind {
+    :person => fact.person()
+    :object => if fact.topic() is :holder(object) { object } else { none }
+    :secret => if fact.topic() is :knowledge(_, secret) { secret } else { none }
+  }
+}
+
+// Whether something other than the one that's being renamed already goes by this name.
+pub fn is_taken(saga: Saga, kind: Kind, name: Str, renamed: Name?) -> Bool {
+  names_of(saga, kind).any(other => other != renamed and text_search.equals_no_case(other, name))
+}
+
+pub fn names_in_scene(scene: Scene, kind: Kind) -> List<Name> {
+  named = (scene.needs + scene.outcomes).filter_map(fact => name_in(fact, kind))
+  if kind == :person { scene.cast + named } else { named }
+}
+
+// Whether a scene or a what-if has this name, so that it can't be removed.
+pub fn is_in_use(book: Notebook, kind: Kind, name: Str) -> Bool {
+  var renamed = copy book
+  rename(edit renamed, kind, name, "")
+  renamed.what_ifs != book.what_ifs
+    or book.saga.scenes.any(scene => names_in_scene(scene, kind).has(name))
+}
+
+// Replaces what the opening says about one name.
+pub fn set_opening(edit saga: Saga, kind: Kind, name: Str, opening: [Fact]) {
+  saga.opening.retain(fact => name_in(fact, kind) != name)
+  saga.opening.extend(opening)
+}
+
+pub fn remove_name(edit saga: Saga, kind: Kind, name: Str) {
+  set_opening(edit saga, kind, name, [])
+  names_of(edit saga, kind).retain(other => other != name)
+}
+
+// The what-ifs follow the new name too, so they keep their answers.
+pub fn rename(edit book: Notebook, kind: Kind, from: Str, to: Str) {
+  swaps = names_of(book.saga, kind)
+    .map(name => Swap { from: name, to: if name == from { to } else { name } })
+  renaming = Renaming { kind, swaps }
+  for edit name in names_of(edit book.saga, kind) { name = renaming.name(kind, name) }
+  book.saga.opening = renaming.facts(book.saga.opening)
+  book.saga.scenes = book.saga.scenes.map(scene => renaming.scene(scene))
+  for edit what_if in book.what_ifs {
+    what_if.change.twist = renaming.twist(what_if.change.twist)
+    for _, edit answer in what_if.answers { answer.choice = renaming.choice(answer.choice) }
+  }
+}
+
+// Every name of the kind has a swap, so that renaming Ann leaves Ann Lee alone.
+type Renaming { kind: Kind, swaps: List<Swap> }
+
+fn Renaming.name(self, kind: Kind, name: Str) -> Name {
+  if kind == @kind { recasting.stand_in(@swaps, name) } else { name }
+}
+
+fn Renaming.fact(self, fact: Fact) -> Fact {
+  if @kind == :person { return recast_fact(fact, @swaps) }
+  match fact {
+    :holds(person, object) => :holds(person, @name(:object, object))
+    :unclaimed(object) => :unclaimed(@name(:object, object))
+    :knows(person, secret) => :knows(person, @name(:secret, secret))
+    :unaware(person, secret) => :unaware(person, @name(:secret, secret))
+    :alive(_) | :dead(_) | :happened(_) => fact
+  }
+}
+
+fn Renaming.facts(self, all: [Fact]) -> List<Fact> { all.map(fact => @fact(fact)) }
+
+fn Renaming.scene(self, scene: Scene) -> Scene {
+  Scene {
+    ..scene,
+    title: reworded(scene.title, @swaps),
+    summary: reworded(scene.summary, @swaps),
+    cast: scene.cast.map(person => @name(:person, person)),
+    needs: @facts(scene.needs),
+    outcomes: @facts(scene.outcomes),
+  }
+}
+
+fn Renaming.twist(self, twist: Twist) -> Twist {
+  :goes_differently(struck, added) = twist else return twist
+  :goes_differently(@facts(struck), @facts(added))
+}
+
+fn Renaming.choice(self, choice: Choice) -> Choice {
+  match choice {
+    :drop => :drop
+    :recast(swaps) =>
+      :recast(swaps.map(it => Swap { from: @name(:person, it.from), to: @name(:person, it.to) }))
+    :supply(causes) => :supply(causes.map(cause => @cause(cause)))
+  }
+}
+
+fn Renaming.cause(self, cause: Cause) -> Cause {
+  Cause {
+    need: @fact(cause.need),
+    source: if cause.source is :new_scene(scene) {
+      :new_scene(@scene(scene))
+    } else {
+      cause.source
+    },
+  }
+}

@@ -1,0 +1,35 @@
+import json
+import ./answering { answered }
+import ./generated { Writer }
+import ./outline { mark_of }
+import ./sample { drowned_bell }
+import ./timeline { follow, revised_history }
+
+test "renaming keeps every answer in force, and can be reversed" (seed: u64, kind: Kind) {
+  set_time_limit(120s)
+  var writer = Writer(seed)
+  story = writer.invent_saga()
+  var book = Notebook.of(story)
+  book.begin(writer.invent_change(story))
+  followed = follow(story, book.what_ifs[0])
+  at = followed.find_where(step => step.fate is :in_doubt) else return
+  choice = writer.choose(story, story.scenes[at], revised_history(story, followed[..at]))
+  book.update(answered(story, book.what_ifs[0], story.scenes[at].id, choice))
+
+  name = writer.pick(names_of(story, kind))
+  var renamed = copy book
+  rename(edit renamed, kind, name, "Zed")
+  expect not json.encode(renamed).contains("\"{name}\"")
+  expect follow(renamed.saga, renamed.what_ifs[0]).map(step => mark_of(step.fate))
+    == follow(story, book.what_ifs[0]).map(step => mark_of(step.fate))
+  rename(edit renamed, kind, "Zed", name)
+  expect renamed == book
+}
+
+test "a name that only a what-if has is still in use" {
+  var book = Notebook.of(drowned_bell())
+  book.saga.people.push("Zed")
+  expect is_in_use(book, :person, "Pike") and not is_in_use(book, :person, "Zed")
+  book.begin(change.Change { scene: 7, twist: :goes_differently([], [:dead("Zed")]) })
+  expect is_in_use(book, :person, "Zed")
+}
