@@ -6,10 +6,12 @@ import widgets/toasts
 import widgets/tooltips
 import ./store
 import ./views/home { Home }
+import ./views/story { Story }
 import ./views/workshop { Workshop }
 
 const config = site.Config { base: "./" }
 
+type Section = what_ifs | story
 type Shortcut = undo | redo
 
 const commands = [
@@ -25,14 +27,19 @@ fn run(shortcut: Shortcut) {
 }
 
 // The query string chooses the screen, so that any host that serves plain files can serve the page.
-view Page(what_if: Int? = none) at "/" {
+view Page(what_if: Int? = none, show: Section = :what_ifs) at "/" {
   var listener = shortcuts.Listener()
 
   <div class="shell" on.keydown={if @listener.press(event, commands) is some(id) { run(id) }}>
     <header>
       <a class="brand" href="/"><Icon name={icons.split}/>"What Changes After That"</a>
       <nav>
-        <a href="/" aria-current="page"><Icon name={icons.sparkles}/>"What-ifs"</a>
+        <a href="/" aria-current={if show == :what_ifs { "page" }}>
+          <Icon name={icons.sparkles}/>"What-ifs"
+        </a>
+        <a href="/?show=story" aria-current={if show == :story { "page" }}>
+          <Icon name={icons.book_open}/>"The story"
+        </a>
       </nav>
       <div class="row">
         <button
@@ -55,7 +62,13 @@ view Page(what_if: Int? = none) at "/" {
         </button>
       </div>
     </header>
-    if what_if is some(id) { <Workshop key={id} id={id}/> } else { <Home/> }
+    if show == :story {
+      <Story/>
+    } else if what_if is some(id) {
+      <Workshop key={id} id={id}/>
+    } else {
+      <Home/>
+    }
     <dialog.ConfirmDialog/>
     <toasts.ToastList/>
     <tooltips.Tooltips/>

@@ -3,6 +3,8 @@ import json { Json }
 import ./facts { Fact, Name, SceneId }
 import ./scenes { Scene, distinct, history_after }
 
+pub type ChapterNumber = Int where 0 <= it  // A prologue can be chapter 0.
+
 pub data Saga {
   title: Text,
   people: List<Name> = [],

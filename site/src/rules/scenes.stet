@@ -14,6 +14,12 @@ pub data Scene {
 
 pub Scene is Json
 
+// Whoever uses an object or a secret in a scene is in it, unless the scene needs them to be dead.
+pub fn Scene.with_users_cast(self) -> Scene {
+  users = @needs.filter(need => need is :holds(_, _) | :knows(_, _)).filter_map(it => it.person())
+  Scene { ..self, cast: distinct(@cast + users.filter(person => not @needs.has(:dead(person)))) }
+}
+
 // What has to be so for an outcome to be possible, though the scene doesn't list it. Only the
 // living can gain, learn or die, though a scene about someone dead can leave an object with them.
 pub fn Scene.life_implied_by(self, outcome: Fact) -> Fact? {

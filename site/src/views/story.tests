@@ -1,0 +1,53 @@
+import test_tabs { css, open_tab }
+import ../helpers { asked, pick, save_the_mentor }
+
+with test_tabs
+
+test "a plot hole is pointed out, and what-ifs wait until it's mended" {
+  set_time_limit(120s)
+  tab = save_the_mentor()
+  tab.click("The story")
+  tab.click("Edit Bryn opens the vault")
+  tab.type("Chapter", "3")
+  tab.click("Save")
+  expect tab.texts(css(".hole")) == ["Needed, but not so here: Bryn knows who the lost heir is"]
+  tab.back()
+  expect tab.has_text(css(".alert"), "The original story has plot holes") and asked(tab) == ""
+  tab.click("Undo")
+  expect asked(tab) == "A boat burial for Orrin"
+}
+
+test "a new scene needs a title and a chapter, and casts whoever uses something" {
+  set_time_limit(120s)
+  tab = open_tab("/?show=story")
+  tab.click("Add a scene")
+  expect tab.is_disabled("Save")
+  tab.type("Title", " An omen ")
+  tab.type("Chapter", "one")
+  expect tab.is_disabled("Save")
+  tab.type("Chapter", "1")
+  pick(tab, "Who's in it", "Pike")
+  pick(tab, "What it needs", "Orrin has the Tide Lantern")
+  tab.click("Save")
+  expect tab.texts(css(".event h3"))[2] == "An omen Pike and Orrin"
+}
+
+test "an edit can be abandoned, and a scene deleted" {
+  set_time_limit(120s)
+  tab = open_tab("/?show=story")
+  tab.click("Edit The eel fleet")
+  tab.type("Title", "Oops")
+  tab.click("Cancel")
+  tab.click("Edit The eel fleet")
+  expect tab.value("Title") == "The eel fleet"
+  tab.click("Delete the scene")
+  expect tab.count(css(".event")) == 23 and not tab.is_visible("Edit The eel fleet")
+}
+
+test "a scene can be moved into the next chapter" {
+  set_time_limit(120s)
+  tab = open_tab("/?show=story")
+  tab.focus(css("[aria-label='Chapter 1'] li:nth-of-type(2) > button"))
+  for key in ["space", "right", "up", "space"] { tab.press(key) }
+  expect tab.texts(css("[aria-label='Chapter 2'] h3"))[0] == "The letter in the binding Tobit"
+}
