@@ -6,6 +6,7 @@ import ../rules/saga { PlotHole }
 import ../rules/scenes { Scene, distinct }
 import ../rules/wording { as_need, as_outcome, listed, quoted }
 import ../store
+import ./name_lists { NameLists }
 import ./scene_dialog { SceneDialog }
 
 pub view Story() {
@@ -41,6 +42,7 @@ pub view Story() {
       } else {
         <Chapters holes={@holes} on.open={@editing = value}/>
       }
+      <NameLists/>
     </div>
     if @editing is some(scene) { <SceneDialog scene={scene} on.close={@editing = none}/> }
   </main>

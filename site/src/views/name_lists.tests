@@ -1,0 +1,35 @@
+import test_tabs { css, open_tab }
+import ../helpers { marked, pick, save_the_mentor, settle }
+
+with test_tabs
+
+test "a new name reaches the what-ifs, and can't be someone else's" {
+  set_time_limit(120s)
+  tab = save_the_mentor()
+  settle(tab, ["Drop it"])
+  tab.click("The story")
+  tab.click("Orrin")
+  expect tab.is_visible("In use, so it can't be deleted.") and not tab.is_visible("Delete")
+  tab.type("Name", "nessa ")
+  expect tab.is_disabled("Save")
+  tab.type("Name", "Maud")
+  tab.click("Save")
+  expect tab.texts(css(".object-list small")) == ["starts with Maud", "starts with Ysolde"]
+  tab.back()
+  expect tab.texts(css("h1")) == ["What if Maud had survived chapter 3?"]
+  expect marked(tab, "dropped") == ["A boat burial for Maud"]
+}
+
+test "a secret can be added with those who know it, and deleted while it's unused" {
+  set_time_limit(120s)
+  tab = open_tab("/?show=story")
+  tab.click("New secret")
+  tab.type("Name", "the recipe")
+  pick(tab, "Who knows it at the start", "Bryn")
+  pick(tab, "Who knows it at the start", "Pike")
+  tab.click("Save")
+  expect tab.texts(css(".secret-list small")).last() == "starts with Pike and Bryn"
+  tab.click("The recipe")
+  tab.click("Delete")
+  expect tab.count(css(".secret-list li")) == 4
+}
