@@ -62,6 +62,11 @@ view Page(what_if: Int? = none, show: Section = :what_ifs) at "/" {
         </button>
       </div>
     </header>
+    if store.is_unreadable {
+      <p class="alert warning">
+        "What this browser had saved can't be read, so this is the supplied saga."
+      </p>
+    }
     if show == :story {
       <Story/>
     } else if what_if is some(id) {

@@ -2,16 +2,22 @@
 import storage
 import extra/undo
 import ./rules/notebook { Notebook }
+import ./rules/notebook_file { read_notebook }
 import ./rules/sample { drowned_bell }
 
 var history = undo.History<Notebook>.new(max_steps: 100)
 
 // Undoing after another tab has saved would erase that tab's work.
-live saved =
-  storage.slot("notebook", Notebook.of(drowned_bell()), on.outside_change: @history.clear())
+live saved = storage.slot(
+  "notebook",
+  Notebook.of(drowned_bell()),
+  from_text: read_notebook,
+  on.outside_change: @history.clear(),
+)
 
 pub live book = @saved.value
 pub live saga = @book.saga
+pub live is_unreadable = @saved.is_unreadable
 pub live can_go_back = @history.can_undo()
 pub live can_go_forward = @history.can_redo()
 

@@ -58,7 +58,15 @@ pub view Home() {
         </ul>
       </section>
     }
-    if not store.saga.scenes.is_empty() {
+    if store.saga.scenes.is_empty() {
+      <p class="empty">
+        "This story has no scenes to alter yet. " <a href="/?show=story">"List its events"</a>
+      </p>
+    } else if not store.saga.plot_holes().is_empty() {
+      <p class="empty">
+        "The original story has plot holes. " <a href="/?show=story">"Mend them first"</a>
+      </p>
+    } else {
       <section>
         <h2>"Or alter any scene"</h2>
         <StoryMap

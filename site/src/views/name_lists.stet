@@ -36,7 +36,12 @@ fn keeping(kind: Kind, person: Str, name: Str) -> Fact? {
 }
 
 pub view NameLists() {
+  fn retitle(title: Str) {
+    if not title.is_blank() { store.change(book => book.saga.title = title.trim()) }
+  }
+
   <aside>
+    <label>"The story's title" <input value={store.saga.title} on.change={retitle(value)}/></label>
     for kind in Kind.all { <NameList kind={kind}/> }
   </aside>
 }

@@ -8,6 +8,7 @@ import ../rules/wording { as_need, as_outcome, listed, quoted }
 import ../store
 import ./name_lists { NameLists }
 import ./scene_dialog { SceneDialog }
+import ./story_files { StoryFiles }
 
 pub view Story() {
   var editing: Scene? = none
@@ -24,7 +25,8 @@ pub view Story() {
         <p class="kicker">"The original story"</p>
         <h1>{store.saga.title}</h1>
       </hgroup>
-      <button class="primary end" on.click={add_scene()}>
+      <StoryFiles/>
+      <button class="primary" on.click={add_scene()}>
         <Icon name={icons.plus}/>"Add a scene"
       </button>
     </div>

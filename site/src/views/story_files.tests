@@ -1,0 +1,59 @@
+import test_tabs { css, open_tab }
+import ../helpers { asked, pick, save_the_mentor, settle }
+
+with test_tabs
+
+test "a saved copy opens in a friend's browser, with its answers" {
+  set_time_limit(120s)
+  tab = save_the_mentor()
+  settle(tab, ["Supply another cause"])
+  tab.click("The story")
+  tab.click("Save a copy")
+
+  friend = open_tab("/?show=story", browser: "friend")
+  friend.add_file("bell.json", "application/json", tab.downloads()[0].body)
+  friend.type(css("input[type=file]"), "bell.json")
+  friend.click("Replace")
+  friend.click("What-ifs")
+  friend.click(css(".saved a"))
+  expect asked(friend) == "Nessa swears revenge"
+}
+
+test "a damaged file or save is reported" {
+  set_time_limit(120s)
+  tab = open_tab("/?show=story")
+  tab.add_file("list.json", "application/json", "[1, 2]".bytes)
+  tab.type(css("input[type=file]"), "list.json")
+  expect tab.has_text(css(".toast"), "damaged") and tab.count(css(".event")) == 24
+  tab.store(:local, "notebook", "[1, 2]")
+  expect tab.has_text(css(".alert"), "can't be read")
+}
+
+test "a circle can list its own story from nothing, and ask about it" {
+  set_time_limit(120s)
+  tab = open_tab("/?show=story")
+  tab.click("Start over")
+  tab.click("With a blank story")
+  tab.click("Replace")
+  tab.click("What-ifs")
+  tab.click("List its events")
+  tab.type("The story's title", "Hamlet")
+  tab.click("New person")
+  tab.type("Name", "Polonius")
+  tab.click("Save")
+  for (title, field, fact) in [
+    ("The arras", "What comes of it", "Polonius dies"),
+    ("The duel", "What it needs", "Polonius is dead"),
+  ] {
+    tab.click("Add a scene")
+    tab.type("Title", title)
+    pick(tab, field, fact)
+    tab.click("Save")
+  }
+
+  tab.reload()
+  expect tab.texts(css("h1")) == ["Hamlet"]
+  tab.click("What-ifs")
+  tab.click("What if Polonius had survived chapter 1?")
+  expect asked(tab) == "The duel"
+}
