@@ -1,8 +1,9 @@
 // The page's state, which is one notebook that the browser keeps.
 import storage
 import extra/undo
+import widgets/toasts
 import ./rules/notebook { Notebook }
-import ./rules/notebook_file { read_notebook }
+import ./rules/notebook_file { is_well_formed, read_notebook }
 import ./rules/sample { drowned_bell }
 
 var history = undo.History<Notebook>.new(max_steps: 100)
@@ -23,7 +24,16 @@ pub live can_go_forward = @history.can_redo()
 
 pub fn change(make_change: fn(edit Notebook)) {
   var changed = copy @book
-  @history.change(edit changed, make_change)
+  make_change(edit changed)
+  if changed == @book { return }
+
+  // An open form can hold a name that another tab has removed, and a notebook that was saved with
+  // that in it couldn't be read again.
+  if not is_well_formed(changed.saga) {
+    return toasts.show("That wasn't saved, since the story has changed meanwhile.", kind: :error)
+  }
+
+  @history.record(@book)
   @saved.set(changed)
 }
 

@@ -17,7 +17,7 @@ pub fn read_notebook(text: Str) -> Notebook? {
   if has_good_ids and is_well_formed(book.saga) { book } else { none }
 }
 
-fn is_well_formed(saga: Saga) -> Bool {
+pub fn is_well_formed(saga: Saga) -> Bool {
   chapters = saga.scenes.map(scene => scene.chapter)
   chapters == chapters.sorted()
     and saga.scenes.all(scene => is_well_formed_scene(scene))

@@ -33,3 +33,16 @@ test "a secret can be added with those who know it, and deleted while it's unuse
   tab.click("Delete")
   expect tab.count(css(".secret-list li")) == 4
 }
+
+test "a form that holds a name which another tab has changed can't spoil the notebook" {
+  set_time_limit(120s)
+  (first, second) = (open_tab("/?show=story"), open_tab("/?show=story"))
+  first.click("Edit The eel fleet")
+  second.click("Pike")
+  second.type("Name", "Roach")
+  second.click("Save")
+  first.click("Save")
+  expect first.has_text(css(".toast"), "wasn't saved")
+  first.reload()
+  expect first.texts(css(".event h3"))[19] == "The eel fleet Roach and Bryn"
+}
