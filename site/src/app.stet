@@ -1,5 +1,4 @@
 import icons { Icon }
-import site
 import widgets/dialog
 import widgets/shortcuts
 import widgets/toasts
@@ -8,8 +7,6 @@ import ./store
 import ./views/home { Home }
 import ./views/story { Story }
 import ./views/workshop { Workshop }
-
-const config = site.Config { base: "./" }
 
 type Section = what_ifs | story
 type Shortcut = undo | redo
