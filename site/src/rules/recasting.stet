@@ -28,10 +28,12 @@ pub fn recast(scene: Scene, swaps: [Swap]) -> Scene {
   // Whoever takes a part needs all that the part needed.
   claim every need in scene.needs { result.needs.has(recast_fact(need, swaps)) }
 
+  // Those who keep their parts are listed too, so that recasting Ann leaves Ann Lee alone.
+  everyone = parts(scene).map(from => Swap { from, to: stand_in(swaps, from) })
   Scene {
     ..scene,
-    title: reworded(scene.title, swaps),
-    summary: reworded(scene.summary, swaps),
+    title: reworded(scene.title, everyone),
+    summary: reworded(scene.summary, everyone),
     cast: scene.cast.map(person => stand_in(swaps, person)),
     needs: scene.needs.map(need => recast_fact(need, swaps)),
     outcomes: scene.outcomes.map(outcome => recast_fact(outcome, swaps)),

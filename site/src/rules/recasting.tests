@@ -37,3 +37,8 @@ test "two people in a scene can trade places, but one can't have both parts" {
   expect doubled_up(gift, trade) is none
   expect doubled_up(gift, trade[..1]) == "Bo"
 }
+
+test "recasting someone leaves alone a longer name that begins with theirs" {
+  scene = Scene { id: 1, chapter: 1, title: "Ann meets Ann Lee", cast: ["Ann", "Ann Lee"] }
+  expect recast(scene, trade[..1]).title == "Bo meets Ann Lee"
+}
