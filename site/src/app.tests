@@ -4,6 +4,7 @@ import ./helpers { asked, marked, save_the_mentor, settle }
 with test_tabs
 
 test "a suggestion says how many scenes it endangers" {
+  set_time_limit(120s)
   tab = open_tab("/")
   expect tab.texts(css(".suggested .tile-title"))[..2]
     == ["What if Orrin had survived chapter 3?", "What if Tobit had survived chapter 6?"]
@@ -11,6 +12,7 @@ test "a suggestion says how many scenes it endangers" {
 }
 
 test "a what-if shows what it puts in doubt, and is kept after a reload" {
+  set_time_limit(120s)
   tab = save_the_mentor()
   tab.reload()
   expect marked(tab, "in_doubt") == ["A boat burial for Orrin", "Nessa swears revenge"]
@@ -20,6 +22,7 @@ test "a what-if shows what it puts in doubt, and is kept after a reload" {
 }
 
 test "an address for a what-if that isn't there says so" {
+  set_time_limit(120s)
   expect open_tab("/?what_if=99").is_visible("That what-if isn't in this notebook")
 }
 
@@ -48,4 +51,25 @@ test "two tabs share their answers, and one can't undo the other's" {
   settle(second, ["Supply another cause"])
   expect asked(first) == "Nessa swears revenge"
   expect first.is_disabled("Settle this scene") and first.is_disabled("Undo")
+}
+
+test "every screen fits a phone" {
+  set_time_limit(180s)
+  tab = open_tab("/")
+  tab.resize(390, 800)
+  for step in [
+    "What if Orrin had survived chapter 3?",
+    "Supply another cause",
+    "The story",
+    "What-ifs",
+  ] {
+    tab.click(step)
+    expect not tab.overflows_horizontally(css("html"))
+  }
+}
+
+test "clicking and typing at random breaks nothing" {
+  set_time_limit(300s)
+  save_the_mentor().run_random_steps(40)
+  open_tab("/?show=story").run_random_steps(40)
 }

@@ -37,7 +37,15 @@ figcaption { display: flex; flex-wrap: wrap; align-items: center; gap: 0.5rem 1r
   white-space: nowrap;
 }
 
-.plot { flex: 1; }
+
+/* The columns and their dots are sized in ems, so that a phone can show a whole story at once. */
+.plot { flex: 1; font-size: 16px; }
+
+@media (max-width: 40rem) {
+  .map { padding-inline: 0.6rem; }
+  .plot { font-size: 5px; }
+}
+
 .arcs { display: block; width: 100%; max-width: none; height: 3.4rem; }
 .arcs path { fill: none; stroke: var(--tone); stroke-width: 1.5; opacity: 0.65; vector-effect: non-scaling-stroke; }
 .arcs .is-waiting { stroke-dasharray: 3 4; opacity: 0.45; }
@@ -58,6 +66,7 @@ figcaption { display: flex; flex-wrap: wrap; align-items: center; gap: 0.5rem 1r
   padding: 0;
   border: 0;
   border-radius: 8px;
+  content-visibility: auto; /* A long story has thousands of cells, mostly scrolled out of view. */
 }
 
 .stop:hover, .stop[aria-current] { background: color-mix(in srgb, var(--tone) 15%, transparent); }
@@ -70,17 +79,17 @@ figcaption { display: flex; flex-wrap: wrap; align-items: center; gap: 0.5rem 1r
 
 .cell i {
   position: absolute;
-  left: calc(50% - 6px);
+  left: calc(50% - max(0.375em, 4px));
   z-index: 1;
-  width: 12px;
-  height: 12px;
+  width: max(0.75em, 8px);
+  height: max(0.75em, 8px);
   border: 2px solid var(--tone);
   border-radius: 50%;
   background: var(--tone);
   box-shadow: 0 0 0 1.5px var(--sheet);
 }
 
-.to-dead:not(.from-dead) i::after { content: "†"; position: absolute; left: 13px; font: 1rem/8px var(--font-heading); }
+.to-dead:not(.from-dead) i::after { content: "†"; position: absolute; left: 0.75em; font: 1rem/8px var(--font-heading); }
 .untold i { background: var(--sheet); }
 .tie { position: absolute; inset: calc(var(--lane) / 2) auto; left: calc(50% - 1px); border-left: 2px solid var(--tone); }
 .untold .tie { border-left-style: dotted; }

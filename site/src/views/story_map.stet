@@ -41,7 +41,7 @@ pub view StoryMap(
       <ul class="names">
         for person in store.saga.people { <li>{person}</li> }
       </ul>
-      <div class="plot" style.min-width="{all.size * 28}px">
+      <div class="plot" style.min-width="{all.size * 2}em">
         if not arcs.is_empty() { <Arcs all={all} arcs={arcs} current={current}/> }
         <div class="stops">
           for at, column in @drawn key at {
@@ -54,7 +54,9 @@ pub view StoryMap(
         </div>
         <div class="chapters" aria-hidden="true">
           for chapter in chapters(all) {
-            <span style.flex-grow="{chapter.entries.size}">"Ch. {chapter.number}"</span>
+            <span style.flex-grow="{chapter.entries.size}">
+              <abbr class="wide-only">"Ch. "</abbr>"{chapter.number}"
+            </span>
           }
         </div>
       </div>
