@@ -100,5 +100,8 @@ view Event(scene: Scene, holes: [PlotHole], on.open) {
         <span class="mark is-supplied">"→ {as_outcome(store.saga, outcome)}"</span>
       }
     </div>
+    if holes.any(hole => hole.scene == scene.id and hole.need is :unclaimed(_)) {
+      <p class="muted">"To hand an object over, add who has it to what the scene needs."</p>
+    }
   </div>
 }

@@ -51,3 +51,16 @@ test "a scene can be moved into the next chapter" {
   for key in ["space", "right", "up", "space"] { tab.press(key) }
   expect tab.texts(css("[aria-label='Chapter 2'] h3"))[0] == "The letter in the binding Tobit"
 }
+
+test "taking an object from nowhere is a plot hole, with a hint on mending it" {
+  set_time_limit(120s)
+  tab = open_tab("/?show=story")
+  tab.click("Edit The eel fleet")
+  pick(tab, "What comes of it", "Pike gets the Vault Key")
+  tab.click("Save")
+  expect tab.is_visible("To hand an object over, add who has it to what the scene needs.")
+  tab.click("Edit The eel fleet")
+  pick(tab, "What it needs", "Bryn has the Vault Key")
+  tab.click("Save")
+  expect tab.count(css(".hole")) == 0
+}
