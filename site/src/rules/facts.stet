@@ -61,9 +61,7 @@ pub fn is_true(history: [Fact], fact: Fact) -> Bool {
   claim result == stands(history, fact)
 
   topic = fact.topic()
-  for at, entry in reverse history {
-    invariant stands(history[..at], fact) == stands(history, fact)
-
+  for entry in reverse history {
     if entry.topic() == topic { return entry == fact }
   }
 

@@ -24,8 +24,6 @@ pub proof fn nothing_comes_from_nowhere(opening: [Fact], scenes: [Scene], at: In
 
   claim is_last_word(told(opening, scenes[..at]), need)
 
-  prove requires(scenes[at], need)
-
   standing_is_last_word(told(opening, scenes[..at]), need)
 }
 
@@ -105,11 +103,8 @@ proof fn sound_scenes_join(opening: [Fact], first: [Scene], second: [Scene]) {
 
   claim is_sound(opening, first + second)
 
-  prove every at in 0..first.size { (first + second)[..at] == first[..at] }
   prove every at in first.size..first.size + second.size {
     told(opening, (first + second)[..at]) == told(told(opening, first), second[..at - first.size])
-  } by {
-    prove (first + second)[..at] == first + second[..at - first.size]
   }
 }
 
@@ -136,7 +131,6 @@ proof fn untouched_facts_agree(saga: Saga, what_if: WhatIf, steps: [Step], count
   revised = told(saga.opening, surviving(steps[..count - 1]))
   original = told(saga.opening, saga.scenes[..count - 1])
   prove told(saga.opening, surviving(steps[..count])) == told(revised, step.told)
-  prove told(saga.opening, saga.scenes[..count]) == original + established(step.original)
   if step.fate is :as_written {
     same_ending_agrees(revised, original, established(step.original), fact)
   } else {

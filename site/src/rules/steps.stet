@@ -97,9 +97,7 @@ pub fn reliance(steps: [Step], scenes: [Scene]) -> List<SceneId> {
     ids.append(decisions_behind(steps, need.topic()))
   }
 
-  ordered = distinct(ids).sorted()
-  prove every id in ids { ordered.has(id) }
-  ordered
+  distinct(ids).sorted()
 }
 
 // The scenes that have this fate in one timeline of a story, and didn't in an earlier one.
