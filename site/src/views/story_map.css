@@ -66,8 +66,10 @@ figcaption { display: flex; flex-wrap: wrap; align-items: center; gap: 0.5rem 1r
   padding: 0;
   border: 0;
   border-radius: 8px;
-  content-visibility: auto; /* A long story has thousands of cells, mostly scrolled out of view. */
 }
+
+/* A long story has thousands of cells, mostly scrolled out of view. */
+.long .stop { content-visibility: auto; }
 
 .stop:hover, .stop[aria-current] { background: color-mix(in srgb, var(--tone) 15%, transparent); }
 

@@ -43,7 +43,7 @@ pub view StoryMap(
       </ul>
       <div class="plot" style.min-width="{all.size * 2}em">
         if not arcs.is_empty() { <Arcs all={all} arcs={arcs} current={current}/> }
-        <div class="stops">
+        <div class="stops" class.long={all.size > 60}>
           for at, column in @drawn key at {
             <Stop
               column={column}
