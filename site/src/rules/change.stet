@@ -16,14 +16,19 @@ pub fn Twist.scenes(self, original: Scene, history: [Fact]) -> List<Scene> {
     outcome => not struck.has(outcome) and not added.any(fact => fact.topic() == outcome.topic())
   )
 
-  // An object that changes hands has to come from whoever has it, so they're drawn in too.
+  // An object that changes hands has to come from whoever has it, so they're drawn in too, or else
+  // it comes from their body.
   handovers = added.filter_map(fact => handover(fact, history))
   drawn_in = (handovers + added).filter_map(fact => fact.person())
+  bodies = handovers
+    .filter_map(fact => fact.person())
+    .map(holder => Fact.dead(holder))
+    .filter(death => is_true(history, death))
   [
     Scene {
       ..original,
       cast: distinct(original.cast + drawn_in.filter(person => is_true(history, :alive(person)))),
-      needs: distinct(original.needs + handovers),
+      needs: distinct(original.needs + bodies + handovers),
       outcomes: kept + added,
     },
   ]

@@ -14,6 +14,14 @@ test "an added handover brings in both people, and takes the object from its hol
   expect change.obstacle(saga) is none
 }
 
+test "an added handover can take an object from someone who is dead" {
+  history = drowned_bell().history_before(8)
+  twist = Twist.goes_differently([], [:holds("Pike", "the Tide Lantern")])
+  altered = twist.scenes(drowned_bell().scenes[10], history)
+  expect altered.map(it => it.cast) == [["Pike", "Nessa"]]
+  expect first_doubts(history, altered).is_empty()
+}
+
 test "a change has to change something" {
   expect on_the_causeway([], []).obstacle(drowned_bell()) == :changes_nothing
   known = Fact.knows("Orrin", "who the spy is")

@@ -14,7 +14,11 @@ pub fn read_notebook(text: Str) -> Notebook? {
   ids = book.saga.scenes.map(scene => scene.id) + book.what_ifs.map(what_if => what_if.id)
   book.last_id = max(book.last_id, ids.max() else 0)
   has_good_ids = are_distinct(ids) and ids.all(id => id > 0) and book.last_id <= largest_id
-  if has_good_ids and is_well_formed(book.saga) { book } else { none }
+  if not (has_good_ids and is_well_formed(book.saga)) { return none }
+
+  // The scene form does this too, so otherwise just rewording a scene would change its cast.
+  book.saga.scenes = book.saga.scenes.map(scene => scene.with_users_cast())
+  book
 }
 
 pub fn is_well_formed(saga: Saga) -> Bool {

@@ -1,5 +1,5 @@
 // The three rules in SPEC.md, proved of every timeline that `follow` can return.
-import ./facts { Fact, SceneId, Topic, stands }
+import ./facts { Fact, Name, SceneId, Topic, stands }
 import ./saga { Saga }
 import ./scenes { Scene, can_happen, established, is_sound, requires, told }
 import ./steps { Step }
@@ -25,6 +25,45 @@ pub proof fn nothing_comes_from_nowhere(opening: [Fact], scenes: [Scene], at: In
   claim is_last_word(told(opening, scenes[..at]), need)
 
   standing_is_last_word(told(opening, scenes[..at]), need)
+}
+
+// Nobody who is dead appears in a scene, learns a secret in it or dies again. Nor do they use or
+// gain anything, unless the scene says that they're dead, as a burial or a haunting does.
+pub proof fn the_dead_take_no_part(history: [Fact], scene: Scene, person: Name, thing: Name) {
+  require can_happen(history, scene) and stands(history, :dead(person))
+
+  claim not scene.cast.has(person)
+  claim not scene.outcomes.has(:knows(person, thing)) and not scene.outcomes.has(:dead(person))
+  claim scene.needs.has(:dead(person))
+    or not (scene.needs.has(:knows(person, thing))
+      or scene.needs.has(:holds(person, thing))
+      or scene.outcomes.has(:holds(person, thing)))
+
+  prove not requires(scene, :alive(person)) by {
+    rivals_cant_both_stand(history, :dead(person), :alive(person))
+  }
+}
+
+// No scene gives an object to anyone, or leaves it behind, without saying who it's taken from.
+pub proof fn objects_come_from_their_holder(
+  history: [Fact],
+  scene: Scene,
+  holder: Name,
+  object: Name,
+  taker: Name,
+) {
+  require can_happen(history, scene) and stands(history, :holds(holder, object))
+  require scene.outcomes.has(:holds(taker, object)) or scene.outcomes.has(:unclaimed(object))
+
+  claim scene.needs.has(:holds(holder, object))
+
+  prove every fact: Fact {
+    if requires(scene, fact) and fact.topic() == :holder(object) { fact == :holds(holder, object) }
+  } by {
+    rivals_cant_both_stand(history, :holds(holder, object), fact)
+  }
+
+  prove not requires(scene, :unclaimed(object))
 }
 
 pub spec fn is_last_word(history: [Fact], fact: Fact) -> Bool {
@@ -105,6 +144,12 @@ proof fn sound_scenes_join(opening: [Fact], first: [Scene], second: [Scene]) {
 
   prove every at in first.size..first.size + second.size {
     told(opening, (first + second)[..at]) == told(told(opening, first), second[..at - first.size])
+  }
+}
+
+proof fn rivals_cant_both_stand(history: [Fact], fact: Fact, rival: Fact) {
+  claim if fact.topic() == rival.topic() and stands(history, fact) and stands(history, rival) {
+    fact == rival
   }
 }
 

@@ -14,10 +14,16 @@ pub data Scene {
 
 pub Scene is Json
 
-// Whoever uses an object or a secret in a scene is in it, unless the scene needs them to be dead.
+// Whoever uses an object or a secret has to be alive, unless the scene needs them to be dead.
+pub fn Scene.living_user(self, need: Fact) -> Name? {
+  person = try need.person()
+  if need is :holds(_, _) | :knows(_, _) and not @needs.has(:dead(person)) { person } else { none }
+}
+
+fn Scene.living_users(self) -> List<Name> { @needs.filter_map(need => @living_user(need)) }
+
 pub fn Scene.with_users_cast(self) -> Scene {
-  users = @needs.filter(need => need is :holds(_, _) | :knows(_, _)).filter_map(it => it.person())
-  Scene { ..self, cast: distinct(@cast + users.filter(person => not @needs.has(:dead(person)))) }
+  Scene { ..self, cast: distinct(@cast + @living_users()) }
 }
 
 // What has to be so for an outcome to be possible, though the scene doesn't list it. Only the
@@ -37,6 +43,7 @@ pub fn Scene.whereabouts_implied_by(self, outcome: Fact) -> Fact? {
 pub spec fn requires(scene: Scene, fact: Fact) -> Bool {
   scene.needs.has(fact)
     or (any person in scene.cast { fact == :alive(person) })
+    or (any need in scene.needs { fact is :alive(person) and scene.living_user(need) == person })
     or (any outcome in scene.outcomes { scene.life_implied_by(outcome) == fact })
     or (any outcome in scene.outcomes { scene.whereabouts_implied_by(outcome) == fact })
 }
@@ -44,7 +51,7 @@ pub spec fn requires(scene: Scene, fact: Fact) -> Bool {
 pub fn Scene.requirements(self) -> List<Fact> {
   claim every fact: Fact { result.has(fact) == requires(self, fact) }
 
-  living = @cast.map(person => Fact.alive(person))
+  living = (@cast + @living_users()).map(person => Fact.alive(person))
   lives = @outcomes.filter_map(outcome => @life_implied_by(outcome))
   whereabouts = @outcomes.filter_map(outcome => @whereabouts_implied_by(outcome))
   distinct(living + lives + @needs + whereabouts)

@@ -11,6 +11,15 @@ test "the dead learn nothing, even if they aren't in the cast" {
   expect lesson.doubts([:dead("Bo")]) == [Fact.alive("Bo")]
 }
 
+test "the dead use nothing, even if they aren't in the cast, unless the scene needs them dead" {
+  for need in [Fact.knows("Bo", "the code"), :holds("Bo", "the key")] {
+    expect scene(needs: [need]).doubts([need, :dead("Bo")]) == [Fact.alive("Bo")]
+    expect scene(needs: [need, :dead("Bo")]).doubts([need, :dead("Bo")]).is_empty()
+  }
+
+  expect scene(needs: [:unaware("Bo", "the code")]).doubts([:dead("Bo")]).is_empty()
+}
+
 test "an object can't be found while someone else has it" {
   finding = scene(outcomes: [:holds("Ann", "the key")])
   expect finding.doubts([]).is_empty()
