@@ -3,7 +3,7 @@ import storage
 import extra/undo
 import widgets/toasts
 import ./rules/notebook { Notebook }
-import ./rules/notebook_file { is_well_formed, read_notebook }
+import ./rules/notebook_file { is_well_formed, salvage_notebook }
 import ./rules/sample { drowned_bell }
 
 var history = undo.History<Notebook>.new(max_steps: 100)
@@ -12,7 +12,7 @@ var history = undo.History<Notebook>.new(max_steps: 100)
 live saved = storage.slot(
   "notebook",
   Notebook.of(drowned_bell()),
-  from_text: read_notebook,
+  from_text: salvage_notebook,
   on.outside_change: @history.clear(),
 )
 
@@ -22,19 +22,22 @@ pub live is_unreadable = @saved.is_unreadable
 pub live can_go_back = @history.can_undo()
 pub live can_go_forward = @history.can_redo()
 
-pub fn change(make_change: fn(edit Notebook)) {
+// Returns false if the change was refused, and the writer has then been told.
+pub fn change(make_change: fn(edit Notebook)) -> ignorable Bool {
   var changed = copy @book
   make_change(edit changed)
-  if changed == @book { return }
+  if changed == @book { return true }
 
   // An open form can hold a name that another tab has removed, and a notebook that was saved with
   // that in it couldn't be read again.
-  if not is_well_formed(changed.saga) {
-    return toasts.show("That wasn't saved, since the story has changed meanwhile.", kind: :error)
+  if not is_well_formed(changed) {
+    toasts.show("That wasn't saved, since the story has changed meanwhile.", kind: :error)
+    return false
   }
 
   @history.record(@book)
   @saved.set(changed)
+  true
 }
 
 pub fn go_back() {

@@ -16,6 +16,10 @@ pub Choice is Json
 // how it happens, and nothing can replace those.
 pub fn is_motive(need: Fact) -> Bool { need is :happened(_) | :dead(_) | :unaware(_, _) }
 
+pub fn Choice.causes(self) -> List<Cause> {
+  if self is :supply(causes) { causes } else { [] }
+}
+
 pub fn Cause.new_scene(self) -> Scene? {
   if @source is :new_scene(scene) { scene } else { none }
 }

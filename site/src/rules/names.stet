@@ -7,6 +7,7 @@ import ./notebook { Notebook }
 import ./recasting { Swap, recast_fact, reworded }
 import ./saga { Saga }
 import ./scenes { Scene }
+import ./what_if { WhatIf }
 
 pub type Kind = person | object | secret
 
@@ -34,6 +35,28 @@ pub fn is_taken(saga: Saga, kind: Kind, name: Str, renamed: Name?) -> Bool {
 pub fn names_in_scene(scene: Scene, kind: Kind) -> List<Name> {
   named = (scene.needs + scene.outcomes).filter_map(fact => name_in(fact, kind))
   if kind == :person { scene.cast + named } else { named }
+}
+
+pub fn names_in_what_if(what_if: WhatIf, kind: Kind) -> List<Name> {
+  claim if what_if.change.twist is :goes_differently(_, added) {
+    every fact in added {
+      if name_in(fact, kind) is some(name) { result.has(name) }
+    }
+  }
+
+  in_answers = what_if.answers.values().flat_map(answer => names_in_choice(answer.choice, kind))
+  :goes_differently(struck, added) = what_if.change.twist else return in_answers
+  (struck + added).filter_map(fact => name_in(fact, kind)) + in_answers
+}
+
+fn names_in_choice(choice: Choice, kind: Kind) -> List<Name> {
+  if choice is :recast(swaps) and kind == :person {
+    return swaps.map(swap => swap.from) + swaps.map(swap => swap.to)
+  }
+
+  causes = choice.causes()
+  causes.filter_map(cause => name_in(cause.need, kind))
+    + causes.filter_map(cause => cause.new_scene()).flat_map(scene => names_in_scene(scene, kind))
 }
 
 // Whether a scene or a what-if has this name, so that it can't be removed.

@@ -1,27 +1,78 @@
 // Reading a notebook that someone else has saved, or perhaps edited by hand.
 import json
-import ./names { Kind, name_in, names_in_scene, names_of }
+import ./bridges { bridge_id }
+import ./choices { Cause }
+import ./facts { Fact, SceneId }
+import ./names { Kind, name_in, names_in_scene, names_in_what_if, names_of }
 import ./notebook { Notebook }
-import ./saga { Saga }
-import ./scenes { Scene, distinct }
+import ./saga { Saga, has_distinct_ids }
+import ./scenes { Scene }
+import ./what_if { WhatIf }
 
-// No real notebook comes near this, and it leaves room to go on counting.
+// No real notebook comes near this, and it keeps the count from overflowing.
 const largest_id = 1_000_000_000
 
 // Returns none unless the text is a notebook that the page itself could have made.
 pub fn read_notebook(text: Str) -> Notebook? {
+  claim if result is some(book) { is_well_formed(book) }
+
+  book = try decoded(text)
+  if is_well_formed(book) { book } else { none }
+}
+
+// The browser's copy may be the only one, so a what-if that's damaged doesn't take the rest with
+// it.
+pub fn salvage_notebook(text: Str) -> Notebook? {
+  claim if result is some(book) { is_well_formed(book) }
+
+  var book = try decoded(text)
+  book.what_ifs = book.what_ifs.filter(what_if => is_well_formed_what_if(what_if, book))
+  if is_well_formed(book) { book } else { none }
+}
+
+fn decoded(text: Str) -> Notebook? {
   var book = try json.try_decode<Notebook>(text)
-  ids = book.saga.scenes.map(scene => scene.id) + book.what_ifs.map(what_if => what_if.id)
-  book.last_id = max(book.last_id, ids.max() else 0)
-  has_good_ids = are_distinct(ids) and ids.all(id => id > 0) and book.last_id <= largest_id
-  if not (has_good_ids and is_well_formed(book.saga)) { return none }
+  book.last_id = max(book.last_id, ids_in(book).max() else 0)
 
   // The scene form does this too, so otherwise just rewording a scene would change its cast.
   book.saga.scenes = book.saga.scenes.map(scene => scene.with_users_cast())
   book
 }
 
-pub fn is_well_formed(saga: Saga) -> Bool {
+fn ids_in(book: Notebook) -> List<Int> {
+  book.saga.scenes.map(scene => scene.id) + book.what_ifs.map(what_if => what_if.id)
+}
+
+// The page reads and saves only such notebooks.
+pub fn is_well_formed(book: Notebook) -> Bool {
+  // The proofs about answers take this for granted.
+  claim if result { has_distinct_ids(book.saga) }
+
+  claim if result {
+    every what_if in book.what_ifs { adds_only_listed_names(what_if, book.saga) }
+  }
+
+  book.last_id <= largest_id
+    and are_distinct(ids_in(book))
+    and ids_in(book).all(id => was_issued(id, book))
+    and is_well_formed_saga(book.saga)
+    and book.what_ifs.all(what_if => is_well_formed_what_if(what_if, book))
+}
+
+// The change brings in no person, object or secret that the story doesn't list.
+spec fn adds_only_listed_names(what_if: WhatIf, saga: Saga) -> Bool {
+  :goes_differently(_, added) = what_if.change.twist else return true
+  every fact in added {
+    every kind: Kind {
+      if name_in(fact, kind) is some(name) { names_of(saga, kind).has(name) }
+    }
+  }
+}
+
+// What it was issued to may have been deleted since.
+fn was_issued(id: SceneId, book: Notebook) -> Bool { 0 < id <= book.last_id }
+
+fn is_well_formed_saga(saga: Saga) -> Bool {
   chapters = saga.scenes.map(scene => scene.chapter)
   chapters == chapters.sorted()
     and saga.scenes.all(scene => is_well_formed_scene(scene))
@@ -34,8 +85,13 @@ fn is_well_formed_scene(scene: Scene) -> Bool {
     and not scene.title.is_blank()
     and are_distinct(scene.cast)
     and are_distinct(scene.needs)
-    and are_distinct(scene.outcomes.map(fact => fact.topic()))
-    and not scene.outcomes.any(fact => fact is :happened(_))
+    and can_be_outcomes(scene.outcomes)
+}
+
+// A scene can't contradict itself, or stand in for another scene's having happened.
+fn can_be_outcomes(outcomes: [Fact]) -> Bool {
+  are_distinct(outcomes.map(fact => fact.topic()))
+    and not outcomes.any(fact => fact is :happened(_))
 }
 
 fn lists_its_names(saga: Saga, kind: Kind) -> Bool {
@@ -47,4 +103,39 @@ fn lists_its_names(saga: Saga, kind: Kind) -> Bool {
     and (in_opening + in_scenes).all(name => listed.has(name))
 }
 
-fn are_distinct<T: Equal + Copy>(items: [T]) -> Bool { distinct(items).size == items.size }
+// It needn't fit the story, which may have been edited since. `follow` sees to that.
+fn is_well_formed_what_if(what_if: WhatIf, book: Notebook) -> Bool {
+  claim if result { adds_only_listed_names(what_if, book.saga) }
+
+  if what_if.change.twist is :goes_differently(_, added) and not can_be_outcomes(added) {
+    return false
+  }
+
+  was_issued(what_if.change.scene, book)
+    and what_if.answers.all(
+      (id, answer) => was_issued(id, book)
+        and answer.choice.causes().all(cause => is_well_formed_cause(cause, book))
+    )
+    and Kind.all.all(
+      kind => names_in_what_if(what_if, kind).all(name => names_of(book.saga, kind).has(name))
+    )
+}
+
+fn is_well_formed_cause(cause: Cause, book: Notebook) -> Bool {
+  match cause.source {
+    :new_scene(scene) => scene.id == bridge_id and is_well_formed_scene(scene)
+    :earlier_scene(id) => was_issued(id, book)
+  }
+}
+
+fn are_distinct<T: Equal + Copy>(items: [T]) -> Bool {
+  claim result == every later in 0..items.size {
+    every earlier in 0..later { items[earlier] != items[later] }
+  }
+
+  for at, item in items {
+    if items[..at].has(item) { return false }
+  }
+
+  true
+}

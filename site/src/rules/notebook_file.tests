@@ -1,7 +1,9 @@
-import ./change { Change }
+import ./change { Change, Twist }
+import ./choices { Choice }
+import ./recasting { Swap }
 import ./sample { drowned_bell }
 import ./timeline { follow }
-import ./facts { Fact }
+import ./what_if { Answer }
 
 test "a notebook reads back, unless it has been damaged" {
   book = Notebook.of(drowned_bell())
@@ -36,4 +38,71 @@ test "a file that leaves a secret's user out of the cast doesn't let them use it
     step = follow(each_book.saga, each_book.what_ifs[0])[1]
     expect step.fate == :in_doubt and step.doubts == [Fact.alive("Ann")]
   }
+}
+
+// The supplied saga with two what-ifs, of which the second is made of these parts.
+fn with_what_if(
+  changed: SceneId = 7,
+  twist: Twist = :never_happens,
+  answered: SceneId = 9,
+  choice: Choice = :drop,
+) -> Notebook {
+  var book = Notebook.of(drowned_bell())
+  book.begin(Change { scene: 3, twist: :never_happens })
+  book.begin(Change { scene: changed, twist })
+  book.what_ifs[1].answers[answered] = Answer { choice, relied_on: [7] }
+  book
+}
+
+fn adding(added: List<Fact>) -> Notebook { with_what_if(twist: :goes_differently([], added)) }
+
+fn supplying(source: choices.Source, need: Fact = :dead("Orrin")) -> Notebook {
+  with_what_if(choice: :supply([Cause { need, source }]))
+}
+
+const bridge = Scene { id: bridge_id, chapter: 4, title: "A new reason", cast: ["Nessa"] }
+
+test "a what-if reads back if the page could have made it" {
+  var after_deletion = supplying(:earlier_scene(1))
+  for id in [1, 7] { after_deletion.saga.scenes.retain(scene => scene.id != id) }
+  for book in [
+    adding([:holds("Pike", "the Vault Key"), :knows("Pike", "who the spy is")]),
+    with_what_if(choice: :recast([Swap { from: "Nessa", to: "Pike" }])),
+    supplying(:new_scene(bridge)),
+    after_deletion,
+  ] {
+    expect read_notebook(json.encode(book)) == book and salvage_notebook(json.encode(book)) == book
+  }
+}
+
+test "a damaged what-if makes a file unreadable, and is left out of what the browser kept" {
+  for book in [
+    adding([:holds("Zed", "the crown")]),
+    adding([:holds("Zed", "the Vault Key")]),
+    adding([:holds("Pike", "the crown")]),
+    adding([:knows("Pike", "the Vault Key")]),
+    adding([:holds("Pike", "the Vault Key"), :holds("Nessa", "the Vault Key")]),
+    adding([:happened(9)]),
+    with_what_if(twist: :goes_differently([:dead("Zed")], [])),
+    with_what_if(changed: 27),
+    with_what_if(answered: 27),
+    with_what_if(choice: :recast([Swap { from: "Nessa", to: "Zed" }])),
+    with_what_if(choice: :recast([Swap { from: "Zed", to: "Nessa" }])),
+    supplying(:earlier_scene(1), need: :dead("Zed")),
+    supplying(:earlier_scene(bridge_id)),
+    supplying(:new_scene(Scene { ..bridge, id: 7 })),
+    supplying(:new_scene(Scene { ..bridge, outcomes: [:happened(7)] })),
+    supplying(:new_scene(Scene { ..bridge, cast: ["Zed"] })),
+    supplying(:new_scene(Scene { ..bridge, outcomes: [:unclaimed("the crown")] })),
+  ] {
+    expect read_notebook(json.encode(book)) is none
+    expect salvage_notebook(json.encode(book)) == Notebook { ..book, what_ifs: book.what_ifs[..1] }
+  }
+}
+
+test "a notebook that has used up its ids isn't saved with one more" {
+  var book = Notebook { ..Notebook.of(drowned_bell()), last_id: largest_id }
+  expect read_notebook(json.encode(book)) == book
+  book.begin(Change { scene: 7, twist: :never_happens })
+  expect not is_well_formed(book)
 }

@@ -16,6 +16,12 @@ pub data Saga {
 
 pub Saga is Json
 
+pub spec fn has_distinct_ids(saga: Saga) -> Bool {
+  every later in 0..saga.scenes.size {
+    every earlier in 0..later { saga.scenes[earlier].id != saga.scenes[later].id }
+  }
+}
+
 pub fn Saga.position(self, id: SceneId) -> Size? { @scenes.find_where(scene => scene.id == id) }
 
 pub fn Saga.scene(self, id: SceneId) -> Scene? { @scenes.first_where(scene => scene.id == id) }

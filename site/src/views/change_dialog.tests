@@ -38,3 +38,17 @@ test "a change that nothing depends on goes straight to the advice" {
   expect asked(tab) == "The story holds without a new scene"
   expect tab.texts(css(".to-cut button")) == ["The eel fleet"]
 }
+
+test "a change that holds a name which another tab has changed isn't saved" {
+  set_time_limit(120s)
+  (first, second) = (open_tab("/"), open_tab("/?show=story"))
+  first.click("The stand on the causeway: As written")
+  pick(first, "What comes of it", "Pike dies")
+  second.click("Pike")
+  second.type("Name", "Roach")
+  second.click("Save")
+  first.click("Follow this change")
+  expect first.has_text(css(".toast"), "wasn't saved") and first.address() == "/"
+  first.reload()
+  expect first.count(css(".saved li")) == 0 and first.texts(css(".names li")).has("Roach")
+}

@@ -14,8 +14,7 @@ import ./change_dialog { ChangeDialog }
 import ./story_map { StoryMap }
 
 fn begin(chosen: Change) {
-  store.change(book => book.begin(chosen))
-  router.push("/?what_if={store.book.last_id}")
+  if store.change(book => book.begin(chosen)) { router.push("/?what_if={store.book.last_id}") }
 }
 
 fn delete(id: Int) {

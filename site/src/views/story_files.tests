@@ -1,5 +1,6 @@
 import test_tabs { css, open_tab }
 import ../helpers { asked, pick, save_the_mentor, settle }
+import ../rules/change { Change }
 
 with test_tabs
 
@@ -27,6 +28,21 @@ test "a damaged file or save is reported" {
   expect tab.has_text(css(".toast"), "damaged") and tab.count(css(".event")) == 24
   tab.store(:local, "notebook", "[1, 2]")
   expect tab.has_text(css(".alert"), "can't be read")
+}
+
+test "a what-if about someone unlisted is never followed, from a file or from the browser's copy" {
+  set_time_limit(120s)
+  var book = Notebook.of(Saga { ..drowned_bell(), title: "The Other Bell" })
+  book.begin(Change { scene: 7, twist: :goes_differently([], [:holds("Zed", "the crown")]) })
+  tab = open_tab("/?show=story")
+  tab.add_file("bell.json", "application/json", json.encode(book).bytes)
+  tab.type(css("input[type=file]"), "bell.json")
+  expect tab.has_text(css(".toast"), "damaged") and not tab.is_visible("Replace")
+
+  tab.store(:local, "notebook", json.encode(book))
+  expect tab.texts(css("h1")) == ["The Other Bell"]
+  tab.visit("/?what_if=25")
+  expect tab.is_visible("That what-if isn't in this notebook")
 }
 
 test "a circle can list its own story from nothing, and ask about it" {
