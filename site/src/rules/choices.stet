@@ -39,9 +39,15 @@ fn with_causes(scene: Scene, causes: [Cause]) -> Scene {
   Scene { ..scene, needs: kept + causes.filter_map(cause => cause.new_need()) }
 }
 
+// New scenes go with the scene that they lead up to, which may have moved since they were chosen.
+fn bridges(causes: [Cause], chapter: Int) -> List<Scene> {
+  causes.filter_map(cause => cause.new_scene()).map(scene => Scene { ..scene, chapter })
+}
+
 // The scenes that are told in place of the original, with any new ones first.
 pub fn Choice.scenes(self, original: Scene) -> List<Scene> {
   claim result.is_empty() == (self is :drop)
+  claim every scene in result { scene.chapter == original.chapter }
 
   // No cause lets a scene off needing an object or a secret.
   claim if self is :supply(_) {
@@ -53,7 +59,6 @@ pub fn Choice.scenes(self, original: Scene) -> List<Scene> {
   match self {
     :drop => []
     :recast(swaps) => [recast(original, swaps)]
-    :supply(causes) =>
-      causes.filter_map(cause => cause.new_scene()) + [with_causes(original, causes)]
+    :supply(causes) => bridges(causes, original.chapter) + [with_causes(original, causes)]
   }
 }

@@ -3,6 +3,7 @@ import ./facts { SceneId }
 import ./saga { Saga }
 import ./scenes { Scene }
 import ./steps { Fate, Step }
+import ./timeline { surviving }
 
 pub table Mark | label: Str {
   as_written   | "As written"
@@ -16,6 +17,8 @@ pub table Mark | label: Str {
 }
 
 pub fn mark_of(fate: Fate) -> Mark {
+  claim (result == :as_written) == (fate is :as_written) and result != :new_scene
+
   match fate {
     :as_written => :as_written
     :altered => :altered
@@ -31,19 +34,46 @@ pub fn mark_of(fate: Fate) -> Mark {
 pub data Entry { original: SceneId, scene: Scene, mark: Mark, is_told: Bool = true }
 
 pub fn entries(timeline: [Step]) -> List<Entry> {
+  // What's shown as told is the revised story, with no scene added, lost or moved.
+  claim told_scenes(result) == surviving(timeline)
+
+  // Each original scene is listed once, in its place, and marked with its fate.
+  claim marked_originals(result) == timeline.map(step => (step.original.id, mark_of(step.fate)))
+
   var found = List<Entry>()
-  for step in timeline {
-    original = step.original.id
-    for scene in step.bridges() { found.push(Entry { original, scene, mark: :new_scene }) }
-    found.push(Entry {
-      original,
-      scene: step.scene(),
-      mark: mark_of(step.fate),
-      is_told: not step.told.is_empty(),
-    })
+  for at, step in timeline {
+    invariant told_scenes(found) == surviving(timeline[..at])
+    invariant marked_originals(found)
+      == timeline[..at].map(step => (step.original.id, mark_of(step.fate)))
+
+    found.append(entries_of(step))
   }
 
   found
+}
+
+fn entries_of(step: Step) -> List<Entry> {
+  claim told_scenes(result) == step.told
+  claim marked_originals(result) == [(step.original.id, mark_of(step.fate))]
+
+  original = step.original.id
+  leading_up = step.bridges().map(scene => Entry { original, scene, mark: :new_scene })
+  own = Entry {
+    original,
+    scene: step.scene(),
+    mark: mark_of(step.fate),
+    is_told: not step.told.is_empty(),
+  }
+
+  leading_up + [own]
+}
+
+pub spec fn told_scenes(all: [Entry]) -> [Scene] {
+  all.filter(entry => entry.is_told).map(entry => entry.scene)
+}
+
+pub spec fn marked_originals(all: [Entry]) -> [(SceneId, Mark)] {
+  all.filter(entry => entry.mark != :new_scene).map(entry => (entry.original, entry.mark))
 }
 
 pub fn original_entries(saga: Saga) -> List<Entry> {
@@ -53,7 +83,14 @@ pub fn original_entries(saga: Saga) -> List<Entry> {
 pub data Chapter { key number: Int, entries: List<Entry> }
 
 pub fn chapters(all: [Entry]) -> List<Chapter> {
-  var grouped = Map<Int, List<Entry>>()
-  for entry in all { grouped.get_or_insert(entry.scene.chapter, []).push(entry) }
-  grouped.map((number, members) => Chapter { number, entries: members })
+  // Putting headings on the list moves nothing.
+  claim result.flat_map(chapter => chapter.entries) == all
+  claim every chapter in result {
+    every entry in chapter.entries { entry.scene.chapter == chapter.number }
+  }
+
+  runs = all.chunks_by(entry => entry.scene.chapter)
+  found = runs.map(run => Chapter { number: run[0].scene.chapter, entries: run })
+  proof flat_map_same(found, chapter => chapter.entries, runs, run => run)
+  found
 }

@@ -1,5 +1,5 @@
 import test_tabs { css, open_tab }
-import ../helpers { asked, pick, save_the_mentor }
+import ../helpers { asked, pick, save_the_mentor, settle }
 
 with test_tabs
 
@@ -63,4 +63,21 @@ test "taking an object from nowhere is a plot hole, with a hint on mending it" {
   pick(tab, "What it needs", "Bryn has the Vault Key")
   tab.click("Save")
   expect tab.count(css(".hole")) == 0
+}
+
+test "a new scene moves with the scene that it leads up to, and stays ahead of it" {
+  set_time_limit(120s)
+  tab = open_tab("/")
+  tab.click("What if, in chapter 4, Bryn hadn't learned who the lost heir is?")
+  settle(tab, ["Supply another cause"])
+  tab.click("The story")
+  tab.click("Edit Bryn opens the vault")
+  tab.type("Chapter", "5")
+  tab.click("Save")
+  tab.back()
+  expect tab.texts(css(".timeline ol:nth-of-type(5) .title"))[2..] == [
+    "A voice in the flame",
+    "Bryn learns who the lost heir is from a message that Orrin left",
+    "Bryn opens the vault",
+  ]
 }
