@@ -45,6 +45,8 @@ pub type Obstacle = scene_is_gone | plot_holes | changes_nothing | impossible(ne
 pub fn Change.obstacle(self, saga: Saga) -> Obstacle? {
   // A scene with a hole of its own would be asked about though the change never touched it.
   claim if result is none { is_sound(saga.opening, saga.scenes) }
+  claim if result == :plot_holes { not is_sound(saga.opening, saga.scenes) }
+  claim (result == :scene_is_gone) == not saga.scenes.any(scene => scene.id == @scene)
 
   original = saga.scene(@scene) else return :scene_is_gone
   if not first_doubts(saga.opening, saga.scenes).is_empty() { return :plot_holes }

@@ -1,7 +1,7 @@
 // The original story, as a writers' circle lists it.
 import json { Json }
-import ./facts { Fact, Name, SceneId }
-import ./scenes { Scene, distinct, history_after }
+import ./facts { Fact, Name, SceneId, stands }
+import ./scenes { Scene, distinct, history_after, is_sound, requires, told }
 
 pub type ChapterNumber = Int where 0 <= it  // A prologue can be chapter 0.
 
@@ -47,9 +47,25 @@ pub fn Saga.possible_facts(self, first: [Name]) -> List<Fact> {
 // A scene that requires something which the original story hasn't made so.
 pub data PlotHole { scene: SceneId, need: Fact }
 
+// One of the first `count` scenes has this hole.
+spec fn has_hole(saga: Saga, count: Int, hole: PlotHole) -> Bool {
+  any at in 0..min(count, saga.scenes.size) {
+    saga.scenes[at].id == hole.scene
+      and requires(saga.scenes[at], hole.need)
+      and not stands(told(saga.opening, saga.scenes[..at]), hole.need)
+  }
+}
+
 pub fn Saga.plot_holes(self) -> List<PlotHole> {
+  claim result.is_empty() == is_sound(@opening, @scenes)
+  claim every hole: PlotHole { result.has(hole) == has_hole(self, @scenes.size, hole) }
+
   var history = copy @opening, holes = List<PlotHole>()
-  for scene in @scenes {
+  for at, scene in @scenes {
+    invariant history == told(@opening, @scenes[..at])
+    invariant holes.is_empty() == is_sound(@opening, @scenes[..at])
+    invariant every hole: PlotHole { holes.has(hole) == has_hole(self, at, hole) }
+
     holes.append(scene.doubts(history).map(need => PlotHole { scene: scene.id, need }))
     history.append(scene.results())
   }

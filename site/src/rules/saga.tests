@@ -14,3 +14,10 @@ test "the history before a scene leaves that scene out" {
   expect not saga.history_before(7).has(:dead("Orrin"))
   expect saga.history_before(8).has(:dead("Orrin"))
 }
+
+test "every hole is listed, and not just the first scene's" {
+  var saga = drowned_bell()
+  saga.opening.retain(fact => fact.person() != "Pike")
+  need = Fact.knows("Pike", "the way through the marsh")
+  expect saga.plot_holes() == [11, 12, 20].map(scene => PlotHole { scene, need })
+}

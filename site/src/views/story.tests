@@ -13,6 +13,11 @@ test "a plot hole is pointed out, and what-ifs wait until it's mended" {
   expect tab.texts(css(".hole")) == ["Needed, but not so here: Bryn knows who the lost heir is"]
   tab.back()
   expect tab.has_text(css(".alert"), "The original story has plot holes") and asked(tab) == ""
+
+  tab.click("What-ifs")
+  expect tab.is_visible("Mend them first") and tab.count(css(".suggested li, .map")) == 0
+  expect tab.texts(css(".saved small")) == ["Doesn't fit the story as it is now"]
+  tab.back()
   tab.click("Undo")
   expect asked(tab) == "A boat burial for Orrin"
 }
