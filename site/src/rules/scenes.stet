@@ -59,6 +59,9 @@ pub fn Scene.requirements(self) -> List<Fact> {
 
 pub fn distinct<T: Equal + Copy>(items: [T]) -> List<T> {
   claim every item: T { result.has(item) == items.has(item) }
+  claim every later in 0..result.size {
+    every earlier in 0..later { result[earlier] != result[later] }
+  }
 
   var found = List<T>()
   for item in items {
@@ -93,7 +96,13 @@ pub fn Scene.results(self) -> List<Fact> {
   @outcomes + [Fact.happened(@id)]
 }
 
+pub spec fn says_something_of(scene: Scene, topic: Topic) -> Bool {
+  any fact in established(scene) { fact.topic() == topic }
+}
+
 pub fn Scene.bears_on(self, topic: Topic) -> Bool {
+  claim result == says_something_of(self, topic)
+
   topic == :event(@id) or @outcomes.any(outcome => outcome.topic() == topic)
 }
 

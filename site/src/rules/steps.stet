@@ -1,7 +1,7 @@
 // What becomes of each original scene, and which earlier decisions that relies on.
 import ./choices { Choice }
 import ./facts { Fact, SceneId, Topic }
-import ./scenes { Scene, distinct, requires }
+import ./scenes { Scene, distinct, requires, says_something_of }
 
 pub type Fate =
   | as_written
@@ -26,10 +26,20 @@ pub fn Step.scene(self) -> Scene { @told.last() else @original }
 // The new scenes that lead up to it.
 pub fn Step.bridges(self) -> [Scene] { @told[..max(@told.size - 1, 0)] }
 
-pub fn Step.decides(self, topic: Topic) -> Bool { @told.any(scene => scene.bears_on(topic)) }
+pub fn Step.decides(self, topic: Topic) -> Bool {
+  claim result == any scene in @told { says_something_of(scene, topic) }
+
+  @told.any(scene => scene.bears_on(topic))
+}
 
 // A step also matters to a topic if it would have decided it, and now doesn't.
-pub fn Step.matters_to(self, topic: Topic) -> Bool { @decides(topic) or @original.bears_on(topic) }
+pub fn Step.matters_to(self, topic: Topic) -> Bool {
+  claim result
+    == (says_something_of(@original, topic)
+      or any scene in @told { says_something_of(scene, topic) })
+
+  @decides(topic) or @original.bears_on(topic)
+}
 
 // The decisions that anything which draws on this step relies on.
 pub fn Step.decisions(self) -> List<SceneId> {
@@ -57,42 +67,55 @@ pub spec fn is_source(steps: [Step], at: Int, topic: Topic) -> Bool {
     and every later in at + 1..steps.size { not steps[later].decides(topic) }
 }
 
-// These ids include every decision behind the way that a topic stands.
-pub spec fn explains(ids: [SceneId], steps: [Step], topic: Topic) -> Bool {
-  every at in 0..steps.size {
-    if is_source(steps, at, topic) {
-      (steps[at].fate is :as_written or ids.has(steps[at].original.id))
-        and every id in steps[at].relies_on { ids.has(id) }
-    }
+// The decision about this scene is one of those behind the way that a topic stands.
+pub spec fn is_behind(steps: [Step], topic: Topic, decided: SceneId) -> Bool {
+  any at in 0..steps.size {
+    is_source(steps, at, topic)
+      and (steps[at].relies_on.has(decided)
+        or (steps[at].original.id == decided and steps[at].fate is not :as_written))
   }
 }
 
-pub spec fn covers(ids: [SceneId], steps: [Step], scene: Scene) -> Bool {
-  every fact: Fact {
-    if requires(scene, fact) { explains(ids, steps, fact.topic()) }
+// A scene that came after these steps would rely on the decision about this other one.
+pub spec fn relies(steps: [Step], scene: Scene, decided: SceneId) -> Bool {
+  any fact: Fact {
+    requires(scene, fact) and is_behind(steps, fact.topic(), decided)
+  }
+}
+
+// The ids are all that these scenes would rely on and no more, each once and in order.
+pub spec fn is_reliance(ids: [SceneId], steps: [Step], scenes: [Scene]) -> Bool {
+  is_ascending(ids) and every id: SceneId {
+    ids.has(id) == any scene in scenes { relies(steps, scene, id) }
+  }
+}
+
+pub spec fn is_ascending(ids: [SceneId]) -> Bool {
+  every later in 0..ids.size {
+    every earlier in 0..later { ids[earlier] < ids[later] }
   }
 }
 
 fn decisions_behind(steps: [Step], topic: Topic) -> List<SceneId> {
-  claim explains(result, steps, topic)
+  claim every id: SceneId { result.has(id) == is_behind(steps, topic, id) }
 
   sources(steps, topic).flat_map(at => steps[at].decisions())
 }
 
 // The decisions that these scenes would rely on, if they came after these steps.
 pub fn reliance(steps: [Step], scenes: [Scene]) -> List<SceneId> {
-  claim every scene in scenes { covers(result, steps, scene) }
+  claim is_reliance(result, steps, scenes)
 
   needs = scenes.flat_map(scene => scene.requirements())
-  prove every scene in scenes {
-    every fact: Fact {
-      if requires(scene, fact) { needs.has(fact) }
-    }
+  prove every fact: Fact {
+    needs.has(fact) == any scene in scenes { requires(scene, fact) }
   }
 
   var ids = List<SceneId>()
   for at, need in needs {
-    invariant every done in needs[..at] { explains(ids, steps, done.topic()) }
+    invariant every id: SceneId {
+      ids.has(id) == any done in needs[..at] { is_behind(steps, done.topic(), id) }
+    }
 
     ids.append(decisions_behind(steps, need.topic()))
   }

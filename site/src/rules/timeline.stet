@@ -4,7 +4,7 @@ import ./choices { Choice }
 import ./facts { Fact, SceneId, stands }
 import ./saga { Saga }
 import ./scenes { Scene, can_happen, first_doubts, history_after, is_sound, requires, told }
-import ./steps { Fate, Step, covers, reliance }
+import ./steps { Fate, Step, is_reliance, reliance }
 import ./what_if { Answer, WhatIf }
 
 pub spec fn surviving(steps: [Step]) -> [Scene] { steps.flat_map(step => step.told) }
@@ -16,14 +16,17 @@ pub spec fn is_due(before: [Step], history: [Fact], what_if: WhatIf, step: Step)
   is_sound(history, step.told)
     and (step.fate is :altered) == is_changed_scene
     and (step.fate is :as_written) == (not is_changed_scene and can_happen(history, step.original))
-    and covers(step.relies_on, before, step.original)
+    and is_reliance(
+      step.relies_on,
+      before,
+      [step.original] + if step.fate is :settled(_) { step.told } else { [] },
+    )
     and match step.fate {
       :as_written => step.told == [step.original]
       :altered => true
       :in_doubt | :waiting => step.told.is_empty()
       :settled(choice) => what_if.answers.get(step.original.id)
-          == Answer { choice, relied_on: step.relies_on }
-        and every scene in step.told { covers(step.relies_on, before, scene) }
+        == Answer { choice, relied_on: step.relies_on }
     }
 }
 
