@@ -1,7 +1,6 @@
 // Deciding whether a choice settles a scene.
 import ./choices { Choice }
 import ./facts { Fact, Name, SceneId }
-import ./recasting { doubled_up }
 import ./saga { Saga }
 import ./scenes { first_doubts }
 import ./steps { reliance }
@@ -22,9 +21,7 @@ pub fn answered(saga: Saga, what_if: WhatIf, scene: SceneId, choice: Choice) -> 
   if steps[at].fate is not :in_doubt { fail Refusal.not_asked }
 
   (before, original) = (steps[..at], steps[at].original)
-  if choice is :recast(swaps) and doubled_up(original, swaps) is some(person) {
-    fail Refusal.two_parts(person)
-  }
+  if choice.doubled_up(original) is some(person) { fail Refusal.two_parts(person) }
 
   revised = choice.scenes(original)
   if first_doubts(revised_history(saga, before), revised).first() is some(need) {

@@ -1,7 +1,7 @@
 // The three ways in which a writer can settle a scene that's in doubt.
 import json { Json }
-import ./facts { Fact, SceneId }
-import ./recasting { Swap, recast }
+import ./facts { Fact, Name, SceneId }
+import ./recasting { Swap, doubled_up, recast }
 import ./scenes { Scene }
 
 pub type Choice = drop | recast(List<Swap>) | supply(List<Cause>)
@@ -18,6 +18,11 @@ pub fn is_motive(need: Fact) -> Bool { need is :happened(_) | :dead(_) | :unawar
 
 pub fn Choice.causes(self) -> List<Cause> {
   if self is :supply(causes) { causes } else { [] }
+}
+
+// Someone to whom the choice would give two of the scene's parts.
+pub fn Choice.doubled_up(self, original: Scene) -> Name? {
+  if self is :recast(swaps) { doubled_up(original, swaps) } else { none }
 }
 
 pub fn Cause.new_scene(self) -> Scene? {

@@ -3,7 +3,7 @@ import ./facts { Fact, Name, SceneId, Topic, stands }
 import ./saga { Saga }
 import ./scenes { Scene, can_happen, established, is_sound, requires, told }
 import ./steps { Step }
-import ./timeline { is_due, is_timeline, surviving }
+import ./timeline { is_due, is_timeline, surviving, waits }
 import ./what_if { WhatIf, is_revised }
 
 // No surviving scene uses a secret before its character learns it, or an object held by someone
@@ -103,6 +103,38 @@ pub proof fn untouched_scenes_stand(saga: Saga, what_if: WhatIf, steps: [Step], 
     if requires(saga.scenes[at], fact) { stands(told(saga.opening, surviving(steps[..at])), fact) }
   } by {
     untouched_facts_agree(saga, what_if, steps, at, fact)
+  }
+}
+
+// A scene is asked about, or waits to be, exactly when it lacks something and isn't the change.
+pub proof fn only_endangered_scenes_are_asked_about(
+  saga: Saga,
+  what_if: WhatIf,
+  steps: [Step],
+  at: Int,
+) {
+  require is_timeline(saga, what_if, steps) and 0 <= at < steps.size
+
+  claim (steps[at].fate is :in_doubt | :waiting | :settled(_))
+    == (saga.scenes[at].id != what_if.change.scene
+      and not can_happen(told(saga.opening, surviving(steps[..at])), saga.scenes[at]))
+}
+
+// No scene waits for ever. The page gives its advice when none is in doubt, and then none is open.
+pub proof fn a_waiting_scene_follows_a_question(
+  saga: Saga,
+  what_if: WhatIf,
+  steps: [Step],
+  at: Int,
+) {
+  require is_timeline(saga, what_if, steps) and 0 <= at < steps.size and steps[at].fate is :waiting
+
+  claim any earlier in 0..at { steps[earlier].fate is :in_doubt }
+
+  prove waits(steps[..at], steps[at].original)
+
+  if steps[..at].find_where(step => step.is_open()) is some(open) and steps[open].fate is :waiting {
+    a_waiting_scene_follows_a_question(saga, what_if, steps, open)
   }
 }
 

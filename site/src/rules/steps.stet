@@ -96,6 +96,21 @@ pub spec fn is_ascending(ids: [SceneId]) -> Bool {
   }
 }
 
+pub proof fn reliance_is_unique(
+  first: [SceneId],
+  second: [SceneId],
+  steps: [Step],
+  scenes: [Scene],
+) {
+  claim if is_reliance(first, steps, scenes) and is_reliance(second, steps, scenes) {
+    first == second
+  }
+
+  if is_reliance(first, steps, scenes) and is_reliance(second, steps, scenes) {
+    same_members_sorted(first, second, (a, b) => a < b)
+  }
+}
+
 fn decisions_behind(steps: [Step], topic: Topic) -> List<SceneId> {
   claim every id: SceneId { result.has(id) == is_behind(steps, topic, id) }
 

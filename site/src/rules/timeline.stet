@@ -4,7 +4,7 @@ import ./choices { Choice }
 import ./facts { Fact, SceneId, stands }
 import ./saga { Saga }
 import ./scenes { Scene, can_happen, first_doubts, history_after, is_sound, requires, told }
-import ./steps { Fate, Step, is_reliance, reliance }
+import ./steps { Fate, Step, is_reliance, reliance, reliance_is_unique, relies }
 import ./what_if { Answer, WhatIf }
 
 pub spec fn surviving(steps: [Step]) -> [Scene] { steps.flat_map(step => step.told) }
@@ -12,22 +12,56 @@ pub spec fn surviving(steps: [Step]) -> [Scene] { steps.flat_map(step => step.to
 // What a step has to be, given the steps before it and the history that they leave.
 pub spec fn is_due(before: [Step], history: [Fact], what_if: WhatIf, step: Step) -> Bool {
   opaque
-  is_changed_scene = step.original.id == what_if.change.scene
-  is_sound(history, step.told)
-    and (step.fate is :altered) == is_changed_scene
-    and (step.fate is :as_written) == (not is_changed_scene and can_happen(history, step.original))
+  original = step.original
+  is_changed = original.id == what_if.change.scene
+  is_endangered = not is_changed and not can_happen(history, original)
+  is_askable = is_endangered and not waits(before, original)
+  answer = what_if.answers.get(original.id)
+  is_answered = answer is some(given) and fits(given, before, history, original)
+  history.size <= Size.max_items()  // That's so of any real list, and lets this call the code.
+    and step.doubts == original.doubts(history)
+    and is_sound(history, step.told)
     and is_reliance(
       step.relies_on,
       before,
-      [step.original] + if step.fate is :settled(_) { step.told } else { [] },
+      [original] + if step.fate is :settled(_) { step.told } else { [] },
     )
     and match step.fate {
-      :as_written => step.told == [step.original]
-      :altered => true
-      :in_doubt | :waiting => step.told.is_empty()
-      :settled(choice) => what_if.answers.get(step.original.id)
-        == Answer { choice, relied_on: step.relies_on }
+      :as_written => not is_changed and not is_endangered and step.told == [original]
+      :altered => is_changed
+        and step.told == if_possible(history, what_if.change.twist.scenes(original, history))
+      :waiting => is_endangered and not is_askable and step.told.is_empty()
+      :in_doubt => is_askable and not is_answered and step.told.is_empty()
+      :settled(choice) => is_askable
+        and is_answered
+        and answer == Answer { choice, relied_on: step.relies_on }
+        and step.told == choice.scenes(original)
     }
+}
+
+// The scene relies on an earlier one that hasn't been settled.
+pub spec fn waits(before: [Step], scene: Scene) -> Bool {
+  any step in before {
+    step.fate is :in_doubt | :waiting and relies(before, scene, step.original.id)
+  }
+}
+
+// The choice is a fair way to settle the scene.
+pub spec fn is_workable(choice: Choice, before: [Step], history: [Fact], original: Scene) -> Bool {
+  revised = choice.scenes(original)
+  choice.doubled_up(original) is none
+    and is_sound(history, revised)
+    and every scene in revised { not waits(before, scene) }
+}
+
+// The answer still works, and relies on the same decisions as when it was given.
+pub spec fn fits(answer: Answer, before: [Step], history: [Fact], original: Scene) -> Bool {
+  is_workable(answer.choice, before, history, original)
+    and is_reliance(answer.relied_on, before, [original] + answer.choice.scenes(original))
+}
+
+pub spec fn if_possible(history: [Fact], scenes: [Scene]) -> [Scene] {
+  if is_sound(history, scenes) { scenes } else { [] }
 }
 
 // promises.stet proves the page's three rules of any such timeline.
@@ -84,7 +118,9 @@ fn next_step(before: [Step], history: [Fact], original: Scene, what_if: WhatIf) 
   answer = what_if.answers.get(original.id) else return left_out
   revised = answer.choice.scenes(original)
   relies_on = reliance(before, [original] + revised)
+  proof reliance_is_unique(relies_on, answer.relied_on, before, [original] + revised)
   still_fits = relies_on == answer.relied_on
+    and answer.choice.doubled_up(original) is none
     and not any_is_open(before, relies_on)
     and first_doubts(history, revised).is_empty()
   if not still_fits { return left_out }

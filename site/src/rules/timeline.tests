@@ -76,3 +76,22 @@ test "an answer given out of turn lapses when an earlier one saves its scene" {
   saved.reopen(follow(story, saved), 12)
   expect follow(story, saved)[14].fate == :in_doubt
 }
+
+test "a saved answer that gives someone two parts isn't followed" {
+  what_if = answered(story, answered(story, orrin_survives(), 8, :drop), 12, orrin_for_nessa)
+  expect follow(story, what_if)[11].fate == :settled(orrin_for_nessa)
+
+  // Orrin would have all that both parts need.
+  knowing = Saga {
+    ..story,
+    opening: story.opening + [Fact.knows("Orrin", "the way through the marsh")],
+  }
+
+  var doubled = what_if
+  doubled.answers[12] = Answer {
+    choice: :recast([Swap { from: "Nessa", to: "Orrin" }, Swap { from: "Pike", to: "Orrin" }]),
+    relied_on: [7, 8],
+  }
+
+  expect follow(knowing, doubled)[11].fate == :in_doubt
+}
