@@ -11,6 +11,12 @@ pub Change is Json
 
 // What is told in place of the original scene.
 pub fn Twist.scenes(self, original: Scene, history: [Fact]) -> List<Scene> {
+  claim if self is :goes_differently(struck, added) {
+    result[..] is [altered] and is_altered(altered, original, struck, added)
+  } else {
+    result.is_empty()
+  }
+
   :goes_differently(struck, added) = self else return []
   kept = original.outcomes.filter(
     outcome => not struck.has(outcome) and not added.any(fact => fact.topic() == outcome.topic())
@@ -32,6 +38,22 @@ pub fn Twist.scenes(self, original: Scene, history: [Fact]) -> List<Scene> {
       outcomes: kept + added,
     },
   ]
+}
+
+// It's the same scene, and needs all that it did. What comes of it is what was added, and whatever
+// the original had that's neither struck out nor contradicted.
+pub spec fn is_altered(altered: Scene, original: Scene, struck: [Fact], added: [Fact]) -> Bool {
+  altered.id == original.id
+    and altered.chapter == original.chapter
+    and (every person in original.cast { altered.cast.has(person) })
+    and (every need in original.needs { altered.needs.has(need) })
+    and every fact: Fact {
+      altered.outcomes.has(fact)
+        == (added.has(fact)
+          or (original.outcomes.has(fact)
+            and not struck.has(fact)
+            and every other in added { other.topic() != fact.topic() }))
+    }
 }
 
 fn handover(outcome: Fact, history: [Fact]) -> Fact? {

@@ -1,7 +1,7 @@
 // The three ways in which a writer can settle a scene that's in doubt.
 import json { Json }
 import ./facts { Fact, Name, SceneId }
-import ./recasting { Swap, doubled_up, recast }
+import ./recasting { Swap, doubled_up, is_recast, recast }
 import ./scenes { Scene }
 
 pub type Choice = drop | recast(List<Swap>) | supply(List<Cause>)
@@ -54,11 +54,18 @@ pub fn Choice.scenes(self, original: Scene) -> List<Scene> {
   claim result.is_empty() == (self is :drop)
   claim every scene in result { scene.chapter == original.chapter }
 
-  // No cause lets a scene off needing an object or a secret.
+  claim if self is :recast(swaps) {
+    result[..] is [revised] and is_recast(revised, original, swaps)
+  }
+
+  // Another cause changes nothing in the scene but its motives. In particular, none lets it off
+  // needing an object or a secret.
   claim if self is :supply(_) {
-    every need in original.needs {
-      if need is :holds(_, _) | :knows(_, _) { result[result.size - 1].needs.has(need) }
-    }
+    result.last() is some(kept)
+      and kept == Scene { ..original, needs: kept.needs }
+      and every need in original.needs {
+        if need is :holds(_, _) | :knows(_, _) | :alive(_) | :unclaimed(_) { kept.needs.has(need) }
+      }
   }
 
   match self {

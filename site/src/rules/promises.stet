@@ -1,5 +1,6 @@
 // The three rules in SPEC.md, proved of every timeline that `follow` can return.
 import ./facts { Fact, Name, SceneId, Topic, stands }
+import ./recasting { Swap, is_recast, stand_in }
 import ./saga { Saga }
 import ./scenes { Scene, can_happen, established, is_sound, requires, told }
 import ./steps { Step }
@@ -25,6 +26,46 @@ pub proof fn nothing_comes_from_nowhere(opening: [Fact], scenes: [Scene], at: In
   claim is_last_word(told(opening, scenes[..at]), need)
 
   standing_is_last_word(told(opening, scenes[..at]), need)
+}
+
+// Recasting is no way round the rule: whoever takes a part has the secrets and objects that it
+// used.
+pub proof fn a_stand_in_has_what_the_part_used(
+  saga: Saga,
+  what_if: WhatIf,
+  steps: [Step],
+  at: Int,
+  swaps: List<Swap>,
+  part: Name,
+  thing: Name,
+) {
+  require is_timeline(saga, what_if, steps) and 0 <= at < steps.size
+  require steps[at].fate == :settled(:recast(swaps))
+
+  spec history = told(saga.opening, surviving(steps[..at]))
+  spec player = stand_in(swaps, part)
+  claim if saga.scenes[at].needs.has(:knows(part, thing)) { stands(history, :knows(player, thing)) }
+  claim if saga.scenes[at].needs.has(:holds(part, thing)) { stands(history, :holds(player, thing)) }
+
+  prove steps[at].told.size == 1 and is_recast(steps[at].told[0], saga.scenes[at], swaps)
+  prove can_happen(history, steps[at].told[0])
+}
+
+// Nor is another cause: once the new scenes are told, the scene has each secret and object it used.
+pub proof fn no_cause_replaces_a_secret_or_an_object(
+  saga: Saga,
+  what_if: WhatIf,
+  steps: [Step],
+  at: Int,
+  need: Fact,
+) {
+  require is_timeline(saga, what_if, steps) and 0 <= at < steps.size
+  require steps[at].fate is :settled(:supply(_))
+  require saga.scenes[at].needs.has(need) and need is :knows(_, _) | :holds(_, _)
+
+  claim stands(told(told(saga.opening, surviving(steps[..at])), steps[at].bridges()), need)
+
+  prove steps[at].told.last() is some(kept) and kept.needs.has(need)
 }
 
 // Nobody who is dead appears in a scene, learns a secret in it or dies again. Nor do they use or
@@ -138,6 +179,19 @@ pub proof fn a_waiting_scene_follows_a_question(
   }
 }
 
+// Unless something stands in its way, the change is told as the writer asked.
+pub proof fn the_change_is_told(saga: Saga, what_if: WhatIf, steps: [Step], at: Int) {
+  require is_timeline(saga, what_if, steps) and what_if.change.obstacle(saga) is none
+  require saga.position(what_if.change.scene) is some(changed) and changed == at
+
+  claim every earlier in 0..at { steps[earlier].fate is :as_written }
+  claim steps[at].fate is :altered
+  claim steps[at].told
+    == what_if.change.twist.scenes(saga.scenes[at], saga.history_before(what_if.change.scene))
+
+  the_start_stands(saga, what_if, steps, at)
+}
+
 // Revising an answer reopens every scene that relied on it. `WhatIf.reopen` and `WhatIf.record` are
 // the only ways to revise one, and both claim `is_revised`.
 pub proof fn revising_reopens(
@@ -167,6 +221,17 @@ proof fn sound_so_far(saga: Saga, what_if: WhatIf, steps: [Step], count: Int) {
     sound_so_far(saga, what_if, steps, count - 1)
     sound_scenes_join(saga.opening, surviving(steps[..count - 1]), steps[count - 1].told)
   }
+}
+
+proof fn the_start_stands(saga: Saga, what_if: WhatIf, steps: [Step], count: Int) {
+  require is_timeline(saga, what_if, steps) and is_sound(saga.opening, saga.scenes)
+  require 0 <= count <= steps.size
+    and every at in 0..count { saga.scenes[at].id != what_if.change.scene }
+
+  claim every at in 0..count { steps[at].fate is :as_written }
+  claim surviving(steps[..count]) == saga.scenes[..count]
+
+  if count > 0 { the_start_stands(saga, what_if, steps, count - 1) }
 }
 
 proof fn sound_scenes_join(opening: [Fact], first: [Scene], second: [Scene]) {

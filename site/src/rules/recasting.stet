@@ -10,6 +10,12 @@ pub Swap is Json
 
 // All the swaps are made at once, so two people can trade places.
 pub fn stand_in(swaps: [Swap], person: Str) -> Name {
+  claim if swaps.any(swap => swap.from == person) {
+    swaps.any(swap => swap.from == person and swap.to == result)
+  } else {
+    result == person
+  }
+
   swaps.first_where(swap => swap.from == person)?.to else person
 }
 
@@ -24,9 +30,18 @@ pub fn recast_fact(fact: Fact, swaps: [Swap]) -> Fact {
   }
 }
 
+// It's the same scene, but whoever takes a part needs all that the part needed, and what came of it
+// for the part now comes of it for them.
+pub spec fn is_recast(revised: Scene, original: Scene, swaps: [Swap]) -> Bool {
+  revised.id == original.id
+    and revised.chapter == original.chapter
+    and revised.cast == original.cast.map(part => stand_in(swaps, part))
+    and (every need in original.needs { revised.needs.has(recast_fact(need, swaps)) })
+    and revised.outcomes == original.outcomes.map(outcome => recast_fact(outcome, swaps))
+}
+
 pub fn recast(scene: Scene, swaps: [Swap]) -> Scene {
-  // Whoever takes a part needs all that the part needed.
-  claim every need in scene.needs { result.needs.has(recast_fact(need, swaps)) }
+  claim is_recast(result, scene, swaps)
 
   // Those who keep their parts are listed too, so that recasting Ann leaves Ann Lee alone.
   everyone = parts(scene).map(from => Swap { from, to: stand_in(swaps, from) })

@@ -35,6 +35,7 @@ pub spec fn is_due(before: [Step], history: [Fact], what_if: WhatIf, step: Step)
       :settled(choice) => is_askable
         and is_answered
         and answer == Answer { choice, relied_on: step.relies_on }
+        and choice.scenes(original) returns _
         and step.told == choice.scenes(original)
     }
 }
