@@ -1,11 +1,11 @@
-// Deciding whether a choice settles a scene.
+// Answering the question about a scene, and taking an answer back.
 import ./choices { Choice }
 import ./facts { Fact, Name, SceneId }
-import ./saga { Saga }
-import ./scenes { first_doubts }
-import ./steps { reliance }
-import ./timeline { follow, revised_history }
-import ./what_if { Answer, WhatIf }
+import ./saga { Saga, has_distinct_ids }
+import ./scenes { first_doubts, told }
+import ./steps { Step, reliance }
+import ./timeline { fits, follow, is_workable, revised_history, surviving }
+import ./what_if { Answer, WhatIf, is_revised, keeps_other_answers }
 
 pub type Refusal =
   | not_asked
@@ -13,9 +13,60 @@ pub type Refusal =
   | lacks(need: Fact)
   | unsettled(scene: SceneId)  // The choice draws on a scene that's still open.
 
+// `now` is the same what-if, without the answers that relied on this scene and with the others.
+pub spec fn is_revision(
+  saga: Saga,
+  was: WhatIf,
+  steps: [Step],
+  now: WhatIf,
+  scene: SceneId,
+) -> Bool {
+  now.id == was.id
+    and now.change == was.change
+    and is_revised(now, steps, scene)
+    and (not has_distinct_ids(saga) or keeps_other_answers(was, now, steps, scene))
+}
+
+// The scene is being asked about, and the choice is a fair way to settle it.
+pub spec fn is_acceptable(saga: Saga, steps: [Step], scene: SceneId, choice: Choice) -> Bool {
+  saga.position(scene) is some(at)
+    and at < steps.size
+    and steps[at].fate is :in_doubt
+    and is_workable(
+      choice,
+      steps[..at],
+      told(saga.opening, surviving(steps[..at])),
+      saga.scenes[at],
+    )
+}
+
+// The what-if has this choice as its answer about the scene, with all that the choice relies on.
+pub spec fn has_answer(
+  saga: Saga,
+  steps: [Step],
+  what_if: WhatIf,
+  scene: SceneId,
+  choice: Choice,
+) -> Bool {
+  saga.position(scene) is some(at)
+    and at < steps.size
+    and what_if.answers.get(scene) is some(answer)
+    and answer.choice == choice
+    and fits(answer, steps[..at], told(saga.opening, surviving(steps[..at])), saga.scenes[at])
+}
+
 // The what-if once this choice is its answer about the scene.
 pub fn answered(saga: Saga, what_if: WhatIf, scene: SceneId, choice: Choice) -> WhatIf
     fails Refusal {
+  claim succeeds == is_acceptable(saga, follow(saga, what_if), scene, choice)
+  claim if succeeds {
+    has_answer(saga, follow(saga, what_if), result, scene, choice)
+  }
+
+  claim if succeeds {
+    is_revision(saga, what_if, follow(saga, what_if), result, scene)
+  }
+
   steps = follow(saga, what_if)
   at = saga.position(scene) else fail Refusal.not_asked
   if steps[at].fate is not :in_doubt { fail Refusal.not_asked }
@@ -35,5 +86,15 @@ pub fn answered(saga: Saga, what_if: WhatIf, scene: SceneId, choice: Choice) -> 
 
   var updated = what_if
   updated.record(steps, scene, Answer { choice, relied_on })
+  updated
+}
+
+// The what-if once its answer about the scene is taken back.
+pub fn reopened(saga: Saga, what_if: WhatIf, scene: SceneId) -> WhatIf {
+  claim is_revision(saga, what_if, follow(saga, what_if), result, scene)
+  claim not result.answers.has(scene)
+
+  var updated = what_if
+  updated.reopen(follow(saga, what_if), scene)
   updated
 }

@@ -1,11 +1,11 @@
-// The three rules in SPEC.md, proved of every timeline that `follow` can return.
-import ./facts { Fact, Name, SceneId, Topic, stands }
+// The first two rules in SPEC.md, proved of every timeline that `follow` can return.
+import ./facts { Fact, Name, Topic, stands }
 import ./recasting { Swap, is_recast, stand_in }
 import ./saga { Saga }
 import ./scenes { Scene, can_happen, established, is_sound, requires, told }
 import ./steps { Step }
-import ./timeline { is_due, is_timeline, surviving, waits }
-import ./what_if { WhatIf, is_revised }
+import ./timeline { is_timeline, surviving, waits }
+import ./what_if { WhatIf }
 
 // No surviving scene uses a secret before its character learns it, or an object held by someone
 // else. More widely, each has all that it requires.
@@ -190,26 +190,6 @@ pub proof fn the_change_is_told(saga: Saga, what_if: WhatIf, steps: [Step], at: 
     == what_if.change.twist.scenes(saga.scenes[at], saga.history_before(what_if.change.scene))
 
   the_start_stands(saga, what_if, steps, at)
-}
-
-// Revising an answer reopens every scene that relied on it. `WhatIf.reopen` and `WhatIf.record` are
-// the only ways to revise one, and both claim `is_revised`.
-pub proof fn revising_reopens(
-  saga: Saga,
-  what_if: WhatIf,
-  steps: [Step],
-  revised: WhatIf,
-  revised_steps: [Step],
-  scene: SceneId,
-) {
-  require is_timeline(saga, what_if, steps) and is_timeline(saga, revised, revised_steps)
-  require is_revised(revised, steps, scene)
-
-  claim every at in 0..steps.size {
-    if steps[at].relies_on.has(scene) and steps[at].original.id != scene {
-      revised_steps[at].fate is not :settled(_)
-    }
-  }
 }
 
 proof fn sound_so_far(saga: Saga, what_if: WhatIf, steps: [Step], count: Int) {

@@ -18,8 +18,7 @@ pub spec fn is_due(before: [Step], history: [Fact], what_if: WhatIf, step: Step)
   is_askable = is_endangered and not waits(before, original)
   answer = what_if.answers.get(original.id)
   is_answered = answer is some(given) and fits(given, before, history, original)
-  history.size <= Size.max_items()  // That's so of any real list, and lets this call the code.
-    and step.doubts == original.doubts(history)
+  step.doubts == original.doubts(history)
     and is_sound(history, step.told)
     and is_reliance(
       step.relies_on,
@@ -65,15 +64,17 @@ pub spec fn if_possible(history: [Fact], scenes: [Scene]) -> [Scene] {
   if is_sound(history, scenes) { scenes } else { [] }
 }
 
-// promises.stet proves the page's three rules of any such timeline.
+// promises.stet and promises_about_answers.stet prove the page's rules of any such timeline.
 pub spec fn is_timeline(saga: Saga, what_if: WhatIf, steps: [Step]) -> Bool {
   steps.size == saga.scenes.size and begins_timeline(saga, what_if, steps)
 }
 
 pub spec fn begins_timeline(saga: Saga, what_if: WhatIf, steps: [Step]) -> Bool {
   steps.size <= saga.scenes.size and every at in 0..steps.size {
+    history = told(saga.opening, surviving(steps[..at]))
     steps[at].original == saga.scenes[at]
-      and is_due(steps[..at], told(saga.opening, surviving(steps[..at])), what_if, steps[at])
+      and history.size <= Size.max_items()  // Any real list is, and `is_due` passes it to code.
+      and is_due(steps[..at], history, what_if, steps[at])
   }
 }
 

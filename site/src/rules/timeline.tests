@@ -1,4 +1,4 @@
-import ./answering { Refusal, answered }
+import ./answering { Refusal, answered, reopened }
 import ./bridges { gaps }
 import ./change { Change }
 import ./choices { Cause }
@@ -38,6 +38,7 @@ test "dropping the burial leaves the Lantern with Orrin, and another cause for i
 test "a choice is refused unless it settles a scene that's being asked about" {
   expect answered(story, orrin_survives(), 10, :drop) fails Refusal.not_asked
   expect answered(story, orrin_survives(), 12, :drop) fails Refusal.not_asked
+  expect answered(story, orrin_survives(), 99, :drop) fails Refusal.not_asked
 
   what_if = answered(story, orrin_survives(), 8, :drop)
   expect answered(story, what_if, 12, :recast([
@@ -58,7 +59,7 @@ test "revising an answer reopens the answers that relied on it, and keeps the ot
   expect ids(what_if, fate => fate is :settled(_)) == [8, 9, 12, 13, 21, 24]
 
   // The last scene only gets the Lantern by way of two scenes that were never asked about.
-  what_if.reopen(follow(story, what_if), 12)
+  what_if = reopened(story, what_if, 12)
   expect what_if.answers.keys() == [8, 9]
 
   // The same answer again doesn't bring the reopened ones back.
@@ -69,12 +70,11 @@ test "revising an answer reopens the answers that relied on it, and keeps the ot
 test "an answer given out of turn lapses when an earlier one saves its scene" {
   early = answered(story, answered(story, orrin_survives(), 8, :drop), 15, :drop)
   expect follow(story, early)[14].told.is_empty()
-  var saved = bridged(early, 12)
+  saved = bridged(early, 12)
   expect follow(story, saved)[14].fate == :as_written
 
   // The scene now relies on that earlier answer, so revising that has to ask about it afresh.
-  saved.reopen(follow(story, saved), 12)
-  expect follow(story, saved)[14].fate == :in_doubt
+  expect follow(story, reopened(story, saved, 12))[14].fate == :in_doubt
 }
 
 test "a saved answer that gives someone two parts isn't followed" {

@@ -1,5 +1,6 @@
 // One scene of a what-if: what has become of it, why, and what the writer can do about it.
 import icons { Icon }
+import ../rules/answering { reopened }
 import ../rules/choices { Choice }
 import ../rules/facts { Fact, SceneId }
 import ../rules/outline { mark_of }
@@ -109,9 +110,8 @@ view Settled(draft: WhatIf, followed: [Step], step: Step, choice: Choice, on.ope
   live reliant = followed.filter(it => it.relies_on.has(step.original.id) and not it.is_open())
 
   fn revise() {
-    var reopened = copy draft
-    reopened.reopen(followed, step.original.id)
-    store.change(book => book.update(reopened))
+    revised = reopened(store.saga, draft, step.original.id)
+    store.change(book => book.update(revised))
     on.open(step.original.id)
   }
 

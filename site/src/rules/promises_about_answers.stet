@@ -1,0 +1,184 @@
+// The third rule in SPEC.md, and what else is so after `answered` or `reopened`. In each lemma,
+// `steps` is the timeline before the call, and `revised_steps` is the one after it.
+import ./answering { has_answer, is_acceptable, is_revision }
+import ./choices { Choice }
+import ./facts { Fact, SceneId }
+import ./saga { Saga, has_distinct_ids }
+import ./scenes { established, requires, told }
+import ./steps { Step, is_behind, is_reliance, is_source, reliance_is_unique }
+import ./timeline { is_due, is_timeline, surviving }
+import ./what_if { WhatIf, is_revised }
+
+// Revising an answer reopens every scene that relied on it. The page revises one only by
+// `reopened` or `answered`, and both claim `is_revised`, as a part of `is_revision`.
+pub proof fn revising_reopens(
+  saga: Saga,
+  what_if: WhatIf,
+  steps: [Step],
+  revised: WhatIf,
+  revised_steps: [Step],
+  scene: SceneId,
+) {
+  require is_timeline(saga, what_if, steps) and is_timeline(saga, revised, revised_steps)
+  require is_revised(revised, steps, scene)
+
+  claim every at in 0..steps.size {
+    if steps[at].relies_on.has(scene) and steps[at].original.id != scene {
+      revised_steps[at].fate is not :settled(_)
+    }
+  }
+}
+
+// The same rule from the side of the harm: if a scene got something from what a decision put in the
+// story, or from a scene that relied on the decision, then it counts as relying on it.
+pub proof fn a_scene_relies_on_its_provider(
+  saga: Saga,
+  what_if: WhatIf,
+  steps: [Step],
+  at: Int,
+  provider: Int,
+  need: Fact,
+) {
+  require is_timeline(saga, what_if, steps) and 0 <= provider < at < steps.size
+  require saga.scenes[at].needs.has(need)
+    or (steps[at].fate is :settled(_) and any scene in steps[at].told { scene.needs.has(need) })
+  require any scene in steps[provider].told { established(scene).has(need) }
+  require every since in provider + 1..at {
+    every scene in steps[since].told {
+      every fact in established(scene) { fact.topic() != need.topic() }
+    }
+  }
+
+  claim steps[provider].fate is :as_written or steps[at].relies_on.has(saga.scenes[provider].id)
+  claim every id in steps[provider].relies_on { steps[at].relies_on.has(id) }
+
+  (before, step) = (steps[..at], steps[at])
+  prove is_source(before, provider, need.topic())
+  needing = [step.original] + if step.fate is :settled(_) { step.told } else { [] }
+  prove is_reliance(step.relies_on, before, needing)
+  prove any scene in needing { requires(scene, need) }
+  prove every id: SceneId {
+    if is_behind(before, need.topic(), id) { step.relies_on.has(id) }
+  }
+}
+
+// An answer that `answered` accepts settles its scene as the writer chose.
+pub proof fn an_answer_settles_its_scene(
+  saga: Saga,
+  what_if: WhatIf,
+  steps: [Step],
+  revised: WhatIf,
+  revised_steps: [Step],
+  at: Int,
+  choice: Choice,
+) {
+  require is_timeline(saga, what_if, steps) and is_timeline(saga, revised, revised_steps)
+  require has_distinct_ids(saga) and 0 <= at < steps.size
+  require is_acceptable(saga, steps, saga.scenes[at].id, choice)
+  require has_answer(saga, steps, revised, saga.scenes[at].id, choice)
+  require is_revision(saga, what_if, steps, revised, saga.scenes[at].id)
+
+  claim revised_steps[at].fate == :settled(choice)
+
+  revising_leaves_earlier_scenes_alone(saga, what_if, steps, revised, revised_steps, at)
+}
+
+// Once `reopened` has taken an answer back, its scene is asked about again.
+pub proof fn a_reopened_scene_is_asked_about(
+  saga: Saga,
+  what_if: WhatIf,
+  steps: [Step],
+  revised: WhatIf,
+  revised_steps: [Step],
+  at: Int,
+) {
+  require is_timeline(saga, what_if, steps) and is_timeline(saga, revised, revised_steps)
+  require has_distinct_ids(saga) and 0 <= at < steps.size and steps[at].fate is :settled(_)
+  require is_revision(saga, what_if, steps, revised, saga.scenes[at].id)
+  require not revised.answers.has(saga.scenes[at].id)
+
+  claim revised_steps[at].fate is :in_doubt
+
+  revising_leaves_earlier_scenes_alone(saga, what_if, steps, revised, revised_steps, at)
+}
+
+pub proof fn revising_leaves_earlier_scenes_alone(
+  saga: Saga,
+  what_if: WhatIf,
+  steps: [Step],
+  revised: WhatIf,
+  revised_steps: [Step],
+  at: Int,
+) {
+  require is_timeline(saga, what_if, steps) and is_timeline(saga, revised, revised_steps)
+  require has_distinct_ids(saga) and 0 <= at < steps.size
+  require is_revision(saga, what_if, steps, revised, saga.scenes[at].id)
+
+  claim revised_steps[..at] == steps[..at]
+
+  prove every earlier in 0..at { not steps[earlier].relies_on.has(saga.scenes[at].id) } by {
+    reliance_looks_back(saga, what_if, steps, earlier, saga.scenes[at].id)
+  }
+
+  same_answers_agree(saga, what_if, steps, revised, revised_steps, at)
+}
+
+proof fn reliance_looks_back(saga: Saga, what_if: WhatIf, steps: [Step], count: Int, id: SceneId) {
+  require is_timeline(saga, what_if, steps) and 0 <= count < steps.size
+  require every at in 0..count { saga.scenes[at].id != id }
+
+  claim every at in 0..=count { not steps[at].relies_on.has(id) }
+
+  if count > 0 { reliance_looks_back(saga, what_if, steps, count - 1, id) }
+}
+
+// The second what-if has just the answers that are in force in the first, for this step.
+spec fn is_answered_alike(first: WhatIf, second: WhatIf, step: Step) -> Bool {
+  first.change == second.change
+    and second.answers.get(step.original.id)
+      == if step.fate is :settled(_) { first.answers.get(step.original.id) } else { none }
+}
+
+proof fn same_answers_agree(
+  saga: Saga,
+  what_if: WhatIf,
+  steps: [Step],
+  other: WhatIf,
+  other_steps: [Step],
+  count: Int,
+) {
+  require is_timeline(saga, what_if, steps) and is_timeline(saga, other, other_steps)
+  require 0 <= count <= steps.size
+    and every at in 0..count { is_answered_alike(what_if, other, steps[at]) }
+
+  claim other_steps[..count] == steps[..count]
+
+  if count == 0 { return }
+  same_answers_agree(saga, what_if, steps, other, other_steps, count - 1)
+  before = steps[..count - 1]
+  one_step_is_due(
+    before,
+    told(saga.opening, surviving(before)),
+    what_if,
+    steps[count - 1],
+    other,
+    other_steps[count - 1],
+  )
+}
+
+proof fn one_step_is_due(
+  before: [Step],
+  history: [Fact],
+  what_if: WhatIf,
+  step: Step,
+  other: WhatIf,
+  other_step: Step,
+) {
+  require history.size <= Size.max_items()
+  require is_due(before, history, what_if, step) and is_due(before, history, other, other_step)
+  require step.original == other_step.original and is_answered_alike(what_if, other, step)
+
+  claim other_step == step
+
+  reliance_is_unique(step.relies_on, other_step.relies_on, before, [step.original])
+}
