@@ -13,7 +13,7 @@ test "the questions come to an end, and a new scene fits wherever the advice say
   var followed = timeline.follow(story, draft)
   for at, scene in story.scenes {
     if followed[at].fate is not :in_doubt { continue }
-    choice = writer.choose(story, scene, revised_history(story, followed[..at]))
+    choice = writer.choose(story, followed[..at])
     draft = answered(story, draft, scene.id, choice)
     followed = timeline.follow(story, draft)
   }
@@ -24,7 +24,8 @@ test "the questions come to an end, and a new scene fits wherever the advice say
     if entry.mark != :new_scene { continue }
     for place in earliest_place(all, at)..at {
       moved = all[..place] + [entry] + all[place..at] + all[at + 1..]
-      expect first_doubts([], moved.filter(it => it.is_told).map(it => it.scene)).is_empty()
+      expect first_doubts(story.opening, moved.filter(it => it.is_told).map(it => it.scene))
+        .is_empty()
     }
   }
 }

@@ -37,8 +37,9 @@ fn World.play(edit self, scene: Scene) {
   }
 }
 
-fn expect_continuity(timeline_steps: [Step]) {
+fn expect_continuity(story: Saga, timeline_steps: [Step]) {
   var world = World {}
+  world.play(Scene { id: -1, chapter: 0, title: "The opening", outcomes: story.opening })
   for scene in timeline_steps.flat_map(step => step.told) {
     expect scene.needs.all(need => world.has(need))
     expect scene.cast.all(person => not world.dead.has(person))
@@ -53,7 +54,7 @@ test "suggested answers, given in any order, keep the story whole" (seed: u64) {
   var draft = WhatIf { id: 1, change: writer.invent_change(story) }
   for _ in 0..10 {
     before = follow(story, draft)
-    expect_continuity(before)
+    expect_continuity(story, before)
 
     // Nothing is asked for a reason other than the change, and no scene waits for ever.
     expect before.all(step => not step.is_open() or step.relies_on.has(draft.change.scene))
@@ -63,9 +64,9 @@ test "suggested answers, given in any order, keep the story whole" (seed: u64) {
     if questions.is_empty() { return }
     step = writer.pick(questions)
     id = step.original.id
-    if step.fate is :settled(_) { draft.reopen(before, id) }
+    if step.fate is :settled(_) { draft = reopened(story, draft, id) }
 
-    choice = writer.choose(story, step.original, revised_history(story, before[..id - 1]))
+    choice = writer.choose(story, before[..id - 1])
     draft = answered(story, draft, id, choice) catch refusal {
       // A suggestion is only refused out of turn, when it draws on an earlier scene that's open.
       expect before[..id - 1].any(it => it.is_open() and refusal == :unsettled(it.original.id))

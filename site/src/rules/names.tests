@@ -3,7 +3,7 @@ import ./answering { answered }
 import ./generated { Writer }
 import ./outline { mark_of }
 import ./sample { drowned_bell }
-import ./timeline { follow, revised_history }
+import ./timeline { follow }
 
 test "renaming keeps every answer in force, and can be reversed" (seed: u64, kind: Kind) {
   set_time_limit(120s)
@@ -13,7 +13,7 @@ test "renaming keeps every answer in force, and can be reversed" (seed: u64, kin
   book.begin(writer.invent_change(story))
   followed = follow(story, book.what_ifs[0])
   at = followed.find_where(step => step.fate is :in_doubt) else return
-  choice = writer.choose(story, story.scenes[at], revised_history(story, followed[..at]))
+  choice = writer.choose(story, followed[..at])
   book.update(answered(story, book.what_ifs[0], story.scenes[at].id, choice))
 
   name = writer.pick(names_of(story, kind))
