@@ -1,48 +1,11 @@
 import ./generated { Writer }
-import ./scenes { Scene }
-import ./steps { Step }
-
-// A plain model of a story's world, which shares no code with the rules.
-type World {
-  dead: Set<Name> = Set(),
-  holders: Map<Name, Name> = Map(),
-  known: Set<(Name, Name)> = Set(),
-  past: Set<SceneId> = Set(),
-}
-
-fn World.has(self, fact: Fact) -> Bool {
-  match fact {
-    :alive(person) => not @dead.has(person)
-    :dead(person) => @dead.has(person)
-    :holds(person, object) => @holders.get(object) == person
-    :unclaimed(object) => not @holders.has(object)
-    :knows(person, secret) => @known.has((person, secret))
-    :unaware(person, secret) => not @known.has((person, secret))
-    :happened(id) => @past.has(id)
-  }
-}
-
-fn World.play(edit self, scene: Scene) {
-  @past.add(scene.id)
-  for outcome in scene.outcomes {
-    match outcome {
-      :alive(person) => _ = @dead.swap_remove(person)
-      :dead(person) => _ = @dead.add(person)
-      :holds(person, object) => @holders[object] = person
-      :unclaimed(object) => _ = @holders.swap_remove(object)
-      :knows(person, secret) => _ = @known.add((person, secret))
-      :unaware(person, secret) => _ = @known.swap_remove((person, secret))
-      :happened(id) => _ = @past.add(id)
-    }
-  }
-}
+import ./model { World }
 
 fn expect_continuity(story: Saga, timeline_steps: [Step]) {
-  var world = World {}
-  world.play(Scene { id: -1, chapter: 0, title: "The opening", outcomes: story.opening })
+  var world = World(story)
   for scene in timeline_steps.flat_map(step => step.told) {
     expect scene.needs.all(need => world.has(need))
-    expect scene.cast.all(person => not world.dead.has(person))
+    expect scene.cast.all(person => world.has(:alive(person)))
     world.play(scene)
   }
 }

@@ -1,0 +1,282 @@
+// A plain model of a what-if, written from SPEC.md and README.md. It uses the rules' types and none
+// of their functions. Where they search back through a history, it carries a world forward, along
+// with the decisions that each thing in that world has come to depend on.
+import ./change { Change }
+import ./choices { Cause, Choice }
+import ./facts { Fact, Name, SceneId }
+import ./outline { Mark }
+import ./recasting { Swap }
+import ./saga { Saga }
+import ./scenes { Scene }
+
+pub type World {
+  dead: Set<Name> = Set(),
+  holders: Map<Name, Name> = Map(),
+  known: Set<(Name, Name)> = Set(),
+  past: Set<SceneId> = Set(),
+}
+
+pub fn World.new(story: Saga) -> World {
+  var world = World {}
+  for fact in story.opening { world.make(fact) }
+  world
+}
+
+pub fn World.has(self, fact: Fact) -> Bool {
+  match fact {
+    :alive(person) => not @dead.has(person)
+    :dead(person) => @dead.has(person)
+    :holds(person, object) => @holders.get(object) == person
+    :unclaimed(object) => not @holders.has(object)
+    :knows(person, secret) => @known.has((person, secret))
+    :unaware(person, secret) => not @known.has((person, secret))
+    :happened(id) => @past.has(id)
+  }
+}
+
+fn World.make(edit self, fact: Fact) {
+  match fact {
+    :alive(person) => _ = @dead.swap_remove(person)
+    :dead(person) => _ = @dead.add(person)
+    :holds(person, object) => @holders[object] = person
+    :unclaimed(object) => _ = @holders.swap_remove(object)
+    :knows(person, secret) => _ = @known.add((person, secret))
+    :unaware(person, secret) => _ = @known.swap_remove((person, secret))
+    :happened(id) => _ = @past.add(id)
+  }
+}
+
+pub fn World.play(edit self, scene: Scene) {
+  for fact in gives(scene) { @make(fact) }
+}
+
+pub fn World.allows(self, scenes: [Scene]) -> Bool {
+  var world = self
+  for scene in scenes {
+    if not wants(scene).all(fact => world.has(fact)) { return false }
+    world.play(scene)
+  }
+
+  true
+}
+
+fn subject(fact: Fact) -> Text {
+  match fact {
+    :alive(person) | :dead(person) => "whether {person} lives"
+    :holds(_, object) | :unclaimed(object) => "who has {object}"
+    :knows(person, secret) | :unaware(person, secret) => "whether {person} knows {secret}"
+    :happened(id) => "whether {id} happened"
+  }
+}
+
+fn gives(scene: Scene) -> List<Fact> { scene.outcomes + [Fact.happened(scene.id)] }
+
+fn wants(scene: Scene) -> List<Fact> {
+  var wanted = scene.needs + scene.cast.map(person => Fact.alive(person))
+  for need in scene.needs {
+    if need is :holds(user, _) | :knows(user, _) and not scene.needs.has(:dead(user)) {
+      wanted.push(:alive(user))
+    }
+  }
+
+  for outcome in scene.outcomes {
+    match outcome {
+      :dead(person) | :knows(person, _) | :unaware(person, _) => wanted.push(:alive(person))
+      :holds(person, _) if not scene.needs.has(:dead(person)) => wanted.push(:alive(person))
+      else => {}
+    }
+
+    is_handed_over = scene.needs.any(need => subject(need) == subject(outcome))
+    if outcome is :holds(_, object) | :unclaimed(object) and not is_handed_over {
+      wanted.push(:unclaimed(object))
+    }
+  }
+
+  wanted
+}
+
+fn altered(change: Change, original: Scene, world: World) -> List<Scene> {
+  :goes_differently(struck, added) = change.twist else return []
+  var scene = original
+  scene.outcomes.retain(fact => not struck.has(fact))
+  for fact in added {
+    scene.outcomes.retain(other => subject(other) != subject(fact))
+    scene.outcomes.push(fact)
+    if concerns(fact) is some(person) and world.has(:alive(person)) { scene.cast.push(person) }
+    if fact is :holds(_, object) | :unclaimed(object)
+        and world.holders.get(object) is some(holder) {
+      scene.needs.push(:holds(holder, object))
+      if world.has(:alive(holder)) {
+        scene.cast.push(holder)
+      } else {
+        scene.needs.push(:dead(holder))
+      }
+    }
+  }
+
+  if world.allows([scene]) { [scene] } else { [] }
+}
+
+fn concerns(fact: Fact) -> Name? {
+  match fact {
+    :alive(who) | :dead(who) | :holds(who, _) | :knows(who, _) | :unaware(who, _) => who
+    else => none
+  }
+}
+
+fn player(part: Name, swaps: [Swap]) -> Name {
+  for swap in swaps {
+    if swap.from == part { return swap.to }
+  }
+
+  part
+}
+
+fn replayed(facts: [Fact], swaps: [Swap]) -> List<Fact> {
+  facts.map(fact => match fact {
+    :alive(part) => Fact.alive(player(part, swaps))
+    :dead(part) => :dead(player(part, swaps))
+    :holds(part, object) => :holds(player(part, swaps), object)
+    :knows(part, secret) => :knows(player(part, swaps), secret)
+    :unaware(part, secret) => :unaware(player(part, swaps), secret)
+    else => fact
+  })
+}
+
+// Returns none if someone would have two parts.
+fn revised(choice: Choice, original: Scene) -> List<Scene>? {
+  match choice {
+    :drop => List<Scene>()
+    :supply(causes) => supplied(causes, original)
+    :recast(swaps) => {
+      parts = Set.of(original.cast + (original.needs + original.outcomes).filter_map(concerns))
+      var players = Set<Name>()
+      for part in parts { players.add(player(part, swaps)) }
+      if players.size < parts.size { return none }
+      cast = original.cast.map(part => player(part, swaps))
+      (needs, outcomes) = (replayed(original.needs, swaps), replayed(original.outcomes, swaps))
+      some([Scene { ..original, cast, needs, outcomes }])
+    }
+  }
+}
+
+fn supplied(causes: [Cause], original: Scene) -> List<Scene> {
+  var scenes = List<Scene>(), scene = original, reasons = List<Fact>()
+  for cause in causes {
+    var is_replaced = cause.need is :happened(_) | :dead(_) | :unaware(_, _)
+    match cause.source {
+      :earlier_scene(id) => reasons.push(:happened(id))
+      :new_scene(bridge) => {
+        scenes.push(Scene { ..bridge, chapter: original.chapter })
+        if bridge.outcomes.has(cause.need) { is_replaced = false }
+      }
+    }
+
+    if is_replaced { scene.needs.retain(need => need != cause.need) }
+  }
+
+  scene.needs.append(reasons)
+  scenes + [scene]
+}
+
+// What becomes of one original scene.
+pub data Verdict { id: SceneId, mark: Mark, told: List<Scene>, relies_on: Set<SceneId> }
+
+pub data Decision { choice: Choice, relied_on: Set<SceneId> }
+pub data Model { change: Change, decisions: Map<SceneId, Decision> = Map() }
+
+// The revised story, as far as it has been read.
+type Reading {
+  world: World,
+  behind: Map<Text, List<SceneId>> = Map(),
+  verdicts: List<Verdict> = [],
+}
+
+fn Reading.relied_on_by(self, scenes: [Scene]) -> Set<SceneId> {
+  Set.of(scenes.flat_map(wants).flat_map(fact => copy (@behind.get(subject(fact)) else [])))
+}
+
+fn Reading.has_open(self, ids: Set<SceneId>) -> Bool {
+  @verdicts.any(verdict => verdict.mark is :in_doubt | :waiting and ids.has(verdict.id))
+}
+
+// Returns none unless the choice would settle the next scene.
+fn Reading.settle(self, original: Scene, choice: Choice) -> Verdict? {
+  told = try revised(choice, original)
+  relies_on = @relied_on_by([original] + told)
+  if @has_open(relies_on) or not @world.allows(told) { return none }
+  mark: Mark = match choice {
+    :drop => :dropped
+    :recast(_) => :recast
+    :supply(_) => :supplied
+  }
+
+  Verdict { id: original.id, mark, told, relies_on }
+}
+
+fn Reading.judge(self, original: Scene, model: Model) -> Verdict {
+  (id, relies_on) = (original.id, @relied_on_by([original]))
+  if id == model.change.scene {
+    return Verdict { id, mark: :altered, told: altered(model.change, original, @world), relies_on }
+  }
+
+  if @world.allows([original]) {
+    return Verdict { id, mark: :as_written, told: [original], relies_on }
+  }
+
+  if model.decisions.get(id) is some(decision)
+      and @settle(original, decision.choice) is some(settled)
+      and settled.relies_on == decision.relied_on {
+    return settled
+  }
+
+  Verdict { id, mark: if @has_open(relies_on) { :waiting } else { :in_doubt }, told: [], relies_on }
+}
+
+fn Model.read(self, story: Saga, count: Int) -> Reading {
+  var reading = Reading { world: World(story) }
+  for original in story.scenes[..count] {
+    verdict = reading.judge(original, self)
+    var passed_on = List<SceneId>()
+    for id in verdict.relies_on { passed_on.push(id) }
+    if verdict.mark != :as_written { passed_on.push(original.id) }
+
+    // What the original would have given now depends on this too, and what's given only on this.
+    for fact in gives(original) {
+      reading.behind.get_or_insert(subject(fact), []).extend(passed_on)
+    }
+
+    for scene in verdict.told {
+      for fact in gives(scene) { reading.behind[subject(fact)] = passed_on }
+      reading.world.play(scene)
+    }
+
+    reading.verdicts.push(verdict)
+  }
+
+  reading
+}
+
+pub fn Model.verdicts(self, story: Saga) -> List<Verdict> {
+  @read(story, story.scenes.size).verdicts
+}
+
+// Only the answers that are in force, and don't rely on this scene, are kept.
+pub fn Model.reopen(edit self, story: Saga, id: SceneId) {
+  for verdict in @verdicts(story) {
+    is_in_force = verdict.mark is :dropped | :recast | :supplied
+    if verdict.id == id or verdict.relies_on.has(id) or not is_in_force {
+      _ = @decisions.swap_remove(verdict.id)
+    }
+  }
+}
+
+// Returns false if the choice is refused.
+pub fn Model.answer(edit self, story: Saga, at: Int, choice: Choice) -> Bool {
+  (reading, original) = (@read(story, at), story.scenes[at])
+  if reading.judge(original, self).mark != :in_doubt { return false }
+  settled = reading.settle(original, choice) else return false
+  @reopen(story, original.id)
+  @decisions[original.id] = Decision { choice, relied_on: settled.relies_on }
+  true
+}

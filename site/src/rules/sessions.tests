@@ -1,0 +1,115 @@
+// Random sessions, in which the rules and a plain model have to agree after every action.
+import json
+import ./answering { answered, reopened }
+import ./choices { Cause, Choice }
+import ./facts { SceneId }
+import ./generated { Writer }
+import ./model { Model, World }
+import ./notebook { Notebook }
+import ./notebook_file { read_notebook }
+import ./outline { chapters, entries, mark_of }
+import ./recasting { Swap }
+import ./scenes { Scene }
+import ./steps { Step }
+import ./timeline { follow }
+
+type Session { writer: Writer, book: Notebook, model: Model }
+
+fn Session.new(seed: u64) -> Session {
+  var writer = Writer(seed)
+  var book = Notebook.of(writer.invent_saga())
+  change = writer.invent_change(book.saga)
+  book.begin(change)
+  Session { writer, book, model: Model { change } }
+}
+
+fn Session.timeline(self) -> List<Step> { follow(@book.saga, @book.what_ifs[0]) }
+
+// The position of one of the steps that are wanted.
+fn Session.pick_step(edit self, is_wanted: fn(Step) -> Bool) -> Int? {
+  wanted = @timeline().filter(is_wanted)
+  if wanted.is_empty() { return none }
+  Int(try @book.saga.position(@writer.pick(wanted).original.id))
+}
+
+fn Session.give(edit self, at: Int, choice: Choice) {
+  is_accepted = @model.answer(@book.saga, at, choice)
+  updated = answered(@book.saga, @book.what_ifs[0], @book.saga.scenes[at].id, choice) catch _ {
+    expect not is_accepted
+    return
+  }
+
+  expect is_accepted
+  @book.update(updated)
+}
+
+fn Session.answer(edit self) {
+  at = @pick_step(step => step.fate is :in_doubt) else return
+  @give(at, @writer.choose(@book.saga, @timeline()[..at]))
+}
+
+// A choice that may well not work, for a scene that may not be asked about.
+fn Session.guess(edit self) {
+  at = @pick_step(step => step.fate is not :as_written) else return
+  story = copy @book.saga
+  swaps =
+    @writer.pick_few(story.people, 3).map(from => Swap { from, to: @writer.pick(story.people) })
+  causes = @timeline()[at].doubts
+    .map(need => Cause { need, source: :earlier_scene(@writer.pick(story.scenes).id) })
+  @give(at, @writer.pick([Choice.drop, :recast(swaps), :supply(causes)]))
+}
+
+fn Session.revise(edit self) {
+  at = @pick_step(step => step.fate is :settled(_)) else return
+  (before, id) = (@timeline(), @book.saga.scenes[at].id)
+  @model.reopen(@book.saga, id)
+  @book.update(reopened(@book.saga, @book.what_ifs[0], id))
+
+  // No more is reopened than need be.
+  after = @timeline()
+  for other, step in before {
+    if other != at and not step.relies_on.has(id) { expect after[other] == step }
+  }
+}
+
+// All that the rules care about in a scene, which leaves out its prose and the order of its lists.
+fn workings(scene: Scene) -> (SceneId, Int, Set<Text>, Set<facts.Fact>, Set<facts.Fact>) {
+  (scene.id, scene.chapter, Set.of(scene.cast), Set.of(scene.needs), Set.of(scene.outcomes))
+}
+
+fn Session.expect_agreement(self) {
+  (steps, verdicts) = (@timeline(), @model.verdicts(@book.saga))
+  expect steps.map(step => (step.original.id, mark_of(step.fate)))
+    == verdicts.map(verdict => (verdict.id, verdict.mark))
+  expect steps.map(step => Set.of(step.relies_on)) == verdicts.map(verdict => verdict.relies_on)
+  expect @book.what_ifs[0].answers.keys().sorted() == @model.decisions.keys().sorted()
+
+  // This is the order in which the page and the outline list them.
+  listed = chapters(entries(steps))
+  told = listed.flat_map(it => it.entries).filter(it => it.is_told).map(it => it.scene)
+  expect told.map(workings) == verdicts.flat_map(verdict => verdict.told).map(workings)
+  expect World(@book.saga).allows(told)
+  expect Set.of(listed.map(it => it.number)).size == listed.size
+
+  expect read_notebook(json.encode(@book)) == @book
+}
+
+type Action = answer | guess | revise
+
+fn Session.act(edit self, action: Action) {
+  match action {
+    :answer => @answer()
+    :guess => @guess()
+    :revise => @revise()
+  }
+
+  @expect_agreement()
+}
+
+test "the same scenes are asked about, settled and reopened as in the model" (seed: u64) {
+  set_time_limit(120s)
+  var session = Session(seed)
+  for _ in 0..20 {
+    session.act(session.writer.pick([Action.answer, :answer, :answer, :guess, :revise]))
+  }
+}
