@@ -1,6 +1,7 @@
 // A plain model of a what-if, written from SPEC.md and README.md. It uses the rules' types and none
 // of their functions. Where they search back through a history, it carries a world forward, along
 // with the decisions that each thing in that world has come to depend on.
+import json
 import ./change { Change }
 import ./choices { Cause, Choice }
 import ./facts { Fact, Name, SceneId }
@@ -279,4 +280,17 @@ pub fn Model.answer(edit self, story: Saga, at: Int, choice: Choice) -> Bool {
   @reopen(story, original.id)
   @decisions[original.id] = Decision { choice, relied_on: settled.relies_on }
   true
+}
+
+// The scene has been deleted, or no longer works in the way that it did.
+pub fn Model.forget(edit self, edited: SceneId) {
+  @decisions.retain((id, decision) => id != edited and not decision.relied_on.has(edited))
+}
+
+// The names in generated stories are never a part of anything else.
+pub fn Model.rename(edit self, from: Str, to: Str) {
+  @change = json.decode<Change>(json.encode(@change).replace(from, to))
+  for _, edit decision in @decisions {
+    decision.choice = json.decode<Choice>(json.encode(decision.choice).replace(from, to))
+  }
 }

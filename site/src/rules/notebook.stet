@@ -26,6 +26,10 @@ pub fn Notebook.begin(edit self, change: Change) {
 }
 
 pub fn Notebook.update(edit self, updated: WhatIf) {
+  claim @what_ifs.size == old @what_ifs.size
+    and every at, was in old @what_ifs { was.id == updated.id or identical(@what_ifs[at], was) }
+  claim if @what_if(updated.id) is some(kept) { identical(kept, updated) }
+
   at = @what_ifs.find_where(it => it.id == updated.id) else return
   @what_ifs[at] = updated
 }
@@ -39,6 +43,14 @@ pub fn Notebook.add_scene(edit self, scene: Scene) {
 
 // Answers about the scene are kept only if it still works in the same way.
 pub fn Notebook.replace_scene(edit self, scene: Scene) {
+  claim if (old @saga).scene(scene.id) is some(was) {
+    if was.cast == scene.cast and was.needs == scene.needs and was.outcomes == scene.outcomes {
+      identical(@what_ifs, old @what_ifs)
+    } else {
+      has_forgotten(@what_ifs, scene.id)
+    }
+  }
+
   at = @saga.position(scene.id) else return @add_scene(scene)
   previous = replace(edit @saga.scenes[at], scene)
   @saga.scenes.sort_by(it => it.chapter)
@@ -50,12 +62,23 @@ pub fn Notebook.replace_scene(edit self, scene: Scene) {
 }
 
 pub fn Notebook.remove_scene(edit self, id: SceneId) {
+  claim has_forgotten(@what_ifs, id)
+
   @saga.scenes.retain(scene => scene.id != id)
   for edit scene in @saga.scenes { scene.needs.retain(need => need != :happened(id)) }
   @forget_answers(id)
 }
 
+// No answer is about this scene, or was given in reliance on it.
+spec fn has_forgotten(what_ifs: [WhatIf], scene: SceneId) -> Bool {
+  every draft in what_ifs {
+    every id, answer in draft.answers { id != scene and not answer.relied_on.has(scene) }
+  }
+}
+
 fn Notebook.forget_answers(edit self, scene: SceneId) {
+  claim has_forgotten(@what_ifs, scene)
+
   for edit draft in @what_ifs {
     draft.answers.retain((id, answer) => id != scene and not answer.relied_on.has(scene))
   }

@@ -5,6 +5,7 @@ import ./choices { Cause, Choice }
 import ./facts { SceneId }
 import ./generated { Writer }
 import ./model { Model, World }
+import ./names { Kind, names_of, rename }
 import ./notebook { Notebook }
 import ./notebook_file { read_notebook }
 import ./outline { chapters, entries, mark_of }
@@ -72,6 +73,64 @@ fn Session.revise(edit self) {
   }
 }
 
+fn Session.pick_place(edit self) -> Int { @writer.below(@book.saga.scenes.size) }
+
+fn Session.reword(edit self) {
+  (at, answers) = (@pick_place(), copy @book.what_ifs)
+  @book.replace_scene(Scene { ..@book.saga.scenes[at], title: "Reworded", summary: "Anew." })
+  expect @book.what_ifs == answers
+}
+
+// Changes just one of a scene's cast, needs and outcomes.
+fn Session.rework(edit self) {
+  at = @pick_place()
+  scene = copy @book.saga.scenes[at]
+  other = @writer.invent_scene(@book.saga, at, scene.id)
+  edited = @writer.pick([
+    Scene { ..scene, cast: other.cast },
+    Scene { ..scene, needs: other.needs },
+    Scene { ..scene, outcomes: other.outcomes },
+  ]).with_users_cast()
+  @book.replace_scene(edited)
+  if edited != scene { @model.forget(scene.id) }
+}
+
+// As the story screen does when a scene is dragged, which may be into another chapter.
+fn Session.move(edit self) {
+  from = @pick_place()
+  to = (from + @writer.below(7) - 3).clamp(0, @book.saga.scenes.size - 1)
+  chapter = @book.saga.scenes[to].chapter
+  scene = @book.saga.scenes.remove(from)
+  @book.saga.scenes.insert(to, scene)
+  @book.replace_scene(Scene { ..scene, chapter })
+  expect @book.saga.scenes[to].id == scene.id
+}
+
+fn Session.add(edit self) {
+  at = @pick_place()
+  chapter = @book.saga.scenes[at].chapter
+  count = @book.saga.scenes.count(scene => scene.chapter <= chapter)
+  @book.replace_scene(@writer.invent_scene(@book.saga, count, 0, chapter: chapter))
+  expect @book.saga.scenes[count].id == @book.last_id
+}
+
+fn Session.delete(edit self) {
+  at = @pick_place()
+  id = @book.saga.scenes[at].id
+  @book.remove_scene(id)
+  @model.forget(id)
+  expect @book.saga.scenes.all(scene => scene.id != id and not scene.needs.has(:happened(id)))
+}
+
+fn Session.rename(edit self) {
+  kind = @writer.pick(Kind.all)
+  from = @writer.pick(names_of(@book.saga, kind))
+  (to, before) = ("{from}'s twin", @timeline())
+  rename(edit @book, kind, from, to)
+  @model.rename(from, to)
+  expect @timeline().map(step => mark_of(step.fate)) == before.map(step => mark_of(step.fate))
+}
+
 // All that the rules care about in a scene, which leaves out its prose and the order of its lists.
 fn workings(scene: Scene) -> (SceneId, Int, Set<Text>, Set<facts.Fact>, Set<facts.Fact>) {
   (scene.id, scene.chapter, Set.of(scene.cast), Set.of(scene.needs), Set.of(scene.outcomes))
@@ -91,19 +150,30 @@ fn Session.expect_agreement(self) {
   expect World(@book.saga).allows(told)
   expect Set.of(listed.map(it => it.number)).size == listed.size
 
+  expect @book.saga.plot_holes().is_empty() == World(@book.saga).allows(@book.saga.scenes)
   expect read_notebook(json.encode(@book)) == @book
 }
 
-type Action = answer | guess | revise
+type Action = answer | guess | revise | reword | rework | move | add | delete | rename
 
 fn Session.act(edit self, action: Action) {
+  (book, model) = (copy @book, copy @model)
   match action {
     :answer => @answer()
     :guess => @guess()
     :revise => @revise()
+    :reword => @reword()
+    :rework => @rework()
+    :move => @move()
+    :add => @add()
+    :delete => @delete()
+    :rename => @rename()
   }
 
   @expect_agreement()
+
+  // The page takes no answers while an edit keeps the change from being followed, so undo that.
+  if @model.change.obstacle(@book.saga) is not none { (@book, @model) = (book, model) }
 }
 
 test "the same scenes are asked about, settled and reopened as in the model" (seed: u64) {
@@ -111,5 +181,14 @@ test "the same scenes are asked about, settled and reopened as in the model" (se
   var session = Session(seed)
   for _ in 0..20 {
     session.act(session.writer.pick([Action.answer, :answer, :answer, :guess, :revise]))
+  }
+}
+
+test "they still agree when the story is edited between answers" (seed: u64) {
+  set_time_limit(120s)
+  var session = Session(seed)
+  for _ in 0..15 {
+    session.act(:answer)
+    session.act(session.writer.pick(Action.all))
   }
 }
