@@ -41,14 +41,7 @@ pub fn entries(timeline: [Step]) -> List<Entry> {
   claim marked_originals(result) == timeline.map(step => (step.original.id, mark_of(step.fate)))
 
   var found = List<Entry>()
-  for at, step in timeline {
-    invariant told_scenes(found) == surviving(timeline[..at])
-    invariant marked_originals(found)
-      == timeline[..at].map(step => (step.original.id, mark_of(step.fate)))
-
-    found.append(entries_of(step))
-  }
-
+  for step in timeline { found.append(entries_of(step)) }
   found
 }
 

@@ -1,10 +1,10 @@
 // The first two rules in SPEC.md, proved of every timeline that `follow` can return.
 import ./facts { Fact, Name, Topic, stands }
-import ./recasting { Swap, is_recast, stand_in }
+import ./recasting { Swap, stand_in }
 import ./saga { Saga }
 import ./scenes { Scene, can_happen, established, is_sound, requires, told }
 import ./steps { Step }
-import ./timeline { is_timeline, surviving, waits }
+import ./timeline { is_timeline, surviving }
 import ./what_if { WhatIf }
 
 // No surviving scene uses a secret before its character learns it, or an object held by someone
@@ -47,7 +47,6 @@ pub proof fn a_stand_in_has_what_the_part_used(
   claim if saga.scenes[at].needs.has(:knows(part, thing)) { stands(history, :knows(player, thing)) }
   claim if saga.scenes[at].needs.has(:holds(part, thing)) { stands(history, :holds(player, thing)) }
 
-  prove steps[at].told.size == 1 and is_recast(steps[at].told[0], saga.scenes[at], swaps)
   prove can_happen(history, steps[at].told[0])
 }
 
@@ -64,8 +63,6 @@ pub proof fn no_cause_replaces_a_secret_or_an_object(
   require saga.scenes[at].needs.has(need) and need is :knows(_, _) | :holds(_, _)
 
   claim stands(told(told(saga.opening, surviving(steps[..at])), steps[at].bridges()), need)
-
-  prove steps[at].told.last() is some(kept) and kept.needs.has(need)
 }
 
 // Nobody who is dead appears in a scene, learns a secret in it or dies again. Nor do they use or
@@ -80,9 +77,7 @@ pub proof fn the_dead_take_no_part(history: [Fact], scene: Scene, person: Name, 
       or scene.needs.has(:holds(person, thing))
       or scene.outcomes.has(:holds(person, thing)))
 
-  prove not requires(scene, :alive(person)) by {
-    rivals_cant_both_stand(history, :dead(person), :alive(person))
-  }
+  prove not requires(scene, :alive(person))
 }
 
 // No scene gives an object to anyone, or leaves it behind, without saying who it's taken from.
@@ -103,8 +98,6 @@ pub proof fn objects_come_from_their_holder(
   } by {
     rivals_cant_both_stand(history, :holds(holder, object), fact)
   }
-
-  prove not requires(scene, :unclaimed(object))
 }
 
 pub spec fn is_last_word(history: [Fact], fact: Fact) -> Bool {
@@ -171,8 +164,6 @@ pub proof fn a_waiting_scene_follows_a_question(
   require is_timeline(saga, what_if, steps) and 0 <= at < steps.size and steps[at].fate is :waiting
 
   claim any earlier in 0..at { steps[earlier].fate is :in_doubt }
-
-  prove waits(steps[..at], steps[at].original)
 
   if steps[..at].find_where(step => step.is_open()) is some(open) and steps[open].fate is :waiting {
     a_waiting_scene_follows_a_question(saga, what_if, steps, open)

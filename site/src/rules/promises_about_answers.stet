@@ -4,7 +4,7 @@ import ./answering { has_answer, is_acceptable, is_revision }
 import ./choices { Choice }
 import ./facts { Fact, SceneId }
 import ./saga { Saga, has_distinct_ids }
-import ./scenes { established, requires, told }
+import ./scenes { established, told }
 import ./steps { Step, is_behind, is_reliance, is_source, reliance_is_unique }
 import ./timeline { is_due, is_timeline, surviving }
 import ./what_if { WhatIf, is_revised }
@@ -56,7 +56,6 @@ pub proof fn a_scene_relies_on_its_provider(
   prove is_source(before, provider, need.topic())
   needing = [step.original] + if step.fate is :settled(_) { step.told } else { [] }
   prove is_reliance(step.relies_on, before, needing)
-  prove any scene in needing { requires(scene, need) }
   prove every id: SceneId {
     if is_behind(before, need.topic(), id) { step.relies_on.has(id) }
   }

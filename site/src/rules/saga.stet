@@ -63,7 +63,6 @@ pub fn Saga.plot_holes(self) -> List<PlotHole> {
   var history = copy @opening, holes = List<PlotHole>()
   for at, scene in @scenes {
     invariant history == told(@opening, @scenes[..at])
-    invariant holes.is_empty() == is_sound(@opening, @scenes[..at])
     invariant every hole: PlotHole { holes.has(hole) == has_hole(self, at, hole) }
 
     holes.append(scene.doubts(history).map(need => PlotHole { scene: scene.id, need }))
