@@ -20,6 +20,9 @@ pub fn stand_in(swaps: [Swap], person: Str) -> Name {
 }
 
 pub fn recast_fact(fact: Fact, swaps: [Swap]) -> Fact {
+  claim result.person() == fact.person().map(part => stand_in(swaps, part))
+  claim differ_only_in_person(fact, result)
+
   match fact {
     :alive(person) => :alive(stand_in(swaps, person))
     :dead(person) => :dead(stand_in(swaps, person))
@@ -27,6 +30,16 @@ pub fn recast_fact(fact: Fact, swaps: [Swap]) -> Fact {
     :knows(person, secret) => :knows(stand_in(swaps, person), secret)
     :unaware(person, secret) => :unaware(stand_in(swaps, person), secret)
     :unclaimed(_) | :happened(_) => fact
+  }
+}
+
+spec fn differ_only_in_person(first: Fact, second: Fact) -> Bool {
+  match (first, second) {
+    (:alive(_), :alive(_)) | (:dead(_), :dead(_)) => true
+    (:holds(_, a), :holds(_, b))
+      | (:knows(_, a), :knows(_, b))
+      | (:unaware(_, a), :unaware(_, b)) => a == b
+    else => first == second
   }
 }
 
@@ -57,13 +70,28 @@ pub fn recast(scene: Scene, swaps: [Swap]) -> Scene {
 
 // Everyone whom a scene concerns, including those who aren't in it, such as the one being mourned.
 pub fn parts(scene: Scene) -> List<Name> {
+  claim every person: Name {
+    result.has(person)
+      == (scene.cast.has(person)
+        or any fact in scene.needs + scene.outcomes { fact.person() == person })
+  }
+
   distinct(scene.cast + (scene.needs + scene.outcomes).filter_map(fact => fact.person()))
 }
 
 // Someone who would have two parts, and so might tell a secret to themselves.
 pub fn doubled_up(scene: Scene, swaps: [Swap]) -> Name? {
-  players = parts(scene).map(part => stand_in(swaps, part))
-  players.first_where(player => players.count(other => other == player) > 1)
+  claim (result is none) == every part in parts(scene) {
+    every other in parts(scene) {
+      other == part or stand_in(swaps, other) != stand_in(swaps, part)
+    }
+  }
+
+  taken = parts(scene)
+  doubled = try taken.first_where(
+    part => taken.any(other => other != part and stand_in(swaps, other) == stand_in(swaps, part))
+  )
+  stand_in(swaps, doubled)
 }
 
 // Each way to save a scene by giving one part to someone else. If they have a part already, the two
