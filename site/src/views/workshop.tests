@@ -1,5 +1,5 @@
-import test_tabs { css }
-import ../helpers { asked, marked, save_the_mentor, settle, visit_scene }
+import test_tabs { css, open_tab }
+import ../helpers { asked, marked, pick, save_the_mentor, settle, visit_scene }
 
 with test_tabs
 
@@ -88,6 +88,30 @@ test "revising an answer reopens the scenes that the page said it would" {
   expect marked(tab, "dropped") == ["Nessa swears revenge"]
   settle(tab, ["Drop it"])
   expect asked(tab) == "Nessa lights the marsh road"
+}
+
+test "revising an answer also reopens the scenes that stood as written because of it" {
+  set_time_limit(120s)
+  tab = open_tab("/")
+  tab.type("Scene to alter", "1. A bell under the water")
+  pick(tab, "What comes of it", "Nessa learns who the spy is")
+  tab.click("Follow this change")
+  settle(tab, [supply, "Drop it", "Drop it"])
+
+  // Nessa only has the Lantern for the ending because Calder no longer steals it.
+  visit_scene(tab, "Calder takes the night watch")
+  reliant: List<Text> = [
+    "The duel at the weir",
+    "Nessa rings the Drowned Bell",
+    "Ysolde reads the letter aloud",
+    "A crown of salt",
+    "A light for Orrin",
+  ]
+  expect tab.texts(css(".links button")) == reliant
+  tab.click("Revise this answer")
+  expect marked(tab, "waiting") == reliant
+  visit_scene(tab, "Nessa rings the Drowned Bell")
+  expect tab.texts(css(".links button")) == ["Calder takes the night watch"]
 }
 
 test "a scene that's untouched or waiting can be read, but isn't asked about" {
