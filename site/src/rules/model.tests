@@ -221,6 +221,7 @@ fn Reading.judge(self, original: Scene, model: Model) -> Verdict {
     return Verdict { id, mark: :altered, told: altered(model.change, original, @world), relies_on }
   }
 
+  if @has_open(relies_on) { return Verdict { id, mark: :waiting, told: [], relies_on } }
   if @world.allows([original]) {
     return Verdict { id, mark: :as_written, told: [original], relies_on }
   }
@@ -231,7 +232,7 @@ fn Reading.judge(self, original: Scene, model: Model) -> Verdict {
     return settled
   }
 
-  Verdict { id, mark: if @has_open(relies_on) { :waiting } else { :in_doubt }, told: [], relies_on }
+  Verdict { id, mark: :in_doubt, told: [], relies_on }
 }
 
 fn Model.read(self, story: Saga, count: Int) -> Reading {

@@ -29,6 +29,21 @@ pub proof fn revising_reopens(
   }
 }
 
+// Nor does a scene stand as written on the strength of a question that's open, as one is once its
+// answer has been taken back. Whatever relies on it waits for the new answer.
+pub proof fn nothing_stands_on_an_open_question(
+  saga: Saga,
+  what_if: WhatIf,
+  steps: [Step],
+  at: Int,
+  open: Int,
+) {
+  require is_timeline(saga, what_if, steps) and 0 <= open < at < steps.size
+  require steps[open].is_open() and steps[at].relies_on.has(saga.scenes[open].id)
+
+  claim steps[at].fate is :waiting | :altered
+}
+
 // The same rule from the side of the harm: if a scene got something from what a decision put in the
 // story, or from a scene that relied on the decision, then it counts as relying on it.
 pub proof fn a_scene_relies_on_its_provider(
