@@ -1,10 +1,11 @@
 // The first two rules in SPEC.md, proved of every timeline that `follow` can return.
 import ./facts { Fact, Name, Topic, stands }
+import ./promises_about_answers { reliance_looks_back }
 import ./recasting { Swap, stand_in }
-import ./saga { Saga }
+import ./saga { Saga, has_distinct_ids }
 import ./scenes { Scene, can_happen, established, is_sound, requires, told }
 import ./steps { Step }
-import ./timeline { is_timeline, surviving }
+import ./timeline { is_timeline, surviving, waits }
 import ./what_if { WhatIf }
 
 // No surviving scene uses a secret before its character learns it, or an object held by someone
@@ -124,6 +125,7 @@ pub spec fn touches(step: Step, topic: Topic) -> Bool {
 // Scenes untouched by the change keep their order and are never asked about.
 pub proof fn untouched_scenes_stand(saga: Saga, what_if: WhatIf, steps: [Step], at: Int) {
   require is_timeline(saga, what_if, steps) and is_sound(saga.opening, saga.scenes)
+  require has_distinct_ids(saga)
   require 0 <= at < steps.size and saga.scenes[at].id != what_if.change.scene
   require every fact: Fact {
     if requires(saga.scenes[at], fact) {
@@ -138,9 +140,20 @@ pub proof fn untouched_scenes_stand(saga: Saga, what_if: WhatIf, steps: [Step], 
   } by {
     untouched_facts_agree(saga, what_if, steps, at, fact)
   }
+
+  prove every kept in 0..at {
+    every open in 0..at {
+      if steps[kept].fate is :as_written and steps[open].is_open() {
+        not steps[kept].relies_on.has(saga.scenes[open].id)
+      }
+    }
+  } by {
+    kept_scenes_rely_on_nothing_open(saga, what_if, steps, kept)
+  }
 }
 
-// A scene is asked about, or waits to be, exactly when it lacks something and isn't the change.
+// Any scene but the change waits exactly when it relies on one that's open. Otherwise it's asked
+// about exactly when it lacks something.
 pub proof fn only_endangered_scenes_are_asked_about(
   saga: Saga,
   what_if: WhatIf,
@@ -149,8 +162,11 @@ pub proof fn only_endangered_scenes_are_asked_about(
 ) {
   require is_timeline(saga, what_if, steps) and 0 <= at < steps.size
 
-  claim (steps[at].fate is :in_doubt | :waiting | :settled(_))
+  claim (steps[at].fate is :waiting)
+    == (saga.scenes[at].id != what_if.change.scene and waits(steps[..at], saga.scenes[at]))
+  claim (steps[at].fate is :in_doubt | :settled(_))
     == (saga.scenes[at].id != what_if.change.scene
+      and not waits(steps[..at], saga.scenes[at])
       and not can_happen(told(saga.opening, surviving(steps[..at])), saga.scenes[at]))
 }
 
@@ -181,6 +197,22 @@ pub proof fn the_change_is_told(saga: Saga, what_if: WhatIf, steps: [Step], at: 
     == what_if.change.twist.scenes(saga.scenes[at], saga.history_before(what_if.change.scene))
 
   the_start_stands(saga, what_if, steps, at)
+}
+
+proof fn kept_scenes_rely_on_nothing_open(saga: Saga, what_if: WhatIf, steps: [Step], kept: Int) {
+  require is_timeline(saga, what_if, steps) and has_distinct_ids(saga) and 0 <= kept < steps.size
+
+  claim every open in 0..steps.size {
+    if steps[kept].fate is :as_written and steps[open].is_open() {
+      not steps[kept].relies_on.has(saga.scenes[open].id)
+    }
+  }
+
+  prove every later in kept..steps.size {
+    not steps[kept].relies_on.has(saga.scenes[later].id)
+  } by {
+    reliance_looks_back(saga, what_if, steps, kept, saga.scenes[later].id)
+  }
 }
 
 proof fn sound_so_far(saga: Saga, what_if: WhatIf, steps: [Step], count: Int) {

@@ -137,7 +137,13 @@ pub proof fn revising_leaves_earlier_scenes_alone(
   same_answers_agree(saga, what_if, steps, revised, revised_steps, at)
 }
 
-proof fn reliance_looks_back(saga: Saga, what_if: WhatIf, steps: [Step], count: Int, id: SceneId) {
+pub proof fn reliance_looks_back(
+  saga: Saga,
+  what_if: WhatIf,
+  steps: [Step],
+  count: Int,
+  id: SceneId,
+) {
   require is_timeline(saga, what_if, steps) and 0 <= count < steps.size
   require every at in 0..count { saga.scenes[at].id != id }
 

@@ -11,7 +11,7 @@ import ./notebook_file { read_notebook }
 import ./outline { chapters, entries, mark_of }
 import ./recasting { Swap }
 import ./scenes { Scene }
-import ./steps { Step }
+import ./steps { Step, unsettled_by }
 import ./timeline { follow }
 
 type Session { writer: Writer, book: Notebook, model: Model }
@@ -70,6 +70,13 @@ fn Session.revise(edit self) {
   after = @timeline()
   for other, step in before {
     if other != at and not step.relies_on.has(id) { expect after[other] == step }
+  }
+
+  // Each scene that the page says will be reopened has lost its answer, or is now open.
+  for step in unsettled_by(id, before, after) {
+    expect step.relies_on.has(id)
+    expect step.fate is :settled(_)
+      or after.any(now => now.original == step.original and now.is_open())
   }
 }
 

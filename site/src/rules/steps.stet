@@ -8,7 +8,7 @@ pub type Fate =
   | altered  // It's the scene that the writer changed.
   | settled(Choice)
   | in_doubt
-  | waiting  // It's in doubt too, but the answer about an earlier scene may save it.
+  | waiting  // It relies on an earlier scene that's open, whose answer may save or endanger it.
 
 pub data Step {
   original: Scene,
@@ -144,4 +144,17 @@ pub fn newly(fate: Fate, before: [Step], after: [Step]) -> List<SceneId> {
   after
     .filter(step => step.fate == fate and not already.has(step.original.id))
     .map(step => step.original.id)
+}
+
+// The other scenes that were kept or settled in one timeline, and lose that fate in the next, from
+// which the answer about this scene has been taken back.
+pub fn unsettled_by(revised: SceneId, before: [Step], after: [Step]) -> List<Step> {
+  var found = List<Step>()
+  for at, step in before {
+    if step.original.id != revised and not step.is_open() and after[at].fate != step.fate {
+      found.push(step)
+    }
+  }
+
+  found
 }

@@ -14,8 +14,8 @@ pub spec fn is_due(before: [Step], history: [Fact], what_if: WhatIf, step: Step)
   opaque
   original = step.original
   is_changed = original.id == what_if.change.scene
-  is_endangered = not is_changed and not can_happen(history, original)
-  is_askable = is_endangered and not waits(before, original)
+  is_waiting = not is_changed and waits(before, original)
+  is_askable = not is_changed and not is_waiting and not can_happen(history, original)
   answer = what_if.answers.get(original.id)
   is_answered = answer is some(given) and fits(given, before, history, original)
   step.doubts == original.doubts(history)
@@ -26,10 +26,10 @@ pub spec fn is_due(before: [Step], history: [Fact], what_if: WhatIf, step: Step)
       [original] + if step.fate is :settled(_) { step.told } else { [] },
     )
     and match step.fate {
-      :as_written => not is_changed and not is_endangered and step.told == [original]
+      :as_written => not (is_changed or is_waiting or is_askable) and step.told == [original]
       :altered => is_changed
         and step.told == if_possible(history, what_if.change.twist.scenes(original, history))
-      :waiting => is_endangered and not is_askable and step.told.is_empty()
+      :waiting => is_waiting and step.told.is_empty()
       :in_doubt => is_askable and not is_answered and step.told.is_empty()
       :settled(choice) => is_askable
         and is_answered
@@ -111,11 +111,12 @@ fn next_step(before: [Step], history: [Fact], original: Scene, what_if: WhatIf) 
     return Step { ..left_out, fate: :altered, told: if is_possible { altered } else { [] } }
   }
 
+  // It waits even if it lacks nothing, since that may only be because the open scene is left out.
+  if any_is_open(before, left_out.relies_on) { return Step { ..left_out, fate: :waiting } }
+
   if left_out.doubts.is_empty() {
     return Step { ..left_out, fate: :as_written, told: [original] }
   }
-
-  if any_is_open(before, left_out.relies_on) { return Step { ..left_out, fate: :waiting } }
 
   answer = what_if.answers.get(original.id) else return left_out
   revised = answer.choice.scenes(original)

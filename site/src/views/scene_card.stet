@@ -4,8 +4,8 @@ import ../rules/answering { reopened }
 import ../rules/choices { Choice }
 import ../rules/facts { Fact, SceneId }
 import ../rules/outline { mark_of }
-import ../rules/steps { Step, sources }
-import ../rules/timeline { revised_history }
+import ../rules/steps { Step, sources, unsettled_by }
+import ../rules/timeline { follow, revised_history }
 import ../rules/what_if { WhatIf }
 import ../rules/wording { as_need, as_outcome, choice_text, instead, listed }
 import ../store
@@ -40,7 +40,7 @@ pub view SceneCard(draft: WhatIf, followed: [Step], at: Int, on.open: SceneId, o
         on.done={on.done()}
       />
       :waiting => <Links
-        heading="It may yet be saved, so it waits for your answer on"
+        heading="It may yet stand as written, but that waits for your answer on"
         linked={followed.filter(it => it.fate is :in_doubt and step.relies_on.has(it.original.id))}
         on.open={on.open(value)}
       />
@@ -107,10 +107,11 @@ view Particulars(step: Step) {
 }
 
 view Settled(draft: WhatIf, followed: [Step], step: Step, choice: Choice, on.open: SceneId) {
-  live reliant = followed.filter(it => it.relies_on.has(step.original.id) and not it.is_open())
+  live taken_back = reopened(store.saga, draft, step.original.id)
+  live reliant = unsettled_by(step.original.id, followed, follow(store.saga, @taken_back))
 
   fn revise() {
-    revised = reopened(store.saga, draft, step.original.id)
+    revised = copy @taken_back
     store.change(book => book.update(revised))
     on.open(step.original.id)
   }
