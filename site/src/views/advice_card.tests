@@ -44,3 +44,18 @@ test "a what-if ends with what to write, rework and cut, and an outline to take 
       + "### Chapter 5\n\n- Pike names a price\n- Orrin lights the marsh road (recast)\n\n"
   )
 }
+
+test "a new death isn't advised ahead of a scene that the person is in" {
+  set_time_limit(120s)
+  tab = save_the_mentor()
+  settle(tab, ["Drop it", "Drop it", "Recast it", "Drop it", "Drop it", "Drop it"])
+  settle(tab, ["Supply another cause"])
+  tab.click("Supply another cause")
+  settle(tab, ["Orrin dies after all"])
+
+  // He can tell her the name as early as chapter 3, but he has a scene in chapter 5.
+  expect tab.texts(css(".to-write p")).last()
+    == "It has to show this: Orrin dies. Put it after “Orrin lights the marsh road” (chapter 5), "
+      + "and before “A light for Orrin” (chapter 9). It also has to follow the new scenes "
+      + "“Orrin gives the Tide Lantern to Nessa” and “Orrin tells Nessa the Bell's true name”."
+}
