@@ -49,20 +49,38 @@ fn writing_job(saga: Saga, all: [Entry], at: Int) -> Job {
     },
   ]
 
-  after = all[earliest_place(all, at) - 1]
+  place = place_for(all, at)
+  after = all[place.after]
   start = if after.is_told { "“{after.scene.title}”" } else { "the change" }
   details.push(
     "Put it after {start} (chapter {after.scene.chapter}), and before “{served.scene.title}” (chapter {served.scene.chapter})."
   )
+
+  followed = place.follows.map(other => "“{all[other].scene.title}”")
+  if not followed.is_empty() {
+    noun = if followed.size == 1 { "scene" } else { "scenes" }
+    details.push("It also has to follow the new {noun} {listed(followed)}.")
+  }
+
   Job { original, title: bridge.title, note: bridge.summary, details }
 }
 
-// How far a new scene could move toward the change, if every other scene stayed where it is.
-pub fn earliest_place(all: [Entry], at: Int) -> Int {
-  barrier = all[..at].find_last_where(
-    entry => entry.mark == :altered or (entry.is_told and order_matters(entry.scene, all[at].scene))
-  )
-  (barrier else panic("every new scene comes after the change")) + 1
+// The positions of the entries that a new scene has to stay behind. `after` is always an original
+// scene, because the new ones in `follows` may be moved too.
+data Place { after: Int, follows: List<Int> }
+
+fn place_for(all: [Entry], at: Int) -> Place {
+  var follows = List<Int>()
+  for earlier, entry in reverse all[..at] {
+    is_in_the_way = entry.is_told and order_matters(entry.scene, all[at].scene)
+    if entry.mark == :new_scene {
+      if is_in_the_way { follows.push(earlier) }
+    } else if is_in_the_way or entry.mark == :altered {
+      return Place { after: earlier, follows: follows.reversed() }
+    }
+  }
+
+  panic("every new scene comes after the change")
 }
 
 fn order_matters(first: Scene, second: Scene) -> Bool {

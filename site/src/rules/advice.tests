@@ -29,7 +29,8 @@ test "the questions come to an end, and a new scene fits wherever the advice say
   all = entries(followed)
   for at, entry in all {
     if entry.mark != :new_scene { continue }
-    for place in earliest_place(all, at)..at {
+    advised = place_for(all, at)
+    for place in (advised.follows.last() else advised.after) + 1..at {
       moved = all[..place] + [entry] + all[place..at] + all[at + 1..]
       expect first_doubts(story.opening, moved.filter(it => it.is_told).map(it => it.scene))
         .is_empty()
