@@ -86,3 +86,17 @@ test "a new scene moves with the scene that it leads up to, and stays ahead of i
     "Bryn opens the vault",
   ]
 }
+
+test "taking people out of a scene and putting them back keeps every answer" {
+  set_time_limit(120s)
+  tab = save_the_mentor()
+  settle(tab, ["Drop it", "Supply another cause"])
+  tab.click("The story")
+  tab.click("Edit The stand on the causeway")
+  for _ in 0..2 { tab.press_in("Who's in it", "backspace") }
+  for person in ["Nessa", "Orrin"] { pick(tab, "Who's in it", person) }
+  tab.click("Save")
+  expect tab.texts(css(".event h3"))[6] == "The stand on the causeway Nessa and Orrin"
+  tab.back()
+  expect asked(tab) == "Nessa lights the marsh road"
+}
