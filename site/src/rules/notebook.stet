@@ -1,7 +1,7 @@
 // All that a circle keeps: the original story, and the what-ifs that they've asked of it.
 import json { Json }
 import ./change { Change }
-import ./facts { SceneId }
+import ./facts { Fact, Name, SceneId }
 import ./saga { Saga }
 import ./scenes { Scene }
 import ./what_if { WhatIf }
@@ -44,10 +44,10 @@ pub fn Notebook.add_scene(edit self, scene: Scene) {
 // Answers about the scene are kept only if it still works in the same way.
 pub fn Notebook.replace_scene(edit self, scene: Scene) {
   claim if (old @saga).scene(scene.id) is some(was) {
-    if was.cast == scene.cast and was.needs == scene.needs and was.outcomes == scene.outcomes {
+    if works_alike(was, scene) {
       identical(@what_ifs, old @what_ifs)
     } else {
-      has_forgotten(@what_ifs, scene.id)
+      has_forgotten(@what_ifs, scene.id) and keeps_the_rest(old @what_ifs, @what_ifs, scene.id)
     }
   }
 
@@ -62,11 +62,27 @@ pub fn Notebook.replace_scene(edit self, scene: Scene) {
 }
 
 pub fn Notebook.remove_scene(edit self, id: SceneId) {
-  claim has_forgotten(@what_ifs, id)
+  claim has_forgotten(@what_ifs, id) and keeps_the_rest(old @what_ifs, @what_ifs, id)
 
   @saga.scenes.retain(scene => scene.id != id)
   for edit scene in @saga.scenes { scene.needs.retain(need => need != :happened(id)) }
   @forget_answers(id)
+}
+
+// The same people are in both, and the same things are needed and come of them, in whatever order.
+spec fn works_alike(first: Scene, second: Scene) -> Bool {
+  (every person: Name { first.cast.has(person) == second.cast.has(person) })
+    and (every need: Fact { first.needs.has(need) == second.needs.has(need) })
+    and (every outcome: Fact { first.outcomes.has(outcome) == second.outcomes.has(outcome) })
+}
+
+// Each answer that has nothing to do with this scene is still there.
+spec fn keeps_the_rest(was: [WhatIf], now: [WhatIf], scene: SceneId) -> Bool {
+  now.size == was.size and every at, draft in was {
+    every id, answer in draft.answers {
+      if id != scene and not answer.relied_on.has(scene) { now[at].answers.get(id) == answer }
+    }
+  }
 }
 
 // No answer is about this scene, or was given in reliance on it.
@@ -77,7 +93,7 @@ spec fn has_forgotten(what_ifs: [WhatIf], scene: SceneId) -> Bool {
 }
 
 fn Notebook.forget_answers(edit self, scene: SceneId) {
-  claim has_forgotten(@what_ifs, scene)
+  claim has_forgotten(@what_ifs, scene) and keeps_the_rest(old @what_ifs, @what_ifs, scene)
 
   for edit draft in @what_ifs {
     draft.answers.retain((id, answer) => id != scene and not answer.relied_on.has(scene))
