@@ -54,11 +54,14 @@ pub fn Notebook.replace_scene(edit self, scene: Scene) {
   at = @saga.position(scene.id) else return @add_scene(scene)
   previous = replace(edit @saga.scenes[at], scene)
   @saga.scenes.sort_by(it => it.chapter)
-  if previous.cast != scene.cast
-      or previous.needs != scene.needs
-      or previous.outcomes != scene.outcomes {
-    @forget_answers(scene.id)
-  }
+  is_alike = have_same_items(previous.cast, scene.cast)
+    and have_same_items(previous.needs, scene.needs)
+    and have_same_items(previous.outcomes, scene.outcomes)
+  if not is_alike { @forget_answers(scene.id) }
+}
+
+fn have_same_items<T: Equal>(first: [T], second: [T]) -> Bool {
+  first.all(item => second.has(item)) and second.all(item => first.has(item))
 }
 
 pub fn Notebook.remove_scene(edit self, id: SceneId) {

@@ -99,7 +99,7 @@ fn Session.rework(edit self) {
     Scene { ..scene, outcomes: other.outcomes },
   ]).with_users_cast()
   @book.replace_scene(edited)
-  if edited != scene { @model.forget(scene.id) }
+  if workings(edited) != workings(scene) { @model.forget(scene.id) }
 }
 
 // As the story screen does when a scene is dragged, which may be into another chapter.
