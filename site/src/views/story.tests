@@ -100,3 +100,23 @@ test "taking people out of a scene and putting them back keeps every answer" {
   tab.back()
   expect asked(tab) == "Nessa lights the marsh road"
 }
+
+test "a form whose save is refused keeps what was typed, so that it can be mended" {
+  set_time_limit(120s)
+  (first, second) = (open_tab("/?show=story"), open_tab("/?show=story"))
+  first.click("Add a scene")
+  first.type("Title", "An omen")
+  first.type("What happens", "The eels leave the marsh.")
+  pick(first, "Who's in it", "Pike")
+  second.click("Pike")
+  second.type("Name", "Roach")
+  second.click("Save")
+  first.click("Save")
+  expect first.has_text(css(".toast"), "wasn't saved") and first.is_visible("A new scene")
+
+  first.press_in("Who's in it", "backspace")
+  pick(first, "Who's in it", "Roach")
+  first.click("Save")
+  expect second.texts(css(".event h3")).last() == "An omen Roach"
+  expect second.texts(css(".event p")).last() == "The eels leave the marsh."
+}
