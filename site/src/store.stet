@@ -22,8 +22,9 @@ pub live is_unreadable = @saved.is_unreadable
 pub live can_go_back = @history.can_undo()
 pub live can_go_forward = @history.can_redo()
 
-// Returns false if the change was refused, and the writer has then been told.
-pub fn change(make_change: fn(edit Notebook)) -> ignorable Bool {
+// Returns false if the change was refused. The writer has then been told, and a form should stay
+// open, so that what they typed isn't lost.
+pub fn change(make_change: fn(edit Notebook)) -> Bool {
   var changed = copy @book
   make_change(edit changed)
   if changed == @book { return true }
