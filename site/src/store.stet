@@ -32,7 +32,10 @@ pub fn change(make_change: fn(edit Notebook)) -> Bool {
   // An open form can hold a name that another tab has removed, and a notebook that was saved with
   // that in it couldn't be read again.
   if not is_well_formed(changed) {
-    toasts.show("That wasn't saved, since the story has changed meanwhile.", kind: :error)
+    toasts.show(
+      "That wasn't saved. Has another tab renamed or deleted something in it?",
+      kind: :error,
+    )
     return false
   }
 

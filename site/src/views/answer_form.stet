@@ -50,8 +50,7 @@ pub view AnswerForm(draft: WhatIf, followed: [Step], at: Int, on.done) {
 
   fn settle() {
     :accepted(updated) = copy @verdict else return
-    store.change(book => book.update(updated))
-    on.done()
+    if store.change(book => book.update(updated)) { on.done() }
   }
 
   <form on.submit={settle()}>

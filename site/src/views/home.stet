@@ -23,7 +23,7 @@ fn delete(id: Int) {
     accept: "Delete",
     is_destructive: true,
   ) {
-    store.change(book => book.what_ifs.retain(it => it.id != id))
+    _ = store.change(book => book.what_ifs.retain(it => it.id != id))
   }
 }
 

@@ -37,7 +37,7 @@ fn keeping(kind: Kind, person: Str, name: Str) -> Fact? {
 
 pub view NameLists() {
   fn retitle(title: Str) {
-    if not title.is_blank() { store.change(book => book.saga.title = title.trim()) }
+    if not title.is_blank() { _ = store.change(book => book.saga.title = title.trim()) }
   }
 
   <aside>
@@ -84,18 +84,17 @@ view NameDialog(kind: Kind, existing: Name?, on.close) {
 
   fn save() {
     (named, opening) = (copy @name, @keepers.filter_map(person => keeping(kind, person, @name)))
-    store.change(book => {
+    is_saved = store.change(book => {
       if existing is some(previous) { rename(edit book, kind, previous, named) }
       if not names_of(book.saga, kind).has(named) { names_of(edit book.saga, kind).push(named) }
       if kind != :person { set_opening(edit book.saga, kind, named, opening) }
     })
 
-    on.close()
+    if is_saved { on.close() }
   }
 
   fn delete(deleted: Str) {
-    store.change(book => remove_name(edit book.saga, kind, deleted))
-    on.close()
+    if store.change(book => remove_name(edit book.saga, kind, deleted)) { on.close() }
   }
 
   <dialog.Dialog aria-label={capitalized(kind.name)} on.close={on.close()}>

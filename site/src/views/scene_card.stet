@@ -112,8 +112,7 @@ view Settled(draft: WhatIf, followed: [Step], step: Step, choice: Choice, on.ope
 
   fn revise() {
     revised = copy @taken_back
-    store.change(book => book.update(revised))
-    on.open(step.original.id)
+    if store.change(book => book.update(revised)) { on.open(step.original.id) }
   }
 
   <div class="answer">

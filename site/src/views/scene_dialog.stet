@@ -24,13 +24,11 @@ pub view SceneDialog(scene: Scene, on.close) {
       summary: @draft.summary.trim(),
     }
 
-    store.change(book => book.replace_scene(edited.with_users_cast()))
-    on.close()
+    if store.change(book => book.replace_scene(edited.with_users_cast())) { on.close() }
   }
 
   fn delete() {
-    store.change(book => book.remove_scene(scene.id))
-    on.close()
+    if store.change(book => book.remove_scene(scene.id)) { on.close() }
   }
 
   // A click outside would lose a half-filled form, so this kind of dialog ignores one.

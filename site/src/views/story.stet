@@ -56,7 +56,7 @@ view Chapters(holes: [PlotHole], on.open: Scene) {
 
   fn move_scene(move: sortable.Move<SceneId>) {
     chapter = @numbers[move.to.list]
-    store.change(book => {
+    _ = store.change(book => {
       move.apply(edit book.saga.scenes, scene => scene.id)
       if book.saga.scene(move.id) is some(moved) { book.replace_scene(Scene { ..moved, chapter }) }
     })

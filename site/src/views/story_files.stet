@@ -53,8 +53,7 @@ pub view StoryFiles() {
 
 view ReplaceDialog(incoming: Notebook, on.close) {
   fn accept() {
-    store.change(book => book = copy incoming)
-    on.close()
+    if store.change(book => book = copy incoming) { on.close() }
   }
 
   <dialog.AlertDialog aria-label="Replace the story" on.close={on.close()}>
