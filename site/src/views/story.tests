@@ -120,3 +120,17 @@ test "a form whose save is refused keeps what was typed, so that it can be mende
   expect second.texts(css(".event h3")).last() == "An omen Roach"
   expect second.texts(css(".event p")).last() == "The eels leave the marsh."
 }
+
+test "a form warns before it replaces what another tab has written" {
+  set_time_limit(120s)
+  (first, second) = (open_tab("/?show=story"), open_tab("/?show=story"))
+  first.click("Edit A crown of salt")
+  first.type("Title", "A crown")
+  expect first.count(css("dialog .alert")) == 0
+  second.click("Edit A crown of salt")
+  second.type("What happens", "A whole new ending.")
+  second.click("Save")
+  expect first.texts(css("dialog .alert"))
+    == ["Another tab has changed this since you opened it. Saving replaces those changes."]
+  expect first.value("Title") == "A crown"
+}
