@@ -1,5 +1,9 @@
+import json
 import test_tabs { css, open_tab }
 import ../helpers { asked, pick, save_the_mentor, settle }
+import ../rules/names { rename }
+import ../rules/notebook { Notebook }
+import ../rules/sample { drowned_bell }
 
 with test_tabs
 
@@ -133,4 +137,40 @@ test "a form warns before it replaces what another tab has written" {
   expect first.texts(css("dialog .alert"))
     == ["Another tab has changed this since you opened it. Saving replaces those changes."]
   expect first.value("Title") == "A crown"
+}
+
+type Meddling = summary | chapter | cast | needs | outcomes | deletion | holder | knowers | name
+
+// Makes an edit as another tab would, and returns the button for the form that it makes stale.
+fn meddle(edit book: Notebook, meddling: Meddling) -> Str {
+  match meddling {
+    :summary => book.saga.scenes[23].summary = "Anew."
+    :chapter => book.saga.scenes[23].chapter = 10
+    :cast => book.saga.scenes[23].cast.push("Pike")
+    :needs => book.saga.scenes[23].needs.push(:happened(1))
+    :outcomes => book.saga.scenes[23].outcomes.clear()
+    :deletion => book.remove_scene(24)
+    :holder => book.saga.opening.push(:holds("Pike", "the Vault Key"))
+    :knowers => book.saga.opening.push(:knows("Pike", "who the spy is"))
+    :name => rename(edit book, :person, "Pike", "Roach")
+  }
+
+  match meddling {
+    :holder => "The Vault Key"
+    :knowers => "Who the spy is"
+    :name => "Pike"
+    else => "Edit A light for Orrin"
+  }
+}
+
+test "each form warns of any change to what it holds, and no other form does" (meddling: Meddling) {
+  set_time_limit(120s)
+  var book = Notebook.of(drowned_bell())
+  stale = meddle(edit book, meddling)
+  for form in [stale, "Edit A bell under the water", "Bryn", "Add a scene", "New secret"] {
+    tab = open_tab("/?show=story", browser: form)
+    tab.click(form)
+    tab.store(:local, "notebook", json.encode(book))
+    expect tab.count(css("dialog .alert")) == if form == stale { 1 } else { 0 }
+  }
 }
