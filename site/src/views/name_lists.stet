@@ -7,6 +7,7 @@ import ../rules/saga { Saga }
 import ../rules/wording { capitalized, listed }
 import ../store
 import ./people_select { PeopleSelect }
+import ./stale_warning { StaleWarning }
 
 table heading(kind: Kind) -> Str {
   :person => "People"
@@ -77,8 +78,12 @@ view NameList(kind: Kind) {
 
 view NameDialog(kind: Kind, existing: Name?, on.close) {
   var typed: Text = existing else ""
-  var keepers = first_keepers(store.saga, kind, existing else "")
+  var opened_with = first_keepers(store.saga, kind, existing else "")
+  var keepers = copy @opened_with
 
+  live is_stale = existing is some(listed_name)
+    and (not names_of(store.saga, kind).has(listed_name)
+      or first_keepers(store.saga, kind, listed_name) != @opened_with)
   live name: Text = @typed.trim()
   live clashes = is_taken(store.saga, kind, @name, existing)
 
@@ -119,6 +124,7 @@ view NameDialog(kind: Kind, existing: Name?, on.close) {
       if kind == :secret {
         <PeopleSelect label="Who knows it at the start" chosen={edit @keepers}/>
       }
+      if @is_stale { <StaleWarning/> }
       <div class="row">
         if existing is some(previous) {
           if is_in_use(store.book, kind, previous) {

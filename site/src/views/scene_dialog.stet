@@ -6,8 +6,10 @@ import ../rules/scenes { Scene }
 import ../store
 import ./fact_select { FactSelect }
 import ./people_select { PeopleSelect }
+import ./stale_warning { StaleWarning }
 
 pub view SceneDialog(scene: Scene, on.close) {
+  var opened_with = store.saga.scene(scene.id)
   var draft = copy scene
   var chapter = ChapterNumber.of(scene.chapter)
 
@@ -64,6 +66,7 @@ pub view SceneDialog(scene: Scene, on.close) {
         offered={@possible}
         chosen={edit @draft.outcomes}
       />
+      if store.saga.scene(scene.id) != @opened_with { <StaleWarning/> }
       <div class="row">
         if not @is_new {
           <button type="button" class="danger" on.click={delete()}>"Delete the scene"</button>

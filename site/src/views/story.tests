@@ -163,8 +163,9 @@ fn meddle(edit book: Notebook, meddling: Meddling) -> Str {
   }
 }
 
-test "each form warns of any change to what it holds, and no other form does" (meddling: Meddling) {
+test "each form warns of any change to what it holds, and no other form does" {
   set_time_limit(120s)
+  meddling = each(Meddling.all)
   var book = Notebook.of(drowned_bell())
   stale = meddle(edit book, meddling)
   for form in [stale, "Edit A bell under the water", "Bryn", "Add a scene", "New secret"] {
