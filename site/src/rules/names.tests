@@ -33,3 +33,16 @@ test "a name that only a what-if has is still in use" {
   book.begin(change.Change { scene: 7, twist: :goes_differently([], [:dead("Zed")]) })
   expect is_in_use(book, :person, "Zed")
 }
+
+fn renamed_summary(summary: Str, from: Str, to: Str) -> Text {
+  scenes: List<Scene> = [Scene { id: 1, chapter: 1, title: "A scene", summary }]
+  var book = Notebook.of(Saga { title: "Names", people: [from], objects: ["Bell Rock"], scenes })
+  rename(edit book, :person, from, to)
+  book.saga.scenes[0].summary
+}
+
+expect renamed_summary("Orrin Vale wakes, and Orrin runs.", "Orrin", "Orrin Vale")
+  == "Orrin Vale wakes, and Orrin Vale runs."
+
+expect renamed_summary("Bell lifts Bell Rock.", "Bell", "Maud") == "Maud lifts Bell Rock."
+expect renamed_summary("राम को आराम चाहिए", "राम", "सीता") == "सीता को आराम चाहिए"

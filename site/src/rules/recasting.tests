@@ -42,3 +42,9 @@ test "recasting someone leaves alone a longer name that begins with theirs" {
   scene = Scene { id: 1, chapter: 1, title: "Ann meets Ann Lee", cast: ["Ann", "Ann Lee"] }
   expect recast(scene, trade[..1]).title == "Bo meets Ann Lee"
 }
+
+test "recasting someone leaves alone an object that's named after them" {
+  needs: List<Fact> = [:holds("Ann", "Ann's Staff")]
+  scene = Scene { id: 1, chapter: 1, title: "Ann lifts Ann's Staff", cast: ["Ann"], needs }
+  expect recast(scene, trade[..1]).title == "Bo lifts Ann's Staff"
+}
