@@ -46,3 +46,40 @@ expect renamed_summary("Orrin Vale wakes, and Orrin runs.", "Orrin", "Orrin Vale
 
 expect renamed_summary("Bell lifts Bell Rock.", "Bell", "Maud") == "Maud lifts Bell Rock."
 expect renamed_summary("राम को आराम चाहिए", "राम", "सीता") == "सीता को आराम चाहिए"
+
+// Names, each with something that can be a part of the same word.
+const spellings: List<(Text, Text)> = [
+  ("Ann", "a"),
+  ("Wei", "ß"),
+  ("Zoe", "\u{308}"),
+  ("Иван", "о"),
+  ("राम", "ा"),
+  ("דן", "ע"),
+  ("علي", "ه"),
+]
+
+test "renaming and recasting replace a name just where it stands by itself" (seed: u64) {
+  var writer = Writer(seed)
+  (name, letter) = writer.pick(spellings)
+  (to, namesake) = ("{name} Vale", "{name} Lee")
+  (object, secret) = ("{name}'s Staff", "where {name} hides")
+  others: List<Text> = [namesake, object, secret, name + letter, letter + name, "rain"]
+  needs: List<Fact> = [:holds(name, object), :knows(name, secret)]
+  scene = Scene { id: 1, chapter: 1, title: "A scene", cast: [name, namesake], needs }
+  glue = writer.pick([", ", "; ", " — ", "\n", "” “"])
+  phrases = List.filled_by(6, _ => writer.pick([name, to, writer.pick(others)]))
+  expected = phrases.map(phrase => if phrase == name { to } else { phrase }).join(glue)
+
+  told = Scene { ..scene, summary: phrases.join(glue) }
+  var book = Notebook.of(Saga {
+    title: "Names",
+    people: [name, namesake],
+    objects: [object],
+    secrets: [secret],
+    scenes: [told],
+  })
+
+  rename(edit book, :person, name, to)
+  expect book.saga.scenes[0].summary == expected
+  expect recasting.recast(told, [Swap { from: name, to }]).summary == expected
+}
