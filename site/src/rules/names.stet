@@ -61,9 +61,7 @@ fn names_in_choice(choice: Choice, kind: Kind) -> List<Name> {
 
 // Whether a scene or a what-if has this name, so that it can't be removed.
 pub fn is_in_use(book: Notebook, kind: Kind, name: Str) -> Bool {
-  var renamed = copy book
-  rename(edit renamed, kind, name, "")
-  renamed.what_ifs != book.what_ifs
+  book.what_ifs.any(what_if => names_in_what_if(what_if, kind).has(name))
     or book.saga.scenes.any(scene => names_in_scene(scene, kind).has(name))
 }
 
@@ -80,9 +78,8 @@ pub fn remove_name(edit saga: Saga, kind: Kind, name: Str) {
 
 // The what-ifs follow the new name too, so they keep their answers.
 pub fn rename(edit book: Notebook, kind: Kind, from: Str, to: Str) {
-  swaps = names_of(book.saga, kind)
-    .map(name => Swap { from: name, to: if name == from { to } else { name } })
-  renaming = Renaming { kind, swaps }
+  listed = book.saga.people + book.saga.objects + book.saga.secrets
+  renaming = Renaming { kind, swaps: [Swap { from, to }], listed }
   for edit name in names_of(edit book.saga, kind) { name = renaming.name(kind, name) }
   book.saga.opening = renaming.facts(book.saga.opening)
   book.saga.scenes = book.saga.scenes.map(scene => renaming.scene(scene))
@@ -92,8 +89,8 @@ pub fn rename(edit book: Notebook, kind: Kind, from: Str, to: Str) {
   }
 }
 
-// Every name of the kind has a swap, so that renaming Ann leaves Ann Lee alone.
-type Renaming { kind: Kind, swaps: List<Swap> }
+// `listed` has all the story's names, so that renaming Ann leaves Ann Lee and Ann's Staff alone.
+type Renaming { kind: Kind, swaps: List<Swap>, listed: List<Name> }
 
 fn Renaming.name(self, kind: Kind, name: Str) -> Name {
   if kind == @kind { recasting.stand_in(@swaps, name) } else { name }
@@ -115,8 +112,8 @@ fn Renaming.facts(self, all: [Fact]) -> List<Fact> { all.map(fact => @fact(fact)
 fn Renaming.scene(self, scene: Scene) -> Scene {
   Scene {
     ..scene,
-    title: reworded(scene.title, @swaps),
-    summary: reworded(scene.summary, @swaps),
+    title: reworded(scene.title, @swaps, spared: @listed),
+    summary: reworded(scene.summary, @swaps, spared: @listed),
     cast: scene.cast.map(person => @name(:person, person)),
     needs: @facts(scene.needs),
     outcomes: @facts(scene.outcomes),

@@ -58,13 +58,21 @@ pub fn recast(scene: Scene, swaps: [Swap]) -> Scene {
 
   // Those who keep their parts are listed too, so that recasting Ann leaves Ann Lee alone.
   everyone = parts(scene).map(from => Swap { from, to: stand_in(swaps, from) })
+  things = (scene.needs + scene.outcomes).filter_map(thing_in)
   Scene {
     ..scene,
-    title: reworded(scene.title, everyone),
-    summary: reworded(scene.summary, everyone),
+    title: reworded(scene.title, everyone, spared: things),
+    summary: reworded(scene.summary, everyone, spared: things),
     cast: scene.cast.map(person => stand_in(swaps, person)),
     needs: scene.needs.map(need => recast_fact(need, swaps)),
     outcomes: scene.outcomes.map(outcome => recast_fact(outcome, swaps)),
+  }
+}
+
+fn thing_in(fact: Fact) -> Name? {
+  match fact.topic() {
+    :holder(thing) | :knowledge(_, thing) => thing
+    :life(_) | :event(_) => none
   }
 }
 
@@ -112,12 +120,15 @@ pub fn workable_recasts(scene: Scene, people: [Name], history: [Fact]) -> List<L
   distinct(found)
 }
 
-// Replaces names where they stand as whole words, and takes the longest where two begin alike.
-pub fn reworded(text: Str, swaps: [Swap]) -> Text {
+// Replaces names where they stand as whole words, and takes the longest where two begin alike. The
+// spared names and the new ones are left as they are, though they may contain one that's replaced.
+pub fn reworded(text: Str, swaps: [Swap], spared: [Name] = []) -> Text {
+  kept = (spared + swaps.map(swap => swap.to)).filter(name => swaps.all(swap => swap.from != name))
+  all = swaps + kept.map(name => Swap { from: name, to: name })
   var done = "", resume_at = 0, is_in_word = false
   for (at, letter) in unicode.char_indices(text) {
     if at >= resume_at {
-      named = swaps.filter(swap => not is_in_word and starts_with_word(text[at..], swap.from))
+      named = all.filter(swap => not is_in_word and starts_with_word(text[at..], swap.from))
       if named.max_by(swap => swap.from.size) is some(swap) {
         done.add(swap.to)
         resume_at = at + swap.from.size
@@ -138,7 +149,11 @@ fn starts_with_word(text: Str, word: Str) -> Bool {
   true
 }
 
-// Only letters that have a case count, since scripts such as Chinese put no spaces round a name.
+// These put no space between a name and what follows it.
+const unspaced: List<unicode.Script> = [
+  :han, :hiragana, :katakana, :hangul, :thai, :lao, :khmer, :myanmar, :tibetan,
+]
+
 fn joins_word(letter: Char) -> Bool {
-  letter.is_digit() or unicode.lower_char(letter) != unicode.upper_char(letter)
+  unicode.is_word_char(letter) and not unspaced.has(unicode.script(letter))
 }

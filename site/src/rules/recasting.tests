@@ -8,6 +8,7 @@ expect reworded("Ann robs Bo, and Bo’s dog bites Ann", trade)
 expect reworded("Anna, JoAnn and Annë go Boating", trade) == "Anna, JoAnn and Annë go Boating"
 expect reworded("Ann Lee", trade + [Swap { from: "Ann Lee", to: "Cy" }]) == "Cy"
 expect reworded("阿明走了", [Swap { from: "阿明", to: "小红" }]) == "小红走了"
+expect reworded("민수가 왔다", [Swap { from: "민수", to: "지아" }]) == "지아가 왔다"
 
 test "a stand-in takes over a part's needs and outcomes" {
   scene = recast(drowned_bell().scenes[13], [Swap { from: "Bryn", to: "Pike" }])
