@@ -1,6 +1,6 @@
 import json
 import test_tabs { css, open_tab }
-import ../helpers { asked, pick, save_the_mentor, settle }
+import ../helpers { asked, marked, pick, save_the_mentor, settle }
 import ../rules/names { rename }
 import ../rules/notebook { Notebook }
 import ../rules/sample { drowned_bell }
@@ -89,6 +89,18 @@ test "a new scene moves with the scene that it leads up to, and stays ahead of i
     "Bryn learns who the lost heir is from a message that Orrin left",
     "Bryn opens the vault",
   ]
+}
+
+test "a new reason for a scene goes by the title that the scene has now" {
+  set_time_limit(120s)
+  tab = save_the_mentor()
+  settle(tab, ["Supply another cause"])
+  tab.click("The story")
+  tab.click("Edit A boat burial for Orrin")
+  tab.type("Title", "The pyre")
+  tab.click("Save")
+  tab.back()
+  expect marked(tab, "new_scene") == ["A new reason for “The pyre”"]
 }
 
 test "taking people out of a scene and putting them back keeps every answer" {
