@@ -157,6 +157,13 @@ fn Session.expect_agreement(self) {
   expect World(@book.saga).allows(told)
   expect Set.of(listed.map(it => it.number)).size == listed.size
 
+  // A title that quotes another has it as it is now.
+  for scene in told {
+    if scene.title.cut_text("“").1 is some(quoted) {
+      expect told.any(other => quoted == "{other.title}”")
+    }
+  }
+
   expect @book.saga.plot_holes().is_empty() == World(@book.saga).allows(@book.saga.scenes)
   expect read_notebook(json.encode(@book)) == @book
 }
