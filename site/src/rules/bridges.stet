@@ -1,4 +1,5 @@
 // Suggestions for bridges, which are the new scenes that give a scene in doubt what it lacks.
+import ./choices { new_reason_for }
 import ./facts { Fact, Name, holder_of, is_true }
 import ./scenes { Scene }
 
@@ -36,7 +37,7 @@ fn bridges_to(need: Fact, scene: Scene, people: [Name], history: [Fact]) -> List
   new_reason = Scene {
     id: bridge_id,
     chapter: 0,
-    title: "A new reason for “{scene.title}”",
+    title: new_reason_for(scene),
     cast: scene.cast.filter(person => is_true(history, :alive(person))),
   }
 

@@ -44,9 +44,17 @@ fn with_causes(scene: Scene, causes: [Cause]) -> Scene {
   Scene { ..scene, needs: kept + causes.filter_map(cause => cause.new_need()) }
 }
 
-// New scenes go with the scene that they lead up to, which may have moved since they were chosen.
-fn bridges(causes: [Cause], chapter: Int) -> List<Scene> {
-  causes.filter_map(cause => cause.new_scene()).map(scene => Scene { ..scene, chapter })
+// The title of a new scene that brings nothing about, and only gives this one a motive.
+pub fn new_reason_for(scene: Scene) -> Text { "A new reason for “{scene.title}”" }
+
+// New scenes go with the scene that they lead up to, which may have been moved or retitled since
+// they were chosen.
+fn bridges(causes: [Cause], served: Scene) -> List<Scene> {
+  causes.filter_map(cause => cause.new_scene()).map(scene => Scene {
+    ..scene,
+    chapter: served.chapter,
+    title: if scene.outcomes.is_empty() { new_reason_for(served) } else { scene.title },
+  })
 }
 
 // The scenes that are told in place of the original, with any new ones first.
@@ -71,6 +79,6 @@ pub fn Choice.scenes(self, original: Scene) -> List<Scene> {
   match self {
     :drop => []
     :recast(swaps) => [recast(original, swaps)]
-    :supply(causes) => bridges(causes, original.chapter) + [with_causes(original, causes)]
+    :supply(causes) => bridges(causes, original) + [with_causes(original, causes)]
   }
 }
