@@ -95,3 +95,21 @@ test "a saved answer that gives someone two parts isn't followed" {
 
   expect follow(knowing, doubled)[11].fate == :in_doubt
 }
+
+// Each scene follows from the last and hands on the ring, so each relies on all those before it.
+test "a long chain of endangered scenes is followed in seconds" {
+  set_time_limit(45s)
+  people: List<Text> = ["Ann", "Bo"]
+  scenes = List.filled_by(1400, at => Scene {
+    id: at + 1,
+    chapter: at / 8,
+    title: "Scene {at + 1}",
+    cast: people,
+    needs: [:holds(people[at % 2], "the ring")] + if at > 0 { [Fact.happened(at)] } else { [] },
+    outcomes: [:holds(people[(at + 1) % 2], "the ring")],
+  })
+
+  long = Saga { title: "Long", people, opening: [:holds("Ann", "the ring")], scenes }
+  steps = follow(long, WhatIf { id: 1401, change: Change { scene: 1, twist: :never_happens } })
+  expect steps.count(step => step.fate is :waiting) == 1398 and steps[1399].relies_on.size == 1399
+}
