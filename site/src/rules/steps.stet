@@ -1,7 +1,7 @@
 // What becomes of each original scene, and which earlier decisions that relies on.
 import ./choices { Choice }
 import ./facts { Fact, SceneId, Topic }
-import ./scenes { Scene, distinct, requires, says_something_of }
+import ./scenes { Scene, requires, says_something_of }
 
 pub type Fate =
   | as_written
@@ -126,16 +126,16 @@ pub fn reliance(steps: [Step], scenes: [Scene]) -> List<SceneId> {
     needs.has(fact) == any scene in scenes { requires(scene, fact) }
   }
 
-  var ids = List<SceneId>()
+  var ids = Set<SceneId>()
   for at, need in needs {
     invariant every id: SceneId {
       ids.has(id) == any done in needs[..at] { is_behind(steps, done.topic(), id) }
     }
 
-    ids.append(decisions_behind(steps, need.topic()))
+    ids.extend(decisions_behind(steps, need.topic()))
   }
 
-  distinct(ids).sorted()
+  ids.keys().sorted()
 }
 
 // The scenes that have this fate in one timeline of a story, and didn't in an earlier one.
