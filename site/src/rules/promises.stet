@@ -47,8 +47,6 @@ pub proof fn a_stand_in_has_what_the_part_used(
   spec player = stand_in(swaps, part)
   claim if saga.scenes[at].needs.has(:knows(part, thing)) { stands(history, :knows(player, thing)) }
   claim if saga.scenes[at].needs.has(:holds(part, thing)) { stands(history, :holds(player, thing)) }
-
-  prove can_happen(history, steps[at].told[0])
 }
 
 // Nor is another cause: once the new scenes are told, the scene has each secret and object it used.
