@@ -73,3 +73,13 @@ test "a circle can list its own story from nothing, and ask about it" {
   tab.click("What if Polonius had survived chapter 1?")
   expect asked(tab) == "The duel"
 }
+
+test "a notebook that has used up its ids says that it has no room" {
+  set_time_limit(120s)
+  tab = open_tab("/")
+  book = Notebook { ..Notebook.of(drowned_bell()), last_id: 1_000_000_000 }
+  tab.store(:local, "notebook", json.encode(book))
+  tab.click("What if Orrin had survived chapter 3?")
+  expect tab.has_text(css(".toast"), "no room for another scene or what-if")
+  expect not tab.has_text(css(".toast"), "tab") and tab.count(css(".saved li")) == 0
+}
