@@ -3,7 +3,7 @@ import storage
 import extra/undo
 import widgets/toasts
 import ./rules/notebook { Notebook }
-import ./rules/notebook_file { is_well_formed, salvage_notebook }
+import ./rules/notebook_file { has_too_many_ids, is_well_formed, salvage_notebook }
 import ./rules/sample { drowned_bell }
 
 var history = undo.History<Notebook>.new(max_steps: 100)
@@ -29,19 +29,24 @@ pub fn change(make_change: fn(edit Notebook)) -> Bool {
   make_change(edit changed)
   if changed == @book { return true }
 
+  if has_too_many_ids(changed) {
+    return refuse("This notebook has no room for another scene or what-if.")
+  }
+
   // An open form can hold a name that another tab has removed, and a notebook that was saved with
   // that in it couldn't be read again.
   if not is_well_formed(changed) {
-    toasts.show(
-      "That wasn't saved. Has another tab renamed or deleted something in it?",
-      kind: :error,
-    )
-    return false
+    return refuse("Has another tab renamed or deleted something in it?")
   }
 
   @history.record(@book)
   @saved.set(changed)
   true
+}
+
+fn refuse(reason: Str) -> Bool {
+  toasts.show("That wasn't saved. {reason}", kind: :error)
+  false
 }
 
 pub fn go_back() {

@@ -52,12 +52,14 @@ pub fn is_well_formed(book: Notebook) -> Bool {
     every what_if in book.what_ifs { adds_only_listed_names(what_if, book.saga) }
   }
 
-  book.last_id <= largest_id
+  not has_too_many_ids(book)
     and are_distinct(ids_in(book))
     and ids_in(book).all(id => was_issued(id, book))
     and is_well_formed_saga(book.saga)
     and book.what_ifs.all(what_if => is_well_formed_what_if(what_if, book))
 }
+
+pub fn has_too_many_ids(book: Notebook) -> Bool { book.last_id > largest_id }
 
 // The change brings in no person, object or secret that the story doesn't list.
 spec fn adds_only_listed_names(what_if: WhatIf, saga: Saga) -> Bool {

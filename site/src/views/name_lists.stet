@@ -134,7 +134,7 @@ view NameDialog(kind: Kind, existing: Name?, on.close) {
           }
         }
         <button type="button" class="end" on.click={on.close()}>"Cancel"</button>
-        <button class="primary" disabled={@name.is_empty() or @clashes}>"Save"</button>
+        <button class="primary" disabled={@name.is_blank() or @clashes}>"Save"</button>
       </div>
     </form>
   </dialog.Dialog>
