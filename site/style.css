@@ -91,6 +91,7 @@ hgroup { display: grid; gap: 0.3rem; }
 }
 
 dialog.roomy { width: min(40rem, 100% - 1.5rem); max-width: none; background: var(--sheet); overflow-wrap: anywhere; }
+dialog.confirm p { white-space: pre-line; }
 .picker { display: grid; grid-template-columns: minmax(0, 1fr); gap: 0.35rem; }
 .picker > b { font-weight: 500; }
 dialog.roomy form { max-width: none; }

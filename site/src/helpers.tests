@@ -28,3 +28,27 @@ pub fn pick(tab: BrowserTab, field: Str, option: Str) {
   tab.type(field, option)
   tab.click(css("[role=option]", text: option))
 }
+
+pub const supply = "Supply another cause"
+pub const note_field = "Note on the new scene"
+
+// The burial is dropped, and the oath and the marsh road each have a new scene with a note.
+pub fn give_three_answers() -> BrowserTab {
+  tab = save_the_mentor()
+  settle(tab, ["Drop it"])
+  tab.click(supply)
+  tab.type(note_field, "Orrin is maimed.")
+  tab.click("Settle this scene")
+  tab.click(supply)
+  tab.type(note_field, "On the ferry.")
+  settle(tab, ["Orrin gives the Tide Lantern to Nessa"])
+  tab
+}
+
+// Leaves the story's screen showing, with any question that the page asks.
+pub fn add_pike_to(tab: BrowserTab, title: Str) {
+  tab.click("The story")
+  tab.click("Edit {title}")
+  pick(tab, "Who's in it", "Pike")
+  tab.click("Save")
+}

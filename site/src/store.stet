@@ -22,6 +22,9 @@ pub live is_unreadable = @saved.is_unreadable
 pub live can_go_back = @history.can_undo()
 pub live can_go_forward = @history.can_redo()
 
+// Takes in a save that another tab has made, if this one hasn't yet been told of it.
+pub fn catch_up() { @saved.read_again() }
+
 // Returns false if the change was refused. The writer has then been told, and a form should stay
 // open, so that what they typed isn't lost.
 pub fn change(make_change: fn(edit Notebook)) -> Bool {

@@ -73,7 +73,7 @@ pub fn Notebook.remove_scene(edit self, id: SceneId) {
 }
 
 // The same people are in both, and the same things are needed and come of them, in whatever order.
-spec fn works_alike(first: Scene, second: Scene) -> Bool {
+pub spec fn works_alike(first: Scene, second: Scene) -> Bool {
   (every person: Name { first.cast.has(person) == second.cast.has(person) })
     and (every need: Fact { first.needs.has(need) == second.needs.has(need) })
     and (every outcome: Fact { first.outcomes.has(outcome) == second.outcomes.has(outcome) })

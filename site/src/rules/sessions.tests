@@ -10,6 +10,7 @@ import ./notebook { Notebook }
 import ./notebook_file { read_notebook }
 import ./outline { chapters, entries, mark_of }
 import ./recasting { Swap }
+import ./scene_edits { SceneEdit, attempt }
 import ./scenes { Scene }
 import ./steps { Step, unsettled_by }
 import ./timeline { follow }
@@ -82,9 +83,22 @@ fn Session.revise(edit self) {
 
 fn Session.pick_place(edit self) -> Int { @writer.below(@book.saga.scenes.size) }
 
+// Says yes to any question, which has to be about just the answers that the model has now lost.
+fn Session.edit_scene(edit self, scene_edit: SceneEdit) {
+  lost = @book.what_ifs[0].answers.keys().filter(id => not @model.decisions.has(id))
+  asked = if attempt(@book, scene_edit, []) is :question(losses) { losses } else { [] }
+  expect asked.map(loss => loss.scene) == lost
+  if not asked.is_empty() {
+    expect attempt(@book, scene_edit, asked[1..]) == :question(asked)
+  }
+
+  :made(edited) = attempt(@book, scene_edit, asked) else panic("a yes should be enough")
+  @book = edited
+}
+
 fn Session.reword(edit self) {
   (at, answers) = (@pick_place(), copy @book.what_ifs)
-  @book.replace_scene(Scene { ..@book.saga.scenes[at], title: "Reworded", summary: "Anew." })
+  @edit_scene(:save(Scene { ..@book.saga.scenes[at], title: "Reworded", summary: "Anew." }))
   expect @book.what_ifs == answers
 }
 
@@ -98,8 +112,8 @@ fn Session.rework(edit self) {
     Scene { ..scene, needs: other.needs },
     Scene { ..scene, outcomes: other.outcomes },
   ]).with_users_cast()
-  @book.replace_scene(edited)
   if workings(edited) != workings(scene) { @model.forget(scene.id) }
+  @edit_scene(:save(edited))
 }
 
 // As the story screen does when a scene is dragged, which may be into another chapter.
@@ -117,15 +131,15 @@ fn Session.add(edit self) {
   at = @pick_place()
   chapter = @book.saga.scenes[at].chapter
   count = @book.saga.scenes.count(scene => scene.chapter <= chapter)
-  @book.replace_scene(@writer.invent_scene(@book.saga, count, 0, chapter: chapter))
+  @edit_scene(:save(@writer.invent_scene(@book.saga, count, 0, chapter: chapter)))
   expect @book.saga.scenes[count].id == @book.last_id
 }
 
 fn Session.delete(edit self) {
   at = @pick_place()
   id = @book.saga.scenes[at].id
-  @book.remove_scene(id)
   @model.forget(id)
+  @edit_scene(:delete(id))
   expect @book.saga.scenes.all(scene => scene.id != id and not scene.needs.has(:happened(id)))
 }
 

@@ -4,8 +4,10 @@ import ./answering { Refusal }
 import ./change { Change, Obstacle }
 import ./choices { Cause, Choice }
 import ./facts { Fact, SceneId, holder_of }
+import ./notebook { Notebook }
 import ./recasting { Swap }
 import ./saga { Saga }
+import ./scene_edits { Loss }
 
 // Gives "a", "a and b" or "a, b and c".
 pub fn listed(items: [Text]) -> Text {
@@ -151,4 +153,13 @@ pub fn obstacle_text(saga: Saga, obstacle: Obstacle) -> Text {
     :changes_nothing => "That leaves the scene ending just as it does in the original."
     :impossible(need) => "That would need this to be so, and it isn't: {as_need(saga, need)}."
   }
+}
+
+// A line for each what-if that would lose any answers.
+pub fn loss_lines(book: Notebook, lost: [Loss]) -> List<Text> {
+  book.what_ifs.filter_map(draft => {
+    count = lost.count(loss => loss.what_if == draft.id)
+    if count == 0 { return none }
+    "“{question(book.saga, draft.change)}” would lose {count.with_noun("answer", "answers")}."
+  })
 }

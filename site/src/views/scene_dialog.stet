@@ -2,11 +2,29 @@
 import widgets/dialog
 import ../rules/facts { Fact }
 import ../rules/saga { ChapterNumber }
+import ../rules/scene_edits { Loss, SceneEdit, attempt }
 import ../rules/scenes { Scene }
+import ../rules/wording { loss_lines }
 import ../store
 import ./fact_select { FactSelect }
 import ./people_select { PeopleSelect }
 import ./stale_warning { StaleWarning }
+
+fn ask(scene_edit: SceneEdit, lost: [Loss], is_again: Bool) -> Bool {
+  deed = if scene_edit is :delete(_) { "Delete" } else { "Save" }
+  var lines = loss_lines(store.book, lost)
+  if is_again {
+    lines.insert(0, "Another tab has changed the answers since you were asked.")
+  }
+
+  await dialog.confirm(
+    "{deed} this scene, and discard answers?",
+    detail: lines.join("\n"),
+    accept: "{deed} and discard",
+    decline: "Go back",
+    is_destructive: true,
+  )
+}
 
 pub view SceneDialog(scene: Scene, on.close) {
   var opened_with = store.saga.scene(scene.id)
@@ -26,16 +44,35 @@ pub view SceneDialog(scene: Scene, on.close) {
       summary: @draft.summary.trim(),
     }
 
-    if store.change(book => book.replace_scene(edited.with_users_cast())) { on.close() }
+    await make(:save(edited.with_users_cast()))
   }
 
-  fn delete() {
-    if store.change(book => book.remove_scene(scene.id)) { on.close() }
+  // Another tab may save while the question is open, so each yes is followed by a fresh attempt.
+  fn make(scene_edit: SceneEdit) {
+    seen = store.saga.scene(scene.id)
+    var agreed = List<Loss>()
+    loop {
+      store.catch_up()
+
+      // The form warns of this, but the question may have hidden the warning.
+      if store.saga.scene(scene.id) != seen { return }
+
+      match attempt(store.book, scene_edit, agreed) {
+        :made(edited) => {
+          if store.change(book => book = copy edited) { await on.close() }
+          return
+        }
+        :question(lost) => {
+          if not await ask(scene_edit, lost, is_again: not agreed.is_empty()) { return }
+          agreed = lost
+        }
+      }
+    }
   }
 
   // A click outside would lose a half-filled form, so this kind of dialog ignores one.
   <dialog.AlertDialog class="roomy" aria-label="Scene" on.close={on.close()}>
-    <form on.submit={save()}>
+    <form on.submit={await save()}>
       <h2>
         if @is_new { "A new scene" } else { "Edit this scene" }
       </h2>
@@ -69,7 +106,9 @@ pub view SceneDialog(scene: Scene, on.close) {
       if store.saga.scene(scene.id) != @opened_with { <StaleWarning/> }
       <div class="row">
         if not @is_new {
-          <button type="button" class="danger" on.click={delete()}>"Delete the scene"</button>
+          <button type="button" class="danger" on.click={await make(:delete(scene.id))}>
+            "Delete the scene"
+          </button>
         }
         <button type="button" class="end" on.click={on.close()}>"Cancel"</button>
         <button class="primary" disabled={@draft.title.is_blank() or @chapter is none}>

@@ -1,9 +1,7 @@
 import test_tabs { css, open_tab }
-import ../helpers { asked, marked, pick, save_the_mentor, settle, visit_scene }
+import ../helpers { asked, marked, pick, save_the_mentor, settle, supply, visit_scene }
 
 with test_tabs
-
-const supply = "Supply another cause"
 
 test "the page visits each endangered scene in order, and no other" {
   set_time_limit(120s)

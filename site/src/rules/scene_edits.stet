@@ -1,0 +1,73 @@
+// Saving or deleting a scene, which may only discard the answers that the writer has agreed to
+// lose.
+import ./facts { SceneId }
+import ./notebook { Notebook, works_alike }
+import ./saga { Saga }
+import ./scenes { Scene }
+import ./what_if { Answer, WhatIf }
+
+pub type SceneEdit = save(Scene) | delete(SceneId)
+
+// An answer that an edit discards, whether it's in force or has lapsed.
+pub data Loss { what_if: Int, scene: SceneId, answer: Answer }
+
+// A question has all that would be lost, including what has been agreed to already.
+pub type Attempt = made(Notebook) | question(List<Loss>)
+
+pub fn attempt(book: Notebook, scene_edit: SceneEdit, agreed: [Loss]) -> Attempt {
+  claim (result is :made(_)) == every loss: Loss {
+    if would_lose(book, scene_edit, loss) { agreed.has(loss) }
+  }
+
+  claim if result is :question(lost) {
+    every loss: Loss { lost.has(loss) == would_lose(book, scene_edit, loss) }
+  }
+
+  // The same rule from the side of the harm: no answer goes that the writer wasn't asked about.
+  claim if result is :made(edited) {
+    every at, draft in book.what_ifs {
+      every scene, answer in draft.answers {
+        edited.what_ifs[at].answers.get(scene) == answer
+          or agreed.has(Loss { what_if: draft.id, scene, answer })
+      }
+    }
+  }
+
+  var edited = book
+  match scene_edit {
+    :save(scene) => edited.replace_scene(scene)
+    :delete(id) => edited.remove_scene(id)
+  }
+
+  lost = losses(book.what_ifs, edited.what_ifs)
+  if lost.all(loss => agreed.has(loss)) { :made(edited) } else { :question(lost) }
+}
+
+spec fn would_lose(book: Notebook, scene_edit: SceneEdit, loss: Loss) -> Bool {
+  id = reworked(book.saga, scene_edit) else return false
+  (loss.scene == id or loss.answer.relied_on.has(id)) and any draft in book.what_ifs {
+    draft.id == loss.what_if and draft.answers.get(loss.scene) == loss.answer
+  }
+}
+
+// The scene that's deleted, or that no longer works in the way that it did.
+spec fn reworked(saga: Saga, scene_edit: SceneEdit) -> SceneId? {
+  match scene_edit {
+    :save(scene) if saga.scene(scene.id) is some(was) and not works_alike(was, scene) => scene.id
+    :save(_) => none
+    :delete(id) => id
+  }
+}
+
+fn losses(was: [WhatIf], now: [WhatIf]) -> List<Loss> {
+  var lost = List<Loss>()
+  for at, draft in was {
+    for scene, answer in draft.answers {
+      if now[at].answers.get(scene) != answer {
+        lost.push(Loss { what_if: draft.id, scene, answer })
+      }
+    }
+  }
+
+  lost
+}
