@@ -5,7 +5,7 @@ import ./saga { Saga, has_distinct_ids }
 import ./scenes { first_doubts, told }
 import ./steps { Step, reliance }
 import ./timeline { fits, follow, is_workable, revised_history, surviving }
-import ./what_if { Answer, WhatIf, is_revised, keeps_other_answers }
+import ./what_if { Answer, WhatIf, has_notes_of, is_revised, keeps_other_answers }
 
 pub type Refusal =
   | not_asked
@@ -67,6 +67,10 @@ pub fn answered(saga: Saga, what_if: WhatIf, scene: SceneId, choice: Choice) -> 
     is_revision(saga, what_if, follow(saga, what_if), result, scene)
   }
 
+  claim if succeeds {
+    has_notes_of(what_if.notes, result.notes, scene, choice.causes())
+  }
+
   steps = follow(saga, what_if)
   at = saga.position(scene) else fail Refusal.not_asked
   if steps[at].fate is not :in_doubt { fail Refusal.not_asked }
@@ -92,7 +96,7 @@ pub fn answered(saga: Saga, what_if: WhatIf, scene: SceneId, choice: Choice) -> 
 // The what-if once its answer about the scene is taken back.
 pub fn reopened(saga: Saga, what_if: WhatIf, scene: SceneId) -> WhatIf {
   claim is_revision(saga, what_if, follow(saga, what_if), result, scene)
-  claim not result.answers.has(scene)
+  claim not result.answers.has(scene) and identical(result.notes, what_if.notes)
 
   var updated = what_if
   updated.reopen(follow(saga, what_if), scene)

@@ -101,7 +101,9 @@ pub fn Writer.choose(edit self, story: Saga, before: [Step]) -> Choice {
     if is_motive(gap.need) and not earlier.is_empty() and @below(2) == 0 {
       causes.push(Cause { need: gap.need, source: :earlier_scene(@pick(earlier)) })
     } else {
-      causes.push(Cause { need: gap.need, source: :new_scene(@pick(gap.bridges)) })
+      note: Text = "{@pick(story.people)} has idea {@below(100)}."
+      bridge = Scene { ..@pick(gap.bridges), summary: if @below(4) == 0 { "" } else { note } }
+      causes.push(Cause { need: gap.need, source: :new_scene(bridge) })
     }
   }
 

@@ -184,7 +184,10 @@ fn supplied(causes: [Cause], original: Scene) -> List<Scene> {
 pub data Verdict { id: SceneId, mark: Mark, told: List<Scene>, relies_on: Set<SceneId> }
 
 pub data Decision { choice: Choice, relied_on: Set<SceneId> }
-pub data Model { change: Change, decisions: Map<SceneId, Decision> = Map() }
+pub data Note { scene: SceneId, need: Fact, words: Text }
+pub Note is json.Json
+
+pub data Model { change: Change, decisions: Map<SceneId, Decision> = Map(), notes: List<Note> = [] }
 
 // The revised story, as far as it has been read.
 type Reading {
@@ -280,6 +283,15 @@ pub fn Model.answer(edit self, story: Saga, at: Int, choice: Choice) -> Bool {
   settled = reading.settle(original, choice) else return false
   @reopen(story, original.id)
   @decisions[original.id] = Decision { choice, relied_on: settled.relies_on }
+  :supply(causes) = choice else return true
+  for cause in causes {
+    :new_scene(bridge) = cause.source else continue
+    @notes.retain(note => note.scene != original.id or note.need != cause.need)
+    if bridge.summary != "" {
+      @notes.push(Note { scene: original.id, need: cause.need, words: bridge.summary })
+    }
+  }
+
   true
 }
 
@@ -288,9 +300,15 @@ pub fn Model.forget(edit self, edited: SceneId) {
   @decisions.retain((id, decision) => id != edited and not decision.relied_on.has(edited))
 }
 
+pub fn Model.delete(edit self, id: SceneId) {
+  @forget(id)
+  @notes.retain(note => note.scene != id)
+}
+
 // The names in generated stories are never a part of anything else.
 pub fn Model.rename(edit self, from: Str, to: Str) {
   @change = json.decode<Change>(json.encode(@change).replace(from, to))
+  @notes = json.decode<List<Note>>(json.encode(@notes).replace(from, to))
   for _, edit decision in @decisions {
     decision.choice = json.decode<Choice>(json.encode(decision.choice).replace(from, to))
   }

@@ -7,7 +7,7 @@ import ./notebook { Notebook }
 import ./recasting { Swap, recast_fact, reworded }
 import ./saga { Saga }
 import ./scenes { Scene }
-import ./what_if { WhatIf }
+import ./what_if { SceneNeed, WhatIf }
 
 pub type Kind = person | object | secret
 
@@ -59,7 +59,8 @@ fn names_in_choice(choice: Choice, kind: Kind) -> List<Name> {
     + causes.filter_map(cause => cause.new_scene()).flat_map(scene => names_in_scene(scene, kind))
 }
 
-// Whether a scene or a what-if has this name, so that it can't be removed.
+// Whether a scene or a what-if has this name, so that it can't be removed. A kept note doesn't
+// count.
 pub fn is_in_use(book: Notebook, kind: Kind, name: Str) -> Bool {
   book.what_ifs.any(what_if => names_in_what_if(what_if, kind).has(name))
     or book.saga.scenes.any(scene => names_in_scene(scene, kind).has(name))
@@ -71,12 +72,23 @@ pub fn set_opening(edit saga: Saga, kind: Kind, name: Str, opening: [Fact]) {
   saga.opening.extend(opening)
 }
 
-pub fn remove_name(edit saga: Saga, kind: Kind, name: Str) {
-  set_opening(edit saga, kind, name, [])
-  names_of(edit saga, kind).retain(other => other != name)
+pub fn remove_name(edit book: Notebook, kind: Kind, name: Str) {
+  // It takes with it the notes on the needs that name it, and no other note or answer.
+  claim book.what_ifs.size == old book.what_ifs.size and every at, draft in old book.what_ifs {
+    identical(book.what_ifs[at].answers, draft.answers) and every place: SceneNeed {
+      book.what_ifs[at].notes.get(place)
+        == if name_in(place.need, kind) == name { none } else { draft.notes.get(place) }
+    }
+  }
+
+  set_opening(edit book.saga, kind, name, [])
+  names_of(edit book.saga, kind).retain(other => other != name)
+  for edit what_if in book.what_ifs {
+    what_if.notes.retain((place, _) => name_in(place.need, kind) != name)
+  }
 }
 
-// The what-ifs follow the new name too, so they keep their answers.
+// The what-ifs follow the new name too, so they keep their answers and notes.
 pub fn rename(edit book: Notebook, kind: Kind, from: Str, to: Str) {
   listed = book.saga.people + book.saga.objects + book.saga.secrets
   renaming = Renaming { kind, swaps: [Swap { from, to }], listed }
@@ -86,6 +98,7 @@ pub fn rename(edit book: Notebook, kind: Kind, from: Str, to: Str) {
   for edit what_if in book.what_ifs {
     what_if.change.twist = renaming.twist(what_if.change.twist)
     for _, edit answer in what_if.answers { answer.choice = renaming.choice(answer.choice) }
+    what_if.notes = renaming.notes(what_if.notes)
   }
 }
 
@@ -109,11 +122,13 @@ fn Renaming.fact(self, fact: Fact) -> Fact {
 
 fn Renaming.facts(self, all: [Fact]) -> List<Fact> { all.map(fact => @fact(fact)) }
 
+fn Renaming.prose(self, text: Str) -> Text { reworded(text, @swaps, spared: @listed) }
+
 fn Renaming.scene(self, scene: Scene) -> Scene {
   Scene {
     ..scene,
-    title: reworded(scene.title, @swaps, spared: @listed),
-    summary: reworded(scene.summary, @swaps, spared: @listed),
+    title: @prose(scene.title),
+    summary: @prose(scene.summary),
     cast: scene.cast.map(person => @name(:person, person)),
     needs: @facts(scene.needs),
     outcomes: @facts(scene.outcomes),
@@ -143,4 +158,13 @@ fn Renaming.cause(self, cause: Cause) -> Cause {
       cause.source
     },
   }
+}
+
+fn Renaming.notes(self, notes: Map<SceneNeed, Text>) -> Map<SceneNeed, Text> {
+  var renamed = Map<SceneNeed, Text>()
+  for place, note in notes {
+    renamed[SceneNeed { ..place, need: @fact(place.need) }] = @prose(note)
+  }
+
+  renamed
 }

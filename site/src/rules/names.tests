@@ -1,6 +1,7 @@
 import json
 import ./answering { answered }
 import ./generated { Writer }
+import ./notebook_file
 import ./outline { mark_of }
 import ./sample { drowned_bell }
 import ./timeline { follow }
@@ -82,4 +83,32 @@ test "renaming and recasting replace a name just where it stands by itself" (see
   rename(edit book, :person, name, to)
   expect book.saga.scenes[0].summary == expected
   expect recasting.recast(told, [Swap { from: name, to }]).summary == expected
+}
+
+test "a note goes with a name that its need has, and never keeps one from being deleted" {
+  (kind, name) = each((Kind.person, "Zed"), (Kind.object, "the crown"), (Kind.secret, "the cure"))
+  var book = Notebook.of(drowned_bell())
+  book.saga.people.push("Zed")
+  book.saga.objects.push("the crown")
+  book.saga.secrets.push("the cure")
+  book.begin(change.Change { scene: 7, twist: :never_happens })
+  needs: List<Fact> = [
+    :dead("Orrin"),
+    :holds("Zed", "the crown"),
+    :unclaimed("the crown"),
+    :knows("Pike", "the cure"),
+  ]
+  for need in needs {
+    book.what_ifs[0].notes[SceneNeed { scene: 9, need }] = "About {name}."
+  }
+
+  expect not is_in_use(book, kind, name)
+  remove_name(edit book, kind, name)
+  expect book.what_ifs[0].notes.keys().map(place => place.need) == match kind {
+    :person => [needs[0], needs[2], needs[3]]
+    :object => [needs[0], needs[3]]
+    :secret => needs[..3]
+  }
+
+  expect notebook_file.is_well_formed(book)
 }

@@ -4,7 +4,7 @@ import ./change { Change }
 import ./facts { Fact, Name, SceneId }
 import ./saga { Saga }
 import ./scenes { Scene }
-import ./what_if { WhatIf }
+import ./what_if { SceneNeed, WhatIf }
 
 pub data Notebook {
   saga: Saga,
@@ -51,6 +51,8 @@ pub fn Notebook.replace_scene(edit self, scene: Scene) {
     }
   }
 
+  claim keeps_notes(old @what_ifs, @what_ifs)
+
   at = @saga.position(scene.id) else return @add_scene(scene)
   previous = replace(edit @saga.scenes[at], scene)
   @saga.scenes.sort_by(it => it.chapter)
@@ -66,10 +68,17 @@ fn have_same_items<T: Equal>(first: [T], second: [T]) -> Bool {
 
 pub fn Notebook.remove_scene(edit self, id: SceneId) {
   claim has_forgotten(@what_ifs, id) and keeps_the_rest(old @what_ifs, @what_ifs, id)
+  claim every at, draft in old @what_ifs {
+    every place: SceneNeed {
+      @what_ifs[at].notes.get(place)
+        == if place.scene == id { none } else { draft.notes.get(place) }
+    }
+  }
 
   @saga.scenes.retain(scene => scene.id != id)
   for edit scene in @saga.scenes { scene.needs.retain(need => need != :happened(id)) }
   @forget_answers(id)
+  for edit draft in @what_ifs { draft.notes.retain((place, _) => place.scene != id) }
 }
 
 // The same people are in both, and the same things are needed and come of them, in whatever order.
@@ -88,6 +97,10 @@ spec fn keeps_the_rest(was: [WhatIf], now: [WhatIf], scene: SceneId) -> Bool {
   }
 }
 
+spec fn keeps_notes(was: [WhatIf], now: [WhatIf]) -> Bool {
+  now.size == was.size and every at, draft in was { identical(now[at].notes, draft.notes) }
+}
+
 // No answer is about this scene, or was given in reliance on it.
 spec fn has_forgotten(what_ifs: [WhatIf], scene: SceneId) -> Bool {
   every draft in what_ifs {
@@ -97,6 +110,7 @@ spec fn has_forgotten(what_ifs: [WhatIf], scene: SceneId) -> Bool {
 
 fn Notebook.forget_answers(edit self, scene: SceneId) {
   claim has_forgotten(@what_ifs, scene) and keeps_the_rest(old @what_ifs, @what_ifs, scene)
+  claim keeps_notes(old @what_ifs, @what_ifs)
 
   for edit draft in @what_ifs {
     draft.answers.retain((id, answer) => id != scene and not answer.relied_on.has(scene))

@@ -7,7 +7,7 @@ import ./names { Kind, name_in, names_in_scene, names_in_what_if, names_of }
 import ./notebook { Notebook }
 import ./saga { Saga, has_distinct_ids }
 import ./scenes { Scene }
-import ./what_if { WhatIf }
+import ./what_if { SceneNeed, WhatIf, keep_notes }
 
 // No real notebook comes near this, and it keeps the count from overflowing.
 const largest_id = 1_000_000_000
@@ -36,6 +36,14 @@ fn decoded(text: Str) -> Notebook? {
 
   // The scene form does this too, so otherwise just rewording a scene would change its cast.
   book.saga.scenes = book.saga.scenes.map(scene => scene.with_users_cast())
+
+  // An older notebook has its notes only in its answers.
+  for edit what_if in book.what_ifs {
+    for scene, answer in what_if.answers {
+      keep_notes(edit what_if.notes, scene, answer.choice.causes())
+    }
+  }
+
   book
 }
 
@@ -118,8 +126,16 @@ fn is_well_formed_what_if(what_if: WhatIf, book: Notebook) -> Bool {
       (id, answer) => was_issued(id, book)
         and answer.choice.causes().all(cause => is_well_formed_cause(cause, book))
     )
+    and what_if.notes.all((place, _) => is_well_formed_place(place, book))
     and Kind.all.all(
       kind => names_in_what_if(what_if, kind).all(name => names_of(book.saga, kind).has(name))
+    )
+}
+
+fn is_well_formed_place(place: SceneNeed, book: Notebook) -> Bool {
+  was_issued(place.scene, book)
+    and Kind.all.all(
+      kind => name_in(place.need, kind) is not some(name) or names_of(book.saga, kind).has(name)
     )
 }
 

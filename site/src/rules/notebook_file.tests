@@ -60,6 +60,12 @@ fn supplying(source: choices.Source, need: Fact = :dead("Orrin")) -> Notebook {
   with_what_if(choice: :supply([Cause { need, source }]))
 }
 
+fn noting(scene: SceneId, need: Fact) -> Notebook {
+  var book = with_what_if()
+  book.what_ifs[1].notes[SceneNeed { scene, need }] = "Zed is maimed."
+  book
+}
+
 const bridge = Scene { id: bridge_id, chapter: 4, title: "A new reason", cast: ["Nessa"] }
 
 test "a what-if reads back if the page could have made it" {
@@ -70,6 +76,7 @@ test "a what-if reads back if the page could have made it" {
     with_what_if(choice: :recast([Swap { from: "Nessa", to: "Pike" }])),
     supplying(:new_scene(bridge)),
     after_deletion,
+    noting(9, :holds("Pike", "the Vault Key")),
   ] {
     expect read_notebook(json.encode(book)) == book and salvage_notebook(json.encode(book)) == book
   }
@@ -94,6 +101,9 @@ test "a damaged what-if makes a file unreadable, and is left out of what the bro
     supplying(:new_scene(Scene { ..bridge, outcomes: [:happened(7)] })),
     supplying(:new_scene(Scene { ..bridge, cast: ["Zed"] })),
     supplying(:new_scene(Scene { ..bridge, outcomes: [:unclaimed("the crown")] })),
+    noting(27, :dead("Orrin")),
+    noting(9, :dead("Zed")),
+    noting(9, :holds("Pike", "the crown")),
   ] {
     expect read_notebook(json.encode(book)) is none
     expect salvage_notebook(json.encode(book)) == Notebook { ..book, what_ifs: book.what_ifs[..1] }
@@ -105,4 +115,16 @@ test "a notebook that has used up its ids isn't saved with one more" {
   expect read_notebook(json.encode(book)) == book
   book.begin(Change { scene: 7, twist: :never_happens })
   expect not is_well_formed(book)
+}
+
+test "an older notebook keeps the notes that are in its answers" {
+  text = json.encode(supplying(:new_scene(Scene { ..bridge, summary: "Orrin is maimed." })))
+  older = text.replace(`,"notes":[]`, "")
+  expect not older.contains("notes")
+  for read in [read_notebook(older), salvage_notebook(older)] {
+    book = read else panic("the notebook should be readable")
+    expect book.what_ifs[1].notes.values() == ["Orrin is maimed."]
+    expect book.what_ifs[1].note(9, :dead("Orrin")) == "Orrin is maimed."
+    expect book.what_ifs[0].notes.is_empty()
+  }
 }

@@ -4,7 +4,7 @@ import ./answering { answered, reopened }
 import ./choices { Cause, Choice }
 import ./facts { SceneId }
 import ./generated { Writer }
-import ./model { Model, World }
+import ./model { Model, Note, World }
 import ./names { Kind, names_of, rename }
 import ./notebook { Notebook }
 import ./notebook_file { read_notebook }
@@ -14,6 +14,7 @@ import ./scene_edits { SceneEdit, attempt }
 import ./scenes { Scene }
 import ./steps { Step, unsettled_by }
 import ./timeline { follow }
+import ./what_if { WhatIf }
 
 type Session { writer: Writer, book: Notebook, model: Model }
 
@@ -138,7 +139,7 @@ fn Session.add(edit self) {
 fn Session.delete(edit self) {
   at = @pick_place()
   id = @book.saga.scenes[at].id
-  @model.forget(id)
+  @model.delete(id)
   @edit_scene(:delete(id))
   expect @book.saga.scenes.all(scene => scene.id != id and not scene.needs.has(:happened(id)))
 }
@@ -163,6 +164,12 @@ fn Session.expect_agreement(self) {
     == verdicts.map(verdict => (verdict.id, verdict.mark))
   expect steps.map(step => Set.of(step.relies_on)) == verdicts.map(verdict => verdict.relies_on)
   expect @book.what_ifs[0].answers.keys().sorted() == @model.decisions.keys().sorted()
+
+  // The notes are those that were last settled, and the timeline would be the same without them.
+  draft = @book.what_ifs[0]
+  notes = draft.notes.map((place, words) => Note { scene: place.scene, need: place.need, words })
+  expect Set.of(notes) == Set.of(@model.notes)
+  expect follow(@book.saga, WhatIf { ..draft, notes: Map() }) == steps
 
   // This is the order in which the page and the outline list them.
   listed = chapters(entries(steps))

@@ -1,14 +1,22 @@
 // A change to the story, and the answers that the writer has given about it so far.
 import json { Json }
 import ./change { Change }
-import ./choices { Choice }
-import ./facts { SceneId }
+import ./choices { Cause, Choice }
+import ./facts { Fact, SceneId }
 import ./steps { Step }
 
 // `relied_on` has every earlier scene whose fate the answer took for granted, however indirectly.
 pub data Answer { choice: Choice, relied_on: List<SceneId> }
 
-pub data WhatIf { id: Int, change: Change, answers: Map<SceneId, Answer> = Map() }
+// One need of one scene, which is what a note belongs to.
+pub data SceneNeed { scene: SceneId, need: Fact }
+
+pub data WhatIf {
+  id: Int,
+  change: Change,
+  answers: Map<SceneId, Answer> = Map(),
+  notes: Map<SceneNeed, Text> = Map(),  // They outlive the answers, and only fill in the form.
+}
 
 pub WhatIf is Json
 
@@ -50,7 +58,7 @@ spec fn has_each_scene_once(timeline: [Step]) -> Bool {
 pub fn WhatIf.reopen(edit self, timeline: [Step], scene: SceneId) {
   claim is_revised(self, timeline, scene) and not @answers.has(scene)
   claim if has_each_scene_once(timeline) { keeps_other_answers(old self, self, timeline, scene) }
-  claim @id == old @id and @change == old @change
+  claim @id == old @id and @change == old @change and identical(@notes, old @notes)
 
   @answers.retain((id, _) => id != scene and outlasts(timeline, id, scene))
 }
@@ -65,7 +73,49 @@ pub fn WhatIf.record(edit self, timeline: [Step], scene: SceneId, answer: Answer
   claim is_revised(self, timeline, scene) and @answers.get(scene) == answer
   claim if has_each_scene_once(timeline) { keeps_other_answers(old self, self, timeline, scene) }
   claim @id == old @id and @change == old @change
+  claim has_notes_of(old @notes, @notes, scene, answer.choice.causes())
 
   @reopen(timeline, scene)
   @answers[scene] = answer
+  keep_notes(edit @notes, scene, answer.choice.causes())
+}
+
+// Each need of this scene that's given a new scene has that one's note, or none if it's empty.
+// Every other note is as it was.
+pub spec fn has_notes_of(
+  was: Map<SceneNeed, Text>,
+  now: Map<SceneNeed, Text>,
+  scene: SceneId,
+  causes: [Cause],
+) -> Bool {
+  every place: SceneNeed {
+    now.get(place) == match note_on(causes, place.need) {
+      some(note) if place.scene == scene => if note.is_empty() { none } else { some(note) }
+      else => was.get(place)
+    }
+  }
+}
+
+spec fn note_on(causes: [Cause], need: Fact) -> Text? {
+  last = causes.last() else return none
+  if last.need == need and last.source is :new_scene(bridge) { return bridge.summary }
+  note_on(causes[..causes.size - 1], need)
+}
+
+pub fn keep_notes(edit notes: Map<SceneNeed, Text>, scene: SceneId, causes: [Cause]) {
+  claim has_notes_of(old notes, notes, scene, causes)
+
+  for cause in causes {
+    :new_scene(bridge) = cause.source else continue
+    place = SceneNeed { scene, need: cause.need }
+    if bridge.summary.is_empty() {
+      _ = notes.swap_remove(place)
+    } else {
+      notes[place] = bridge.summary
+    }
+  }
+}
+
+pub fn WhatIf.note(self, scene: SceneId, need: Fact) -> Text {
+  @notes.get(SceneNeed { scene, need }) else ""
 }

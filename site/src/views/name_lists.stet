@@ -99,7 +99,7 @@ view NameDialog(kind: Kind, existing: Name?, on.close) {
   }
 
   fn delete(deleted: Str) {
-    if store.change(book => remove_name(edit book.saga, kind, deleted)) { on.close() }
+    if store.change(book => remove_name(edit book, kind, deleted)) { on.close() }
   }
 
   <dialog.Dialog aria-label={capitalized(kind.name)} on.close={on.close()}>
