@@ -29,6 +29,16 @@ pub fn pick(tab: BrowserTab, field: Str, option: Str) {
   tab.click(css("[role=option]", text: option))
 }
 
+pub fn revise(tab: BrowserTab, title: Str) {
+  visit_scene(tab, title)
+  tab.click("Revise this answer")
+}
+
+pub const stand = "The stand on the causeway"
+pub const burial = "A boat burial for Orrin"
+pub const oath = "Nessa swears revenge"
+pub const marsh_road = "Nessa lights the marsh road"
+
 pub const supply = "Supply another cause"
 pub const note_field = "Note on the new scene"
 

@@ -34,6 +34,7 @@ pub view AnswerForm(draft: WhatIf, followed: [Step], at: Int, on.done) {
   live history = revised_history(store.saga, followed[..at])
   live recasts = workable_recasts(@scene, store.saga.people, @history)
   live lacking = gaps(@scene, store.saga.people, @history)
+  live kept_notes = @lacking.map(gap => draft.note(@scene.id, gap.need))
 
   var remedy: Remedy? = none
   var swaps: List<Swap> = @recasts.first() else []
@@ -43,7 +44,7 @@ pub view AnswerForm(draft: WhatIf, followed: [Step], at: Int, on.done) {
     none => none
     some(:drop) => Choice.drop
     some(:recast) => if @swaps.is_empty() { none } else { Choice.recast(@swaps) }
-    some(:supply) => causes_for(@lacking, @picks).map(causes => Choice.supply(causes))
+    some(:supply) => causes_for(@lacking, @picks, @kept_notes).map(causes => Choice.supply(causes))
   }
 
   live verdict = judge(store.saga, draft, @scene.id, @choice)
@@ -80,7 +81,7 @@ pub view AnswerForm(draft: WhatIf, followed: [Step], at: Int, on.done) {
     }
     if @remedy == :supply {
       for index, gap in @lacking key index {
-        <CauseFields gap={gap} before={followed[..at]} pick={edit @picks[index]}/>
+        <CauseFields gap={gap} before={followed[..at]} kept_note={@kept_notes[index]} pick={edit @picks[index]}/>
       }
     }
     <div class="verdict">

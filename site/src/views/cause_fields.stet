@@ -8,17 +8,20 @@ import ../rules/wording { as_need }
 import ../store
 
 // `option` is the position of one of the gap's bridges, or one past them for an earlier scene.
-pub data Pick { option: Int = 0, earlier: SceneId? = none, note: Text = "" }
+// Until the writer types a note, the field has the one that's kept, which another tab may change.
+pub data Pick { option: Int = 0, earlier: SceneId? = none, typed: Text? = none }
+
+fn Pick.note(self, kept: Str) -> Text { @typed else kept }
 
 // Returns none until every gap has a cause.
-pub fn causes_for(lacking: [Gap], picks: [Pick]) -> List<Cause>? {
+pub fn causes_for(lacking: [Gap], picks: [Pick], kept_notes: [Text]) -> List<Cause>? {
   var causes = List<Cause>()
   for at, gap in lacking {
     pick = try picks.get(at)
     if gap.bridges.get(pick.option) is some(bridge) {
       causes.push(Cause {
         need: gap.need,
-        source: :new_scene(Scene { ..bridge, summary: pick.note.trim() }),
+        source: :new_scene(Scene { ..bridge, summary: pick.note(kept_notes[at]).trim() }),
       })
     } else {
       causes.push(Cause { need: gap.need, source: :earlier_scene(try pick.earlier) })
@@ -28,7 +31,7 @@ pub fn causes_for(lacking: [Gap], picks: [Pick]) -> List<Cause>? {
   causes
 }
 
-pub view CauseFields(gap: Gap, before: [Step], edit pick: Pick) {
+pub view CauseFields(gap: Gap, before: [Step], kept_note: Str, edit pick: Pick) {
   <fieldset class="cause">
     <legend>"It needed: {as_need(store.saga, gap.need)}"</legend>
     if gap.bridges.is_empty() {
@@ -64,7 +67,8 @@ pub view CauseFields(gap: Gap, before: [Step], edit pick: Pick) {
         <input
           aria-label="Note on the new scene"
           placeholder="How does the new scene go? Leave yourself a note, if you like."
-          value={edit @pick.note}
+          value={@pick.note(kept_note)}
+          on.input={@pick.typed = value}
         />
       } else {
         <select aria-label="Earlier scene" value={edit @pick.earlier}>

@@ -1,14 +1,11 @@
 import json
 import test_tabs { BrowserTab, css, open_tab }
-import ../helpers { add_pike_to, give_three_answers, marked, settle, visit_scene }
+import ../helpers {
+  add_pike_to, burial, give_three_answers, marked, marsh_road, oath, revise, settle, stand,
+}
 import ../rules/notebook { Notebook }
 
 with test_tabs
-
-const stand = "The stand on the causeway"
-const burial = "A boat burial for Orrin"
-const oath = "Nessa swears revenge"
-const marsh_road = "Nessa lights the marsh road"
 
 const mentor_loses = "“What if Orrin had survived chapter 3?” would lose"
 
@@ -129,11 +126,7 @@ test "a yes stands if another tab takes an answer back, or changes something els
   tab = give_three_answers()
   other = open_tab(tab.address())
   add_pike_to(tab, burial)
-  for scene in [marsh_road, oath] {
-    visit_scene(other, scene)
-    other.click("Revise this answer")
-  }
-
+  for scene in [marsh_road, oath] { revise(other, scene) }
   settle(other, ["Drop it"])
   tab.click("Save and discard")
   expect tab.count(css("dialog")) == 0

@@ -1,0 +1,137 @@
+import test_tabs { BrowserTab, css, open_tab }
+import ../helpers {
+  add_pike_to, asked, burial, give_three_answers, marsh_road, note_field, oath, revise, settle,
+  stand, supply, visit_scene,
+}
+
+with test_tabs
+
+// What the note's field starts with, for the scene that's being asked about.
+fn offered_note(tab: BrowserTab) -> Text {
+  tab.click(supply)
+  tab.value(note_field)
+}
+
+fn rename(tab: BrowserTab, from: Str, to: Str) {
+  for step in ["The story", from] { tab.click(step) }
+  tab.type("Name", to)
+  tab.click("Save")
+}
+
+test "a note outlives a reopened answer, and shows nowhere but in its field until it's settled" {
+  set_time_limit(120s)
+  tab = give_three_answers()
+  expect tab.screen().contains("Orrin gives the Tide Lantern to Nessa")
+  revise(tab, burial)
+  tab.reload()
+  settle(tab, ["Drop it"])
+  expect asked(tab) == marsh_road and not tab.screen().contains("On the ferry.")
+  expect offered_note(tab) == "On the ferry."
+  tab.click("Nessa takes the Tide Lantern from Orrin")
+  expect tab.value(note_field) == "On the ferry."
+  tab.click("Settle this scene")
+  visit_scene(tab, marsh_road)
+  expect tab.screen().contains("Nessa takes the Tide Lantern from Orrin. On the ferry.")
+}
+
+test "a note follows a rename into a saved copy, and is forgotten once it's settled empty" {
+  set_time_limit(120s)
+  tab = give_three_answers()
+  revise(tab, oath)
+  settle(tab, ["Drop it"])
+  rename(tab, "Orrin", "Oswin")
+  tab.click("Save a copy")
+
+  friend = open_tab("/?show=story", browser: "friend")
+  friend.add_file("bell.json", "application/json", tab.downloads()[0].body)
+  friend.type(css("input[type=file]"), "bell.json")
+  for step in ["Replace", "What-ifs", css(".saved a")] { friend.click(step) }
+  revise(friend, oath)
+  expect offered_note(friend) == "Oswin is maimed."
+  friend.type(note_field, "")
+  friend.click("Settle this scene")
+  revise(friend, oath)
+  expect offered_note(friend) == ""
+
+  for _ in 0..2 { friend.click("Undo") }
+  expect offered_note(friend) == "Oswin is maimed."
+}
+
+test "a note outlives a discarded answer, in its own scene and what-if alone" {
+  set_time_limit(120s)
+  tab = give_three_answers()
+  add_pike_to(tab, stand)
+  tab.click("Save and discard")
+  tab.back()
+  expect asked(tab) == burial and offered_note(tab) == ""
+  visit_scene(tab, oath)
+  expect offered_note(tab) == "Orrin is maimed."
+
+  tab.click("What-ifs")
+  tab.click(css(".suggested .tile-title", text: "What if Orrin had survived chapter 3?"))
+  visit_scene(tab, oath)
+  expect offered_note(tab) == ""
+}
+
+test "a note is kept past an earlier scene or a recast, and only an answer in force is advised" {
+  set_time_limit(120s)
+  tab = give_three_answers()
+  revise(tab, oath)
+  tab.click(supply)
+  tab.click("An earlier scene is reason enough")
+  tab.type("Earlier scene", stand)
+  tab.click("Settle this scene")
+  while tab.is_visible("Drop it") { settle(tab, ["Drop it"]) }
+  tab.click("Copy the outline")
+  for text in [tab.screen(), tab.copied() else ""] {
+    expect text.contains("On the ferry.") and not text.contains("Orrin is maimed.")
+  }
+
+  revise(tab, marsh_road)
+  settle(tab, ["Recast it"])
+  revise(tab, "Orrin lights the marsh road")
+  expect offered_note(tab) == "On the ferry."
+  revise(tab, oath)
+  expect offered_note(tab) == "Orrin is maimed."
+}
+
+test "each need of a scene has a note of its own" {
+  set_time_limit(120s)
+  tab = give_three_answers()
+  revise(tab, marsh_road)
+  settle(tab, ["Recast it"])
+  expect asked(tab) == "A voice in the flame"
+  (lantern, death) = (css(".cause:nth-of-type(1) input"), css(".cause:nth-of-type(2) input"))
+  tab.click(supply)
+  tab.type(lantern, "A loan.")
+  tab.type(death, "A dream.")
+  tab.click("Settle this scene")
+
+  // Once Nessa has the Lantern again, the scene only lacks the second.
+  revise(tab, "Orrin lights the marsh road")
+  settle(tab, [supply])
+  expect asked(tab) == "A voice in the flame" and offered_note(tab) == "A dream."
+  settle(tab, [supply])
+  revise(tab, marsh_road)
+  settle(tab, ["Recast it"])
+  tab.click(supply)
+  expect (tab.value(lantern), tab.value(death)) == ("A loan.", "A dream.")
+}
+
+test "an open field follows another tab's change to the note, until the writer types in it" {
+  set_time_limit(120s)
+  tab = give_three_answers()
+  revise(tab, marsh_road)
+  tab.click(supply)
+  tab.type(note_field, "Pike rows.")
+  tab.click("Settle this scene")
+  revise(tab, marsh_road)
+  expect offered_note(tab) == "Pike rows."
+
+  other = open_tab("/")
+  rename(other, "Pike", "Roach")
+  expect tab.value(note_field) == "Roach rows."
+  tab.type(note_field, "Nobody rows.")
+  rename(other, "Roach", "Pike")
+  expect tab.value(note_field) == "Nobody rows."
+}
