@@ -4,6 +4,7 @@ import widgets/shortcuts
 import widgets/toasts
 import widgets/tooltips
 import ./store
+import ./views/damage_alerts { DamageAlerts }
 import ./views/home { Home }
 import ./views/story { Story }
 import ./views/workshop { Workshop }
@@ -59,11 +60,7 @@ view Page(what_if: Int? = none, show: Section = :what_ifs) at "/" {
         </button>
       </div>
     </header>
-    if store.is_unreadable {
-      <p class="alert warning">
-        "What this browser had saved can't be read, so this is the supplied saga."
-      </p>
-    }
+    <DamageAlerts/>
     if show == :story {
       <Story/>
     } else if what_if is some(id) {

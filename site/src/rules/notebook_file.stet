@@ -1,5 +1,5 @@
 // Reading a notebook that someone else has saved, or perhaps edited by hand.
-import json
+import json { Json }
 import ./bridges { bridge_id }
 import ./choices { Cause }
 import ./facts { Fact, SceneId }
@@ -25,9 +25,37 @@ pub fn read_notebook(text: Str) -> Notebook? {
 pub fn salvage_notebook(text: Str) -> Notebook? {
   claim if result is some(book) { is_well_formed(book) }
 
-  var book = try decoded(text)
+  salvaged(try decoded(text))
+}
+
+fn salvaged(take book: Notebook) -> Notebook? {
   book.what_ifs = book.what_ifs.filter(what_if => is_well_formed_what_if(what_if, book))
   if is_well_formed(book) { book } else { none }
+}
+
+// A copy that `salvage_notebook` can't read in full, exactly as it was stored.
+pub data Damage { text: Text, left_out: LeftOut }
+pub type LeftOut = everything | what_ifs(count: Int)
+
+pub Damage is Json
+
+pub fn damage_in(text: Str) -> Damage? {
+  claim if result is some(damage) { damage.text == text }
+
+  // Nothing is left out in silence, and there are no false alarms.
+  claim match (decoded(text), salvage_notebook(text)) {
+    (some(whole), some(kept)) if kept.what_ifs.size == whole.what_ifs.size =>
+      result is none and kept == whole
+    (some(whole), some(kept)) => result is some(damage)
+      and damage.left_out is :what_ifs(count)
+      and kept.what_ifs.size + count == whole.what_ifs.size
+    else => result is some(damage) and damage.left_out is :everything
+  }
+
+  whole = decoded(text) else return Damage { text, left_out: :everything }
+  kept = salvaged(whole) else return Damage { text, left_out: :everything }
+  count = whole.what_ifs.size - kept.what_ifs.size
+  if count == 0 { none } else { Damage { text, left_out: :what_ifs(count) } }
 }
 
 fn decoded(text: Str) -> Notebook? {
