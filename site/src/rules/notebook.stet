@@ -51,6 +51,7 @@ pub fn Notebook.replace_scene(edit self, scene: Scene) {
     }
   }
 
+  claim if (old @saga).scene(scene.id) is none { identical(@what_ifs, old @what_ifs) }
   claim keeps_notes(old @what_ifs, @what_ifs)
 
   at = @saga.position(scene.id) else return @add_scene(scene)

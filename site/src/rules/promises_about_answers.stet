@@ -137,6 +137,22 @@ pub proof fn revising_leaves_earlier_scenes_alone(
   same_answers_agree(saga, what_if, steps, revised, revised_steps, at)
 }
 
+// What becomes of each scene depends on the change and the answers alone, and so on no kept note.
+pub proof fn kept_notes_decide_nothing(
+  saga: Saga,
+  what_if: WhatIf,
+  steps: [Step],
+  other: WhatIf,
+  other_steps: [Step],
+) {
+  require is_timeline(saga, what_if, steps) and is_timeline(saga, other, other_steps)
+  require identical(other, WhatIf { ..what_if, notes: other.notes })
+
+  claim other_steps == steps
+
+  same_answers_agree(saga, what_if, steps, other, other_steps, steps.size)
+}
+
 pub proof fn reliance_looks_back(
   saga: Saga,
   what_if: WhatIf,
@@ -152,11 +168,12 @@ pub proof fn reliance_looks_back(
   if count > 0 { reliance_looks_back(saga, what_if, steps, count - 1, id) }
 }
 
-// The second what-if has just the answers that are in force in the first, for this step.
+// For this step, the second what-if has the first one's answer, or none if that isn't in force.
 spec fn is_answered_alike(first: WhatIf, second: WhatIf, step: Step) -> Bool {
+  answer = second.answers.get(step.original.id)
   first.change == second.change
-    and second.answers.get(step.original.id)
-      == if step.fate is :settled(_) { first.answers.get(step.original.id) } else { none }
+    and (answer == first.answers.get(step.original.id)
+      or (answer is none and step.fate is not :settled(_)))
 }
 
 proof fn same_answers_agree(

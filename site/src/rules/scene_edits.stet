@@ -60,14 +60,32 @@ spec fn reworked(saga: Saga, scene_edit: SceneEdit) -> SceneId? {
 }
 
 fn losses(was: [WhatIf], now: [WhatIf]) -> List<Loss> {
+  claim every loss: Loss {
+    result.has(loss) == any at in 0..was.size { is_lost(was[at], now[at], loss) }
+  }
+
   var lost = List<Loss>()
   for at, draft in was {
-    for scene, answer in draft.answers {
-      if now[at].answers.get(scene) != answer {
-        lost.push(Loss { what_if: draft.id, scene, answer })
-      }
+    invariant every loss: Loss {
+      lost.has(loss) == any done in 0..at { is_lost(was[done], now[done], loss) }
     }
+
+    lost.append(losses_in(draft, now[at]))
   }
 
   lost
+}
+
+spec fn is_lost(was: WhatIf, now: WhatIf, loss: Loss) -> Bool {
+  was.id == loss.what_if
+    and was.answers.get(loss.scene) == loss.answer
+    and now.answers.get(loss.scene) != loss.answer
+}
+
+fn losses_in(was: WhatIf, now: WhatIf) -> List<Loss> {
+  claim every loss: Loss { result.has(loss) == is_lost(was, now, loss) }
+
+  was.answers
+    .map((scene, answer) => Loss { what_if: was.id, scene, answer })
+    .filter(loss => now.answers.get(loss.scene) != loss.answer)
 }

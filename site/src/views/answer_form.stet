@@ -81,7 +81,12 @@ pub view AnswerForm(draft: WhatIf, followed: [Step], at: Int, on.done) {
     }
     if @remedy == :supply {
       for index, gap in @lacking key index {
-        <CauseFields gap={gap} before={followed[..at]} kept_note={@kept_notes[index]} pick={edit @picks[index]}/>
+        <CauseFields
+          gap={gap}
+          before={followed[..at]}
+          kept_note={@kept_notes[index]}
+          pick={edit @picks[index]}
+        />
       }
     }
     <div class="verdict">
