@@ -19,7 +19,7 @@ fn ask(scene_edit: SceneEdit, lost: [Loss], is_again: Bool) -> Bool {
 
   await dialog.confirm(
     "{deed} this scene, and discard answers?",
-    detail: lines.join("\n"),
+    detail: lines.join("\n\n"),
     accept: "{deed} and discard",
     decline: "Go back",
     is_destructive: true,
