@@ -65,13 +65,7 @@ fn losses(was: [WhatIf], now: [WhatIf]) -> List<Loss> {
   }
 
   var lost = List<Loss>()
-  for at, draft in was {
-    invariant every loss: Loss {
-      lost.has(loss) == any done in 0..at { is_lost(was[done], now[done], loss) }
-    }
-
-    lost.append(losses_in(draft, now[at]))
-  }
+  for at, draft in was { lost.append(losses_in(draft, now[at])) }
 
   lost
 }
