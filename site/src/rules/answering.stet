@@ -15,7 +15,7 @@ pub type Refusal =
 
 // `now` is the same what-if, without the answers that relied on this scene and with the others.
 pub spec fn is_revision(
-  saga: Saga,
+  story: Saga,
   was: WhatIf,
   steps: [Step],
   now: WhatIf,
@@ -23,48 +23,49 @@ pub spec fn is_revision(
 ) -> Bool {
   now.id == was.id
     and now.change == was.change
+    and now.own == was.own
     and is_revised(now, steps, scene)
-    and (not has_distinct_ids(saga) or keeps_other_answers(was, now, steps, scene))
+    and (not has_distinct_ids(story) or keeps_other_answers(was, now, steps, scene))
 }
 
 // The scene is being asked about, and the choice is a fair way to settle it.
-pub spec fn is_acceptable(saga: Saga, steps: [Step], scene: SceneId, choice: Choice) -> Bool {
-  saga.position(scene) is some(at)
+pub spec fn is_acceptable(story: Saga, steps: [Step], scene: SceneId, choice: Choice) -> Bool {
+  story.position(scene) is some(at)
     and at < steps.size
     and steps[at].fate is :in_doubt
     and is_workable(
       choice,
       steps[..at],
-      told(saga.opening, surviving(steps[..at])),
-      saga.scenes[at],
+      told(story.opening, surviving(steps[..at])),
+      story.scenes[at],
     )
 }
 
 // The what-if has this choice as its answer about the scene, with all that the choice relies on.
 pub spec fn has_answer(
-  saga: Saga,
+  story: Saga,
   steps: [Step],
   what_if: WhatIf,
   scene: SceneId,
   choice: Choice,
 ) -> Bool {
-  saga.position(scene) is some(at)
+  story.position(scene) is some(at)
     and at < steps.size
     and what_if.answers.get(scene) is some(answer)
     and answer.choice == choice
-    and fits(answer, steps[..at], told(saga.opening, surviving(steps[..at])), saga.scenes[at])
+    and fits(answer, steps[..at], told(story.opening, surviving(steps[..at])), story.scenes[at])
 }
 
 // The what-if once this choice is its answer about the scene.
 pub fn answered(saga: Saga, what_if: WhatIf, scene: SceneId, choice: Choice) -> WhatIf
     fails Refusal {
-  claim succeeds == is_acceptable(saga, follow(saga, what_if), scene, choice)
+  claim succeeds == is_acceptable(what_if.story(saga), follow(saga, what_if), scene, choice)
   claim if succeeds {
-    has_answer(saga, follow(saga, what_if), result, scene, choice)
+    has_answer(what_if.story(saga), follow(saga, what_if), result, scene, choice)
   }
 
   claim if succeeds {
-    is_revision(saga, what_if, follow(saga, what_if), result, scene)
+    is_revision(what_if.story(saga), what_if, follow(saga, what_if), result, scene)
   }
 
   claim if succeeds {
@@ -72,7 +73,7 @@ pub fn answered(saga: Saga, what_if: WhatIf, scene: SceneId, choice: Choice) -> 
   }
 
   steps = follow(saga, what_if)
-  at = saga.position(scene) else fail Refusal.not_asked
+  at = what_if.story(saga).position(scene) else fail Refusal.not_asked
   if steps[at].fate is not :in_doubt { fail Refusal.not_asked }
 
   (before, original) = (steps[..at], steps[at].original)
@@ -95,7 +96,7 @@ pub fn answered(saga: Saga, what_if: WhatIf, scene: SceneId, choice: Choice) -> 
 
 // The what-if once its answer about the scene is taken back.
 pub fn reopened(saga: Saga, what_if: WhatIf, scene: SceneId) -> WhatIf {
-  claim is_revision(saga, what_if, follow(saga, what_if), result, scene)
+  claim is_revision(what_if.story(saga), what_if, follow(saga, what_if), result, scene)
   claim not result.answers.has(scene) and identical(result.notes, what_if.notes)
 
   var updated = what_if

@@ -1,4 +1,4 @@
-// What becomes of each original scene, and which earlier decisions that relies on.
+// What becomes of each scene, whether it's the story's or the writer's, and which earlier decisions that relies on.
 import ./choices { Choice }
 import ./facts { Fact, SceneId, Topic }
 import ./scenes { Scene, requires, says_something_of }
@@ -12,6 +12,7 @@ pub type Fate =
 
 pub data Step {
   original: Scene,
+  is_own: Bool,  // The writer added it, and `original` is how she wrote it.
   fate: Fate,
   told: List<Scene>,   // The scenes that the revised story has in the original's place.
   doubts: List<Fact>,  // What the original requires, and no longer has.
@@ -19,6 +20,9 @@ pub data Step {
 }
 
 pub fn Step.is_open(self) -> Bool { @fate is :in_doubt | :waiting }
+
+// It's the original story's, as written. The writer's own scenes count as part of the change.
+pub fn Step.is_unchanged(self) -> Bool { @fate is :as_written and not @is_own }
 
 // The scene as it's now told, or the original if it isn't.
 pub fn Step.scene(self) -> Scene { @told.last() else @original }
@@ -43,7 +47,7 @@ pub fn Step.matters_to(self, topic: Topic) -> Bool {
 
 // The decisions that anything which draws on this step relies on.
 pub fn Step.decisions(self) -> List<SceneId> {
-  if @fate is :as_written { @relies_on } else { @relies_on + [@original.id] }
+  if @is_unchanged() { @relies_on } else { @relies_on + [@original.id] }
 }
 
 // The positions of the steps that explain how a topic stands: the last to decide it, and any since
@@ -72,7 +76,7 @@ pub spec fn is_behind(steps: [Step], topic: Topic, decided: SceneId) -> Bool {
   any at in 0..steps.size {
     is_source(steps, at, topic)
       and (steps[at].relies_on.has(decided)
-        or (steps[at].original.id == decided and steps[at].fate is not :as_written))
+        or (steps[at].original.id == decided and (steps[at].is_own or steps[at].fate is not :as_written)))
   }
 }
 

@@ -18,7 +18,8 @@ pub spec fn is_due(before: [Step], history: [Fact], what_if: WhatIf, step: Step)
   is_askable = not is_changed and not is_waiting and not can_happen(history, original)
   answer = what_if.answers.get(original.id)
   is_answered = answer is some(given) and fits(given, before, history, original)
-  step.doubts == original.doubts(history)
+  step.is_own == what_if.is_own(original.id)
+    and step.doubts == original.doubts(history)
     and is_sound(history, step.told)
     and is_reliance(
       step.relies_on,
@@ -65,26 +66,28 @@ pub spec fn if_possible(history: [Fact], scenes: [Scene]) -> [Scene] {
 }
 
 // promises.stet and promises_about_answers.stet prove the page's rules of any such timeline.
-pub spec fn is_timeline(saga: Saga, what_if: WhatIf, steps: [Step]) -> Bool {
-  steps.size == saga.scenes.size and begins_timeline(saga, what_if, steps)
+// Here and there, `story` is the saga with the writer's scenes in it.
+pub spec fn is_timeline(story: Saga, what_if: WhatIf, steps: [Step]) -> Bool {
+  steps.size == story.scenes.size and begins_timeline(story, what_if, steps)
 }
 
-pub spec fn begins_timeline(saga: Saga, what_if: WhatIf, steps: [Step]) -> Bool {
-  steps.size <= saga.scenes.size and every at in 0..steps.size {
-    history = told(saga.opening, surviving(steps[..at]))
-    steps[at].original == saga.scenes[at]
+pub spec fn begins_timeline(story: Saga, what_if: WhatIf, steps: [Step]) -> Bool {
+  steps.size <= story.scenes.size and every at in 0..steps.size {
+    history = told(story.opening, surviving(steps[..at]))
+    steps[at].original == story.scenes[at]
       and history.size <= Size.max_items()  // Any real list is, and `is_due` passes it to code.
       and is_due(steps[..at], history, what_if, steps[at])
   }
 }
 
 pub fn follow(saga: Saga, what_if: WhatIf) -> List<Step> {
-  claim is_timeline(saga, what_if, result)
+  claim is_timeline(what_if.story(saga), what_if, result)
 
-  var steps = List<Step>(), history = copy saga.opening
-  for at, scene in saga.scenes {
-    invariant steps.size == at and begins_timeline(saga, what_if, steps)
-    invariant history == told(saga.opening, surviving(steps))
+  story = what_if.story(saga)
+  var steps = List<Step>(), history = copy story.opening
+  for at, scene in story.scenes {
+    invariant steps.size == at and begins_timeline(story, what_if, steps)
+    invariant history == told(story.opening, surviving(steps))
 
     step = next_step(steps, history, scene, what_if)
     history.append(step.told.flat_map(it => it.results()))
@@ -99,6 +102,7 @@ fn next_step(before: [Step], history: [Fact], original: Scene, what_if: WhatIf) 
 
   left_out = Step {
     original,
+    is_own: what_if.is_own(original.id),
     fate: :in_doubt,
     told: [],
     doubts: original.doubts(history),

@@ -1,9 +1,11 @@
-// A change to the story, and the answers that the writer has given about it so far.
+// A change to the story, with the writer's own scenes and the answers that she has given so far.
 import json { Json }
 import ./change { Change }
 import ./choices { Cause, Choice }
 import ./facts { Fact, SceneId }
+import ./saga { Saga }
 import ./steps { Step }
+import ./weaving { OwnScene, has_scene, woven }
 
 // `relied_on` has every earlier scene whose fate the answer took for granted, however indirectly.
 pub data Answer { choice: Choice, relied_on: List<SceneId> }
@@ -16,9 +18,17 @@ pub data WhatIf {
   change: Change,
   answers: Map<SceneId, Answer> = Map(),
   notes: Map<SceneNeed, Text> = Map(),  // They outlive the answers, and only fill in the form.
+  own: List<OwnScene> = [],
 }
 
 pub WhatIf is Json
+
+pub fn WhatIf.is_own(self, scene: SceneId) -> Bool { has_scene(@own, scene) }
+
+// The story that the change is followed through, which has the writer's scenes in their places.
+pub fn WhatIf.story(self, saga: Saga) -> Saga {
+  Saga { ..saga, scenes: woven(saga, @change.scene, @own) }
+}
 
 // No other scene that relied on this one, in this timeline, has an answer any more.
 pub spec fn is_revised(what_if: WhatIf, timeline: [Step], scene: SceneId) -> Bool {
@@ -59,6 +69,7 @@ pub fn WhatIf.reopen(edit self, timeline: [Step], scene: SceneId) {
   claim is_revised(self, timeline, scene) and not @answers.has(scene)
   claim if has_each_scene_once(timeline) { keeps_other_answers(old self, self, timeline, scene) }
   claim @id == old @id and @change == old @change and identical(@notes, old @notes)
+  claim @own == old @own
 
   @answers.retain((id, _) => id != scene and outlasts(timeline, id, scene))
 }
@@ -72,7 +83,7 @@ fn outlasts(timeline: [Step], id: SceneId, revised: SceneId) -> Bool {
 pub fn WhatIf.record(edit self, timeline: [Step], scene: SceneId, answer: Answer) {
   claim is_revised(self, timeline, scene) and @answers.get(scene) == answer
   claim if has_each_scene_once(timeline) { keeps_other_answers(old self, self, timeline, scene) }
-  claim @id == old @id and @change == old @change
+  claim @id == old @id and @change == old @change and @own == old @own
   claim has_notes_of(old @notes, @notes, scene, answer.choice.causes())
 
   @reopen(timeline, scene)

@@ -1,0 +1,37 @@
+// Where the scenes that a writer invents go among the original story's.
+import json { Json }
+import ./facts { SceneId }
+import ./saga { Saga }
+import ./scenes { Scene }
+
+// `after` is the original that it moves with. Those that share one are told in the order that
+// they're listed. The scene's chapter comes from its place, so the one that's stored isn't used.
+pub data OwnScene { after: SceneId, scene: Scene }
+
+pub OwnScene is Json
+
+pub fn has_scene(own: [OwnScene], id: SceneId) -> Bool { own.any(it => it.scene.id == id) }
+
+// If its original was deleted with no scene before it, it's ahead of them all.
+fn OwnScene.position(self, saga: Saga) -> Int {
+  if saga.position(@after) is some(at) { at } else { -1 }
+}
+
+pub fn in_order(saga: Saga, own: [OwnScene]) -> List<OwnScene> {
+  own.sorted_by(it => it.position(saga))
+}
+
+// The story's scenes with the writer's among them, none of which is ahead of the changed one.
+pub fn woven(saga: Saga, changed: SceneId, own: [OwnScene]) -> List<Scene> {
+  var all = copy saga.scenes
+  first = saga.position(changed) else return all
+
+  // Working from the end leaves the positions of the earlier originals as they are.
+  ordered = in_order(saga, own)
+  for it in reverse ordered {
+    at = max(it.position(saga), first)
+    all.insert(at + 1, Scene { ..it.scene, chapter: saga.scenes[at].chapter })
+  }
+
+  all
+}
