@@ -45,8 +45,9 @@ pub fn names_in_what_if(what_if: WhatIf, kind: Kind) -> List<Name> {
   }
 
   in_answers = what_if.answers.values().flat_map(answer => names_in_choice(answer.choice, kind))
-  :goes_differently(struck, added) = what_if.change.twist else return in_answers
-  (struck + added).filter_map(fact => name_in(fact, kind)) + in_answers
+  elsewhere = in_answers + what_if.own.flat_map(it => names_in_scene(it.scene, kind))
+  :goes_differently(struck, added) = what_if.change.twist else return elsewhere
+  (struck + added).filter_map(fact => name_in(fact, kind)) + elsewhere
 }
 
 fn names_in_choice(choice: Choice, kind: Kind) -> List<Name> {
@@ -88,7 +89,7 @@ pub fn remove_name(edit book: Notebook, kind: Kind, name: Str) {
   }
 }
 
-// The what-ifs follow the new name too, so they keep their answers and notes.
+// The what-ifs follow the new name too, so they keep their answers, notes and scenes.
 pub fn rename(edit book: Notebook, kind: Kind, from: Str, to: Str) {
   listed = book.saga.people + book.saga.objects + book.saga.secrets
   renaming = Renaming { kind, swaps: [Swap { from, to }], listed }
@@ -99,6 +100,7 @@ pub fn rename(edit book: Notebook, kind: Kind, from: Str, to: Str) {
     what_if.change.twist = renaming.twist(what_if.change.twist)
     for _, edit answer in what_if.answers { answer.choice = renaming.choice(answer.choice) }
     what_if.notes = renaming.notes(what_if.notes)
+    for edit own in what_if.own { own.scene = renaming.scene(own.scene) }
   }
 }
 

@@ -4,6 +4,7 @@ import ./change { Change }
 import ./facts { Fact, Name, SceneId }
 import ./saga { Saga }
 import ./scenes { Scene }
+import ./weaving { rehomed }
 import ./what_if { SceneNeed, WhatIf }
 
 pub data Notebook {
@@ -76,10 +77,12 @@ pub fn Notebook.remove_scene(edit self, id: SceneId) {
     }
   }
 
-  @saga.scenes.retain(scene => scene.id != id)
-  for edit scene in @saga.scenes { scene.needs.retain(need => need != :happened(id)) }
-  @forget_answers(id)
-  for edit draft in @what_ifs { draft.notes.retain((place, _) => place.scene != id) }
+  for edit draft in @what_ifs {
+    draft.own = rehomed(@saga, draft.own, id)
+    draft.forget_scene(id)
+  }
+
+  @saga.scenes = @saga.scenes.filter(scene => scene.id != id).map(scene => scene.without_cause(id))
 }
 
 // The same people are in both, and the same things are needed and come of them, in whatever order.
@@ -113,7 +116,5 @@ fn Notebook.forget_answers(edit self, scene: SceneId) {
   claim has_forgotten(@what_ifs, scene) and keeps_the_rest(old @what_ifs, @what_ifs, scene)
   claim keeps_notes(old @what_ifs, @what_ifs)
 
-  for edit draft in @what_ifs {
-    draft.answers.retain((id, answer) => id != scene and not answer.relied_on.has(scene))
-  }
+  for edit draft in @what_ifs { draft.forget_answers(scene) }
 }

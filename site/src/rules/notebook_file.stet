@@ -7,6 +7,7 @@ import ./names { Kind, name_in, names_in_scene, names_in_what_if, names_of }
 import ./notebook { Notebook }
 import ./saga { Saga, has_distinct_ids }
 import ./scenes { Scene }
+import ./weaving { OwnScene }
 import ./what_if { SceneNeed, WhatIf, keep_notes }
 
 // No real notebook comes near this, and it keeps the count from overflowing.
@@ -60,13 +61,15 @@ pub fn damage_in(text: Str) -> Damage? {
 
 fn decoded(text: Str) -> Notebook? {
   var book = try json.try_decode<Notebook>(text)
-  book.last_id = max(book.last_id, ids_in(book).max() else 0)
+  book.last_id = max(book.last_id, (ids_in(book) + book.what_ifs.flat_map(own_ids)).max() else 0)
 
   // The scene form does this too, so otherwise just rewording a scene would change its cast.
   book.saga.scenes = book.saga.scenes.map(scene => scene.with_users_cast())
 
-  // An older notebook has its notes only in its answers.
   for edit what_if in book.what_ifs {
+    for edit own in what_if.own { own.scene = own.scene.with_users_cast() }
+
+    // An older notebook has its notes only in its answers.
     for scene, answer in what_if.answers {
       keep_notes(edit what_if.notes, scene, answer.choice.causes())
     }
@@ -78,6 +81,8 @@ fn decoded(text: Str) -> Notebook? {
 fn ids_in(book: Notebook) -> List<Int> {
   book.saga.scenes.map(scene => scene.id) + book.what_ifs.map(what_if => what_if.id)
 }
+
+fn own_ids(what_if: WhatIf) -> List<SceneId> { what_if.own.map(it => it.scene.id) }
 
 // The page reads and saves only such notebooks.
 pub fn is_well_formed(book: Notebook) -> Bool {
@@ -150,6 +155,8 @@ fn is_well_formed_what_if(what_if: WhatIf, book: Notebook) -> Bool {
   }
 
   was_issued(what_if.change.scene, book)
+    and are_distinct(own_ids(what_if))
+    and what_if.own.all(own => is_well_formed_own(own, book))
     and what_if.answers.all(
       (id, answer) => was_issued(id, book)
         and answer.choice.causes().all(cause => is_well_formed_cause(cause, book))
@@ -158,6 +165,13 @@ fn is_well_formed_what_if(what_if: WhatIf, book: Notebook) -> Bool {
     and Kind.all.all(
       kind => names_in_what_if(what_if, kind).all(name => names_of(book.saga, kind).has(name))
     )
+}
+
+fn is_well_formed_own(own: OwnScene, book: Notebook) -> Bool {
+  was_issued(own.after, book)
+    and was_issued(own.scene.id, book)
+    and book.saga.position(own.scene.id) is none
+    and is_well_formed_scene(own.scene)
 }
 
 fn is_well_formed_place(place: SceneNeed, book: Notebook) -> Bool {

@@ -68,6 +68,15 @@ fn noting(scene: SceneId, need: Fact) -> Notebook {
 
 const bridge = Scene { id: bridge_id, chapter: 4, title: "A new reason", cast: ["Nessa"] }
 
+fn writing(scenes: [Scene], after: SceneId = 8) -> Notebook {
+  var book = with_what_if()
+  book.last_id = 27
+  book.what_ifs[1].own = scenes.map(scene => OwnScene { after, scene })
+  book
+}
+
+const hers = Scene { id: 27, chapter: 0, title: "A parting", cast: ["Nessa"] }
+
 test "a what-if reads back if the page could have made it" {
   var after_deletion = supplying(:earlier_scene(1))
   for id in [1, 7] { after_deletion.saga.scenes.retain(scene => scene.id != id) }
@@ -77,6 +86,7 @@ test "a what-if reads back if the page could have made it" {
     supplying(:new_scene(bridge)),
     after_deletion,
     noting(9, :holds("Pike", "the Vault Key")),
+    writing([hers]),
   ] {
     expect read_notebook(json.encode(book)) == book and salvage_notebook(json.encode(book)) == book
   }
@@ -104,6 +114,13 @@ test "a damaged what-if makes a file unreadable, and is left out of what the bro
     noting(27, :dead("Orrin")),
     noting(9, :dead("Zed")),
     noting(9, :holds("Pike", "the crown")),
+    writing([hers, hers]),
+    writing([hers], after: 28),
+    writing([Scene { ..hers, id: 9 }]),
+    writing([Scene { ..hers, id: bridge_id }]),
+    writing([Scene { ..hers, title: " " }]),
+    writing([Scene { ..hers, cast: ["Zed"] }]),
+    writing([Scene { ..hers, outcomes: [:happened(9)] }]),
   ] {
     expect read_notebook(json.encode(book)) is none
     expect salvage_notebook(json.encode(book)) == Notebook { ..book, what_ifs: book.what_ifs[..1] }
@@ -127,4 +144,11 @@ test "an older notebook keeps the notes that are in its answers" {
     expect book.what_ifs[1].note(9, :dead("Orrin")) == "Orrin is maimed."
     expect book.what_ifs[0].notes.is_empty()
   }
+}
+
+test "a notebook from before writers had scenes opens, and the id of one isn't issued again" {
+  older = json.encode(with_what_if()).replace(`,"own":[]`, "")
+  expect not older.contains(`"own"`) and read_notebook(older) == with_what_if()
+  book = writing([hers])
+  expect read_notebook(json.encode(Notebook { ..book, last_id: 0 })) == book
 }

@@ -26,6 +26,11 @@ pub fn Scene.with_users_cast(self) -> Scene {
   Scene { ..self, cast: distinct(@cast + @living_users()) }
 }
 
+// Deleting a scene takes it off the scenes that it caused.
+pub fn Scene.without_cause(self, deleted: SceneId) -> Scene {
+  Scene { ..self, needs: @needs.filter(need => need != :happened(deleted)) }
+}
+
 // What has to be so for an outcome to be possible, though the scene doesn't list it. Only the
 // living can gain, learn or die, though a scene about someone dead can leave an object with them.
 pub fn Scene.life_implied_by(self, outcome: Fact) -> Fact? {

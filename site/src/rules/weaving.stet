@@ -35,3 +35,16 @@ pub fn woven(saga: Saga, changed: SceneId, own: [OwnScene]) -> List<Scene> {
 
   all
 }
+
+// Those that follow an original that's being deleted follow the one before it instead, behind any
+// that are there already.
+pub fn rehomed(saga: Saga, own: [OwnScene], deleted: SceneId) -> List<OwnScene> {
+  after = if saga.position(deleted) is some(at) and at > 0 {
+    saga.scenes[at - 1].id
+  } else {
+    deleted
+  }
+
+  own.filter(it => it.after != deleted)
+    + own.filter(it => it.after == deleted).map(it => OwnScene { ..it, after })
+}

@@ -127,6 +127,18 @@ pub fn keep_notes(edit notes: Map<SceneNeed, Text>, scene: SceneId, causes: [Cau
   }
 }
 
+// Discards the answer about this scene, and those that were given in reliance on it.
+pub fn WhatIf.forget_answers(edit self, scene: SceneId) {
+  @answers.retain((id, answer) => id != scene and not answer.relied_on.has(scene))
+}
+
+// Removes all that refers to a scene that's being deleted, whether it's the story's or the writer's.
+pub fn WhatIf.forget_scene(edit self, id: SceneId) {
+  @forget_answers(id)
+  @notes.retain((place, _) => place.scene != id)
+  @own = @own.map(it => OwnScene { ..it, scene: it.scene.without_cause(id) })
+}
+
 pub fn WhatIf.note(self, scene: SceneId, need: Fact) -> Text {
   @notes.get(SceneNeed { scene, need }) else ""
 }
