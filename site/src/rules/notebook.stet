@@ -58,10 +58,15 @@ pub fn Notebook.replace_scene(edit self, scene: Scene) {
   at = @saga.position(scene.id) else return @add_scene(scene)
   previous = replace(edit @saga.scenes[at], scene)
   @saga.scenes.sort_by(it => it.chapter)
-  is_alike = have_same_items(previous.cast, scene.cast)
+  if is_reworked(previous, scene) { @forget_answers(scene.id) }
+}
+
+pub fn is_reworked(previous: Scene, scene: Scene) -> Bool {
+  claim result == not works_alike(previous, scene)
+
+  not (have_same_items(previous.cast, scene.cast)
     and have_same_items(previous.needs, scene.needs)
-    and have_same_items(previous.outcomes, scene.outcomes)
-  if not is_alike { @forget_answers(scene.id) }
+    and have_same_items(previous.outcomes, scene.outcomes))
 }
 
 fn have_same_items<T: Equal>(first: [T], second: [T]) -> Bool {

@@ -76,7 +76,7 @@ spec fn is_lost(was: WhatIf, now: WhatIf, loss: Loss) -> Bool {
     and now.answers.get(loss.scene) != loss.answer
 }
 
-fn losses_in(was: WhatIf, now: WhatIf) -> List<Loss> {
+pub fn losses_in(was: WhatIf, now: WhatIf) -> List<Loss> {
   claim every loss: Loss { result.has(loss) == is_lost(was, now, loss) }
 
   was.answers

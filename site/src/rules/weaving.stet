@@ -48,3 +48,31 @@ pub fn rehomed(saga: Saga, own: [OwnScene], deleted: SceneId) -> List<OwnScene> 
   own.filter(it => it.after != deleted)
     + own.filter(it => it.after == deleted).map(it => OwnScene { ..it, after })
 }
+
+// Adds or moves a scene, so that it comes straight after another. Returns none unless that's the
+// changed scene, a later original or another of the writer's.
+pub fn placed(
+  saga: Saga,
+  changed: SceneId,
+  own: [OwnScene],
+  scene: Scene,
+  after: SceneId,
+) -> List<OwnScene>? {
+  var others = own.filter(it => it.scene.id != scene.id)
+  if others.find_where(it => it.scene.id == after) is some(at) {
+    others.insert(at + 1, OwnScene { after: others[at].after, scene })
+    return others
+  }
+
+  first = try saga.position(changed)
+  if (try saga.position(after)) < first { return none }
+
+  // Those that would be ahead of the change would get in between, unless they follow it for good.
+  if after == changed {
+    others = in_order(saga, others).map(
+      it => if it.position(saga) < first { OwnScene { ..it, after } } else { it }
+    )
+  }
+
+  some([OwnScene { after, scene }] + others)
+}

@@ -4,6 +4,7 @@ import ./change { Change }
 import ./choices { Cause, Choice }
 import ./facts { Fact, SceneId }
 import ./saga { Saga }
+import ./scenes { Scene }
 import ./steps { Step }
 import ./weaving { OwnScene, has_scene, woven }
 
@@ -24,6 +25,10 @@ pub data WhatIf {
 pub WhatIf is Json
 
 pub fn WhatIf.is_own(self, scene: SceneId) -> Bool { has_scene(@own, scene) }
+
+pub fn WhatIf.own_scene(self, id: SceneId) -> Scene? {
+  @own.first_where(it => it.scene.id == id)?.scene
+}
 
 // The story that the change is followed through, which has the writer's scenes in their places.
 pub fn WhatIf.story(self, saga: Saga) -> Saga {

@@ -1,0 +1,107 @@
+// Adding, editing, moving or deleting one of the writer's own scenes.
+import ./facts { Fact, SceneId }
+import ./notebook { Notebook, is_reworked }
+import ./saga { Saga }
+import ./scene_edits { Attempt, Loss, losses_in }
+import ./scenes { Scene }
+import ./steps { Step }
+import ./timeline { follow }
+import ./weaving { OwnScene, placed }
+import ./what_if { WhatIf }
+
+// A scene is added if it isn't one of hers already. Without an `after`, it stays where it is.
+pub type OwnEdit = save(scene: Scene, after: SceneId?) | delete(SceneId)
+
+pub type Objection =
+  | not_followed  // The what-if can't be followed, so there's nothing to check the scene against.
+  | no_place
+  | unsettled(scene: SceneId)
+  | lacks(need: Fact)
+
+// What saving a scene would lead to. There are no steps if it has no place in a timeline.
+pub data Trial { what_if: WhatIf, id: SceneId, steps: List<Step> = [], objection: Objection? }
+
+// The scenes that one of hers can go straight after.
+pub fn places(saga: Saga, what_if: WhatIf) -> List<Scene> {
+  story = what_if.story(saga)
+  story.scenes[(story.position(what_if.change.scene) else return [])..]
+}
+
+// The scene that this one of hers comes straight after.
+pub fn place_of(saga: Saga, what_if: WhatIf, id: SceneId) -> SceneId? {
+  all = places(saga, what_if)
+  all.get((try all.find_where(scene => scene.id == id)) - 1)?.id
+}
+
+pub fn trial(book: Notebook, was: WhatIf, written: Scene, after: SceneId?) -> Trial {
+  previous = was.own_scene(written.id)
+  id = if previous is none { book.last_id + 1 } else { written.id }
+  scene = Scene { ..written, id }
+  is_moved = after is not none and after != place_of(book.saga, was, id)
+  is_changed = previous is some(earlier) and is_reworked(earlier, scene)
+  is_only_reworded = previous is not none and not is_moved and not is_changed
+
+  var what_if = was
+  if is_changed { what_if.forget_answers(id) }
+  for edit own in what_if.own {
+    if own.scene.id == id { own.scene = scene }
+  }
+
+  if was.change.obstacle(book.saga) is not none {
+    return Trial { what_if, id, objection: if is_only_reworded { none } else { :not_followed } }
+  }
+
+  if is_moved and after is some(place) {
+    what_if.own = placed(book.saga, was.change.scene, what_if.own, scene, place)
+      else return Trial { what_if, id, objection: :no_place }
+  }
+
+  steps = follow(book.saga, what_if)
+  step = steps.first_where(it => it.original.id == id)
+    else return Trial { what_if, id, objection: :no_place }
+  Trial {
+    what_if,
+    id,
+    steps,
+    objection: if is_only_reworded { none } else { objection(steps, step) },
+  }
+}
+
+// An open scene comes first, since what's lacking may only be what that would have given.
+fn objection(steps: [Step], step: Step) -> Objection? {
+  if steps.first_where(it => it.is_open() and step.relies_on.has(it.original.id)) is some(open) {
+    return :unsettled(open.original.id)
+  }
+
+  :lacks(try step.doubts.first())
+}
+
+// As with an edit to the story, it may only discard the answers that the writer has agreed to lose.
+pub fn attempt_own(book: Notebook, what_if: Int, own_edit: OwnEdit, agreed: [Loss]) -> Attempt
+    fails Objection {
+  was = book.what_if(what_if) else fail Objection.not_followed
+  now = edited(book, was, own_edit)
+  lost = losses_in(was, now)
+  if not lost.all(loss => agreed.has(loss)) { return :question(lost) }
+
+  var updated = book
+  updated.update(now)
+  if own_edit is :save(scene, _) and not was.is_own(scene.id) { updated.last_id += 1 }
+  :made(updated)
+}
+
+fn edited(book: Notebook, was: WhatIf, own_edit: OwnEdit) -> WhatIf fails Objection {
+  match own_edit {
+    :save(scene, after) => {
+      tried = trial(book, was, scene, after)
+      if tried.objection is some(reason) { fail reason }
+      tried.what_if
+    }
+    :delete(id) => {
+      var now = was
+      now.own = was.own.filter(it => it.scene.id != id)
+      now.forget_scene(id)
+      now
+    }
+  }
+}
