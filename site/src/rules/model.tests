@@ -180,14 +180,40 @@ fn supplied(causes: [Cause], original: Scene) -> List<Scene> {
   scenes + [scene]
 }
 
-// What becomes of one original scene.
+// What becomes of one scene.
 pub data Verdict { id: SceneId, mark: Mark, told: List<Scene>, relies_on: Set<SceneId> }
 
 pub data Decision { choice: Choice, relied_on: Set<SceneId> }
 pub data Note { scene: SceneId, need: Fact, words: Text }
 pub Note is json.Json
 
-pub data Model { change: Change, decisions: Map<SceneId, Decision> = Map(), notes: List<Note> = [] }
+// `followers` has the writer's scenes after each original, and under 0 those before them all.
+pub data Model {
+  change: Change,
+  decisions: Map<SceneId, Decision> = Map(),
+  notes: List<Note> = [],
+  followers: Map<SceneId, List<Scene>> = Map(),
+}
+
+pub fn Model.own(self) -> List<Scene> { @followers.values().flat_map(scenes => copy scenes) }
+
+fn Model.is_own(self, id: SceneId) -> Bool { @own().any(scene => scene.id == id) }
+
+// The story's scenes with the writer's among them, which are held back until the change has come.
+pub fn Model.running_order(self, story: Saga) -> List<Scene> {
+  var scenes = List<Scene>(), held = copy (@followers.get(0) else []), has_changed = false
+  for original in story.scenes {
+    scenes.push(original)
+    held.extend(@followers.get(original.id) else [])
+    if original.id == @change.scene { has_changed = true }
+    if has_changed {
+      for scene in held { scenes.push(Scene { ..scene, chapter: original.chapter }) }
+      held.clear()
+    }
+  }
+
+  scenes
+}
 
 // The revised story, as far as it has been read.
 type Reading {
@@ -240,11 +266,11 @@ fn Reading.judge(self, original: Scene, model: Model) -> Verdict {
 
 fn Model.read(self, story: Saga, count: Int) -> Reading {
   var reading = Reading { world: World(story) }
-  for original in story.scenes[..count] {
+  for original in @running_order(story)[..count] {
     verdict = reading.judge(original, self)
     var passed_on = List<SceneId>()
     for id in verdict.relies_on { passed_on.push(id) }
-    if verdict.mark != :as_written { passed_on.push(original.id) }
+    if verdict.mark != :as_written or @is_own(original.id) { passed_on.push(original.id) }
 
     // What the original would have given now depends on this too, and what's given only on this.
     for fact in gives(original) {
@@ -263,7 +289,7 @@ fn Model.read(self, story: Saga, count: Int) -> Reading {
 }
 
 pub fn Model.verdicts(self, story: Saga) -> List<Verdict> {
-  @read(story, story.scenes.size).verdicts
+  @read(story, @running_order(story).size).verdicts
 }
 
 // Only the answers that are in force, and don't rely on this scene, are kept.
@@ -278,7 +304,7 @@ pub fn Model.reopen(edit self, story: Saga, id: SceneId) {
 
 // Returns false if the choice is refused.
 pub fn Model.answer(edit self, story: Saga, at: Int, choice: Choice) -> Bool {
-  (reading, original) = (@read(story, at), story.scenes[at])
+  (reading, original) = (@read(story, at), @running_order(story)[at])
   if reading.judge(original, self).mark != :in_doubt { return false }
   settled = reading.settle(original, choice) else return false
   @reopen(story, original.id)
@@ -300,15 +326,60 @@ pub fn Model.forget(edit self, edited: SceneId) {
   @decisions.retain((id, decision) => id != edited and not decision.relied_on.has(edited))
 }
 
-pub fn Model.delete(edit self, id: SceneId) {
+pub fn Model.delete(edit self, story: Saga, id: SceneId) {
   @forget(id)
   @notes.retain(note => note.scene != id)
+  for _, edit scenes in @followers {
+    scenes.retain(scene => scene.id != id)
+    for edit scene in scenes { scene.needs.retain(need => need != :happened(id)) }
+  }
+
+  orphans = @followers.swap_remove(id) else return
+  var previous = 0
+  for original in story.scenes {
+    if original.id == id { break }
+    previous = original.id
+  }
+
+  @followers.get_or_insert(previous, []).extend(orphans)
+}
+
+pub fn Model.rewrite(edit self, written: Scene) {
+  for _, edit scenes in @followers {
+    for edit scene in scenes {
+      if scene.id == written.id { scene = written }
+    }
+  }
+}
+
+pub fn Model.put(edit self, story: Saga, scene: Scene, after: SceneId) {
+  for _, edit scenes in @followers { scenes.retain(other => other.id != scene.id) }
+  for _, edit scenes in @followers {
+    if scenes.find_where(other => other.id == after) is some(at) {
+      return scenes.insert(at + 1, scene)
+    }
+  }
+
+  var run: List<Scene> = [scene]
+  if after == @change.scene {
+    for id in [0] + story.scenes.map(original => original.id) {
+      if id == after { break }
+      run.extend(@followers.swap_remove(id) else [])
+    }
+  }
+
+  run.extend(@followers.get(after) else [])
+  @followers[after] = run
 }
 
 // The names in generated stories are never a part of anything else.
 pub fn Model.rename(edit self, from: Str, to: Str) {
   @change = json.decode<Change>(json.encode(@change).replace(from, to))
   @notes = json.decode<List<Note>>(json.encode(@notes).replace(from, to))
+  for _, edit scenes in @followers {
+    scenes = json.decode<List<Scene>>(json.encode(scenes).replace(from, to))
+  }
+
   for _, edit decision in @decisions {
     decision.choice = json.decode<Choice>(json.encode(decision.choice).replace(from, to))
   }

@@ -9,8 +9,10 @@ import ./names { Kind, names_of, rename }
 import ./notebook { Notebook }
 import ./notebook_file { read_notebook }
 import ./outline { chapters, entries, mark_of }
+import ./own_edits { OwnEdit, attempt_own }
 import ./recasting { Swap }
-import ./scene_edits { SceneEdit, attempt }
+import ./saga { Saga }
+import ./scene_edits { Attempt, Loss, SceneEdit, attempt }
 import ./scenes { Scene }
 import ./steps { Step, unsettled_by }
 import ./timeline { follow }
@@ -22,22 +24,24 @@ fn Session.new(seed: u64) -> Session {
   var writer = Writer(seed)
   var book = Notebook.of(writer.invent_saga())
   change = writer.invent_change(book.saga)
-  book.begin(change)
+  for _ in 0..2 { book.begin(change) }
   Session { writer, book, model: Model { change } }
 }
 
 fn Session.timeline(self) -> List<Step> { follow(@book.saga, @book.what_ifs[0]) }
 
+fn Session.story(self) -> Saga { @book.what_ifs[0].story(@book.saga) }
+
 // The position of one of the steps that are wanted.
 fn Session.pick_step(edit self, is_wanted: fn(Step) -> Bool) -> Int? {
   wanted = @timeline().filter(is_wanted)
   if wanted.is_empty() { return none }
-  Int(try @book.saga.position(@writer.pick(wanted).original.id))
+  Int(try @story().position(@writer.pick(wanted).original.id))
 }
 
 fn Session.give(edit self, at: Int, choice: Choice) {
   is_accepted = @model.answer(@book.saga, at, choice)
-  updated = answered(@book.saga, @book.what_ifs[0], @book.saga.scenes[at].id, choice) catch _ {
+  updated = answered(@book.saga, @book.what_ifs[0], @story().scenes[at].id, choice) catch _ {
     expect not is_accepted
     return
   }
@@ -48,13 +52,13 @@ fn Session.give(edit self, at: Int, choice: Choice) {
 
 fn Session.answer(edit self) {
   at = @pick_step(step => step.fate is :in_doubt) else return
-  @give(at, @writer.choose(@book.saga, @timeline()[..at]))
+  @give(at, @writer.choose(@story(), @timeline()[..at]))
 }
 
 // A choice that may well not work, for a scene that may not be asked about.
 fn Session.guess(edit self) {
   at = @pick_step(step => step.fate is not :as_written) else return
-  story = copy @book.saga
+  story = @story()
   swaps =
     @writer.pick_few(story.people, 3).map(from => Swap { from, to: @writer.pick(story.people) })
   causes = @timeline()[at].doubts
@@ -64,7 +68,7 @@ fn Session.guess(edit self) {
 
 fn Session.revise(edit self) {
   at = @pick_step(step => step.fate is :settled(_)) else return
-  (before, id) = (@timeline(), @book.saga.scenes[at].id)
+  (before, id) = (@timeline(), @story().scenes[at].id)
   @model.reopen(@book.saga, id)
   @book.update(reopened(@book.saga, @book.what_ifs[0], id))
 
@@ -85,16 +89,18 @@ fn Session.revise(edit self) {
 fn Session.pick_place(edit self) -> Int { @writer.below(@book.saga.scenes.size) }
 
 // Says yes to any question, which has to be about just the answers that the model has now lost.
-fn Session.edit_scene(edit self, scene_edit: SceneEdit) {
+fn Session.agreed(self, try_with: fn([Loss]) -> Attempt) -> Notebook {
   lost = @book.what_ifs[0].answers.keys().filter(id => not @model.decisions.has(id))
-  asked = if attempt(@book, scene_edit, []) is :question(losses) { losses } else { [] }
+  asked = if try_with([]) is :question(losses) { losses } else { [] }
   expect asked.map(loss => loss.scene) == lost
-  if not asked.is_empty() {
-    expect attempt(@book, scene_edit, asked[1..]) == :question(asked)
-  }
+  if not asked.is_empty() { expect try_with(asked[1..]) == :question(asked) }
 
-  :made(edited) = attempt(@book, scene_edit, asked) else panic("a yes should be enough")
-  @book = edited
+  :made(edited) = try_with(asked) else panic("a yes should be enough")
+  edited
+}
+
+fn Session.edit_scene(edit self, scene_edit: SceneEdit) {
+  @book = @agreed(losses => attempt(@book, scene_edit, losses))
 }
 
 fn Session.reword(edit self) {
@@ -104,15 +110,18 @@ fn Session.reword(edit self) {
 }
 
 // Changes just one of a scene's cast, needs and outcomes.
-fn Session.rework(edit self) {
-  at = @pick_place()
-  scene = copy @book.saga.scenes[at]
-  other = @writer.invent_scene(@book.saga, at, scene.id)
-  edited = @writer.pick([
+fn Session.reworked(edit self, scene: Scene, other: Scene) -> Scene {
+  @writer.pick([
     Scene { ..scene, cast: other.cast },
     Scene { ..scene, needs: other.needs },
     Scene { ..scene, outcomes: other.outcomes },
   ]).with_users_cast()
+}
+
+fn Session.rework(edit self) {
+  at = @pick_place()
+  scene = copy @book.saga.scenes[at]
+  edited = @reworked(scene, @writer.invent_scene(@book.saga, at, scene.id))
   if workings(edited) != workings(scene) { @model.forget(scene.id) }
   @edit_scene(:save(edited))
 }
@@ -139,7 +148,7 @@ fn Session.add(edit self) {
 fn Session.delete(edit self) {
   at = @pick_place()
   id = @book.saga.scenes[at].id
-  @model.delete(id)
+  @model.delete(@book.saga, id)
   @edit_scene(:delete(id))
   expect @book.saga.scenes.all(scene => scene.id != id and not scene.needs.has(:happened(id)))
 }
@@ -153,6 +162,91 @@ fn Session.rename(edit self) {
   expect @timeline().map(step => mark_of(step.fate)) == before.map(step => mark_of(step.fate))
 }
 
+fn Session.edit_own(edit self, own_edit: OwnEdit) {
+  (was, id) = (copy @book, @book.what_ifs[0].id)
+  @book = @agreed(losses => attempt_own(@book, id, own_edit, losses) catch _ { panic("refused") })
+  expect @book.saga == was.saga and @book.what_ifs[1..] == was.what_ifs[1..]
+}
+
+fn Session.pick_own(edit self) -> Scene? {
+  own = @model.own()
+  if own.is_empty() { none } else { @writer.pick(own) }
+}
+
+// The position of the change, or of any later scene.
+fn Session.pick_own_place(edit self) -> Int {
+  scenes = @model.running_order(@book.saga)
+  first = scenes.find_where(it => it.id == @model.change.scene) else panic("it can be followed")
+  first + @writer.below(scenes.size - first)
+}
+
+// It would work after this position in the revised story, or now and then in the original one.
+fn Session.invent_own(edit self, at: Int, id: SceneId) -> Scene {
+  told = Saga { ..@book.saga, scenes: @timeline()[..=at].flat_map(step => copy step.told) }
+  story = if @writer.below(5) == 0 { @book.saga } else { told }
+  @writer.invent_scene(story, min(at + 1, story.scenes.size), id)
+}
+
+// It has to be accepted just if it stands in this model, and to leave the earlier scenes alone.
+fn Session.propose(edit self, model: Model, scene: Scene, after: SceneId?) {
+  if not model.verdicts(@book.saga).any(it => it.id == scene.id and it.mark == :as_written) {
+    expect attempt_own(@book, @book.what_ifs[0].id, :save(scene, after), []) fails _
+    return
+  }
+
+  before = @timeline()
+  @model = model
+  @edit_own(:save(scene, after))
+  now = @timeline()
+  at = now.find_where(step => step.original.id == scene.id) else panic("it was saved")
+  expect after is none or now[at - 1].original.id == after
+  count = min(at, before.find_where(step => step.original.id == scene.id) else at)
+  expect now[..count] == before[..count]
+}
+
+fn Session.add_own(edit self) {
+  at = @pick_own_place()
+  (scene, after) = (@invent_own(at, @book.last_id + 1), @story().scenes[at].id)
+  var model = copy @model
+  model.put(@book.saga, scene, after)
+  @propose(model, scene, after)
+}
+
+fn Session.move_own(edit self) {
+  scene = @pick_own() else return
+  (at, scenes) = (@pick_own_place(), @story().scenes)
+  if scenes[at..min(at + 2, scenes.size)].any(it => it.id == scene.id) { return }
+  var model = copy @model
+  model.put(@book.saga, scene, scenes[at].id)
+  @propose(model, scene, scenes[at].id)
+}
+
+fn Session.rework_own(edit self) {
+  scene = @pick_own() else return
+  at = @story().position(scene.id) else panic("each of hers has a place")
+  edited = @reworked(scene, @invent_own(at - 1, scene.id))
+  if workings(edited) == workings(scene) { return }
+  var model = copy @model
+  model.rewrite(edited)
+  model.forget(scene.id)
+  @propose(model, edited, none)
+}
+
+fn Session.reword_own(edit self) {
+  scene = @pick_own() else return
+  reworded = Scene { ..scene, title: "Reworded", summary: "Anew.", cast: scene.cast.reversed() }
+  before = @timeline()
+  @model.rewrite(reworded)
+  @edit_own(:save(reworded, none))
+  expect @timeline().map(step => step.fate) == before.map(step => step.fate)
+}
+
+fn Session.delete_own(edit self) {
+  scene = @pick_own() else return
+  @model.delete(@book.saga, scene.id)
+  @edit_own(:delete(scene.id))
+}
+
 // All that the rules care about in a scene, which leaves out its prose and the order of its lists.
 fn workings(scene: Scene) -> (SceneId, Int, Set<Text>, Set<facts.Fact>, Set<facts.Fact>) {
   (scene.id, scene.chapter, Set.of(scene.cast), Set.of(scene.needs), Set.of(scene.outcomes))
@@ -164,6 +258,8 @@ fn Session.expect_agreement(self) {
     == verdicts.map(verdict => (verdict.id, verdict.mark))
   expect steps.map(step => Set.of(step.relies_on)) == verdicts.map(verdict => verdict.relies_on)
   expect @book.what_ifs[0].answers.keys().sorted() == @model.decisions.keys().sorted()
+
+  expect Set.of(@book.what_ifs[0].own.map(it => it.scene)) == Set.of(@model.own())
 
   // The notes are those that were last settled, and the timeline would be the same without them.
   draft = @book.what_ifs[0]
@@ -189,7 +285,24 @@ fn Session.expect_agreement(self) {
   expect read_notebook(json.encode(@book)) == @book
 }
 
-type Action = answer | guess | revise | reword | rework | move | add | delete | rename
+type Action =
+  | answer
+  | guess
+  | revise
+  | reword
+  | rework
+  | move
+  | add
+  | delete
+  | rename
+  | add_own
+  | move_own
+  | rework_own
+  | reword_own
+  | delete_own
+
+const story_edits: List<Action> = [:reword, :rework, :move, :add, :delete, :rename]
+const edits_of_own: List<Action> = [:add_own, :move_own, :rework_own, :reword_own, :delete_own]
 
 fn Session.act(edit self, action: Action) {
   (book, model) = (copy @book, copy @model)
@@ -203,6 +316,11 @@ fn Session.act(edit self, action: Action) {
     :add => @add()
     :delete => @delete()
     :rename => @rename()
+    :add_own => @add_own()
+    :move_own => @move_own()
+    :rework_own => @rework_own()
+    :reword_own => @reword_own()
+    :delete_own => @delete_own()
   }
 
   @expect_agreement()
@@ -224,6 +342,26 @@ test "they still agree when the story is edited between answers" (seed: u64) {
   var session = Session(seed)
   for _ in 0..15 {
     session.act(:answer)
+    session.act(session.writer.pick(story_edits + [Action.answer, :guess, :revise]))
+  }
+}
+
+test "they agree when the writer adds, moves, edits and deletes scenes of her own" (seed: u64) {
+  set_time_limit(240s)
+  var session = Session(seed)
+  for _ in 0..8 {
+    session.act(:add_own)
+    session.act(session.writer.pick([Action.answer, :answer, :answer, :guess, :revise]))
+    session.act(session.writer.pick(edits_of_own))
+  }
+}
+
+test "they agree when the story is edited around her scenes" (seed: u64) {
+  set_time_limit(240s)
+  var session = Session(seed)
+  for _ in 0..8 {
+    session.act(:add_own)
+    session.act(session.writer.pick([Action.move, :delete]))
     session.act(session.writer.pick(Action.all))
   }
 }
