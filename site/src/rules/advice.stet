@@ -17,14 +17,16 @@ pub data Advice {
   loose_ends: List<Text>,
 }
 
+// Here and below, `saga` has the writer's scenes in it, so that they can be named.
 pub fn advise(saga: Saga, timeline: [Step]) -> Advice {
   all = entries(timeline)
   var to_write = List<Job>()
   for at, entry in all {
     if entry.mark == :new_scene { to_write.push(writing_job(saga, all, at)) }
+    if entry.is_own and entry.is_told { to_write.push(own_job(saga, all, at)) }
   }
 
-  changed = timeline.filter(step => step.fate is :altered | :settled(_))
+  changed = timeline.filter(step => not step.is_own and step.fate is :altered | :settled(_))
   Advice {
     to_write,
     to_rework: changed
@@ -65,8 +67,31 @@ fn writing_job(saga: Saga, all: [Entry], at: Int) -> Job {
   Job { original, title: bridge.title, note: bridge.summary, details }
 }
 
+fn own_job(saga: Saga, all: [Entry], at: Int) -> Job {
+  scene = all[at].scene
+  var details = List<Text>()
+  if not scene.cast.is_empty() { details.push("Who's in it: {listed(scene.cast)}.") }
+  if not scene.outcomes.is_empty() {
+    outcomes = scene.outcomes.map(outcome => as_outcome(saga, outcome))
+    details.push("It has to show this: {outcomes.join("; ")}.")
+  }
+
+  // The scene that she put it after may not be told, so the last one that is has to be named too.
+  var place: List<Text> = ["It goes in chapter {scene.chapter}"]
+  if all[..at].last_where(entry => entry.is_told) is some(told) {
+    place.push("after “{told.scene.title}”")
+  }
+
+  if not all[at - 1].is_told {
+    place.push("where “{all[at - 1].scene.title}” would have been")
+  }
+
+  details.push("{place.join(", ")}.")
+  Job { original: scene.id, title: scene.title, note: scene.summary, details }
+}
+
 // The positions of the entries that a new scene has to stay behind. `after` is always an original
-// scene, because the new ones in `follows` may be moved too.
+// scene or one of the writer's, which stay put, while the new ones in `follows` may be moved too.
 data Place { after: Int, follows: List<Int> }
 
 fn place_for(all: [Entry], at: Int) -> Place {
@@ -104,7 +129,8 @@ fn reworking_job(saga: Saga, step: Step) -> Job {
 
 // The ways in which the revised story ends differently.
 fn loose_ends(saga: Saga, timeline: [Step]) -> List<Text> {
-  (before, after) = (history_after(saga.opening, saga.scenes), revised_history(saga, timeline))
+  originals = timeline.filter(step => not step.is_own).map(step => step.original)
+  (before, after) = (history_after(saga.opening, originals), revised_history(saga, timeline))
   var notes = List<Text>()
   for person in saga.people {
     if is_news(:dead(person), before, after) { notes.push("{person} doesn't live to see the end.") }
@@ -182,12 +208,16 @@ fn section(heading: Str, items: [Text]) -> Text {
   if items.is_empty() { "" } else { "\n{heading}\n\n- {items.join("\n- ")}\n" }
 }
 
-fn job_text(job: Job) -> Text { "**{job.title}.** {job.details.join(" ")} {job.note}".trim() }
+// A summary's later lines are indented, which keeps them in the list's item.
+fn job_text(job: Job) -> Text {
+  "**{job.title}.** {job.details.join(" ")} {job.note.replace("\n", "\n  ")}".trim()
+}
 
 fn entry_text(entry: Entry) -> Text {
-  if entry.mark == :as_written {
+  labels = entry.labels()
+  if labels.is_empty() {
     entry.scene.title
   } else {
-    "{entry.scene.title} ({entry.mark.label.lower_ascii()})"
+    "{entry.scene.title} ({labels.join(", ").lower_ascii()})"
   }
 }

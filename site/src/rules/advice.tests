@@ -4,15 +4,24 @@ import ./generated { Writer }
 import ./model { World }
 import ./sample { drowned_bell }
 import ./scenes { first_doubts }
+import ./weaving { OwnScene, with_both_scenes }
 import ./what_if { WhatIf }
+import ./choices
 
-// The timeline of a random change, once each question about it has been answered in turn.
+// The timeline of a random change, with up to three scenes of the writer's own, once each question
+// about it has been answered in turn.
 fn settled_timeline(edit writer: Writer, story: Saga) -> List<Step> {
   var draft = WhatIf { id: 1, change: writer.invent_change(story) }
+  for id in 101..101 + writer.below(4) {
+    after = 1 + writer.below(story.scenes.size)
+    draft.own.push(OwnScene { after, scene: writer.invent_scene(story, after, id) })
+  }
+
   var followed = timeline.follow(story, draft)
-  for at, scene in story.scenes {
+  whole = draft.story(story)
+  for at, scene in whole.scenes {
     if followed[at].fate is not :in_doubt { continue }
-    choice = writer.choose(story, followed[..at])
+    choice = writer.choose(whole, followed[..at])
     draft = answered(story, draft, scene.id, choice)
     followed = timeline.follow(story, draft)
   }
@@ -62,7 +71,11 @@ test "the story holds when all the new scenes are put wherever the advice says" 
 
   all = entries(followed)
   new_scenes = all.filter(entry => entry.mark == :new_scene)
-  jobs = advise(story, followed).to_write
+  wanted = all.filter(entry => entry.mark == :new_scene or (entry.is_own and entry.is_told))
+  advice = advise(story, followed)
+  expect advice.to_write.map(job => job.title) == wanted.map(entry => entry.scene.title)
+  expect (advice.to_rework + advice.to_cut).all(job => story.scene(job.original) is not none)
+  jobs = advice.to_write.filter(job => job.title.starts_with("New "))
   for _ in 0..10 {
     var placed = all.filter(entry => entry.mark != :new_scene)
     for at, job in jobs {
@@ -84,4 +97,37 @@ test "a secret that's learned early spoils the scene that reveals it" {
   expect advice.loose_ends == [
     "Nessa already knows who the lost heir is by “Bryn changes sides”, so it's no surprise there.",
   ]
+}
+
+test "her scenes are to write as they're now told, and bound where a new scene can go" {
+  var draft = with_both_scenes()
+  draft.own[0].scene.summary = "Orrin names him.\nNessa weeps."
+  draft.own[0].scene.needs.push(:knows("Nessa", "the Bell's true name"))
+  draft.own[1].scene.outcomes.push(:knows("Orrin", "the way through the marsh"))
+  draft.own[1].scene.outcomes.push(:unaware("Nessa", "the Bell's true name"))
+  lesson = Scene {
+    id: 0,
+    chapter: 0,
+    title: "A lesson",
+    outcomes: [:knows("Nessa", "the Bell's true name")],
+  }
+
+  cause = choices.Cause { need: lesson.outcomes[0], source: :new_scene(lesson) }
+  draft = answered(drowned_bell(), draft, 31, :supply([cause]))
+
+  text = outline_text(draft.story(drowned_bell()), "If", timeline.follow(drowned_bell(), draft))
+  expect text.lines()[6..10] == [
+    "- **The handover.** Who's in it: Orrin and Nessa. It has to show this: Nessa gets the Tide "
+      + "Lantern; Orrin learns the way through the marsh; Nessa forgets the Bell's true name. It "
+      + "goes in chapter 4, after “The stand on the causeway”, where “A boat burial for Orrin” "
+      + "would have been.",
+    "- **A lesson.** It has to show this: Nessa learns the Bell's true name. Put it after “The "
+      + "handover” (chapter 4), and before “The warning” (chapter 5).",
+    "- **The warning.** Who's in it: Orrin and Nessa. It has to show this: Nessa learns who the "
+      + "spy is. It goes in chapter 5, after “A lesson”. Orrin names him.",
+    "  Nessa weeps.",
+  ]
+  expect text.contains("- Orrin ends up knowing the way through the marsh.\n")
+  expect text.contains("- The handover (your scene)\n")
+  expect text.contains("- A lesson (new scene)\n- The warning (your scene, new cause)\n")
 }

@@ -30,14 +30,24 @@ pub fn mark_of(fate: Fate) -> Mark {
   }
 }
 
-// For a new scene, `original` is the scene that it leads up to.
-pub data Entry { original: SceneId, scene: Scene, mark: Mark, is_told: Bool = true }
+pub const own_label = "Your scene"
+
+// For a new scene that supplies a cause, `original` is the scene that it leads up to.
+pub data Entry { original: SceneId, scene: Scene, mark: Mark, is_told: Bool = true, is_own: Bool = false }
+
+// What to say of it, which is nothing for an original that stands as written.
+pub fn Entry.labels(self) -> List<Text> {
+  var labels = List<Text>()
+  if @is_own { labels.push(own_label) }
+  if @mark != :as_written { labels.push(@mark.label) }
+  labels
+}
 
 pub fn entries(timeline: [Step]) -> List<Entry> {
   // What's shown as told is the revised story, with no scene added, lost or moved.
   claim told_scenes(result) == surviving(timeline)
 
-  // Each original scene is listed once, in its place, and marked with its fate.
+  // Each scene of the story's or the writer's is listed once, in its place, and marked with its fate.
   claim marked_originals(result) == timeline.map(step => (step.original.id, mark_of(step.fate)))
 
   var found = List<Entry>()
@@ -56,6 +66,7 @@ fn entries_of(step: Step) -> List<Entry> {
     scene: step.scene(),
     mark: mark_of(step.fate),
     is_told: not step.told.is_empty(),
+    is_own: step.is_own,
   }
 
   leading_up + [own]
