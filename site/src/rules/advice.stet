@@ -77,13 +77,15 @@ fn own_job(saga: Saga, all: [Entry], at: Int) -> Job {
   }
 
   // The scene that she put it after may not be told, so the last one that is has to be named too.
+  // A new scene that supplies a cause is no landmark, since it may be moved.
+  earlier = all[..at].filter(entry => entry.mark != :new_scene)
   var place: List<Text> = ["It goes in chapter {scene.chapter}"]
-  if all[..at].last_where(entry => entry.is_told) is some(told) {
+  if earlier.last_where(entry => entry.is_told) is some(told) {
     place.push("after “{told.scene.title}”")
   }
 
-  if not all[at - 1].is_told {
-    place.push("where “{all[at - 1].scene.title}” would have been")
+  if earlier.last() is some(picked) and not picked.is_told {
+    place.push("where “{picked.scene.title}” would have been")
   }
 
   details.push("{place.join(", ")}.")

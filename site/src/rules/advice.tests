@@ -124,7 +124,7 @@ test "her scenes are to write as they're now told, and bound where a new scene c
     "- **A lesson.** It has to show this: Nessa learns the Bell's true name. Put it after “The "
       + "handover” (chapter 4), and before “The warning” (chapter 5).",
     "- **The warning.** Who's in it: Orrin and Nessa. It has to show this: Nessa learns who the "
-      + "spy is. It goes in chapter 5, after “A lesson”. Orrin names him.",
+      + "spy is. It goes in chapter 5, after “Pike names a price”. Orrin names him.",
     "  Nessa weeps.",
   ]
   expect text.contains("- Orrin ends up knowing the way through the marsh.\n")
