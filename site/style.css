@@ -7,6 +7,7 @@
   --font-size: 15px;
   --paper: light-dark(#f8f4ec, #191517);
   --sheet: light-dark(#fffdf9, #231e21);
+  --own: light-dark(#6d3bb8, #c7a6ff);
   --lift: 0 1px 2px #3b1d0a10, 0 10px 28px -14px #3b1d0a40;
 }
 
@@ -21,6 +22,7 @@ body, .shell, .shell > header { background: var(--paper); }
 .is-recast { --tone: light-dark(#3c55c4, #9fb0ff); }
 .is-supplied { --tone: light-dark(#08738a, #62cde3); }
 .is-new_scene { --tone: light-dark(#247a35, #79d88a); }
+.is-own, .own.is-as_written { --tone: var(--own); }
 .is-dropped { --tone: light-dark(#b3332b, #ff918a); }
 
 .screen {

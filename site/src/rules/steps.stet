@@ -1,7 +1,7 @@
 // What becomes of each scene, whether it's the story's or the writer's, and which earlier decisions that relies on.
 import ./choices { Choice }
 import ./facts { Fact, SceneId, Topic }
-import ./scenes { Scene, requires, says_something_of }
+import ./scenes { Scene, distinct, requires, says_something_of }
 
 pub type Fate =
   | as_written
@@ -63,6 +63,14 @@ pub fn sources(steps: [Step], topic: Topic) -> List<Int> {
   }
 
   found
+}
+
+// The position of the step to blame for a need that isn't met: the last that decided otherwise, or
+// would have met it. A scene of the writer's that's left out may have done neither.
+pub fn reason(steps: [Step], need: Fact) -> Int? {
+  sources(steps, need.topic()).first_where(
+    at => steps[at].decides(need.topic()) or steps[at].original.results().has(need)
+  )
 }
 
 pub spec fn is_source(steps: [Step], at: Int, topic: Topic) -> Bool {
@@ -140,6 +148,12 @@ pub fn reliance(steps: [Step], scenes: [Scene]) -> List<SceneId> {
   }
 
   ids.keys().sorted()
+}
+
+// The writer's scenes, among these steps, that last decide something that a scene requires.
+pub fn own_providers(before: [Step], scene: Scene) -> List<Step> {
+  deciding = scene.requirements().filter_map(need => sources(before, need.topic()).last())
+  distinct(deciding).sorted().map(at => before[at]).filter(step => step.is_own and not step.told.is_empty())
 }
 
 // The scenes that have this fate in one timeline of a story, and didn't in an earlier one.

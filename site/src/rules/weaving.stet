@@ -69,9 +69,8 @@ pub fn placed(
 
   // Those that would be ahead of the change would get in between, unless they follow it for good.
   if after == changed {
-    others = in_order(saga, others).map(
-      it => if it.position(saga) < first { OwnScene { ..it, after } } else { it }
-    )
+    others = in_order(saga, others)
+      .map(it => if it.position(saga) < first { OwnScene { ..it, after } } else { it })
   }
 
   some([OwnScene { after, scene }] + others)

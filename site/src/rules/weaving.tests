@@ -82,3 +82,13 @@ test "her scene is at risk, in doubt and settled as an original is" {
   expect having(:as_written, what_if).size == 22
   expect having(:in_doubt, reopened(bell, what_if, 31)) == [31]
 }
+
+test "a dropped scene of hers isn't blamed for a doubt that it wouldn't have settled" {
+  var what_if = with_both_scenes()
+  echo = Scene { ..warning, id: 32, needs: [:dead("Orrin")], cast: ["Nessa"] }
+  what_if.own.push(OwnScene { after: 14, scene: echo })
+  followed = follow(bell, answered(bell, what_if, 32, :drop))
+  watch = followed[17]
+  expect watch.original.id == 15 and watch.doubts == [facts.Fact.unaware("Nessa", "who the spy is")]
+  expect steps.reason(followed[..17], watch.doubts[0]).map(at => followed[at].original.id) == 31
+}

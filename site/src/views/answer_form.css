@@ -24,4 +24,3 @@ form { display: grid; grid-template-columns: minmax(0, 1fr); gap: 1rem; max-widt
 
 .verdict { display: flex; flex-wrap: wrap; align-items: center; gap: 0.8rem 1.5rem; }
 .verdict > div { flex: 1 1 16rem; }
-.verdict b { color: var(--tone); }

@@ -5,12 +5,13 @@ import ../rules/bridges { gaps }
 import ../rules/choices { Choice }
 import ../rules/recasting { Swap, workable_recasts }
 import ../rules/saga { Saga }
-import ../rules/steps { Step, newly }
+import ../rules/steps { Step }
 import ../rules/timeline { follow, revised_history }
 import ../rules/what_if { WhatIf }
-import ../rules/wording { listed, quoted, refusal_text }
+import ../rules/wording { refusal_text }
 import ../store
 import ./cause_fields { CauseFields, Pick, causes_for }
+import ./forecast { Forecast }
 import ./recast_fields { RecastFields }
 
 table Remedy | label: Str             | hint: Str                       | tone: Literal {
@@ -21,15 +22,15 @@ table Remedy | label: Str             | hint: Str                       | tone: 
 
 type Verdict = undecided | refused(reason: Text) | accepted(WhatIf)
 
-fn judge(story: Saga, draft: WhatIf, id: Int, choice: Choice?) -> Verdict {
-  updated = answered(story, draft, id, choice else return :undecided) catch refusal {
-    return :refused(refusal_text(story, refusal))
+fn judge(saga: Saga, draft: WhatIf, id: Int, choice: Choice?) -> Verdict {
+  updated = answered(saga, draft, id, choice else return :undecided) catch refusal {
+    return :refused(refusal_text(draft.story(saga), refusal))
   }
 
   :accepted(updated)
 }
 
-pub view AnswerForm(draft: WhatIf, followed: [Step], at: Int, on.done) {
+pub view AnswerForm(story: Saga, draft: WhatIf, followed: [Step], at: Int, on.done) {
   live scene = followed[at].original
   live history = revised_history(store.saga, followed[..at])
   live recasts = workable_recasts(@scene, store.saga.people, @history)
@@ -82,6 +83,7 @@ pub view AnswerForm(draft: WhatIf, followed: [Step], at: Int, on.done) {
     if @remedy == :supply {
       for index, gap in @lacking key index {
         <CauseFields
+          story={story}
           gap={gap}
           before={followed[..at]}
           kept_note={@kept_notes[index]}
@@ -94,24 +96,10 @@ pub view AnswerForm(draft: WhatIf, followed: [Step], at: Int, on.done) {
         match @verdict {
           :undecided => <p class="muted">"Make a choice to see what it would lead to."</p>
           :refused(reason) => <p class="danger">{reason}</p>
-          :accepted(updated) => <Forecast before={followed} after={follow(store.saga, updated)}/>
+          :accepted(updated) => <Forecast story={story} before={followed} after={follow(store.saga, updated)}/>
         }
       </div>
       <button class="primary" disabled={@verdict is not :accepted(_)}>"Settle this scene"</button>
     </div>
   </form>
-}
-
-view Forecast(before: [Step], after: [Step]) {
-  live saved = newly(:as_written, before, after).map(id => quoted(store.saga, id))
-  live doubted = newly(:in_doubt, before, after).map(id => quoted(store.saga, id))
-
-  if not @saved.is_empty() {
-    <p><b class="is-new_scene">"Saves"</b>" {listed(@saved)}."</p>
-  }
-  if @doubted.is_empty() {
-    <p>"Raises no new questions."</p>
-  } else {
-    <p><b class="is-in_doubt">"Puts in doubt"</b>" {listed(@doubted)}."</p>
-  }
 }

@@ -2,10 +2,10 @@
 import ../rules/bridges { Gap }
 import ../rules/choices { Cause, is_motive }
 import ../rules/facts { SceneId }
+import ../rules/saga { Saga }
 import ../rules/scenes { Scene }
 import ../rules/steps { Step }
 import ../rules/wording { as_need }
-import ../store
 
 // `option` is the position of one of the gap's bridges, or one past them for an earlier scene.
 // Until the writer types a note, the field has the one that's kept, which another tab may change.
@@ -31,9 +31,9 @@ pub fn causes_for(lacking: [Gap], picks: [Pick], kept_notes: [Text]) -> List<Cau
   causes
 }
 
-pub view CauseFields(gap: Gap, before: [Step], kept_note: Str, edit pick: Pick) {
+pub view CauseFields(story: Saga, gap: Gap, before: [Step], kept_note: Str, edit pick: Pick) {
   <fieldset class="cause">
-    <legend>"It needed: {as_need(store.saga, gap.need)}"</legend>
+    <legend>"It needed: {as_need(story, gap.need)}"</legend>
     if gap.bridges.is_empty() {
       <p class="danger">"The dead can't learn anything, so no new scene could supply this."</p>
     } else {

@@ -3,19 +3,21 @@ import icons { Icon }
 import ../rules/answering { reopened }
 import ../rules/choices { Choice }
 import ../rules/facts { Fact, SceneId }
-import ../rules/outline { mark_of }
-import ../rules/steps { Step, sources, unsettled_by }
+import ../rules/outline { mark_of, own_label }
+import ../rules/saga { Saga }
+import ../rules/steps { Step, own_providers, reason, unsettled_by }
 import ../rules/timeline { follow, revised_history }
 import ../rules/what_if { WhatIf }
 import ../rules/wording { as_need, as_outcome, choice_text, instead, listed }
 import ../store
 import ./answer_form { AnswerForm }
 
-pub view SceneCard(draft: WhatIf, followed: [Step], at: Int, on.open: SceneId, on.done) {
+pub view SceneCard(story: Saga, draft: WhatIf, followed: [Step], at: Int, on.open: SceneId, on.done) {
   <article class="leaf scene-card is-{mark_of(followed[at].fate).name}">
     step = followed[at]
     <header>
       <p class="kicker">"Chapter {step.original.chapter}"</p>
+      if step.is_own { <span class="mark is-own">{own_label}</span> }
       <span class="mark">{mark_of(step.fate).label}</span>
       if step.fate is not :in_doubt {
         <button class="ghost small" on.click={on.done()}>
@@ -29,11 +31,19 @@ pub view SceneCard(draft: WhatIf, followed: [Step], at: Int, on.open: SceneId, o
         if step.fate is :altered { "In the original: " } {step.scene().summary}
       </p>
     }
-    <Doubts before={followed[..at]} doubts={step.doubts} on.open={on.open(value)}/>
+    <Doubts story={story} before={followed[..at]} doubts={step.doubts} on.open={on.open(value)}/>
     match step.fate {
-      :as_written | :altered => <Particulars step={step}/>
+      :as_written | :altered => {
+        <Particulars story={story} step={step}/>
+        <Links
+          heading="It gets what it needs from"
+          linked={own_providers(followed[..at], step.original)}
+          on.open={on.open(value)}
+        />
+      }
       :in_doubt => <AnswerForm
         key={step.doubts}
+        story={story}
         draft={draft}
         followed={followed}
         at={at}
@@ -45,6 +55,7 @@ pub view SceneCard(draft: WhatIf, followed: [Step], at: Int, on.open: SceneId, o
         on.open={on.open(value)}
       />
       :settled(choice) => <Settled
+        story={story}
         draft={draft}
         followed={followed}
         step={step}
@@ -55,14 +66,14 @@ pub view SceneCard(draft: WhatIf, followed: [Step], at: Int, on.open: SceneId, o
   </article>
 }
 
-view Doubts(before: [Step], doubts: [Fact], on.open: SceneId) {
+view Doubts(story: Saga, before: [Step], doubts: [Fact], on.open: SceneId) {
   live history = revised_history(store.saga, before)
 
   for at, need in doubts key at {
     <dl class="doubt">
-      <div><dt>"It needed"</dt><dd>{as_need(store.saga, need)}</dd></div>
+      <div><dt>"It needed"</dt><dd>{as_need(story, need)}</dd></div>
       <div><dt>"But now"</dt><dd class="instead">{instead(need, @history)}</dd></div>
-      if sources(before, need.topic()).first() is some(source) {
+      if reason(before, need) is some(source) {
         <div>
           <dt>"Because of"</dt>
           <dd><SceneLink step={before[source]} on.open={on.open(value)}/></dd>
@@ -72,7 +83,7 @@ view Doubts(before: [Step], doubts: [Fact], on.open: SceneId) {
   }
 }
 
-view Particulars(step: Step) {
+view Particulars(story: Saga, step: Step) {
   live scene = step.scene()
 
   if step.told.is_empty() {
@@ -87,17 +98,17 @@ view Particulars(step: Step) {
       </div>
       <div>
         <dt>"What it needs"</dt>
-        for at, need in @scene.needs key at { <dd>{as_need(store.saga, need)}</dd> }
+        for at, need in @scene.needs key at { <dd>{as_need(story, need)}</dd> }
         if @scene.needs.is_empty() { <dd>"Nothing more"</dd> }
       </div>
       <div>
         <dt>"What comes of it"</dt>
         for at, outcome in step.original.outcomes key at {
           if not @scene.outcomes.has(outcome) {
-            <dd><del>{as_outcome(store.saga, outcome)}</del></dd>
+            <dd><del>{as_outcome(story, outcome)}</del></dd>
           }
         }
-        for at, outcome in @scene.outcomes key at { <dd>{as_outcome(store.saga, outcome)}</dd> }
+        for at, outcome in @scene.outcomes key at { <dd>{as_outcome(story, outcome)}</dd> }
         if step.original.outcomes.is_empty() and @scene.outcomes.is_empty() {
           <dd>"Only that it happened"</dd>
         }
@@ -106,7 +117,7 @@ view Particulars(step: Step) {
   }
 }
 
-view Settled(draft: WhatIf, followed: [Step], step: Step, choice: Choice, on.open: SceneId) {
+view Settled(story: Saga, draft: WhatIf, followed: [Step], step: Step, choice: Choice, on.open: SceneId) {
   live taken_back = reopened(store.saga, draft, step.original.id)
   live reliant = unsettled_by(step.original.id, followed, follow(store.saga, @taken_back))
 
@@ -117,7 +128,7 @@ view Settled(draft: WhatIf, followed: [Step], step: Step, choice: Choice, on.ope
 
   <div class="answer">
     <h3>"Your answer"</h3>
-    <p>{choice_text(store.saga, choice)}</p>
+    <p>{choice_text(story, choice)}</p>
     for at, bridge in step.bridges() key at {
       <p>
         <span class="mark is-new_scene">"New scene"</span>" "
@@ -150,5 +161,6 @@ view Links(heading: Str, linked: [Step], on.open: SceneId) {
 view SceneLink(step: Step, on.open: SceneId) {
   <button class="link" on.click={on.open(step.original.id)}>{step.scene().title}</button>
   " "
+  if step.is_own { <span class="mark is-own">{own_label}</span>" " }
   <span class="mark is-{mark_of(step.fate).name}">{mark_of(step.fate).label}</span>
 }

@@ -13,9 +13,10 @@ li::before {
   background: var(--tone);
 }
 
-.title { font: 1.05rem/1.35 var(--font-heading); }
+.title { flex: 1; font: 1.05rem/1.35 var(--font-heading); }
 :is(.is-dropped, .is-altered.untold) .title { color: var(--muted-foreground); text-decoration: line-through; }
-.is-new_scene .title { font-style: italic; }
+:is(.is-new_scene, .own) .title { font-style: italic; }
+.own::before { border-radius: 1px; rotate: 45deg; }
 .is-waiting::before, .is-dropped::before { border: 2px solid var(--tone); background: var(--paper); }
 
 button {

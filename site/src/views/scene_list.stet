@@ -1,6 +1,6 @@
 // The revised timeline, chapter by chapter.
 import ../rules/facts { SceneId }
-import ../rules/outline { Entry, chapters }
+import ../rules/outline { Entry, chapters, own_label }
 
 pub view SceneList(all: [Entry], current: SceneId?, on.open: SceneId) {
   <section class="timeline">
@@ -9,13 +9,14 @@ pub view SceneList(all: [Entry], current: SceneId?, on.open: SceneId) {
       <h3 class="kicker">"Chapter {chapter.number}"</h3>
       <ol>
         for at, entry in chapter.entries key at {
-          <li class="is-{entry.mark.name}" class.untold={not entry.is_told}>
+          <li class="is-{entry.mark.name}" class.own={entry.is_own} class.untold={not entry.is_told}>
             <button
               class="plain"
               aria-current={if current == entry.original { "step" }}
               on.click={on.open(entry.original)}
             >
               <span class="title">{entry.scene.title}</span>
+              if entry.is_own { <span class="mark is-own">{own_label}</span> }
               if entry.mark != :as_written { <span class="mark">{entry.mark.label}</span> }
             </button>
           </li>

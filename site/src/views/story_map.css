@@ -71,6 +71,7 @@ figcaption { display: flex; flex-wrap: wrap; align-items: center; gap: 0.5rem 1r
 /* A long story has thousands of cells, mostly scrolled out of view. */
 .long .stop { content-visibility: auto; }
 
+.own::before { content: ""; position: absolute; inset: 0; border: 1px dashed var(--own); border-radius: inherit; }
 .stop:hover, .stop[aria-current] { background: color-mix(in srgb, var(--tone) 15%, transparent); }
 
 /* A cell draws its lifeline in two halves, as it was before the scene and as it is after. */

@@ -1,6 +1,6 @@
 // The story as a chart of lifelines, with arcs to show how a change spreads.
 import ../rules/facts { SceneId }
-import ../rules/outline { Entry, chapters }
+import ../rules/outline { Entry, chapters, own_label }
 import ../rules/storylines { Column, Ripple, Thread, columns, threads }
 import ../store
 
@@ -82,13 +82,19 @@ view Arcs(all: [Entry], arcs: [Ripple], current: SceneId?) {
 
 view Stop(column: Column, is_current: Bool, on.click) {
   live entry = column.entry
+  live name: Text = if @entry.is_own {
+    "{@entry.scene.title} ({own_label.lower_ascii()})"
+  } else {
+    @entry.scene.title
+  }
 
   <button
     class="plain stop is-{@entry.mark.name}"
+    class.own={@entry.is_own}
     class.untold={not @entry.is_told}
-    aria-label="{@entry.scene.title}: {@entry.mark.label}"
+    aria-label="{@name}: {@entry.mark.label}"
     aria-current={if is_current { "step" }}
-    data-tip={@entry.scene.title}
+    data-tip={@name}
     on.click={on.click()}
   >
     for lane, cell in column.cells key lane {

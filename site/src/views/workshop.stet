@@ -36,9 +36,10 @@ view Revision(draft: WhatIf) {
   // The scene that the writer went to. Without one, the page visits the first that's in doubt.
   var opened: SceneId? = none
 
+  live story = draft.story(store.saga)
   live steps = follow(store.saga, draft)
   live all = entries(@steps)
-  live position = if @opened is some(id) and store.saga.position(id) is some(at) {
+  live position = if @opened is some(id) and @story.position(id) is some(at) {
     some(at)
   } else {
     @steps.find_where(step => step.fate is :in_doubt)
@@ -66,7 +67,8 @@ view Revision(draft: WhatIf) {
       <div id="desk-top"></div>
       if @position is some(at) {
         <SceneCard
-          key={at}
+          key={@current}
+          story={@story}
           draft={draft}
           followed={@steps}
           at={at}
@@ -75,6 +77,7 @@ view Revision(draft: WhatIf) {
         />
       } else {
         <AdviceCard
+          story={@story}
           title={question(store.saga, draft.change)}
           followed={@steps}
           on.open={open(value)}
@@ -93,6 +96,10 @@ view Tally(all: [Entry]) {
       if count > 0 {
         <li class="mark is-{mark.name}">"{mark.label} " <b>"{count}"</b></li>
       }
+    }
+    own_count = all.count(entry => entry.is_own)
+    if own_count > 0 {
+      <li class="mark is-own">"Your scenes " <b>"{own_count}"</b></li>
     }
   </ul>
 }

@@ -1,0 +1,18 @@
+// Which scenes an answer, or a scene of the writer's, would save or put in doubt.
+import ../rules/saga { Saga }
+import ../rules/steps { Step, newly }
+import ../rules/wording { listed, quoted }
+
+pub view Forecast(story: Saga, before: [Step], after: [Step]) {
+  live saved = newly(:as_written, before, after).map(id => quoted(story, id))
+  live doubted = newly(:in_doubt, before, after).map(id => quoted(story, id))
+
+  if not @saved.is_empty() {
+    <p><b class="is-new_scene">"Saves"</b>" {listed(@saved)}."</p>
+  }
+  if @doubted.is_empty() {
+    <p>"Raises no new questions."</p>
+  } else {
+    <p><b class="is-in_doubt">"Puts in doubt"</b>" {listed(@doubted)}."</p>
+  }
+}
