@@ -21,16 +21,15 @@ pub type Objection =
 // What saving a scene would lead to. There are no steps if it has no place in a timeline.
 pub data Trial { what_if: WhatIf, id: SceneId, steps: List<Step> = [], objection: Objection? }
 
-// The scenes that one of hers can go straight after.
-pub fn places(saga: Saga, what_if: WhatIf) -> List<Scene> {
-  story = what_if.story(saga)
-  story.scenes[(story.position(what_if.change.scene) else return [])..]
+// The steps that a scene of hers can go straight after.
+pub fn places(timeline: [Step]) -> [Step] {
+  timeline[(timeline.find_where(step => step.fate is :altered) else timeline.size)..]
 }
 
-// The scene that this one of hers comes straight after.
+// The scene that this one comes straight after.
 pub fn place_of(saga: Saga, what_if: WhatIf, id: SceneId) -> SceneId? {
-  all = places(saga, what_if)
-  all.get((try all.find_where(scene => scene.id == id)) - 1)?.id
+  story = what_if.story(saga)
+  story.scenes.get((try story.position(id)) - 1)?.id
 }
 
 pub fn trial(book: Notebook, was: WhatIf, written: Scene, after: SceneId?) -> Trial {

@@ -5,6 +5,7 @@ import ./change { Change, Obstacle }
 import ./choices { Cause, Choice }
 import ./facts { Fact, SceneId, holder_of }
 import ./notebook { Notebook }
+import ./own_edits { Objection }
 import ./recasting { Swap }
 import ./saga { Saga }
 import ./scene_edits { Loss }
@@ -143,6 +144,16 @@ pub fn refusal_text(saga: Saga, refusal: Refusal) -> Text {
     :two_parts(person) => "{person} can't play two parts at once."
     :lacks(need) => "That would need this to be so, and it isn't: {as_need(saga, need)}."
     :unsettled(id) => "That depends on {quoted(saga, id)}, so settle that scene first."
+  }
+}
+
+// `history` is the story up to the scene's place.
+pub fn objection_text(saga: Saga, objection: Objection, history: [Fact]) -> Text {
+  match objection {
+    :not_followed => "While this what-if can't be followed, a scene can only be reworded."
+    :no_place => "Choose the scene that this one goes after."
+    :unsettled(id) => "It relies on {quoted(saga, id)}, which is still open. Settle that first."
+    :lacks(need) => "It can't happen there. It needs: {as_need(saga, need)}. But now: {instead(need, history)}."
   }
 }
 

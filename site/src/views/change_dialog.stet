@@ -41,6 +41,7 @@ pub view ChangeDialog(scene: Scene, on.begin: Change, on.close) {
       </div>
       if @happens {
         <FactSelect
+          story={store.saga}
           label="What comes of it"
           phrasing={:outcome}
           offered={@offered}

@@ -3,21 +3,21 @@ import json
 import text_search
 import widgets/combobox { MultiSelect, Option }
 import ../rules/facts { Fact, latest }
+import ../rules/saga { Saga }
 import ../rules/wording { as_need, as_outcome }
-import ../store
 
 // A large cast has thousands of possible facts, and typing narrows them down.
 const most_offered = 60
 
 pub type Phrasing = need | outcome
 
-pub view FactSelect(label: Str, phrasing: Phrasing, offered: [Fact], edit chosen: List<Fact>) {
+pub view FactSelect(story: Saga, label: Str, phrasing: Phrasing, offered: [Fact], edit chosen: List<Fact>) {
   var search = ""
 
   fn option(fact: Fact) -> Option {
     words = match phrasing {
-      :need => as_need(store.saga, fact)
-      :outcome => as_outcome(store.saga, fact)
+      :need => as_need(story, fact)
+      :outcome => as_outcome(story, fact)
     }
 
     Option { value: json.encode(fact), label: words }

@@ -1,11 +1,84 @@
 import json
 import test_tabs { BrowserTab, css, open_tab }
-import ../helpers { asked, marked, settle, supply, visit_scene }
+import ../helpers {
+  asked, burial, marked, marsh_road, oath, pick, revise, save_the_mentor, settle, stand, supply,
+  visit_scene,
+}
 import ../rules/notebook { Notebook }
 import ../rules/sample { drowned_bell }
 import ../rules/weaving { with_both_scenes }
 
 with test_tabs
+
+const handover = "The handover"
+const warning = "The warning"
+const voice = "A voice in the flame"
+const night_watch = "Calder takes the night watch"
+const price = "Pike names a price"
+const place_field = "It goes straight after"
+const mentor_loses = "“What if Orrin had survived chapter 3?” would lose"
+
+// Leaves the form open.
+fn write(tab: BrowserTab, title: Str, after: Str, cast: [Str], need: Str = "", outcome: Str = "") {
+  visit_scene(tab, after)
+  tab.click("Add a scene after this")
+  tab.type("Title", title)
+  for person in cast { pick(tab, "Who's in it", person) }
+  if not need.is_empty() { pick(tab, "What it needs", need) }
+  if not outcome.is_empty() { pick(tab, "What comes of it", outcome) }
+}
+
+fn write_handover(tab: BrowserTab) {
+  write(
+    tab,
+    handover,
+    burial,
+    ["Orrin", "Nessa"],
+    need: "Orrin has the Tide Lantern",
+    outcome: "Nessa gets the Tide Lantern",
+  )
+}
+
+fn add_warning(tab: BrowserTab) {
+  write(
+    tab,
+    warning,
+    price,
+    ["Orrin", "Nessa"],
+    need: "Orrin knows who the spy is",
+    outcome: "Nessa learns who the spy is",
+  )
+  tab.type("What happens", "Orrin names him.")
+  tab.click("Save")
+}
+
+fn after_the_handover() -> BrowserTab {
+  tab = save_the_mentor()
+  settle(tab, ["Drop it"])
+  write_handover(tab)
+  tab.click("Save")
+  tab
+}
+
+fn drop_scene(tab: BrowserTab, title: Str) {
+  visit_scene(tab, title)
+  settle(tab, ["Drop it"])
+}
+
+fn edit_scene(tab: BrowserTab, title: Str) {
+  visit_scene(tab, title)
+  tab.click("Edit this scene")
+}
+
+fn chapter(tab: BrowserTab, number: Int) -> List<Text> {
+  tab.texts(css(".timeline ol:nth-of-type({number}) .title"))
+}
+
+fn forecast(tab: BrowserTab) -> List<Text> { tab.texts(css(".forecast p")) }
+
+fn question(tab: BrowserTab) -> Text { tab.texts(css("dialog.confirm p")).join("") }
+
+fn has_no_dialog(tab: BrowserTab) -> Bool { tab.count(css("dialog")) == 0 }
 
 test "the timeline and the map mark her scenes, which are named as reasons and can be causes" {
   set_time_limit(120s)
@@ -29,4 +102,89 @@ test "the timeline and the map mark her scenes, which are named as reasons and c
   expect tab.texts(css(".doubt dd")).last() == "The warning Your scene As written"
   tab.click("The warning (your scene): As written")
   expect asked(tab) == "The warning" and tab.is_visible("Orrin names him.")
+}
+
+test "the form shows how things stand and what a scene saves, and it belongs to one what-if" {
+  set_time_limit(180s)
+  tab = save_the_mentor()
+  settle(tab, ["Drop it"])
+  write_handover(tab)
+  expect tab.texts(css(".situation :is(dt, dd)")).chunks(2).map(pair => pair.join(": ")) == [
+    "Dead: Nobody",
+    "Has the Tide Lantern: Orrin",
+    "Has the Vault Key: Bryn",
+    "Has the Queen's Letter: Tobit",
+    "Has the Silver Clapper: Nobody",
+    "Knows who the lost heir is: Orrin and Tobit",
+    "Knows who the spy is: Orrin, Calder and Ysolde",
+    "Knows the Bell's true name: Orrin",
+    "Knows the way through the marsh: Pike",
+  ]
+  expect forecast(tab) == ["Saves “{marsh_road}” and “{night_watch}”.", "Raises no new questions."]
+  tab.click("Save")
+  tab.reload()
+  expect chapter(tab, 4)[..3] == [burial, handover, oath]
+  expect marked(tab, "as_written").has(marsh_road) and marked(tab, "as_written").has(night_watch)
+  expect marked(tab, "in_doubt") == [oath, voice]
+
+  tab.click("The story")
+  expect tab.count(css(".event")) == 24
+  tab.click("What-ifs")
+  tab.click(css(".suggested button", text: "What if Orrin had survived chapter 3?"))
+  expect chapter(tab, 4) == [burial, oath, "Tobit confides in Bryn"]
+}
+
+test "a scene is refused with the reason, and the form keeps what was typed" {
+  set_time_limit(180s)
+  tab = save_the_mentor()
+  write_handover(tab)
+  tab.press_in("Title", "enter")
+  expect forecast(tab) == ["It relies on “{burial}”, which is still open. Settle that first."]
+  expect tab.is_disabled("Save") and tab.value("Title") == handover
+  expect tab.is_visible("This leaves out earlier scenes that are still open.")
+  tab.click("Cancel")
+  settle(tab, ["Drop it"])
+
+  write(tab, "A visit", "Ysolde questions Tobit", ["Tobit"])
+  expect forecast(tab)
+    == ["It can't happen there. It needs: Tobit is alive. But now: Tobit is dead."]
+  expect tab.is_disabled("Save") and tab.texts(css(".situation dd"))[0] == "Tobit"
+  tab.type(place_field, "5. {price}")
+  expect tab.is_enabled("Save") and tab.texts(css(".situation dd"))[0] == "Nobody"
+  pick(tab, "What it needs", "Pike knows who the spy is")
+  expect forecast(tab)
+    == ["It can't happen there. It needs: Pike knows who the spy is. But now: Pike doesn't know."]
+  expect tab.is_disabled("Save")
+
+  offered = tab.texts(css("dialog select option"))
+  expect offered[0] == "3. {stand}" and offered.size == 18
+  tab.click("Cancel")
+  visit_scene(tab, "A signal from the tower")
+  expect not tab.is_visible("Add a scene after this")
+}
+
+test "retitling and moving her scene ask nothing, and deleting it asks and is one Undo" {
+  set_time_limit(180s)
+  tab = after_the_handover()
+  add_warning(tab)
+  expect marked(tab, "in_doubt") == [oath, voice, night_watch]
+  drop_scene(tab, night_watch)
+  edit_scene(tab, warning)
+  tab.type("Title", "A word")
+  tab.click("Save")
+  expect has_no_dialog(tab) and marked(tab, "dropped") == [burial, night_watch]
+
+  for step in ["Edit this scene", "Delete the scene"] { tab.click(step) }
+  expect question(tab) == "{mentor_loses} 1 answer."
+  tab.click("Delete and discard")
+  expect marked(tab, "as_written").has(night_watch) and not chapter(tab, 5).has("A word")
+  tab.click("Undo")
+  expect chapter(tab, 5)[1] == "A word" and marked(tab, "dropped") == [burial, night_watch]
+
+  edit_scene(tab, "A word")
+  expect tab.value(place_field) == "11"
+  tab.type(place_field, "6. {night_watch}")
+  tab.click("Save")
+  expect has_no_dialog(tab) and marked(tab, "as_written").has(night_watch)
+  expect chapter(tab, 6)[1..3] == [night_watch, "A word"]
 }

@@ -20,6 +20,7 @@ dd { margin: 0; }
 .doubt div, .particulars div { display: block; }
 .particulars { grid-template-columns: 1fr 1.5fr 1.5fr; }
 .instead { color: var(--tone); font-weight: 600; }
+footer { margin-bottom: -0.7rem; padding-top: 0.6rem; border-top: 1px solid var(--border); }
 .answer { display: grid; gap: 0.3rem; }
 .links ul { margin: 0; padding: 0; list-style: none; }
 .link { text-align: start; white-space: normal; }

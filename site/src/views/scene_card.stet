@@ -4,6 +4,7 @@ import ../rules/answering { reopened }
 import ../rules/choices { Choice }
 import ../rules/facts { Fact, SceneId }
 import ../rules/outline { mark_of, own_label }
+import ../rules/own_edits { places }
 import ../rules/saga { Saga }
 import ../rules/steps { Step, own_providers, reason, unsettled_by }
 import ../rules/timeline { follow, revised_history }
@@ -11,8 +12,9 @@ import ../rules/what_if { WhatIf }
 import ../rules/wording { as_need, as_outcome, choice_text, instead, listed }
 import ../store
 import ./answer_form { AnswerForm }
+import ./own_scene_dialog { Writing, new_scene_after }
 
-pub view SceneCard(story: Saga, draft: WhatIf, followed: [Step], at: Int, on.open: SceneId, on.done) {
+pub view SceneCard(story: Saga, draft: WhatIf, followed: [Step], at: Int, on.open: SceneId, on.write: Writing, on.done) {
   <article class="leaf scene-card is-{mark_of(followed[at].fate).name}">
     step = followed[at]
     <header>
@@ -62,6 +64,18 @@ pub view SceneCard(story: Saga, draft: WhatIf, followed: [Step], at: Int, on.ope
         choice={choice}
         on.open={on.open(value)}
       />
+    }
+    if not places(followed[..=at]).is_empty() {
+      <footer class="row">
+        if draft.own_scene(step.original.id) is some(scene) {
+          <button class="ghost small" on.click={on.write(Writing { scene })}>
+            <Icon name={icons.pencil}/>"Edit this scene"
+          </button>
+        }
+        <button class="ghost small" on.click={on.write(new_scene_after(step.original.id))}>
+          <Icon name={icons.plus}/>"Add a scene after this"
+        </button>
+      </footer>
     }
   </article>
 }

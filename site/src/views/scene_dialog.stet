@@ -4,27 +4,11 @@ import ../rules/facts { Fact }
 import ../rules/saga { ChapterNumber }
 import ../rules/scene_edits { Loss, SceneEdit, attempt }
 import ../rules/scenes { Scene }
-import ../rules/wording { loss_lines }
 import ../store
+import ./discard_question { may_discard }
 import ./fact_select { FactSelect }
 import ./people_select { PeopleSelect }
 import ./stale_warning { StaleWarning }
-
-fn ask(scene_edit: SceneEdit, lost: [Loss], is_again: Bool) -> Bool {
-  deed = if scene_edit is :delete(_) { "Delete" } else { "Save" }
-  var lines = loss_lines(store.book, lost)
-  if is_again {
-    lines.insert(0, "Another tab has changed the answers since you were asked.")
-  }
-
-  await dialog.confirm(
-    "{deed} this scene, and discard answers?",
-    detail: lines.join("\n\n"),
-    accept: "{deed} and discard",
-    decline: "Go back",
-    is_destructive: true,
-  )
-}
 
 pub view SceneDialog(scene: Scene, on.close) {
   var opened_with = store.saga.scene(scene.id)
@@ -63,7 +47,14 @@ pub view SceneDialog(scene: Scene, on.close) {
           return
         }
         :question(lost) => {
-          if not await ask(scene_edit, lost, is_again: not agreed.is_empty()) { return }
+          if not await may_discard(
+            lost,
+            is_deleting: scene_edit is :delete(_),
+            is_again: not agreed.is_empty(),
+          ) {
+            return
+          }
+
           agreed = lost
         }
       }
@@ -92,12 +83,14 @@ pub view SceneDialog(scene: Scene, on.close) {
       </label>
       <PeopleSelect label="Who's in it" chosen={edit @draft.cast}/>
       <FactSelect
+        story={store.saga}
         label="What it needs"
         phrasing={:need}
         offered={@possible + @causes}
         chosen={edit @draft.needs}
       />
       <FactSelect
+        story={store.saga}
         label="What comes of it"
         phrasing={:outcome}
         offered={@possible}

@@ -19,7 +19,7 @@ li::before {
 .own::before { border-radius: 1px; rotate: 45deg; }
 .is-waiting::before, .is-dropped::before { border: 2px solid var(--tone); background: var(--paper); }
 
-button {
+li button {
   display: flex;
   align-items: baseline;
   justify-content: space-between;
@@ -30,5 +30,5 @@ button {
   text-align: start;
 }
 
-button:hover, button[aria-current] { background: var(--sheet); }
+li button:hover, button[aria-current] { background: var(--sheet); }
 button[aria-current] { box-shadow: inset 0 0 0 1px var(--tone); }

@@ -1,10 +1,14 @@
 // The revised timeline, chapter by chapter.
+import icons { Icon }
 import ../rules/facts { SceneId }
 import ../rules/outline { Entry, chapters, own_label }
 
-pub view SceneList(all: [Entry], current: SceneId?, on.open: SceneId) {
+pub view SceneList(all: [Entry], current: SceneId?, on.open: SceneId, on.add) {
   <section class="timeline">
-    <h2>"The revised timeline"</h2>
+    <div class="row">
+      <h2>"The revised timeline"</h2>
+      <button class="small end" on.click={on.add()}><Icon name={icons.plus}/>"Add a scene"</button>
+    </div>
     for chapter in chapters(all) {
       <h3 class="kicker">"Chapter {chapter.number}"</h3>
       <ol>

@@ -7,11 +7,15 @@ import ../rules/what_if { WhatIf }
 import ../rules/wording { obstacle_text, question }
 import ../store
 import ./advice_card { AdviceCard }
+import ./own_scene_dialog { OwnSceneDialog, Writing, new_scene_after }
 import ./scene_card { SceneCard }
 import ./scene_list { SceneList }
 import ./story_map { StoryMap }
 
 pub view Workshop(id: Int) {
+  // The form is drawn out here so that it stays open if another tab's edit stops the what-if.
+  var writing: Writing? = none
+
   <main class="screen">
     if store.book.what_if(id) is some(draft) {
       <hgroup>
@@ -23,7 +27,10 @@ pub view Workshop(id: Int) {
           "This can't be followed just now. {obstacle_text(store.saga, obstacle)}"
         </p>
       } else {
-        <Revision draft={draft}/>
+        <Revision draft={draft} on.write={@writing = value}/>
+      }
+      if @writing is some(writing) {
+        <OwnSceneDialog draft={draft} writing={writing} on.close={@writing = none}/>
       }
     } else {
       <h1>"That what-if isn't in this notebook"</h1>
@@ -32,7 +39,7 @@ pub view Workshop(id: Int) {
   </main>
 }
 
-view Revision(draft: WhatIf) {
+view Revision(draft: WhatIf, on.write: Writing) {
   // The scene that the writer went to. Without one, the page visits the first that's in doubt.
   var opened: SceneId? = none
 
@@ -73,6 +80,7 @@ view Revision(draft: WhatIf) {
           followed={@steps}
           at={at}
           on.open={open(value)}
+          on.write={on.write(value)}
           on.done={open(none)}
         />
       } else {
@@ -84,7 +92,12 @@ view Revision(draft: WhatIf) {
         />
       }
     </div>
-    <SceneList all={@all} current={@current} on.open={open(value)}/>
+    <SceneList
+      all={@all}
+      current={@current}
+      on.open={open(value)}
+      on.add={on.write(new_scene_after(draft.change.scene))}
+    />
   </div>
 }
 

@@ -1,0 +1,144 @@
+// The form for adding or editing one of the writer's own scenes, which says what would follow.
+import widgets/dialog
+import ../rules/facts { Fact, SceneId }
+import ../rules/own_edits { OwnEdit, attempt_own, place_of, places, trial }
+import ../rules/scene_edits { Loss }
+import ../rules/scenes { Scene }
+import ../rules/timeline { follow, revised_history }
+import ../rules/what_if { WhatIf }
+import ../rules/wording { objection_text }
+import ../store
+import ./discard_question { may_discard }
+import ./fact_select { FactSelect }
+import ./forecast { Forecast }
+import ./people_select { PeopleSelect }
+import ./situation { Situation }
+import ./stale_warning { StaleWarning }
+
+// What the form opens with. A scene that she has already written needs no `after`.
+pub data Writing { scene: Scene, after: SceneId? = none }
+
+pub fn new_scene_after(after: SceneId) -> Writing {
+  Writing { scene: Scene { id: 0, chapter: 0, title: "" }, after }
+}
+
+pub view OwnSceneDialog(draft: WhatIf, writing: Writing, on.close) {
+  var opened_with = draft.own_scene(writing.scene.id)
+  var picked = writing.after
+
+  // The words are kept apart, so that typing them doesn't follow the whole story again.
+  var title = copy writing.scene.title
+  var summary = copy writing.scene.summary
+  var scene = copy writing.scene
+
+  live id = writing.scene.id
+  live story = draft.story(store.saga)
+  live is_followed = draft.change.obstacle(store.saga) is none
+  live followed = follow(store.saga, draft)
+  live after = if @picked is none { place_of(store.saga, draft, @id) } else { @picked }
+  live possible = store.saga.possible_facts(@scene.cast)
+  live causes = @story.scenes.filter(it => it.id != @id).map(it => Fact.happened(it.id))
+
+  live tried = trial(store.book, draft, @scene.with_users_cast(), @picked)
+  live position = @tried.steps.find_where(step => step.original.id == @tried.id)
+  live earlier = @tried.steps[..(@position else 0)].list()
+  live history = revised_history(store.saga, @earlier)
+
+  fn save() {
+    written = Scene { ..@scene, title: @title.trim(), summary: @summary.trim() }
+    await make(:save(written.with_users_cast(), @picked))
+  }
+
+  fn stored() -> Scene? { (try store.book.what_if(draft.id)).own_scene(@id) }
+
+  // Another tab may save while the question is open, so each yes is followed by a fresh attempt.
+  // If that's refused, or the scene itself has changed, the form is left to say so.
+  fn make(own_edit: OwnEdit) {
+    seen = stored()
+    var agreed = List<Loss>()
+    loop {
+      store.catch_up()
+      if stored() != seen { return }
+
+      match attempt_own(store.book, draft.id, own_edit, agreed) catch _ { return } {
+        :made(edited) => {
+          if store.change(book => book = copy edited) { await on.close() }
+          return
+        }
+        :question(lost) => {
+          is_deleting = own_edit is :delete(_)
+          if not await may_discard(lost, is_deleting, is_again: not agreed.is_empty()) { return }
+          agreed = lost
+        }
+      }
+    }
+  }
+
+  // A click outside would lose a half-filled form, so this kind of dialog ignores one.
+  <dialog.AlertDialog class="roomy" aria-label="Your scene" on.close={on.close()}>
+    <form on.submit={await save()}>
+      <h2>
+        if draft.is_own(@id) { "Edit your scene" } else { "A scene of your own" }
+      </h2>
+      <label>"Title" <input autofocus value={edit @title}/></label>
+      <label>"What happens" <textarea value={edit @summary}></textarea></label>
+      if @is_followed {
+        <label>
+          "It goes straight after"
+          <select value={@after} on.change={@picked = value}>
+            if @position is none { <option value="">"Choose a scene…"</option> }
+            for step in places(@followed) if step.original.id != @id key step.original.id {
+              <option value="{step.original.id}">
+                "{step.original.chapter}. {step.scene().title}"
+              </option>
+            }
+          </select>
+        </label>
+      }
+      if @position is not none {
+        <Situation history={@history} is_provisional={@earlier.any(step => step.is_open())}/>
+      }
+      <PeopleSelect label="Who's in it" chosen={edit @scene.cast}/>
+      <FactSelect
+        story={@story}
+        label="What it needs"
+        phrasing={:need}
+        offered={@possible + @causes}
+        chosen={edit @scene.needs}
+      />
+      <FactSelect
+        story={@story}
+        label="What comes of it"
+        phrasing={:outcome}
+        offered={@possible}
+        chosen={edit @scene.outcomes}
+      />
+      <div class="forecast" role="status">
+        if @tried.objection is some(objection) {
+          <p class="danger">{objection_text(@story, objection, @history)}</p>
+          if objection is :lacks(:unclaimed(_)) {
+            <p class="muted">"To hand an object over, add who has it to what the scene needs."</p>
+          }
+        } else if @is_followed {
+          <Forecast
+            story={@story}
+            before={@followed}
+            after={@tried.steps.filter(step => step.original.id != @tried.id)}
+          />
+        }
+      </div>
+      if draft.own_scene(@id) != @opened_with { <StaleWarning/> }
+      <div class="row">
+        if draft.is_own(@id) {
+          <button type="button" class="danger" on.click={await make(:delete(@id))}>
+            "Delete the scene"
+          </button>
+        }
+        <button type="button" class="end" on.click={on.close()}>"Cancel"</button>
+        <button class="primary" disabled={@title.is_blank() or @tried.objection is not none}>
+          "Save"
+        </button>
+      </div>
+    </form>
+  </dialog.AlertDialog>
+}
