@@ -1,8 +1,8 @@
 import json
 import test_tabs { BrowserTab, css, open_tab }
 import ../helpers {
-  asked, burial, marked, marsh_road, oath, pick, revise, save_the_mentor, settle, stand, supply,
-  visit_scene,
+  asked, burial, marked, marsh_road, note_field, oath, pick, revise, save_the_mentor, settle, stand,
+  supply, visit_scene,
 }
 import ../rules/notebook { Notebook }
 import ../rules/sample { drowned_bell }
@@ -187,4 +187,122 @@ test "retitling and moving her scene ask nothing, and deleting it asks and is on
   tab.click("Save")
   expect has_no_dialog(tab) and marked(tab, "as_written").has(night_watch)
   expect chapter(tab, 6)[1..3] == [night_watch, "A word"]
+}
+
+test "her scenes are at risk, in doubt and dropped as originals are, and keep their words" {
+  set_time_limit(180s)
+  tab = after_the_handover()
+  add_warning(tab)
+  drop_scene(tab, night_watch)
+  revise(tab, burial)
+  expect marked(tab, "waiting").has(handover) and marked(tab, "waiting").has(night_watch)
+  expect marked(tab, "as_written").has(warning)
+
+  tab.click(supply)
+  settle(tab, ["Orrin dies after all"])
+  expect marked(tab, "in_doubt") == [handover, warning]
+  settle(tab, ["Drop it", "Drop it"])
+  expect marked(tab, "as_written").size == 22 and marked(tab, "dropped") == [handover, warning]
+  expect tab.texts(css(".to-write button")) == ["Orrin dies after all"]
+  expect tab.texts(css(".to-rework button")) == [stand, burial] and tab.count(css(".to-cut")) == 0
+  visit_scene(tab, warning)
+  expect tab.is_visible("Orrin names him.")
+  tab.click("Revise this answer")
+  expect marked(tab, "in_doubt") == [warning]
+}
+
+test "a scene of hers that's recast is to write as it's now told" {
+  set_time_limit(180s)
+  tab = save_the_mentor()
+  settle(tab, ["Drop it"])
+  write(tab, "Orrin rests", price, ["Orrin"])
+  tab.click("Save")
+  revise(tab, burial)
+  tab.click(supply)
+  settle(tab, ["Orrin dies after all"])
+  tab.click("Recast it")
+  settle(tab, ["Pike takes Orrin's part"])
+  expect tab.texts(css(".to-write button")) == ["Orrin dies after all", "Pike rests"]
+  expect tab.texts(css(".to-write p")).last()
+    == "Who's in it: Pike. It goes in chapter 5, after “{price}”."
+  expect tab.texts(css(".to-rework button")) == [stand, burial]
+}
+
+test "an answer lapses when her scene saves its scene, and returns when hers is deleted" {
+  set_time_limit(180s)
+  gift = "Orrin gives the Tide Lantern to Nessa"
+  tab = save_the_mentor()
+  settle(tab, ["Drop it"])
+  visit_scene(tab, marsh_road)
+  tab.click(supply)
+  tab.type(note_field, "On the ferry.")
+  settle(tab, [gift])
+  write_handover(tab)
+  tab.click("Save")
+  expect has_no_dialog(tab) and marked(tab, "as_written").has(marsh_road)
+  expect marked(tab, "new_scene").is_empty()
+
+  edit_scene(tab, handover)
+  tab.click("Delete the scene")
+  expect has_no_dialog(tab) and marked(tab, "new_scene") == [gift]
+  visit_scene(tab, marsh_road)
+  expect tab.has_text(css(".answer"), "On the ferry.")
+}
+
+test "the advice has her scenes to write, and its loose ends take them into account" {
+  set_time_limit(180s)
+  tab = after_the_handover()
+  visit_scene(tab, oath)
+  for step in [supply, "An earlier scene is reason enough"] { tab.click(step) }
+  tab.type("Earlier scene", handover)
+  tab.click("Settle this scene")
+  drop_scene(tab, voice)
+  expect marked(tab, "in_doubt") == ["Nessa rings the Drowned Bell", "A light for Orrin"]
+  write(
+    tab,
+    "The last lesson",
+    "The eel fleet",
+    ["Orrin", "Nessa"],
+    need: "Orrin knows the Bell's true name",
+    outcome: "Nessa learns the Bell's true name",
+  )
+  tab.click("Save")
+  expect marked(tab, "as_written").has("Nessa rings the Drowned Bell")
+  drop_scene(tab, "A light for Orrin")
+  expect tab.texts(css(".to-write button")) == [handover, "The last lesson"]
+  expect tab.texts(css(".loose-ends li"))[0]
+    == "Orrin lives, but isn't seen after chapter 8. Readers will wonder why."
+  tab.click("Copy the outline")
+  expect (tab.copied() else "").contains(
+    "- **The last lesson.** Who's in it: Orrin and Nessa. It has to show this: Nessa learns the "
+      + "Bell's true name. It goes in chapter 8, after “The eel fleet”.\n"
+  )
+
+  tab.click("Add a scene")
+  tab.type("Title", "The ferry")
+  tab.type(place_field, "9. A crown of salt")
+  pick(tab, "Who's in it", "Orrin")
+  tab.click("Save")
+  expect tab.texts(css(".loose-ends li"))[0] == "Orrin lives to see the end."
+
+  edit_scene(tab, handover)
+  pick(tab, "Who's in it", "Pike")
+  tab.click("Save")
+  expect question(tab) == "{mentor_loses} 3 answers."
+  tab.click("Go back")
+  expect tab.is_visible("Remove: Pike") and marked(tab, "supplied") == [oath]
+  for step in ["Save", "Save and discard"] { tab.click(step) }
+  expect marked(tab, "in_doubt") == [oath, voice]
+}
+
+test "one of her scenes can need another to have happened" {
+  set_time_limit(180s)
+  tab = after_the_handover()
+  write(tab, "Second thoughts", handover, ["Orrin"], need: "“The handover” has happened")
+  tab.click("Save")
+  visit_scene(tab, "Second thoughts")
+  expect tab.texts(css(".particulars dd"))[1] == "“The handover” has happened"
+  edit_scene(tab, handover)
+  tab.type(place_field, "5. {price}")
+  expect forecast(tab) == ["Puts in doubt “Second thoughts”."]
 }
