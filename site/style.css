@@ -81,6 +81,25 @@ hgroup { display: grid; gap: 0.3rem; }
 
 @keyframes arrive { from { opacity: 0.3; translate: 0 6px; } }
 
+.doubt, .particulars {
+  display: grid;
+  grid-template-columns: 1.1fr 1fr 1.5fr;
+  gap: 0.4rem 1rem;
+  margin: 0;
+  padding: 0.65rem 0.9rem;
+  border-radius: 8px;
+  background: color-mix(in srgb, var(--tone) 6%, var(--sheet));
+}
+
+.particulars { grid-template-columns: 1fr 1.5fr 1.5fr; }
+:is(.doubt, .particulars) div { display: block; }
+:is(.doubt, .particulars) dt { color: var(--muted-foreground); font: 600 0.8rem/1.7 var(--font-sans); }
+:is(.doubt, .particulars) dd { margin: 0; }
+
+@media (max-width: 40rem) {
+  .doubt, .particulars { grid-template-columns: 1fr; }
+}
+
 .fields { display: grid; grid-template-columns: repeat(auto-fill, minmax(10rem, 1fr)); gap: 0.7rem; }
 .preview { padding-left: 0.9rem; border-left: 2px solid var(--tone); font: 1.08rem/1.45 var(--font-heading); }
 .cause { display: grid; grid-template-columns: minmax(0, 1fr); gap: 0.5rem; min-width: 0; }

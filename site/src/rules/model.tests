@@ -205,7 +205,7 @@ pub fn Model.running_order(self, story: Saga) -> List<Scene> {
   for original in story.scenes {
     scenes.push(original)
     held.extend(@followers.get(original.id) else [])
-    if original.id == @change.scene { has_changed = true }
+    if original.id == @change.scene or original == story.scenes.last() { has_changed = true }
     if has_changed {
       for scene in held { scenes.push(Scene { ..scene, chapter: original.chapter }) }
       held.clear()

@@ -68,7 +68,7 @@ test "if its original is deleted, her scene follows the one before and stops nee
 test "her scenes outlast every original, and stay in their order" {
   var book = with_own_scenes()
   for id in 1..=24 { book.remove_scene(id) }
-  expect weaving.in_order(book.saga, book.what_ifs[0].own).map(it => it.scene.id) == [30, 31]
+  expect book.what_ifs[0].story(book.saga).scenes.map(scene => scene.id) == [30, 31]
   expect notebook_file.is_well_formed(book)
 }
 

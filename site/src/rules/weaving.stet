@@ -17,20 +17,21 @@ fn OwnScene.position(self, saga: Saga) -> Int {
   if saga.position(@after) is some(at) { at } else { -1 }
 }
 
-pub fn in_order(saga: Saga, own: [OwnScene]) -> List<OwnScene> {
+fn in_order(saga: Saga, own: [OwnScene]) -> List<OwnScene> {
   own.sorted_by(it => it.position(saga))
 }
 
-// The story's scenes with the writer's among them, none of which is ahead of the changed one.
+// The story's scenes with the writer's among them, none of which is ahead of the changed one. If
+// that has been deleted, hers all come last.
 pub fn woven(saga: Saga, changed: SceneId, own: [OwnScene]) -> List<Scene> {
   var all = copy saga.scenes
-  first = saga.position(changed) else return all
+  first = if saga.position(changed) is some(at) { Int(at) } else { saga.scenes.size - 1 }
 
   // Working from the end leaves the positions of the earlier originals as they are.
   ordered = in_order(saga, own)
   for it in reverse ordered {
     at = max(it.position(saga), first)
-    all.insert(at + 1, Scene { ..it.scene, chapter: saga.scenes[at].chapter })
+    all.insert(at + 1, Scene { ..it.scene, chapter: saga.scenes.get(at)?.chapter else 0 })
   }
 
   all

@@ -17,14 +17,29 @@ fn begin(chosen: Change) {
   if store.change(book => book.begin(chosen)) { router.push("/?what_if={store.book.last_id}") }
 }
 
+fn own_scenes(id: Int) -> List<SceneId> {
+  store.catch_up()
+  draft = store.book.what_if(id) else return []
+  draft.own.map(it => it.scene.id)
+}
+
+// It asks again if another tab has added a scene while the question was open.
 fn delete(id: Int) {
-  if await dialog.confirm(
-    "Delete this what-if and its answers?",
-    accept: "Delete",
-    is_destructive: true,
-  ) {
-    _ = store.change(book => book.what_ifs.retain(it => it.id != id))
+  loop {
+    agreed = own_scenes(id)
+    count = agreed.size.with_noun("scene", "scenes")
+    is_wanted = await dialog.confirm(
+      "Delete this what-if and its answers?",
+      detail: if agreed.is_empty() { "" } else { "{count} of your own would go with it." },
+      accept: "Delete",
+      is_destructive: true,
+    )
+
+    if not is_wanted { return }
+    if own_scenes(id).all(scene => agreed.has(scene)) { break }
   }
+
+  _ = store.change(book => book.what_ifs.retain(it => it.id != id))
 }
 
 pub view Home() {
@@ -132,7 +147,7 @@ view Saved(draft: WhatIf) {
   </li>
 }
 
-// A whole timeline in miniature, with a tick for each original scene.
+// A whole timeline in miniature, with a tick for each of the story's scenes and the writer's.
 view Strip(followed: [Step]) {
   <div class="strip" aria-hidden="true">
     for step in followed key step.original.id { <span class="is-{mark_of(step.fate).name}"></span> }

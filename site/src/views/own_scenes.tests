@@ -306,3 +306,69 @@ test "one of her scenes can need another to have happened" {
   tab.type(place_field, "5. {price}")
   expect forecast(tab) == ["Puts in doubt “Second thoughts”."]
 }
+
+test "her scenes follow the story's edits into a copy, and can be read when the change is gone" {
+  set_time_limit(180s)
+  tab = after_the_handover()
+  add_warning(tab)
+  for step in ["The story", "Edit {price}"] { tab.click(step) }
+  tab.type("Chapter", "2")
+  tab.click("Save")
+  tab.back()
+  expect chapter(tab, 3)[1..] == [stand, warning]
+  for step in ["Undo", "The story", "Edit {price}", "Delete the scene"] { tab.click(step) }
+  tab.back()
+  expect chapter(tab, 4)[3..] == ["Tobit confides in Bryn", warning]
+
+  for step in ["The story", "Orrin"] { tab.click(step) }
+  tab.type("Name", "Oswin")
+  for step in ["Save", "Save a copy"] { tab.click(step) }
+  friend = open_tab("/?show=story", browser: "friend")
+  friend.add_file("bell.json", "application/json", tab.downloads()[0].body)
+  friend.type(css("input[type=file]"), "bell.json")
+  for step in ["Replace", "What-ifs", css(".saved a")] { friend.click(step) }
+  expect marked(friend, "in_doubt").has(night_watch)
+  visit_scene(friend, warning)
+  expect friend.is_visible("Oswin names him.") and friend.is_visible("Oswin and Nessa")
+
+  for step in ["The story", "Edit {stand}", "Delete the scene"] { friend.click(step) }
+  expect question(friend) == "“What if Oswin had survived chapter 3?” would lose 1 answer."
+  friend.click("Delete and discard")
+  friend.back()
+  expect friend.has_text(css(".alert"), "can't be followed")
+  expect friend.texts(css(".own-scene :is(h2, p)")) == [handover, warning, "Oswin names him."]
+  expect friend.texts(css(".own-scene dd"))[..3]
+    == ["Oswin and Nessa", "Oswin has the Tide Lantern", "Nessa gets the Tide Lantern"]
+}
+
+test "while a what-if can't be followed, an open form stays open, and can only reword" {
+  set_time_limit(180s)
+  tab = after_the_handover()
+  edit_scene(tab, handover)
+  tab.type("Title", "The gift")
+  pick(tab, "Who's in it", "Pike")
+  other = open_tab("/?show=story")
+  other.click("Edit Bryn opens the vault")
+  other.type("Chapter", "3")
+  other.click("Save")
+  expect forecast(tab) == ["While this what-if can't be followed, a scene can only be reworded."]
+  for step in ["Remove: Pike", "Save"] { tab.click(step) }
+  expect tab.texts(css(".own-scene h2")) == ["The gift"]
+  for step in ["Edit The gift", "Delete the scene"] { tab.click(step) }
+  expect tab.count(css(".own-scene")) == 0
+}
+
+test "deleting a what-if says how many of her scenes would go, and asks again if there are more" {
+  set_time_limit(180s)
+  tab = after_the_handover()
+  other = open_tab(tab.address())
+  for step in ["What-ifs", css(".saved .delete")] { tab.click(step) }
+  expect question(tab) == "1 scene of your own would go with it."
+  add_warning(other)
+  tab.click("Delete")
+  expect question(tab) == "2 scenes of your own would go with it."
+  tab.click("Delete")
+  expect tab.count(css(".saved li")) == 0
+  tab.click("Undo")
+  expect other.count(css(".timeline .own")) == 2
+}

@@ -3,28 +3,10 @@ header .kicker { color: var(--muted-foreground); }
 header button { margin-inline-start: auto; }
 .scene-card h2 { margin-top: -0.6rem; font-size: 1.8rem; }
 .scene-card .summary { margin-top: -0.5rem; font: italic 1.12rem/1.5 var(--font-heading); }
-dt, h3 { color: var(--muted-foreground); font: 600 0.8rem/1.7 var(--font-sans); }
-dd { margin: 0; }
-
-.doubt, .particulars {
-  display: grid;
-  grid-template-columns: 1.1fr 1fr 1.5fr;
-  gap: 0.4rem 1rem;
-  margin: 0;
-  padding: 0.65rem 0.9rem;
-  border-radius: 8px;
-  background: color-mix(in srgb, var(--tone) 6%, var(--sheet));
-}
-
+h3 { color: var(--muted-foreground); font: 600 0.8rem/1.7 var(--font-sans); }
 .doubt + .doubt { margin-top: -0.6rem; }
-.doubt div, .particulars div { display: block; }
-.particulars { grid-template-columns: 1fr 1.5fr 1.5fr; }
 .instead { color: var(--tone); font-weight: 600; }
 footer { margin-bottom: -0.7rem; padding-top: 0.6rem; border-top: 1px solid var(--border); }
 .answer { display: grid; gap: 0.3rem; }
 .links ul { margin: 0; padding: 0; list-style: none; }
 .link { text-align: start; white-space: normal; }
-
-@media (max-width: 40rem) {
-  .doubt, .particulars { grid-template-columns: 1fr; }
-}

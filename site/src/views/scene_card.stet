@@ -9,10 +9,11 @@ import ../rules/saga { Saga }
 import ../rules/steps { Step, own_providers, reason, unsettled_by }
 import ../rules/timeline { follow, revised_history }
 import ../rules/what_if { WhatIf }
-import ../rules/wording { as_need, as_outcome, choice_text, instead, listed }
+import ../rules/wording { as_need, choice_text, instead }
 import ../store
 import ./answer_form { AnswerForm }
 import ./own_scene_dialog { Writing, new_scene_after }
+import ./particulars { Particulars }
 
 pub view SceneCard(story: Saga, draft: WhatIf, followed: [Step], at: Int, on.open: SceneId, on.write: Writing, on.done) {
   <article class="leaf scene-card is-{mark_of(followed[at].fate).name}">
@@ -36,7 +37,11 @@ pub view SceneCard(story: Saga, draft: WhatIf, followed: [Step], at: Int, on.ope
     <Doubts story={story} before={followed[..at]} doubts={step.doubts} on.open={on.open(value)}/>
     match step.fate {
       :as_written | :altered => {
-        <Particulars story={story} step={step}/>
+        if step.told.is_empty() {
+          <p>"In your version, this never happens."</p>
+        } else {
+          <Particulars story={story} scene={step.scene()} original={step.original}/>
+        }
         <Links
           heading="It gets what it needs from"
           linked={own_providers(followed[..at], step.original)}
@@ -93,40 +98,6 @@ view Doubts(story: Saga, before: [Step], doubts: [Fact], on.open: SceneId) {
           <dd><SceneLink step={before[source]} on.open={on.open(value)}/></dd>
         </div>
       }
-    </dl>
-  }
-}
-
-view Particulars(story: Saga, step: Step) {
-  live scene = step.scene()
-
-  if step.told.is_empty() {
-    <p>"In your version, this never happens."</p>
-  } else {
-    <dl class="particulars">
-      <div>
-        <dt>"Who's in it"</dt>
-        <dd>
-          if @scene.cast.is_empty() { "Nobody" } else { {listed(@scene.cast)} }
-        </dd>
-      </div>
-      <div>
-        <dt>"What it needs"</dt>
-        for at, need in @scene.needs key at { <dd>{as_need(story, need)}</dd> }
-        if @scene.needs.is_empty() { <dd>"Nothing more"</dd> }
-      </div>
-      <div>
-        <dt>"What comes of it"</dt>
-        for at, outcome in step.original.outcomes key at {
-          if not @scene.outcomes.has(outcome) {
-            <dd><del>{as_outcome(story, outcome)}</del></dd>
-          }
-        }
-        for at, outcome in @scene.outcomes key at { <dd>{as_outcome(story, outcome)}</dd> }
-        if step.original.outcomes.is_empty() and @scene.outcomes.is_empty() {
-          <dd>"Only that it happened"</dd>
-        }
-      </div>
     </dl>
   }
 }

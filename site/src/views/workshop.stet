@@ -1,6 +1,7 @@
 // The screen on which one what-if is followed through the story.
+import icons { Icon }
 import ../rules/facts { SceneId }
-import ../rules/outline { Entry, Mark, entries }
+import ../rules/outline { Entry, Mark, entries, own_label }
 import ../rules/storylines { ripples, thread_of }
 import ../rules/timeline { follow }
 import ../rules/what_if { WhatIf }
@@ -8,6 +9,7 @@ import ../rules/wording { obstacle_text, question }
 import ../store
 import ./advice_card { AdviceCard }
 import ./own_scene_dialog { OwnSceneDialog, Writing, new_scene_after }
+import ./particulars { Particulars }
 import ./scene_card { SceneCard }
 import ./scene_list { SceneList }
 import ./story_map { StoryMap }
@@ -26,6 +28,7 @@ pub view Workshop(id: Int) {
         <p class="alert warning">
           "This can't be followed just now. {obstacle_text(store.saga, obstacle)}"
         </p>
+        <OwnScenes draft={draft} on.write={@writing = value}/>
       } else {
         <Revision draft={draft} on.write={@writing = value}/>
       }
@@ -37,6 +40,30 @@ pub view Workshop(id: Int) {
       <p><a href="/">"Choose another"</a></p>
     }
   </main>
+}
+
+// The writer's scenes as she wrote them, for when there's no timeline to show them in.
+view OwnScenes(draft: WhatIf, on.write: Writing) {
+  live story = draft.story(store.saga)
+
+  for placed in @story.scenes key placed.id {
+    scene = draft.own_scene(placed.id) else continue
+    <article class="leaf own-scene is-own">
+      <div class="row">
+        <h2>{scene.title}</h2>
+        <span class="mark">{own_label}</span>
+        <button
+          class="ghost icon small end"
+          aria-label="Edit {scene.title}"
+          on.click={on.write(Writing { scene })}
+        >
+          <Icon name={icons.pencil}/>
+        </button>
+      </div>
+      if not scene.summary.is_empty() { <p class="preview">{scene.summary}</p> }
+      <Particulars story={@story} scene={scene} original={scene}/>
+    </article>
+  }
 }
 
 view Revision(draft: WhatIf, on.write: Writing) {
