@@ -78,6 +78,13 @@ pub fn go_forward() {
 }
 
 fn may_overwrite() -> Bool {
+  // What's being saved was worked out from what this tab has shown, and would erase anything newer.
+  shown = copy @book
+  catch_up()
+  if @book != shown {
+    return refuse("Another tab has just changed the notebook, so try again.")
+  }
+
   set_damage_aside()
     or refuse("It would replace a damaged copy. Download that and dismiss its message first.")
 }

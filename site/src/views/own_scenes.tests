@@ -372,3 +372,46 @@ test "deleting a what-if says how many of her scenes would go, and asks again if
   tab.click("Undo")
   expect other.count(css(".timeline .own")) == 2
 }
+
+test "a tab that hasn't yet been told of her new scene doesn't save over it" {
+  set_time_limit(180s)
+  deed = each("Settle this scene", "Undo", "Redo")
+  tab = after_the_handover()
+  later = tab.stored(:local, "notebook") else ""
+  tab.click("Undo")
+  visit_scene(tab, oath)
+  settle(tab, ["Drop it"])
+  for step in ["Undo", "Drop it"] { tab.click(step) }
+  tab.store(:local, "notebook", later, is_heard: false)
+  tab.click(deed)
+  expect tab.stored(:local, "notebook") == later and tab.count(css(".timeline .own")) == 1
+  expect tab.has_text(css(".toast"), "Another tab has just changed the notebook")
+}
+
+test "her scenes stay on the page while the browser has no room to keep them" {
+  set_time_limit(180s)
+  tab = after_the_handover()
+  tab.set_storage_full(true)
+  add_warning(tab)
+  drop_scene(tab, night_watch)
+  expect tab.count(css(".timeline .own")) == 2 and marked(tab, "dropped") == [burial, night_watch]
+}
+
+test "the form warns if another tab has changed or deleted her scene, and can still save it" {
+  set_time_limit(180s)
+  tab = after_the_handover()
+  other = open_tab(tab.address())
+  edit_scene(tab, handover)
+  tab.type("What happens", "At dawn.")
+  add_warning(other)
+  expect tab.count(css("dialog .alert")) == 0
+  edit_scene(other, handover)
+  other.click("Delete the scene")
+  expect tab.has_text(css("dialog .alert"), "Another tab has changed this")
+  expect forecast(tab) == ["Choose the scene that this one goes after."]
+  tab.type(place_field, "4. {burial}")
+  tab.click("Save")
+  expect other.texts(css(".timeline .own .title")) == [handover, warning]
+  visit_scene(other, handover)
+  expect other.is_visible("At dawn.")
+}
