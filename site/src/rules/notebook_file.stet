@@ -7,7 +7,7 @@ import ./names { Kind, name_in, names_in_scene, names_in_what_if, names_of }
 import ./notebook { Notebook }
 import ./saga { Saga, has_distinct_ids }
 import ./scenes { Scene }
-import ./weaving { OwnScene }
+import ./weaving { OwnScene, has_fresh_ids }
 import ./what_if { SceneNeed, WhatIf, keep_notes }
 
 // No real notebook comes near this, and it keeps the count from overflowing.
@@ -67,7 +67,7 @@ fn decoded(text: Str) -> Notebook? {
   book.saga.scenes = book.saga.scenes.map(scene => scene.with_users_cast())
 
   for edit what_if in book.what_ifs {
-    for edit own in what_if.own { own.scene = own.scene.with_users_cast() }
+    what_if.own = what_if.own.map(it => OwnScene { ..it, scene: it.scene.with_users_cast() })
 
     // An older notebook has its notes only in its answers.
     for scene, answer in what_if.answers {
@@ -88,6 +88,9 @@ fn own_ids(what_if: WhatIf) -> List<SceneId> { what_if.own.map(it => it.scene.id
 pub fn is_well_formed(book: Notebook) -> Bool {
   // The proofs about answers take this for granted.
   claim if result { has_distinct_ids(book.saga) }
+  claim if result {
+    every what_if in book.what_ifs { has_fresh_ids(book.saga, what_if.own) }
+  }
 
   claim if result {
     every what_if in book.what_ifs { adds_only_listed_names(what_if, book.saga) }
@@ -149,6 +152,7 @@ fn lists_its_names(saga: Saga, kind: Kind) -> Bool {
 // It needn't fit the story, which may have been edited since. `follow` sees to that.
 fn is_well_formed_what_if(what_if: WhatIf, book: Notebook) -> Bool {
   claim if result { adds_only_listed_names(what_if, book.saga) }
+  claim if result { has_fresh_ids(book.saga, what_if.own) }
 
   if what_if.change.twist is :goes_differently(_, added) and not can_be_outcomes(added) {
     return false

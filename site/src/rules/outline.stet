@@ -33,7 +33,13 @@ pub fn mark_of(fate: Fate) -> Mark {
 pub const own_label = "Your scene"
 
 // For a new scene that supplies a cause, `original` is the scene that it leads up to.
-pub data Entry { original: SceneId, scene: Scene, mark: Mark, is_told: Bool = true, is_own: Bool = false }
+pub data Entry {
+  original: SceneId,
+  scene: Scene,
+  mark: Mark,
+  is_told: Bool = true,
+  is_own: Bool = false,
+}
 
 // What to say of it, which is nothing for an original that stands as written.
 pub fn Entry.labels(self) -> List<Text> {
@@ -47,7 +53,8 @@ pub fn entries(timeline: [Step]) -> List<Entry> {
   // What's shown as told is the revised story, with no scene added, lost or moved.
   claim told_scenes(result) == surviving(timeline)
 
-  // Each scene of the story's or the writer's is listed once, in its place, and marked with its fate.
+  // Each scene of the story's or the writer's is listed once, in its place, and marked with its
+  // fate.
   claim marked_originals(result) == timeline.map(step => (step.original.id, mark_of(step.fate)))
 
   var found = List<Entry>()

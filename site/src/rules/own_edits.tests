@@ -26,7 +26,9 @@ fn refusal(book: Notebook, scene: Scene, after: SceneId?) -> Objection? {
   trial(book, book.what_ifs[0], scene, after).objection
 }
 
-fn order(book: Notebook) -> List<SceneId> { places(follow(book.saga, book.what_ifs[0])).map(step => step.original.id) }
+fn order(book: Notebook) -> List<SceneId> {
+  places(follow(book.saga, book.what_ifs[0])).map(step => step.original.id)
+}
 
 const aside = Scene { id: 0, chapter: 0, title: "An aside" }
 

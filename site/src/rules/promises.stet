@@ -1,4 +1,5 @@
-// The first two rules in SPEC.md, proved of every timeline that `follow` can return.
+// The first two rules in SPEC.md, proved of every timeline that `follow` can return. In each
+// lemma, `story` is the saga with the writer's own scenes in it.
 import ./facts { Fact, Name, Topic, stands }
 import ./promises_about_answers { reliance_looks_back }
 import ./recasting { Swap, stand_in }
@@ -6,16 +7,17 @@ import ./saga { Saga, has_distinct_ids }
 import ./scenes { Scene, can_happen, established, is_sound, requires, told }
 import ./steps { Step }
 import ./timeline { is_timeline, surviving, waits }
+import ./weaving { originals }
 import ./what_if { WhatIf }
 
 // No surviving scene uses a secret before its character learns it, or an object held by someone
 // else. More widely, each has all that it requires.
-pub proof fn surviving_scenes_have_what_they_need(saga: Saga, what_if: WhatIf, steps: [Step]) {
-  require is_timeline(saga, what_if, steps)
+pub proof fn surviving_scenes_have_what_they_need(story: Saga, what_if: WhatIf, steps: [Step]) {
+  require is_timeline(story, what_if, steps)
 
-  claim is_sound(saga.opening, surviving(steps))
+  claim is_sound(story.opening, surviving(steps))
 
-  sound_so_far(saga, what_if, steps, steps.size)
+  sound_so_far(story, what_if, steps, steps.size)
 }
 
 // The same rule from the side of the harm, in terms of nothing but what earlier scenes brought
@@ -32,7 +34,7 @@ pub proof fn nothing_comes_from_nowhere(opening: [Fact], scenes: [Scene], at: In
 // Recasting is no way round the rule: whoever takes a part has the secrets and objects that it
 // used.
 pub proof fn a_stand_in_has_what_the_part_used(
-  saga: Saga,
+  story: Saga,
   what_if: WhatIf,
   steps: [Step],
   at: Int,
@@ -40,28 +42,33 @@ pub proof fn a_stand_in_has_what_the_part_used(
   part: Name,
   thing: Name,
 ) {
-  require is_timeline(saga, what_if, steps) and 0 <= at < steps.size
+  require is_timeline(story, what_if, steps) and 0 <= at < steps.size
   require steps[at].fate == :settled(:recast(swaps))
 
-  spec history = told(saga.opening, surviving(steps[..at]))
+  spec history = told(story.opening, surviving(steps[..at]))
   spec player = stand_in(swaps, part)
-  claim if saga.scenes[at].needs.has(:knows(part, thing)) { stands(history, :knows(player, thing)) }
-  claim if saga.scenes[at].needs.has(:holds(part, thing)) { stands(history, :holds(player, thing)) }
+  claim if story.scenes[at].needs.has(:knows(part, thing)) {
+    stands(history, :knows(player, thing))
+  }
+
+  claim if story.scenes[at].needs.has(:holds(part, thing)) {
+    stands(history, :holds(player, thing))
+  }
 }
 
 // Nor is another cause: once the new scenes are told, the scene has each secret and object it used.
 pub proof fn no_cause_replaces_a_secret_or_an_object(
-  saga: Saga,
+  story: Saga,
   what_if: WhatIf,
   steps: [Step],
   at: Int,
   need: Fact,
 ) {
-  require is_timeline(saga, what_if, steps) and 0 <= at < steps.size
+  require is_timeline(story, what_if, steps) and 0 <= at < steps.size
   require steps[at].fate is :settled(:supply(_))
-  require saga.scenes[at].needs.has(need) and need is :knows(_, _) | :holds(_, _)
+  require story.scenes[at].needs.has(need) and need is :knows(_, _) | :holds(_, _)
 
-  claim stands(told(told(saga.opening, surviving(steps[..at])), steps[at].bridges()), need)
+  claim stands(told(told(story.opening, surviving(steps[..at])), steps[at].bridges()), need)
 }
 
 // Nobody who is dead appears in a scene, learns a secret in it or dies again. Nor do they use or
@@ -115,78 +122,87 @@ pub spec fn undoes(later: Fact, fact: Fact) -> Bool {
   }
 }
 
-// Whether the change, or anything that followed from it, affects a topic at this step.
+// Whether the change, a scene of the writer's, or anything that followed from them, affects a topic
+// at this step.
 pub spec fn touches(step: Step, topic: Topic) -> Bool {
-  step.fate is not :as_written and step.matters_to(topic)
+  (step.is_own or step.fate is not :as_written) and step.matters_to(topic)
 }
 
 // Scenes untouched by the change keep their order and are never asked about.
-pub proof fn untouched_scenes_stand(saga: Saga, what_if: WhatIf, steps: [Step], at: Int) {
-  require is_timeline(saga, what_if, steps) and is_sound(saga.opening, saga.scenes)
-  require has_distinct_ids(saga)
-  require 0 <= at < steps.size and saga.scenes[at].id != what_if.change.scene
+pub proof fn untouched_scenes_stand(story: Saga, what_if: WhatIf, steps: [Step], at: Int) {
+  require is_timeline(story, what_if, steps) and has_distinct_ids(story)
+  require is_sound(story.opening, originals(story.scenes, what_if.own))
+  require 0 <= at < steps.size and story.scenes[at].id != what_if.change.scene
+  require not what_if.is_own(story.scenes[at].id)
   require every fact: Fact {
-    if requires(saga.scenes[at], fact) {
+    if requires(story.scenes[at], fact) {
       every earlier in 0..at { not touches(steps[earlier], fact.topic()) }
     }
   }
 
-  claim steps[at].fate is :as_written and steps[at].told == [saga.scenes[at]]
+  claim steps[at].fate is :as_written and steps[at].told == [story.scenes[at]]
 
+  earlier_originals = originals(story.scenes[..at], what_if.own)
+  prove story.scenes == story.scenes[..at] + [story.scenes[at]] + story.scenes[at + 1..]
+  prove originals(story.scenes, what_if.own)
+    == earlier_originals + [story.scenes[at]] + originals(story.scenes[at + 1..], what_if.own)
+  prove can_happen(told(story.opening, earlier_originals), story.scenes[at])
   prove every fact: Fact {
-    if requires(saga.scenes[at], fact) { stands(told(saga.opening, surviving(steps[..at])), fact) }
+    if requires(story.scenes[at], fact) {
+      stands(told(story.opening, surviving(steps[..at])), fact)
+    }
   } by {
-    untouched_facts_agree(saga, what_if, steps, at, fact)
+    untouched_facts_agree(story, what_if, steps, at, fact)
   }
 
   prove every kept in 0..at {
     every open in 0..at {
       if steps[kept].fate is :as_written and steps[open].is_open() {
-        not steps[kept].relies_on.has(saga.scenes[open].id)
+        not steps[kept].relies_on.has(story.scenes[open].id)
       }
     }
   } by {
-    kept_scenes_rely_on_nothing_open(saga, what_if, steps, kept)
+    kept_scenes_rely_on_nothing_open(story, what_if, steps, kept)
   }
 }
 
 // Any scene but the change waits exactly when it relies on one that's open. Otherwise it's asked
 // about exactly when it lacks something.
 pub proof fn only_endangered_scenes_are_asked_about(
-  saga: Saga,
+  story: Saga,
   what_if: WhatIf,
   steps: [Step],
   at: Int,
 ) {
-  require is_timeline(saga, what_if, steps) and 0 <= at < steps.size
+  require is_timeline(story, what_if, steps) and 0 <= at < steps.size
 
   claim (steps[at].fate is :waiting)
-    == (saga.scenes[at].id != what_if.change.scene and waits(steps[..at], saga.scenes[at]))
+    == (story.scenes[at].id != what_if.change.scene and waits(steps[..at], story.scenes[at]))
   claim (steps[at].fate is :in_doubt | :settled(_))
-    == (saga.scenes[at].id != what_if.change.scene
-      and not waits(steps[..at], saga.scenes[at])
-      and not can_happen(told(saga.opening, surviving(steps[..at])), saga.scenes[at]))
+    == (story.scenes[at].id != what_if.change.scene
+      and not waits(steps[..at], story.scenes[at])
+      and not can_happen(told(story.opening, surviving(steps[..at])), story.scenes[at]))
 }
 
 // No scene waits for ever. The page gives its advice when none is in doubt, and then none is open.
 pub proof fn a_waiting_scene_follows_a_question(
-  saga: Saga,
+  story: Saga,
   what_if: WhatIf,
   steps: [Step],
   at: Int,
 ) {
-  require is_timeline(saga, what_if, steps) and 0 <= at < steps.size and steps[at].fate is :waiting
+  require is_timeline(story, what_if, steps) and 0 <= at < steps.size and steps[at].fate is :waiting
 
   claim any earlier in 0..at { steps[earlier].fate is :in_doubt }
 
   if steps[..at].find_where(step => step.is_open()) is some(open) and steps[open].fate is :waiting {
-    a_waiting_scene_follows_a_question(saga, what_if, steps, open)
+    a_waiting_scene_follows_a_question(story, what_if, steps, open)
   }
 }
 
 // Unless something stands in its way, the change is told as the writer asked.
 pub proof fn the_change_is_told(saga: Saga, what_if: WhatIf, steps: [Step], at: Int) {
-  require is_timeline(saga, what_if, steps) and what_if.change.obstacle(saga) is none
+  require is_timeline(what_if.story(saga), what_if, steps) and what_if.change.obstacle(saga) is none
   require saga.position(what_if.change.scene) is some(changed) and changed == at
 
   claim every earlier in 0..at { steps[earlier].fate is :as_written }
@@ -194,45 +210,47 @@ pub proof fn the_change_is_told(saga: Saga, what_if: WhatIf, steps: [Step], at: 
   claim steps[at].told
     == what_if.change.twist.scenes(saga.scenes[at], saga.history_before(what_if.change.scene))
 
-  the_start_stands(saga, what_if, steps, at)
+  the_start_stands(what_if.story(saga), what_if, steps, at)
 }
 
-proof fn kept_scenes_rely_on_nothing_open(saga: Saga, what_if: WhatIf, steps: [Step], kept: Int) {
-  require is_timeline(saga, what_if, steps) and has_distinct_ids(saga) and 0 <= kept < steps.size
+proof fn kept_scenes_rely_on_nothing_open(story: Saga, what_if: WhatIf, steps: [Step], kept: Int) {
+  require is_timeline(story, what_if, steps) and has_distinct_ids(story) and 0 <= kept < steps.size
 
   claim every open in 0..steps.size {
     if steps[kept].fate is :as_written and steps[open].is_open() {
-      not steps[kept].relies_on.has(saga.scenes[open].id)
+      not steps[kept].relies_on.has(story.scenes[open].id)
     }
   }
 
   prove every later in kept..steps.size {
-    not steps[kept].relies_on.has(saga.scenes[later].id)
+    not steps[kept].relies_on.has(story.scenes[later].id)
   } by {
-    reliance_looks_back(saga, what_if, steps, kept, saga.scenes[later].id)
+    reliance_looks_back(story, what_if, steps, kept, story.scenes[later].id)
   }
 }
 
-proof fn sound_so_far(saga: Saga, what_if: WhatIf, steps: [Step], count: Int) {
-  require is_timeline(saga, what_if, steps) and 0 <= count <= steps.size
+proof fn sound_so_far(story: Saga, what_if: WhatIf, steps: [Step], count: Int) {
+  require is_timeline(story, what_if, steps) and 0 <= count <= steps.size
 
-  claim is_sound(saga.opening, surviving(steps[..count]))
+  claim is_sound(story.opening, surviving(steps[..count]))
 
   if count > 0 {
-    sound_so_far(saga, what_if, steps, count - 1)
-    sound_scenes_join(saga.opening, surviving(steps[..count - 1]), steps[count - 1].told)
+    sound_so_far(story, what_if, steps, count - 1)
+    sound_scenes_join(story.opening, surviving(steps[..count - 1]), steps[count - 1].told)
   }
 }
 
-proof fn the_start_stands(saga: Saga, what_if: WhatIf, steps: [Step], count: Int) {
-  require is_timeline(saga, what_if, steps) and is_sound(saga.opening, saga.scenes)
-  require 0 <= count <= steps.size
-    and every at in 0..count { saga.scenes[at].id != what_if.change.scene }
+proof fn the_start_stands(story: Saga, what_if: WhatIf, steps: [Step], count: Int) {
+  require is_timeline(story, what_if, steps) and 0 <= count <= steps.size
+  require every at in 0..count {
+    story.scenes[at].id != what_if.change.scene
+      and can_happen(told(story.opening, story.scenes[..at]), story.scenes[at])
+  }
 
   claim every at in 0..count { steps[at].fate is :as_written }
-  claim surviving(steps[..count]) == saga.scenes[..count]
+  claim surviving(steps[..count]) == story.scenes[..count]
 
-  if count > 0 { the_start_stands(saga, what_if, steps, count - 1) }
+  if count > 0 { the_start_stands(story, what_if, steps, count - 1) }
 }
 
 proof fn sound_scenes_join(opening: [Fact], first: [Scene], second: [Scene]) {
@@ -261,20 +279,28 @@ proof fn standing_is_last_word(history: [Fact], fact: Fact) {
   }
 }
 
-proof fn untouched_facts_agree(saga: Saga, what_if: WhatIf, steps: [Step], count: Int, fact: Fact) {
-  require is_timeline(saga, what_if, steps) and 0 <= count <= steps.size
+proof fn untouched_facts_agree(
+  story: Saga,
+  what_if: WhatIf,
+  steps: [Step],
+  count: Int,
+  fact: Fact,
+) {
+  require is_timeline(story, what_if, steps) and 0 <= count <= steps.size
   require every at in 0..count { not touches(steps[at], fact.topic()) }
 
-  claim stands(told(saga.opening, surviving(steps[..count])), fact)
-    == stands(told(saga.opening, saga.scenes[..count]), fact)
+  claim stands(told(story.opening, surviving(steps[..count])), fact)
+    == stands(told(story.opening, originals(story.scenes[..count], what_if.own)), fact)
 
   if count == 0 { return }
-  untouched_facts_agree(saga, what_if, steps, count - 1, fact)
+  untouched_facts_agree(story, what_if, steps, count - 1, fact)
   step = steps[count - 1]
-  revised = told(saga.opening, surviving(steps[..count - 1]))
-  original = told(saga.opening, saga.scenes[..count - 1])
-  prove told(saga.opening, surviving(steps[..count])) == told(revised, step.told)
-  if step.fate is :as_written {
+  revised = told(story.opening, surviving(steps[..count - 1]))
+  original = told(story.opening, originals(story.scenes[..count - 1], what_if.own))
+  prove told(story.opening, surviving(steps[..count])) == told(revised, step.told)
+  if step.is_own {
+    other_scenes_change_nothing(revised, step.told, fact)
+  } else if step.fate is :as_written {
     same_ending_agrees(revised, original, established(step.original), fact)
   } else {
     other_scenes_change_nothing(revised, step.told, fact)

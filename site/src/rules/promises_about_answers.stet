@@ -1,5 +1,6 @@
 // The third rule in SPEC.md, and what else is so after `answered` or `reopened`. In each lemma,
-// `steps` is the timeline before the call, and `revised_steps` is the one after it.
+// `steps` is the timeline before the call, and `revised_steps` is the one after it. `story` is
+// the saga with the writer's own scenes in it, which those calls leave as they are.
 import ./answering { has_answer, is_acceptable, is_revision }
 import ./choices { Choice }
 import ./facts { Fact, SceneId }
@@ -12,14 +13,14 @@ import ./what_if { WhatIf, is_revised }
 // Revising an answer reopens every scene that relied on it. The page revises one only by
 // `reopened` or `answered`, and both claim `is_revised`, as a part of `is_revision`.
 pub proof fn revising_reopens(
-  saga: Saga,
+  story: Saga,
   what_if: WhatIf,
   steps: [Step],
   revised: WhatIf,
   revised_steps: [Step],
   scene: SceneId,
 ) {
-  require is_timeline(saga, what_if, steps) and is_timeline(saga, revised, revised_steps)
+  require is_timeline(story, what_if, steps) and is_timeline(story, revised, revised_steps)
   require is_revised(revised, steps, scene)
 
   claim every at in 0..steps.size {
@@ -32,30 +33,30 @@ pub proof fn revising_reopens(
 // Nor does a scene stand as written on the strength of a question that's open, as one is once its
 // answer has been taken back. Whatever relies on it waits for the new answer.
 pub proof fn nothing_stands_on_an_open_question(
-  saga: Saga,
+  story: Saga,
   what_if: WhatIf,
   steps: [Step],
   at: Int,
   open: Int,
 ) {
-  require is_timeline(saga, what_if, steps) and 0 <= open < at < steps.size
-  require steps[open].is_open() and steps[at].relies_on.has(saga.scenes[open].id)
+  require is_timeline(story, what_if, steps) and 0 <= open < at < steps.size
+  require steps[open].is_open() and steps[at].relies_on.has(story.scenes[open].id)
 
   claim steps[at].fate is :waiting | :altered
 }
 
 // The same rule from the side of the harm: if a scene got something from what a decision put in the
-// story, or from a scene that relied on the decision, then it counts as relying on it.
+// story, from a scene of the writer's, or from one that relied on either, then it relies on that.
 pub proof fn a_scene_relies_on_its_provider(
-  saga: Saga,
+  story: Saga,
   what_if: WhatIf,
   steps: [Step],
   at: Int,
   provider: Int,
   need: Fact,
 ) {
-  require is_timeline(saga, what_if, steps) and 0 <= provider < at < steps.size
-  require saga.scenes[at].needs.has(need)
+  require is_timeline(story, what_if, steps) and 0 <= provider < at < steps.size
+  require story.scenes[at].needs.has(need)
     or (steps[at].fate is :settled(_) and any scene in steps[at].told { scene.needs.has(need) })
   require any scene in steps[provider].told { established(scene).has(need) }
   require every since in provider + 1..at {
@@ -64,7 +65,8 @@ pub proof fn a_scene_relies_on_its_provider(
     }
   }
 
-  claim steps[provider].fate is :as_written or steps[at].relies_on.has(saga.scenes[provider].id)
+  claim (steps[provider].fate is :as_written and not what_if.is_own(story.scenes[provider].id))
+    or steps[at].relies_on.has(story.scenes[provider].id)
   claim every id in steps[provider].relies_on { steps[at].relies_on.has(id) }
 
   (before, step) = (steps[..at], steps[at])
@@ -78,7 +80,7 @@ pub proof fn a_scene_relies_on_its_provider(
 
 // An answer that `answered` accepts settles its scene as the writer chose.
 pub proof fn an_answer_settles_its_scene(
-  saga: Saga,
+  story: Saga,
   what_if: WhatIf,
   steps: [Step],
   revised: WhatIf,
@@ -86,116 +88,117 @@ pub proof fn an_answer_settles_its_scene(
   at: Int,
   choice: Choice,
 ) {
-  require is_timeline(saga, what_if, steps) and is_timeline(saga, revised, revised_steps)
-  require has_distinct_ids(saga) and 0 <= at < steps.size
-  require is_acceptable(saga, steps, saga.scenes[at].id, choice)
-  require has_answer(saga, steps, revised, saga.scenes[at].id, choice)
-  require is_revision(saga, what_if, steps, revised, saga.scenes[at].id)
+  require is_timeline(story, what_if, steps) and is_timeline(story, revised, revised_steps)
+  require has_distinct_ids(story) and 0 <= at < steps.size
+  require is_acceptable(story, steps, story.scenes[at].id, choice)
+  require has_answer(story, steps, revised, story.scenes[at].id, choice)
+  require is_revision(story, what_if, steps, revised, story.scenes[at].id)
 
   claim revised_steps[at].fate == :settled(choice)
 
-  revising_leaves_earlier_scenes_alone(saga, what_if, steps, revised, revised_steps, at)
+  revising_leaves_earlier_scenes_alone(story, what_if, steps, revised, revised_steps, at)
 }
 
 // Once `reopened` has taken an answer back, its scene is asked about again.
 pub proof fn a_reopened_scene_is_asked_about(
-  saga: Saga,
+  story: Saga,
   what_if: WhatIf,
   steps: [Step],
   revised: WhatIf,
   revised_steps: [Step],
   at: Int,
 ) {
-  require is_timeline(saga, what_if, steps) and is_timeline(saga, revised, revised_steps)
-  require has_distinct_ids(saga) and 0 <= at < steps.size and steps[at].fate is :settled(_)
-  require is_revision(saga, what_if, steps, revised, saga.scenes[at].id)
-  require not revised.answers.has(saga.scenes[at].id)
+  require is_timeline(story, what_if, steps) and is_timeline(story, revised, revised_steps)
+  require has_distinct_ids(story) and 0 <= at < steps.size and steps[at].fate is :settled(_)
+  require is_revision(story, what_if, steps, revised, story.scenes[at].id)
+  require not revised.answers.has(story.scenes[at].id)
 
   claim revised_steps[at].fate is :in_doubt
 
-  revising_leaves_earlier_scenes_alone(saga, what_if, steps, revised, revised_steps, at)
+  revising_leaves_earlier_scenes_alone(story, what_if, steps, revised, revised_steps, at)
 }
 
 pub proof fn revising_leaves_earlier_scenes_alone(
-  saga: Saga,
+  story: Saga,
   what_if: WhatIf,
   steps: [Step],
   revised: WhatIf,
   revised_steps: [Step],
   at: Int,
 ) {
-  require is_timeline(saga, what_if, steps) and is_timeline(saga, revised, revised_steps)
-  require has_distinct_ids(saga) and 0 <= at < steps.size
-  require is_revision(saga, what_if, steps, revised, saga.scenes[at].id)
+  require is_timeline(story, what_if, steps) and is_timeline(story, revised, revised_steps)
+  require has_distinct_ids(story) and 0 <= at < steps.size
+  require is_revision(story, what_if, steps, revised, story.scenes[at].id)
 
   claim revised_steps[..at] == steps[..at]
 
-  prove every earlier in 0..at { not steps[earlier].relies_on.has(saga.scenes[at].id) } by {
-    reliance_looks_back(saga, what_if, steps, earlier, saga.scenes[at].id)
+  prove every earlier in 0..at { not steps[earlier].relies_on.has(story.scenes[at].id) } by {
+    reliance_looks_back(story, what_if, steps, earlier, story.scenes[at].id)
   }
 
-  same_answers_agree(saga, what_if, steps, revised, revised_steps, at)
+  same_answers_agree(story, what_if, steps, revised, revised_steps, at)
 }
 
-// What becomes of each scene depends on the change and the answers alone, and so on no kept note.
+// What becomes of each scene depends on no kept note.
 pub proof fn kept_notes_decide_nothing(
-  saga: Saga,
+  story: Saga,
   what_if: WhatIf,
   steps: [Step],
   other: WhatIf,
   other_steps: [Step],
 ) {
-  require is_timeline(saga, what_if, steps) and is_timeline(saga, other, other_steps)
+  require is_timeline(story, what_if, steps) and is_timeline(story, other, other_steps)
   require identical(other, WhatIf { ..what_if, notes: other.notes })
 
   claim other_steps == steps
 
-  same_answers_agree(saga, what_if, steps, other, other_steps, steps.size)
+  same_answers_agree(story, what_if, steps, other, other_steps, steps.size)
 }
 
 pub proof fn reliance_looks_back(
-  saga: Saga,
+  story: Saga,
   what_if: WhatIf,
   steps: [Step],
   count: Int,
   id: SceneId,
 ) {
-  require is_timeline(saga, what_if, steps) and 0 <= count < steps.size
-  require every at in 0..count { saga.scenes[at].id != id }
+  require is_timeline(story, what_if, steps) and 0 <= count < steps.size
+  require every at in 0..count { story.scenes[at].id != id }
 
   claim every at in 0..=count { not steps[at].relies_on.has(id) }
 
-  if count > 0 { reliance_looks_back(saga, what_if, steps, count - 1, id) }
+  if count > 0 { reliance_looks_back(story, what_if, steps, count - 1, id) }
 }
 
 // For this step, the second what-if has the first one's answer, or none if that isn't in force.
 spec fn is_answered_alike(first: WhatIf, second: WhatIf, step: Step) -> Bool {
   answer = second.answers.get(step.original.id)
   first.change == second.change
+    and first.is_own(step.original.id) == second.is_own(step.original.id)
     and (answer == first.answers.get(step.original.id)
       or (answer is none and step.fate is not :settled(_)))
 }
 
 proof fn same_answers_agree(
-  saga: Saga,
+  story: Saga,
   what_if: WhatIf,
   steps: [Step],
   other: WhatIf,
   other_steps: [Step],
   count: Int,
 ) {
-  require is_timeline(saga, what_if, steps) and is_timeline(saga, other, other_steps)
+  require is_timeline(story, what_if, steps) and is_timeline(story, other, other_steps)
   require 0 <= count <= steps.size
     and every at in 0..count { is_answered_alike(what_if, other, steps[at]) }
 
   claim other_steps[..count] == steps[..count]
 
   if count == 0 { return }
-  same_answers_agree(saga, what_if, steps, other, other_steps, count - 1)
+  same_answers_agree(story, what_if, steps, other, other_steps, count - 1)
   before = steps[..count - 1]
   one_step_is_due(
     before,
-    told(saga.opening, surviving(before)),
+    told(story.opening, surviving(before)),
     what_if,
     steps[count - 1],
     other,

@@ -1,4 +1,5 @@
-// What becomes of each scene, whether it's the story's or the writer's, and which earlier decisions that relies on.
+// What becomes of each scene, whether it's the story's or the writer's, and which earlier decisions
+// that relies on.
 import ./choices { Choice }
 import ./facts { Fact, SceneId, Topic }
 import ./scenes { Scene, distinct, requires, says_something_of }
@@ -68,9 +69,8 @@ pub fn sources(steps: [Step], topic: Topic) -> List<Int> {
 // The position of the step to blame for a need that isn't met: the last that decided otherwise, or
 // would have met it. A scene of the writer's that's left out may have done neither.
 pub fn reason(steps: [Step], need: Fact) -> Int? {
-  sources(steps, need.topic()).first_where(
-    at => steps[at].decides(need.topic()) or steps[at].original.results().has(need)
-  )
+  sources(steps, need.topic())
+    .first_where(at => steps[at].decides(need.topic()) or steps[at].original.results().has(need))
 }
 
 pub spec fn is_source(steps: [Step], at: Int, topic: Topic) -> Bool {
@@ -84,7 +84,8 @@ pub spec fn is_behind(steps: [Step], topic: Topic, decided: SceneId) -> Bool {
   any at in 0..steps.size {
     is_source(steps, at, topic)
       and (steps[at].relies_on.has(decided)
-        or (steps[at].original.id == decided and (steps[at].is_own or steps[at].fate is not :as_written)))
+        or (steps[at].original.id == decided
+          and (steps[at].is_own or steps[at].fate is not :as_written)))
   }
 }
 
@@ -153,7 +154,10 @@ pub fn reliance(steps: [Step], scenes: [Scene]) -> List<SceneId> {
 // The writer's scenes, among these steps, that last decide something that a scene requires.
 pub fn own_providers(before: [Step], scene: Scene) -> List<Step> {
   deciding = scene.requirements().filter_map(need => sources(before, need.topic()).last())
-  distinct(deciding).sorted().map(at => before[at]).filter(step => step.is_own and not step.told.is_empty())
+  distinct(deciding)
+    .sorted()
+    .map(at => before[at])
+    .filter(step => step.is_own and not step.told.is_empty())
 }
 
 // The scenes that have this fate in one timeline of a story, and didn't in an earlier one.

@@ -62,9 +62,7 @@ pub fn ripples(timeline: [Step]) -> List<Ripple> {
   for at, step in timeline {
     to = (column_of.last() else -1) + 1 + step.bridges().size
     column_of.push(to)
-    for source in distinct(
-      step.doubts.filter_map(need => reason(timeline[..at], need))
-    ) {
+    for source in distinct(step.doubts.filter_map(need => reason(timeline[..at], need))) {
       found.push(Ripple { from: column_of[source], to, mark: mark_of(step.fate) })
     }
   }

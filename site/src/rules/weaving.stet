@@ -1,7 +1,7 @@
 // Where the scenes that a writer invents go among the original story's.
 import json { Json }
 import ./facts { SceneId }
-import ./saga { Saga }
+import ./saga { Saga, has_distinct_ids }
 import ./scenes { Scene }
 
 // `after` is the original that it moves with. Those that share one are told in the order that
@@ -18,18 +18,55 @@ fn OwnScene.position(self, saga: Saga) -> Int {
 }
 
 fn in_order(saga: Saga, own: [OwnScene]) -> List<OwnScene> {
+  claim result.size == own.size and every it: OwnScene { result.has(it) == own.has(it) }
+  claim if has_fresh_ids(saga, own) { has_fresh_ids(saga, result) }
+
   own.sorted_by(it => it.position(saga))
+}
+
+// Each of the writer's scenes has an id that no other has, whether it's hers or the story's.
+pub spec fn has_fresh_ids(saga: Saga, own: [OwnScene]) -> Bool {
+  (every scene in saga.scenes { not has_scene(own, scene.id) }) and every later in 0..own.size {
+    every earlier in 0..later { own[earlier].scene.id != own[later].scene.id }
+  }
+}
+
+pub spec fn originals(scenes: [Scene], own: [OwnScene]) -> [Scene] {
+  scenes.filter(scene => not has_scene(own, scene.id))
+}
+
+spec fn is_among(written: Scene, scenes: [Scene]) -> Bool {
+  any scene in scenes { scene == Scene { ..written, chapter: scene.chapter } }
 }
 
 // The story's scenes with the writer's among them, none of which is ahead of the changed one. If
 // that has been deleted, hers all come last.
 pub fn woven(saga: Saga, changed: SceneId, own: [OwnScene]) -> List<Scene> {
+  claim if has_fresh_ids(saga, own) { originals(result, own) == saga.scenes }
+  claim if has_fresh_ids(saga, own) and has_distinct_ids(saga) {
+    has_distinct_ids(Saga { ..saga, scenes: result })
+  }
+
+  claim result.size == saga.scenes.size + own.size
+  claim every it in own { is_among(it.scene, result) }
+
+  claim if saga.position(changed) is some(at) { result[..=at] == saga.scenes[..=at] }
+
   var all = copy saga.scenes
   first = if saga.position(changed) is some(at) { Int(at) } else { saga.scenes.size - 1 }
 
   // Working from the end leaves the positions of the earlier originals as they are.
   ordered = in_order(saga, own)
-  for it in reverse ordered {
+  for index, it in reverse ordered {
+    invariant every done in ordered[index..] { is_among(done.scene, all) }
+    invariant every scene in all {
+      saga.scenes.has(scene) or has_scene(ordered[index..], scene.id)
+    }
+
+    invariant if has_fresh_ids(saga, own) and has_distinct_ids(saga) {
+      has_distinct_ids(Saga { ..saga, scenes: all })
+    }
+
     at = max(it.position(saga), first)
     all.insert(at + 1, Scene { ..it.scene, chapter: saga.scenes.get(at)?.chapter else 0 })
   }

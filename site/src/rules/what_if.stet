@@ -137,7 +137,8 @@ pub fn WhatIf.forget_answers(edit self, scene: SceneId) {
   @answers.retain((id, answer) => id != scene and not answer.relied_on.has(scene))
 }
 
-// Removes all that refers to a scene that's being deleted, whether it's the story's or the writer's.
+// Removes all that refers to a scene that's being deleted, whether it's the story's or the
+// writer's.
 pub fn WhatIf.forget_scene(edit self, id: SceneId) {
   @forget_answers(id)
   @notes.retain((place, _) => place.scene != id)

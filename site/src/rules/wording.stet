@@ -153,7 +153,8 @@ pub fn objection_text(saga: Saga, objection: Objection, history: [Fact]) -> Text
     :not_followed => "While this what-if can't be followed, a scene can only be reworded."
     :no_place => "Choose the scene that this one goes after."
     :unsettled(id) => "It relies on {quoted(saga, id)}, which is still open. Settle that first."
-    :lacks(need) => "It can't happen there. It needs: {as_need(saga, need)}. But now: {instead(need, history)}."
+    :lacks(need) =>
+      "It can't happen there. It needs: {as_need(saga, need)}. But now: {instead(need, history)}."
   }
 }
 

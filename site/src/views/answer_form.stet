@@ -96,7 +96,11 @@ pub view AnswerForm(story: Saga, draft: WhatIf, followed: [Step], at: Int, on.do
         match @verdict {
           :undecided => <p class="muted">"Make a choice to see what it would lead to."</p>
           :refused(reason) => <p class="danger">{reason}</p>
-          :accepted(updated) => <Forecast story={story} before={followed} after={follow(store.saga, updated)}/>
+          :accepted(updated) => <Forecast
+            story={story}
+            before={followed}
+            after={follow(store.saga, updated)}
+          />
         }
       </div>
       <button class="primary" disabled={@verdict is not :accepted(_)}>"Settle this scene"</button>

@@ -11,7 +11,13 @@ const most_offered = 60
 
 pub type Phrasing = need | outcome
 
-pub view FactSelect(story: Saga, label: Str, phrasing: Phrasing, offered: [Fact], edit chosen: List<Fact>) {
+pub view FactSelect(
+  story: Saga,
+  label: Str,
+  phrasing: Phrasing,
+  offered: [Fact],
+  edit chosen: List<Fact>,
+) {
   var search = ""
 
   fn option(fact: Fact) -> Option {

@@ -15,7 +15,15 @@ import ./answer_form { AnswerForm }
 import ./own_scene_dialog { Writing, new_scene_after }
 import ./particulars { Particulars }
 
-pub view SceneCard(story: Saga, draft: WhatIf, followed: [Step], at: Int, on.open: SceneId, on.write: Writing, on.done) {
+pub view SceneCard(
+  story: Saga,
+  draft: WhatIf,
+  followed: [Step],
+  at: Int,
+  on.open: SceneId,
+  on.write: Writing,
+  on.done,
+) {
   <article class="leaf scene-card is-{mark_of(followed[at].fate).name}">
     step = followed[at]
     <header>
@@ -102,7 +110,14 @@ view Doubts(story: Saga, before: [Step], doubts: [Fact], on.open: SceneId) {
   }
 }
 
-view Settled(story: Saga, draft: WhatIf, followed: [Step], step: Step, choice: Choice, on.open: SceneId) {
+view Settled(
+  story: Saga,
+  draft: WhatIf,
+  followed: [Step],
+  step: Step,
+  choice: Choice,
+  on.open: SceneId,
+) {
   live taken_back = reopened(store.saga, draft, step.original.id)
   live reliant = unsettled_by(step.original.id, followed, follow(store.saga, @taken_back))
 

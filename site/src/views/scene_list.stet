@@ -13,7 +13,11 @@ pub view SceneList(all: [Entry], current: SceneId?, on.open: SceneId, on.add) {
       <h3 class="kicker">"Chapter {chapter.number}"</h3>
       <ol>
         for at, entry in chapter.entries key at {
-          <li class="is-{entry.mark.name}" class.own={entry.is_own} class.untold={not entry.is_told}>
+          <li
+            class="is-{entry.mark.name}"
+            class.own={entry.is_own}
+            class.untold={not entry.is_told}
+          >
             <button
               class="plain"
               aria-current={if current == entry.original { "step" }}

@@ -22,6 +22,8 @@ pub view Situation(history: [Fact], is_provisional: Bool) {
         <dd>{everyone(person => is_true(history, :knows(person, secret)))}</dd>
       }
     </dl>
-    if is_provisional { <small class="muted">"This leaves out earlier scenes that are still open."</small> }
+    if is_provisional {
+      <small class="muted">"This leaves out earlier scenes that are still open."</small>
+    }
   </section>
 }
