@@ -4,7 +4,7 @@ import ./change { Change }
 import ./facts { Fact, Name, SceneId }
 import ./saga { Saga }
 import ./scenes { Scene }
-import ./weaving { rehomed }
+import ./weaving { lists, rehomed }
 import ./what_if { SceneNeed, WhatIf }
 
 pub data Notebook {
@@ -53,7 +53,7 @@ pub fn Notebook.replace_scene(edit self, scene: Scene) {
   }
 
   claim if (old @saga).scene(scene.id) is none { identical(@what_ifs, old @what_ifs) }
-  claim keeps_notes(old @what_ifs, @what_ifs)
+  claim keeps_notes_and_scenes(old @what_ifs, @what_ifs)
 
   at = @saga.position(scene.id) else return @add_scene(scene)
   previous = replace(edit @saga.scenes[at], scene)
@@ -82,6 +82,10 @@ pub fn Notebook.remove_scene(edit self, id: SceneId) {
     }
   }
 
+  claim every at, draft in old @what_ifs {
+    every it in draft.own { lists(@what_ifs[at].own, it.scene.without_cause(id)) }
+  }
+
   for edit draft in @what_ifs {
     draft.own = rehomed(@saga, draft.own, id)
     draft.forget_scene(id)
@@ -106,8 +110,10 @@ spec fn keeps_the_rest(was: [WhatIf], now: [WhatIf], scene: SceneId) -> Bool {
   }
 }
 
-spec fn keeps_notes(was: [WhatIf], now: [WhatIf]) -> Bool {
-  now.size == was.size and every at, draft in was { identical(now[at].notes, draft.notes) }
+spec fn keeps_notes_and_scenes(was: [WhatIf], now: [WhatIf]) -> Bool {
+  now.size == was.size and every at, draft in was {
+    identical(now[at].notes, draft.notes) and now[at].own == draft.own
+  }
 }
 
 // No answer is about this scene, or was given in reliance on it.
@@ -119,7 +125,7 @@ spec fn has_forgotten(what_ifs: [WhatIf], scene: SceneId) -> Bool {
 
 fn Notebook.forget_answers(edit self, scene: SceneId) {
   claim has_forgotten(@what_ifs, scene) and keeps_the_rest(old @what_ifs, @what_ifs, scene)
-  claim keeps_notes(old @what_ifs, @what_ifs)
+  claim keeps_notes_and_scenes(old @what_ifs, @what_ifs)
 
   for edit draft in @what_ifs { draft.forget_answers(scene) }
 }

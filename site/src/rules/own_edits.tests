@@ -1,7 +1,7 @@
 import ./answering { answered, reopened }
 import ./change { Change }
 import ./sample { drowned_bell }
-import ./weaving { handover, warning }
+import ./weaving { OwnScene, handover, warning }
 
 // Orrin survives, and the burial is dropped. The first scene that's added is 26.
 fn begun() -> Notebook {

@@ -136,7 +136,7 @@ pub proof fn revising_leaves_earlier_scenes_alone(
     reliance_looks_back(story, what_if, steps, earlier, story.scenes[at].id)
   }
 
-  same_answers_agree(story, what_if, steps, revised, revised_steps, at)
+  same_answers_agree(story, what_if, steps, story, revised, revised_steps, at)
 }
 
 // What becomes of each scene depends on no kept note.
@@ -152,7 +152,46 @@ pub proof fn kept_notes_decide_nothing(
 
   claim other_steps == steps
 
-  same_answers_agree(story, what_if, steps, other, other_steps, steps.size)
+  same_answers_agree(story, what_if, steps, story, other, other_steps, steps.size)
+}
+
+// A scene of the writer's changes nothing that comes before it. The two what-ifs differ only in
+// that scene, wherever each has it, and in the answers that editing or deleting it discards.
+pub proof fn her_scene_changes_nothing_before_it(
+  story: Saga,
+  what_if: WhatIf,
+  steps: [Step],
+  other_story: Saga,
+  other: WhatIf,
+  other_steps: [Step],
+  scene: SceneId,
+  count: Int,
+) {
+  require is_timeline(story, what_if, steps) and is_timeline(other_story, other, other_steps)
+  require other.change == what_if.change and begin_alike(story, other_story, count)
+  require every at in 0..count { story.scenes[at].id != scene }
+  require every id: SceneId {
+    id == scene
+      or (other.is_own(id) == what_if.is_own(id)
+        and (other.answers.get(id) == what_if.answers.get(id)
+          or (not other.answers.has(id)
+            and what_if.answers.get(id) is some(answer)
+            and answer.relied_on.has(scene))))
+  }
+
+  claim other_steps[..count] == steps[..count]
+
+  prove every earlier in 0..count { not steps[earlier].relies_on.has(scene) } by {
+    reliance_looks_back(story, what_if, steps, earlier, scene)
+  }
+
+  same_answers_agree(story, what_if, steps, other_story, other, other_steps, count)
+}
+
+spec fn begin_alike(first: Saga, second: Saga, count: Int) -> Bool {
+  first.opening == second.opening
+    and 0 <= count <= min(first.scenes.size, second.scenes.size)
+    and every at in 0..count { first.scenes[at] == second.scenes[at] }
 }
 
 pub proof fn reliance_looks_back(
@@ -183,18 +222,20 @@ proof fn same_answers_agree(
   story: Saga,
   what_if: WhatIf,
   steps: [Step],
+  other_story: Saga,
   other: WhatIf,
   other_steps: [Step],
   count: Int,
 ) {
-  require is_timeline(story, what_if, steps) and is_timeline(story, other, other_steps)
+  require is_timeline(story, what_if, steps) and is_timeline(other_story, other, other_steps)
+  require begin_alike(story, other_story, count)
   require 0 <= count <= steps.size
     and every at in 0..count { is_answered_alike(what_if, other, steps[at]) }
 
   claim other_steps[..count] == steps[..count]
 
   if count == 0 { return }
-  same_answers_agree(story, what_if, steps, other, other_steps, count - 1)
+  same_answers_agree(story, what_if, steps, other_story, other, other_steps, count - 1)
   before = steps[..count - 1]
   one_step_is_due(
     before,

@@ -28,6 +28,11 @@ pub fn Scene.with_users_cast(self) -> Scene {
 
 // Deleting a scene takes it off the scenes that it caused.
 pub fn Scene.without_cause(self, deleted: SceneId) -> Scene {
+  claim result == Scene { ..self, needs: result.needs }
+  claim every need: Fact {
+    result.needs.has(need) == (@needs.has(need) and need != :happened(deleted))
+  }
+
   Scene { ..self, needs: @needs.filter(need => need != :happened(deleted)) }
 }
 

@@ -12,6 +12,10 @@ pub OwnScene is Json
 
 pub fn has_scene(own: [OwnScene], id: SceneId) -> Bool { own.any(it => it.scene.id == id) }
 
+pub spec fn lists(own: [OwnScene], scene: Scene) -> Bool {
+  any it in own { it.scene == scene }
+}
+
 // If its original was deleted with no scene before it, it's ahead of them all.
 fn OwnScene.position(self, saga: Saga) -> Int {
   if saga.position(@after) is some(at) { at } else { -1 }
@@ -77,6 +81,8 @@ pub fn woven(saga: Saga, changed: SceneId, own: [OwnScene]) -> List<Scene> {
 // Those that follow an original that's being deleted follow the one before it instead, behind any
 // that are there already.
 pub fn rehomed(saga: Saga, own: [OwnScene], deleted: SceneId) -> List<OwnScene> {
+  claim every it in own { lists(result, it.scene) }
+
   after = if saga.position(deleted) is some(at) and at > 0 {
     saga.scenes[at - 1].id
   } else {
@@ -96,6 +102,10 @@ pub fn placed(
   scene: Scene,
   after: SceneId,
 ) -> List<OwnScene>? {
+  claim if result is some(now) {
+    lists(now, scene) and every it in own { it.scene.id == scene.id or lists(now, it.scene) }
+  }
+
   var others = own.filter(it => it.scene.id != scene.id)
   if others.find_where(it => it.scene.id == after) is some(at) {
     others.insert(at + 1, OwnScene { after: others[at].after, scene })

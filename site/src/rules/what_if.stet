@@ -6,7 +6,7 @@ import ./facts { Fact, SceneId }
 import ./saga { Saga }
 import ./scenes { Scene }
 import ./steps { Step }
-import ./weaving { OwnScene, has_scene, woven }
+import ./weaving { OwnScene, has_scene, lists, woven }
 
 // `relied_on` has every earlier scene whose fate the answer took for granted, however indirectly.
 pub data Answer { choice: Choice, relied_on: List<SceneId> }
@@ -140,6 +140,8 @@ pub fn WhatIf.forget_answers(edit self, scene: SceneId) {
 // Removes all that refers to a scene that's being deleted, whether it's the story's or the
 // writer's.
 pub fn WhatIf.forget_scene(edit self, id: SceneId) {
+  claim every it in old @own { lists(@own, it.scene.without_cause(id)) }
+
   @forget_answers(id)
   @notes.retain((place, _) => place.scene != id)
   @own = @own.map(it => OwnScene { ..it, scene: it.scene.without_cause(id) })
