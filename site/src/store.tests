@@ -10,6 +10,7 @@ table Deed       | takes_id: Bool {
   suggest        | true
   alter          | true
   add_scene      | true
+  add_own_scene  | true
   answer         | false
   delete_what_if | false
   retitle_scene  | false
@@ -20,12 +21,19 @@ table Deed       | takes_id: Bool {
 }
 
 fn perform(tab: BrowserTab, deed: Deed) {
-  if deed is not :suggest | :alter | :answer | :delete_what_if { tab.click("The story") }
+  if deed is not :suggest | :alter | :add_own_scene | :answer | :delete_what_if {
+    tab.click("The story")
+  }
+
   match deed {
     :suggest => tab.click("What if Tobit had survived chapter 6?")
     :alter => {
       tab.type("Scene to alter", "1. A bell under the water")
       for step in ["It never happens", "Follow this change"] { tab.click(step) }
+    }
+    :add_own_scene => {
+      tab.click(css(".saved a"))
+      fill_in(tab, "Add a scene", "Title")
     }
     :answer => {
       tab.click(css(".saved a"))

@@ -415,3 +415,13 @@ test "the form warns if another tab has changed or deleted her scene, and can st
   visit_scene(other, handover)
   expect other.is_visible("At dawn.")
 }
+
+test "her scene's card and its form fit a phone" {
+  set_time_limit(180s)
+  tab = after_the_handover()
+  tab.resize(360, 800)
+  edit_scene(tab, handover)
+  expect tab.bounding_box(css(".scene-card .kicker")).height < 30
+  expect not tab.overflows_horizontally(css("html"))
+    and not tab.overflows_horizontally(css("dialog"))
+}

@@ -1,4 +1,4 @@
-header { display: flex; align-items: center; gap: 0.7rem; }
+header { display: flex; flex-wrap: wrap; align-items: center; gap: 0.3rem 0.7rem; }
 header .kicker { color: var(--muted-foreground); }
 header button { margin-inline-start: auto; }
 .scene-card h2 { margin-top: -0.6rem; font-size: 1.8rem; }
