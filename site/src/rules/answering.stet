@@ -1,8 +1,8 @@
-// Answering the question about a scene, and taking an answer back.
+// Answering the question about a scene, editing an answer, and taking one back.
 import ./choices { Choice }
 import ./facts { Fact, Name, SceneId }
 import ./saga { Saga, has_distinct_ids }
-import ./scenes { first_doubts, told }
+import ./scenes { Scene, first_doubts, told }
 import ./steps { Step, reliance }
 import ./timeline { fits, follow, is_workable, revised_history, surviving }
 import ./what_if { Answer, WhatIf, has_notes_of, is_revised, keeps_other_answers }
@@ -76,7 +76,33 @@ pub fn answered(saga: Saga, what_if: WhatIf, scene: SceneId, choice: Choice) -> 
   at = what_if.story(saga).position(scene) else fail Refusal.not_asked
   if steps[at].fate is not :in_doubt { fail Refusal.not_asked }
 
-  (before, original) = (steps[..at], steps[at].original)
+  var updated = what_if
+  updated.record(steps, scene, checked(saga, steps[..at], steps[at].original, choice))
+  updated
+}
+
+// The what-if once this choice has replaced its answer about the scene. Another tab may have taken
+// that answer back while it was being edited, so the scene can also be in doubt.
+pub fn amended(saga: Saga, what_if: WhatIf, scene: SceneId, choice: Choice) -> WhatIf
+    fails Refusal {
+  steps = follow(saga, what_if)
+  at = what_if.story(saga).position(scene) else fail Refusal.not_asked
+  if steps[at].fate is not :settled(_) | :in_doubt { fail Refusal.not_asked }
+
+  answer = checked(saga, steps[..at], steps[at].original, choice)
+  var updated = what_if
+  if steps[at].fate is :settled(given) and given.without_notes() == choice.without_notes() {
+    // No scene relies on the words of a note, so there's nothing to reopen.
+    updated.put(scene, answer)
+  } else {
+    updated.record(steps, scene, answer)
+  }
+
+  updated
+}
+
+// First answers and edited ones are both judged here, so they're refused for the same reasons.
+fn checked(saga: Saga, before: [Step], original: Scene, choice: Choice) -> Answer fails Refusal {
   if choice.doubled_up(original) is some(person) { fail Refusal.two_parts(person) }
 
   revised = choice.scenes(original)
@@ -89,9 +115,7 @@ pub fn answered(saga: Saga, what_if: WhatIf, scene: SceneId, choice: Choice) -> 
     fail Refusal.unsettled(open.original.id)
   }
 
-  var updated = what_if
-  updated.record(steps, scene, Answer { choice, relied_on })
-  updated
+  Answer { choice, relied_on }
 }
 
 // The what-if once its answer about the scene is taken back.

@@ -20,6 +20,16 @@ pub fn Choice.causes(self) -> List<Cause> {
   if self is :supply(causes) { causes } else { [] }
 }
 
+// All that the choice decides. A note is the summary of a new scene, and is only words.
+pub fn Choice.without_notes(self) -> Choice {
+  if self is :supply(causes) { :supply(causes.map(cause => cause.with_note(""))) } else { self }
+}
+
+pub fn Cause.with_note(self, note: Str) -> Cause {
+  :new_scene(scene) = @source else return self
+  Cause { ..self, source: :new_scene(Scene { ..scene, summary: note }) }
+}
+
 // Someone to whom the choice would give two of the scene's parts.
 pub fn Choice.doubled_up(self, original: Scene) -> Name? {
   if self is :recast(swaps) { doubled_up(original, swaps) } else { none }

@@ -309,13 +309,50 @@ pub fn Model.answer(edit self, story: Saga, at: Int, choice: Choice) -> Bool {
   settled = reading.settle(original, choice) else return false
   @reopen(story, original.id)
   @decisions[original.id] = Decision { choice, relied_on: settled.relies_on }
-  :supply(causes) = choice else return true
+  @take_notes(original.id, choice)
+  true
+}
+
+fn Model.take_notes(edit self, id: SceneId, choice: Choice) {
+  :supply(causes) = choice else return
   for cause in causes {
     :new_scene(bridge) = cause.source else continue
-    @notes.retain(note => note.scene != original.id or note.need != cause.need)
+    @notes.retain(note => note.scene != id or note.need != cause.need)
     if bridge.summary != "" {
-      @notes.push(Note { scene: original.id, need: cause.need, words: bridge.summary })
+      @notes.push(Note { scene: id, need: cause.need, words: bridge.summary })
     }
+  }
+}
+
+// An edit has to pass as a first answer, and is one unless it changes nothing but notes. Returns
+// false if it's refused.
+pub fn Model.amend(edit self, story: Saga, at: Int, choice: Choice) -> Bool {
+  id = @running_order(story)[at].id
+  is_in_force = @verdicts(story)[at].mark is :dropped | :recast | :supplied
+  var afresh = self
+  afresh.reopen(story, id)
+  if not afresh.answer(story, at, choice) { return false }
+
+  if is_in_force and edit @decisions.get(id) is some(given) and says_the_same(given.choice, choice) {
+    given.choice = choice
+    @take_notes(id, choice)
+  } else {
+    self = afresh
+  }
+
+  true
+}
+
+fn says_the_same(first: Choice, second: Choice) -> Bool {
+  (:supply(was), :supply(now)) = (first, second) else return first == second
+  if was.size != now.size { return false }
+  for at, cause in was {
+    is_alike = match (cause.source, now[at].source) {
+      (:new_scene(one), :new_scene(other)) => one == Scene { ..other, summary: one.summary }
+      (one, other) => one == other
+    }
+
+    if cause.need != now[at].need or not is_alike { return false }
   }
 
   true

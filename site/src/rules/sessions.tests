@@ -1,6 +1,6 @@
 // Random sessions, in which the rules and a plain model have to agree after every action.
 import json
-import ./answering { answered, reopened }
+import ./answering { amended, answered, reopened }
 import ./choices { Cause, Choice }
 import ./facts { SceneId }
 import ./generated { Writer }
@@ -58,12 +58,55 @@ fn Session.answer(edit self) {
 // A choice that may well not work, for a scene that may not be asked about.
 fn Session.guess(edit self) {
   at = @pick_step(step => step.fate is not :as_written) else return
+  @give(at, @wild_choice(at))
+}
+
+fn Session.wild_choice(edit self, at: Int) -> Choice {
   story = @story()
   swaps =
     @writer.pick_few(story.people, 3).map(from => Swap { from, to: @writer.pick(story.people) })
   causes = @timeline()[at].doubts
     .map(need => Cause { need, source: :earlier_scene(@writer.pick(story.scenes).id) })
-  @give(at, @writer.pick([Choice.drop, :recast(swaps), :supply(causes)]))
+  @writer.pick([Choice.drop, :recast(swaps), :supply(causes)])
+}
+
+// An edit is accepted or refused just as it would be after taking the answer back.
+fn Session.amend(edit self, at: Int, choice: Choice) {
+  (saga, draft, id) = (copy @book.saga, copy @book.what_ifs[0], @story().scenes[at].id)
+  is_accepted = @model.amend(saga, at, choice)
+  updated = amended(saga, draft, id, choice) catch refusal {
+    expect not is_accepted
+    _ = answered(saga, reopened(saga, draft, id), id, choice) catch first_refusal {
+      expect refusal == first_refusal
+      return
+    }
+
+    panic("it would have been accepted as a first answer")
+  }
+
+  expect is_accepted
+  @book.update(updated)
+  expect @timeline()[at].fate == :settled(choice)
+}
+
+fn Session.rethink(edit self) {
+  if @writer.below(3) == 0 {
+    at = @pick_step(step => step.fate is not :as_written) else return
+    return @amend(at, @wild_choice(at))
+  }
+
+  at = @pick_step(step => step.fate is :settled(_)) else return
+  @amend(at, @writer.choose(@story(), @timeline()[..at]))
+}
+
+fn Session.correct_notes(edit self) {
+  at = @pick_step(step => not step.bridges().is_empty()) else return
+  (before, answers) = (@timeline(), @book.what_ifs[0].answers.keys())
+  :settled(given) = before[at].fate else panic("only an answer has new scenes")
+  notes: List<Text> = ["", "Put right."]
+  @amend(at, :supply(given.causes().map(cause => cause.with_note(@writer.pick(notes)))))
+  expect @timeline().map(step => mark_of(step.fate)) == before.map(step => mark_of(step.fate))
+  expect @book.what_ifs[0].answers.keys() == answers
 }
 
 fn Session.revise(edit self) {
@@ -289,6 +332,8 @@ type Action =
   | answer
   | guess
   | revise
+  | rethink
+  | correct_notes
   | reword
   | rework
   | move
@@ -310,6 +355,8 @@ fn Session.act(edit self, action: Action) {
     :answer => @answer()
     :guess => @guess()
     :revise => @revise()
+    :rethink => @rethink()
+    :correct_notes => @correct_notes()
     :reword => @reword()
     :rework => @rework()
     :move => @move()
@@ -363,5 +410,15 @@ test "they agree when the story is edited around her scenes" (seed: u64) {
     session.act(:add_own)
     session.act(session.writer.pick([Action.move, :delete]))
     session.act(session.writer.pick(Action.all))
+  }
+}
+
+test "they agree when answers are edited, whatever has happened since they were given" (seed: u64) {
+  set_time_limit(240s)
+  var session = Session(seed)
+  for _ in 0..8 {
+    for _ in 0..2 { session.act(:answer) }
+    session.act(session.writer.pick(story_edits + edits_of_own))
+    session.act(session.writer.pick([Action.rethink, :correct_notes]))
   }
 }

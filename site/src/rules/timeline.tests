@@ -1,4 +1,4 @@
-import ./answering { Refusal, answered, reopened }
+import ./answering { Refusal, amended, answered, reopened }
 import ./bridges { gaps }
 import ./change { Change }
 import ./choices { Cause }
@@ -112,4 +112,32 @@ test "a long chain of endangered scenes is followed in seconds" {
   long = Saga { title: "Long", people, opening: [:holds("Ann", "the ring")], scenes }
   steps = follow(long, WhatIf { id: 1401, change: Change { scene: 1, twist: :never_happens } })
   expect steps.count(step => step.fate is :waiting) == 1398 and steps[1399].relies_on.size == 1399
+}
+
+// The voice in the flame relies on the new cause for the marsh road, and the oath doesn't.
+fn with_four_answers() -> WhatIf {
+  without_burial = answered(story, orrin_survives(), 8, :drop)
+  answered(story, bridged(bridged(without_burial, 9), 12), 13, :drop)
+}
+
+test "correcting a note keeps every answer, even one that has lapsed" {
+  var what_if = with_four_answers()
+  what_if.answers[10] = Answer { choice: :drop, relied_on: [7] }
+  cause = what_if.answers[12].choice.causes()[0]
+  expect amended(story, what_if, 12, :supply([cause])) == what_if
+
+  corrected = amended(story, what_if, 12, :supply([cause.with_note("On the ferry.")]))
+  expect corrected.answers.keys() == [8, 9, 12, 13, 10]
+  expect ids(corrected, fate => fate is :settled(_)) == [8, 9, 12, 13]
+  expect corrected.note(12, cause.need) == "On the ferry."
+}
+
+test "another cause reopens what relied on the answer, though it brings about the same thing" {
+  what_if = with_four_answers()
+  history = revised_history(story, follow(story, what_if)[..11])
+  gap = gaps(story.scenes[11], story.people, history)[0]
+  theft = Cause { need: gap.need, source: :new_scene(gap.bridges[1]) }
+  edited = amended(story, what_if, 12, :supply([theft]))
+  expect ids(edited, fate => fate is :settled(_)) == [8, 9, 12]
+  expect ids(edited, fate => fate is :in_doubt) == [13, 24] and not edited.answers.has(13)
 }

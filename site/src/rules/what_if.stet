@@ -92,6 +92,11 @@ pub fn WhatIf.record(edit self, timeline: [Step], scene: SceneId, answer: Answer
   claim has_notes_of(old @notes, @notes, scene, answer.choice.causes())
 
   @reopen(timeline, scene)
+  @put(scene, answer)
+}
+
+// Sets one answer and keeps its notes, without reopening anything.
+pub fn WhatIf.put(edit self, scene: SceneId, answer: Answer) {
   @answers[scene] = answer
   keep_notes(edit @notes, scene, answer.choice.causes())
 }
