@@ -11,9 +11,13 @@ pub data Gap { need: Fact, bridges: List<Scene> }
 // What a scene lacks, in the order that the bridges are told. The dead return first and the living
 // die last, so that in between they can hand things over.
 pub fn gaps(scene: Scene, people: [Name], history: [Fact]) -> List<Gap> {
-  doubts = scene.doubts(history).sorted_by(telling_order)
-  revived = history + doubts.filter(need => need is :alive(_))
-  doubts.map(need => Gap {
+  gaps_for(scene.doubts(history).sorted_by(telling_order), scene, people, history)
+}
+
+// If these needs are from an answer that's being edited, the story may since have met some of them.
+pub fn gaps_for(needs: [Fact], scene: Scene, people: [Name], history: [Fact]) -> List<Gap> {
+  revived = history + needs.filter(need => need is :alive(_))
+  needs.map(need => Gap {
     need,
     bridges: bridges_to(need, scene, people, revived)
       .map(it => Scene { ..it, chapter: scene.chapter }),
@@ -43,6 +47,7 @@ fn bridges_to(need: Fact, scene: Scene, people: [Name], history: [Fact]) -> List
 
   match need {
     :happened(_) => [new_reason]
+    :holds(_, _) | :unclaimed(_) if is_true(history, need) => []
     :knows(person, _) if is_true(history, :dead(person)) => []
     :unaware(person, _) if is_true(history, :dead(person)) => [new_reason]
     :dead(person) => [new_reason, bridge("{person} dies after all", [person], [], need)]
@@ -71,7 +76,8 @@ fn bridges_to(need: Fact, scene: Scene, people: [Name], history: [Fact]) -> List
 
 fn ways_to_learn(person: Str, secret: Str, people: [Name], history: [Fact]) -> List<Scene> {
   learned = Fact.knows(person, secret)
-  tellings = people.filter(teller => is_true(history, :knows(teller, secret))).map(teller => {
+  tellers = people.filter(teller => teller != person and is_true(history, :knows(teller, secret)))
+  tellings = tellers.map(teller => {
     title = if is_true(history, :alive(teller)) {
       "{teller} tells {person} {secret}"
     } else {

@@ -1,6 +1,7 @@
 // Random sessions, in which the rules and a plain model have to agree after every action.
 import json
 import ./answering { amended, answered, reopened }
+import ./bridges { gaps }
 import ./choices { Cause, Choice }
 import ./facts { SceneId }
 import ./generated { Writer }
@@ -10,12 +11,13 @@ import ./notebook { Notebook }
 import ./notebook_file { read_notebook }
 import ./outline { chapters, entries, mark_of }
 import ./own_edits { OwnEdit, attempt_own }
+import ./picks { causes_for, filled_in }
 import ./recasting { Swap }
 import ./saga { Saga }
 import ./scene_edits { Attempt, Loss, SceneEdit, attempt }
 import ./scenes { Scene }
 import ./steps { Step, unsettled_by }
-import ./timeline { follow }
+import ./timeline { follow, revised_history }
 import ./what_if { WhatIf }
 
 type Session { writer: Writer, book: Notebook, model: Model }
@@ -103,8 +105,17 @@ fn Session.correct_notes(edit self) {
   at = @pick_step(step => not step.bridges().is_empty()) else return
   (before, answers) = (@timeline(), @book.what_ifs[0].answers.keys())
   :settled(given) = before[at].fate else panic("only an answer has new scenes")
-  notes: List<Text> = ["", "Put right."]
-  @amend(at, :supply(given.causes().map(cause => cause.with_note(@writer.pick(notes)))))
+  (scene, history) = (before[at].original, revised_history(@book.saga, before[..at]))
+  form = filled_in(given.causes(), scene, @book.saga.people, history)
+
+  // The form has all that a first answer would be offered.
+  for gap in gaps(scene, @book.saga.people, history) {
+    expect form.gaps.any(it => it.need == gap.need and it.bridges.size == gap.bridges.size)
+  }
+
+  words: List<Text> = ["", "Put right."]
+  causes = causes_for(form.gaps, form.picks, form.gaps.map(_ => @writer.pick(words)))
+  @amend(at, :supply(causes else panic("the form opens filled in")))
   expect @timeline().map(step => mark_of(step.fate)) == before.map(step => mark_of(step.fate))
   expect @book.what_ifs[0].answers.keys() == answers
 }

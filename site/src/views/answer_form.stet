@@ -3,6 +3,7 @@ import icons { Icon }
 import ../rules/answering { answered }
 import ../rules/bridges { gaps }
 import ../rules/choices { Choice }
+import ../rules/picks { Pick, causes_for }
 import ../rules/recasting { Swap, workable_recasts }
 import ../rules/saga { Saga }
 import ../rules/steps { Step }
@@ -10,7 +11,7 @@ import ../rules/timeline { follow, revised_history }
 import ../rules/what_if { WhatIf }
 import ../rules/wording { refusal_text }
 import ../store
-import ./cause_fields { CauseFields, Pick, causes_for }
+import ./cause_fields { CauseFields }
 import ./forecast { Forecast }
 import ./recast_fields { RecastFields }
 

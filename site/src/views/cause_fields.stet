@@ -1,35 +1,10 @@
 // Choosing another cause for one thing that a scene lacks.
 import ../rules/bridges { Gap }
-import ../rules/choices { Cause, is_motive }
-import ../rules/facts { SceneId }
+import ../rules/choices { is_motive }
+import ../rules/picks { Pick }
 import ../rules/saga { Saga }
-import ../rules/scenes { Scene }
 import ../rules/steps { Step }
 import ../rules/wording { as_need }
-
-// `option` is the position of one of the gap's bridges, or one past them for an earlier scene.
-// Until the writer types a note, the field has the one that's kept, which another tab may change.
-pub data Pick { option: Int = 0, earlier: SceneId? = none, typed: Text? = none }
-
-fn Pick.note(self, kept: Str) -> Text { @typed else kept }
-
-// Returns none until every gap has a cause.
-pub fn causes_for(lacking: [Gap], picks: [Pick], kept_notes: [Text]) -> List<Cause>? {
-  var causes = List<Cause>()
-  for at, gap in lacking {
-    pick = try picks.get(at)
-    if gap.bridges.get(pick.option) is some(bridge) {
-      causes.push(Cause {
-        need: gap.need,
-        source: :new_scene(Scene { ..bridge, summary: pick.note(kept_notes[at]).trim() }),
-      })
-    } else {
-      causes.push(Cause { need: gap.need, source: :earlier_scene(try pick.earlier) })
-    }
-  }
-
-  causes
-}
 
 pub view CauseFields(story: Saga, gap: Gap, before: [Step], kept_note: Str, edit pick: Pick) {
   <fieldset class="cause">
