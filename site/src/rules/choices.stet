@@ -16,6 +16,10 @@ pub Choice is Json
 // how it happens, and nothing can replace those.
 pub fn is_motive(need: Fact) -> Bool { need is :happened(_) | :dead(_) | :unaware(_, _) }
 
+pub fn Choice.swaps(self) -> List<Swap> {
+  if self is :recast(swaps) { swaps } else { [] }
+}
+
 pub fn Choice.causes(self) -> List<Cause> {
   if self is :supply(causes) { causes } else { [] }
 }

@@ -19,6 +19,11 @@ pub fn stand_in(swaps: [Swap], person: Str) -> Name {
   swaps.first_where(swap => swap.from == person)?.to else person
 }
 
+// Each part goes to the same person, in whatever order the swaps are listed.
+pub fn are_same_swaps(first: [Swap], second: [Swap]) -> Bool {
+  (first + second).all(swap => stand_in(first, swap.from) == stand_in(second, swap.from))
+}
+
 pub fn recast_fact(fact: Fact, swaps: [Swap]) -> Fact {
   claim result.person() == fact.person().map(part => stand_in(swaps, part))
   claim differ_only_in_person(fact, result)

@@ -7,21 +7,19 @@ import ../rules/picks { Pick, causes_for }
 import ../rules/recasting { Swap, workable_recasts }
 import ../rules/saga { Saga }
 import ../rules/steps { Step }
-import ../rules/timeline { follow, revised_history }
+import ../rules/timeline { revised_history }
 import ../rules/what_if { WhatIf }
 import ../rules/wording { refusal_text }
 import ../store
 import ./cause_fields { CauseFields }
-import ./forecast { Forecast }
 import ./recast_fields { RecastFields }
+import ./verdict { Verdict, VerdictText }
 
 table Remedy | label: Str             | hint: Str                       | tone: Literal {
   drop       | "Drop it"              | "The story goes on without it." | "is-dropped"
   recast     | "Recast it"            | "Someone else plays the part."  | "is-recast"
   supply     | "Supply another cause" | "It comes about another way."   | "is-supplied"
 }
-
-type Verdict = undecided | refused(reason: Text) | accepted(WhatIf)
 
 fn judge(saga: Saga, draft: WhatIf, id: Int, choice: Choice?) -> Verdict {
   updated = answered(saga, draft, id, choice else return :undecided) catch refusal {
@@ -94,15 +92,7 @@ pub view AnswerForm(story: Saga, draft: WhatIf, followed: [Step], at: Int, on.do
     }
     <div class="verdict">
       <div role="status">
-        match @verdict {
-          :undecided => <p class="muted">"Make a choice to see what it would lead to."</p>
-          :refused(reason) => <p class="danger">{reason}</p>
-          :accepted(updated) => <Forecast
-            story={story}
-            before={followed}
-            after={follow(store.saga, updated)}
-          />
-        }
+        <VerdictText story={story} followed={followed} verdict={@verdict}/>
       </div>
       <button class="primary" disabled={@verdict is not :accepted(_)}>"Settle this scene"</button>
     </div>

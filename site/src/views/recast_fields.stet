@@ -1,5 +1,5 @@
 // Choosing who plays each part in a scene.
-import ../rules/recasting { Swap, parts, recast, stand_in }
+import ../rules/recasting { Swap, are_same_swaps, parts, recast, stand_in }
 import ../rules/scenes { Scene }
 import ../rules/wording { swaps_text }
 import ../store
@@ -19,7 +19,7 @@ pub view RecastFields(scene: Scene, workable: [List<Swap>], edit swaps: List<Swa
         <button
           type="button"
           class="small"
-          aria-pressed={option == @swaps}
+          aria-pressed={are_same_swaps(option, @swaps)}
           on.click={@swaps = option}
         >
           {swaps_text(option)}

@@ -11,6 +11,7 @@ import ../rules/timeline { follow, revised_history }
 import ../rules/what_if { WhatIf }
 import ../rules/wording { as_need, choice_text, instead }
 import ../store
+import ./answer_dialog { AnswerDialog }
 import ./answer_form { AnswerForm }
 import ./own_scene_dialog { Writing, new_scene_after }
 import ./particulars { Particulars }
@@ -24,6 +25,9 @@ pub view SceneCard(
   on.write: Writing,
   on.done,
 ) {
+  // The form is drawn out here so that it stays open if another tab takes the answer back.
+  var editing: Choice? = none
+
   <article class="leaf scene-card is-{mark_of(followed[at].fate).name}">
     step = followed[at]
     <header>
@@ -76,6 +80,7 @@ pub view SceneCard(
         step={step}
         choice={choice}
         on.open={on.open(value)}
+        on.amend={@editing = choice}
       />
     }
     if not places(followed[..=at]).is_empty() {
@@ -91,6 +96,16 @@ pub view SceneCard(
       </footer>
     }
   </article>
+  if @editing is some(given) {
+    <AnswerDialog
+      story={story}
+      draft={draft}
+      followed={followed}
+      at={at}
+      given={given}
+      on.close={@editing = none}
+    />
+  }
 }
 
 view Doubts(story: Saga, before: [Step], doubts: [Fact], on.open: SceneId) {
@@ -117,6 +132,7 @@ view Settled(
   step: Step,
   choice: Choice,
   on.open: SceneId,
+  on.amend,
 ) {
   live taken_back = reopened(store.saga, draft, step.original.id)
   live reliant = unsettled_by(step.original.id, followed, follow(store.saga, @taken_back))
@@ -142,7 +158,12 @@ view Settled(
     linked={@reliant}
     on.open={on.open(value)}
   />
-  <p><button on.click={revise()}><Icon name={icons.rotate_ccw}/>"Revise this answer"</button></p>
+  <div class="row">
+    if choice is not :drop {
+      <button on.click={on.amend()}><Icon name={icons.pencil}/>"Edit this answer"</button>
+    }
+    <button on.click={revise()}><Icon name={icons.rotate_ccw}/>"Revise this answer"</button>
+  </div>
 }
 
 view Links(heading: Str, linked: [Step], on.open: SceneId) {

@@ -1,0 +1,104 @@
+// The form for editing the stand-ins or the causes of an answer, which says what would follow.
+import widgets/dialog
+import ../rules/answering { amended }
+import ../rules/choices { Choice }
+import ../rules/facts { SceneId }
+import ../rules/picks { causes_for, filled_in }
+import ../rules/recasting { are_same_swaps, workable_recasts }
+import ../rules/saga { Saga }
+import ../rules/steps { Step }
+import ../rules/timeline { revised_history }
+import ../rules/what_if { WhatIf }
+import ../rules/wording { listed, quoted, refusal_text }
+import ../store
+import ./cause_fields { CauseFields }
+import ./recast_fields { RecastFields }
+import ./verdict { Verdict, VerdictText }
+
+fn judge(saga: Saga, draft: WhatIf, id: SceneId, choice: Choice?) -> Verdict {
+  updated = amended(saga, draft, id, choice else return :undecided) catch refusal {
+    return :refused(refusal_text(draft.story(saga), refusal))
+  }
+
+  :accepted(updated)
+}
+
+// `given` is the answer as it was when the form opened.
+pub view AnswerDialog(
+  story: Saga,
+  draft: WhatIf,
+  followed: [Step],
+  at: Int,
+  given: Choice,
+  on.close,
+) {
+  live scene = followed[at].original
+  live history = revised_history(store.saga, followed[..at])
+  live recasts = workable_recasts(@scene, store.saga.people, @history)
+  live notes =
+    given.causes().map(cause => cause.new_scene()?.summary else draft.note(@scene.id, cause.need))
+
+  var swaps = given.swaps()
+
+  // The options stay as they were offered, so that another tab can't change what's picked.
+  var fields = filled_in(given.causes(), @scene, store.saga.people, @history)
+
+  live choice: Choice? = match given {
+    :supply(_) => causes_for(@fields.gaps, @fields.picks, @notes).map(it => Choice.supply(it))
+    _ if are_same_swaps(@swaps, given.swaps()) => given
+    else => if @swaps.is_empty() { none } else { Choice.recast(@swaps) }
+  }
+
+  // The notes are left out until she saves, so that typing doesn't follow the whole story again.
+  live decided = @choice.map(it => it.without_notes())
+  live verdict = judge(store.saga, draft, @scene.id, @decided)
+
+  fn save() {
+    :accepted(updated) = judge(store.saga, draft, @scene.id, @choice) else return
+    if store.change(book => book.update(updated)) { on.close() }
+  }
+
+  // A click outside would lose what she has typed, so this kind of dialog ignores one.
+  <dialog.AlertDialog class="roomy" aria-label="Your answer" on.close={on.close()}>
+    <form on.submit={save()}>
+      <hgroup>
+        <p class="kicker">"Edit your answer"</p>
+        <h2>{@scene.title}</h2>
+      </hgroup>
+      if given is :recast(_) {
+        <RecastFields scene={@scene} workable={@recasts} swaps={edit @swaps}/>
+      }
+      for index, gap in @fields.gaps key index {
+        <CauseFields
+          story={story}
+          gap={gap}
+          before={followed[..at]}
+          kept_note={@notes[index]}
+          pick={edit @fields.picks[index]}
+        />
+      }
+      <div class="forecast" role="status">
+        <VerdictText story={story} followed={followed} verdict={@verdict}/>
+        if @verdict is :accepted(updated) {
+          <Cost story={story} followed={followed} updated={updated}/>
+        }
+      </div>
+      <div class="row">
+        <button type="button" class="end" on.click={on.close()}>"Cancel"</button>
+        <button class="primary" disabled={@verdict is not :accepted(_)}>"Save"</button>
+      </div>
+    </form>
+  </dialog.AlertDialog>
+}
+
+// The answers in force that saving would take back.
+view Cost(story: Saga, followed: [Step], updated: WhatIf) {
+  live lost = followed
+    .filter(step => step.fate is :settled(_) and not updated.answers.has(step.original.id))
+    .map(step => quoted(story, step.original.id))
+
+  if not @lost.is_empty() {
+    noun = if @lost.size == 1 { "answer" } else { "answers" }
+    <p class="danger">"Takes back your {noun} about {listed(@lost)}, which relied on this one."</p>
+  }
+}

@@ -1,0 +1,198 @@
+import test_tabs { BrowserTab, css, open_tab }
+import ../helpers {
+  asked, burial, marked, marsh_road, note_field, pick, revise, save_the_mentor, settle, stand,
+  supply, visit_scene,
+}
+
+with test_tabs
+
+const ringing = "Nessa rings the Drowned Bell"
+const light = "A light for Orrin"
+const gift = "Orrin gives the Tide Lantern to Nessa"
+const discovery = "Nessa discovers the Bell's true name"
+const new_reason = "A new scene gives it another reason"
+const earlier_reason = "An earlier scene is reason enough"
+const four_to_write = "You have 4 new scenes to write"
+
+// Where the ticket's first four cases start.
+fn with_a_typo() -> BrowserTab {
+  tab = save_the_mentor()
+  settle(tab, ["Drop it", supply])
+  tab.click(supply)
+  tab.type(note_field, "On the fery.")
+  settle(tab, [gift, "Drop it"])
+  tab.click(supply)
+  settle(tab, [discovery])
+  tab.click(supply)
+  tab.type(note_field, "For the living.")
+  tab.click("Settle this scene")
+  expect asked(tab) == four_to_write
+  tab
+}
+
+fn edit_answer(tab: BrowserTab, title: Str) {
+  visit_scene(tab, title)
+  tab.click("Edit this answer")
+}
+
+fn save_and_carry_on(tab: BrowserTab) {
+  for step in ["Save", "Carry on"] { tab.click(step) }
+}
+
+fn timeline(tab: BrowserTab) -> List<Text> { tab.texts(css(".timeline li")) }
+
+fn outline(tab: BrowserTab) -> Text {
+  tab.click("Copy the outline")
+  tab.copied() else ""
+}
+
+fn picked(tab: BrowserTab) -> List<Text> { tab.texts(css("dialog [aria-pressed=true]")) }
+
+fn notes(tab: BrowserTab) -> List<Text> { tab.texts(css(".to-write .preview")) }
+
+fn forecast(tab: BrowserTab) -> List<Text> { tab.texts(css(".forecast p")) }
+
+test "a corrected note changes no mark, survives a reload, and is one Undo" {
+  set_time_limit(180s)
+  is_undone = each(false, true)
+  tab = with_a_typo()
+  (marks, before) = (timeline(tab), outline(tab))
+  edit_answer(tab, marsh_road)
+  expect tab.value(note_field) == "On the fery." and picked(tab) == [gift]
+  tab.type(note_field, "On the ferry.")
+  expect forecast(tab) == ["Raises no new questions."]
+  save_and_carry_on(tab)
+  expect timeline(tab) == marks and asked(tab) == four_to_write
+  expect notes(tab) == ["On the ferry.", "For the living."]
+  expect outline(tab) == before.replace("On the fery.", "On the ferry.")
+
+  if is_undone { tab.click("Undo") } else { tab.reload() }
+  note = if is_undone { "On the fery." } else { "On the ferry." }
+  expect timeline(tab) == marks and notes(tab) == [note, "For the living."]
+  expect outline(tab) == before.replace("On the fery.", note)
+}
+
+test "saving with nothing changed, or cancelling, leaves everything as it was" {
+  set_time_limit(180s)
+  tab = with_a_typo()
+  tab.reload()
+  (marks, before, stored) = (timeline(tab), outline(tab), tab.stored(:local, "notebook"))
+  edit_answer(tab, ringing)
+  expect picked(tab) == [discovery] and tab.is_visible("Orrin tells Nessa the Bell's true name")
+  save_and_carry_on(tab)
+  expect timeline(tab) == marks and outline(tab) == before
+
+  edit_answer(tab, ringing)
+  tab.type(note_field, "In a hymnal.")
+  for step in ["Cancel", "Edit this answer"] { tab.click(step) }
+  expect tab.value(note_field) == ""
+  for step in ["Cancel", "Carry on"] { tab.click(step) }
+  expect timeline(tab) == marks and outline(tab) == before
+  expect tab.stored(:local, "notebook") == stored and tab.is_disabled("Undo")
+
+  visit_scene(tab, burial)
+  expect tab.is_visible("Revise this answer") and not tab.is_visible("Edit this answer")
+}
+
+test "an emptied note is forgotten" {
+  set_time_limit(180s)
+  tab = with_a_typo()
+  edit_answer(tab, marsh_road)
+  tab.type(note_field, "")
+  save_and_carry_on(tab)
+  expect asked(tab) == four_to_write and notes(tab) == ["For the living."]
+  revise(tab, marsh_road)
+  tab.click(supply)
+  expect tab.value(note_field) == ""
+}
+
+test "an earlier scene can replace a new one, whose note is there if she goes back to it" {
+  set_time_limit(180s)
+  tab = with_a_typo()
+  edit_answer(tab, light)
+  tab.click(earlier_reason)
+  expect tab.is_disabled("Save")
+  tab.type("Earlier scene", stand)
+  save_and_carry_on(tab)
+  expect marked(tab, "supplied").has(light) and asked(tab) == "You have 3 new scenes to write"
+
+  edit_answer(tab, light)
+  expect picked(tab) == [earlier_reason] and tab.value("Earlier scene") == "7"
+  tab.click(new_reason)
+  expect tab.value(note_field) == "For the living."
+}
+
+// Pike dies with the eel fleet, and Ysolde has his part in the crowning.
+fn with_a_stand_in() -> BrowserTab {
+  tab = open_tab("/")
+  tab.type("Scene to alter", "8. The eel fleet")
+  pick(tab, "What comes of it", "Pike dies")
+  for step in ["Follow this change", "Recast it"] { tab.click(step) }
+  tab.type("Pike's part", "Ysolde")
+  tab.click("Settle this scene")
+  tab
+}
+
+test "stand-ins can be changed, and one is refused as it would have been at first" {
+  set_time_limit(180s)
+  tab = with_a_stand_in()
+  edit_answer(tab, "A crown of salt")
+  expect tab.value("Pike's part") == "Ysolde" and picked(tab) == ["Ysolde takes Pike's part"]
+  tab.type("Pike's part", "Tobit")
+  expect forecast(tab) == ["That would need this to be so, and it isn't: Tobit is alive."]
+  expect tab.is_disabled("Save") and tab.value("Pike's part") == "Tobit"
+  tab.type("Pike's part", "Pike")
+  expect tab.is_disabled("Save")
+  tab.type("Pike's part", "Bryn")
+  expect forecast(tab) == ["Bryn can't play two parts at once."]
+  tab.type("Bryn's part", "Ysolde")
+  tab.click("Save")
+  expect marked(tab, "recast") == ["A crown of salt"]
+  expect tab.texts(css(".summary"))
+    == ["Nessa is crowned on the ferry steps. Ysolde carries the crown, and Bryn wears a new hat."]
+}
+
+test "an answer about a scene of her own can be edited" {
+  set_time_limit(180s)
+  tab = save_the_mentor()
+  settle(tab, ["Drop it"])
+  visit_scene(tab, "Pike names a price")
+  tab.click("Add a scene after this")
+  tab.type("Title", "Orrin rests")
+  pick(tab, "Who's in it", "Orrin")
+  tab.click("Save")
+  revise(tab, burial)
+  tab.click(supply)
+  settle(tab, ["Orrin dies after all"])
+  tab.click("Recast it")
+  settle(tab, ["Pike takes Orrin's part"])
+
+  edit_answer(tab, "Pike rests")
+  tab.type("Orrin's part", "Bryn")
+  save_and_carry_on(tab)
+  expect tab.texts(css(".to-write button")) == ["Orrin dies after all", "Bryn rests"]
+}
+
+test "another cause reopens what revising would, says so first, and is one Undo" {
+  set_time_limit(180s)
+  theft = "Nessa takes the Tide Lantern from Orrin"
+  tab = with_a_typo()
+  before = outline(tab)
+  edit_answer(tab, marsh_road)
+  tab.click(theft)
+  expect forecast(tab) == [
+    "Puts in doubt “A voice in the flame” and “{light}”.",
+    "Takes back your answers about “A voice in the flame”, “{ringing}” and “{light}”, which relied on this one.",
+  ]
+  tab.click("Save")
+  expect tab.has_text(css(".answer"), "{theft}. On the fery.")
+  expect marked(tab, "supplied") == ["Nessa swears revenge", marsh_road]
+  edited = tab.stored(:local, "notebook")
+
+  for step in ["Undo", "Carry on"] { tab.click(step) }
+  expect outline(tab) == before
+  revise(tab, marsh_road)
+  tab.click(supply)
+  settle(tab, [theft])
+  expect tab.stored(:local, "notebook") == edited
+}
