@@ -13,6 +13,7 @@ import ../rules/wording { listed, quoted, refusal_text }
 import ../store
 import ./cause_fields { CauseFields }
 import ./recast_fields { RecastFields }
+import ./stale_warning { StaleWarning }
 import ./verdict { Verdict, VerdictText }
 
 fn judge(saga: Saga, draft: WhatIf, id: SceneId, choice: Choice?) -> Verdict {
@@ -83,6 +84,7 @@ pub view AnswerDialog(
           <Cost story={story} followed={followed} updated={updated}/>
         }
       </div>
+      if followed[at].fate != :settled(copy given) { <StaleWarning/> }
       <div class="row">
         <button type="button" class="end" on.click={on.close()}>"Cancel"</button>
         <button class="primary" disabled={@verdict is not :accepted(_)}>"Save"</button>

@@ -1,6 +1,8 @@
+import json
 import test_tabs { BrowserTab, css, open_tab }
+import ../rules/notebook { Notebook }
 import ../helpers {
-  asked, burial, marked, marsh_road, note_field, pick, revise, save_the_mentor, settle, stand,
+  asked, burial, marked, marsh_road, note_field, oath, pick, revise, save_the_mentor, settle, stand,
   supply, visit_scene,
 }
 
@@ -186,7 +188,7 @@ test "another cause reopens what revising would, says so first, and is one Undo"
   ]
   tab.click("Save")
   expect tab.has_text(css(".answer"), "{theft}. On the fery.")
-  expect marked(tab, "supplied") == ["Nessa swears revenge", marsh_road]
+  expect marked(tab, "supplied") == [oath, marsh_road]
   edited = tab.stored(:local, "notebook")
 
   for step in ["Undo", "Carry on"] { tab.click(step) }
@@ -195,4 +197,118 @@ test "another cause reopens what revising would, says so first, and is one Undo"
   tab.click(supply)
   settle(tab, [theft])
   expect tab.stored(:local, "notebook") == edited
+}
+
+test "a correction costs nothing after a rename and a move, and is in a saved copy" {
+  set_time_limit(180s)
+  tab = with_a_typo()
+  for step in ["The story", "Orrin"] { tab.click(step) }
+  tab.type("Name", "Oswin")
+  for step in ["Save", "Edit {oath}"] { tab.click(step) }
+  tab.type("Title", "The oath")
+  tab.type("Chapter", "5")
+  tab.click("Save")
+  tab.back()
+  marks = timeline(tab)
+  for title in ["The oath", marsh_road] {
+    edit_answer(tab, title)
+    expect tab.count(css(".cause button")) == if title == marsh_road { 2 } else { 3 }
+    tab.type(note_field, "About {title}.")
+    tab.click("Save")
+  }
+
+  for step in ["The story", "Save a copy"] { tab.click(step) }
+  friend = open_tab("/?show=story", browser: "friend")
+  friend.add_file("bell.json", "application/json", tab.downloads()[0].body)
+  friend.type(css("input[type=file]"), "bell.json")
+  for step in ["Replace", "What-ifs", css(".saved a")] { friend.click(step) }
+  expect timeline(friend) == marks
+  expect notes(friend) == ["About The oath.", "About {marsh_road}.", "For the living."]
+}
+
+test "a stand-in that's changed and changed back is no change, though the cast was reordered" {
+  set_time_limit(180s)
+  tab = with_a_stand_in()
+  edit_answer(tab, "A crown of salt")
+  tab.type("Pike's part", "Bryn")
+  tab.type("Bryn's part", "Ysolde")
+  tab.click("Save")
+  var book = json.decode<Notebook>(tab.stored(:local, "notebook") else "")
+  book.saga.scenes[22].cast.reverse()
+  tab.store(:local, "notebook", json.encode(book))
+
+  tab.click("Edit this answer")
+  for person in ["Orrin", "Bryn"] { tab.type("Pike's part", person) }
+  tab.click("Save")
+  expect tab.count(css("dialog")) == 0 and tab.is_disabled("Undo")
+}
+
+test "each cause of an answer has its own fields, and only the one that's edited changes" {
+  set_time_limit(180s)
+  (lantern, death) = (css(".cause:nth-of-type(1) input"), css(".cause:nth-of-type(2) input"))
+  tab = save_the_mentor()
+  settle(tab, ["Drop it", "Drop it", "Recast it"])
+  tab.click(supply)
+  tab.type(lantern, "A loan.")
+  tab.type(death, "A dream.")
+  tab.click("Settle this scene")
+  edit_answer(tab, "A voice in the flame")
+  expect (tab.value(lantern), tab.value(death)) == ("A loan.", "A dream.")
+  tab.type(death, "A fever.")
+  for step in ["Save", "Edit this answer"] { tab.click(step) }
+  expect (tab.value(lantern), tab.value(death)) == ("A loan.", "A fever.")
+}
+
+test "the form warns if another tab edits or takes back the answer, and can still save it" {
+  set_time_limit(180s)
+  is_taken_back = each(false, true)
+  tab = with_a_typo()
+  other = open_tab(tab.address())
+  edit_answer(tab, marsh_road)
+  tab.type(note_field, "On the ferry.")
+  edit_answer(other, light)
+  other.type(note_field, "For the drowned.")
+  other.click("Save")
+  expect tab.count(css("dialog .alert")) == 0
+
+  if is_taken_back {
+    revise(other, marsh_road)
+  } else {
+    edit_answer(other, marsh_road)
+    other.type(note_field, "On the quay.")
+    other.click("Save")
+  }
+
+  expect tab.has_text(css("dialog .alert"), "Another tab has changed this")
+  expect tab.value(note_field) == "On the ferry."
+  tab.click("Save")
+  expect other.has_text(css(".answer"), "{gift}. On the ferry.")
+  other.click("Carry on")
+  if is_taken_back {
+    expect asked(other) == "A voice in the flame"
+  } else {
+    expect notes(other) == ["On the ferry.", "For the drowned."]
+  }
+}
+
+test "the form keeps what she typed, but can't save it, if another tab reopens what it relied on" {
+  set_time_limit(180s)
+  tab = with_a_typo()
+  edit_answer(tab, marsh_road)
+  tab.type(note_field, "On the ferry.")
+  other = open_tab(tab.address())
+  revise(other, burial)
+  expect tab.is_disabled("Save") and tab.value(note_field) == "On the ferry."
+  other.click("Undo")
+  save_and_carry_on(tab)
+  expect notes(tab) == ["On the ferry.", "For the living."]
+}
+
+test "the card and the form fit a phone" {
+  set_time_limit(180s)
+  tab = with_a_typo()
+  tab.resize(360, 800)
+  edit_answer(tab, light)
+  expect not tab.overflows_horizontally(css("html"))
+    and not tab.overflows_horizontally(css("dialog"))
 }
