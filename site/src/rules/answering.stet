@@ -1,11 +1,11 @@
 // Answering the question about a scene, editing an answer, and taking one back.
-import ./choices { Choice }
+import ./choices { Choice, differ_only_in_notes }
 import ./facts { Fact, Name, SceneId }
 import ./saga { Saga, has_distinct_ids }
 import ./scenes { Scene, first_doubts, told }
 import ./steps { Step, reliance }
 import ./timeline { fits, follow, is_workable, revised_history, surviving }
-import ./what_if { Answer, WhatIf, has_notes_of, is_revised, keeps_other_answers }
+import ./what_if { Answer, WhatIf, has_notes_of, is_revised, keeps_all_but, keeps_other_answers }
 
 pub type Refusal =
   | not_asked
@@ -39,6 +39,27 @@ pub spec fn is_acceptable(story: Saga, steps: [Step], scene: SceneId, choice: Ch
       told(story.opening, surviving(steps[..at])),
       story.scenes[at],
     )
+}
+
+// The same for an edit, whose scene has usually been settled.
+pub spec fn is_acceptable_edit(story: Saga, steps: [Step], scene: SceneId, choice: Choice) -> Bool {
+  story.position(scene) is some(at)
+    and at < steps.size
+    and steps[at].fate is :settled(_) | :in_doubt
+    and is_workable(
+      choice,
+      steps[..at],
+      told(story.opening, surviving(steps[..at])),
+      story.scenes[at],
+    )
+}
+
+// The scene is settled, and the choice differs from its answer in nothing but the words of notes.
+pub spec fn is_correction(story: Saga, steps: [Step], scene: SceneId, choice: Choice) -> Bool {
+  story.position(scene) is some(at)
+    and at < steps.size
+    and steps[at].fate is :settled(given)
+    and differ_only_in_notes(given, choice)
 }
 
 // The what-if has this choice as its answer about the scene, with all that the choice relies on.
@@ -85,6 +106,23 @@ pub fn answered(saga: Saga, what_if: WhatIf, scene: SceneId, choice: Choice) -> 
 // that answer back while it was being edited, so the scene can also be in doubt.
 pub fn amended(saga: Saga, what_if: WhatIf, scene: SceneId, choice: Choice) -> WhatIf
     fails Refusal {
+  claim succeeds == is_acceptable_edit(what_if.story(saga), follow(saga, what_if), scene, choice)
+  claim if succeeds {
+    has_answer(what_if.story(saga), follow(saga, what_if), result, scene, choice)
+  }
+
+  claim if succeeds {
+    if is_correction(what_if.story(saga), follow(saga, what_if), scene, choice) {
+      keeps_all_but(what_if, result, scene)
+    } else {
+      is_revision(what_if.story(saga), what_if, follow(saga, what_if), result, scene)
+    }
+  }
+
+  claim if succeeds {
+    has_notes_of(what_if.notes, result.notes, scene, choice.causes())
+  }
+
   steps = follow(saga, what_if)
   at = what_if.story(saga).position(scene) else fail Refusal.not_asked
   if steps[at].fate is not :settled(_) | :in_doubt { fail Refusal.not_asked }

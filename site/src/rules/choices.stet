@@ -29,6 +29,16 @@ pub fn Choice.without_notes(self) -> Choice {
   if self is :supply(causes) { :supply(causes.map(cause => cause.with_note(""))) } else { self }
 }
 
+pub spec fn differ_only_in_notes(first: Choice, second: Choice) -> Bool {
+  (:supply(was), :supply(now)) = (first, second) else return first == second
+  was.size == now.size and every at in 0..was.size {
+    was[at].need == now[at].need and match (was[at].source, now[at].source) {
+      (:new_scene(one), :new_scene(other)) => one == Scene { ..other, summary: one.summary }
+      (one, other) => one == other
+    }
+  }
+}
+
 pub fn Cause.with_note(self, note: Str) -> Cause {
   :new_scene(scene) = @source else return self
   Cause { ..self, source: :new_scene(Scene { ..scene, summary: note }) }
@@ -90,9 +100,56 @@ pub fn Choice.scenes(self, original: Scene) -> List<Scene> {
       }
   }
 
+  claim if self is :supply(causes) {
+    bridges(causes, original) returns _
+      and with_causes(original, causes) returns _
+      and result == bridges(causes, original) + [with_causes(original, causes)]
+  }
+
   match self {
     :drop => []
     :recast(swaps) => [recast(original, swaps)]
     :supply(causes) => bridges(causes, original) + [with_causes(original, causes)]
   }
+}
+
+pub spec fn differ_only_in_summaries(first: [Scene], second: [Scene]) -> Bool {
+  first.size == second.size and every at in 0..first.size {
+    first[at] == Scene { ..second[at], summary: first[at].summary }
+  }
+}
+
+pub proof fn notes_change_only_summaries(given: Choice, choice: Choice, original: Scene) {
+  require differ_only_in_notes(given, choice)
+  require given.scenes(original) returns _ and choice.scenes(original) returns _
+
+  claim differ_only_in_summaries(given.scenes(original), choice.scenes(original))
+
+  (:supply(was), :supply(now)) = (given, choice) else return
+  causes_agree(was, now, was.size)
+  prove every need: Fact {
+    was.any(cause => cause.replaces(need)) == now.any(cause => cause.replaces(need))
+  }
+
+  prove was[..was.size] == was and now[..was.size] == now
+  prove was.filter_map(it => it.new_need()) == now.filter_map(it => it.new_need())
+  filter_same(
+    original.needs,
+    need => not was.any(cause => cause.replaces(need)),
+    need => not now.any(cause => cause.replaces(need)),
+  )
+  prove with_causes(original, was) == with_causes(original, now)
+  prove differ_only_in_summaries(bridges(was, original), bridges(now, original))
+}
+
+proof fn causes_agree(was: List<Cause>, now: List<Cause>, count: Int) {
+  require differ_only_in_notes(:supply(was), :supply(now)) and 0 <= count <= was.size
+
+  claim was[..count].filter_map(it => it.new_need()) == now[..count].filter_map(it => it.new_need())
+  claim differ_only_in_summaries(
+    was[..count].filter_map(it => it.new_scene()),
+    now[..count].filter_map(it => it.new_scene()),
+  )
+
+  if count > 0 { causes_agree(was, now, count - 1) }
 }

@@ -333,7 +333,9 @@ pub fn Model.amend(edit self, story: Saga, at: Int, choice: Choice) -> Bool {
   afresh.reopen(story, id)
   if not afresh.answer(story, at, choice) { return false }
 
-  if is_in_force and edit @decisions.get(id) is some(given) and says_the_same(given.choice, choice) {
+  if is_in_force
+      and edit @decisions.get(id) is some(given)
+      and says_the_same(given.choice, choice) {
     given.choice = choice
     @take_notes(id, choice)
   } else {

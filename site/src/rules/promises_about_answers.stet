@@ -1,7 +1,7 @@
 // The third rule in SPEC.md, and what else is so after `answered` or `reopened`. In each lemma,
 // `steps` is the timeline before the call, and `revised_steps` is the one after it. `story` is
 // the saga with the writer's own scenes in it, which those calls leave as they are.
-import ./answering { has_answer, is_acceptable, is_revision }
+import ./answering { has_answer, is_acceptable, is_acceptable_edit, is_revision }
 import ./choices { Choice }
 import ./facts { Fact, SceneId }
 import ./saga { Saga, has_distinct_ids }
@@ -11,7 +11,8 @@ import ./timeline { is_due, is_timeline, surviving }
 import ./what_if { WhatIf, is_revised }
 
 // Revising an answer reopens every scene that relied on it. The page revises one only by
-// `reopened` or `answered`, and both claim `is_revised`, as a part of `is_revision`.
+// `reopened`, `answered` or `amended`. Each claims `is_revised`, as a part of `is_revision`, unless
+// it only corrects notes.
 pub proof fn revising_reopens(
   story: Saga,
   what_if: WhatIf,
@@ -78,7 +79,8 @@ pub proof fn a_scene_relies_on_its_provider(
   }
 }
 
-// An answer that `answered` accepts settles its scene as the writer chose.
+// An answer that `answered` accepts, or that `amended` takes as a revision, settles its scene as
+// the writer chose.
 pub proof fn an_answer_settles_its_scene(
   story: Saga,
   what_if: WhatIf,
@@ -91,6 +93,7 @@ pub proof fn an_answer_settles_its_scene(
   require is_timeline(story, what_if, steps) and is_timeline(story, revised, revised_steps)
   require has_distinct_ids(story) and 0 <= at < steps.size
   require is_acceptable(story, steps, story.scenes[at].id, choice)
+    or is_acceptable_edit(story, steps, story.scenes[at].id, choice)
   require has_answer(story, steps, revised, story.scenes[at].id, choice)
   require is_revision(story, what_if, steps, revised, story.scenes[at].id)
 
@@ -247,7 +250,7 @@ proof fn same_answers_agree(
   )
 }
 
-proof fn one_step_is_due(
+pub proof fn one_step_is_due(
   before: [Step],
   history: [Fact],
   what_if: WhatIf,

@@ -95,8 +95,18 @@ pub fn WhatIf.record(edit self, timeline: [Step], scene: SceneId, answer: Answer
   @put(scene, answer)
 }
 
+// It's the same what-if, and every answer about another scene is as it was, even if it has lapsed.
+pub spec fn keeps_all_but(was: WhatIf, now: WhatIf, scene: SceneId) -> Bool {
+  now.id == was.id and now.change == was.change and now.own == was.own and every other: SceneId {
+    other == scene or now.answers.get(other) == was.answers.get(other)
+  }
+}
+
 // Sets one answer and keeps its notes, without reopening anything.
 pub fn WhatIf.put(edit self, scene: SceneId, answer: Answer) {
+  claim @answers.get(scene) == answer and keeps_all_but(old self, self, scene)
+  claim has_notes_of(old @notes, @notes, scene, answer.choice.causes())
+
   @answers[scene] = answer
   keep_notes(edit @notes, scene, answer.choice.causes())
 }
