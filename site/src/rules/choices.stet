@@ -127,19 +127,13 @@ pub proof fn notes_change_only_summaries(given: Choice, choice: Choice, original
 
   (:supply(was), :supply(now)) = (given, choice) else return
   causes_agree(was, now, was.size)
-  prove every need: Fact {
-    was.any(cause => cause.replaces(need)) == now.any(cause => cause.replaces(need))
-  }
 
   prove was[..was.size] == was and now[..was.size] == now
-  prove was.filter_map(it => it.new_need()) == now.filter_map(it => it.new_need())
   filter_same(
     original.needs,
     need => not was.any(cause => cause.replaces(need)),
     need => not now.any(cause => cause.replaces(need)),
   )
-  prove with_causes(original, was) == with_causes(original, now)
-  prove differ_only_in_summaries(bridges(was, original), bridges(now, original))
 }
 
 proof fn causes_agree(was: List<Cause>, now: List<Cause>, count: Int) {

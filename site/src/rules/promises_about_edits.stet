@@ -145,14 +145,6 @@ proof fn alike_steps_are_relied_on_alike(first: [Step], second: [Step]) {
   prove every at in 0..first.size {
     every topic: Topic { is_source(first, at, topic) == is_source(second, at, topic) }
   }
-
-  prove every topic: Topic {
-    every id: SceneId { is_behind(first, topic, id) == is_behind(second, topic, id) }
-  }
-
-  prove every scene: Scene {
-    every id: SceneId { relies(first, scene, id) == relies(second, scene, id) }
-  }
 }
 
 proof fn the_corrected_step_is_due(
@@ -188,14 +180,6 @@ proof fn summaries_are_not_relied_on(before: [Step], was: [Scene], now: [Scene])
   claim every id: SceneId {
     (any scene in was { relies(before, scene, id) })
       == any scene in now { relies(before, scene, id) }
-  }
-
-  prove every at in 0..was.size {
-    every fact: Fact { requires(was[at], fact) == requires(now[at], fact) }
-  }
-
-  prove every at in 0..was.size {
-    every id: SceneId { relies(before, was[at], id) == relies(before, now[at], id) }
   }
 }
 
