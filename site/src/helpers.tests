@@ -1,5 +1,7 @@
 // Steps and questions that the page tests share.
+import json
 import test_tabs { BrowserTab, css, open_tab }
+import ./rules/notebook { Notebook }
 
 pub fn save_the_mentor() -> BrowserTab {
   tab = open_tab("/")
@@ -13,6 +15,10 @@ pub fn marked(tab: BrowserTab, mark: Str) -> List<Text> {
 }
 
 pub fn asked(tab: BrowserTab) -> Text { tab.texts(css("#desk h2")).join("") }
+
+pub fn stored(tab: BrowserTab) -> Notebook {
+  json.decode<Notebook>(tab.stored(:local, "notebook") else "")
+}
 
 pub fn visit_scene(tab: BrowserTab, title: Str) { tab.click(css(".timeline .title", text: title)) }
 
@@ -34,10 +40,23 @@ pub fn revise(tab: BrowserTab, title: Str) {
   tab.click("Revise this answer")
 }
 
+pub fn edit_answer(tab: BrowserTab, title: Str) {
+  visit_scene(tab, title)
+  tab.click("Edit this answer")
+}
+
 pub const stand = "The stand on the causeway"
 pub const burial = "A boat burial for Orrin"
 pub const oath = "Nessa swears revenge"
 pub const marsh_road = "Nessa lights the marsh road"
+pub const voice = "A voice in the flame"
+pub const ringing = "Nessa rings the Drowned Bell"
+pub const light = "A light for Orrin"
+
+pub const gift = "Orrin gives the Tide Lantern to Nessa"
+pub const discovery = "Nessa discovers the Bell's true name"
+pub const new_reason = "A new scene gives it another reason"
+pub const earlier_reason = "An earlier scene is reason enough"
 
 pub const supply = "Supply another cause"
 pub const note_field = "Note on the new scene"
@@ -51,7 +70,7 @@ pub fn give_three_answers() -> BrowserTab {
   tab.click("Settle this scene")
   tab.click(supply)
   tab.type(note_field, "On the ferry.")
-  settle(tab, ["Orrin gives the Tide Lantern to Nessa"])
+  settle(tab, [gift])
   tab
 }
 

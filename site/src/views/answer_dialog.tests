@@ -2,18 +2,13 @@ import json
 import test_tabs { BrowserTab, css, open_tab }
 import ../rules/notebook { Notebook }
 import ../helpers {
-  asked, burial, marked, marsh_road, note_field, oath, pick, revise, save_the_mentor, settle, stand,
-  supply, visit_scene,
+  asked, burial, discovery, earlier_reason, edit_answer, gift, light, marked, marsh_road,
+  new_reason, note_field, oath, pick, revise, ringing, save_the_mentor, settle, stand, supply,
+  visit_scene,
 }
 
 with test_tabs
 
-const ringing = "Nessa rings the Drowned Bell"
-const light = "A light for Orrin"
-const gift = "Orrin gives the Tide Lantern to Nessa"
-const discovery = "Nessa discovers the Bell's true name"
-const new_reason = "A new scene gives it another reason"
-const earlier_reason = "An earlier scene is reason enough"
 const four_to_write = "You have 4 new scenes to write"
 
 // Where the ticket's first four cases start.
@@ -30,11 +25,6 @@ fn with_a_typo() -> BrowserTab {
   tab.click("Settle this scene")
   expect asked(tab) == four_to_write
   tab
-}
-
-fn edit_answer(tab: BrowserTab, title: Str) {
-  visit_scene(tab, title)
-  tab.click("Edit this answer")
 }
 
 fn save_and_carry_on(tab: BrowserTab) {

@@ -2,7 +2,7 @@ import json
 import test_tabs { BrowserTab, css, open_tab }
 import ../helpers {
   asked, burial, marked, marsh_road, note_field, oath, pick, revise, save_the_mentor, settle, stand,
-  supply, visit_scene,
+  supply, visit_scene, voice,
 }
 import ../rules/notebook { Notebook }
 import ../rules/sample { drowned_bell }
@@ -12,7 +12,6 @@ with test_tabs
 
 const handover = "The handover"
 const warning = "The warning"
-const voice = "A voice in the flame"
 const night_watch = "Calder takes the night watch"
 const price = "Pike names a price"
 const place_field = "It goes straight after"
@@ -28,7 +27,7 @@ fn write(tab: BrowserTab, title: Str, after: Str, cast: [Str], need: Str = "", o
   if not outcome.is_empty() { pick(tab, "What comes of it", outcome) }
 }
 
-fn write_handover(tab: BrowserTab) {
+pub fn write_handover(tab: BrowserTab) {
   write(
     tab,
     handover,

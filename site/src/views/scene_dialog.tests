@@ -1,19 +1,14 @@
 import json
 import test_tabs { BrowserTab, css, open_tab }
 import ../helpers {
-  add_pike_to, burial, give_three_answers, marked, marsh_road, oath, revise, settle, stand,
+  add_pike_to, burial, give_three_answers, marked, marsh_road, oath, revise, settle, stand, stored,
 }
-import ../rules/notebook { Notebook }
 
 with test_tabs
 
 const mentor_loses = "“What if Orrin had survived chapter 3?” would lose"
 
 fn question(tab: BrowserTab) -> Text { tab.texts(css("dialog.confirm p")).join("") }
-
-fn stored(tab: BrowserTab) -> Notebook {
-  json.decode<Notebook>(tab.stored(:local, "notebook") else "")
-}
 
 test "an edit that discards answers waits for a yes, and one Undo takes all of it back" {
   set_time_limit(120s)
