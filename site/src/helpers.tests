@@ -2,11 +2,24 @@
 import json
 import test_tabs { BrowserTab, css, open_tab }
 import ./rules/notebook { Notebook }
+import ./rules/steps { Step }
 
 pub fn save_the_mentor() -> BrowserTab {
   tab = open_tab("/")
   tab.click("What if Orrin had survived chapter 3?")
   tab
+}
+
+// Opens the notebook's first what-if.
+pub fn open_what_if(book: Notebook) -> BrowserTab {
+  tab = open_tab("/?what_if={book.what_ifs[0].id}")
+  tab.store(:local, "notebook", json.encode(book))
+  tab
+}
+
+// All that the text has in quotation marks.
+pub fn quotations(text: Str) -> List<Text> {
+  text.split_text("“").list()[1..].map(rest => Text(rest.cut_text("”").0))
 }
 
 // The titles in the revised timeline that have this mark.
@@ -33,6 +46,11 @@ pub fn settle(tab: BrowserTab, remedies: [Str]) {
 pub fn pick(tab: BrowserTab, field: Str, option: Str) {
   tab.type(field, option)
   tab.click(css("[role=option]", text: option))
+}
+
+// Unlike `visit_scene`, this never takes a new scene whose title quotes another's for that one.
+pub fn visit_step(tab: BrowserTab, step: Step) {
+  tab.click(css(".timeline li:not(.is-new_scene) .title", text: step.scene().title))
 }
 
 pub fn revise(tab: BrowserTab, title: Str) {

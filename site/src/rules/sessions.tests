@@ -387,6 +387,28 @@ fn Session.act(edit self, action: Action) {
   if @model.change.obstacle(@book.saga) is not none { (@book, @model) = (book, model) }
 }
 
+// A notebook for page tests, whose first what-if has answers, some of which have usually lapsed.
+// Each title is different, and names the scene's cast, so that recasting changes it.
+pub fn worked_notebook(seed: u64) -> Notebook {
+  var session = Session(seed)
+  for action in [Action.add_own, :answer, :answer, :answer, :answer, :answer] {
+    session.act(action)
+  }
+
+  for _ in 0..12 {
+    in_force = session.timeline().count(step => step.fate is :settled(_))
+    if in_force < session.book.what_ifs[0].answers.size { break }
+    session.act(session.writer.pick([Action.answer, :add_own, :add_own, :rework, :move]))
+  }
+
+  var book = session.book
+  for edit scene in book.saga.scenes { scene.title = title_of(scene) }
+  for edit own in book.what_ifs[0].own { own.scene.title = title_of(own.scene) }
+  book
+}
+
+fn title_of(scene: Scene) -> Text { "Scene {scene.id} ({scene.cast.join(", ")})" }
+
 test "the same scenes are asked about, settled and reopened as in the model" (seed: u64) {
   set_time_limit(120s)
   var session = Session(seed)

@@ -2,8 +2,12 @@
 import test_tabs { BrowserTab, css }
 import ../helpers {
   discovery, earlier_reason, edit_answer, gift, give_three_answers, light, marked, marsh_road,
-  new_reason, note_field, oath, pick, ringing, settle, stand, stored, supply, visit_scene, voice,
+  new_reason, note_field, oath, open_what_if, pick, quotations, ringing, settle, stand, stored,
+  supply, visit_scene, visit_step, voice,
 }
+import ../rules/sessions { worked_notebook }
+import ../rules/steps { Step }
+import ../rules/timeline { follow }
 import ./own_scenes { write_handover }
 
 with test_tabs
@@ -11,8 +15,7 @@ with test_tabs
 // The scenes whose answers the card, or the form that's over it, says would go.
 fn named(tab: BrowserTab) -> List<Text> {
   place = if tab.count(css("dialog")) == 0 { "#desk" } else { "dialog" }
-  warning = tab.texts(css("{place} p.danger")).filter(line => line.contains("your answer")).join("")
-  warning.split_text("“").list()[1..].map(rest => Text(rest.cut_text("”").0))
+  quotations(tab.texts(css("{place} p.danger")).filter(it => it.contains("your answer")).join(""))
 }
 
 fn give_six_answers() -> BrowserTab {
@@ -71,4 +74,44 @@ test "settling names the answers that an edit to the story made lapse" {
   expect named(tab) == [voice, ringing, light]
   tab.click("Settle this scene")
   expect stored(tab).what_ifs[0].answers.keys().sorted() == [8, 9, 12]
+}
+
+// Presses the button, and undoes that. The other answers that it changed in the browser's copy have
+// to be just those that the page had named.
+fn expect_warned(tab: BrowserTab, button: Str, steps: [Step], about: Step) {
+  (warned_of, was) = (named(tab), stored(tab).what_ifs[0])
+  tab.click(button)
+  now = stored(tab).what_ifs[0]
+  expect warned_of
+    == steps
+      .filter(step => step != about)
+      .filter(step => now.answers.get(step.original.id) != was.answers.get(step.original.id))
+      .map(step => step.scene().title)
+  if now != was { tab.click("Undo") }
+}
+
+test "whatever she settles, revises or edits, just the answers that were named go" (seed: u64) {
+  set_time_limit(300s)
+  book = worked_notebook(seed)
+  (tab, steps) = (open_what_if(book), follow(book.saga, book.what_ifs[0]))
+  for step in steps {
+    if step.fate is not :in_doubt | :settled(_) { continue }
+    visit_step(tab, step)
+    if step.fate is :in_doubt {
+      tab.click("Drop it")
+      expect_warned(tab, "Settle this scene", steps, step)
+      continue
+    }
+
+    expect_warned(tab, "Revise this answer", steps, step)
+    if step.fate is :settled(:drop) { continue }
+    tab.click("Edit this answer")
+    first_option = css("dialog :is(.cause:first-of-type, .workable) button:first-child")
+    if tab.count(first_option) == 1 { tab.click(first_option) }
+    if tab.is_enabled("Save") {
+      expect_warned(tab, "Save", steps, step)
+    } else {
+      tab.click("Cancel")
+    }
+  }
 }
