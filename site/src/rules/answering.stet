@@ -165,3 +165,18 @@ pub fn reopened(saga: Saga, what_if: WhatIf, scene: SceneId) -> WhatIf {
   updated.reopen(follow(saga, what_if), scene)
   updated
 }
+
+// The other scenes whose answers are lost if `now` is saved over `was`, in the story's order. It
+// compares what's saved and not the timelines, which don't show an answer that has lapsed.
+pub fn erased(story: Saga, was: WhatIf, now: WhatIf, scene: SceneId) -> List<SceneId> {
+  // Each of her other answers either stays just as it is, or is named, and never both.
+  claim every id, answer in was.answers {
+    id == scene or result.has(id) != (now.answers.get(id) == answer)
+  }
+
+  claim every id in result { id != scene and was.answers.has(id) }
+
+  was.answers.keys()
+    .filter(id => id != scene and now.answers.get(id) != was.answers.get(id))
+    .sorted_by(id => story.position(id) else story.scenes.size)
+}

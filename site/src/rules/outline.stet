@@ -87,6 +87,14 @@ pub spec fn marked_originals(all: [Entry]) -> [(SceneId, Mark)] {
   all.filter(entry => entry.mark != :new_scene).map(entry => (entry.original, entry.mark))
 }
 
+// The story with the writer's scenes in it, and each called what this timeline calls it.
+pub fn retitled(saga: Saga, timeline: [Step]) -> Saga {
+  Saga {
+    ..saga,
+    scenes: timeline.map(step => Scene { ..step.original, title: step.scene().title }),
+  }
+}
+
 pub fn original_entries(saga: Saga) -> List<Entry> {
   saga.scenes.map(scene => Entry { original: scene.id, scene, mark: :as_written })
 }

@@ -9,7 +9,7 @@ import ../rules/saga { Saga }
 import ../rules/steps { Step }
 import ../rules/timeline { revised_history }
 import ../rules/what_if { WhatIf }
-import ../rules/wording { listed, quoted, refusal_text }
+import ../rules/wording { refusal_text }
 import ../store
 import ./cause_fields { CauseFields }
 import ./recast_fields { RecastFields }
@@ -79,10 +79,14 @@ pub view AnswerDialog(
         />
       }
       <div class="forecast" role="status">
-        <VerdictText story={story} followed={followed} verdict={@verdict}/>
-        if @verdict is :accepted(updated) {
-          <Cost story={story} followed={followed} updated={updated}/>
-        }
+        <VerdictText
+          deed="Saving"
+          story={story}
+          draft={draft}
+          followed={followed}
+          scene={@scene.id}
+          verdict={@verdict}
+        />
       </div>
       if followed[at].fate != :settled(copy given) { <StaleWarning/> }
       <div class="row">
@@ -91,16 +95,4 @@ pub view AnswerDialog(
       </div>
     </form>
   </dialog.AlertDialog>
-}
-
-// The answers in force that saving would take back.
-view Cost(story: Saga, followed: [Step], updated: WhatIf) {
-  live lost = followed
-    .filter(step => step.fate is :settled(_) and not updated.answers.has(step.original.id))
-    .map(step => quoted(story, step.original.id))
-
-  if not @lost.is_empty() {
-    noun = if @lost.size == 1 { "answer" } else { "answers" }
-    <p class="danger">"Takes back your {noun} about {listed(@lost)}, which relied on this one."</p>
-  }
 }

@@ -174,7 +174,7 @@ test "another cause reopens what revising would, says so first, and is one Undo"
   tab.click(theft)
   expect forecast(tab) == [
     "Puts in doubt “A voice in the flame” and “{light}”.",
-    "Takes back your answers about “A voice in the flame”, “{ringing}” and “{light}”, which relied on this one.",
+    "Saving would erase your answers about “A voice in the flame”, “{ringing}” and “{light}”.",
   ]
   tab.click("Save")
   expect tab.has_text(css(".answer"), "{theft}. On the fery.")

@@ -92,7 +92,14 @@ pub view AnswerForm(story: Saga, draft: WhatIf, followed: [Step], at: Int, on.do
     }
     <div class="verdict">
       <div role="status">
-        <VerdictText story={story} followed={followed} verdict={@verdict}/>
+        <VerdictText
+          deed="Settling"
+          story={story}
+          draft={draft}
+          followed={followed}
+          scene={@scene.id}
+          verdict={@verdict}
+        />
       </div>
       <button class="primary" disabled={@verdict is not :accepted(_)}>"Settle this scene"</button>
     </div>

@@ -82,11 +82,8 @@ fn expect_warned(tab: BrowserTab, button: Str, steps: [Step], about: Step) {
   (warned_of, was) = (named(tab), stored(tab).what_ifs[0])
   tab.click(button)
   now = stored(tab).what_ifs[0]
-  expect warned_of
-    == steps
-      .filter(step => step != about)
-      .filter(step => now.answers.get(step.original.id) != was.answers.get(step.original.id))
-      .map(step => step.scene().title)
+  lost = steps.filter(it => now.answers.get(it.original.id) != was.answers.get(it.original.id))
+  expect warned_of == lost.filter(it => it != about).map(it => it.scene().title)
   if now != was { tab.click("Undo") }
 }
 

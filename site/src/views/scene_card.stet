@@ -13,6 +13,7 @@ import ../rules/wording { as_need, choice_text, instead }
 import ../store
 import ./answer_dialog { AnswerDialog }
 import ./answer_form { AnswerForm }
+import ./erasures { Erasures }
 import ./own_scene_dialog { Writing, new_scene_after }
 import ./particulars { Particulars }
 
@@ -157,6 +158,13 @@ view Settled(
     heading="These rely on it, and revising it reopens them"
     linked={@reliant}
     on.open={on.open(value)}
+  />
+  <Erasures
+    deed="Revising"
+    draft={draft}
+    followed={followed}
+    updated={@taken_back}
+    scene={step.original.id}
   />
   <div class="row">
     if choice is not :drop {

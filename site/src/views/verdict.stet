@@ -1,21 +1,29 @@
 // Whether the answer in a form would be accepted, and what it would lead to.
+import ../rules/facts { SceneId }
 import ../rules/saga { Saga }
 import ../rules/steps { Step }
 import ../rules/timeline { follow }
 import ../rules/what_if { WhatIf }
 import ../store
+import ./erasures { Erasures }
 import ./forecast { Forecast }
 
 pub type Verdict = undecided | refused(reason: Text) | accepted(WhatIf)
 
-pub view VerdictText(story: Saga, followed: [Step], verdict: Verdict) {
+pub view VerdictText(
+  deed: Str,
+  story: Saga,
+  draft: WhatIf,
+  followed: [Step],
+  scene: SceneId,
+  verdict: Verdict,
+) {
   match verdict {
     :undecided => <p class="muted">"Make a choice to see what it would lead to."</p>
     :refused(reason) => <p class="danger">{reason}</p>
-    :accepted(updated) => <Forecast
-      story={story}
-      before={followed}
-      after={follow(store.saga, updated)}
-    />
+    :accepted(updated) => {
+      <Forecast story={story} before={followed} after={follow(store.saga, updated)}/>
+      <Erasures deed={deed} draft={draft} followed={followed} updated={updated} scene={scene}/>
+    }
   }
 }
