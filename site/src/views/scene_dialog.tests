@@ -1,7 +1,8 @@
 import json
 import test_tabs { BrowserTab, css, open_tab }
 import ../helpers {
-  add_pike_to, burial, give_three_answers, marked, marsh_road, oath, revise, settle, stand, stored,
+  add_pike_to, burial, earlier_reason, save_the_mentor, supply, give_three_answers, marked,
+  marsh_road, oath, revise, settle, stand, stored,
 }
 
 with test_tabs
@@ -52,6 +53,29 @@ test "a deletion asks too" {
   expect tab.value("Title") == oath and stored(tab) == before
   for step in ["Delete the scene", "Delete and discard"] { tab.click(step) }
   expect tab.count(css(".event")) == 23 and stored(tab).what_ifs[0].answers.keys() == [8, 12]
+}
+
+test "deleting a scene asks about the answer that gives it as a reason, and those that relied on it" {
+  set_time_limit(120s)
+  bell = "A bell under the water"
+  tab = save_the_mentor()
+  settle(tab, [supply])
+  for step in [supply, earlier_reason] { tab.click(step) }
+  tab.type("Earlier scene", bell)
+  tab.click("Settle this scene")
+  settle(tab, ["Drop it", supply, "Drop it"])
+  before = stored(tab)
+  expect before.what_ifs[0].answers.keys() == [8, 9, 13, 21, 24]
+
+  for step in ["The story", "Edit {bell}", "Delete the scene"] { tab.click(step) }
+  expect question(tab) == "{mentor_loses} 3 answers."
+  tab.click("Go back")
+  expect stored(tab) == before
+  for step in ["Delete the scene", "Delete and discard"] { tab.click(step) }
+  tab.back()
+  expect marked(tab, "in_doubt") == [oath] and stored(tab).what_ifs[0].answers.keys() == [8, 13]
+  tab.click("Undo")
+  expect stored(tab) == before
 }
 
 test "an edit that discards no answer asks nothing" {
