@@ -24,6 +24,13 @@ pub fn Choice.causes(self) -> List<Cause> {
   if self is :supply(causes) { causes } else { [] }
 }
 
+pub fn Choice.gives_as_reason(self, scene: SceneId) -> Bool {
+  claim result
+    == (self is :supply(causes) and any cause in causes { cause.source == :earlier_scene(scene) })
+
+  @causes().any(cause => cause.source == :earlier_scene(scene))
+}
+
 // All that the choice decides. A note is the summary of a new scene, and is only words.
 pub fn Choice.without_notes(self) -> Choice {
   if self is :supply(causes) { :supply(causes.map(cause => cause.with_note(""))) } else { self }

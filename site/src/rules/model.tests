@@ -366,6 +366,13 @@ pub fn Model.forget(edit self, edited: SceneId) {
 }
 
 pub fn Model.delete(edit self, story: Saga, id: SceneId) {
+  for about, decision in copy @decisions {
+    :supply(causes) = decision.choice else continue
+    for cause in causes {
+      if cause.source is :earlier_scene(reason) and reason == id { @forget(about) }
+    }
+  }
+
   @forget(id)
   @notes.retain(note => note.scene != id)
   for _, edit scenes in @followers {

@@ -33,6 +33,19 @@ pub fn attempt(book: Notebook, scene_edit: SceneEdit, agreed: [Loss]) -> Attempt
     }
   }
 
+  // Nor does a deletion leave one behind that has lost its reason, or relied on an answer that has.
+  claim if result is :made(edited) and scene_edit is :delete(id) {
+    every at, draft in book.what_ifs {
+      every stranded, given in draft.answers {
+        if given.choice.gives_as_reason(id) {
+          every scene, answer in edited.what_ifs[at].answers {
+            scene != stranded and not answer.relied_on.has(stranded)
+          }
+        }
+      }
+    }
+  }
+
   var edited = book
   match scene_edit {
     :save(scene) => edited.replace_scene(scene)

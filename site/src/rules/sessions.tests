@@ -200,8 +200,10 @@ fn Session.add(edit self) {
 }
 
 fn Session.delete(edit self) {
-  at = @pick_place()
-  id = @book.saga.scenes[at].id
+  // Half the time it's a scene that an answer gives as its reason, if there is one.
+  (scenes, answers) = (copy @book.saga.scenes, @book.what_ifs[0].answers.values())
+  reasons = scenes.filter(scene => answers.any(it => it.choice.gives_as_reason(scene.id)))
+  id = @writer.pick(if reasons.is_empty() or @writer.below(2) == 0 { scenes } else { reasons }).id
   @model.delete(@book.saga, id)
   @edit_scene(:delete(id))
   expect @book.saga.scenes.all(scene => scene.id != id and not scene.needs.has(:happened(id)))
