@@ -5,7 +5,7 @@ import ./facts { Fact, Name, SceneId }
 import ./saga { Saga }
 import ./scenes { Scene }
 import ./weaving { lists, rehomed }
-import ./what_if { SceneNeed, WhatIf }
+import ./what_if { SceneNeed, WhatIf, is_without }
 
 pub data Notebook {
   saga: Saga,
@@ -74,7 +74,8 @@ fn have_same_items<T: Equal>(first: [T], second: [T]) -> Bool {
 }
 
 pub fn Notebook.remove_scene(edit self, id: SceneId) {
-  claim has_forgotten(@what_ifs, id) and keeps_the_rest(old @what_ifs, @what_ifs, id)
+  claim has_forgotten(@what_ifs, id) and @what_ifs.size == old @what_ifs.size
+  claim every at, draft in old @what_ifs { is_without(draft, @what_ifs[at], id) }
   claim every at, draft in old @what_ifs {
     every place: SceneNeed {
       @what_ifs[at].notes.get(place)

@@ -7,7 +7,7 @@ import ./scenes { Scene }
 import ./steps { Step }
 import ./timeline { follow }
 import ./weaving { lists, placed }
-import ./what_if { Answer, WhatIf }
+import ./what_if { Answer, WhatIf, goes_with }
 
 // A scene is added if it isn't one of hers already. Without an `after`, it stays where it is.
 pub type OwnEdit = save(scene: Scene, after: SceneId?) | delete(SceneId)
@@ -132,13 +132,14 @@ spec fn would_lose(was: WhatIf, own_edit: OwnEdit, loss: Loss) -> Bool {
     and is_discarded(was, own_edit, loss.scene, loss.answer)
 }
 
-// The answer is about a scene that's deleted or no longer works as it did, or relied on that scene.
+// The answer is about a scene that no longer works as it did, or relied on that scene, or goes with
+// one that's deleted.
 spec fn is_discarded(was: WhatIf, own_edit: OwnEdit, about: SceneId, answer: Answer) -> Bool {
   match own_edit {
     :save(scene, _) => was.own_scene(scene.id) is some(previous)
       and not works_alike(previous, scene)
       and (about == scene.id or answer.relied_on.has(scene.id))
-    :delete(id) => about == id or answer.relied_on.has(id)
+    :delete(id) => goes_with(was, id, about, answer)
   }
 }
 

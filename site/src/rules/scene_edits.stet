@@ -2,9 +2,8 @@
 // lose.
 import ./facts { SceneId }
 import ./notebook { Notebook, works_alike }
-import ./saga { Saga }
 import ./scenes { Scene }
-import ./what_if { Answer, WhatIf }
+import ./what_if { Answer, WhatIf, goes_with }
 
 pub type SceneEdit = save(Scene) | delete(SceneId)
 
@@ -57,18 +56,13 @@ pub fn attempt(book: Notebook, scene_edit: SceneEdit, agreed: [Loss]) -> Attempt
 }
 
 spec fn would_lose(book: Notebook, scene_edit: SceneEdit, loss: Loss) -> Bool {
-  id = reworked(book.saga, scene_edit) else return false
-  (loss.scene == id or loss.answer.relied_on.has(id)) and any draft in book.what_ifs {
-    draft.id == loss.what_if and draft.answers.get(loss.scene) == loss.answer
-  }
-}
-
-// The scene that's deleted, or that no longer works in the way that it did.
-spec fn reworked(saga: Saga, scene_edit: SceneEdit) -> SceneId? {
-  match scene_edit {
-    :save(scene) if saga.scene(scene.id) is some(was) and not works_alike(was, scene) => scene.id
-    :save(_) => none
-    :delete(id) => id
+  any draft in book.what_ifs {
+    draft.id == loss.what_if and draft.answers.get(loss.scene) == loss.answer and match scene_edit {
+      :save(scene) => book.saga.scene(scene.id) is some(was)
+        and not works_alike(was, scene)
+        and (loss.scene == scene.id or loss.answer.relied_on.has(scene.id))
+      :delete(id) => goes_with(draft, id, loss.scene, loss.answer)
+    }
   }
 }
 

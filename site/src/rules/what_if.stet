@@ -152,12 +152,33 @@ pub fn WhatIf.forget_answers(edit self, scene: SceneId) {
   @answers.retain((id, answer) => id != scene and not answer.relied_on.has(scene))
 }
 
+// The answer about `about` goes when a scene is deleted: it's about that scene or gives it as a
+// reason, or it relied on that scene or on an answer that does.
+pub spec fn goes_with(what_if: WhatIf, deleted: SceneId, about: SceneId, answer: Answer) -> Bool {
+  about == deleted or answer.relied_on.has(deleted) or any other, given in what_if.answers {
+    given.choice.gives_as_reason(deleted) and (about == other or answer.relied_on.has(other))
+  }
+}
+
+// Just the answers that go with the scene have gone.
+pub spec fn is_without(was: WhatIf, now: WhatIf, deleted: SceneId) -> Bool {
+  every about: SceneId {
+    now.answers.get(about) == match was.answers.get(about) {
+      some(answer) if not goes_with(was, deleted, about, answer) => some(answer)
+      else => none
+    }
+  }
+}
+
 // Removes all that refers to a scene that's being deleted, whether it's the story's or the
 // writer's.
 pub fn WhatIf.forget_scene(edit self, id: SceneId) {
   claim every it in old @own { lists(@own, it.scene.without_cause(id)) }
+  claim is_without(old self, self, id)
 
-  @forget_answers(id)
+  // An original that stands as written is no decision, so `relied_on` may not have it.
+  gone = [id] + @answers.keys().filter(about => @answers[about].choice.gives_as_reason(id))
+  @answers.retain((about, answer) => not gone.any(it => it == about or answer.relied_on.has(it)))
   @notes.retain((place, _) => place.scene != id)
   @own = @own.map(it => OwnScene { ..it, scene: it.scene.without_cause(id) })
 }

@@ -78,6 +78,32 @@ test "deleting a scene asks about the answer that gives it as a reason, and thos
   expect stored(tab) == before
 }
 
+test "only deleting a reason asks, and it counts each what-if's answers, lapsed or not" {
+  set_time_limit(120s)
+  pocket = "Bryn picks a pocket"
+  tab = save_the_mentor()
+  for step in [supply, earlier_reason] { tab.click(step) }
+  tab.type("Earlier scene", pocket)
+  for step in ["Settle this scene", "What-ifs", "What if Tobit had survived chapter 6?"] {
+    tab.click(step)
+  }
+
+  for step in [supply, earlier_reason] { tab.click(step) }
+  tab.type("Earlier scene", pocket)
+  tab.click("Settle this scene")
+  before = stored(tab)
+
+  // In chapter 5 it comes after the burial, whose answer lapses.
+  add_pike_to(tab, pocket)
+  tab.click("Edit {pocket}")
+  tab.type("Chapter", "5")
+  tab.click("Save")
+  expect tab.count(css("dialog")) == 0 and stored(tab).what_ifs == before.what_ifs
+  for step in ["Edit {pocket}", "Delete the scene"] { tab.click(step) }
+  expect question(tab)
+    == "{mentor_loses} 1 answer. “What if Tobit had survived chapter 6?” would lose 1 answer."
+}
+
 test "an edit that discards no answer asks nothing" {
   set_time_limit(120s)
   tab = give_three_answers()
