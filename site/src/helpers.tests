@@ -58,6 +58,13 @@ pub fn revise(tab: BrowserTab, title: Str) {
   tab.click("Revise this answer")
 }
 
+// Leaves the story's screen showing.
+pub fn rename(tab: BrowserTab, from: Str, to: Str) {
+  for step in ["The story", from] { tab.click(step) }
+  tab.type("Name", to)
+  tab.click("Save")
+}
+
 pub fn edit_answer(tab: BrowserTab, title: Str) {
   visit_scene(tab, title)
   tab.click("Edit this answer")

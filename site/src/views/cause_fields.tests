@@ -1,6 +1,6 @@
 import test_tabs { BrowserTab, css, open_tab }
 import ../helpers {
-  add_pike_to, asked, burial, give_three_answers, marsh_road, note_field, oath, revise, settle,
+  add_pike_to, asked, burial, give_three_answers, marsh_road, note_field, oath, rename, revise, settle,
   stand, supply, visit_scene,
 }
 
@@ -10,12 +10,6 @@ with test_tabs
 fn offered_note(tab: BrowserTab) -> Text {
   tab.click(supply)
   tab.value(note_field)
-}
-
-fn rename(tab: BrowserTab, from: Str, to: Str) {
-  for step in ["The story", from] { tab.click(step) }
-  tab.type("Name", to)
-  tab.click("Save")
 }
 
 test "a note outlives a reopened answer, and shows nowhere but in its field until it's settled" {

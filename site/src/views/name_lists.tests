@@ -1,5 +1,5 @@
 import test_tabs { css, open_tab }
-import ../helpers { marked, pick, save_the_mentor, settle }
+import ../helpers { marked, pick, save_the_mentor, settle, stored, visit_scene }
 
 with test_tabs
 
@@ -45,4 +45,30 @@ test "a form that holds a name which another tab has changed can't spoil the not
   expect first.has_text(css(".toast"), "wasn't saved")
   first.reload()
   expect first.texts(css(".event h3"))[19] == "The eel fleet Roach and Bryn"
+}
+
+// The name is changed in four places, and "Don" is a part of another word in three.
+fn crowning_with(name: Str) -> Text {
+  "“Don't drop it,” says {name}. Don’t tell O'Don. It's {name}'s hat, and {name}’ll wear it. "
+    + "'{name}' is his name."
+}
+
+test "renaming or recasting Don leaves Don't and O'Don alone" {
+  set_time_limit(120s)
+  tab = open_tab("/")
+  helpers.rename(tab, "Pike", "Don")
+  tab.click("Edit A crown of salt")
+  tab.type("What happens", crowning_with("Don"))
+  tab.click("Save")
+  helpers.rename(tab, "Don", "Pike")
+  expect stored(tab).saga.scenes[22].summary == crowning_with("Pike")
+
+  for step in ["Undo", "What-ifs"] { tab.click(step) }
+  tab.type("Scene to alter", "8. The eel fleet")
+  pick(tab, "What comes of it", "Don dies")
+  for step in ["Follow this change", "Recast it"] { tab.click(step) }
+  tab.type("Don's part", "Ysolde")
+  tab.click("Settle this scene")
+  visit_scene(tab, "A crown of salt")
+  expect tab.texts(css(".summary")) == [crowning_with("Ysolde")]
 }
