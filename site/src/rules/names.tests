@@ -85,6 +85,58 @@ test "renaming and recasting replace a name just where it stands by itself" (see
   expect recasting.recast(told, [Swap { from: name, to }]).summary == expected
 }
 
+// What can stand before or after a name, and whether it makes the name a part of a longer word.
+const beginnings: List<(Text, Bool)> = [
+  ("", false),
+  ("'", false),
+  ("said '", false),
+  ("6'", false),
+  ("他叫'", false),
+  ("O'", true),
+  ("д'", true),
+  ("e\u{301}'", true),
+]
+
+const endings: List<(Text, Bool)> = [
+  ("", false),
+  ("'", false),
+  ("' said", false),
+  ("'99", false),
+  ("'吗", false),
+  ("'s", false),
+  ("'S", false),
+  ("'d go", false),
+  ("'ll.", false),
+  ("'s' said", false),
+  ("'t", true),
+  ("'ve", true),
+  ("'l", true),
+  ("'é", true),
+  ("'sy", true),
+  ("'de", true),
+  ("'llo", true),
+  ("'s'n", true),
+]
+
+test "an apostrophe between letters is a part of the word, except before an ending s, d or ll" {
+  (name, apostrophe) = (each("Don", "O'Don", "Zoe\u{308}", "Иван"), each("'", "’"))
+  for (beginning, joins_before) in beginnings {
+    for (ending, joins_after) in endings {
+      (start, end) = (beginning.replace("'", apostrophe), ending.replace("'", apostrophe))
+      summary: Text = "{start}{name}{end}"
+      expected: Text = if joins_before or joins_after { summary } else { "{start}Pike{end}" }
+      expect renamed_summary(summary, name, "Pike") == expected
+
+      scene = Scene { id: 1, chapter: 1, title: summary, summary, cast: [name] }
+      told = recasting.recast(scene, [Swap { from: name, to: "Pike" }])
+      expect told.title == expected and told.summary == expected
+    }
+  }
+}
+
+// A longer name that's listed still shelters its words when an apostrophe joins it to another.
+expect renamed_summary("Bell Rock'n'roll, Bell.", "Bell", "Maud") == "Bell Rock'n'roll, Maud."
+
 test "a note goes with a name that its need has, and never keeps one from being deleted" {
   (kind, name) = each((Kind.person, "Zed"), (Kind.object, "the crown"), (Kind.secret, "the cure"))
   var book = Notebook.of(drowned_bell())
