@@ -135,8 +135,8 @@ pub fn reworded(text: Str, swaps: [Swap], spared: [Name] = []) -> Text {
     if at >= resume_at {
       named = all.filter(swap => not is_in_word and starts_with_word(text[at..], swap.from))
       if named.max_by(swap => swap.from.size) is some(swap) {
-        done.add(swap.to)
         resume_at = at + swap.from.size
+        done.add(if is_joined_on(text, at, resume_at) { swap.from } else { swap.to })
       } else {
         done.push_char(letter)
       }
@@ -152,6 +152,35 @@ fn starts_with_word(text: Str, word: Str) -> Bool {
   rest = text.strip_prefix(word) else return false
   for letter in rest.chars { return not joins_word(letter) }
   true
+}
+
+const apostrophes: List<Char> = ['\'', '’']
+const endings: List<Text> = ["s", "d", "ll"]
+
+// An apostrophe makes this span a part of a longer word, as Don is of "O'Don" and "Don't", though
+// not of "Don's".
+fn is_joined_on(text: Str, start: Int, end: Int) -> Bool {
+  var before = text[..start]
+  if before.next_back() is not none and after_apostrophe(text, before.size) is not none {
+    return true
+  }
+
+  after = after_apostrophe(text, end) else return false
+  (ending, rest) = unicode.split_prefix_where(after, joins_word)
+  not endings.has(ending.lower_ascii()) or after_apostrophe(text, text.size - rest.size) is not none
+}
+
+// The rest of the text, if there's an apostrophe between two letters at this position.
+fn after_apostrophe(text: Str, at: Int) -> Str? {
+  var before = text[..at], after = text[at..]
+  if not apostrophes.has(try after.next_char()) { return none }
+  var rest = after
+  if is_letter(try before.next_back()) and is_letter(try rest.next_char()) { after } else { none }
+}
+
+// An accent that's written apart counts with its letter.
+fn is_letter(letter: Char) -> Bool {
+  joins_word(letter) and (unicode.is_letter(letter) or unicode.mark_category(letter) is not none)
 }
 
 // These put no space between a name and what follows it.
