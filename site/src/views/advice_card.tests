@@ -1,5 +1,7 @@
 import test_tabs { css }
-import ../helpers { asked, save_the_mentor, settle }
+import ../helpers {
+  asked, earlier_reason, marsh_road, save_the_mentor, settle, supply, visit_scene, voice,
+}
 
 with test_tabs
 
@@ -58,4 +60,24 @@ test "a new death isn't advised ahead of a scene that the person is in" {
     == "It has to show this: Orrin dies. Put it after “Orrin lights the marsh road” (chapter 5), "
       + "and before “A light for Orrin” (chapter 9). It also has to follow the new scenes "
       + "“Orrin gives the Tide Lantern to Nessa” and “Orrin tells Nessa the Bell's true name”."
+}
+
+test "a recast scene that's given as a reason has its new title" {
+  set_time_limit(120s)
+  recast_road = "Orrin lights the marsh road"
+  tab = save_the_mentor()
+  settle(tab, ["Drop it", supply, "Recast it"])
+  for step in [supply, earlier_reason] { tab.click(step) }
+  tab.type("Earlier scene", recast_road)
+  tab.click("Settle this scene")
+  expect asked(tab) == "A light for Orrin"
+  settle(tab, ["Drop it"])
+
+  reason = "It now follows from “{recast_road}” and a new scene."
+  expect tab.texts(css(".to-rework p")).last() == reason
+  tab.click("Copy the outline")
+  outline = tab.copied() else ""
+  expect outline.contains("**{voice}.** {reason}") and not outline.contains(marsh_road)
+  visit_scene(tab, voice)
+  expect tab.is_visible(reason)
 }
