@@ -12,7 +12,7 @@ import ./notebook_file { read_notebook }
 import ./outline { chapters, entries, mark_of }
 import ./own_edits { OwnEdit, attempt_own }
 import ./picks { causes_for, filled_in }
-import ./recasting { Swap }
+import ./recasting { Swap, workable_recasts }
 import ./saga { Saga }
 import ./scene_edits { Attempt, Loss, SceneEdit, attempt }
 import ./scenes { Scene }
@@ -390,7 +390,6 @@ fn Session.act(edit self, action: Action) {
 }
 
 // A notebook for page tests, whose first what-if has answers, some of which have usually lapsed.
-// Each title is different, and names the scene's cast, so that recasting changes it.
 pub fn worked_notebook(seed: u64) -> Notebook {
   var session = Session(seed)
   for action in [Action.add_own, :answer, :answer, :answer, :answer, :answer] {
@@ -403,7 +402,34 @@ pub fn worked_notebook(seed: u64) -> Notebook {
     session.act(session.writer.pick([Action.answer, :add_own, :add_own, :rework, :move]))
   }
 
-  var book = session.book
+  with_telling_titles(session.book)
+}
+
+// A notebook for page tests, whose first what-if has no scene in doubt. Wherever it can be, a scene
+// is recast, or else has a recast one as its reason.
+pub fn recast_notebook(seed: u64) -> Notebook {
+  var session = Session(seed)
+  for _ in 0..3 { session.act(:add_own) }
+  while session.timeline().find_where(step => step.fate is :in_doubt) is some(at) {
+    steps = session.timeline()
+    (scene, history) = (steps[at].original, revised_history(session.book.saga, steps[..at]))
+    var wishes =
+      workable_recasts(scene, session.book.saga.people, history).map(it => Choice.recast(it))
+    for reason in steps[..at].filter(step => step.fate is :settled(:recast(_))) {
+      causes =
+        steps[at].doubts.map(need => Cause { need, source: :earlier_scene(reason.original.id) })
+      wishes.insert(0, :supply(causes))
+    }
+
+    wishes.push(session.writer.choose(session.story(), steps[..at]))
+    for choice in wishes { session.give(at, choice) }
+  }
+
+  with_telling_titles(session.book)
+}
+
+// Each title is different, and names the scene's cast, so that recasting changes it.
+fn with_telling_titles(take book: Notebook) -> Notebook {
   for edit scene in book.saga.scenes { scene.title = title_of(scene) }
   for edit own in book.what_ifs[0].own { own.scene.title = title_of(own.scene) }
   book

@@ -1,7 +1,11 @@
 import test_tabs { css }
 import ../helpers {
-  asked, earlier_reason, marsh_road, save_the_mentor, settle, supply, visit_scene, voice,
+  asked, burial, earlier_reason, marsh_road, open_what_if, quotations, revise, save_the_mentor,
+  settle, supply, visit_scene, visit_step, voice,
 }
+import ../rules/sessions { recast_notebook }
+import ../rules/timeline { follow }
+import ./own_scenes { write }
 
 with test_tabs
 
@@ -80,4 +84,40 @@ test "a recast scene that's given as a reason has its new title" {
   expect outline.contains("**{voice}.** {reason}") and not outline.contains(marsh_road)
   visit_scene(tab, voice)
   expect tab.is_visible(reason)
+}
+
+test "the advice, the outline and the cards quote only titles that the timeline has" (seed: u64) {
+  set_time_limit(300s)
+  book = recast_notebook(seed)
+  tab = open_what_if(book)
+  tab.click("Copy the outline")
+  var texts = tab.texts(css("#desk")) + [tab.copied() else ""]
+  for step in follow(book.saga, book.what_ifs[0]) {
+    if step.fate is :as_written and step.relies_on.is_empty() { continue }
+    visit_step(tab, step)
+    texts.append(tab.texts(css("#desk")))
+  }
+
+  titles = tab.texts(css(".timeline .title"))
+  expect texts.flat_map(text => quotations(text)).filter(it => not titles.has(it)) == []
+}
+
+test "so do a card's needs and the form for her own scene, when the recast scene is hers" {
+  set_time_limit(180s)
+  tab = save_the_mentor()
+  settle(tab, ["Drop it"])
+  write(tab, "Orrin rests", "Pike names a price", ["Orrin"])
+  tab.click("Save")
+  write(tab, "A dream", "Orrin rests", [], need: "“Orrin rests” has happened")
+  tab.click("Save")
+  revise(tab, burial)
+  tab.click(supply)
+  settle(tab, ["Orrin dies after all"])
+  tab.click("Recast it")
+  settle(tab, ["Pike takes Orrin's part"])
+
+  visit_scene(tab, "A dream")
+  expect tab.texts(css(".particulars dd"))[1] == "“Pike rests” has happened"
+  tab.click("Edit this scene")
+  expect tab.is_visible("Remove: “Pike rests” has happened")
 }

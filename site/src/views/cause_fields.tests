@@ -1,7 +1,7 @@
 import test_tabs { BrowserTab, css, open_tab }
 import ../helpers {
-  add_pike_to, asked, burial, give_three_answers, marsh_road, note_field, oath, rename, revise, settle,
-  stand, supply, visit_scene,
+  add_pike_to, asked, burial, give_three_answers, marsh_road, note_field, oath, rename, revise,
+  settle, stand, supply, visit_scene,
 }
 
 with test_tabs

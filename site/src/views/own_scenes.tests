@@ -18,7 +18,14 @@ const place_field = "It goes straight after"
 const mentor_loses = "“What if Orrin had survived chapter 3?” would lose"
 
 // Leaves the form open.
-fn write(tab: BrowserTab, title: Str, after: Str, cast: [Str], need: Str = "", outcome: Str = "") {
+pub fn write(
+  tab: BrowserTab,
+  title: Str,
+  after: Str,
+  cast: [Str],
+  need: Str = "",
+  outcome: Str = "",
+) {
   visit_scene(tab, after)
   tab.click("Add a scene after this")
   tab.type("Title", title)
