@@ -1,6 +1,6 @@
 // What a writer has to do to tell a revised story.
 import ./facts { Fact, Name, SceneId, holder_of, is_true }
-import ./outline { Entry, chapters, entries }
+import ./outline { Entry, chapters, entries, retitled }
 import ./saga { Saga }
 import ./scenes { Scene, history_after }
 import ./steps { Step }
@@ -17,7 +17,6 @@ pub data Advice {
   loose_ends: List<Text>,
 }
 
-// Here and below, `saga` has the writer's scenes in it, so that they can be named.
 pub fn advise(saga: Saga, timeline: [Step]) -> Advice {
   all = entries(timeline)
   var to_write = List<Job>()
@@ -26,12 +25,13 @@ pub fn advise(saga: Saga, timeline: [Step]) -> Advice {
     if entry.is_own and entry.is_told { to_write.push(own_job(saga, all, at)) }
   }
 
+  story = retitled(saga, timeline)
   changed = timeline.filter(step => not step.is_own and step.fate is :altered | :settled(_))
   Advice {
     to_write,
     to_rework: changed
       .filter(step => not step.told.is_empty())
-      .map(step => reworking_job(saga, step)),
+      .map(step => reworking_job(story, step)),
     to_cut: changed
       .filter(step => step.told.is_empty())
       .map(step => Job { original: step.original.id, title: step.original.title }),
@@ -115,15 +115,15 @@ fn order_matters(first: Scene, second: Scene) -> Bool {
     or second.requirements().any(fact => first.bears_on(fact.topic()))
 }
 
-fn reworking_job(saga: Saga, step: Step) -> Job {
+fn reworking_job(story: Saga, step: Step) -> Job {
   (original, scene) = (step.original, step.scene())
   details: List<Text> = if step.fate is :settled(choice) {
-    [choice_text(saga, choice)]
+    [choice_text(story, choice)]
   } else {
     struck = original.outcomes.filter(fact => not scene.outcomes.has(fact))
     added = scene.outcomes.filter(fact => not original.outcomes.has(fact))
-    struck.map(fact => "Take out: {as_outcome(saga, fact)}.")
-      + added.map(fact => "Put in: {as_outcome(saga, fact)}.")
+    struck.map(fact => "Take out: {as_outcome(story, fact)}.")
+      + added.map(fact => "Put in: {as_outcome(story, fact)}.")
   }
 
   Job { original: original.id, title: scene.title, details }

@@ -4,8 +4,8 @@ import icons { Icon }
 import widgets/toasts
 import ../rules/advice { Job, advise, outline_text }
 import ../rules/facts { SceneId }
-import ../rules/saga { Saga }
 import ../rules/steps { Step }
+import ../store
 
 action copy_outline(text: Text) {
   skip if running
@@ -17,9 +17,9 @@ action copy_outline(text: Text) {
   }
 }
 
-pub view AdviceCard(story: Saga, title: Str, followed: [Step], on.open: SceneId) {
-  live advised = advise(story, followed)
-  live outline = outline_text(story, title, followed)
+pub view AdviceCard(title: Str, followed: [Step], on.open: SceneId) {
+  live advised = advise(store.saga, followed)
+  live outline = outline_text(store.saga, title, followed)
 
   <article class="leaf advice is-new_scene">
     <hgroup>

@@ -16,9 +16,9 @@ import ./recast_fields { RecastFields }
 import ./stale_warning { StaleWarning }
 import ./verdict { Verdict, VerdictText }
 
-fn judge(saga: Saga, draft: WhatIf, id: SceneId, choice: Choice?) -> Verdict {
-  updated = amended(saga, draft, id, choice else return :undecided) catch refusal {
-    return :refused(refusal_text(draft.story(saga), refusal))
+fn judge(story: Saga, draft: WhatIf, id: SceneId, choice: Choice?) -> Verdict {
+  updated = amended(store.saga, draft, id, choice else return :undecided) catch refusal {
+    return :refused(refusal_text(story, refusal))
   }
 
   :accepted(updated)
@@ -52,10 +52,10 @@ pub view AnswerDialog(
 
   // The notes are left out until she saves, so that typing doesn't follow the whole story again.
   live decided = @choice.map(it => it.without_notes())
-  live verdict = judge(store.saga, draft, @scene.id, @decided)
+  live verdict = judge(story, draft, @scene.id, @decided)
 
   fn save() {
-    :accepted(updated) = judge(store.saga, draft, @scene.id, @choice) else return
+    :accepted(updated) = judge(story, draft, @scene.id, @choice) else return
     if store.change(book => book.update(updated)) { on.close() }
   }
 

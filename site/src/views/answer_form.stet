@@ -21,9 +21,9 @@ table Remedy | label: Str             | hint: Str                       | tone: 
   supply     | "Supply another cause" | "It comes about another way."   | "is-supplied"
 }
 
-fn judge(saga: Saga, draft: WhatIf, id: Int, choice: Choice?) -> Verdict {
-  updated = answered(saga, draft, id, choice else return :undecided) catch refusal {
-    return :refused(refusal_text(draft.story(saga), refusal))
+fn judge(story: Saga, draft: WhatIf, id: Int, choice: Choice?) -> Verdict {
+  updated = answered(store.saga, draft, id, choice else return :undecided) catch refusal {
+    return :refused(refusal_text(story, refusal))
   }
 
   :accepted(updated)
@@ -47,7 +47,7 @@ pub view AnswerForm(story: Saga, draft: WhatIf, followed: [Step], at: Int, on.do
     some(:supply) => causes_for(@lacking, @picks, @kept_notes).map(causes => Choice.supply(causes))
   }
 
-  live verdict = judge(store.saga, draft, @scene.id, @choice)
+  live verdict = judge(story, draft, @scene.id, @choice)
 
   fn settle() {
     :accepted(updated) = copy @verdict else return

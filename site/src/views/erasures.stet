@@ -1,16 +1,13 @@
 // The other answers that settling, revising or editing the one about a scene would erase.
 import ../rules/answering { erased }
 import ../rules/facts { SceneId }
-import ../rules/outline { retitled }
-import ../rules/steps { Step }
+import ../rules/saga { Saga }
 import ../rules/what_if { WhatIf }
 import ../rules/wording { listed, quoted }
-import ../store
 
 // `updated` has to be the what-if that would be saved.
-pub view Erasures(deed: Str, draft: WhatIf, followed: [Step], updated: WhatIf, scene: SceneId) {
-  live story = retitled(store.saga, followed)
-  live lost = erased(@story, draft, updated, scene).map(id => quoted(@story, id))
+pub view Erasures(deed: Str, story: Saga, draft: WhatIf, updated: WhatIf, scene: SceneId) {
+  live lost = erased(story, draft, updated, scene).map(id => quoted(story, id))
 
   if not @lost.is_empty() {
     noun = if @lost.size == 1 { "answer" } else { "answers" }

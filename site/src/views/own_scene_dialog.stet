@@ -1,6 +1,7 @@
 // The form for adding or editing one of the writer's own scenes, which says what would follow.
 import widgets/dialog
 import ../rules/facts { Fact, SceneId }
+import ../rules/outline { retitled }
 import ../rules/own_edits { OwnEdit, attempt_own, place_of, places, trial }
 import ../rules/scene_edits { Loss }
 import ../rules/scenes { Scene }
@@ -32,9 +33,9 @@ pub view OwnSceneDialog(draft: WhatIf, writing: Writing, on.close) {
   var scene = copy writing.scene
 
   live id = writing.scene.id
-  live story = draft.story(store.saga)
   live is_followed = draft.change.obstacle(store.saga) is none
   live followed = follow(store.saga, draft)
+  live story = if @is_followed { retitled(store.saga, @followed) } else { draft.story(store.saga) }
   live after = if @picked is none { place_of(store.saga, draft, @id) } else { @picked }
   live possible = store.saga.possible_facts(@scene.cast)
   live causes = @story.scenes.filter(it => it.id != @id).map(it => Fact.happened(it.id))
@@ -121,7 +122,6 @@ pub view OwnSceneDialog(draft: WhatIf, writing: Writing, on.close) {
           }
         } else if @is_followed {
           <Forecast
-            story={@story}
             before={@followed}
             after={@tried.steps.filter(step => step.original.id != @tried.id)}
           />

@@ -161,8 +161,8 @@ view Settled(
   />
   <Erasures
     deed="Revising"
+    story={story}
     draft={draft}
-    followed={followed}
     updated={@taken_back}
     scene={step.original.id}
   />

@@ -22,8 +22,8 @@ pub view VerdictText(
     :undecided => <p class="muted">"Make a choice to see what it would lead to."</p>
     :refused(reason) => <p class="danger">{reason}</p>
     :accepted(updated) => {
-      <Forecast story={story} before={followed} after={follow(store.saga, updated)}/>
-      <Erasures deed={deed} draft={draft} followed={followed} updated={updated} scene={scene}/>
+      <Forecast before={followed} after={follow(store.saga, updated)}/>
+      <Erasures deed={deed} story={story} draft={draft} updated={updated} scene={scene}/>
     }
   }
 }

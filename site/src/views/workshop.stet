@@ -1,7 +1,7 @@
 // The screen on which one what-if is followed through the story.
 import icons { Icon }
 import ../rules/facts { SceneId }
-import ../rules/outline { Entry, Mark, entries, own_label }
+import ../rules/outline { Entry, Mark, entries, own_label, retitled }
 import ../rules/storylines { ripples, thread_of }
 import ../rules/timeline { follow }
 import ../rules/what_if { WhatIf }
@@ -70,8 +70,8 @@ view Revision(draft: WhatIf, on.write: Writing) {
   // The scene that the writer went to. Without one, the page visits the first that's in doubt.
   var opened: SceneId? = none
 
-  live story = draft.story(store.saga)
   live steps = follow(store.saga, draft)
+  live story = retitled(store.saga, @steps)
   live all = entries(@steps)
   live position = if @opened is some(id) and @story.position(id) is some(at) {
     some(at)
@@ -112,7 +112,6 @@ view Revision(draft: WhatIf, on.write: Writing) {
         />
       } else {
         <AdviceCard
-          story={@story}
           title={question(store.saga, draft.change)}
           followed={@steps}
           on.open={open(value)}
