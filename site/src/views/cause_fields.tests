@@ -1,7 +1,7 @@
 import test_tabs { BrowserTab, css, open_tab }
 import ../helpers {
-  add_pike_to, asked, burial, give_three_answers, marsh_road, note_field, oath, rename, revise,
-  settle, stand, supply, visit_scene,
+  add_pike_to, asked, burial, discovery, give_three_answers, marsh_road, note_field, oath, pick,
+  rename, revise, ringing, settle, stand, supply, visit_scene,
 }
 
 with test_tabs
@@ -128,4 +128,51 @@ test "an open field follows another tab's change to the note, until the writer t
   tab.type(note_field, "Nobody rows.")
   rename(other, "Roach", "Pike")
   expect tab.value(note_field) == "Nobody rows."
+}
+
+const telling = "Orrin tells Nessa the Bell's true name"
+
+fn picked(tab: BrowserTab) -> List<Text> { tab.texts(css(".cause [aria-pressed=true]")) }
+
+// The ringing is being asked about, and she has picked this cause and typed this note.
+fn about_to_settle(cause: Str, note: Str) -> BrowserTab {
+  tab = give_three_answers()
+  settle(tab, ["Drop it"])
+  for step in [supply, cause] { tab.click(step) }
+  tab.type(note_field, note)
+  tab
+}
+
+fn add_scene(tab: BrowserTab, title: Str, after: Str, person: Str, outcome: Str) {
+  tab.click("Add a scene")
+  tab.type("Title", title)
+  tab.type("It goes straight after", after)
+  pick(tab, "Who's in it", person)
+  pick(tab, "What comes of it", outcome)
+  tab.click("Save")
+}
+
+test "a cause stays picked when a scene of hers puts another on offer" {
+  set_time_limit(120s)
+  tab = about_to_settle(discovery, "In a book.")
+  add_scene(tab, "Pike overhears", "3. {stand}", "Pike", "Pike learns the Bell's true name")
+  expect picked(tab) == [discovery] and tab.is_visible("Pike tells Nessa the Bell's true name")
+  tab.click("Settle this scene")
+  visit_scene(tab, ringing)
+  expect tab.has_text(css(".answer"), "{discovery}. In a book.")
+}
+
+test "once her cause is no longer on offer, nothing is picked until she picks again" {
+  set_time_limit(120s)
+  is_undone = each(false, true)
+  tab = about_to_settle(telling, "On the quay.")
+  add_scene(tab, "Orrin drowns", "8. The eel fleet", "Orrin", "Orrin dies")
+  if is_undone { tab.click("Undo") }
+  expect picked(tab).is_empty() and tab.is_disabled("Settle this scene")
+  expect tab.value(note_field) == "On the quay."
+  tab.click(discovery)
+  expect tab.value(note_field) == "On the quay."
+  tab.click("Settle this scene")
+  visit_scene(tab, ringing)
+  expect tab.has_text(css(".answer"), "{discovery}. On the quay.")
 }
