@@ -1,0 +1,120 @@
+// Whatever changes while a form is open, a cause stays picked for just as long as it's on offer.
+import json
+import test_tabs { BrowserTab, css }
+import ../helpers { earlier_reason, new_reason, open_what_if, stored, supply, visit_step }
+import ../rules/answering { reopened }
+import ../rules/bridges { gaps, gaps_for }
+import ../rules/choices { Cause, is_motive }
+import ../rules/facts { Fact, SceneId }
+import ../rules/generated { Writer }
+import ../rules/notebook { Notebook }
+import ../rules/own_edits { trial }
+import ../rules/saga { Saga }
+import ../rules/sessions { worked_notebook }
+import ../rules/steps { Step }
+import ../rules/timeline { follow, revised_history }
+
+with test_tabs
+
+const first_cause = ".cause:first-of-type"
+
+// What the page calls a cause. An earlier scene goes by its id, which is its value in the list.
+fn label(cause: Cause) -> Text {
+  match cause.source {
+    :new_scene(bridge) => if bridge.outcomes.is_empty() { new_reason } else { bridge.title }
+    :earlier_scene(id) => "{id}"
+  }
+}
+
+// The position of a scene in the first what-if, and the timeline that it's in.
+fn located(book: Notebook, id: SceneId) -> (Int, List<Step>) {
+  steps = follow(book.saga, book.what_ifs[0])
+  (steps.find_where(step => step.original.id == id) else panic("it's never deleted"), steps)
+}
+
+// What a first answer would be offered for one need of a scene.
+fn on_offer(book: Notebook, id: SceneId, need: Fact) -> List<Cause> {
+  (at, steps) = located(book, id)
+  history = revised_history(book.saga, steps[..at])
+  bridges = gaps_for([need], steps[at].original, book.saga.people, history)[0].bridges
+  earlier = steps[..at].filter(step => is_motive(need) and not step.told.is_empty())
+  bridges.map(bridge => Cause { need, source: :new_scene(bridge) })
+    + earlier.map(step => Cause { need, source: :earlier_scene(step.original.id) })
+}
+
+// Another tab adds a scene just before this one, or revises or deletes an earlier one.
+fn changed(edit writer: Writer, take book: Notebook, id: SceneId) -> Notebook {
+  (at, steps) = located(book, id)
+  (draft, earlier) = (copy book.what_ifs[0], writer.pick(steps[..at]))
+  if earlier.fate is :settled(_) {
+    book.update(reopened(book.saga, draft, earlier.original.id))
+  } else if earlier.is_unchanged() and writer.below(2) == 0 {
+    book.remove_scene(earlier.original.id)
+  } else {
+    told = Saga { ..book.saga, scenes: steps[..at].flat_map(step => copy step.told) }
+    scene = writer.invent_scene(told, told.scenes.size, book.last_id + 1)
+    book.update(trial(book, draft, scene, steps[at - 1].original.id).what_if)
+    book.last_id += 1
+  }
+
+  book
+}
+
+fn first_pick_shown(tab: BrowserTab) -> Text {
+  pressed = tab.texts(css("{first_cause} [aria-pressed=true]")).join("")
+  if pressed == earlier_reason { tab.value(css("{first_cause} select")) } else { pressed }
+}
+
+// The note is typed first, since an earlier scene has no field for one.
+fn pick_with_note(tab: BrowserTab, cause: Cause, first_offered: Cause) {
+  tab.click(css("{first_cause} button", text: label(first_offered)))
+  tab.type(css("{first_cause} input"), "Her note.")
+  if cause.source is :earlier_scene(_) {
+    tab.click(css("{first_cause} button", text: earlier_reason))
+    tab.type(css("{first_cause} select"), label(cause))
+  } else {
+    tab.click(css("{first_cause} button", text: label(cause)))
+  }
+}
+
+test "a pick outlasts another tab's changes to what's on offer, and is what's saved" (seed: u64) {
+  set_time_limit(300s)
+  var writer = Writer(seed), book = worked_notebook(seed)
+  steps = follow(book.saga, book.what_ifs[0])
+  wanted = steps.filter(step => step.fate is :in_doubt | :settled(:supply(_)))
+  if wanted.is_empty() { return }
+  step = writer.pick(wanted)
+  (id, is_editing) = (step.original.id, step.fate is :settled(_))
+  settled = if step.fate is :settled(given) { given.causes()[..1].list() } else { [] }
+  history = revised_history(book.saga, steps[..located(book, id).0])
+  need = settled.first()?.need else gaps(step.original, book.saga.people, history)[0].need
+  var offered = on_offer(book, id, need)
+  if offered.is_empty() { return }
+
+  (tab, cause) = (open_what_if(book), writer.pick(offered))
+  visit_step(tab, step)
+  tab.click(if is_editing { "Edit this answer" } else { supply })
+  pick_with_note(tab, cause, offered[0])
+
+  var is_picked = true
+  for _ in 0..12 {
+    next = changed(edit writer, book, id)
+    (at, now) = located(next, id)
+    is_asked_the_same = now[at].fate is :in_doubt and now[at].doubts == step.doubts
+    if next.what_ifs[0].change.obstacle(next.saga) is not none { continue }
+    if not (is_editing or is_asked_the_same) or on_offer(next, id, need) == offered { continue }
+
+    (book, offered) = (next, on_offer(next, id, need))
+    tab.store(:local, "notebook", json.encode(book))
+    still_offered = offered + settled.filter(it => it.source is :new_scene(_))
+    is_picked = is_picked and still_offered.any(it => label(it) == label(cause))
+    expect first_pick_shown(tab) == if is_picked { label(cause) } else { "" }
+  }
+
+  button = if is_editing { "Save" } else { "Settle this scene" }
+  expect is_picked or tab.is_disabled(button)
+  if tab.is_disabled(button) { return }
+  tab.click(button)
+  saved = stored(tab).what_ifs[0].answers[id].choice.causes()[0]
+  expect label(saved) == label(cause) and saved == saved.with_note("Her note.")
+}
