@@ -1,12 +1,13 @@
 // Suggestions for bridges, which are the new scenes that give a scene in doubt what it lacks.
-import ./choices { new_reason_for }
-import ./facts { Fact, Name, holder_of, is_true }
+import ./choices { is_motive, new_reason_for }
+import ./facts { Fact, Name, SceneId, holder_of, is_true }
 import ./scenes { Scene }
 
 // Nothing refers to a bridge, so they share an id that no original scene can have.
 pub const bridge_id = 0
 
-pub data Gap { need: Fact, bridges: List<Scene> }
+// What's on offer for one need. `reasons` has the earlier scenes that would be reason enough.
+pub data Gap { need: Fact, bridges: List<Scene>, reasons: List<SceneId> }
 
 // What a scene lacks, in the order that the bridges are told. The dead return first and the living
 // die last, so that in between they can hand things over.
@@ -17,10 +18,13 @@ pub fn gaps(scene: Scene, people: [Name], history: [Fact]) -> List<Gap> {
 // If these needs are from an answer that's being edited, the story may since have met some of them.
 pub fn gaps_for(needs: [Fact], scene: Scene, people: [Name], history: [Fact]) -> List<Gap> {
   revived = history + needs.filter(need => need is :alive(_))
+  earlier =
+    history.filter_map(fact => if fact is :happened(id) and id != bridge_id { id } else { none })
   needs.map(need => Gap {
     need,
     bridges: bridges_to(need, scene, people, revived)
       .map(it => Scene { ..it, chapter: scene.chapter }),
+    reasons: if is_motive(need) { copy earlier } else { [] },
   })
 }
 

@@ -93,8 +93,7 @@ pub fn remove_name(edit book: Notebook, kind: Kind, name: Str) {
 
 // The what-ifs follow the new name too, so they keep their answers, notes and scenes.
 pub fn rename(edit book: Notebook, kind: Kind, from: Str, to: Str) {
-  listed = book.saga.people + book.saga.objects + book.saga.secrets
-  renaming = Renaming { kind, swaps: [Swap { from, to }], listed }
+  renaming = Renaming(book.saga, kind, from, to)
   for edit name in names_of(edit book.saga, kind) { name = renaming.name(kind, name) }
   book.saga.opening = renaming.facts(book.saga.opening)
   book.saga.scenes = book.saga.scenes.map(scene => renaming.scene(scene))
@@ -106,14 +105,38 @@ pub fn rename(edit book: Notebook, kind: Kind, from: Str, to: Str) {
   }
 }
 
+// The renames that lead from one story's names to another's. A rename keeps a name's place in its
+// list, which tells it from a deletion.
+pub fn renamings(was: Saga, now: Saga) -> List<Renaming> {
+  var found = List<Renaming>()
+  for kind in Kind.all {
+    for at, from in names_of(was, kind) {
+      to = names_of(now, kind).get(at) else break
+      if names_of(now, kind).has(from) or names_of(was, kind).has(to) { continue }
+      found.push(Renaming(was, kind, from, to))
+    }
+  }
+
+  found
+}
+
+pub fn renamed_causes(take causes: List<Cause>, was: Saga, now: Saga) -> List<Cause> {
+  for renaming in renamings(was, now) { causes = causes.map(cause => renaming.cause(cause)) }
+  causes
+}
+
 // `listed` has all the story's names, so that renaming Ann leaves Ann Lee and Ann's Staff alone.
-type Renaming { kind: Kind, swaps: List<Swap>, listed: List<Name> }
+pub type Renaming { kind: Kind, swaps: List<Swap>, listed: List<Name> }
+
+fn Renaming.new(saga: Saga, kind: Kind, from: Str, to: Str) -> Renaming {
+  Renaming { kind, swaps: [Swap { from, to }], listed: saga.people + saga.objects + saga.secrets }
+}
 
 fn Renaming.name(self, kind: Kind, name: Str) -> Name {
   if kind == @kind { recasting.stand_in(@swaps, name) } else { name }
 }
 
-fn Renaming.fact(self, fact: Fact) -> Fact {
+pub fn Renaming.fact(self, fact: Fact) -> Fact {
   if @kind == :person { return recast_fact(fact, @swaps) }
   match fact {
     :holds(person, object) => :holds(person, @name(:object, object))
@@ -128,7 +151,7 @@ fn Renaming.facts(self, all: [Fact]) -> List<Fact> { all.map(fact => @fact(fact)
 
 fn Renaming.prose(self, text: Str) -> Text { reworded(text, @swaps, spared: @listed) }
 
-fn Renaming.scene(self, scene: Scene) -> Scene {
+pub fn Renaming.scene(self, scene: Scene) -> Scene {
   Scene {
     ..scene,
     title: @prose(scene.title),

@@ -3,7 +3,8 @@ import widgets/dialog
 import ../rules/answering { amended }
 import ../rules/choices { Choice }
 import ../rules/facts { SceneId }
-import ../rules/picks { causes_for, filled_in }
+import ../rules/names { renamed_causes }
+import ../rules/picks { Picks, causes_for, filled_in }
 import ../rules/recasting { are_same_swaps, workable_recasts }
 import ../rules/saga { Saga }
 import ../rules/steps { Step }
@@ -33,19 +34,22 @@ pub view AnswerDialog(
   given: Choice,
   on.close,
 ) {
+  var opened_in = copy store.saga
+
   live scene = followed[at].original
   live history = revised_history(store.saga, followed[..at])
   live recasts = workable_recasts(@scene, store.saga.people, @history)
+  live causes = renamed_causes(given.causes(), @opened_in, store.saga)
+  live fields = filled_in(@causes, @scene, store.saga.people, @history)
   live notes =
-    given.causes().map(cause => cause.new_scene()?.summary else draft.note(@scene.id, cause.need))
+    @causes.map(cause => cause.new_scene()?.summary else draft.note(@scene.id, cause.need))
 
   var swaps = given.swaps()
+  var held = Picks(store.saga, @fields.picks)
 
-  // The options stay as they were offered, so that another tab can't change what's picked.
-  var fields = filled_in(given.causes(), @scene, store.saga.people, @history)
-
+  live picks = @held.renamed(store.saga)
   live choice: Choice? = match given {
-    :supply(_) => causes_for(@fields.gaps, @fields.picks, @notes).map(it => Choice.supply(it))
+    :supply(_) => causes_for(@fields.gaps, @picks, @notes).map(it => Choice.supply(it))
     _ if are_same_swaps(@swaps, given.swaps()) => given
     else => if @swaps.is_empty() { none } else { Choice.recast(@swaps) }
   }
@@ -69,15 +73,13 @@ pub view AnswerDialog(
       if given is :recast(_) {
         <RecastFields scene={@scene} workable={@recasts} swaps={edit @swaps}/>
       }
-      for index, gap in @fields.gaps key index {
-        <CauseFields
-          story={story}
-          gap={gap}
-          before={followed[..at]}
-          kept_note={@notes[index]}
-          pick={edit @fields.picks[index]}
-        />
-      }
+      <CauseFields
+        story={story}
+        gaps={@fields.gaps}
+        kept_notes={@notes}
+        picks={@picks}
+        on.pick={@held = value}
+      />
       <div class="forecast" role="status">
         <VerdictText
           deed="Saving"

@@ -3,7 +3,7 @@ import icons { Icon }
 import ../rules/answering { answered }
 import ../rules/bridges { gaps }
 import ../rules/choices { Choice }
-import ../rules/picks { Pick, causes_for }
+import ../rules/picks { Picks, causes_for, first_pick }
 import ../rules/recasting { Swap, workable_recasts }
 import ../rules/saga { Saga }
 import ../rules/steps { Step }
@@ -38,7 +38,11 @@ pub view AnswerForm(story: Saga, draft: WhatIf, followed: [Step], at: Int, on.do
 
   var remedy: Remedy? = none
   var swaps: List<Swap> = @recasts.first() else []
-  var picks = @lacking.map(_ => Pick {})
+  var held = Picks(store.saga, [])
+
+  live made = @held.renamed(store.saga)
+  live picks =
+    @lacking.map(gap => @made.first_where(it => it.need == gap.need) else first_pick(gap))
 
   live choice: Choice? = match @remedy {
     none => none
@@ -48,6 +52,13 @@ pub view AnswerForm(story: Saga, draft: WhatIf, followed: [Step], at: Int, on.do
   }
 
   live verdict = judge(story, draft, @scene.id, @choice)
+
+  fn choose(offered: Remedy) {
+    @remedy = offered
+
+    // The first suggestions count as picked from the moment that she sees them.
+    if offered == :supply { @held = Picks(store.saga, @picks) }
+  }
 
   fn settle() {
     :accepted(updated) = copy @verdict else return
@@ -62,7 +73,7 @@ pub view AnswerForm(story: Saga, draft: WhatIf, followed: [Step], at: Int, on.do
           class="plain remedy {offered.tone}"
           aria-label={offered.label}
           aria-pressed={@remedy == offered}
-          on.click={@remedy = offered}
+          on.click={choose(offered)}
         >
           <b>
             match offered {
@@ -80,15 +91,13 @@ pub view AnswerForm(story: Saga, draft: WhatIf, followed: [Step], at: Int, on.do
       <RecastFields scene={@scene} workable={@recasts} swaps={edit @swaps}/>
     }
     if @remedy == :supply {
-      for index, gap in @lacking key index {
-        <CauseFields
-          story={story}
-          gap={gap}
-          before={followed[..at]}
-          kept_note={@kept_notes[index]}
-          pick={edit @picks[index]}
-        />
-      }
+      <CauseFields
+        story={story}
+        gaps={@lacking}
+        kept_notes={@kept_notes}
+        picks={@picks}
+        on.pick={@held = value}
+      />
     }
     <div class="verdict">
       <div role="status">

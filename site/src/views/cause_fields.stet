@@ -1,12 +1,38 @@
-// Choosing another cause for one thing that a scene lacks.
+// Choosing another cause for each thing that a scene lacks.
 import ../rules/bridges { Gap }
-import ../rules/choices { is_motive }
-import ../rules/picks { Pick }
+import ../rules/picks { Pick, Picked, Picks }
 import ../rules/saga { Saga }
-import ../rules/steps { Step }
 import ../rules/wording { as_need }
 
-pub view CauseFields(story: Saga, gap: Gap, before: [Step], kept_note: Str, edit pick: Pick) {
+pub view CauseFields(story: Saga, gaps: [Gap], kept_notes: [Text], picks: [Pick], on.pick: Picks) {
+  fn change(at: Int, pick: Pick) {
+    var all = picks.list()
+    all[at] = pick
+    on.pick(Picks(story, all))
+  }
+
+  // A cause that comes back on offer isn't picked again behind her back.
+  live offered = List.filled_by(gaps.size, at => picks[at].within(gaps[at]))
+  task forget_what_has_gone {
+    restart on @offered
+
+    if @offered != picks { on.pick(Picks(story, @offered)) }
+  }
+
+  for at, gap in gaps key at {
+    <GapFields
+      story={story}
+      gap={gap}
+      kept_note={kept_notes[at]}
+      pick={@offered[at]}
+      on.pick={change(at, value)}
+    />
+  }
+}
+
+view GapFields(story: Saga, gap: Gap, kept_note: Str, pick: Pick, on.pick: Pick) {
+  fn choose(picked: Picked) { on.pick(Pick { ..pick, picked }) }
+
   <fieldset class="cause">
     <legend>"It needed: {as_need(story, gap.need)}"</legend>
     if gap.bridges.is_empty() {
@@ -17,8 +43,8 @@ pub view CauseFields(story: Saga, gap: Gap, before: [Step], kept_note: Str, edit
           <button
             type="button"
             class="small"
-            aria-pressed={@pick.option == at}
-            on.click={@pick.option = at}
+            aria-pressed={pick.picked == :new_scene(bridge)}
+            on.click={choose(:new_scene(bridge))}
           >
             if bridge.outcomes.is_empty() {
               "A new scene gives it another reason"
@@ -27,31 +53,38 @@ pub view CauseFields(story: Saga, gap: Gap, before: [Step], kept_note: Str, edit
             }
           </button>
         }
-        if is_motive(gap.need) and before.any(step => not step.told.is_empty()) {
+        if not gap.reasons.is_empty() {
           <button
             type="button"
             class="small"
-            aria-pressed={@pick.option == gap.bridges.size}
-            on.click={@pick.option = gap.bridges.size}
+            aria-pressed={pick.picked is :earlier_scene}
+            on.click={choose(:earlier_scene)}
           >
             "An earlier scene is reason enough"
           </button>
         }
       </div>
-      if @pick.option < gap.bridges.size {
+      if pick.picked is :nothing {
+        <p class="danger" role="alert">"What's on offer has changed, so pick a cause."</p>
+      }
+      if pick.picked is :earlier_scene {
+        <select
+          aria-label="Earlier scene"
+          value={pick.earlier}
+          on.change={on.pick(Pick { ..pick, earlier: value })}
+        >
+          <option value="">"Choose a scene…"</option>
+          for scene in story.scenes if gap.reasons.has(scene.id) key scene.id {
+            <option value="{scene.id}">{scene.title}</option>
+          }
+        </select>
+      } else {
         <input
           aria-label="Note on the new scene"
           placeholder="How does the new scene go? Leave yourself a note, if you like."
-          value={@pick.note(kept_note)}
-          on.input={@pick.typed = value}
+          value={pick.note(kept_note)}
+          on.input={on.pick(Pick { ..pick, typed: value })}
         />
-      } else {
-        <select aria-label="Earlier scene" value={edit @pick.earlier}>
-          <option value="">"Choose a scene…"</option>
-          for step in before if not step.told.is_empty() key step.original.id {
-            <option value="{step.original.id}">{step.scene().title}</option>
-          }
-        </select>
       }
     }
   </fieldset>

@@ -130,12 +130,12 @@ test "an open field follows another tab's change to the note, until the writer t
   expect tab.value(note_field) == "Nobody rows."
 }
 
-const telling = "Orrin tells Nessa the Bell's true name"
+pub const telling = "Orrin tells Nessa the Bell's true name"
 
-fn picked(tab: BrowserTab) -> List<Text> { tab.texts(css(".cause [aria-pressed=true]")) }
+pub fn picked(tab: BrowserTab) -> List<Text> { tab.texts(css(".cause [aria-pressed=true]")) }
 
 // The ringing is being asked about, and she has picked this cause and typed this note.
-fn about_to_settle(cause: Str, note: Str) -> BrowserTab {
+pub fn about_to_settle(cause: Str, note: Str) -> BrowserTab {
   tab = give_three_answers()
   settle(tab, ["Drop it"])
   for step in [supply, cause] { tab.click(step) }
@@ -143,7 +143,7 @@ fn about_to_settle(cause: Str, note: Str) -> BrowserTab {
   tab
 }
 
-fn add_scene(tab: BrowserTab, title: Str, after: Str, person: Str, outcome: Str) {
+pub fn add_scene(tab: BrowserTab, title: Str, after: Str, person: Str, outcome: Str) {
   tab.click("Add a scene")
   tab.type("Title", title)
   tab.type("It goes straight after", after)

@@ -1,7 +1,10 @@
 // Whatever changes while a form is open, a cause stays picked for just as long as it's on offer.
 import json
-import test_tabs { BrowserTab, css }
-import ../helpers { earlier_reason, new_reason, open_what_if, stored, supply, visit_step }
+import test_tabs { BrowserTab, css, open_tab }
+import ../helpers {
+  discovery, earlier_reason, edit_answer, give_three_answers, marsh_road, new_reason, note_field,
+  open_what_if, rename, ringing, settle, stored, supply, visit_step,
+}
 import ../rules/answering { reopened }
 import ../rules/bridges { gaps, gaps_for }
 import ../rules/choices { Cause, is_motive }
@@ -13,6 +16,7 @@ import ../rules/saga { Saga }
 import ../rules/sessions { worked_notebook }
 import ../rules/steps { Step }
 import ../rules/timeline { follow, revised_history }
+import ./cause_fields { about_to_settle, add_scene, picked, telling }
 
 with test_tabs
 
@@ -117,4 +121,56 @@ test "a pick outlasts another tab's changes to what's on offer, and is what's sa
   tab.click(button)
   saved = stored(tab).what_ifs[0].answers[id].choice.causes()[0]
   expect label(saved) == label(cause) and saved == saved.with_note("Her note.")
+}
+
+// She's editing the ringing's answer, and has picked this cause and typed this note.
+fn about_to_save(cause: Str, note: Str) -> BrowserTab {
+  tab = about_to_settle(discovery, "")
+  tab.click("Settle this scene")
+  edit_answer(tab, ringing)
+  tab.click(cause)
+  tab.type(note_field, note)
+  tab
+}
+
+test "a pick follows another tab's renames, and her note stays as she typed it" {
+  set_time_limit(180s)
+  is_editing = each(false, true)
+  note = "Orrin whispers."
+  tab = if is_editing { about_to_save(telling, note) } else { about_to_settle(telling, note) }
+  other = open_tab("/")
+  rename(other, "Orrin", "Oswin")
+  expect picked(tab) == ["Oswin tells Nessa the Bell's true name"]
+  rename(other, "Oswin", "Maud")
+  expect picked(tab) == ["Maud tells Nessa the Bell's true name"]
+  tab.click(if is_editing { "Save" } else { "Settle this scene" })
+  expect stored(tab).what_ifs[0].answers[21].choice.causes()[0].new_scene() is some(saved)
+    and saved.title == "Maud tells Nessa the Bell's true name"
+    and saved.summary == note
+}
+
+test "correcting a note still costs nothing after another tab renames someone in the cause" {
+  set_time_limit(180s)
+  tab = give_three_answers()
+  settle(tab, ["Drop it"])
+  edit_answer(tab, marsh_road)
+  tab.type(note_field, "On the quay.")
+  rename(open_tab("/"), "Nessa", "Ness")
+  expect tab.texts(css(".cause button"))
+    == ["Orrin gives the Tide Lantern to Ness", "Ness takes the Tide Lantern from Orrin"]
+  tab.click("Save")
+  expect tab.has_text(css(".answer"), "Orrin gives the Tide Lantern to Ness. On the quay.")
+  expect stored(tab).what_ifs[0].answers.keys() == [8, 9, 12, 13]
+}
+
+test "the form for editing drops a pick that's no longer on offer, and keeps her note" {
+  set_time_limit(180s)
+  tab = about_to_save(telling, "On the quay.")
+  add_scene(open_tab(tab.address()), "Orrin drowns", "8. The eel fleet", "Orrin", "Orrin dies")
+  expect picked(tab).is_empty() and tab.is_disabled("Save") and not tab.is_visible(telling)
+  for step in ["Nessa learns the Bell's true name from a message that Orrin left", "Save"] {
+    tab.click(step)
+  }
+
+  expect tab.has_text(css(".answer"), "that Orrin left. On the quay.")
 }
