@@ -2,8 +2,9 @@
 import json
 import test_tabs { BrowserTab, css, open_tab }
 import ../helpers {
-  discovery, earlier_reason, edit_answer, give_three_answers, marsh_road, new_reason, note_field,
-  open_what_if, rename, ringing, settle, stored, supply, visit_step,
+  asked, burial, discovery, earlier_reason, edit_answer, give_three_answers, marked, marsh_road,
+  new_reason, note_field, oath, open_what_if, rename, revise, ringing, save_the_mentor, settle,
+  stored, supply, visit_scene, visit_step,
 }
 import ../rules/answering { reopened }
 import ../rules/bridges { gaps, gaps_for }
@@ -21,6 +22,7 @@ import ./cause_fields { about_to_settle, add_scene, picked, telling }
 with test_tabs
 
 const first_cause = ".cause:first-of-type"
+const theft = "Nessa takes the Tide Lantern from Orrin"
 
 // What the page calls a cause. An earlier scene goes by its id, which is its value in the list.
 fn label(cause: Cause) -> Text {
@@ -173,4 +175,60 @@ test "the form for editing drops a pick that's no longer on offer, and keeps her
   }
 
   expect tab.has_text(css(".answer"), "that Orrin left. On the quay.")
+}
+
+// She has picked the second suggestion for the marsh road, and typed a note. Returns her tab and
+// another on the same what-if.
+fn about_to_take_the_lantern() -> (BrowserTab, BrowserTab) {
+  tab = save_the_mentor()
+  settle(tab, ["Drop it", "Drop it"])
+  for step in [supply, theft] { tab.click(step) }
+  tab.type(note_field, "By night.")
+  (tab, open_tab(tab.address()))
+}
+
+fn expect_still_taking_it(tab: BrowserTab) {
+  expect asked(tab) == marsh_road
+    and picked(tab) == [theft]
+    and tab.value(note_field) == "By night."
+  tab.click("Settle this scene")
+  visit_scene(tab, marsh_road)
+  expect tab.has_text(css(".answer"), "{theft}. By night.")
+}
+
+test "the card stays on her scene when an earlier one is put in doubt" {
+  set_time_limit(180s)
+  (tab, other) = about_to_take_the_lantern()
+  if each(false, true) { revise(other, oath) } else { tab.click("Undo") }
+  expect marked(tab, "in_doubt")[0] == oath
+  expect_still_taking_it(tab)
+}
+
+test "her pick and her note are there when her scene has waited for an earlier answer" {
+  set_time_limit(180s)
+  (tab, other) = about_to_take_the_lantern()
+  revise(other, burial)
+  expect asked(tab) == burial
+  settle(tab, ["Drop it"])
+  expect_still_taking_it(tab)
+}
+
+test "they're there when a plot hole has come and gone" {
+  set_time_limit(180s)
+  (tab, other) = about_to_take_the_lantern()
+  for step in ["The story", "Edit Bryn opens the vault"] { other.click(step) }
+  other.type("Chapter", "3")
+  other.click("Save")
+  expect tab.has_text(css(".alert"), "can't be followed")
+  other.click("Undo")
+  expect_still_taking_it(tab)
+}
+
+test "they're there when what the scene lacks has only been renamed" {
+  set_time_limit(180s)
+  (tab, other) = about_to_take_the_lantern()
+  rename(other, "Nessa", "Ness")
+  expect picked(tab) == ["Ness takes the Tide Lantern from Orrin"]
+  rename(other, "Ness", "Nessa")
+  expect_still_taking_it(tab)
 }
