@@ -3,6 +3,7 @@ import icons { Icon }
 import ../rules/answering { answered }
 import ../rules/bridges { gaps }
 import ../rules/choices { Choice }
+import ../rules/facts { SceneId }
 import ../rules/picks { Picks, causes_for, first_pick }
 import ../rules/recasting { Swap, workable_recasts }
 import ../rules/saga { Saga }
@@ -21,6 +22,14 @@ table Remedy | label: Str             | hint: Str                       | tone: 
   supply     | "Supply another cause" | "It comes about another way."   | "is-supplied"
 }
 
+// The causes that she has picked and not yet settled. They're kept outside the form, which a change
+// elsewhere can take off the screen for a while.
+pub data Unsettled {
+  picks: Map<SceneId, Picks> = Map(),
+  supplying: Set<SceneId> = Set(),  // The scenes for which that's still the remedy she wants.
+  at_hand: SceneId? = none,
+}
+
 fn judge(story: Saga, draft: WhatIf, id: Int, choice: Choice?) -> Verdict {
   updated = answered(store.saga, draft, id, choice else return :undecided) catch refusal {
     return :refused(refusal_text(story, refusal))
@@ -29,20 +38,26 @@ fn judge(story: Saga, draft: WhatIf, id: Int, choice: Choice?) -> Verdict {
   :accepted(updated)
 }
 
-pub view AnswerForm(story: Saga, draft: WhatIf, followed: [Step], at: Int, on.done) {
+pub view AnswerForm(
+  story: Saga,
+  draft: WhatIf,
+  followed: [Step],
+  at: Int,
+  edit unsettled: Unsettled,
+  on.done,
+) {
   live scene = followed[at].original
   live history = revised_history(store.saga, followed[..at])
   live recasts = workable_recasts(@scene, store.saga.people, @history)
   live lacking = gaps(@scene, store.saga.people, @history)
   live kept_notes = @lacking.map(gap => draft.note(@scene.id, gap.need))
-
-  var remedy: Remedy? = none
-  var swaps: List<Swap> = @recasts.first() else []
-  var held = Picks(store.saga, [])
-
-  live made = @held.renamed(store.saga)
+  live made = @unsettled.picks.get(@scene.id)?.renamed(store.saga) else []
   live picks =
     @lacking.map(gap => @made.first_where(it => it.need == gap.need) else first_pick(gap))
+  live is_resumed = @unsettled.supplying.has(@scene.id) and @picks.all(pick => @made.has(pick))
+
+  var remedy: Remedy? = if @is_resumed { :supply } else { none }
+  var swaps: List<Swap> = @recasts.first() else []
 
   live choice: Choice? = match @remedy {
     none => none
@@ -53,16 +68,30 @@ pub view AnswerForm(story: Saga, draft: WhatIf, followed: [Step], at: Int, on.do
 
   live verdict = judge(story, draft, @scene.id, @choice)
 
+  fn hold(picks: Picks) {
+    @unsettled.picks[@scene.id] = picks
+    @unsettled.supplying.add(@scene.id)
+    @unsettled.at_hand = @scene.id
+  }
+
   fn choose(offered: Remedy) {
     @remedy = offered
 
     // The first suggestions count as picked from the moment that she sees them.
-    if offered == :supply { @held = Picks(store.saga, @picks) }
+    if offered == :supply {
+      hold(Picks(store.saga, @picks))
+    } else {
+      _ = @unsettled.supplying.swap_remove(@scene.id)
+    }
   }
 
   fn settle() {
     :accepted(updated) = copy @verdict else return
-    if store.change(book => book.update(updated)) { on.done() }
+    id = @scene.id
+    if not store.change(book => book.update(updated)) { return }
+    _ = @unsettled.picks.swap_remove(id)
+    _ = @unsettled.supplying.swap_remove(id)
+    on.done()
   }
 
   <form on.submit={settle()}>
@@ -96,7 +125,7 @@ pub view AnswerForm(story: Saga, draft: WhatIf, followed: [Step], at: Int, on.do
         gaps={@lacking}
         kept_notes={@kept_notes}
         picks={@picks}
-        on.pick={@held = value}
+        on.pick={hold(value)}
       />
     }
     <div class="verdict">

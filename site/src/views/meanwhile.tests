@@ -232,3 +232,14 @@ test "they're there when what the scene lacks has only been renamed" {
   rename(other, "Ness", "Nessa")
   expect_still_taking_it(tab)
 }
+
+test "a form that's drawn afresh doesn't go back to a cause that she turned from, or has settled" {
+  set_time_limit(180s)
+  (tab, other) = about_to_take_the_lantern()
+  tab.click("Drop it")
+  rename(other, "Nessa", "Ness")
+  expect picked(tab).is_empty() and tab.is_disabled("Settle this scene")
+  settle(tab, ["Drop it"])
+  for step in ["Undo", supply] { tab.click(step) }
+  expect picked(tab) == ["Orrin gives the Tide Lantern to Ness"] and tab.value(note_field) == ""
+}

@@ -12,7 +12,7 @@ import ../rules/what_if { WhatIf }
 import ../rules/wording { as_need, choice_text, instead }
 import ../store
 import ./answer_dialog { AnswerDialog }
-import ./answer_form { AnswerForm }
+import ./answer_form { AnswerForm, Unsettled }
 import ./erasures { Erasures }
 import ./own_scene_dialog { Writing, new_scene_after }
 import ./particulars { Particulars }
@@ -22,6 +22,7 @@ pub view SceneCard(
   draft: WhatIf,
   followed: [Step],
   at: Int,
+  edit unsettled: Unsettled,
   on.open: SceneId,
   on.write: Writing,
   on.done,
@@ -67,6 +68,7 @@ pub view SceneCard(
         draft={draft}
         followed={followed}
         at={at}
+        unsettled={edit @unsettled}
         on.done={on.done()}
       />
       :waiting => <Links

@@ -8,6 +8,7 @@ import ../rules/what_if { WhatIf }
 import ../rules/wording { obstacle_text, question }
 import ../store
 import ./advice_card { AdviceCard }
+import ./answer_form { Unsettled }
 import ./own_scene_dialog { OwnSceneDialog, Writing, new_scene_after }
 import ./particulars { Particulars }
 import ./scene_card { SceneCard }
@@ -17,6 +18,7 @@ import ./story_map { StoryMap }
 pub view Workshop(id: Int) {
   // The form is drawn out here so that it stays open if another tab's edit stops the what-if.
   var writing: Writing? = none
+  var unsettled = Unsettled {}
 
   <main class="screen">
     if store.book.what_if(id) is some(draft) {
@@ -30,7 +32,7 @@ pub view Workshop(id: Int) {
         </p>
         <OwnScenes draft={draft} on.write={@writing = value}/>
       } else {
-        <Revision draft={draft} on.write={@writing = value}/>
+        <Revision draft={draft} unsettled={edit @unsettled} on.write={@writing = value}/>
       }
       if @writing is some(writing) {
         <OwnSceneDialog draft={draft} writing={writing} on.close={@writing = none}/>
@@ -66,14 +68,19 @@ view OwnScenes(draft: WhatIf, on.write: Writing) {
   }
 }
 
-view Revision(draft: WhatIf, on.write: Writing) {
-  // The scene that the writer went to. Without one, the page visits the first that's in doubt.
+view Revision(draft: WhatIf, edit unsettled: Unsettled, on.write: Writing) {
+  // The scene that the writer went to. Without one, the page stays on the one that she's picking
+  // causes for, or else visits the first that's in doubt.
   var opened: SceneId? = none
 
   live steps = follow(store.saga, draft)
   live story = retitled(store.saga, @steps)
   live all = entries(@steps)
   live position = if @opened is some(id) and @story.position(id) is some(at) {
+    some(at)
+  } else if @unsettled.at_hand is some(id)
+      and @story.position(id) is some(at)
+      and @steps[at].fate is :in_doubt {
     some(at)
   } else {
     @steps.find_where(step => step.fate is :in_doubt)
@@ -89,6 +96,7 @@ view Revision(draft: WhatIf, on.write: Writing) {
 
   fn open(id: SceneId?) {
     @opened = id
+    @unsettled.at_hand = none
     Window.focus("desk")
     Window.scroll_into_view("desk-top")
   }
@@ -106,6 +114,7 @@ view Revision(draft: WhatIf, on.write: Writing) {
           draft={draft}
           followed={@steps}
           at={at}
+          unsettled={edit @unsettled}
           on.open={open(value)}
           on.write={on.write(value)}
           on.done={open(none)}
