@@ -76,9 +76,24 @@ spec fn is_picked(source: Source, pick: Pick, gap: Gap) -> Bool {
 
 // Returns none until every gap has a cause.
 pub fn causes_for(lacking: [Gap], picks: [Pick], kept_notes: [Text]) -> List<Cause>? {
+  require kept_notes.size == lacking.size
+
+  claim never panics
   claim if result is some(causes) {
     causes.size == lacking.size and every at, gap in lacking {
       causes[at].need == gap.need and is_picked(causes[at].source, picks[at], gap)
+    }
+  }
+
+  // A new scene is as it's now offered, with the note that she typed or else the one that's kept.
+  claim if result is some(causes) {
+    every at, gap in lacking {
+      if causes[at].source is :new_scene(scene) and picks[at].picked is :new_scene(hers) {
+        offered_as(gap, hers) is some(bridge)
+          and scene == Scene { ..bridge, summary: scene.summary }
+          and scene.summary
+            == if picks[at].typed is some(typed) { typed.trim() } else { kept_notes[at] }
+      }
     }
   }
 
