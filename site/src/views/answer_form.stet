@@ -26,8 +26,8 @@ table Remedy | label: Str             | hint: Str                       | tone: 
 // elsewhere can take off the screen for a while.
 pub data Unsettled {
   picks: Map<SceneId, Picks> = Map(),
-  supplying: Set<SceneId> = Set(),  // The scenes for which that's still the remedy she wants.
-  at_hand: SceneId? = none,
+  supplying: Set<SceneId> = Set(),  // The scenes whose form was last left on another cause.
+  at_hand: SceneId? = none,         // The scene that she's picking for, until she goes to another.
 }
 
 fn judge(story: Saga, draft: WhatIf, id: Int, choice: Choice?) -> Verdict {
@@ -66,7 +66,9 @@ pub view AnswerForm(
     some(:supply) => causes_for(@lacking, @picks, @kept_notes).map(causes => Choice.supply(causes))
   }
 
-  live verdict = judge(story, draft, @scene.id, @choice)
+  // The notes are left out until she settles, so that typing doesn't follow the whole story again.
+  live decided = @choice.map(it => it.without_notes())
+  live verdict = judge(story, draft, @scene.id, @decided)
 
   fn hold(picks: Picks) {
     @unsettled.picks[@scene.id] = picks
@@ -86,8 +88,8 @@ pub view AnswerForm(
   }
 
   fn settle() {
-    :accepted(updated) = copy @verdict else return
     id = @scene.id
+    :accepted(updated) = judge(story, draft, id, @choice) else return
     if not store.change(book => book.update(updated)) { return }
     _ = @unsettled.picks.swap_remove(id)
     _ = @unsettled.supplying.swap_remove(id)
