@@ -1,6 +1,6 @@
 import json
 import test_tabs { BrowserTab, css, open_tab }
-import ./helpers { settle }
+import ./helpers { has_no_dialog, settle }
 import ./rules/change { Change }
 
 with test_tabs
@@ -89,5 +89,5 @@ test "in a lone tab, whatever a form offers to save is saved" {
     expect tab.count(css(".toast")) == 0
   }
 
-  expect tab.count(css("dialog")) == 0
+  expect has_no_dialog(tab)
 }

@@ -1,11 +1,10 @@
 import test_tabs { css }
 import ../helpers {
-  asked, burial, earlier_reason, marsh_road, open_what_if, quotations, revise, save_the_mentor,
-  settle, supply, visit_scene, visit_step, voice,
+  asked, copied_outline, earlier_reason, have_pike_rest_instead, marsh_road, open_what_if,
+  quotations, save_the_mentor, settle, supply, visit_scene, voice, with_orrin_resting, write,
 }
 import ../rules/sessions { recast_notebook }
 import ../rules/timeline { follow }
-import ./own_scenes { write }
 
 with test_tabs
 
@@ -42,8 +41,7 @@ test "a what-if ends with what to write, rework and cut, and an outline to take 
     "Orrin ends up knowing the way through the marsh.",
   ]
 
-  tab.click("Copy the outline")
-  copied = tab.copied() else ""
+  copied = copied_outline(tab)
   expect copied.contains("{deadline} On the ferry, at dawn.\n")
   expect copied.contains(
     "### Chapter 4\n\n- Tobit confides in Bryn\n\n"
@@ -79,8 +77,7 @@ test "a recast scene that's given as a reason has its new title" {
 
   reason = "It now follows from “{recast_road}” and a new scene."
   expect tab.texts(css(".to-rework p")).last() == reason
-  tab.click("Copy the outline")
-  outline = tab.copied() else ""
+  outline = copied_outline(tab)
   expect outline.contains("**{voice}.** {reason}") and not outline.contains(marsh_road)
   visit_scene(tab, voice)
   expect tab.is_visible(reason)
@@ -90,11 +87,10 @@ test "the advice, the outline and the cards quote only titles that the timeline 
   set_time_limit(300s)
   book = recast_notebook(seed)
   tab = open_what_if(book)
-  tab.click("Copy the outline")
-  var texts = tab.texts(css("#desk")) + [tab.copied() else ""]
+  var texts = tab.texts(css("#desk")) + [copied_outline(tab)]
   for step in follow(book.saga, book.what_ifs[0]) {
     if step.fate is :as_written and step.relies_on.is_empty() { continue }
-    visit_step(tab, step)
+    visit_scene(tab, step.scene().title)
     texts.append(tab.texts(css("#desk")))
   }
 
@@ -104,17 +100,10 @@ test "the advice, the outline and the cards quote only titles that the timeline 
 
 test "so do a card's needs and the form for her own scene, when the recast scene is hers" {
   set_time_limit(180s)
-  tab = save_the_mentor()
-  settle(tab, ["Drop it"])
-  write(tab, "Orrin rests", "Pike names a price", ["Orrin"])
-  tab.click("Save")
+  tab = with_orrin_resting()
   write(tab, "A dream", "Orrin rests", [], need: "“Orrin rests” has happened")
   tab.click("Save")
-  revise(tab, burial)
-  tab.click(supply)
-  settle(tab, ["Orrin dies after all"])
-  tab.click("Recast it")
-  settle(tab, ["Pike takes Orrin's part"])
+  have_pike_rest_instead(tab)
 
   visit_scene(tab, "A dream")
   expect tab.texts(css(".particulars dd"))[1] == "“Pike rests” has happened"

@@ -1,17 +1,17 @@
 import json
 import test_tabs { BrowserTab, css, open_tab }
-import ../rules/notebook { Notebook }
 import ../helpers {
-  asked, burial, discovery, earlier_reason, edit_answer, gift, light, marked, marsh_road,
-  new_reason, note_field, oath, pick, revise, ringing, save_the_mentor, settle, stand, supply,
-  visit_scene,
+  asked, burial, copied_outline, discovery, earlier_reason, edit_answer, forecast, gift,
+  has_no_dialog, have_pike_rest_instead, light, marked, marsh_road, new_reason, note_field, oath,
+  pass_to_a_friend, pick, picked, rename, revise, ringing, save_the_mentor, settle, stand, stored,
+  supply, theft, visit_scene, with_orrin_resting,
 }
 
 with test_tabs
 
 const four_to_write = "You have 4 new scenes to write"
 
-// Where the ticket's first four cases start.
+// Every scene in doubt is settled, with four new scenes. The note on the marsh road's has a typo.
 fn with_a_typo() -> BrowserTab {
   tab = save_the_mentor()
   settle(tab, ["Drop it", supply])
@@ -33,22 +33,13 @@ fn save_and_carry_on(tab: BrowserTab) {
 
 fn timeline(tab: BrowserTab) -> List<Text> { tab.texts(css(".timeline li")) }
 
-fn outline(tab: BrowserTab) -> Text {
-  tab.click("Copy the outline")
-  tab.copied() else ""
-}
-
-fn picked(tab: BrowserTab) -> List<Text> { tab.texts(css("dialog [aria-pressed=true]")) }
-
 fn notes(tab: BrowserTab) -> List<Text> { tab.texts(css(".to-write .preview")) }
-
-fn forecast(tab: BrowserTab) -> List<Text> { tab.texts(css(".forecast p")) }
 
 test "a corrected note changes no mark, survives a reload, and is one Undo" {
   set_time_limit(180s)
   is_undone = each(false, true)
   tab = with_a_typo()
-  (marks, before) = (timeline(tab), outline(tab))
+  (marks, before) = (timeline(tab), copied_outline(tab))
   edit_answer(tab, marsh_road)
   expect tab.value(note_field) == "On the fery." and picked(tab) == [gift]
   tab.type(note_field, "On the ferry.")
@@ -56,31 +47,31 @@ test "a corrected note changes no mark, survives a reload, and is one Undo" {
   save_and_carry_on(tab)
   expect timeline(tab) == marks and asked(tab) == four_to_write
   expect notes(tab) == ["On the ferry.", "For the living."]
-  expect outline(tab) == before.replace("On the fery.", "On the ferry.")
+  expect copied_outline(tab) == before.replace("On the fery.", "On the ferry.")
 
   if is_undone { tab.click("Undo") } else { tab.reload() }
   note = if is_undone { "On the fery." } else { "On the ferry." }
   expect timeline(tab) == marks and notes(tab) == [note, "For the living."]
-  expect outline(tab) == before.replace("On the fery.", note)
+  expect copied_outline(tab) == before.replace("On the fery.", note)
 }
 
 test "saving with nothing changed, or cancelling, leaves everything as it was" {
   set_time_limit(180s)
   tab = with_a_typo()
   tab.reload()
-  (marks, before, stored) = (timeline(tab), outline(tab), tab.stored(:local, "notebook"))
+  (marks, before, saved) = (timeline(tab), copied_outline(tab), tab.stored(:local, "notebook"))
   edit_answer(tab, ringing)
   expect picked(tab) == [discovery] and tab.is_visible("Orrin tells Nessa the Bell's true name")
   save_and_carry_on(tab)
-  expect timeline(tab) == marks and outline(tab) == before
+  expect timeline(tab) == marks and copied_outline(tab) == before
 
   edit_answer(tab, ringing)
   tab.type(note_field, "In a hymnal.")
   for step in ["Cancel", "Edit this answer"] { tab.click(step) }
   expect tab.value(note_field) == ""
   for step in ["Cancel", "Carry on"] { tab.click(step) }
-  expect timeline(tab) == marks and outline(tab) == before
-  expect tab.stored(:local, "notebook") == stored and tab.is_disabled("Undo")
+  expect timeline(tab) == marks and copied_outline(tab) == before
+  expect tab.stored(:local, "notebook") == saved and tab.is_disabled("Undo")
 
   visit_scene(tab, burial)
   expect tab.is_visible("Revise this answer") and not tab.is_visible("Edit this answer")
@@ -146,18 +137,8 @@ test "stand-ins can be changed, and one is refused as it would have been at firs
 
 test "an answer about a scene of her own can be edited" {
   set_time_limit(180s)
-  tab = save_the_mentor()
-  settle(tab, ["Drop it"])
-  visit_scene(tab, "Pike names a price")
-  tab.click("Add a scene after this")
-  tab.type("Title", "Orrin rests")
-  pick(tab, "Who's in it", "Orrin")
-  tab.click("Save")
-  revise(tab, burial)
-  tab.click(supply)
-  settle(tab, ["Orrin dies after all"])
-  tab.click("Recast it")
-  settle(tab, ["Pike takes Orrin's part"])
+  tab = with_orrin_resting()
+  have_pike_rest_instead(tab)
 
   edit_answer(tab, "Pike rests")
   tab.type("Orrin's part", "Bryn")
@@ -167,9 +148,8 @@ test "an answer about a scene of her own can be edited" {
 
 test "another cause reopens what revising would, says so first, and is one Undo" {
   set_time_limit(180s)
-  theft = "Nessa takes the Tide Lantern from Orrin"
   tab = with_a_typo()
-  before = outline(tab)
+  before = copied_outline(tab)
   edit_answer(tab, marsh_road)
   tab.click(theft)
   expect forecast(tab) == [
@@ -182,7 +162,7 @@ test "another cause reopens what revising would, says so first, and is one Undo"
   edited = tab.stored(:local, "notebook")
 
   for step in ["Undo", "Carry on"] { tab.click(step) }
-  expect outline(tab) == before
+  expect copied_outline(tab) == before
   revise(tab, marsh_road)
   tab.click(supply)
   settle(tab, [theft])
@@ -192,9 +172,8 @@ test "another cause reopens what revising would, says so first, and is one Undo"
 test "a correction costs nothing after a rename and a move, and is in a saved copy" {
   set_time_limit(180s)
   tab = with_a_typo()
-  for step in ["The story", "Orrin"] { tab.click(step) }
-  tab.type("Name", "Oswin")
-  for step in ["Save", "Edit {oath}"] { tab.click(step) }
+  rename(tab, "Orrin", "Oswin")
+  tab.click("Edit {oath}")
   tab.type("Title", "The oath")
   tab.type("Chapter", "5")
   tab.click("Save")
@@ -207,11 +186,7 @@ test "a correction costs nothing after a rename and a move, and is in a saved co
     tab.click("Save")
   }
 
-  for step in ["The story", "Save a copy"] { tab.click(step) }
-  friend = open_tab("/?show=story", browser: "friend")
-  friend.add_file("bell.json", "application/json", tab.downloads()[0].body)
-  friend.type(css("input[type=file]"), "bell.json")
-  for step in ["Replace", "What-ifs", css(".saved a")] { friend.click(step) }
+  friend = pass_to_a_friend(tab)
   expect timeline(friend) == marks
   expect notes(friend) == ["About The oath.", "About {marsh_road}.", "For the living."]
 }
@@ -223,14 +198,14 @@ test "a stand-in that's changed and changed back is no change, though the cast w
   tab.type("Pike's part", "Bryn")
   tab.type("Bryn's part", "Ysolde")
   tab.click("Save")
-  var book = json.decode<Notebook>(tab.stored(:local, "notebook") else "")
+  var book = stored(tab)
   book.saga.scenes[22].cast.reverse()
   tab.store(:local, "notebook", json.encode(book))
 
   tab.click("Edit this answer")
   for person in ["Orrin", "Bryn"] { tab.type("Pike's part", person) }
   tab.click("Save")
-  expect tab.count(css("dialog")) == 0 and tab.is_disabled("Undo")
+  expect has_no_dialog(tab) and tab.is_disabled("Undo")
 }
 
 test "each cause of an answer has its own fields, and only the one that's edited changes" {

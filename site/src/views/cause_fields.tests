@@ -1,7 +1,8 @@
 import test_tabs { BrowserTab, css, open_tab }
 import ../helpers {
-  add_pike_to, asked, burial, discovery, give_three_answers, marsh_road, note_field, oath, pick,
-  rename, revise, ringing, settle, stand, supply, visit_scene,
+  about_to_settle, add_pike_to, asked, burial, copied_outline, discovery, drown_orrin,
+  give_three_answers, marsh_road, note_field, oath, pass_to_a_friend, picked, rename, revise,
+  ringing, settle, stand, supply, telling, visit_scene, write,
 }
 
 with test_tabs
@@ -34,12 +35,8 @@ test "a note follows a rename into a saved copy, and is forgotten once it's sett
   revise(tab, oath)
   settle(tab, ["Drop it"])
   rename(tab, "Orrin", "Oswin")
-  tab.click("Save a copy")
 
-  friend = open_tab("/?show=story", browser: "friend")
-  friend.add_file("bell.json", "application/json", tab.downloads()[0].body)
-  friend.type(css("input[type=file]"), "bell.json")
-  for step in ["Replace", "What-ifs", css(".saved a")] { friend.click(step) }
+  friend = pass_to_a_friend(tab)
   revise(friend, oath)
   expect offered_note(friend) == "Oswin is maimed."
   friend.type(note_field, "")
@@ -76,8 +73,7 @@ test "a note is kept past an earlier scene or a recast, and only an answer in fo
   tab.type("Earlier scene", stand)
   tab.click("Settle this scene")
   while tab.is_visible("Drop it") { settle(tab, ["Drop it"]) }
-  tab.click("Copy the outline")
-  for text in [tab.screen(), tab.copied() else ""] {
+  for text in [tab.screen(), copied_outline(tab)] {
     expect text.contains("On the ferry.") and not text.contains("Orrin is maimed.")
   }
 
@@ -130,32 +126,12 @@ test "an open field follows another tab's change to the note, until the writer t
   expect tab.value(note_field) == "Nobody rows."
 }
 
-pub const telling = "Orrin tells Nessa the Bell's true name"
-
-pub fn picked(tab: BrowserTab) -> List<Text> { tab.texts(css(".cause [aria-pressed=true]")) }
-
-// The ringing is being asked about, and she has picked this cause and typed this note.
-pub fn about_to_settle(cause: Str, note: Str) -> BrowserTab {
-  tab = give_three_answers()
-  settle(tab, ["Drop it"])
-  for step in [supply, cause] { tab.click(step) }
-  tab.type(note_field, note)
-  tab
-}
-
-pub fn add_scene(tab: BrowserTab, title: Str, after: Str, person: Str, outcome: Str) {
-  tab.click("Add a scene")
-  tab.type("Title", title)
-  tab.type("It goes straight after", after)
-  pick(tab, "Who's in it", person)
-  pick(tab, "What comes of it", outcome)
-  tab.click("Save")
-}
-
 test "a cause stays picked when a scene of hers puts another on offer" {
   set_time_limit(120s)
   tab = about_to_settle(discovery, "In a book.")
-  add_scene(tab, "Pike overhears", "3. {stand}", "Pike", "Pike learns the Bell's true name")
+  outcome = "Pike learns the Bell's true name"
+  write(tab, "Pike overhears", stand, ["Pike"], outcome: outcome, stays_on_card: true)
+  tab.click("Save")
   expect picked(tab) == [discovery] and tab.is_visible("Pike tells Nessa the Bell's true name")
   tab.click("Settle this scene")
   visit_scene(tab, ringing)
@@ -166,7 +142,7 @@ test "once her cause is no longer on offer, nothing is picked until she picks ag
   set_time_limit(120s)
   is_undone = each(false, true)
   tab = about_to_settle(telling, "On the quay.")
-  add_scene(tab, "Orrin drowns", "8. The eel fleet", "Orrin", "Orrin dies")
+  drown_orrin(tab)
   if is_undone { tab.click("Undo") }
   expect picked(tab).is_empty() and tab.is_disabled("Settle this scene")
   expect tab.value(note_field) == "On the quay."

@@ -1,5 +1,5 @@
 import test_tabs { css, open_tab }
-import ../helpers { asked, marked, pick, settle }
+import ../helpers { asked, marked, pick, rename, settle }
 
 with test_tabs
 
@@ -44,9 +44,7 @@ test "a change that holds a name which another tab has changed isn't saved" {
   (first, second) = (open_tab("/"), open_tab("/?show=story"))
   first.click("The stand on the causeway: As written")
   pick(first, "What comes of it", "Pike dies")
-  second.click("Pike")
-  second.type("Name", "Roach")
-  second.click("Save")
+  rename(second, "Pike", "Roach")
   first.click("Follow this change")
   expect first.has_text(css(".toast"), "wasn't saved") and first.address() == "/"
   first.reload()

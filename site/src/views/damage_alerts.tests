@@ -1,8 +1,9 @@
 import json
 import test_tabs { BrowserTab, css, open_blank_tab, open_tab }
-import ../helpers { burial, give_three_answers, marked, marsh_road, oath, save_the_mentor, settle }
+import ../helpers {
+  burial, give_three_answers, marked, marsh_road, oath, save_the_mentor, settle, stored,
+}
 import ../rules/change { Change }
-import ../rules/notebook { Notebook }
 
 with test_tabs
 
@@ -21,7 +22,7 @@ fn download(tab: BrowserTab, place: Int = 1) -> List<u8> {
 
 // The browser's copy with more what-ifs, about Zed. It's laid out as the page never would.
 fn with_zed(tab: BrowserTab, count: Int = 1) -> Text {
-  var book = json.decode<Notebook>(tab.stored(:local, "notebook") else "")
+  var book = stored(tab)
   for _ in 0..count {
     book.begin(Change { scene: 7, twist: :goes_differently([], [:holds("Zed", "the crown")]) })
   }

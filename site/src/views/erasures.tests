@@ -1,20 +1,19 @@
 // What the page says of the other answers that settling, revising or editing one would erase.
 import test_tabs { BrowserTab, css }
 import ../helpers {
-  discovery, earlier_reason, edit_answer, gift, give_three_answers, light, marked, marsh_road,
-  new_reason, note_field, oath, open_what_if, pick, quotations, ringing, settle, stand, stored,
-  supply, visit_scene, visit_step, voice,
+  add_handover, discovery, earlier_reason, edit_answer, gift, give_three_answers, handover,
+  has_no_dialog, light, marked, marsh_road, new_reason, note_field, oath, open_what_if, pick,
+  quotations, ringing, settle, stand, stored, supply, visit_scene, voice,
 }
 import ../rules/sessions { worked_notebook }
 import ../rules/steps { Step }
 import ../rules/timeline { follow }
-import ./own_scenes { write_handover }
 
 with test_tabs
 
 // The scenes whose answers the card, or the form that's over it, says would go.
 fn named(tab: BrowserTab) -> List<Text> {
-  place = if tab.count(css("dialog")) == 0 { "#desk" } else { "dialog" }
+  place = if has_no_dialog(tab) { "#desk" } else { "dialog" }
   quotations(tab.texts(css("{place} p.danger")).filter(it => it.contains("your answer")).join(""))
 }
 
@@ -42,8 +41,7 @@ test "an edit names the answers that an earlier edit made lapse" {
 test "revising and editing name a lapsed answer that's unrelated, and correcting a note doesn't" {
   set_time_limit(180s)
   tab = give_three_answers()
-  write_handover(tab)
-  tab.click("Save")
+  add_handover(tab)
   expect marked(tab, "as_written").has(marsh_road)
   visit_scene(tab, oath)
   expect named(tab) == [marsh_road]
@@ -56,7 +54,7 @@ test "revising and editing name a lapsed answer that's unrelated, and correcting
   expect named(tab) == [marsh_road]
 
   tab.click("Cancel")
-  visit_scene(tab, "The handover")
+  visit_scene(tab, handover)
   for step in ["Edit this scene", "Delete the scene"] { tab.click(step) }
   expect marked(tab, "new_scene").has(gift)
 }
@@ -67,7 +65,7 @@ test "settling names the answers that an edit to the story made lapse" {
   for step in ["The story", "Edit Pike names a price"] { tab.click(step) }
   pick(tab, "What it needs", "“{oath}” has happened")
   tab.click("Save")
-  expect tab.count(css("dialog")) == 0
+  expect has_no_dialog(tab)
   tab.back()
   visit_scene(tab, marsh_road)
   tab.click("Drop it")
@@ -93,7 +91,7 @@ test "whatever she settles, revises or edits, just the answers that were named g
   (tab, steps) = (open_what_if(book), follow(book.saga, book.what_ifs[0]))
   for step in steps {
     if step.fate is not :in_doubt | :settled(_) { continue }
-    visit_step(tab, step)
+    visit_scene(tab, step.scene().title)
     if step.fate is :in_doubt {
       tab.click("Drop it")
       expect_warned(tab, "Settle this scene", steps, step)

@@ -2,9 +2,9 @@
 import json
 import test_tabs { BrowserTab, css, open_tab }
 import ../helpers {
-  asked, burial, discovery, earlier_reason, edit_answer, give_three_answers, marked, marsh_road,
-  new_reason, note_field, oath, open_what_if, rename, revise, ringing, save_the_mentor, settle,
-  stored, supply, visit_scene, visit_step,
+  about_to_settle, asked, burial, discovery, drown_orrin, earlier_reason, edit_answer,
+  give_three_answers, marked, marsh_road, new_reason, note_field, oath, open_what_if, picked,
+  rename, revise, ringing, save_the_mentor, settle, stored, supply, telling, theft, visit_scene,
 }
 import ../rules/answering { reopened }
 import ../rules/bridges { gaps, gaps_for }
@@ -17,12 +17,10 @@ import ../rules/saga { Saga }
 import ../rules/sessions { worked_notebook }
 import ../rules/steps { Step }
 import ../rules/timeline { follow, revised_history }
-import ./cause_fields { about_to_settle, add_scene, picked, telling }
 
 with test_tabs
 
 const first_cause = ".cause:first-of-type"
-const theft = "Nessa takes the Tide Lantern from Orrin"
 
 // What the page calls a cause. An earlier scene goes by its id, which is its value in the list.
 fn label(cause: Cause) -> Text {
@@ -98,7 +96,7 @@ test "a pick outlasts another tab's changes to what's on offer, and is what's sa
   if offered.is_empty() { return }
 
   (tab, cause) = (open_what_if(book), writer.pick(offered))
-  visit_step(tab, step)
+  visit_scene(tab, step.scene().title)
   tab.click(if is_editing { "Edit this answer" } else { supply })
   pick_with_note(tab, cause, offered[0])
 
@@ -168,7 +166,7 @@ test "correcting a note still costs nothing after another tab renames someone in
 test "the form for editing drops a pick that's no longer on offer, and keeps her note" {
   set_time_limit(180s)
   tab = about_to_save(telling, "On the quay.")
-  add_scene(open_tab(tab.address()), "Orrin drowns", "8. The eel fleet", "Orrin", "Orrin dies")
+  drown_orrin(open_tab(tab.address()))
   expect picked(tab).is_empty() and tab.is_disabled("Save") and not tab.is_visible(telling)
   for step in ["Nessa learns the Bell's true name from a message that Orrin left", "Save"] {
     tab.click(step)

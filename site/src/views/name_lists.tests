@@ -38,9 +38,7 @@ test "a form that holds a name which another tab has changed can't spoil the not
   set_time_limit(120s)
   (first, second) = (open_tab("/?show=story"), open_tab("/?show=story"))
   first.click("Edit The eel fleet")
-  second.click("Pike")
-  second.type("Name", "Roach")
-  second.click("Save")
+  helpers.rename(second, "Pike", "Roach")
   first.click("Save")
   expect first.has_text(css(".toast"), "wasn't saved")
   first.reload()

@@ -1,8 +1,9 @@
-import json
 import test_tabs { BrowserTab, css, open_tab }
 import ../helpers {
-  asked, burial, marked, marsh_road, note_field, oath, pick, revise, save_the_mentor, settle, stand,
-  supply, visit_scene, voice,
+  add_handover, asked, burial, copied_outline, forecast, gift, handover, has_no_dialog,
+  have_pike_rest_instead, marked, marsh_road, mentor_loses, note_field, oath, open_what_if,
+  pass_to_a_friend, pick, place_field, price, question, rename, revise, save_the_mentor, settle,
+  stand, supply, visit_scene, voice, with_orrin_resting, write, write_handover,
 }
 import ../rules/notebook { Notebook }
 import ../rules/sample { drowned_bell }
@@ -10,40 +11,8 @@ import ../rules/weaving { with_both_scenes }
 
 with test_tabs
 
-const handover = "The handover"
 const warning = "The warning"
 const night_watch = "Calder takes the night watch"
-const price = "Pike names a price"
-const place_field = "It goes straight after"
-const mentor_loses = "“What if Orrin had survived chapter 3?” would lose"
-
-// Leaves the form open.
-pub fn write(
-  tab: BrowserTab,
-  title: Str,
-  after: Str,
-  cast: [Str],
-  need: Str = "",
-  outcome: Str = "",
-) {
-  visit_scene(tab, after)
-  tab.click("Add a scene after this")
-  tab.type("Title", title)
-  for person in cast { pick(tab, "Who's in it", person) }
-  if not need.is_empty() { pick(tab, "What it needs", need) }
-  if not outcome.is_empty() { pick(tab, "What comes of it", outcome) }
-}
-
-pub fn write_handover(tab: BrowserTab) {
-  write(
-    tab,
-    handover,
-    burial,
-    ["Orrin", "Nessa"],
-    need: "Orrin has the Tide Lantern",
-    outcome: "Nessa gets the Tide Lantern",
-  )
-}
 
 fn add_warning(tab: BrowserTab) {
   write(
@@ -61,8 +30,7 @@ fn add_warning(tab: BrowserTab) {
 fn after_the_handover() -> BrowserTab {
   tab = save_the_mentor()
   settle(tab, ["Drop it"])
-  write_handover(tab)
-  tab.click("Save")
+  add_handover(tab)
   tab
 }
 
@@ -80,17 +48,9 @@ fn chapter(tab: BrowserTab, number: Int) -> List<Text> {
   tab.texts(css(".timeline ol:nth-of-type({number}) .title"))
 }
 
-fn forecast(tab: BrowserTab) -> List<Text> { tab.texts(css(".forecast p")) }
-
-fn question(tab: BrowserTab) -> Text { tab.texts(css("dialog.confirm p")).join("") }
-
-fn has_no_dialog(tab: BrowserTab) -> Bool { tab.count(css("dialog")) == 0 }
-
 test "the timeline and the map mark her scenes, which are named as reasons and can be causes" {
   set_time_limit(120s)
-  book = Notebook { saga: drowned_bell(), what_ifs: [with_both_scenes()], last_id: 31 }
-  tab = open_tab("/?what_if=25")
-  tab.store(:local, "notebook", json.encode(book))
+  tab = open_what_if(Notebook { saga: drowned_bell(), what_ifs: [with_both_scenes()], last_id: 31 })
   expect tab.texts(css(".timeline .own button"))
     == ["The handover Your scene", "The warning Your scene"]
   expect tab.count(css(".stop.own")) == 2 and tab.texts(css(".tally li")).last() == "Your scenes 2"
@@ -219,15 +179,8 @@ test "her scenes are at risk, in doubt and dropped as originals are, and keep th
 
 test "a scene of hers that's recast is to write as it's now told" {
   set_time_limit(180s)
-  tab = save_the_mentor()
-  settle(tab, ["Drop it"])
-  write(tab, "Orrin rests", price, ["Orrin"])
-  tab.click("Save")
-  revise(tab, burial)
-  tab.click(supply)
-  settle(tab, ["Orrin dies after all"])
-  tab.click("Recast it")
-  settle(tab, ["Pike takes Orrin's part"])
+  tab = with_orrin_resting()
+  have_pike_rest_instead(tab)
   expect tab.texts(css(".to-write button")) == ["Orrin dies after all", "Pike rests"]
   expect tab.texts(css(".to-write p")).last()
     == "Who's in it: Pike. It goes in chapter 5, after “{price}”."
@@ -236,15 +189,13 @@ test "a scene of hers that's recast is to write as it's now told" {
 
 test "an answer lapses when her scene saves its scene, and returns when hers is deleted" {
   set_time_limit(180s)
-  gift = "Orrin gives the Tide Lantern to Nessa"
   tab = save_the_mentor()
   settle(tab, ["Drop it"])
   visit_scene(tab, marsh_road)
   tab.click(supply)
   tab.type(note_field, "On the ferry.")
   settle(tab, [gift])
-  write_handover(tab)
-  tab.click("Save")
+  add_handover(tab)
   expect has_no_dialog(tab) and marked(tab, "as_written").has(marsh_road)
   expect marked(tab, "new_scene").is_empty()
 
@@ -278,16 +229,12 @@ test "the advice has her scenes to write, and its loose ends take them into acco
   expect tab.texts(css(".to-write button")) == [handover, "The last lesson"]
   expect tab.texts(css(".loose-ends li"))[0]
     == "Orrin lives, but isn't seen after chapter 8. Readers will wonder why."
-  tab.click("Copy the outline")
-  expect (tab.copied() else "").contains(
+  expect copied_outline(tab).contains(
     "- **The last lesson.** Who's in it: Orrin and Nessa. It has to show this: Nessa learns the "
       + "Bell's true name. It goes in chapter 8, after “The eel fleet”.\n"
   )
 
-  tab.click("Add a scene")
-  tab.type("Title", "The ferry")
-  tab.type(place_field, "9. A crown of salt")
-  pick(tab, "Who's in it", "Orrin")
+  write(tab, "The ferry", "A crown of salt", ["Orrin"], stays_on_card: true)
   tab.click("Save")
   expect tab.texts(css(".loose-ends li"))[0] == "Orrin lives to see the end."
 
@@ -326,13 +273,8 @@ test "her scenes follow the story's edits into a copy, and can be read when the 
   tab.back()
   expect chapter(tab, 4)[3..] == ["Tobit confides in Bryn", warning]
 
-  for step in ["The story", "Orrin"] { tab.click(step) }
-  tab.type("Name", "Oswin")
-  for step in ["Save", "Save a copy"] { tab.click(step) }
-  friend = open_tab("/?show=story", browser: "friend")
-  friend.add_file("bell.json", "application/json", tab.downloads()[0].body)
-  friend.type(css("input[type=file]"), "bell.json")
-  for step in ["Replace", "What-ifs", css(".saved a")] { friend.click(step) }
+  rename(tab, "Orrin", "Oswin")
+  friend = pass_to_a_friend(tab)
   expect marked(friend, "in_doubt").has(night_watch)
   visit_scene(friend, warning)
   expect friend.is_visible("Oswin names him.") and friend.is_visible("Oswin and Nessa")

@@ -1,15 +1,11 @@
 import json
-import test_tabs { BrowserTab, css, open_tab }
+import test_tabs { css, open_tab }
 import ../helpers {
-  add_pike_to, burial, earlier_reason, save_the_mentor, supply, give_three_answers, marked,
-  marsh_road, oath, revise, settle, stand, stored,
+  add_pike_to, burial, earlier_reason, give_three_answers, has_no_dialog, marked, marsh_road,
+  mentor_loses, oath, question, revise, save_the_mentor, settle, stand, stored, supply,
 }
 
 with test_tabs
-
-const mentor_loses = "“What if Orrin had survived chapter 3?” would lose"
-
-fn question(tab: BrowserTab) -> Text { tab.texts(css("dialog.confirm p")).join("") }
 
 test "an edit that discards answers waits for a yes, and one Undo takes all of it back" {
   set_time_limit(120s)
@@ -25,7 +21,7 @@ test "an edit that discards answers waits for a yes, and one Undo takes all of i
 
   tab.click("Save")
   tab.click("Save and discard")
-  expect tab.count(css("dialog")) == 0
+  expect has_no_dialog(tab)
   expect tab.texts(css(".event h3"))[6] == "{stand} Orrin, Nessa and Pike"
   tab.back()
   expect marked(tab, "in_doubt") == [burial, oath] and marked(tab, "waiting").has(marsh_road)
@@ -98,7 +94,7 @@ test "only deleting a reason asks, and it counts each what-if's answers, lapsed 
   tab.click("Edit {pocket}")
   tab.type("Chapter", "5")
   tab.click("Save")
-  expect tab.count(css("dialog")) == 0 and stored(tab).what_ifs == before.what_ifs
+  expect has_no_dialog(tab) and stored(tab).what_ifs == before.what_ifs
   for step in ["Edit {pocket}", "Delete the scene"] { tab.click(step) }
   expect question(tab)
     == "{mentor_loses} 1 answer. “What if Tobit had survived chapter 6?” would lose 1 answer."
@@ -109,11 +105,11 @@ test "an edit that discards no answer asks nothing" {
   tab = give_three_answers()
   before = stored(tab)
   add_pike_to(tab, "Bryn picks a pocket")
-  expect tab.count(css("dialog")) == 0
+  expect has_no_dialog(tab)
   tab.click("Edit {burial}")
   tab.type("Title", "The pyre")
   tab.click("Save")
-  expect tab.count(css("dialog")) == 0 and stored(tab).what_ifs == before.what_ifs
+  expect has_no_dialog(tab) and stored(tab).what_ifs == before.what_ifs
   expect stored(tab).saga.scenes[4].cast.has("Pike") and tab.is_visible("Edit The pyre")
 }
 
@@ -174,7 +170,7 @@ test "a yes stands if another tab takes an answer back, or changes something els
   for scene in [marsh_road, oath] { revise(other, scene) }
   settle(other, ["Drop it"])
   tab.click("Save and discard")
-  expect tab.count(css("dialog")) == 0
+  expect has_no_dialog(tab)
   expect marked(other, "in_doubt") == [burial] and marked(other, "dropped") == [oath]
 }
 

@@ -1,7 +1,7 @@
 import json
 import test_tabs { css, open_tab }
-import ../helpers { asked, marked, pick, save_the_mentor, settle }
-import ../rules/names { rename }
+import ../helpers { asked, marked, pick, rename, save_the_mentor, settle }
+import ../rules/names
 import ../rules/notebook { Notebook }
 import ../rules/sample { drowned_bell }
 
@@ -124,9 +124,7 @@ test "a form whose save is refused keeps what was typed, so that it can be mende
   first.type("Title", "An omen")
   first.type("What happens", "The eels leave the marsh.")
   pick(first, "Who's in it", "Pike")
-  second.click("Pike")
-  second.type("Name", "Roach")
-  second.click("Save")
+  rename(second, "Pike", "Roach")
   first.click("Save")
   expect first.has_text(css(".toast"), "wasn't saved") and first.is_visible("A new scene")
 
@@ -164,7 +162,7 @@ fn meddle(edit book: Notebook, meddling: Meddling) -> Str {
     :deletion => book.remove_scene(24)
     :holder => book.saga.opening.push(:holds("Pike", "the Vault Key"))
     :knowers => book.saga.opening.push(:knows("Pike", "who the spy is"))
-    :name => rename(edit book, :person, "Pike", "Roach")
+    :name => names.rename(edit book, :person, "Pike", "Roach")
   }
 
   match meddling {

@@ -1,5 +1,5 @@
 import test_tabs { css, open_tab }
-import ../helpers { asked, pick, save_the_mentor, settle }
+import ../helpers { asked, pass_to_a_friend, pick, save_the_mentor, settle }
 import ../rules/change { Change }
 
 with test_tabs
@@ -8,16 +8,7 @@ test "a saved copy opens in a friend's browser, with its answers" {
   set_time_limit(120s)
   tab = save_the_mentor()
   settle(tab, ["Supply another cause"])
-  tab.click("The story")
-  tab.click("Save a copy")
-
-  friend = open_tab("/?show=story", browser: "friend")
-  friend.add_file("bell.json", "application/json", tab.downloads()[0].body)
-  friend.type(css("input[type=file]"), "bell.json")
-  friend.click("Replace")
-  friend.click("What-ifs")
-  friend.click(css(".saved a"))
-  expect asked(friend) == "Nessa swears revenge"
+  expect asked(pass_to_a_friend(tab)) == "Nessa swears revenge"
 }
 
 test "a damaged file or save is reported" {
