@@ -74,6 +74,13 @@ pub fn settle(tab: BrowserTab, remedies: [Str]) {
   }
 }
 
+// Settles the scene that's being asked about, with an earlier one as its reason.
+pub fn give_as_reason(tab: BrowserTab, title: Str) {
+  for step in [supply, earlier_reason] { tab.click(step) }
+  tab.type("Earlier scene", title)
+  tab.click("Settle this scene")
+}
+
 pub fn revise(tab: BrowserTab, title: Str) {
   visit_scene(tab, title)
   tab.click("Revise this answer")
@@ -138,6 +145,13 @@ pub fn rename(tab: BrowserTab, from: Str, to: Str) {
   tab.click("Save")
 }
 
+// Leaves the story's screen showing.
+pub fn move_to_chapter(tab: BrowserTab, title: Str, chapter: Int) {
+  for step in ["The story", "Edit {title}"] { tab.click(step) }
+  tab.type("Chapter", "{chapter}")
+  tab.click("Save")
+}
+
 // Leaves the story's screen showing, with any question that the page asks.
 pub fn add_pike_to(tab: BrowserTab, title: Str) {
   tab.click("The story")
@@ -166,6 +180,15 @@ pub fn open_what_if(book: Notebook) -> BrowserTab {
 pub fn save_the_mentor() -> BrowserTab {
   tab = open_tab("/")
   tab.click("What if Orrin had survived chapter 3?")
+  tab
+}
+
+// Pike dies with the eel fleet, which puts just "A crown of salt" in doubt.
+pub fn kill_pike() -> BrowserTab {
+  tab = open_tab("/")
+  tab.type("Scene to alter", "8. The eel fleet")
+  pick(tab, "What comes of it", "Pike dies")
+  tab.click("Follow this change")
   tab
 }
 

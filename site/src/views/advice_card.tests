@@ -1,7 +1,8 @@
 import test_tabs { css }
 import ../helpers {
-  asked, copied_outline, earlier_reason, have_pike_rest_instead, marsh_road, open_what_if,
-  quotations, save_the_mentor, settle, supply, visit_scene, voice, with_orrin_resting, write,
+  asked, copied_outline, give_as_reason, have_pike_rest_instead, kill_pike, marsh_road,
+  open_what_if, quotations, save_the_mentor, settle, supply, visit_scene, voice, with_orrin_resting,
+  write,
 }
 import ../rules/sessions { recast_notebook }
 import ../rules/timeline { follow }
@@ -49,6 +50,21 @@ test "a what-if ends with what to write, rework and cut, and an outline to take 
   )
 }
 
+test "the outline downloads as it's copied, and a what-if with no scene in doubt is ready" {
+  set_time_limit(120s)
+  tab = kill_pike()
+  expect asked(tab) == "A crown of salt"
+  settle(tab, ["Drop it"])
+  expect tab.texts(css(".loose-ends li")) == ["Pike doesn't live to see the end."]
+  tab.click("Download it")
+  expect tab.downloads().map(file => file.name) == ["outline.md"]
+  expect tab.downloads()[0].body == copied_outline(tab).bytes
+
+  tab.click("What-ifs")
+  expect tab.texts(css(".saved :is(a, small)"))
+    == ["What if, in chapter 8, Pike had died?", "Ready to write"]
+}
+
 test "a new death isn't advised ahead of a scene that the person is in" {
   set_time_limit(120s)
   tab = save_the_mentor()
@@ -69,9 +85,7 @@ test "a recast scene that's given as a reason has its new title" {
   recast_road = "Orrin lights the marsh road"
   tab = save_the_mentor()
   settle(tab, ["Drop it", supply, "Recast it"])
-  for step in [supply, earlier_reason] { tab.click(step) }
-  tab.type("Earlier scene", recast_road)
-  tab.click("Settle this scene")
+  give_as_reason(tab, recast_road)
   expect asked(tab) == "A light for Orrin"
   settle(tab, ["Drop it"])
 

@@ -2,9 +2,9 @@ import json
 import test_tabs { BrowserTab, css, open_tab }
 import ../helpers {
   asked, burial, copied_outline, discovery, earlier_reason, edit_answer, forecast, gift,
-  has_no_dialog, have_pike_rest_instead, light, marked, marsh_road, new_reason, note_field, oath,
-  pass_to_a_friend, pick, picked, rename, revise, ringing, save_the_mentor, settle, stand, stored,
-  supply, theft, visit_scene, with_orrin_resting,
+  has_no_dialog, have_pike_rest_instead, kill_pike, light, marked, marsh_road, new_reason,
+  note_field, oath, pass_to_a_friend, picked, rename, revise, ringing, save_the_mentor, settle,
+  stand, stored, supply, theft, visit_scene, with_orrin_resting,
 }
 
 with test_tabs
@@ -107,10 +107,8 @@ test "an earlier scene can replace a new one, whose note is there if she goes ba
 
 // Pike dies with the eel fleet, and Ysolde has his part in the crowning.
 fn with_a_stand_in() -> BrowserTab {
-  tab = open_tab("/")
-  tab.type("Scene to alter", "8. The eel fleet")
-  pick(tab, "What comes of it", "Pike dies")
-  for step in ["Follow this change", "Recast it"] { tab.click(step) }
+  tab = kill_pike()
+  tab.click("Recast it")
   tab.type("Pike's part", "Ysolde")
   tab.click("Settle this scene")
   tab

@@ -1,8 +1,8 @@
 import test_tabs { BrowserTab, css, open_tab }
 import ../helpers {
   about_to_settle, add_pike_to, asked, burial, copied_outline, discovery, drown_orrin,
-  give_three_answers, marsh_road, note_field, oath, pass_to_a_friend, picked, rename, revise,
-  ringing, settle, stand, supply, telling, visit_scene, write,
+  give_as_reason, give_three_answers, marsh_road, note_field, oath, pass_to_a_friend, picked,
+  rename, revise, ringing, settle, stand, supply, telling, visit_scene, write,
 }
 
 with test_tabs
@@ -68,10 +68,7 @@ test "a note is kept past an earlier scene or a recast, and only an answer in fo
   set_time_limit(120s)
   tab = give_three_answers()
   revise(tab, oath)
-  tab.click(supply)
-  tab.click("An earlier scene is reason enough")
-  tab.type("Earlier scene", stand)
-  tab.click("Settle this scene")
+  give_as_reason(tab, stand)
   while tab.is_visible("Drop it") { settle(tab, ["Drop it"]) }
   for text in [tab.screen(), copied_outline(tab)] {
     expect text.contains("On the ferry.") and not text.contains("Orrin is maimed.")

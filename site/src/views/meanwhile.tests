@@ -2,9 +2,10 @@
 import json
 import test_tabs { BrowserTab, css, open_tab }
 import ../helpers {
-  about_to_settle, asked, burial, discovery, drown_orrin, earlier_reason, edit_answer,
-  give_three_answers, marked, marsh_road, new_reason, note_field, oath, open_what_if, picked,
-  rename, revise, ringing, save_the_mentor, settle, stored, supply, telling, theft, visit_scene,
+  about_to_settle, asked, burial, discovery, drown_orrin, earlier_reason, edit_answer, gift,
+  give_as_reason, give_three_answers, marked, marsh_road, move_to_chapter, new_reason, note_field,
+  oath, open_what_if, picked, rename, revise, ringing, save_the_mentor, settle, stored, supply,
+  telling, theft, visit_scene,
 }
 import ../rules/answering { reopened }
 import ../rules/bridges { gaps, gaps_for }
@@ -214,9 +215,7 @@ test "her pick and her note are there when her scene has waited for an earlier a
 test "they're there when a plot hole has come and gone" {
   set_time_limit(180s)
   (tab, other) = about_to_take_the_lantern()
-  for step in ["The story", "Edit Bryn opens the vault"] { other.click(step) }
-  other.type("Chapter", "3")
-  other.click("Save")
+  move_to_chapter(other, "Bryn opens the vault", 3)
   expect tab.has_text(css(".alert"), "can't be followed")
   other.click("Undo")
   expect_still_taking_it(tab)
@@ -240,4 +239,34 @@ test "a form that's drawn afresh doesn't go back to a cause that she turned from
   settle(tab, ["Drop it"])
   for step in ["Undo", supply] { tab.click(step) }
   expect picked(tab) == ["Orrin gives the Tide Lantern to Ness"] and tab.value(note_field) == ""
+}
+
+test "her picks outlast a visit to another card, and not one to another screen" {
+  set_time_limit(180s)
+  (tab, _) = about_to_take_the_lantern()
+  for title in ["A bell under the water", marsh_road] { visit_scene(tab, title) }
+  expect picked(tab) == [theft] and tab.value(note_field) == "By night."
+
+  tab.click("The story")
+  tab.back()
+  expect asked(tab) == marsh_road and tab.count(css(".remedy[aria-pressed=true]")) == 0
+  tab.click(supply)
+  expect picked(tab) == [gift] and tab.value(note_field) == ""
+}
+
+test "the form for editing drops an earlier scene that another tab moves past this one" {
+  set_time_limit(180s)
+  pocket = "Bryn picks a pocket"
+  tab = save_the_mentor()
+  settle(tab, ["Drop it"])
+  give_as_reason(tab, pocket)
+  edit_answer(tab, oath)
+  move_to_chapter(open_tab("/"), pocket, 5)
+  expect picked(tab).is_empty() and tab.is_disabled("Save")
+  expect tab.is_visible("What's on offer has changed, so pick a cause.")
+
+  for step in [new_reason, "Save"] { tab.click(step) }
+  expect marked(tab, "supplied") == [oath]
+  expect tab.texts(css(".timeline ol:nth-of-type(4) .title"))[..3]
+    == [burial, "A new reason for “{oath}”", oath]
 }

@@ -34,6 +34,30 @@ test "a secret can be added with those who know it, and deleted while it's unuse
   expect tab.count(css(".secret-list li")) == 4
 }
 
+test "an object can be renamed and handed on in one save, which is one Undo, or left with nobody" {
+  set_time_limit(120s)
+  (holder_field, last_object) = ("Who has it at the start", css(".object-list li:last-child *"))
+  tab = open_tab("/?show=story")
+  for (form, name, holder) in [
+    ("New object", "the Reed Pipe", "Pike"),
+    ("The Reed Pipe", "the Bone Pipe", "Bryn"),
+  ] {
+    tab.click(form)
+    tab.type("Name", name)
+    tab.type(holder_field, holder)
+    tab.click("Save")
+  }
+
+  expect tab.count(css(".object-list li")) == 5
+  expect tab.texts(last_object) == ["The Bone Pipe", "starts with Bryn"]
+  tab.click("Undo")
+  expect tab.texts(last_object) == ["The Reed Pipe", "starts with Pike"]
+  tab.click("The Reed Pipe")
+  tab.type(holder_field, "Nobody")
+  tab.click("Save")
+  expect tab.texts(last_object) == ["The Reed Pipe"]
+}
+
 test "a form that holds a name which another tab has changed can't spoil the notebook" {
   set_time_limit(120s)
   (first, second) = (open_tab("/?show=story"), open_tab("/?show=story"))

@@ -1,9 +1,10 @@
 import test_tabs { BrowserTab, css, open_tab }
 import ../helpers {
-  add_handover, asked, burial, copied_outline, forecast, gift, handover, has_no_dialog,
-  have_pike_rest_instead, marked, marsh_road, mentor_loses, note_field, oath, open_what_if,
-  pass_to_a_friend, pick, place_field, price, question, rename, revise, save_the_mentor, settle,
-  stand, supply, visit_scene, voice, with_orrin_resting, write, write_handover,
+  add_handover, asked, burial, copied_outline, forecast, gift, give_as_reason, handover,
+  has_no_dialog, have_pike_rest_instead, marked, marsh_road, mentor_loses, move_to_chapter,
+  note_field, oath, open_what_if, pass_to_a_friend, pick, place_field, price, question, rename,
+  revise, save_the_mentor, settle, stand, stored, supply, visit_scene, voice, with_orrin_resting,
+  write, write_handover,
 }
 import ../rules/notebook { Notebook }
 import ../rules/sample { drowned_bell }
@@ -55,10 +56,7 @@ test "the timeline and the map mark her scenes, which are named as reasons and c
     == ["The handover Your scene", "The warning Your scene"]
   expect tab.count(css(".stop.own")) == 2 and tab.texts(css(".tally li")).last() == "Your scenes 2"
 
-  tab.click(supply)
-  tab.click("An earlier scene is reason enough")
-  tab.type("Earlier scene", "The handover")
-  tab.click("Settle this scene")
+  give_as_reason(tab, "The handover")
   visit_scene(tab, "Nessa swears revenge")
   expect tab.is_visible("It now follows from “The handover”.")
 
@@ -210,9 +208,7 @@ test "the advice has her scenes to write, and its loose ends take them into acco
   set_time_limit(180s)
   tab = after_the_handover()
   visit_scene(tab, oath)
-  for step in [supply, "An earlier scene is reason enough"] { tab.click(step) }
-  tab.type("Earlier scene", handover)
-  tab.click("Settle this scene")
+  give_as_reason(tab, handover)
   drop_scene(tab, voice)
   expect marked(tab, "in_doubt") == ["Nessa rings the Drowned Bell", "A light for Orrin"]
   write(
@@ -264,9 +260,7 @@ test "her scenes follow the story's edits into a copy, and can be read when the 
   set_time_limit(180s)
   tab = after_the_handover()
   add_warning(tab)
-  for step in ["The story", "Edit {price}"] { tab.click(step) }
-  tab.type("Chapter", "2")
-  tab.click("Save")
+  move_to_chapter(tab, price, 2)
   tab.back()
   expect chapter(tab, 3)[1..] == [stand, warning]
   for step in ["Undo", "The story", "Edit {price}", "Delete the scene"] { tab.click(step) }
@@ -362,6 +356,45 @@ test "the form warns if another tab has changed or deleted her scene, and can st
   expect other.texts(css(".timeline .own .title")) == [handover, warning]
   visit_scene(other, handover)
   expect other.is_visible("At dawn.")
+}
+
+// The oath has the handover as its reason, and she's being asked whether to delete the handover.
+// Returns her tab and another on the same what-if.
+fn about_to_delete_the_handover() -> (BrowserTab, BrowserTab) {
+  tab = after_the_handover()
+  visit_scene(tab, oath)
+  give_as_reason(tab, handover)
+  edit_scene(tab, handover)
+  tab.click("Delete the scene")
+  expect question(tab) == "{mentor_loses} 1 answer."
+  (tab, open_tab(tab.address()))
+}
+
+test "deleting her scene asks again if another tab gives an answer that would go too" {
+  set_time_limit(180s)
+  (tab, other) = about_to_delete_the_handover()
+  drop_scene(other, voice)
+  tab.click("Delete and discard")
+  expect question(tab)
+    == "Another tab has changed the answers since you were asked. {mentor_loses} 2 answers."
+  expect stored(tab).what_ifs[0].answers.keys() == [8, 9, 13]
+
+  tab.click("Delete and discard")
+  expect has_no_dialog(tab) and chapter(tab, 4)[..2] == [burial, oath]
+  expect stored(tab).what_ifs[0].own.is_empty() and stored(tab).what_ifs[0].answers.keys() == [8]
+}
+
+test "a yes doesn't delete a scene of hers that another tab has written in meanwhile" {
+  set_time_limit(180s)
+  (tab, other) = about_to_delete_the_handover()
+  edit_scene(other, handover)
+  other.type("What happens", "At dawn.")
+  other.click("Save")
+  tab.click("Delete and discard")
+  expect question(tab) == "" and tab.value("Title") == handover
+  expect tab.has_text(css("dialog .alert"), "Another tab has changed this since you opened it.")
+  expect stored(tab).what_ifs[0].own.map(it => it.scene.summary) == ["At dawn."]
+  expect stored(tab).what_ifs[0].answers.keys() == [8, 9]
 }
 
 test "her scene's card and its form fit a phone" {

@@ -1,8 +1,9 @@
 import json
 import test_tabs { css, open_tab }
 import ../helpers {
-  add_pike_to, burial, earlier_reason, give_three_answers, has_no_dialog, marked, marsh_road,
-  mentor_loses, oath, question, revise, save_the_mentor, settle, stand, stored, supply,
+  add_pike_to, burial, earlier_reason, give_as_reason, give_three_answers, has_no_dialog, marked,
+  marsh_road, mentor_loses, move_to_chapter, oath, question, revise, save_the_mentor, settle, stand,
+  stored, supply,
 }
 
 with test_tabs
@@ -56,9 +57,7 @@ test "deleting a scene asks about the answer that gives it as a reason, and thos
   bell = "A bell under the water"
   tab = save_the_mentor()
   settle(tab, [supply])
-  for step in [supply, earlier_reason] { tab.click(step) }
-  tab.type("Earlier scene", bell)
-  tab.click("Settle this scene")
+  give_as_reason(tab, bell)
   settle(tab, ["Drop it", supply, "Drop it"])
   before = stored(tab)
   expect before.what_ifs[0].answers.keys() == [8, 9, 13, 21, 24]
@@ -84,9 +83,7 @@ test "only deleting a reason asks, and it counts each what-if's answers, lapsed 
     tab.click(step)
   }
 
-  for step in [supply, earlier_reason] { tab.click(step) }
-  tab.type("Earlier scene", pocket)
-  tab.click("Settle this scene")
+  give_as_reason(tab, pocket)
   before = stored(tab)
 
   // In chapter 5 it comes after the burial, whose answer lapses.
@@ -124,9 +121,7 @@ test "the question names each what-if that would lose answers, and counts those 
   settle(tab, ["Drop it"])
 
   // Moving the oath ahead of the stand makes its answer lapse.
-  for step in ["The story", "Edit {oath}"] { tab.click(step) }
-  tab.type("Chapter", "1")
-  tab.click("Save")
+  move_to_chapter(tab, oath, 1)
   for step in ["Edit {stand}", "Delete the scene"] { tab.click(step) }
   expect question(tab)
     == "{mentor_loses} 3 answers. “What if “{stand}” had never happened?” would lose 1 answer."

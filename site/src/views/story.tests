@@ -1,6 +1,6 @@
 import json
 import test_tabs { css, open_tab }
-import ../helpers { asked, marked, pick, rename, save_the_mentor, settle }
+import ../helpers { asked, marked, move_to_chapter, pick, rename, save_the_mentor, settle }
 import ../rules/names
 import ../rules/notebook { Notebook }
 import ../rules/sample { drowned_bell }
@@ -10,10 +10,7 @@ with test_tabs
 test "a plot hole is pointed out, and what-ifs wait until it's mended" {
   set_time_limit(120s)
   tab = save_the_mentor()
-  tab.click("The story")
-  tab.click("Edit Bryn opens the vault")
-  tab.type("Chapter", "3")
-  tab.click("Save")
+  move_to_chapter(tab, "Bryn opens the vault", 3)
   expect tab.texts(css(".hole")) == ["Needed, but not so here: Bryn knows who the lost heir is"]
   tab.back()
   expect tab.has_text(css(".alert"), "The original story has plot holes") and asked(tab) == ""
@@ -79,10 +76,7 @@ test "a new scene moves with the scene that it leads up to, and stays ahead of i
   tab = open_tab("/")
   tab.click("What if, in chapter 4, Bryn hadn't learned who the lost heir is?")
   settle(tab, ["Supply another cause"])
-  tab.click("The story")
-  tab.click("Edit Bryn opens the vault")
-  tab.type("Chapter", "5")
-  tab.click("Save")
+  move_to_chapter(tab, "Bryn opens the vault", 5)
   tab.back()
   expect tab.texts(css(".timeline ol:nth-of-type(5) .title"))[2..] == [
     "A voice in the flame",

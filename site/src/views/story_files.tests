@@ -1,5 +1,5 @@
 import test_tabs { css, open_tab }
-import ../helpers { asked, pass_to_a_friend, pick, save_the_mentor, settle }
+import ../helpers { asked, pass_to_a_friend, pick, rename, save_the_mentor, settle, stored }
 import ../rules/change { Change }
 
 with test_tabs
@@ -63,6 +63,25 @@ test "a circle can list its own story from nothing, and ask about it" {
   tab.click("What-ifs")
   tab.click("What if Polonius had survived chapter 1?")
   expect asked(tab) == "The duel"
+}
+
+test "starting over with the supplied saga asks first, and is one Undo" {
+  set_time_limit(120s)
+  people = css(".person-list li")
+  tab = save_the_mentor()
+  settle(tab, ["Drop it"])
+  rename(tab, "Pike", "Roach")
+  before = stored(tab)
+  expect before.what_ifs[0].answers.keys() == [8]
+  for step in ["Start over", "With The Drowned Bell", "Cancel"] { tab.click(step) }
+  expect tab.texts(people)[3] == "Roach" and stored(tab) == before
+
+  for step in ["Start over", "With The Drowned Bell", "Replace"] { tab.click(step) }
+  expect tab.texts(people)[3] == "Pike" and stored(tab).what_ifs.is_empty()
+  tab.click("Undo")
+  expect tab.texts(people)[3] == "Roach" and stored(tab) == before
+  tab.click("What-ifs")
+  expect tab.texts(css(".saved small")) == ["9 scenes still in danger"]
 }
 
 test "a notebook that has used up its ids says that it has no room" {
