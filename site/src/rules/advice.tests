@@ -11,19 +11,19 @@ import ./choices
 // The timeline of a random change, with up to three scenes of the writer's own, once each question
 // about it has been answered in turn.
 fn settled_timeline(edit writer: Writer, story: Saga) -> List<Step> {
-  var draft = WhatIf { id: 1, change: writer.invent_change(story) }
+  var what_if = WhatIf { id: 1, change: writer.invent_change(story) }
   for id in 101..101 + writer.below(4) {
     after = 1 + writer.below(story.scenes.size)
-    draft.own.push(OwnScene { after, scene: writer.invent_scene(story, after, id) })
+    what_if.own.push(OwnScene { after, scene: writer.invent_scene(story, after, id) })
   }
 
-  var followed = timeline.follow(story, draft)
-  whole = draft.story(story)
+  var followed = timeline.follow(story, what_if)
+  whole = what_if.story(story)
   for at, scene in whole.scenes {
     if followed[at].fate is not :in_doubt { continue }
     choice = writer.choose(whole, followed[..at])
-    draft = answered(story, draft, scene.id, choice)
-    followed = timeline.follow(story, draft)
+    what_if = answered(story, what_if, scene.id, choice)
+    followed = timeline.follow(story, what_if)
   }
 
   followed
@@ -100,11 +100,11 @@ test "a secret that's learned early spoils the scene that reveals it" {
 }
 
 test "her scenes are to write as they're now told, and bound where a new scene can go" {
-  var draft = with_both_scenes()
-  draft.own[0].scene.summary = "Orrin names him.\nNessa weeps."
-  draft.own[0].scene.needs.push(:knows("Nessa", "the Bell's true name"))
-  draft.own[1].scene.outcomes.push(:knows("Orrin", "the way through the marsh"))
-  draft.own[1].scene.outcomes.push(:unaware("Nessa", "the Bell's true name"))
+  var what_if = with_both_scenes()
+  what_if.own[0].scene.summary = "Orrin names him.\nNessa weeps."
+  what_if.own[0].scene.needs.push(:knows("Nessa", "the Bell's true name"))
+  what_if.own[1].scene.outcomes.push(:knows("Orrin", "the way through the marsh"))
+  what_if.own[1].scene.outcomes.push(:unaware("Nessa", "the Bell's true name"))
   lesson = Scene {
     id: 0,
     chapter: 0,
@@ -113,9 +113,9 @@ test "her scenes are to write as they're now told, and bound where a new scene c
   }
 
   cause = choices.Cause { need: lesson.outcomes[0], source: :new_scene(lesson) }
-  draft = answered(drowned_bell(), draft, 31, :supply([cause]))
+  what_if = answered(drowned_bell(), what_if, 31, :supply([cause]))
 
-  text = outline_text(draft.story(drowned_bell()), "If", timeline.follow(drowned_bell(), draft))
+  text = outline_text(what_if.story(drowned_bell()), "If", timeline.follow(drowned_bell(), what_if))
   expect text.lines()[6..10] == [
     "- **The handover.** Who's in it: Orrin and Nessa. It has to show this: Nessa gets the Tide "
       + "Lantern; Orrin learns the way through the marsh; Nessa forgets the Bell's true name. It "

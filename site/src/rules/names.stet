@@ -75,12 +75,12 @@ pub fn set_opening(edit saga: Saga, kind: Kind, name: Str, opening: [Fact]) {
 
 pub fn remove_name(edit book: Notebook, kind: Kind, name: Str) {
   // It takes with it the notes on the needs that name it, and no other note, answer or scene.
-  claim book.what_ifs.size == old book.what_ifs.size and every at, draft in old book.what_ifs {
-    identical(book.what_ifs[at].answers, draft.answers)
-      and book.what_ifs[at].own == draft.own
+  claim book.what_ifs.size == old book.what_ifs.size and every at, what_if in old book.what_ifs {
+    identical(book.what_ifs[at].answers, what_if.answers)
+      and book.what_ifs[at].own == what_if.own
       and every place: SceneNeed {
         book.what_ifs[at].notes.get(place)
-          == if name_in(place.need, kind) == name { none } else { draft.notes.get(place) }
+          == if name_in(place.need, kind) == name { none } else { what_if.notes.get(place) }
       }
   }
 

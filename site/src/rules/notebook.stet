@@ -75,21 +75,21 @@ fn have_same_items<T: Equal>(first: [T], second: [T]) -> Bool {
 
 pub fn Notebook.remove_scene(edit self, id: SceneId) {
   claim has_forgotten(@what_ifs, id) and @what_ifs.size == old @what_ifs.size
-  claim every at, draft in old @what_ifs { is_without(draft, @what_ifs[at], id) }
-  claim every at, draft in old @what_ifs {
+  claim every at, what_if in old @what_ifs { is_without(what_if, @what_ifs[at], id) }
+  claim every at, what_if in old @what_ifs {
     every place: SceneNeed {
       @what_ifs[at].notes.get(place)
-        == if place.scene == id { none } else { draft.notes.get(place) }
+        == if place.scene == id { none } else { what_if.notes.get(place) }
     }
   }
 
-  claim every at, draft in old @what_ifs {
-    every it in draft.own { lists(@what_ifs[at].own, it.scene.without_cause(id)) }
+  claim every at, what_if in old @what_ifs {
+    every it in what_if.own { lists(@what_ifs[at].own, it.scene.without_cause(id)) }
   }
 
-  for edit draft in @what_ifs {
-    draft.own = rehomed(@saga, draft.own, id)
-    draft.forget_scene(id)
+  for edit what_if in @what_ifs {
+    what_if.own = rehomed(@saga, what_if.own, id)
+    what_if.forget_scene(id)
   }
 
   @saga.scenes = @saga.scenes.filter(scene => scene.id != id).map(scene => scene.without_cause(id))
@@ -104,23 +104,23 @@ pub spec fn works_alike(first: Scene, second: Scene) -> Bool {
 
 // Each answer that has nothing to do with this scene is still there.
 spec fn keeps_the_rest(was: [WhatIf], now: [WhatIf], scene: SceneId) -> Bool {
-  now.size == was.size and every at, draft in was {
-    every id, answer in draft.answers {
+  now.size == was.size and every at, what_if in was {
+    every id, answer in what_if.answers {
       if id != scene and not answer.relied_on.has(scene) { now[at].answers.get(id) == answer }
     }
   }
 }
 
 spec fn keeps_notes_and_scenes(was: [WhatIf], now: [WhatIf]) -> Bool {
-  now.size == was.size and every at, draft in was {
-    identical(now[at].notes, draft.notes) and now[at].own == draft.own
+  now.size == was.size and every at, what_if in was {
+    identical(now[at].notes, what_if.notes) and now[at].own == what_if.own
   }
 }
 
 // No answer is about this scene, or was given in reliance on it.
 spec fn has_forgotten(what_ifs: [WhatIf], scene: SceneId) -> Bool {
-  every draft in what_ifs {
-    every id, answer in draft.answers { id != scene and not answer.relied_on.has(scene) }
+  every what_if in what_ifs {
+    every id, answer in what_if.answers { id != scene and not answer.relied_on.has(scene) }
   }
 }
 
@@ -128,5 +128,5 @@ fn Notebook.forget_answers(edit self, scene: SceneId) {
   claim has_forgotten(@what_ifs, scene) and keeps_the_rest(old @what_ifs, @what_ifs, scene)
   claim keeps_notes_and_scenes(old @what_ifs, @what_ifs)
 
-  for edit draft in @what_ifs { draft.forget_answers(scene) }
+  for edit what_if in @what_ifs { what_if.forget_answers(scene) }
 }

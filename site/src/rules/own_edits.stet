@@ -180,7 +180,7 @@ fn edited(book: Notebook, was: WhatIf, own_edit: OwnEdit) -> WhatIf fails Object
   match own_edit {
     :save(scene, after) => {
       tried = trial(book, was, scene, after)
-      if tried.objection is some(reason) { fail reason }
+      if tried.objection is some(objection) { fail objection }
       tried.what_if
     }
     :delete(id) => {

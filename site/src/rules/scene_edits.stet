@@ -24,18 +24,18 @@ pub fn attempt(book: Notebook, scene_edit: SceneEdit, agreed: [Loss]) -> Attempt
 
   // The same rule from the side of the harm: no answer goes that the writer wasn't asked about.
   claim if result is :made(edited) {
-    every at, draft in book.what_ifs {
-      every scene, answer in draft.answers {
+    every at, what_if in book.what_ifs {
+      every scene, answer in what_if.answers {
         edited.what_ifs[at].answers.get(scene) == answer
-          or agreed.has(Loss { what_if: draft.id, scene, answer })
+          or agreed.has(Loss { what_if: what_if.id, scene, answer })
       }
     }
   }
 
   // Nor does a deletion leave one behind that has lost its reason, or relied on an answer that has.
   claim if result is :made(edited) and scene_edit is :delete(id) {
-    every at, draft in book.what_ifs {
-      every stranded, given in draft.answers {
+    every at, what_if in book.what_ifs {
+      every stranded, given in what_if.answers {
         if given.choice.gives_as_reason(id) {
           every scene, answer in edited.what_ifs[at].answers {
             scene != stranded and not answer.relied_on.has(stranded)
@@ -56,13 +56,15 @@ pub fn attempt(book: Notebook, scene_edit: SceneEdit, agreed: [Loss]) -> Attempt
 }
 
 spec fn would_lose(book: Notebook, scene_edit: SceneEdit, loss: Loss) -> Bool {
-  any draft in book.what_ifs {
-    draft.id == loss.what_if and draft.answers.get(loss.scene) == loss.answer and match scene_edit {
-      :save(scene) => book.saga.scene(scene.id) is some(was)
-        and not works_alike(was, scene)
-        and (loss.scene == scene.id or loss.answer.relied_on.has(scene.id))
-      :delete(id) => goes_with(draft, id, loss.scene, loss.answer)
-    }
+  any what_if in book.what_ifs {
+    what_if.id == loss.what_if
+      and what_if.answers.get(loss.scene) == loss.answer
+      and match scene_edit {
+        :save(scene) => book.saga.scene(scene.id) is some(was)
+          and not works_alike(was, scene)
+          and (loss.scene == scene.id or loss.answer.relied_on.has(scene.id))
+        :delete(id) => goes_with(what_if, id, loss.scene, loss.answer)
+      }
   }
 }
 
@@ -72,7 +74,7 @@ fn losses(was: [WhatIf], now: [WhatIf]) -> List<Loss> {
   }
 
   var lost = List<Loss>()
-  for at, draft in was { lost.append(losses_in(draft, now[at])) }
+  for at, what_if in was { lost.append(losses_in(what_if, now[at])) }
 
   lost
 }

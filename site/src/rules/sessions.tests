@@ -74,11 +74,11 @@ fn Session.wild_choice(edit self, at: Int) -> Choice {
 
 // An edit is accepted or refused just as it would be after taking the answer back.
 fn Session.amend(edit self, at: Int, choice: Choice) {
-  (saga, draft, id) = (copy @book.saga, copy @book.what_ifs[0], @story().scenes[at].id)
+  (saga, what_if, id) = (copy @book.saga, copy @book.what_ifs[0], @story().scenes[at].id)
   is_accepted = @model.amend(saga, at, choice)
-  updated = amended(saga, draft, id, choice) catch refusal {
+  updated = amended(saga, what_if, id, choice) catch refusal {
     expect not is_accepted
-    _ = answered(saga, reopened(saga, draft, id), id, choice) catch first_refusal {
+    _ = answered(saga, reopened(saga, what_if, id), id, choice) catch first_refusal {
       expect refusal == first_refusal
       return
     }
@@ -318,10 +318,10 @@ fn Session.expect_agreement(self) {
   expect Set.of(@book.what_ifs[0].own.map(it => it.scene)) == Set.of(@model.own())
 
   // The notes are those that were last settled, and the timeline would be the same without them.
-  draft = @book.what_ifs[0]
-  notes = draft.notes.map((place, words) => Note { scene: place.scene, need: place.need, words })
+  what_if = @book.what_ifs[0]
+  notes = what_if.notes.map((place, words) => Note { scene: place.scene, need: place.need, words })
   expect Set.of(notes) == Set.of(@model.notes)
-  expect follow(@book.saga, WhatIf { ..draft, notes: Map() }) == steps
+  expect follow(@book.saga, WhatIf { ..what_if, notes: Map() }) == steps
 
   // This is the order in which the page and the outline list them.
   listed = chapters(entries(steps))

@@ -68,7 +68,7 @@ pub fn sources(steps: [Step], topic: Topic) -> List<Int> {
 
 // The position of the step to blame for a need that isn't met: the last that decided otherwise, or
 // would have met it. A scene of the writer's that's left out may have done neither.
-pub fn reason(steps: [Step], need: Fact) -> Int? {
+pub fn to_blame(steps: [Step], need: Fact) -> Int? {
   sources(steps, need.topic())
     .first_where(at => steps[at].decides(need.topic()) or steps[at].original.results().has(need))
 }

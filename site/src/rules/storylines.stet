@@ -3,7 +3,7 @@ import ./facts { Fact, Name, is_true }
 import ./outline { Entry, Mark, mark_of }
 import ./saga { Saga }
 import ./scenes { distinct }
-import ./steps { Step, reason }
+import ./steps { Step, to_blame }
 
 // An object or a secret, to follow from lane to lane.
 pub type Thread = object(Name) | secret(Name)
@@ -62,7 +62,7 @@ pub fn ripples(timeline: [Step]) -> List<Ripple> {
   for at, step in timeline {
     to = (column_of.last() else -1) + 1 + step.bridges().size
     column_of.push(to)
-    for source in distinct(step.doubts.filter_map(need => reason(timeline[..at], need))) {
+    for source in distinct(step.doubts.filter_map(need => to_blame(timeline[..at], need))) {
       found.push(Ripple { from: column_of[source], to, mark: mark_of(step.fate) })
     }
   }

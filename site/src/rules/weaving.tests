@@ -90,5 +90,5 @@ test "a dropped scene of hers isn't blamed for a doubt that it wouldn't have set
   followed = follow(bell, answered(bell, what_if, 32, :drop))
   watch = followed[17]
   expect watch.original.id == 15 and watch.doubts == [facts.Fact.unaware("Nessa", "who the spy is")]
-  expect steps.reason(followed[..17], watch.doubts[0]).map(at => followed[at].original.id) == 31
+  expect steps.to_blame(followed[..17], watch.doubts[0]).map(at => followed[at].original.id) == 31
 }

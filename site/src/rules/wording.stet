@@ -169,9 +169,9 @@ pub fn obstacle_text(saga: Saga, obstacle: Obstacle) -> Text {
 
 // A line for each what-if that would lose any answers.
 pub fn loss_lines(book: Notebook, lost: [Loss]) -> List<Text> {
-  book.what_ifs.filter_map(draft => {
-    count = lost.count(loss => loss.what_if == draft.id)
+  book.what_ifs.filter_map(what_if => {
+    count = lost.count(loss => loss.what_if == what_if.id)
     if count == 0 { return none }
-    "“{question(book.saga, draft.change)}” would lose {count.with_noun("answer", "answers")}."
+    "“{question(book.saga, what_if.change)}” would lose {count.with_noun("answer", "answers")}."
   })
 }

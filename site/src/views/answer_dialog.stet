@@ -17,8 +17,8 @@ import ./recast_fields { RecastFields }
 import ./stale_warning { StaleWarning }
 import ./verdict { Verdict, VerdictText }
 
-fn judge(story: Saga, draft: WhatIf, id: SceneId, choice: Choice?) -> Verdict {
-  updated = amended(store.saga, draft, id, choice else return :undecided) catch refusal {
+fn judge(story: Saga, what_if: WhatIf, id: SceneId, choice: Choice?) -> Verdict {
+  updated = amended(store.saga, what_if, id, choice else return :undecided) catch refusal {
     return :refused(refusal_text(story, refusal))
   }
 
@@ -28,7 +28,7 @@ fn judge(story: Saga, draft: WhatIf, id: SceneId, choice: Choice?) -> Verdict {
 // `given` is the answer as it was when the form opened.
 pub view AnswerDialog(
   story: Saga,
-  draft: WhatIf,
+  what_if: WhatIf,
   followed: [Step],
   at: Int,
   given: Choice,
@@ -42,7 +42,7 @@ pub view AnswerDialog(
   live causes = renamed_causes(given.causes(), @opened_in, store.saga)
   live fields = filled_in(@causes, @scene, store.saga.people, @history)
   live notes =
-    @causes.map(cause => cause.new_scene()?.summary else draft.note(@scene.id, cause.need))
+    @causes.map(cause => cause.new_scene()?.summary else what_if.note(@scene.id, cause.need))
 
   var swaps = given.swaps()
   var held = Picks(store.saga, @fields.picks)
@@ -56,10 +56,10 @@ pub view AnswerDialog(
 
   // The notes are left out until she saves, so that typing doesn't follow the whole story again.
   live decided = @choice.map(it => it.without_notes())
-  live verdict = judge(story, draft, @scene.id, @decided)
+  live verdict = judge(story, what_if, @scene.id, @decided)
 
   fn save() {
-    :accepted(updated) = judge(story, draft, @scene.id, @choice) else return
+    :accepted(updated) = judge(story, what_if, @scene.id, @choice) else return
     if store.change(book => book.update(updated)) { on.close() }
   }
 
@@ -84,7 +84,7 @@ pub view AnswerDialog(
         <VerdictText
           deed="Saving"
           story={story}
-          draft={draft}
+          what_if={what_if}
           followed={followed}
           scene={@scene.id}
           verdict={@verdict}

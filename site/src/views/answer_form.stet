@@ -30,8 +30,8 @@ pub data Unsettled {
   at_hand: SceneId? = none,         // The scene that she's picking for, until she goes to another.
 }
 
-fn judge(story: Saga, draft: WhatIf, id: Int, choice: Choice?) -> Verdict {
-  updated = answered(store.saga, draft, id, choice else return :undecided) catch refusal {
+fn judge(story: Saga, what_if: WhatIf, id: Int, choice: Choice?) -> Verdict {
+  updated = answered(store.saga, what_if, id, choice else return :undecided) catch refusal {
     return :refused(refusal_text(story, refusal))
   }
 
@@ -40,7 +40,7 @@ fn judge(story: Saga, draft: WhatIf, id: Int, choice: Choice?) -> Verdict {
 
 pub view AnswerForm(
   story: Saga,
-  draft: WhatIf,
+  what_if: WhatIf,
   followed: [Step],
   at: Int,
   edit unsettled: Unsettled,
@@ -50,7 +50,7 @@ pub view AnswerForm(
   live history = revised_history(store.saga, followed[..at])
   live recasts = workable_recasts(@scene, store.saga.people, @history)
   live lacking = gaps(@scene, store.saga.people, @history)
-  live kept_notes = @lacking.map(gap => draft.note(@scene.id, gap.need))
+  live kept_notes = @lacking.map(gap => what_if.note(@scene.id, gap.need))
   live made = @unsettled.picks.get(@scene.id)?.renamed(store.saga) else []
   live picks =
     @lacking.map(gap => @made.first_where(it => it.need == gap.need) else first_pick(gap))
@@ -68,7 +68,7 @@ pub view AnswerForm(
 
   // The notes are left out until she settles, so that typing doesn't follow the whole story again.
   live decided = @choice.map(it => it.without_notes())
-  live verdict = judge(story, draft, @scene.id, @decided)
+  live verdict = judge(story, what_if, @scene.id, @decided)
 
   fn hold(picks: Picks) {
     @unsettled.picks[@scene.id] = picks
@@ -89,7 +89,7 @@ pub view AnswerForm(
 
   fn settle() {
     id = @scene.id
-    :accepted(updated) = judge(story, draft, id, @choice) else return
+    :accepted(updated) = judge(story, what_if, id, @choice) else return
     if not store.change(book => book.update(updated)) { return }
     _ = @unsettled.picks.swap_remove(id)
     _ = @unsettled.supplying.swap_remove(id)
@@ -135,7 +135,7 @@ pub view AnswerForm(
         <VerdictText
           deed="Settling"
           story={story}
-          draft={draft}
+          what_if={what_if}
           followed={followed}
           scene={@scene.id}
           verdict={@verdict}

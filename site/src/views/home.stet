@@ -19,8 +19,8 @@ fn begin(chosen: Change) {
 
 fn own_scenes(id: Int) -> List<SceneId> {
   store.catch_up()
-  draft = store.book.what_if(id) else return []
-  draft.own.map(it => it.scene.id)
+  what_if = store.book.what_if(id) else return []
+  what_if.own.map(it => it.scene.id)
 }
 
 // It asks again if another tab has added a scene while the question was open.
@@ -60,7 +60,9 @@ pub view Home() {
       <section>
         <h2>"Your what-ifs"</h2>
         <ul class="tiles saved">
-          for draft in store.book.what_ifs.reversed() key draft.id { <Saved draft={draft}/> }
+          for what_if in store.book.what_ifs.reversed() key what_if.id {
+            <Saved what_if={what_if}/>
+          }
         </ul>
       </section>
     }
@@ -118,21 +120,21 @@ view Suggestion(suggestion: Change) {
   </li>
 }
 
-view Saved(draft: WhatIf) {
-  live followed = follow(store.saga, draft)
+view Saved(what_if: WhatIf) {
+  live followed = follow(store.saga, what_if)
   live open = @followed.count(step => step.is_open())
-  live title = question(store.saga, draft.change)
+  live title = question(store.saga, what_if.change)
 
   <li class="tile">
-    <a class="tile-title" href="/?what_if={draft.id}">{@title}</a>
+    <a class="tile-title" href="/?what_if={what_if.id}">{@title}</a>
     <button
       class="ghost icon small delete"
       aria-label="Delete: {@title}"
-      on.click={await delete(draft.id)}
+      on.click={await delete(what_if.id)}
     >
       <Icon name={icons.x}/>
     </button>
-    if draft.change.obstacle(store.saga) is none {
+    if what_if.change.obstacle(store.saga) is none {
       <Strip followed={@followed}/>
       <small>
         if @open == 0 {

@@ -50,15 +50,15 @@ fn on_offer(book: Notebook, id: SceneId, need: Fact) -> List<Cause> {
 // Another tab adds a scene just before this one, or revises or deletes an earlier one.
 fn changed(edit writer: Writer, take book: Notebook, id: SceneId) -> Notebook {
   (at, steps) = located(book, id)
-  (draft, earlier) = (copy book.what_ifs[0], writer.pick(steps[..at]))
+  (what_if, earlier) = (copy book.what_ifs[0], writer.pick(steps[..at]))
   if earlier.fate is :settled(_) {
-    book.update(reopened(book.saga, draft, earlier.original.id))
+    book.update(reopened(book.saga, what_if, earlier.original.id))
   } else if earlier.is_unchanged() and writer.below(2) == 0 {
     book.remove_scene(earlier.original.id)
   } else {
     told = Saga { ..book.saga, scenes: steps[..at].flat_map(step => copy step.told) }
     scene = writer.invent_scene(told, told.scenes.size, book.last_id + 1)
-    book.update(trial(book, draft, scene, steps[at - 1].original.id).what_if)
+    book.update(trial(book, what_if, scene, steps[at - 1].original.id).what_if)
     book.last_id += 1
   }
 

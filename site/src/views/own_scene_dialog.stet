@@ -23,8 +23,8 @@ pub fn new_scene_after(after: SceneId) -> Writing {
   Writing { scene: Scene { id: 0, chapter: 0, title: "" }, after }
 }
 
-pub view OwnSceneDialog(draft: WhatIf, writing: Writing, on.close) {
-  var opened_with = draft.own_scene(writing.scene.id)
+pub view OwnSceneDialog(what_if: WhatIf, writing: Writing, on.close) {
+  var opened_with = what_if.own_scene(writing.scene.id)
   var picked = writing.after
 
   // The words are kept apart, so that typing them doesn't follow the whole story again.
@@ -33,14 +33,19 @@ pub view OwnSceneDialog(draft: WhatIf, writing: Writing, on.close) {
   var scene = copy writing.scene
 
   live id = writing.scene.id
-  live is_followed = draft.change.obstacle(store.saga) is none
-  live followed = follow(store.saga, draft)
-  live story = if @is_followed { retitled(store.saga, @followed) } else { draft.story(store.saga) }
-  live after = if @picked is none { place_of(store.saga, draft, @id) } else { @picked }
+  live is_followed = what_if.change.obstacle(store.saga) is none
+  live followed = follow(store.saga, what_if)
+  live story = if @is_followed {
+    retitled(store.saga, @followed)
+  } else {
+    what_if.story(store.saga)
+  }
+
+  live after = if @picked is none { place_of(store.saga, what_if, @id) } else { @picked }
   live possible = store.saga.possible_facts(@scene.cast)
   live causes = @story.scenes.filter(it => it.id != @id).map(it => Fact.happened(it.id))
 
-  live tried = trial(store.book, draft, @scene.with_users_cast(), @picked)
+  live tried = trial(store.book, what_if, @scene.with_users_cast(), @picked)
   live position = @tried.steps.find_where(step => step.original.id == @tried.id)
   live earlier = @tried.steps[..(@position else 0)].list()
   live history = revised_history(store.saga, @earlier)
@@ -50,7 +55,7 @@ pub view OwnSceneDialog(draft: WhatIf, writing: Writing, on.close) {
     await make(:save(written.with_users_cast(), @picked))
   }
 
-  fn stored() -> Scene? { (try store.book.what_if(draft.id)).own_scene(@id) }
+  fn stored() -> Scene? { (try store.book.what_if(what_if.id)).own_scene(@id) }
 
   // Another tab may save while the question is open, so each yes is followed by a fresh attempt.
   // If that's refused, or the scene itself has changed, the form is left to say so.
@@ -61,7 +66,7 @@ pub view OwnSceneDialog(draft: WhatIf, writing: Writing, on.close) {
       store.catch_up()
       if stored() != seen { return }
 
-      match attempt_own(store.book, draft.id, own_edit, agreed) catch _ { return } {
+      match attempt_own(store.book, what_if.id, own_edit, agreed) catch _ { return } {
         :made(edited) => {
           if store.change(book => book = copy edited) { await on.close() }
           return
@@ -79,7 +84,7 @@ pub view OwnSceneDialog(draft: WhatIf, writing: Writing, on.close) {
   <dialog.AlertDialog class="roomy" aria-label="Your scene" on.close={on.close()}>
     <form on.submit={await save()}>
       <h2>
-        if draft.is_own(@id) { "Edit your scene" } else { "A scene of your own" }
+        if what_if.is_own(@id) { "Edit your scene" } else { "A scene of your own" }
       </h2>
       <label>"Title" <input autofocus value={edit @title}/></label>
       <label>"What happens" <textarea value={edit @summary}></textarea></label>
@@ -127,9 +132,9 @@ pub view OwnSceneDialog(draft: WhatIf, writing: Writing, on.close) {
           />
         }
       </div>
-      if draft.own_scene(@id) != @opened_with { <StaleWarning/> }
+      if what_if.own_scene(@id) != @opened_with { <StaleWarning/> }
       <div class="row">
-        if draft.is_own(@id) {
+        if what_if.is_own(@id) {
           <button type="button" class="danger" on.click={await make(:delete(@id))}>
             "Delete the scene"
           </button>

@@ -6,7 +6,7 @@ import ../rules/facts { Fact, SceneId }
 import ../rules/outline { mark_of, own_label }
 import ../rules/own_edits { places }
 import ../rules/saga { Saga }
-import ../rules/steps { Step, own_providers, reason, unsettled_by }
+import ../rules/steps { Step, own_providers, to_blame, unsettled_by }
 import ../rules/timeline { follow, revised_history }
 import ../rules/what_if { WhatIf }
 import ../rules/wording { as_need, choice_text, instead }
@@ -19,7 +19,7 @@ import ./particulars { Particulars }
 
 pub view SceneCard(
   story: Saga,
-  draft: WhatIf,
+  what_if: WhatIf,
   followed: [Step],
   at: Int,
   edit unsettled: Unsettled,
@@ -65,7 +65,7 @@ pub view SceneCard(
       :in_doubt => <AnswerForm
         key={step.doubts}
         story={story}
-        draft={draft}
+        what_if={what_if}
         followed={followed}
         at={at}
         unsettled={edit @unsettled}
@@ -78,7 +78,7 @@ pub view SceneCard(
       />
       :settled(choice) => <Settled
         story={story}
-        draft={draft}
+        what_if={what_if}
         followed={followed}
         step={step}
         choice={choice}
@@ -88,7 +88,7 @@ pub view SceneCard(
     }
     if not places(followed[..=at]).is_empty() {
       <footer class="row">
-        if draft.own_scene(step.original.id) is some(scene) {
+        if what_if.own_scene(step.original.id) is some(scene) {
           <button class="ghost small" on.click={on.write(Writing { scene })}>
             <Icon name={icons.pencil}/>"Edit this scene"
           </button>
@@ -102,7 +102,7 @@ pub view SceneCard(
   if @editing is some(given) {
     <AnswerDialog
       story={story}
-      draft={draft}
+      what_if={what_if}
       followed={followed}
       at={at}
       given={given}
@@ -118,7 +118,7 @@ view Doubts(story: Saga, before: [Step], doubts: [Fact], on.open: SceneId) {
     <dl class="doubt">
       <div><dt>"It needed"</dt><dd>{as_need(story, need)}</dd></div>
       <div><dt>"But now"</dt><dd class="instead">{instead(need, @history)}</dd></div>
-      if reason(before, need) is some(source) {
+      if to_blame(before, need) is some(source) {
         <div>
           <dt>"Because of"</dt>
           <dd><SceneLink step={before[source]} on.open={on.open(value)}/></dd>
@@ -130,14 +130,14 @@ view Doubts(story: Saga, before: [Step], doubts: [Fact], on.open: SceneId) {
 
 view Settled(
   story: Saga,
-  draft: WhatIf,
+  what_if: WhatIf,
   followed: [Step],
   step: Step,
   choice: Choice,
   on.open: SceneId,
   on.amend,
 ) {
-  live taken_back = reopened(store.saga, draft, step.original.id)
+  live taken_back = reopened(store.saga, what_if, step.original.id)
   live reliant = unsettled_by(step.original.id, followed, follow(store.saga, @taken_back))
 
   fn revise() {
@@ -164,7 +164,7 @@ view Settled(
   <Erasures
     deed="Revising"
     story={story}
-    draft={draft}
+    what_if={what_if}
     updated={@taken_back}
     scene={step.original.id}
   />

@@ -13,7 +13,7 @@ pub type Verdict = undecided | refused(reason: Text) | accepted(WhatIf)
 pub view VerdictText(
   deed: Str,
   story: Saga,
-  draft: WhatIf,
+  what_if: WhatIf,
   followed: [Step],
   scene: SceneId,
   verdict: Verdict,
@@ -23,7 +23,7 @@ pub view VerdictText(
     :refused(reason) => <p class="danger">{reason}</p>
     :accepted(updated) => {
       <Forecast before={followed} after={follow(store.saga, updated)}/>
-      <Erasures deed={deed} story={story} draft={draft} updated={updated} scene={scene}/>
+      <Erasures deed={deed} story={story} what_if={what_if} updated={updated} scene={scene}/>
     }
   }
 }

@@ -21,21 +21,21 @@ pub view Workshop(id: Int) {
   var unsettled = Unsettled {}
 
   <main class="screen">
-    if store.book.what_if(id) is some(draft) {
+    if store.book.what_if(id) is some(what_if) {
       <hgroup>
         <p class="kicker">{store.saga.title}</p>
-        <h1>{question(store.saga, draft.change)}</h1>
+        <h1>{question(store.saga, what_if.change)}</h1>
       </hgroup>
-      if draft.change.obstacle(store.saga) is some(obstacle) {
+      if what_if.change.obstacle(store.saga) is some(obstacle) {
         <p class="alert warning">
           "This can't be followed just now. {obstacle_text(store.saga, obstacle)}"
         </p>
-        <OwnScenes draft={draft} on.write={@writing = value}/>
+        <OwnScenes what_if={what_if} on.write={@writing = value}/>
       } else {
-        <Revision draft={draft} unsettled={edit @unsettled} on.write={@writing = value}/>
+        <Revision what_if={what_if} unsettled={edit @unsettled} on.write={@writing = value}/>
       }
       if @writing is some(writing) {
-        <OwnSceneDialog draft={draft} writing={writing} on.close={@writing = none}/>
+        <OwnSceneDialog what_if={what_if} writing={writing} on.close={@writing = none}/>
       }
     } else {
       <h1>"That what-if isn't in this notebook"</h1>
@@ -45,11 +45,11 @@ pub view Workshop(id: Int) {
 }
 
 // The writer's scenes as she wrote them, for when there's no timeline to show them in.
-view OwnScenes(draft: WhatIf, on.write: Writing) {
-  live story = draft.story(store.saga)
+view OwnScenes(what_if: WhatIf, on.write: Writing) {
+  live story = what_if.story(store.saga)
 
   for placed in @story.scenes key placed.id {
-    scene = draft.own_scene(placed.id) else continue
+    scene = what_if.own_scene(placed.id) else continue
     <article class="leaf own-scene is-own">
       <div class="row">
         <h2>{scene.title}</h2>
@@ -68,12 +68,12 @@ view OwnScenes(draft: WhatIf, on.write: Writing) {
   }
 }
 
-view Revision(draft: WhatIf, edit unsettled: Unsettled, on.write: Writing) {
+view Revision(what_if: WhatIf, edit unsettled: Unsettled, on.write: Writing) {
   // The scene that the writer went to. Without one, the page stays on the one that she's picking
   // causes for, or else visits the first that's in doubt.
   var opened: SceneId? = none
 
-  live steps = follow(store.saga, draft)
+  live steps = follow(store.saga, what_if)
   live story = retitled(store.saga, @steps)
   live all = entries(@steps)
   live position = if @opened is some(id) and @story.position(id) is some(at) {
@@ -111,7 +111,7 @@ view Revision(draft: WhatIf, edit unsettled: Unsettled, on.write: Writing) {
         <SceneCard
           key={@current}
           story={@story}
-          draft={draft}
+          what_if={what_if}
           followed={@steps}
           at={at}
           unsettled={edit @unsettled}
@@ -121,7 +121,7 @@ view Revision(draft: WhatIf, edit unsettled: Unsettled, on.write: Writing) {
         />
       } else {
         <AdviceCard
-          title={question(store.saga, draft.change)}
+          title={question(store.saga, what_if.change)}
           followed={@steps}
           on.open={open(value)}
         />
@@ -131,7 +131,7 @@ view Revision(draft: WhatIf, edit unsettled: Unsettled, on.write: Writing) {
       all={@all}
       current={@current}
       on.open={open(value)}
-      on.add={on.write(new_scene_after(draft.change.scene))}
+      on.add={on.write(new_scene_after(what_if.change.scene))}
     />
   </div>
 }
