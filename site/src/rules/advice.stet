@@ -58,10 +58,10 @@ fn writing_job(saga: Saga, all: [Entry], at: Int) -> Job {
     "Put it after {start} (chapter {after.scene.chapter}), and before “{served.scene.title}” (chapter {served.scene.chapter})."
   )
 
-  followed = place.follows.map(other => "“{all[other].scene.title}”")
-  if not followed.is_empty() {
-    noun = if followed.size == 1 { "scene" } else { "scenes" }
-    details.push("It also has to follow the new {noun} {listed(followed)}.")
+  others = place.follows.map(other => "“{all[other].scene.title}”")
+  if not others.is_empty() {
+    noun = if others.size == 1 { "scene" } else { "scenes" }
+    details.push("It also has to follow the new {noun} {listed(others)}.")
   }
 
   Job { original, title: bridge.title, note: bridge.summary, details }

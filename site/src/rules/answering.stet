@@ -1,4 +1,5 @@
-// Answering the question about a scene, editing an answer, and taking one back.
+// Answering the question about a scene, amending an answer, and taking one back. The page calls an
+// amendment "editing an answer", but in the rules an edit is always to a scene.
 import ./choices { Choice, differ_only_in_notes }
 import ./facts { Fact, Name, SceneId }
 import ./saga { Saga, has_distinct_ids }
@@ -17,64 +18,74 @@ pub type Refusal =
 pub spec fn is_revision(
   story: Saga,
   was: WhatIf,
-  steps: [Step],
+  timeline: [Step],
   now: WhatIf,
   scene: SceneId,
 ) -> Bool {
   now.id == was.id
     and now.change == was.change
     and now.own == was.own
-    and is_revised(now, steps, scene)
-    and (not has_distinct_ids(story) or keeps_other_answers(was, now, steps, scene))
+    and is_revised(now, timeline, scene)
+    and (not has_distinct_ids(story) or keeps_other_answers(was, now, timeline, scene))
 }
 
 // The scene is being asked about, and the choice is a fair way to settle it.
-pub spec fn is_acceptable(story: Saga, steps: [Step], scene: SceneId, choice: Choice) -> Bool {
+pub spec fn is_acceptable(story: Saga, timeline: [Step], scene: SceneId, choice: Choice) -> Bool {
   story.position(scene) is some(at)
-    and at < steps.size
-    and steps[at].fate is :in_doubt
+    and at < timeline.size
+    and timeline[at].fate is :in_doubt
     and is_workable(
       choice,
-      steps[..at],
-      told(story.opening, surviving(steps[..at])),
+      timeline[..at],
+      told(story.opening, surviving(timeline[..at])),
       story.scenes[at],
     )
 }
 
-// The same for an edit, whose scene has usually been settled.
-pub spec fn is_acceptable_edit(story: Saga, steps: [Step], scene: SceneId, choice: Choice) -> Bool {
+// The same for an amendment, whose scene has usually been settled.
+pub spec fn is_acceptable_amendment(
+  story: Saga,
+  timeline: [Step],
+  scene: SceneId,
+  choice: Choice,
+) -> Bool {
   story.position(scene) is some(at)
-    and at < steps.size
-    and steps[at].fate is :settled(_) | :in_doubt
+    and at < timeline.size
+    and timeline[at].fate is :settled(_) | :in_doubt
     and is_workable(
       choice,
-      steps[..at],
-      told(story.opening, surviving(steps[..at])),
+      timeline[..at],
+      told(story.opening, surviving(timeline[..at])),
       story.scenes[at],
     )
 }
 
 // The scene is settled, and the choice differs from its answer in nothing but the words of notes.
-pub spec fn is_correction(story: Saga, steps: [Step], scene: SceneId, choice: Choice) -> Bool {
+pub spec fn is_correction(story: Saga, timeline: [Step], scene: SceneId, choice: Choice) -> Bool {
   story.position(scene) is some(at)
-    and at < steps.size
-    and steps[at].fate is :settled(given)
+    and at < timeline.size
+    and timeline[at].fate is :settled(given)
     and differ_only_in_notes(given, choice)
 }
 
 // The what-if has this choice as its answer about the scene, with all that the choice relies on.
 pub spec fn has_answer(
   story: Saga,
-  steps: [Step],
+  timeline: [Step],
   what_if: WhatIf,
   scene: SceneId,
   choice: Choice,
 ) -> Bool {
   story.position(scene) is some(at)
-    and at < steps.size
+    and at < timeline.size
     and what_if.answers.get(scene) is some(answer)
     and answer.choice == choice
-    and fits(answer, steps[..at], told(story.opening, surviving(steps[..at])), story.scenes[at])
+    and fits(
+      answer,
+      timeline[..at],
+      told(story.opening, surviving(timeline[..at])),
+      story.scenes[at],
+    )
 }
 
 // The what-if once this choice is its answer about the scene.
@@ -93,12 +104,12 @@ pub fn answered(saga: Saga, what_if: WhatIf, scene: SceneId, choice: Choice) -> 
     has_notes_of(what_if.notes, result.notes, scene, choice.causes())
   }
 
-  steps = follow(saga, what_if)
+  timeline = follow(saga, what_if)
   at = what_if.story(saga).position(scene) else fail Refusal.not_asked
-  if steps[at].fate is not :in_doubt { fail Refusal.not_asked }
+  if timeline[at].fate is not :in_doubt { fail Refusal.not_asked }
 
   var updated = what_if
-  updated.record(steps, scene, checked(saga, steps[..at], steps[at].original, choice))
+  updated.record(timeline, scene, checked(saga, timeline[..at], timeline[at].original, choice))
   updated
 }
 
@@ -106,7 +117,8 @@ pub fn answered(saga: Saga, what_if: WhatIf, scene: SceneId, choice: Choice) -> 
 // that answer back while it was being edited, so the scene can also be in doubt.
 pub fn amended(saga: Saga, what_if: WhatIf, scene: SceneId, choice: Choice) -> WhatIf
     fails Refusal {
-  claim succeeds == is_acceptable_edit(what_if.story(saga), follow(saga, what_if), scene, choice)
+  claim succeeds
+    == is_acceptable_amendment(what_if.story(saga), follow(saga, what_if), scene, choice)
   claim if succeeds {
     has_answer(what_if.story(saga), follow(saga, what_if), result, scene, choice)
   }
@@ -123,23 +135,23 @@ pub fn amended(saga: Saga, what_if: WhatIf, scene: SceneId, choice: Choice) -> W
     has_notes_of(what_if.notes, result.notes, scene, choice.causes())
   }
 
-  steps = follow(saga, what_if)
+  timeline = follow(saga, what_if)
   at = what_if.story(saga).position(scene) else fail Refusal.not_asked
-  if steps[at].fate is not :settled(_) | :in_doubt { fail Refusal.not_asked }
+  if timeline[at].fate is not :settled(_) | :in_doubt { fail Refusal.not_asked }
 
-  answer = checked(saga, steps[..at], steps[at].original, choice)
+  answer = checked(saga, timeline[..at], timeline[at].original, choice)
   var updated = what_if
-  if steps[at].fate is :settled(given) and given.without_notes() == choice.without_notes() {
+  if timeline[at].fate is :settled(given) and given.without_notes() == choice.without_notes() {
     // No scene relies on the words of a note, so there's nothing to reopen.
     updated.put(scene, answer)
   } else {
-    updated.record(steps, scene, answer)
+    updated.record(timeline, scene, answer)
   }
 
   updated
 }
 
-// First answers and edited ones are both judged here, so they're refused for the same reasons.
+// First answers and amended ones are both judged here, so they're refused for the same reasons.
 fn checked(saga: Saga, before: [Step], original: Scene, choice: Choice) -> Answer fails Refusal {
   if choice.doubled_up(original) is some(person) { fail Refusal.two_parts(person) }
 

@@ -34,31 +34,31 @@ fn Writer.pick_facts(edit self, facts: [Fact], most: Int) -> List<Fact> {
 
 // A story with no plot holes. It has few names, so that its scenes depend on each other.
 pub fn Writer.invent_saga(edit self) -> Saga {
-  var story = Saga {
+  var saga = Saga {
     title: "Generated",
     people: ["Ann", "Bo", "Cy", "Di"],
     objects: ["the key", "the map"],
     secrets: ["the code", "the plan"],
   }
 
-  story.opening = @pick_facts(story.possible_facts([]).filter(fact => not fact.is_assumed()), 5)
+  saga.opening = @pick_facts(saga.possible_facts([]).filter(fact => not fact.is_assumed()), 5)
   for id in 1..=14 {
-    story.scenes.push(@invent_scene(story, story.scenes.size, id, chapter: id / 3))
+    saga.scenes.push(@invent_scene(saga, saga.scenes.size, id, chapter: id / 3))
   }
 
-  story
+  saga
 }
 
 // A scene that could be told after the story's first `count` scenes.
 pub fn Writer.invent_scene(
   edit self,
-  story: Saga,
+  saga: Saga,
   count: Int,
   id: SceneId,
   chapter: Int = 0,
 ) -> Scene {
-  history = history_after(story.opening, story.scenes[..count])
-  possible = story.possible_facts([])
+  history = history_after(saga.opening, saga.scenes[..count])
+  possible = saga.possible_facts([])
   standing = (possible + history).filter(fact => is_true(history, fact))
   loop {
     outcomes = @pick_facts(possible, 3)
@@ -70,18 +70,18 @@ pub fn Writer.invent_scene(
       }
     }
 
-    cast = @pick_few(story.people, 2)
+    cast = @pick_few(saga.people, 2)
     scene = Scene { id, chapter, title: "Scene {id}", cast, needs: distinct(needs), outcomes }
     if scene.doubts(history).is_empty() { return scene.with_users_cast() }
   }
 }
 
-pub fn Writer.invent_change(edit self, story: Saga) -> Change {
-  scene = @pick(story.scenes[..4])
+pub fn Writer.invent_change(edit self, saga: Saga) -> Change {
+  scene = @pick(saga.scenes[..4])
   twist =
-    Twist.goes_differently(@pick_few(scene.outcomes, 4), @pick_facts(story.possible_facts([]), 3))
+    Twist.goes_differently(@pick_few(scene.outcomes, 4), @pick_facts(saga.possible_facts([]), 3))
   proposed = Change { scene: scene.id, twist: @pick([twist, twist, :never_happens]) }
-  if proposed.obstacle(story) is none {
+  if proposed.obstacle(saga) is none {
     proposed
   } else {
     Change { ..proposed, twist: :never_happens }

@@ -17,9 +17,9 @@ pub type World {
   past: Set<SceneId> = Set(),
 }
 
-pub fn World.new(story: Saga) -> World {
+pub fn World.new(saga: Saga) -> World {
   var world = World {}
-  for fact in story.opening { world.make(fact) }
+  for fact in saga.opening { world.make(fact) }
   world
 }
 
@@ -200,12 +200,12 @@ pub fn Model.own(self) -> List<Scene> { @followers.values().flat_map(scenes => c
 fn Model.is_own(self, id: SceneId) -> Bool { @own().any(scene => scene.id == id) }
 
 // The story's scenes with the writer's among them, which are held back until the change has come.
-pub fn Model.running_order(self, story: Saga) -> List<Scene> {
+pub fn Model.running_order(self, saga: Saga) -> List<Scene> {
   var scenes = List<Scene>(), held = copy (@followers.get(0) else []), has_changed = false
-  for original in story.scenes {
+  for original in saga.scenes {
     scenes.push(original)
     held.extend(@followers.get(original.id) else [])
-    if original.id == @change.scene or original == story.scenes.last() { has_changed = true }
+    if original.id == @change.scene or original == saga.scenes.last() { has_changed = true }
     if has_changed {
       for scene in held { scenes.push(Scene { ..scene, chapter: original.chapter }) }
       held.clear()
@@ -264,9 +264,9 @@ fn Reading.judge(self, original: Scene, model: Model) -> Verdict {
   Verdict { id, mark: :in_doubt, told: [], relies_on }
 }
 
-fn Model.read(self, story: Saga, count: Int) -> Reading {
-  var reading = Reading { world: World(story) }
-  for original in @running_order(story)[..count] {
+fn Model.read(self, saga: Saga, count: Int) -> Reading {
+  var reading = Reading { world: World(saga) }
+  for original in @running_order(saga)[..count] {
     verdict = reading.judge(original, self)
     var passed_on = List<SceneId>()
     for id in verdict.relies_on { passed_on.push(id) }
@@ -288,13 +288,13 @@ fn Model.read(self, story: Saga, count: Int) -> Reading {
   reading
 }
 
-pub fn Model.verdicts(self, story: Saga) -> List<Verdict> {
-  @read(story, @running_order(story).size).verdicts
+pub fn Model.verdicts(self, saga: Saga) -> List<Verdict> {
+  @read(saga, @running_order(saga).size).verdicts
 }
 
 // Only the answers that are in force, and don't rely on this scene, are kept.
-pub fn Model.reopen(edit self, story: Saga, id: SceneId) {
-  for verdict in @verdicts(story) {
+pub fn Model.reopen(edit self, saga: Saga, id: SceneId) {
+  for verdict in @verdicts(saga) {
     is_in_force = verdict.mark is :dropped | :recast | :supplied
     if verdict.id == id or verdict.relies_on.has(id) or not is_in_force {
       _ = @decisions.swap_remove(verdict.id)
@@ -303,11 +303,11 @@ pub fn Model.reopen(edit self, story: Saga, id: SceneId) {
 }
 
 // Returns false if the choice is refused.
-pub fn Model.answer(edit self, story: Saga, at: Int, choice: Choice) -> Bool {
-  (reading, original) = (@read(story, at), @running_order(story)[at])
+pub fn Model.answer(edit self, saga: Saga, at: Int, choice: Choice) -> Bool {
+  (reading, original) = (@read(saga, at), @running_order(saga)[at])
   if reading.judge(original, self).mark != :in_doubt { return false }
   settled = reading.settle(original, choice) else return false
-  @reopen(story, original.id)
+  @reopen(saga, original.id)
   @decisions[original.id] = Decision { choice, relied_on: settled.relies_on }
   @take_notes(original.id, choice)
   true
@@ -326,12 +326,12 @@ fn Model.take_notes(edit self, id: SceneId, choice: Choice) {
 
 // An edit has to pass as a first answer, and is one unless it changes nothing but notes. Returns
 // false if it's refused.
-pub fn Model.amend(edit self, story: Saga, at: Int, choice: Choice) -> Bool {
-  id = @running_order(story)[at].id
-  is_in_force = @verdicts(story)[at].mark is :dropped | :recast | :supplied
+pub fn Model.amend(edit self, saga: Saga, at: Int, choice: Choice) -> Bool {
+  id = @running_order(saga)[at].id
+  is_in_force = @verdicts(saga)[at].mark is :dropped | :recast | :supplied
   var afresh = self
-  afresh.reopen(story, id)
-  if not afresh.answer(story, at, choice) { return false }
+  afresh.reopen(saga, id)
+  if not afresh.answer(saga, at, choice) { return false }
 
   if is_in_force
       and edit @decisions.get(id) is some(given)
@@ -365,7 +365,7 @@ pub fn Model.forget(edit self, edited: SceneId) {
   @decisions.retain((id, decision) => id != edited and not decision.relied_on.has(edited))
 }
 
-pub fn Model.delete(edit self, story: Saga, id: SceneId) {
+pub fn Model.delete(edit self, saga: Saga, id: SceneId) {
   for about, decision in copy @decisions {
     :supply(causes) = decision.choice else continue
     for cause in causes {
@@ -382,7 +382,7 @@ pub fn Model.delete(edit self, story: Saga, id: SceneId) {
 
   orphans = @followers.swap_remove(id) else return
   var previous = 0
-  for original in story.scenes {
+  for original in saga.scenes {
     if original.id == id { break }
     previous = original.id
   }
@@ -398,7 +398,7 @@ pub fn Model.rewrite(edit self, written: Scene) {
   }
 }
 
-pub fn Model.put(edit self, story: Saga, scene: Scene, after: SceneId) {
+pub fn Model.put(edit self, saga: Saga, scene: Scene, after: SceneId) {
   for _, edit scenes in @followers { scenes.retain(other => other.id != scene.id) }
   for _, edit scenes in @followers {
     if scenes.find_where(other => other.id == after) is some(at) {
@@ -408,7 +408,7 @@ pub fn Model.put(edit self, story: Saga, scene: Scene, after: SceneId) {
 
   var run: List<Scene> = [scene]
   if after == @change.scene {
-    for id in [0] + story.scenes.map(original => original.id) {
+    for id in [0] + saga.scenes.map(original => original.id) {
       if id == after { break }
       run.extend(@followers.swap_remove(id) else [])
     }

@@ -9,20 +9,20 @@ import ./timeline { follow }
 test "renaming keeps every answer in force, and can be reversed" (seed: u64, kind: Kind) {
   set_time_limit(120s)
   var writer = Writer(seed)
-  story = writer.invent_saga()
-  var book = Notebook.of(story)
-  book.begin(writer.invent_change(story))
-  followed = follow(story, book.what_ifs[0])
-  at = followed.find_where(step => step.fate is :in_doubt) else return
-  choice = writer.choose(story, followed[..at])
-  book.update(answered(story, book.what_ifs[0], story.scenes[at].id, choice))
+  saga = writer.invent_saga()
+  var book = Notebook.of(saga)
+  book.begin(writer.invent_change(saga))
+  timeline = follow(saga, book.what_ifs[0])
+  at = timeline.find_where(step => step.fate is :in_doubt) else return
+  choice = writer.choose(saga, timeline[..at])
+  book.update(answered(saga, book.what_ifs[0], saga.scenes[at].id, choice))
 
-  name = writer.pick(names_of(story, kind))
+  name = writer.pick(names_of(saga, kind))
   var renamed = copy book
   rename(edit renamed, kind, name, "Zed")
   expect not json.encode(renamed).contains("\"{name}\"")
   expect follow(renamed.saga, renamed.what_ifs[0]).map(step => mark_of(step.fate))
-    == follow(story, book.what_ifs[0]).map(step => mark_of(step.fate))
+    == follow(saga, book.what_ifs[0]).map(step => mark_of(step.fate))
   rename(edit renamed, kind, "Zed", name)
   expect renamed == book
 }

@@ -18,8 +18,8 @@ pub type Objection =
   | unsettled(scene: SceneId)
   | lacks(need: Fact)
 
-// What saving a scene would lead to. There are no steps if it has no place in a timeline.
-pub data Trial { what_if: WhatIf, id: SceneId, steps: List<Step> = [], objection: Objection? }
+// What saving a scene would lead to. The timeline is empty if the scene has no place in one.
+pub data Trial { what_if: WhatIf, id: SceneId, timeline: List<Step> = [], objection: Objection? }
 
 // The steps that a scene of hers can go straight after.
 pub fn places(timeline: [Step]) -> [Step] {
@@ -67,19 +67,20 @@ pub fn trial(book: Notebook, was: WhatIf, written: Scene, after: SceneId?) -> Tr
     return Trial { what_if, id, objection: :no_place }
   }
 
-  steps = follow(book.saga, what_if)
-  step = steps.first_where(it => it.original.id == id) else panic("each of her scenes has a step")
+  timeline = follow(book.saga, what_if)
+  step =
+    timeline.first_where(it => it.original.id == id) else panic("each of her scenes has a step")
   Trial {
     what_if,
     id,
-    steps,
-    objection: if is_only_reworded { none } else { objection(steps, step) },
+    timeline,
+    objection: if is_only_reworded { none } else { objection(timeline, step) },
   }
 }
 
 // An open scene comes first, since what's lacking may only be what that would have given.
-fn objection(steps: [Step], step: Step) -> Objection? {
-  if steps.first_where(it => it.is_open() and step.relies_on.has(it.original.id)) is some(open) {
+fn objection(timeline: [Step], step: Step) -> Objection? {
+  if timeline.first_where(it => it.is_open() and step.relies_on.has(it.original.id)) is some(open) {
     return :unsettled(open.original.id)
   }
 

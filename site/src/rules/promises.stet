@@ -1,23 +1,23 @@
 // The first two rules in SPEC.md, proved of every timeline that `follow` can return. In each
 // lemma, `story` is the saga with the writer's own scenes in it.
 import ./facts { Fact, Name, Topic, stands }
-import ./promises_about_answers { reliance_looks_back }
 import ./recasting { Swap, stand_in }
 import ./saga { Saga, has_distinct_ids }
 import ./scenes { Scene, can_happen, established, is_sound, requires, told }
 import ./steps { Step }
 import ./timeline { is_timeline, surviving, waits }
+import ./timeline_lemmas { reliance_looks_back }
 import ./weaving { originals }
 import ./what_if { WhatIf }
 
 // No surviving scene uses a secret before its character learns it, or an object held by someone
 // else. More widely, each has all that it requires.
-pub proof fn surviving_scenes_have_what_they_need(story: Saga, what_if: WhatIf, steps: [Step]) {
-  require is_timeline(story, what_if, steps)
+pub proof fn surviving_scenes_have_what_they_need(story: Saga, what_if: WhatIf, timeline: [Step]) {
+  require is_timeline(story, what_if, timeline)
 
-  claim is_sound(story.opening, surviving(steps))
+  claim is_sound(story.opening, surviving(timeline))
 
-  sound_so_far(story, what_if, steps, steps.size)
+  sound_so_far(story, what_if, timeline, timeline.size)
 }
 
 // The same rule from the side of the harm, in terms of nothing but what earlier scenes brought
@@ -36,16 +36,16 @@ pub proof fn nothing_comes_from_nowhere(opening: [Fact], scenes: [Scene], at: In
 pub proof fn a_stand_in_has_what_the_part_used(
   story: Saga,
   what_if: WhatIf,
-  steps: [Step],
+  timeline: [Step],
   at: Int,
   swaps: List<Swap>,
   part: Name,
   thing: Name,
 ) {
-  require is_timeline(story, what_if, steps) and 0 <= at < steps.size
-  require steps[at].fate == :settled(:recast(swaps))
+  require is_timeline(story, what_if, timeline) and 0 <= at < timeline.size
+  require timeline[at].fate == :settled(:recast(swaps))
 
-  spec history = told(story.opening, surviving(steps[..at]))
+  spec history = told(story.opening, surviving(timeline[..at]))
   spec player = stand_in(swaps, part)
   claim if story.scenes[at].needs.has(:knows(part, thing)) {
     stands(history, :knows(player, thing))
@@ -60,15 +60,15 @@ pub proof fn a_stand_in_has_what_the_part_used(
 pub proof fn no_cause_replaces_a_secret_or_an_object(
   story: Saga,
   what_if: WhatIf,
-  steps: [Step],
+  timeline: [Step],
   at: Int,
   need: Fact,
 ) {
-  require is_timeline(story, what_if, steps) and 0 <= at < steps.size
-  require steps[at].fate is :settled(:supply(_))
+  require is_timeline(story, what_if, timeline) and 0 <= at < timeline.size
+  require timeline[at].fate is :settled(:supply(_))
   require story.scenes[at].needs.has(need) and need is :knows(_, _) | :holds(_, _)
 
-  claim stands(told(told(story.opening, surviving(steps[..at])), steps[at].bridges()), need)
+  claim stands(told(told(story.opening, surviving(timeline[..at])), timeline[at].bridges()), need)
 }
 
 // Nobody who is dead appears in a scene, learns a secret in it or dies again. Nor do they use or
@@ -129,18 +129,18 @@ pub spec fn touches(step: Step, topic: Topic) -> Bool {
 }
 
 // Scenes untouched by the change keep their order and are never asked about.
-pub proof fn untouched_scenes_stand(story: Saga, what_if: WhatIf, steps: [Step], at: Int) {
-  require is_timeline(story, what_if, steps) and has_distinct_ids(story)
+pub proof fn untouched_scenes_stand(story: Saga, what_if: WhatIf, timeline: [Step], at: Int) {
+  require is_timeline(story, what_if, timeline) and has_distinct_ids(story)
   require is_sound(story.opening, originals(story.scenes, what_if.own))
-  require 0 <= at < steps.size and story.scenes[at].id != what_if.change.scene
+  require 0 <= at < timeline.size and story.scenes[at].id != what_if.change.scene
   require not what_if.is_own(story.scenes[at].id)
   require every fact: Fact {
     if requires(story.scenes[at], fact) {
-      every earlier in 0..at { not touches(steps[earlier], fact.topic()) }
+      every earlier in 0..at { not touches(timeline[earlier], fact.topic()) }
     }
   }
 
-  claim steps[at].fate is :as_written and steps[at].told == [story.scenes[at]]
+  claim timeline[at].fate is :as_written and timeline[at].told == [story.scenes[at]]
 
   earlier_originals = originals(story.scenes[..at], what_if.own)
   prove story.scenes == story.scenes[..at] + [story.scenes[at]] + story.scenes[at + 1..]
@@ -149,20 +149,20 @@ pub proof fn untouched_scenes_stand(story: Saga, what_if: WhatIf, steps: [Step],
   prove can_happen(told(story.opening, earlier_originals), story.scenes[at])
   prove every fact: Fact {
     if requires(story.scenes[at], fact) {
-      stands(told(story.opening, surviving(steps[..at])), fact)
+      stands(told(story.opening, surviving(timeline[..at])), fact)
     }
   } by {
-    untouched_facts_agree(story, what_if, steps, at, fact)
+    untouched_facts_agree(story, what_if, timeline, at, fact)
   }
 
   prove every kept in 0..at {
     every open in 0..at {
-      if steps[kept].fate is :as_written and steps[open].is_open() {
-        not steps[kept].relies_on.has(story.scenes[open].id)
+      if timeline[kept].fate is :as_written and timeline[open].is_open() {
+        not timeline[kept].relies_on.has(story.scenes[open].id)
       }
     }
   } by {
-    kept_scenes_rely_on_nothing_open(story, what_if, steps, kept)
+    kept_scenes_rely_on_nothing_open(story, what_if, timeline, kept)
   }
 }
 
@@ -171,86 +171,97 @@ pub proof fn untouched_scenes_stand(story: Saga, what_if: WhatIf, steps: [Step],
 pub proof fn only_endangered_scenes_are_asked_about(
   story: Saga,
   what_if: WhatIf,
-  steps: [Step],
+  timeline: [Step],
   at: Int,
 ) {
-  require is_timeline(story, what_if, steps) and 0 <= at < steps.size
+  require is_timeline(story, what_if, timeline) and 0 <= at < timeline.size
 
-  claim (steps[at].fate is :waiting)
-    == (story.scenes[at].id != what_if.change.scene and waits(steps[..at], story.scenes[at]))
-  claim (steps[at].fate is :in_doubt | :settled(_))
+  claim (timeline[at].fate is :waiting)
+    == (story.scenes[at].id != what_if.change.scene and waits(timeline[..at], story.scenes[at]))
+  claim (timeline[at].fate is :in_doubt | :settled(_))
     == (story.scenes[at].id != what_if.change.scene
-      and not waits(steps[..at], story.scenes[at])
-      and not can_happen(told(story.opening, surviving(steps[..at])), story.scenes[at]))
+      and not waits(timeline[..at], story.scenes[at])
+      and not can_happen(told(story.opening, surviving(timeline[..at])), story.scenes[at]))
 }
 
 // No scene waits for ever. The page gives its advice when none is in doubt, and then none is open.
 pub proof fn a_waiting_scene_follows_a_question(
   story: Saga,
   what_if: WhatIf,
-  steps: [Step],
+  timeline: [Step],
   at: Int,
 ) {
-  require is_timeline(story, what_if, steps) and 0 <= at < steps.size and steps[at].fate is :waiting
+  require is_timeline(story, what_if, timeline)
+    and 0 <= at < timeline.size
+    and timeline[at].fate is :waiting
 
-  claim any earlier in 0..at { steps[earlier].fate is :in_doubt }
+  claim any earlier in 0..at { timeline[earlier].fate is :in_doubt }
 
-  if steps[..at].find_where(step => step.is_open()) is some(open) and steps[open].fate is :waiting {
-    a_waiting_scene_follows_a_question(story, what_if, steps, open)
+  if timeline[..at].find_where(step => step.is_open()) is some(open)
+      and timeline[open].fate is :waiting {
+    a_waiting_scene_follows_a_question(story, what_if, timeline, open)
   }
 }
 
 // Unless something stands in its way, the change is told as the writer asked.
-pub proof fn the_change_is_told(saga: Saga, what_if: WhatIf, steps: [Step], at: Int) {
-  require is_timeline(what_if.story(saga), what_if, steps) and what_if.change.obstacle(saga) is none
+pub proof fn the_change_is_told(saga: Saga, what_if: WhatIf, timeline: [Step], at: Int) {
+  require is_timeline(what_if.story(saga), what_if, timeline)
+    and what_if.change.obstacle(saga) is none
   require saga.position(what_if.change.scene) is some(changed) and changed == at
 
-  claim every earlier in 0..at { steps[earlier].fate is :as_written }
-  claim steps[at].fate is :altered
-  claim steps[at].told
+  claim every earlier in 0..at { timeline[earlier].fate is :as_written }
+  claim timeline[at].fate is :altered
+  claim timeline[at].told
     == what_if.change.twist.scenes(saga.scenes[at], saga.history_before(what_if.change.scene))
 
-  the_start_stands(what_if.story(saga), what_if, steps, at)
+  the_start_stands(what_if.story(saga), what_if, timeline, at)
 }
 
-proof fn kept_scenes_rely_on_nothing_open(story: Saga, what_if: WhatIf, steps: [Step], kept: Int) {
-  require is_timeline(story, what_if, steps) and has_distinct_ids(story) and 0 <= kept < steps.size
+proof fn kept_scenes_rely_on_nothing_open(
+  story: Saga,
+  what_if: WhatIf,
+  timeline: [Step],
+  kept: Int,
+) {
+  require is_timeline(story, what_if, timeline)
+    and has_distinct_ids(story)
+    and 0 <= kept < timeline.size
 
-  claim every open in 0..steps.size {
-    if steps[kept].fate is :as_written and steps[open].is_open() {
-      not steps[kept].relies_on.has(story.scenes[open].id)
+  claim every open in 0..timeline.size {
+    if timeline[kept].fate is :as_written and timeline[open].is_open() {
+      not timeline[kept].relies_on.has(story.scenes[open].id)
     }
   }
 
-  prove every later in kept..steps.size {
-    not steps[kept].relies_on.has(story.scenes[later].id)
+  prove every later in kept..timeline.size {
+    not timeline[kept].relies_on.has(story.scenes[later].id)
   } by {
-    reliance_looks_back(story, what_if, steps, kept, story.scenes[later].id)
+    reliance_looks_back(story, what_if, timeline, kept, story.scenes[later].id)
   }
 }
 
-proof fn sound_so_far(story: Saga, what_if: WhatIf, steps: [Step], count: Int) {
-  require is_timeline(story, what_if, steps) and 0 <= count <= steps.size
+proof fn sound_so_far(story: Saga, what_if: WhatIf, timeline: [Step], count: Int) {
+  require is_timeline(story, what_if, timeline) and 0 <= count <= timeline.size
 
-  claim is_sound(story.opening, surviving(steps[..count]))
+  claim is_sound(story.opening, surviving(timeline[..count]))
 
   if count > 0 {
-    sound_so_far(story, what_if, steps, count - 1)
-    sound_scenes_join(story.opening, surviving(steps[..count - 1]), steps[count - 1].told)
+    sound_so_far(story, what_if, timeline, count - 1)
+    sound_scenes_join(story.opening, surviving(timeline[..count - 1]), timeline[count - 1].told)
   }
 }
 
-proof fn the_start_stands(story: Saga, what_if: WhatIf, steps: [Step], count: Int) {
-  require is_timeline(story, what_if, steps) and 0 <= count <= steps.size
+proof fn the_start_stands(story: Saga, what_if: WhatIf, timeline: [Step], count: Int) {
+  require is_timeline(story, what_if, timeline) and 0 <= count <= timeline.size
   require every at in 0..count {
     story.scenes[at].id != what_if.change.scene
       and can_happen(told(story.opening, story.scenes[..at]), story.scenes[at])
   }
 
-  claim every at in 0..count { steps[at].fate is :as_written }
-  claim surviving(steps[..count]) == story.scenes[..count]
+  claim every at in 0..count { timeline[at].fate is :as_written }
+  claim surviving(timeline[..count]) == story.scenes[..count]
 
-  if count > 0 { the_start_stands(story, what_if, steps, count - 1) }
+  if count > 0 { the_start_stands(story, what_if, timeline, count - 1) }
 }
 
 proof fn sound_scenes_join(opening: [Fact], first: [Scene], second: [Scene]) {
@@ -282,22 +293,22 @@ proof fn standing_is_last_word(history: [Fact], fact: Fact) {
 proof fn untouched_facts_agree(
   story: Saga,
   what_if: WhatIf,
-  steps: [Step],
+  timeline: [Step],
   count: Int,
   fact: Fact,
 ) {
-  require is_timeline(story, what_if, steps) and 0 <= count <= steps.size
-  require every at in 0..count { not touches(steps[at], fact.topic()) }
+  require is_timeline(story, what_if, timeline) and 0 <= count <= timeline.size
+  require every at in 0..count { not touches(timeline[at], fact.topic()) }
 
-  claim stands(told(story.opening, surviving(steps[..count])), fact)
+  claim stands(told(story.opening, surviving(timeline[..count])), fact)
     == stands(told(story.opening, originals(story.scenes[..count], what_if.own)), fact)
 
   if count == 0 { return }
-  untouched_facts_agree(story, what_if, steps, count - 1, fact)
-  step = steps[count - 1]
-  revised = told(story.opening, surviving(steps[..count - 1]))
+  untouched_facts_agree(story, what_if, timeline, count - 1, fact)
+  step = timeline[count - 1]
+  revised = told(story.opening, surviving(timeline[..count - 1]))
   original = told(story.opening, originals(story.scenes[..count - 1], what_if.own))
-  prove told(story.opening, surviving(steps[..count])) == told(revised, step.told)
+  prove told(story.opening, surviving(timeline[..count])) == told(revised, step.told)
   if step.is_own {
     other_scenes_change_nothing(revised, step.told, fact)
   } else if step.fate is :as_written {

@@ -309,10 +309,10 @@ fn workings(scene: Scene) -> (SceneId, Int, Set<Text>, Set<facts.Fact>, Set<fact
 }
 
 fn Session.expect_agreement(self) {
-  (steps, verdicts) = (@timeline(), @model.verdicts(@book.saga))
-  expect steps.map(step => (step.original.id, mark_of(step.fate)))
+  (timeline, verdicts) = (@timeline(), @model.verdicts(@book.saga))
+  expect timeline.map(step => (step.original.id, mark_of(step.fate)))
     == verdicts.map(verdict => (verdict.id, verdict.mark))
-  expect steps.map(step => Set.of(step.relies_on)) == verdicts.map(verdict => verdict.relies_on)
+  expect timeline.map(step => Set.of(step.relies_on)) == verdicts.map(verdict => verdict.relies_on)
   expect @book.what_ifs[0].answers.keys().sorted() == @model.decisions.keys().sorted()
 
   expect Set.of(@book.what_ifs[0].own.map(it => it.scene)) == Set.of(@model.own())
@@ -321,10 +321,10 @@ fn Session.expect_agreement(self) {
   what_if = @book.what_ifs[0]
   notes = what_if.notes.map((place, words) => Note { scene: place.scene, need: place.need, words })
   expect Set.of(notes) == Set.of(@model.notes)
-  expect follow(@book.saga, WhatIf { ..what_if, notes: Map() }) == steps
+  expect follow(@book.saga, WhatIf { ..what_if, notes: Map() }) == timeline
 
   // This is the order in which the page and the outline list them.
-  listed = chapters(entries(steps))
+  listed = chapters(entries(timeline))
   told = listed.flat_map(it => it.entries).filter(it => it.is_told).map(it => it.scene)
   expect told.map(workings) == verdicts.flat_map(verdict => verdict.told).map(workings)
   expect World(@book.saga).allows(told)
@@ -411,17 +411,17 @@ pub fn recast_notebook(seed: u64) -> Notebook {
   var session = Session(seed)
   for _ in 0..3 { session.act(:add_own) }
   while session.timeline().find_where(step => step.fate is :in_doubt) is some(at) {
-    steps = session.timeline()
-    (scene, history) = (steps[at].original, revised_history(session.book.saga, steps[..at]))
+    timeline = session.timeline()
+    (scene, history) = (timeline[at].original, revised_history(session.book.saga, timeline[..at]))
     var wishes =
       workable_recasts(scene, session.book.saga.people, history).map(it => Choice.recast(it))
-    for reason in steps[..at].filter(step => step.fate is :settled(:recast(_))) {
+    for reason in timeline[..at].filter(step => step.fate is :settled(:recast(_))) {
       causes =
-        steps[at].doubts.map(need => Cause { need, source: :earlier_scene(reason.original.id) })
+        timeline[at].doubts.map(need => Cause { need, source: :earlier_scene(reason.original.id) })
       wishes.insert(0, :supply(causes))
     }
 
-    wishes.push(session.writer.choose(session.story(), steps[..at]))
+    wishes.push(session.writer.choose(session.story(), timeline[..at]))
     for choice in wishes { session.give(at, choice) }
   }
 

@@ -1,5 +1,5 @@
 // What becomes of each scene, whether it's the story's or the writer's, and which earlier decisions
-// that relies on.
+// that relies on. A timeline has a step for each scene, and `before` is the part ahead of one.
 import ./choices { Choice }
 import ./facts { Fact, SceneId, Topic }
 import ./scenes { Scene, distinct, requires, says_something_of }
@@ -53,12 +53,12 @@ pub fn Step.decisions(self) -> List<SceneId> {
 
 // The positions of the steps that explain how a topic stands: the last to decide it, and any since
 // that would have. The latest comes first.
-pub fn sources(steps: [Step], topic: Topic) -> List<Int> {
-  claim every at in result { 0 <= at < steps.size }
-  claim every at in 0..steps.size { result.has(at) == is_source(steps, at, topic) }
+pub fn sources(before: [Step], topic: Topic) -> List<Int> {
+  claim every at in result { 0 <= at < before.size }
+  claim every at in 0..before.size { result.has(at) == is_source(before, at, topic) }
 
   var found = List<Int>()
-  for at, step in reverse steps {
+  for at, step in reverse before {
     if step.matters_to(topic) { found.push(at) }
     if step.decides(topic) { break }
   }
@@ -68,38 +68,38 @@ pub fn sources(steps: [Step], topic: Topic) -> List<Int> {
 
 // The position of the step to blame for a need that isn't met: the last that decided otherwise, or
 // would have met it. A scene of the writer's that's left out may have done neither.
-pub fn to_blame(steps: [Step], need: Fact) -> Int? {
-  sources(steps, need.topic())
-    .first_where(at => steps[at].decides(need.topic()) or steps[at].original.results().has(need))
+pub fn to_blame(before: [Step], need: Fact) -> Int? {
+  sources(before, need.topic())
+    .first_where(at => before[at].decides(need.topic()) or before[at].original.results().has(need))
 }
 
-pub spec fn is_source(steps: [Step], at: Int, topic: Topic) -> Bool {
-  0 <= at < steps.size
-    and steps[at].matters_to(topic)
-    and every later in at + 1..steps.size { not steps[later].decides(topic) }
+pub spec fn is_source(before: [Step], at: Int, topic: Topic) -> Bool {
+  0 <= at < before.size
+    and before[at].matters_to(topic)
+    and every later in at + 1..before.size { not before[later].decides(topic) }
 }
 
 // The decision about this scene is one of those behind the way that a topic stands.
-pub spec fn is_behind(steps: [Step], topic: Topic, decided: SceneId) -> Bool {
-  any at in 0..steps.size {
-    is_source(steps, at, topic)
-      and (steps[at].relies_on.has(decided)
-        or (steps[at].original.id == decided
-          and (steps[at].is_own or steps[at].fate is not :as_written)))
+pub spec fn is_behind(before: [Step], topic: Topic, decided: SceneId) -> Bool {
+  any at in 0..before.size {
+    is_source(before, at, topic)
+      and (before[at].relies_on.has(decided)
+        or (before[at].original.id == decided
+          and (before[at].is_own or before[at].fate is not :as_written)))
   }
 }
 
 // A scene that came after these steps would rely on the decision about this other one.
-pub spec fn relies(steps: [Step], scene: Scene, decided: SceneId) -> Bool {
+pub spec fn relies(before: [Step], scene: Scene, decided: SceneId) -> Bool {
   any fact: Fact {
-    requires(scene, fact) and is_behind(steps, fact.topic(), decided)
+    requires(scene, fact) and is_behind(before, fact.topic(), decided)
   }
 }
 
 // The ids are all that these scenes would rely on and no more, each once and in order.
-pub spec fn is_reliance(ids: [SceneId], steps: [Step], scenes: [Scene]) -> Bool {
+pub spec fn is_reliance(ids: [SceneId], before: [Step], scenes: [Scene]) -> Bool {
   is_ascending(ids) and every id: SceneId {
-    ids.has(id) == any scene in scenes { relies(steps, scene, id) }
+    ids.has(id) == any scene in scenes { relies(before, scene, id) }
   }
 }
 
@@ -112,27 +112,27 @@ pub spec fn is_ascending(ids: [SceneId]) -> Bool {
 pub proof fn reliance_is_unique(
   first: [SceneId],
   second: [SceneId],
-  steps: [Step],
+  before: [Step],
   scenes: [Scene],
 ) {
-  claim if is_reliance(first, steps, scenes) and is_reliance(second, steps, scenes) {
+  claim if is_reliance(first, before, scenes) and is_reliance(second, before, scenes) {
     first == second
   }
 
-  if is_reliance(first, steps, scenes) and is_reliance(second, steps, scenes) {
+  if is_reliance(first, before, scenes) and is_reliance(second, before, scenes) {
     same_members_sorted(first, second, (a, b) => a < b)
   }
 }
 
-fn decisions_behind(steps: [Step], topic: Topic) -> List<SceneId> {
-  claim every id: SceneId { result.has(id) == is_behind(steps, topic, id) }
+fn decisions_behind(before: [Step], topic: Topic) -> List<SceneId> {
+  claim every id: SceneId { result.has(id) == is_behind(before, topic, id) }
 
-  sources(steps, topic).flat_map(at => steps[at].decisions())
+  sources(before, topic).flat_map(at => before[at].decisions())
 }
 
 // The decisions that these scenes would rely on, if they came after these steps.
-pub fn reliance(steps: [Step], scenes: [Scene]) -> List<SceneId> {
-  claim is_reliance(result, steps, scenes)
+pub fn reliance(before: [Step], scenes: [Scene]) -> List<SceneId> {
+  claim is_reliance(result, before, scenes)
 
   needs = scenes.flat_map(scene => scene.requirements())
   prove every fact: Fact {
@@ -142,10 +142,10 @@ pub fn reliance(steps: [Step], scenes: [Scene]) -> List<SceneId> {
   var ids = Set<SceneId>()
   for at, need in needs {
     invariant every id: SceneId {
-      ids.has(id) == any done in needs[..at] { is_behind(steps, done.topic(), id) }
+      ids.has(id) == any done in needs[..at] { is_behind(before, done.topic(), id) }
     }
 
-    ids.extend(decisions_behind(steps, need.topic()))
+    ids.extend(decisions_behind(before, need.topic()))
   }
 
   ids.keys().sorted()

@@ -7,7 +7,7 @@ import ./scenes { Scene, can_happen, first_doubts, history_after, is_sound, requ
 import ./steps { Fate, Step, is_reliance, reliance, reliance_is_unique, relies }
 import ./what_if { Answer, WhatIf }
 
-pub spec fn surviving(steps: [Step]) -> [Scene] { steps.flat_map(step => step.told) }
+pub spec fn surviving(timeline: [Step]) -> [Scene] { timeline.flat_map(step => step.told) }
 
 // What a step has to be, given the steps before it and the history that they leave.
 pub spec fn is_due(before: [Step], history: [Fact], what_if: WhatIf, step: Step) -> Bool {
@@ -65,18 +65,18 @@ pub spec fn if_possible(history: [Fact], scenes: [Scene]) -> [Scene] {
   if is_sound(history, scenes) { scenes } else { [] }
 }
 
-// promises.stet and promises_about_answers.stet prove the page's rules of any such timeline.
+// promises.stet and the files beside it prove the page's rules of any such timeline.
 // Here and there, `story` is the saga with the writer's scenes in it.
-pub spec fn is_timeline(story: Saga, what_if: WhatIf, steps: [Step]) -> Bool {
-  steps.size == story.scenes.size and begins_timeline(story, what_if, steps)
+pub spec fn is_timeline(story: Saga, what_if: WhatIf, timeline: [Step]) -> Bool {
+  timeline.size == story.scenes.size and begins_timeline(story, what_if, timeline)
 }
 
-pub spec fn begins_timeline(story: Saga, what_if: WhatIf, steps: [Step]) -> Bool {
-  steps.size <= story.scenes.size and every at in 0..steps.size {
-    history = told(story.opening, surviving(steps[..at]))
-    steps[at].original == story.scenes[at]
+pub spec fn begins_timeline(story: Saga, what_if: WhatIf, timeline: [Step]) -> Bool {
+  timeline.size <= story.scenes.size and every at in 0..timeline.size {
+    history = told(story.opening, surviving(timeline[..at]))
+    timeline[at].original == story.scenes[at]
       and history.size <= Size.max_items()  // Any real list is, and `is_due` passes it to code.
-      and is_due(steps[..at], history, what_if, steps[at])
+      and is_due(timeline[..at], history, what_if, timeline[at])
   }
 }
 
@@ -84,17 +84,17 @@ pub fn follow(saga: Saga, what_if: WhatIf) -> List<Step> {
   claim is_timeline(what_if.story(saga), what_if, result)
 
   story = what_if.story(saga)
-  var steps = List<Step>(), history = copy story.opening
+  var timeline = List<Step>(), history = copy story.opening
   for at, scene in story.scenes {
-    invariant steps.size == at and begins_timeline(story, what_if, steps)
-    invariant history == told(story.opening, surviving(steps))
+    invariant timeline.size == at and begins_timeline(story, what_if, timeline)
+    invariant history == told(story.opening, surviving(timeline))
 
-    step = next_step(steps, history, scene, what_if)
+    step = next_step(timeline, history, scene, what_if)
     history.append(step.told.flat_map(it => it.results()))
-    steps.push(step)
+    timeline.push(step)
   }
 
-  steps
+  timeline
 }
 
 fn next_step(before: [Step], history: [Fact], original: Scene, what_if: WhatIf) -> Step {
@@ -134,10 +134,10 @@ fn next_step(before: [Step], history: [Fact], original: Scene, what_if: WhatIf) 
   Step { ..left_out, fate: :settled(answer.choice), told: revised, relies_on }
 }
 
-fn any_is_open(steps: [Step], ids: [SceneId]) -> Bool {
-  steps.any(step => step.is_open() and ids.has(step.original.id))
+fn any_is_open(before: [Step], ids: [SceneId]) -> Bool {
+  before.any(step => step.is_open() and ids.has(step.original.id))
 }
 
-pub fn revised_history(saga: Saga, steps: [Step]) -> List<Fact> {
-  history_after(saga.opening, steps.flat_map(step => step.told))
+pub fn revised_history(saga: Saga, timeline: [Step]) -> List<Fact> {
+  history_after(saga.opening, timeline.flat_map(step => step.told))
 }

@@ -2,7 +2,7 @@ import ./answering { answered, reopened }
 import ./change { Change }
 import ./choices { Cause }
 import ./sample { drowned_bell }
-import ./steps { Fate }
+import ./steps { Fate, to_blame }
 import ./timeline { follow }
 import ./what_if { WhatIf }
 
@@ -87,8 +87,8 @@ test "a dropped scene of hers isn't blamed for a doubt that it wouldn't have set
   var what_if = with_both_scenes()
   echo = Scene { ..warning, id: 32, needs: [:dead("Orrin")], cast: ["Nessa"] }
   what_if.own.push(OwnScene { after: 14, scene: echo })
-  followed = follow(bell, answered(bell, what_if, 32, :drop))
-  watch = followed[17]
+  timeline = follow(bell, answered(bell, what_if, 32, :drop))
+  watch = timeline[17]
   expect watch.original.id == 15 and watch.doubts == [facts.Fact.unaware("Nessa", "who the spy is")]
-  expect steps.to_blame(followed[..17], watch.doubts[0]).map(at => followed[at].original.id) == 31
+  expect to_blame(timeline[..17], watch.doubts[0]).map(at => timeline[at].original.id) == 31
 }

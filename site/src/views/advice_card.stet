@@ -17,9 +17,9 @@ action copy_outline(text: Text) {
   }
 }
 
-pub view AdviceCard(title: Str, followed: [Step], on.open: SceneId) {
-  live advised = advise(store.saga, followed)
-  live outline = outline_text(store.saga, title, followed)
+pub view AdviceCard(title: Str, timeline: [Step], on.open: SceneId) {
+  live advised = advise(store.saga, timeline)
+  live outline = outline_text(store.saga, title, timeline)
 
   <article class="leaf advice is-new_scene">
     <hgroup>

@@ -29,15 +29,15 @@ fn judge(story: Saga, what_if: WhatIf, id: SceneId, choice: Choice?) -> Verdict 
 pub view AnswerDialog(
   story: Saga,
   what_if: WhatIf,
-  followed: [Step],
+  timeline: [Step],
   at: Int,
   given: Choice,
   on.close,
 ) {
   var opened_in = copy store.saga
 
-  live scene = followed[at].original
-  live history = revised_history(store.saga, followed[..at])
+  live scene = timeline[at].original
+  live history = revised_history(store.saga, timeline[..at])
   live recasts = workable_recasts(@scene, store.saga.people, @history)
   live causes = renamed_causes(given.causes(), @opened_in, store.saga)
   live fields = filled_in(@causes, @scene, store.saga.people, @history)
@@ -85,12 +85,12 @@ pub view AnswerDialog(
           deed="Saving"
           story={story}
           what_if={what_if}
-          followed={followed}
+          timeline={timeline}
           scene={@scene.id}
           verdict={@verdict}
         />
       </div>
-      if followed[at].fate != :settled(copy given) { <StaleWarning/> }
+      if timeline[at].fate != :settled(copy given) { <StaleWarning/> }
       <div class="row">
         <button type="button" class="end" on.click={on.close()}>"Cancel"</button>
         <button class="primary" disabled={@verdict is not :accepted(_)}>"Save"</button>

@@ -41,13 +41,13 @@ fn judge(story: Saga, what_if: WhatIf, id: Int, choice: Choice?) -> Verdict {
 pub view AnswerForm(
   story: Saga,
   what_if: WhatIf,
-  followed: [Step],
+  timeline: [Step],
   at: Int,
   edit unsettled: Unsettled,
   on.done,
 ) {
-  live scene = followed[at].original
-  live history = revised_history(store.saga, followed[..at])
+  live scene = timeline[at].original
+  live history = revised_history(store.saga, timeline[..at])
   live recasts = workable_recasts(@scene, store.saga.people, @history)
   live lacking = gaps(@scene, store.saga.people, @history)
   live kept_notes = @lacking.map(gap => what_if.note(@scene.id, gap.need))
@@ -136,7 +136,7 @@ pub view AnswerForm(
           deed="Settling"
           story={story}
           what_if={what_if}
-          followed={followed}
+          timeline={timeline}
           scene={@scene.id}
           verdict={@verdict}
         />

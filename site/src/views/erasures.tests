@@ -76,11 +76,11 @@ test "settling names the answers that an edit to the story made lapse" {
 
 // Presses the button, and undoes that. The other answers that it changed in the browser's copy have
 // to be just those that the page had named.
-fn expect_warned(tab: BrowserTab, button: Str, steps: [Step], about: Step) {
+fn expect_warned(tab: BrowserTab, button: Str, timeline: [Step], about: Step) {
   (warned_of, was) = (named(tab), stored(tab).what_ifs[0])
   tab.click(button)
   now = stored(tab).what_ifs[0]
-  lost = steps.filter(it => now.answers.get(it.original.id) != was.answers.get(it.original.id))
+  lost = timeline.filter(it => now.answers.get(it.original.id) != was.answers.get(it.original.id))
   expect warned_of == lost.filter(it => it != about).map(it => it.scene().title)
   if now != was { tab.click("Undo") }
 }
@@ -88,23 +88,23 @@ fn expect_warned(tab: BrowserTab, button: Str, steps: [Step], about: Step) {
 test "whatever she settles, revises or edits, just the answers that were named go" (seed: u64) {
   set_time_limit(300s)
   book = worked_notebook(seed)
-  (tab, steps) = (open_what_if(book), follow(book.saga, book.what_ifs[0]))
-  for step in steps {
+  (tab, timeline) = (open_what_if(book), follow(book.saga, book.what_ifs[0]))
+  for step in timeline {
     if step.fate is not :in_doubt | :settled(_) { continue }
     visit_scene(tab, step.scene().title)
     if step.fate is :in_doubt {
       tab.click("Drop it")
-      expect_warned(tab, "Settle this scene", steps, step)
+      expect_warned(tab, "Settle this scene", timeline, step)
       continue
     }
 
-    expect_warned(tab, "Revise this answer", steps, step)
+    expect_warned(tab, "Revise this answer", timeline, step)
     if step.fate is :settled(:drop) { continue }
     tab.click("Edit this answer")
     first_option = css("dialog :is(.cause:first-of-type, .workable) button:first-child")
     if tab.count(first_option) == 1 { tab.click(first_option) }
     if tab.is_enabled("Save") {
-      expect_warned(tab, "Save", steps, step)
+      expect_warned(tab, "Save", timeline, step)
     } else {
       tab.click("Cancel")
     }

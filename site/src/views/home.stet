@@ -108,21 +108,21 @@ pub view Home() {
 }
 
 view Suggestion(suggestion: Change) {
-  live followed = follow(store.saga, WhatIf { id: 0, change: suggestion })
+  live timeline = follow(store.saga, WhatIf { id: 0, change: suggestion })
   live title = question(store.saga, suggestion)
 
   <li class="tile">
     <button class="plain tile-title" on.click={begin(suggestion)}>{@title}</button>
-    <Strip followed={@followed}/>
+    <Strip timeline={@timeline}/>
     <small>
-      "Endangers {@followed.count(step => step.is_open()).with_noun("scene", "scenes")}"
+      "Endangers {@timeline.count(step => step.is_open()).with_noun("scene", "scenes")}"
     </small>
   </li>
 }
 
 view Saved(what_if: WhatIf) {
-  live followed = follow(store.saga, what_if)
-  live open = @followed.count(step => step.is_open())
+  live timeline = follow(store.saga, what_if)
+  live open = @timeline.count(step => step.is_open())
   live title = question(store.saga, what_if.change)
 
   <li class="tile">
@@ -135,7 +135,7 @@ view Saved(what_if: WhatIf) {
       <Icon name={icons.x}/>
     </button>
     if what_if.change.obstacle(store.saga) is none {
-      <Strip followed={@followed}/>
+      <Strip timeline={@timeline}/>
       <small>
         if @open == 0 {
           "Ready to write"
@@ -150,8 +150,8 @@ view Saved(what_if: WhatIf) {
 }
 
 // A whole timeline in miniature, with a tick for each of the story's scenes and the writer's.
-view Strip(followed: [Step]) {
+view Strip(timeline: [Step]) {
   <div class="strip" aria-hidden="true">
-    for step in followed key step.original.id { <span class="is-{mark_of(step.fate).name}"></span> }
+    for step in timeline key step.original.id { <span class="is-{mark_of(step.fate).name}"></span> }
   </div>
 }

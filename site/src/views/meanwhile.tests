@@ -33,32 +33,32 @@ fn label(cause: Cause) -> Text {
 
 // The position of a scene in the first what-if, and the timeline that it's in.
 fn located(book: Notebook, id: SceneId) -> (Int, List<Step>) {
-  steps = follow(book.saga, book.what_ifs[0])
-  (steps.find_where(step => step.original.id == id) else panic("it's never deleted"), steps)
+  timeline = follow(book.saga, book.what_ifs[0])
+  (timeline.find_where(step => step.original.id == id) else panic("it's never deleted"), timeline)
 }
 
 // What a first answer would be offered for one need of a scene.
 fn on_offer(book: Notebook, id: SceneId, need: Fact) -> List<Cause> {
-  (at, steps) = located(book, id)
-  history = revised_history(book.saga, steps[..at])
-  bridges = gaps_for([need], steps[at].original, book.saga.people, history)[0].bridges
-  earlier = steps[..at].filter(step => is_motive(need) and not step.told.is_empty())
+  (at, timeline) = located(book, id)
+  history = revised_history(book.saga, timeline[..at])
+  bridges = gaps_for([need], timeline[at].original, book.saga.people, history)[0].bridges
+  earlier = timeline[..at].filter(step => is_motive(need) and not step.told.is_empty())
   bridges.map(bridge => Cause { need, source: :new_scene(bridge) })
     + earlier.map(step => Cause { need, source: :earlier_scene(step.original.id) })
 }
 
 // Another tab adds a scene just before this one, or revises or deletes an earlier one.
 fn changed(edit writer: Writer, take book: Notebook, id: SceneId) -> Notebook {
-  (at, steps) = located(book, id)
-  (what_if, earlier) = (copy book.what_ifs[0], writer.pick(steps[..at]))
+  (at, timeline) = located(book, id)
+  (what_if, earlier) = (copy book.what_ifs[0], writer.pick(timeline[..at]))
   if earlier.fate is :settled(_) {
     book.update(reopened(book.saga, what_if, earlier.original.id))
   } else if earlier.is_unchanged() and writer.below(2) == 0 {
     book.remove_scene(earlier.original.id)
   } else {
-    told = Saga { ..book.saga, scenes: steps[..at].flat_map(step => copy step.told) }
+    told = Saga { ..book.saga, scenes: timeline[..at].flat_map(step => copy step.told) }
     scene = writer.invent_scene(told, told.scenes.size, book.last_id + 1)
-    book.update(trial(book, what_if, scene, steps[at - 1].original.id).what_if)
+    book.update(trial(book, what_if, scene, timeline[at - 1].original.id).what_if)
     book.last_id += 1
   }
 
@@ -85,13 +85,13 @@ fn pick_with_note(tab: BrowserTab, cause: Cause, first_offered: Cause) {
 test "a pick outlasts another tab's changes to what's on offer, and is what's saved" (seed: u64) {
   set_time_limit(300s)
   var writer = Writer(seed), book = worked_notebook(seed)
-  steps = follow(book.saga, book.what_ifs[0])
-  wanted = steps.filter(step => step.fate is :in_doubt | :settled(:supply(_)))
+  timeline = follow(book.saga, book.what_ifs[0])
+  wanted = timeline.filter(step => step.fate is :in_doubt | :settled(:supply(_)))
   if wanted.is_empty() { return }
   step = writer.pick(wanted)
   (id, is_editing) = (step.original.id, step.fate is :settled(_))
   settled = if step.fate is :settled(given) { given.causes()[..1].list() } else { [] }
-  history = revised_history(book.saga, steps[..located(book, id).0])
+  history = revised_history(book.saga, timeline[..located(book, id).0])
   need = settled.first()?.need else gaps(step.original, book.saga.people, history)[0].need
   var offered = on_offer(book, id, need)
   if offered.is_empty() { return }

@@ -34,9 +34,9 @@ pub view OwnSceneDialog(what_if: WhatIf, writing: Writing, on.close) {
 
   live id = writing.scene.id
   live is_followed = what_if.change.obstacle(store.saga) is none
-  live followed = follow(store.saga, what_if)
+  live timeline = follow(store.saga, what_if)
   live story = if @is_followed {
-    retitled(store.saga, @followed)
+    retitled(store.saga, @timeline)
   } else {
     what_if.story(store.saga)
   }
@@ -46,8 +46,8 @@ pub view OwnSceneDialog(what_if: WhatIf, writing: Writing, on.close) {
   live causes = @story.scenes.filter(it => it.id != @id).map(it => Fact.happened(it.id))
 
   live tried = trial(store.book, what_if, @scene.with_users_cast(), @picked)
-  live position = @tried.steps.find_where(step => step.original.id == @tried.id)
-  live earlier = @tried.steps[..(@position else 0)].list()
+  live position = @tried.timeline.find_where(step => step.original.id == @tried.id)
+  live earlier = @tried.timeline[..(@position else 0)].list()
   live history = revised_history(store.saga, @earlier)
 
   fn save() {
@@ -93,7 +93,7 @@ pub view OwnSceneDialog(what_if: WhatIf, writing: Writing, on.close) {
           "It goes straight after"
           <select value={@after} on.change={@picked = value}>
             if @position is none { <option value="">"Choose a scene…"</option> }
-            for step in places(@followed) if step.original.id != @id key step.original.id {
+            for step in places(@timeline) if step.original.id != @id key step.original.id {
               <option value="{step.original.id}">
                 "{step.original.chapter}. {step.scene().title}"
               </option>
@@ -127,8 +127,8 @@ pub view OwnSceneDialog(what_if: WhatIf, writing: Writing, on.close) {
           }
         } else if @is_followed {
           <Forecast
-            before={@followed}
-            after={@tried.steps.filter(step => step.original.id != @tried.id)}
+            before={@timeline}
+            after={@tried.timeline.filter(step => step.original.id != @tried.id)}
           />
         }
       </div>

@@ -20,7 +20,7 @@ import ./particulars { Particulars }
 pub view SceneCard(
   story: Saga,
   what_if: WhatIf,
-  followed: [Step],
+  timeline: [Step],
   at: Int,
   edit unsettled: Unsettled,
   on.open: SceneId,
@@ -30,8 +30,8 @@ pub view SceneCard(
   // The form is drawn out here so that it stays open if another tab takes the answer back.
   var editing: Choice? = none
 
-  <article class="leaf scene-card is-{mark_of(followed[at].fate).name}">
-    step = followed[at]
+  <article class="leaf scene-card is-{mark_of(timeline[at].fate).name}">
+    step = timeline[at]
     <header>
       <p class="kicker">"Chapter {step.original.chapter}"</p>
       if step.is_own { <span class="mark is-own">{own_label}</span> }
@@ -48,7 +48,7 @@ pub view SceneCard(
         if step.fate is :altered { "In the original: " } {step.scene().summary}
       </p>
     }
-    <Doubts story={story} before={followed[..at]} doubts={step.doubts} on.open={on.open(value)}/>
+    <Doubts story={story} before={timeline[..at]} doubts={step.doubts} on.open={on.open(value)}/>
     match step.fate {
       :as_written | :altered => {
         if step.told.is_empty() {
@@ -58,7 +58,7 @@ pub view SceneCard(
         }
         <Links
           heading="It gets what it needs from"
-          linked={own_providers(followed[..at], step.original)}
+          linked={own_providers(timeline[..at], step.original)}
           on.open={on.open(value)}
         />
       }
@@ -66,27 +66,27 @@ pub view SceneCard(
         key={step.doubts}
         story={story}
         what_if={what_if}
-        followed={followed}
+        timeline={timeline}
         at={at}
         unsettled={edit @unsettled}
         on.done={on.done()}
       />
       :waiting => <Links
         heading="It may yet stand as written, but that waits for your answer on"
-        linked={followed.filter(it => it.fate is :in_doubt and step.relies_on.has(it.original.id))}
+        linked={timeline.filter(it => it.fate is :in_doubt and step.relies_on.has(it.original.id))}
         on.open={on.open(value)}
       />
       :settled(choice) => <Settled
         story={story}
         what_if={what_if}
-        followed={followed}
+        timeline={timeline}
         step={step}
         choice={choice}
         on.open={on.open(value)}
         on.amend={@editing = choice}
       />
     }
-    if not places(followed[..=at]).is_empty() {
+    if not places(timeline[..=at]).is_empty() {
       <footer class="row">
         if what_if.own_scene(step.original.id) is some(scene) {
           <button class="ghost small" on.click={on.write(Writing { scene })}>
@@ -103,7 +103,7 @@ pub view SceneCard(
     <AnswerDialog
       story={story}
       what_if={what_if}
-      followed={followed}
+      timeline={timeline}
       at={at}
       given={given}
       on.close={@editing = none}
@@ -131,14 +131,14 @@ view Doubts(story: Saga, before: [Step], doubts: [Fact], on.open: SceneId) {
 view Settled(
   story: Saga,
   what_if: WhatIf,
-  followed: [Step],
+  timeline: [Step],
   step: Step,
   choice: Choice,
   on.open: SceneId,
   on.amend,
 ) {
   live taken_back = reopened(store.saga, what_if, step.original.id)
-  live reliant = unsettled_by(step.original.id, followed, follow(store.saga, @taken_back))
+  live reliant = unsettled_by(step.original.id, timeline, follow(store.saga, @taken_back))
 
   fn revise() {
     revised = copy @taken_back

@@ -14,7 +14,7 @@ pub view VerdictText(
   deed: Str,
   story: Saga,
   what_if: WhatIf,
-  followed: [Step],
+  timeline: [Step],
   scene: SceneId,
   verdict: Verdict,
 ) {
@@ -22,7 +22,7 @@ pub view VerdictText(
     :undecided => <p class="muted">"Make a choice to see what it would lead to."</p>
     :refused(reason) => <p class="danger">{reason}</p>
     :accepted(updated) => {
-      <Forecast before={followed} after={follow(store.saga, updated)}/>
+      <Forecast before={timeline} after={follow(store.saga, updated)}/>
       <Erasures deed={deed} story={story} what_if={what_if} updated={updated} scene={scene}/>
     }
   }

@@ -73,23 +73,23 @@ view Revision(what_if: WhatIf, edit unsettled: Unsettled, on.write: Writing) {
   // causes for, or else visits the first that's in doubt.
   var opened: SceneId? = none
 
-  live steps = follow(store.saga, what_if)
-  live story = retitled(store.saga, @steps)
-  live all = entries(@steps)
+  live timeline = follow(store.saga, what_if)
+  live story = retitled(store.saga, @timeline)
+  live all = entries(@timeline)
   live position = if @opened is some(id) and @story.position(id) is some(at) {
     some(at)
   } else if @unsettled.at_hand is some(id)
       and @story.position(id) is some(at)
-      and @steps[at].fate is :in_doubt {
+      and @timeline[at].fate is :in_doubt {
     some(at)
   } else {
-    @steps.find_where(step => step.fate is :in_doubt)
+    @timeline.find_where(step => step.fate is :in_doubt)
   }
 
-  live current = @position.map(at => @steps[at].original.id)
-  live arcs = ripples(@steps)
+  live current = @position.map(at => @timeline[at].original.id)
+  live arcs = ripples(@timeline)
   live at_issue = if @position is some(at) {
-    @steps[at].doubts.filter_map(thread_of).first()
+    @timeline[at].doubts.filter_map(thread_of).first()
   } else {
     none
   }
@@ -112,7 +112,7 @@ view Revision(what_if: WhatIf, edit unsettled: Unsettled, on.write: Writing) {
           key={@current}
           story={@story}
           what_if={what_if}
-          followed={@steps}
+          timeline={@timeline}
           at={at}
           unsettled={edit @unsettled}
           on.open={open(value)}
@@ -122,7 +122,7 @@ view Revision(what_if: WhatIf, edit unsettled: Unsettled, on.write: Writing) {
       } else {
         <AdviceCard
           title={question(store.saga, what_if.change)}
-          followed={@steps}
+          timeline={@timeline}
           on.open={open(value)}
         />
       }
