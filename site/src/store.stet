@@ -8,6 +8,7 @@ import ./rules/notebook_file {
   Damage, damage_in, has_too_many_ids, is_well_formed, salvage_notebook,
 }
 import ./rules/sample { drowned_bell }
+import ./rules/titles { written_titles }
 
 const notebook_key = "notebook"
 
@@ -32,6 +33,7 @@ task check_at_start { _ = set_damage_aside() }
 
 pub live book = @saved.value
 pub live saga = @book.saga
+pub live original_titles = written_titles(@saga)
 pub live damages = @set_aside.value
 pub live can_go_back = @history.can_undo()
 pub live can_go_forward = @history.can_redo()

@@ -1,10 +1,11 @@
 // What a writer has to do to tell a revised story.
 import ./facts { Fact, Name, SceneId, holder_of, is_true }
-import ./outline { Entry, chapters, entries, retitled }
+import ./outline { Entry, chapters, entries }
 import ./saga { Saga }
 import ./scenes { Scene, history_after }
 import ./steps { Step }
 import ./timeline { revised_history }
+import ./titles { Titles, revised_titles }
 import ./wording { as_outcome, capitalized, choice_text, listed }
 
 // `original` is the scene to go to, to see or revise the decision behind the job.
@@ -18,20 +19,19 @@ pub data Advice {
 }
 
 pub fn advise(saga: Saga, timeline: [Step]) -> Advice {
-  all = entries(timeline)
+  (all, titles) = (entries(timeline), revised_titles(timeline))
   var to_write = List<Job>()
   for at, entry in all {
-    if entry.mark == :new_scene { to_write.push(writing_job(saga, all, at)) }
-    if entry.is_own and entry.is_told { to_write.push(own_job(saga, all, at)) }
+    if entry.mark == :new_scene { to_write.push(writing_job(titles, all, at)) }
+    if entry.is_own and entry.is_told { to_write.push(own_job(titles, all, at)) }
   }
 
-  story = retitled(saga, timeline)
   changed = timeline.filter(step => not step.is_own and step.fate is :altered | :settled(_))
   Advice {
     to_write,
     to_rework: changed
       .filter(step => not step.told.is_empty())
-      .map(step => reworking_job(story, step)),
+      .map(step => reworking_job(titles, step)),
     to_cut: changed
       .filter(step => step.told.is_empty())
       .map(step => Job { original: step.original.id, title: step.original.title }),
@@ -39,13 +39,13 @@ pub fn advise(saga: Saga, timeline: [Step]) -> Advice {
   }
 }
 
-fn writing_job(saga: Saga, all: [Entry], at: Int) -> Job {
+fn writing_job(titles: Titles, all: [Entry], at: Int) -> Job {
   (bridge, original) = (all[at].scene, all[at].original)
   served =
     all.last_where(entry => entry.original == original) else panic("a bridge leads to a scene")
   var details: List<Text> = [
     if bridge.outcomes.first() is some(outcome) {
-      "It has to show this: {as_outcome(saga, outcome)}."
+      "It has to show this: {as_outcome(titles, outcome)}."
     } else {
       "It has to show why “{served.scene.title}” still happens."
     },
@@ -67,12 +67,12 @@ fn writing_job(saga: Saga, all: [Entry], at: Int) -> Job {
   Job { original, title: bridge.title, note: bridge.summary, details }
 }
 
-fn own_job(saga: Saga, all: [Entry], at: Int) -> Job {
+fn own_job(titles: Titles, all: [Entry], at: Int) -> Job {
   scene = all[at].scene
   var details = List<Text>()
   if not scene.cast.is_empty() { details.push("Who's in it: {listed(scene.cast)}.") }
   if not scene.outcomes.is_empty() {
-    outcomes = scene.outcomes.map(outcome => as_outcome(saga, outcome))
+    outcomes = scene.outcomes.map(outcome => as_outcome(titles, outcome))
     details.push("It has to show this: {outcomes.join("; ")}.")
   }
 
@@ -115,15 +115,15 @@ fn order_matters(first: Scene, second: Scene) -> Bool {
     or second.requirements().any(fact => first.bears_on(fact.topic()))
 }
 
-fn reworking_job(story: Saga, step: Step) -> Job {
+fn reworking_job(titles: Titles, step: Step) -> Job {
   (original, scene) = (step.original, step.scene())
   details: List<Text> = if step.fate is :settled(choice) {
-    [choice_text(story, choice)]
+    [choice_text(titles, choice)]
   } else {
     struck = original.outcomes.filter(fact => not scene.outcomes.has(fact))
     added = scene.outcomes.filter(fact => not original.outcomes.has(fact))
-    struck.map(fact => "Take out: {as_outcome(story, fact)}.")
-      + added.map(fact => "Put in: {as_outcome(story, fact)}.")
+    struck.map(fact => "Take out: {as_outcome(titles, fact)}.")
+      + added.map(fact => "Put in: {as_outcome(titles, fact)}.")
   }
 
   Job { original: original.id, title: scene.title, details }

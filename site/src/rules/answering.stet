@@ -4,7 +4,7 @@ import ./choices { Choice, differ_only_in_notes }
 import ./facts { Fact, Name, SceneId }
 import ./saga { Saga, has_distinct_ids }
 import ./scenes { Scene, first_doubts, told }
-import ./steps { Step, reliance }
+import ./steps { Step, position_in, reliance }
 import ./timeline { fits, follow, is_workable, revised_history, surviving }
 import ./what_if { Answer, WhatIf, has_notes_of, is_revised, keeps_all_but, keeps_other_answers }
 
@@ -180,7 +180,7 @@ pub fn reopened(saga: Saga, what_if: WhatIf, scene: SceneId) -> WhatIf {
 
 // The other scenes whose answers are lost if `now` is saved over `was`, in the story's order. It
 // compares what's saved and not the timelines, which don't show an answer that has lapsed.
-pub fn erased(story: Saga, was: WhatIf, now: WhatIf, scene: SceneId) -> List<SceneId> {
+pub fn erased(timeline: [Step], was: WhatIf, now: WhatIf, scene: SceneId) -> List<SceneId> {
   // Each of her other answers either stays just as it is, or is named, and never both.
   claim every id, answer in was.answers {
     id == scene or result.has(id) != (now.answers.get(id) == answer)
@@ -190,5 +190,5 @@ pub fn erased(story: Saga, was: WhatIf, now: WhatIf, scene: SceneId) -> List<Sce
 
   was.answers.keys()
     .filter(id => id != scene and now.answers.get(id) != was.answers.get(id))
-    .sorted_by(id => story.position(id) else story.scenes.size)
+    .sorted_by(id => position_in(timeline, id) else timeline.size)
 }

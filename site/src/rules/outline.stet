@@ -87,15 +87,6 @@ pub spec fn marked_originals(all: [Entry]) -> [(SceneId, Mark)] {
   all.filter(entry => entry.mark != :new_scene).map(entry => (entry.original, entry.mark))
 }
 
-// The story with the writer's scenes in it, and each called what this timeline calls it. Whatever
-// quotes a scene of a what-if should look it up here, since recasting can change a title.
-pub fn retitled(saga: Saga, timeline: [Step]) -> Saga {
-  Saga {
-    ..saga,
-    scenes: timeline.map(step => Scene { ..step.original, title: step.scene().title }),
-  }
-}
-
 pub fn original_entries(saga: Saga) -> List<Entry> {
   saga.scenes.map(scene => Entry { original: scene.id, scene, mark: :as_written })
 }

@@ -51,6 +51,10 @@ pub fn Step.decisions(self) -> List<SceneId> {
   if @is_unchanged() { @relies_on } else { @relies_on + [@original.id] }
 }
 
+pub fn position_in(timeline: [Step], scene: SceneId) -> Size? {
+  timeline.find_where(step => step.original.id == scene)
+}
+
 // The positions of the steps that explain how a topic stands: the last to decide it, and any since
 // that would have. The latest comes first.
 pub fn sources(before: [Step], topic: Topic) -> List<Int> {

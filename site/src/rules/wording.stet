@@ -3,12 +3,13 @@ import unicode
 import ./answering { Refusal }
 import ./change { Change, Obstacle }
 import ./choices { Cause, Choice }
-import ./facts { Fact, SceneId, holder_of }
+import ./facts { Fact, holder_of }
 import ./notebook { Notebook }
 import ./own_edits { Objection }
 import ./recasting { Swap }
 import ./saga { Saga }
 import ./scene_edits { Loss }
+import ./titles { Titles, written_titles }
 
 // Gives "a", "a and b" or "a, b and c".
 pub fn listed(items: [Text]) -> Text {
@@ -24,11 +25,7 @@ pub fn capitalized(text: Str) -> Text {
   ""
 }
 
-pub fn quoted(saga: Saga, id: SceneId) -> Text {
-  if saga.scene(id) is some(scene) { "“{scene.title}”" } else { "a deleted scene" }
-}
-
-pub fn as_need(saga: Saga, fact: Fact) -> Text {
+pub fn as_need(titles: Titles, fact: Fact) -> Text {
   match fact {
     :alive(person) => "{person} is alive"
     :dead(person) => "{person} is dead"
@@ -36,11 +33,11 @@ pub fn as_need(saga: Saga, fact: Fact) -> Text {
     :unclaimed(object) => "Nobody has {object}"
     :knows(person, secret) => "{person} knows {secret}"
     :unaware(person, secret) => "{person} doesn't know {secret}"
-    :happened(id) => "{capitalized(quoted(saga, id))} has happened"
+    :happened(id) => "{capitalized(titles.quoted(id))} has happened"
   }
 }
 
-pub fn as_outcome(saga: Saga, fact: Fact) -> Text {
+pub fn as_outcome(titles: Titles, fact: Fact) -> Text {
   match fact {
     :alive(person) => "{person} returns"
     :dead(person) => "{person} dies"
@@ -48,7 +45,7 @@ pub fn as_outcome(saga: Saga, fact: Fact) -> Text {
     :unclaimed(object) => "{capitalized(object)} is left behind"
     :knows(person, secret) => "{person} learns {secret}"
     :unaware(person, secret) => "{person} forgets {secret}"
-    :happened(id) => "{quoted(saga, id)} happens"
+    :happened(id) => "{titles.quoted(id)} happens"
   }
 }
 
@@ -65,7 +62,7 @@ pub fn instead(need: Fact, history: [Fact]) -> Text {
 }
 
 // The subject and the past participle of an outcome.
-fn in_the_past(saga: Saga, fact: Fact) -> (Text, Text) {
+fn in_the_past(titles: Titles, fact: Fact) -> (Text, Text) {
   match fact {
     :alive(person) => (person, "returned")
     :dead(person) => (person, "died")
@@ -73,13 +70,14 @@ fn in_the_past(saga: Saga, fact: Fact) -> (Text, Text) {
     :unclaimed(object) => (object, "been left behind")
     :knows(person, secret) => (person, "learned {secret}")
     :unaware(person, secret) => (person, "forgotten {secret}")
-    :happened(id) => (quoted(saga, id), "happened")
+    :happened(id) => (titles.quoted(id), "happened")
   }
 }
 
 pub fn question(saga: Saga, change: Change) -> Text {
+  titles = written_titles(saga)
   :goes_differently(struck, added) =
-    change.twist else return "What if {quoted(saga, change.scene)} had never happened?"
+    change.twist else return "What if {titles.quoted(change.scene)} had never happened?"
 
   place = if saga.scene(change.scene) is some(scene) {
     "chapter {scene.chapter}"
@@ -93,12 +91,12 @@ pub fn question(saga: Saga, change: Change) -> Text {
 
   var clauses = List<Text>()
   for fact in struck {
-    (subject, deed) = in_the_past(saga, fact)
+    (subject, deed) = in_the_past(titles, fact)
     clauses.push(if fact is :dead(_) { "{subject} had lived" } else { "{subject} hadn't {deed}" })
   }
 
   for fact in added {
-    (subject, deed) = in_the_past(saga, fact)
+    (subject, deed) = in_the_past(titles, fact)
     clauses.push("{subject} had {deed}")
   }
 
@@ -113,19 +111,19 @@ pub fn swaps_text(swaps: [Swap]) -> Text {
   listed(swaps.map(swap => "{swap.to} takes {swap.from}'s part"))
 }
 
-pub fn choice_text(saga: Saga, choice: Choice) -> Text {
+pub fn choice_text(titles: Titles, choice: Choice) -> Text {
   match choice {
     :drop => "It's cut from the story."
     :recast(swaps) => "{swaps_text(swaps)}."
-    :supply(causes) => "It now follows from {causes_text(saga, causes)}."
+    :supply(causes) => "It now follows from {causes_text(titles, causes)}."
   }
 }
 
-fn causes_text(saga: Saga, causes: [Cause]) -> Text {
+fn causes_text(titles: Titles, causes: [Cause]) -> Text {
   var phrases = List<Text>()
   for cause in causes {
-    if cause.source is :earlier_scene(id) and not phrases.has(quoted(saga, id)) {
-      phrases.push(quoted(saga, id))
+    if cause.source is :earlier_scene(id) and not phrases.has(titles.quoted(id)) {
+      phrases.push(titles.quoted(id))
     }
   }
 
@@ -138,32 +136,32 @@ fn causes_text(saga: Saga, causes: [Cause]) -> Text {
   listed(phrases)
 }
 
-pub fn refusal_text(saga: Saga, refusal: Refusal) -> Text {
+pub fn refusal_text(titles: Titles, refusal: Refusal) -> Text {
   match refusal {
     :not_asked => "This scene isn't in doubt any more."
     :two_parts(person) => "{person} can't play two parts at once."
-    :lacks(need) => "That would need this to be so, and it isn't: {as_need(saga, need)}."
-    :unsettled(id) => "That depends on {quoted(saga, id)}, so settle that scene first."
+    :lacks(need) => "That would need this to be so, and it isn't: {as_need(titles, need)}."
+    :unsettled(id) => "That depends on {titles.quoted(id)}, so settle that scene first."
   }
 }
 
 // `history` is the story up to the scene's place.
-pub fn objection_text(saga: Saga, objection: Objection, history: [Fact]) -> Text {
+pub fn objection_text(titles: Titles, objection: Objection, history: [Fact]) -> Text {
   match objection {
     :not_followed => "While this what-if can't be followed, a scene can only be reworded."
     :no_place => "Choose the scene that this one goes after."
-    :unsettled(id) => "It relies on {quoted(saga, id)}, which is still open. Settle that first."
+    :unsettled(id) => "It relies on {titles.quoted(id)}, which is still open. Settle that first."
     :lacks(need) =>
-      "It can't happen there. It needs: {as_need(saga, need)}. But now: {instead(need, history)}."
+      "It can't happen there. It needs: {as_need(titles, need)}. But now: {instead(need, history)}."
   }
 }
 
-pub fn obstacle_text(saga: Saga, obstacle: Obstacle) -> Text {
+pub fn obstacle_text(titles: Titles, obstacle: Obstacle) -> Text {
   match obstacle {
     :scene_is_gone => "The scene that this changed is no longer in the story."
     :plot_holes => "The original story has plot holes, which have to be mended first."
     :changes_nothing => "That leaves the scene ending just as it does in the original."
-    :impossible(need) => "That would need this to be so, and it isn't: {as_need(saga, need)}."
+    :impossible(need) => "That would need this to be so, and it isn't: {as_need(titles, need)}."
   }
 }
 

@@ -6,9 +6,9 @@ import ../rules/facts { SceneId }
 import ../rules/names { renamed_causes }
 import ../rules/picks { Picks, causes_for, filled_in }
 import ../rules/recasting { are_same_swaps, workable_recasts }
-import ../rules/saga { Saga }
 import ../rules/steps { Step }
 import ../rules/timeline { revised_history }
+import ../rules/titles { Titles }
 import ../rules/what_if { WhatIf }
 import ../rules/wording { refusal_text }
 import ../store
@@ -17,9 +17,9 @@ import ./recast_fields { RecastFields }
 import ./stale_warning { StaleWarning }
 import ./verdict { Verdict, VerdictText }
 
-fn judge(story: Saga, what_if: WhatIf, id: SceneId, choice: Choice?) -> Verdict {
+fn judge(titles: Titles, what_if: WhatIf, id: SceneId, choice: Choice?) -> Verdict {
   updated = amended(store.saga, what_if, id, choice else return :undecided) catch refusal {
-    return :refused(refusal_text(story, refusal))
+    return :refused(refusal_text(titles, refusal))
   }
 
   :accepted(updated)
@@ -27,7 +27,7 @@ fn judge(story: Saga, what_if: WhatIf, id: SceneId, choice: Choice?) -> Verdict 
 
 // `given` is the answer as it was when the form opened.
 pub view AnswerDialog(
-  story: Saga,
+  titles: Titles,
   what_if: WhatIf,
   timeline: [Step],
   at: Int,
@@ -56,10 +56,10 @@ pub view AnswerDialog(
 
   // The notes are left out until she saves, so that typing doesn't follow the whole story again.
   live decided = @choice.map(it => it.without_notes())
-  live verdict = judge(story, what_if, @scene.id, @decided)
+  live verdict = judge(titles, what_if, @scene.id, @decided)
 
   fn save() {
-    :accepted(updated) = judge(story, what_if, @scene.id, @choice) else return
+    :accepted(updated) = judge(titles, what_if, @scene.id, @choice) else return
     if store.change(book => book.update(updated)) { on.close() }
   }
 
@@ -74,7 +74,7 @@ pub view AnswerDialog(
         <RecastFields scene={@scene} workable={@recasts} swaps={edit @swaps}/>
       }
       <CauseFields
-        story={story}
+        titles={titles}
         gaps={@fields.gaps}
         kept_notes={@notes}
         picks={@picks}
@@ -83,7 +83,7 @@ pub view AnswerDialog(
       <div class="forecast" role="status">
         <VerdictText
           deed="Saving"
-          story={story}
+          titles={titles}
           what_if={what_if}
           timeline={timeline}
           scene={@scene.id}

@@ -6,9 +6,9 @@ import ../rules/choices { Choice }
 import ../rules/facts { SceneId }
 import ../rules/picks { Picks, causes_for, first_pick }
 import ../rules/recasting { Swap, workable_recasts }
-import ../rules/saga { Saga }
 import ../rules/steps { Step }
 import ../rules/timeline { revised_history }
+import ../rules/titles { Titles }
 import ../rules/what_if { WhatIf }
 import ../rules/wording { refusal_text }
 import ../store
@@ -30,16 +30,16 @@ pub data Unsettled {
   at_hand: SceneId? = none,         // The scene that she's picking for, until she goes to another.
 }
 
-fn judge(story: Saga, what_if: WhatIf, id: Int, choice: Choice?) -> Verdict {
+fn judge(titles: Titles, what_if: WhatIf, id: Int, choice: Choice?) -> Verdict {
   updated = answered(store.saga, what_if, id, choice else return :undecided) catch refusal {
-    return :refused(refusal_text(story, refusal))
+    return :refused(refusal_text(titles, refusal))
   }
 
   :accepted(updated)
 }
 
 pub view AnswerForm(
-  story: Saga,
+  titles: Titles,
   what_if: WhatIf,
   timeline: [Step],
   at: Int,
@@ -68,7 +68,7 @@ pub view AnswerForm(
 
   // The notes are left out until she settles, so that typing doesn't follow the whole story again.
   live decided = @choice.map(it => it.without_notes())
-  live verdict = judge(story, what_if, @scene.id, @decided)
+  live verdict = judge(titles, what_if, @scene.id, @decided)
 
   fn hold(picks: Picks) {
     @unsettled.picks[@scene.id] = picks
@@ -89,7 +89,7 @@ pub view AnswerForm(
 
   fn settle() {
     id = @scene.id
-    :accepted(updated) = judge(story, what_if, id, @choice) else return
+    :accepted(updated) = judge(titles, what_if, id, @choice) else return
     if not store.change(book => book.update(updated)) { return }
     _ = @unsettled.picks.swap_remove(id)
     _ = @unsettled.supplying.swap_remove(id)
@@ -123,7 +123,7 @@ pub view AnswerForm(
     }
     if @remedy == :supply {
       <CauseFields
-        story={story}
+        titles={titles}
         gaps={@lacking}
         kept_notes={@kept_notes}
         picks={@picks}
@@ -134,7 +134,7 @@ pub view AnswerForm(
       <div role="status">
         <VerdictText
           deed="Settling"
-          story={story}
+          titles={titles}
           what_if={what_if}
           timeline={timeline}
           scene={@scene.id}

@@ -1,14 +1,21 @@
 // Choosing another cause for each thing that a scene lacks.
 import ../rules/bridges { Gap }
 import ../rules/picks { Pick, Picked, Picks }
-import ../rules/saga { Saga }
+import ../rules/titles { Titles }
 import ../rules/wording { as_need }
+import ../store
 
-pub view CauseFields(story: Saga, gaps: [Gap], kept_notes: [Text], picks: [Pick], on.pick: Picks) {
+pub view CauseFields(
+  titles: Titles,
+  gaps: [Gap],
+  kept_notes: [Text],
+  picks: [Pick],
+  on.pick: Picks,
+) {
   fn change(at: Int, pick: Pick) {
     var all = picks.list()
     all[at] = pick
-    on.pick(Picks(story, all))
+    on.pick(Picks(store.saga, all))
   }
 
   // A cause that comes back on offer isn't picked again behind her back.
@@ -16,12 +23,12 @@ pub view CauseFields(story: Saga, gaps: [Gap], kept_notes: [Text], picks: [Pick]
   task forget_what_has_gone {
     restart on @offered
 
-    if @offered != picks { on.pick(Picks(story, @offered)) }
+    if @offered != picks { on.pick(Picks(store.saga, @offered)) }
   }
 
   for at, gap in gaps key at {
     <GapFields
-      story={story}
+      titles={titles}
       gap={gap}
       kept_note={kept_notes[at]}
       pick={@offered[at]}
@@ -30,11 +37,11 @@ pub view CauseFields(story: Saga, gaps: [Gap], kept_notes: [Text], picks: [Pick]
   }
 }
 
-view GapFields(story: Saga, gap: Gap, kept_note: Str, pick: Pick, on.pick: Pick) {
+view GapFields(titles: Titles, gap: Gap, kept_note: Str, pick: Pick, on.pick: Pick) {
   fn choose(picked: Picked) { on.pick(Pick { ..pick, picked }) }
 
   <fieldset class="cause">
-    <legend>"It needed: {as_need(story, gap.need)}"</legend>
+    <legend>"It needed: {as_need(titles, gap.need)}"</legend>
     if gap.bridges.is_empty() {
       <p class="danger">"The dead can't learn anything, so no new scene could supply this."</p>
     } else {
@@ -74,8 +81,8 @@ view GapFields(story: Saga, gap: Gap, kept_note: Str, pick: Pick, on.pick: Pick)
           on.change={on.pick(Pick { ..pick, earlier: value })}
         >
           <option value="">"Choose a scene…"</option>
-          for scene in story.scenes if gap.reasons.has(scene.id) key scene.id {
-            <option value="{scene.id}">{scene.title}</option>
+          for title in titles.all if gap.reasons.has(title.id) {
+            <option value="{title.id}">{title.text}</option>
           }
         </select>
       } else {

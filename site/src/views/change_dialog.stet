@@ -41,7 +41,7 @@ pub view ChangeDialog(scene: Scene, on.begin: Change, on.close) {
       </div>
       if @happens {
         <FactSelect
-          story={store.saga}
+          titles={store.original_titles}
           label="What comes of it"
           phrasing={:outcome}
           offered={@offered}
@@ -51,7 +51,7 @@ pub view ChangeDialog(scene: Scene, on.begin: Change, on.close) {
       <div role="status" class="preview is-altered">
         match @obstacle {
           some(:changes_nothing) => "Take away something that comes of it, or add something new."
-          some(other) => "{obstacle_text(store.saga, other)}"
+          some(other) => "{obstacle_text(store.original_titles, other)}"
           none => <Reach proposed={@proposed}/>
         }
       </div>

@@ -3,7 +3,7 @@ import json
 import text_search
 import widgets/combobox { MultiSelect, Option }
 import ../rules/facts { Fact, latest }
-import ../rules/saga { Saga }
+import ../rules/titles { Titles }
 import ../rules/wording { as_need, as_outcome }
 
 // A large cast has thousands of possible facts, and typing narrows them down.
@@ -12,7 +12,7 @@ const most_offered = 60
 pub type Phrasing = need | outcome
 
 pub view FactSelect(
-  story: Saga,
+  titles: Titles,
   label: Str,
   phrasing: Phrasing,
   offered: [Fact],
@@ -22,8 +22,8 @@ pub view FactSelect(
 
   fn option(fact: Fact) -> Option {
     words = match phrasing {
-      :need => as_need(story, fact)
-      :outcome => as_outcome(story, fact)
+      :need => as_need(titles, fact)
+      :outcome => as_outcome(titles, fact)
     }
 
     Option { value: json.encode(fact), label: words }

@@ -1,11 +1,12 @@
 // The form for adding or editing one of the writer's own scenes, which says what would follow.
 import widgets/dialog
 import ../rules/facts { Fact, SceneId }
-import ../rules/outline { retitled }
 import ../rules/own_edits { OwnEdit, attempt_own, place_of, places, trial }
 import ../rules/scene_edits { Loss }
 import ../rules/scenes { Scene }
+import ../rules/steps { position_in }
 import ../rules/timeline { follow, revised_history }
+import ../rules/titles { revised_titles, written_titles }
 import ../rules/what_if { WhatIf }
 import ../rules/wording { objection_text }
 import ../store
@@ -35,18 +36,18 @@ pub view OwnSceneDialog(what_if: WhatIf, writing: Writing, on.close) {
   live id = writing.scene.id
   live is_followed = what_if.change.obstacle(store.saga) is none
   live timeline = follow(store.saga, what_if)
-  live story = if @is_followed {
-    retitled(store.saga, @timeline)
+  live titles = if @is_followed {
+    revised_titles(@timeline)
   } else {
-    what_if.story(store.saga)
+    written_titles(what_if.story(store.saga))
   }
 
   live after = if @picked is none { place_of(store.saga, what_if, @id) } else { @picked }
   live possible = store.saga.possible_facts(@scene.cast)
-  live causes = @story.scenes.filter(it => it.id != @id).map(it => Fact.happened(it.id))
+  live causes = @titles.all.filter(it => it.id != @id).map(it => Fact.happened(it.id))
 
   live tried = trial(store.book, what_if, @scene.with_users_cast(), @picked)
-  live position = @tried.timeline.find_where(step => step.original.id == @tried.id)
+  live position = position_in(@tried.timeline, @tried.id)
   live earlier = @tried.timeline[..(@position else 0)].list()
   live history = revised_history(store.saga, @earlier)
 
@@ -106,14 +107,14 @@ pub view OwnSceneDialog(what_if: WhatIf, writing: Writing, on.close) {
       }
       <PeopleSelect label="Who's in it" chosen={edit @scene.cast}/>
       <FactSelect
-        story={@story}
+        titles={@titles}
         label="What it needs"
         phrasing={:need}
         offered={@possible + @causes}
         chosen={edit @scene.needs}
       />
       <FactSelect
-        story={@story}
+        titles={@titles}
         label="What comes of it"
         phrasing={:outcome}
         offered={@possible}
@@ -121,7 +122,7 @@ pub view OwnSceneDialog(what_if: WhatIf, writing: Writing, on.close) {
       />
       <div class="forecast" role="status">
         if @tried.objection is some(objection) {
-          <p class="danger">{objection_text(@story, objection, @history)}</p>
+          <p class="danger">{objection_text(@titles, objection, @history)}</p>
           if objection is :lacks(:unclaimed(_)) {
             <p class="muted">"To hand an object over, add who has it to what the scene needs."</p>
           }

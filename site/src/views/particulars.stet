@@ -1,9 +1,9 @@
 // A scene's cast, needs and outcomes, with any of the original's outcomes that it has lost.
-import ../rules/saga { Saga }
 import ../rules/scenes { Scene }
+import ../rules/titles { Titles }
 import ../rules/wording { as_need, as_outcome, listed }
 
-pub view Particulars(story: Saga, scene: Scene, original: Scene) {
+pub view Particulars(titles: Titles, scene: Scene, original: Scene) {
   <dl class="particulars">
     <div>
       <dt>"Who's in it"</dt>
@@ -13,17 +13,17 @@ pub view Particulars(story: Saga, scene: Scene, original: Scene) {
     </div>
     <div>
       <dt>"What it needs"</dt>
-      for at, need in scene.needs key at { <dd>{as_need(story, need)}</dd> }
+      for at, need in scene.needs key at { <dd>{as_need(titles, need)}</dd> }
       if scene.needs.is_empty() { <dd>"Nothing more"</dd> }
     </div>
     <div>
       <dt>"What comes of it"</dt>
       for at, outcome in original.outcomes key at {
         if not scene.outcomes.has(outcome) {
-          <dd><del>{as_outcome(story, outcome)}</del></dd>
+          <dd><del>{as_outcome(titles, outcome)}</del></dd>
         }
       }
-      for at, outcome in scene.outcomes key at { <dd>{as_outcome(story, outcome)}</dd> }
+      for at, outcome in scene.outcomes key at { <dd>{as_outcome(titles, outcome)}</dd> }
       if original.outcomes.is_empty() and scene.outcomes.is_empty() {
         <dd>"Only that it happened"</dd>
       }

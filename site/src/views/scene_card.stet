@@ -5,9 +5,9 @@ import ../rules/choices { Choice }
 import ../rules/facts { Fact, SceneId }
 import ../rules/outline { mark_of, own_label }
 import ../rules/own_edits { places }
-import ../rules/saga { Saga }
 import ../rules/steps { Step, own_providers, to_blame, unsettled_by }
 import ../rules/timeline { follow, revised_history }
+import ../rules/titles { Titles }
 import ../rules/what_if { WhatIf }
 import ../rules/wording { as_need, choice_text, instead }
 import ../store
@@ -18,7 +18,7 @@ import ./own_scene_dialog { Writing, new_scene_after }
 import ./particulars { Particulars }
 
 pub view SceneCard(
-  story: Saga,
+  titles: Titles,
   what_if: WhatIf,
   timeline: [Step],
   at: Int,
@@ -48,13 +48,13 @@ pub view SceneCard(
         if step.fate is :altered { "In the original: " } {step.scene().summary}
       </p>
     }
-    <Doubts story={story} before={timeline[..at]} doubts={step.doubts} on.open={on.open(value)}/>
+    <Doubts titles={titles} before={timeline[..at]} doubts={step.doubts} on.open={on.open(value)}/>
     match step.fate {
       :as_written | :altered => {
         if step.told.is_empty() {
           <p>"In your version, this never happens."</p>
         } else {
-          <Particulars story={story} scene={step.scene()} original={step.original}/>
+          <Particulars titles={titles} scene={step.scene()} original={step.original}/>
         }
         <Links
           heading="It gets what it needs from"
@@ -64,7 +64,7 @@ pub view SceneCard(
       }
       :in_doubt => <AnswerForm
         key={step.doubts}
-        story={story}
+        titles={titles}
         what_if={what_if}
         timeline={timeline}
         at={at}
@@ -77,7 +77,7 @@ pub view SceneCard(
         on.open={on.open(value)}
       />
       :settled(choice) => <Settled
-        story={story}
+        titles={titles}
         what_if={what_if}
         timeline={timeline}
         step={step}
@@ -101,7 +101,7 @@ pub view SceneCard(
   </article>
   if @editing is some(given) {
     <AnswerDialog
-      story={story}
+      titles={titles}
       what_if={what_if}
       timeline={timeline}
       at={at}
@@ -111,12 +111,12 @@ pub view SceneCard(
   }
 }
 
-view Doubts(story: Saga, before: [Step], doubts: [Fact], on.open: SceneId) {
+view Doubts(titles: Titles, before: [Step], doubts: [Fact], on.open: SceneId) {
   live history = revised_history(store.saga, before)
 
   for at, need in doubts key at {
     <dl class="doubt">
-      <div><dt>"It needed"</dt><dd>{as_need(story, need)}</dd></div>
+      <div><dt>"It needed"</dt><dd>{as_need(titles, need)}</dd></div>
       <div><dt>"But now"</dt><dd class="instead">{instead(need, @history)}</dd></div>
       if to_blame(before, need) is some(source) {
         <div>
@@ -129,7 +129,7 @@ view Doubts(story: Saga, before: [Step], doubts: [Fact], on.open: SceneId) {
 }
 
 view Settled(
-  story: Saga,
+  titles: Titles,
   what_if: WhatIf,
   timeline: [Step],
   step: Step,
@@ -147,7 +147,7 @@ view Settled(
 
   <div class="answer">
     <h3>"Your answer"</h3>
-    <p>{choice_text(story, choice)}</p>
+    <p>{choice_text(titles, choice)}</p>
     for at, bridge in step.bridges() key at {
       <p>
         <span class="mark is-new_scene">"New scene"</span>" "
@@ -163,8 +163,9 @@ view Settled(
   />
   <Erasures
     deed="Revising"
-    story={story}
+    titles={titles}
     what_if={what_if}
+    timeline={timeline}
     updated={@taken_back}
     scene={step.original.id}
   />

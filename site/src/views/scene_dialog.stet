@@ -83,14 +83,14 @@ pub view SceneDialog(scene: Scene, on.close) {
       </label>
       <PeopleSelect label="Who's in it" chosen={edit @draft.cast}/>
       <FactSelect
-        story={store.saga}
+        titles={store.original_titles}
         label="What it needs"
         phrasing={:need}
         offered={@possible + @causes}
         chosen={edit @draft.needs}
       />
       <FactSelect
-        story={store.saga}
+        titles={store.original_titles}
         label="What comes of it"
         phrasing={:outcome}
         offered={@possible}

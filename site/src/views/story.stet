@@ -4,7 +4,7 @@ import extra/sortable
 import ../rules/facts { SceneId }
 import ../rules/saga { PlotHole }
 import ../rules/scenes { Scene, distinct }
-import ../rules/wording { as_need, as_outcome, listed, quoted }
+import ../rules/wording { as_need, as_outcome, listed }
 import ../store
 import ./name_lists { NameLists }
 import ./scene_dialog { SceneDialog }
@@ -31,7 +31,7 @@ pub view Story() {
       </button>
     </div>
     if not @holes.is_empty() {
-      titles = distinct(@holes.map(hole => quoted(store.saga, hole.scene)))
+      titles = distinct(@holes.map(hole => store.original_titles.quoted(hole.scene)))
       <p class="alert warning" role="status">
         "What-ifs have to wait until you mend the plot holes in {listed(titles)}."
       </p>
@@ -90,14 +90,14 @@ view Event(scene: Scene, holes: [PlotHole], on.open) {
       for at, need in scene.requirements() key at {
         if holes.has(PlotHole { scene: scene.id, need }) {
           <span class="mark is-dropped hole">
-            "Needed, but not so here: {as_need(store.saga, need)}"
+            "Needed, but not so here: {as_need(store.original_titles, need)}"
           </span>
         } else if scene.needs.has(need) {
-          <span class="mark is-as_written">{as_need(store.saga, need)}</span>
+          <span class="mark is-as_written">{as_need(store.original_titles, need)}</span>
         }
       }
       for at, outcome in scene.outcomes key at {
-        <span class="mark is-supplied">"→ {as_outcome(store.saga, outcome)}"</span>
+        <span class="mark is-supplied">"→ {as_outcome(store.original_titles, outcome)}"</span>
       }
     </div>
     if holes.any(hole => hole.scene == scene.id and hole.need is :unclaimed(_)) {

@@ -1,8 +1,8 @@
 // Whether the answer in a form would be accepted, and what it would lead to.
 import ../rules/facts { SceneId }
-import ../rules/saga { Saga }
 import ../rules/steps { Step }
 import ../rules/timeline { follow }
+import ../rules/titles { Titles }
 import ../rules/what_if { WhatIf }
 import ../store
 import ./erasures { Erasures }
@@ -12,7 +12,7 @@ pub type Verdict = undecided | refused(reason: Text) | accepted(WhatIf)
 
 pub view VerdictText(
   deed: Str,
-  story: Saga,
+  titles: Titles,
   what_if: WhatIf,
   timeline: [Step],
   scene: SceneId,
@@ -23,7 +23,14 @@ pub view VerdictText(
     :refused(reason) => <p class="danger">{reason}</p>
     :accepted(updated) => {
       <Forecast before={timeline} after={follow(store.saga, updated)}/>
-      <Erasures deed={deed} story={story} what_if={what_if} updated={updated} scene={scene}/>
+      <Erasures
+        deed={deed}
+        titles={titles}
+        what_if={what_if}
+        timeline={timeline}
+        updated={updated}
+        scene={scene}
+      />
     }
   }
 }

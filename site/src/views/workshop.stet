@@ -1,9 +1,11 @@
 // The screen on which one what-if is followed through the story.
 import icons { Icon }
 import ../rules/facts { SceneId }
-import ../rules/outline { Entry, Mark, entries, own_label, retitled }
+import ../rules/outline { Entry, Mark, entries, own_label }
+import ../rules/steps { position_in }
 import ../rules/storylines { ripples, thread_of }
 import ../rules/timeline { follow }
+import ../rules/titles { revised_titles, written_titles }
 import ../rules/what_if { WhatIf }
 import ../rules/wording { obstacle_text, question }
 import ../store
@@ -28,7 +30,7 @@ pub view Workshop(id: Int) {
       </hgroup>
       if what_if.change.obstacle(store.saga) is some(obstacle) {
         <p class="alert warning">
-          "This can't be followed just now. {obstacle_text(store.saga, obstacle)}"
+          "This can't be followed just now. {obstacle_text(store.original_titles, obstacle)}"
         </p>
         <OwnScenes what_if={what_if} on.write={@writing = value}/>
       } else {
@@ -46,10 +48,10 @@ pub view Workshop(id: Int) {
 
 // The writer's scenes as she wrote them, for when there's no timeline to show them in.
 view OwnScenes(what_if: WhatIf, on.write: Writing) {
-  live story = what_if.story(store.saga)
+  live titles = written_titles(what_if.story(store.saga))
 
-  for placed in @story.scenes key placed.id {
-    scene = what_if.own_scene(placed.id) else continue
+  for title in @titles.all {
+    scene = what_if.own_scene(title.id) else continue
     <article class="leaf own-scene is-own">
       <div class="row">
         <h2>{scene.title}</h2>
@@ -63,7 +65,7 @@ view OwnScenes(what_if: WhatIf, on.write: Writing) {
         </button>
       </div>
       if not scene.summary.is_empty() { <p class="preview">{scene.summary}</p> }
-      <Particulars story={@story} scene={scene} original={scene}/>
+      <Particulars titles={@titles} scene={scene} original={scene}/>
     </article>
   }
 }
@@ -74,12 +76,12 @@ view Revision(what_if: WhatIf, edit unsettled: Unsettled, on.write: Writing) {
   var opened: SceneId? = none
 
   live timeline = follow(store.saga, what_if)
-  live story = retitled(store.saga, @timeline)
+  live titles = revised_titles(@timeline)
   live all = entries(@timeline)
-  live position = if @opened is some(id) and @story.position(id) is some(at) {
+  live position = if @opened is some(id) and position_in(@timeline, id) is some(at) {
     some(at)
   } else if @unsettled.at_hand is some(id)
-      and @story.position(id) is some(at)
+      and position_in(@timeline, id) is some(at)
       and @timeline[at].fate is :in_doubt {
     some(at)
   } else {
@@ -110,7 +112,7 @@ view Revision(what_if: WhatIf, edit unsettled: Unsettled, on.write: Writing) {
       if @position is some(at) {
         <SceneCard
           key={@current}
-          story={@story}
+          titles={@titles}
           what_if={what_if}
           timeline={@timeline}
           at={at}
