@@ -4,7 +4,8 @@ import ./change { Twist }
 import ./choices { Cause, Choice }
 import ./facts { Fact, Name }
 import ./notebook { Notebook }
-import ./recasting { Swap, recast_fact, reworded }
+import ./prose { reworded }
+import ./recasting { Swap, recast_fact }
 import ./saga { Saga }
 import ./scenes { Scene }
 import ./what_if { SceneNeed, WhatIf }
@@ -149,7 +150,9 @@ pub fn Renaming.fact(self, fact: Fact) -> Fact {
 
 fn Renaming.facts(self, all: [Fact]) -> List<Fact> { all.map(fact => @fact(fact)) }
 
-fn Renaming.prose(self, text: Str) -> Text { reworded(text, @swaps, spared: @listed) }
+fn Renaming.prose(self, text: Str) -> Text {
+  reworded(text, Map.of(@swaps, swap => (swap.from, swap.to)), spared: @listed)
+}
 
 pub fn Renaming.scene(self, scene: Scene) -> Scene {
   Scene {

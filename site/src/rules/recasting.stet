@@ -1,7 +1,7 @@
 // Giving the parts in a scene to other people.
 import json { Json }
-import unicode
 import ./facts { Fact, Name }
+import ./prose { reworded }
 import ./scenes { Scene, distinct }
 
 pub data Swap { from: Name, to: Name }
@@ -62,7 +62,7 @@ pub fn recast(scene: Scene, swaps: [Swap]) -> Scene {
   claim is_recast(result, scene, swaps)
 
   // Those who keep their parts are listed too, so that recasting Ann leaves Ann Lee alone.
-  everyone = parts(scene).map(from => Swap { from, to: stand_in(swaps, from) })
+  everyone = Map.of(parts(scene), part => (part, stand_in(swaps, part)))
   things = (scene.needs + scene.outcomes).filter_map(thing_in)
   Scene {
     ..scene,
@@ -123,71 +123,4 @@ pub fn workable_recasts(scene: Scene, people: [Name], history: [Fact]) -> List<L
   }
 
   distinct(found)
-}
-
-// Replaces names where they stand as whole words, and takes the longest where two begin alike. The
-// spared names and the new ones are left as they are, though they may contain one that's replaced.
-pub fn reworded(text: Str, swaps: [Swap], spared: [Name] = []) -> Text {
-  kept = (spared + swaps.map(swap => swap.to)).filter(name => swaps.all(swap => swap.from != name))
-  all = swaps + kept.map(name => Swap { from: name, to: name })
-  var done = "", resume_at = 0, is_in_word = false
-  for (at, letter) in unicode.char_indices(text) {
-    if at >= resume_at {
-      named = all.filter(swap => not is_in_word and starts_with_word(text[at..], swap.from))
-      if named.max_by(swap => swap.from.size) is some(swap) {
-        resume_at = at + swap.from.size
-        done.add(if is_joined_on(text, at, resume_at) { swap.from } else { swap.to })
-      } else {
-        done.push_char(letter)
-      }
-    }
-
-    is_in_word = joins_word(letter)
-  }
-
-  done
-}
-
-fn starts_with_word(text: Str, word: Str) -> Bool {
-  rest = text.strip_prefix(word) else return false
-  for letter in rest.chars { return not joins_word(letter) }
-  true
-}
-
-const apostrophes: List<Char> = ['\'', '’']
-const endings: List<Text> = ["s", "d", "ll"]
-
-// An apostrophe makes this span a part of a longer word, as Don is of "O'Don" and "Don't", though
-// not of "Don's".
-fn is_joined_on(text: Str, start: Int, end: Int) -> Bool {
-  var before = text[..start]
-  if before.next_back() is not none and after_apostrophe(text, before.size) is not none {
-    return true
-  }
-
-  after = after_apostrophe(text, end) else return false
-  (ending, rest) = unicode.split_prefix_where(after, joins_word)
-  not endings.has(ending.lower_ascii()) or after_apostrophe(text, text.size - rest.size) is not none
-}
-
-// The rest of the text, if there's an apostrophe between two letters at this position.
-fn after_apostrophe(text: Str, at: Int) -> Str? {
-  var before = text[..at], after = text[at..]
-  if not apostrophes.has(try after.next_char()) { return none }
-  var rest = after
-  if is_letter(try before.next_back()) and is_letter(try rest.next_char()) { after } else { none }
-}
-
-// An accent that's written apart counts with its letter.
-fn is_letter(letter: Char) -> Bool {
-  joins_word(letter) and (unicode.is_letter(letter) or unicode.mark_category(letter) is not none)
-}
-
-// These put no space between a name and what follows it.
-const unspaced: List<unicode.Script> = [
-  :han, :hiragana, :katakana, :hangul, :thai, :lao, :khmer, :myanmar, :tibetan,
-]
-
-fn joins_word(letter: Char) -> Bool {
-  unicode.is_word_char(letter) and not unspaced.has(unicode.script(letter))
 }

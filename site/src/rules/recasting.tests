@@ -2,14 +2,6 @@ import ./sample { drowned_bell }
 
 const trade: List<Swap> = [Swap { from: "Ann", to: "Bo" }, Swap { from: "Bo", to: "Ann" }]
 
-expect reworded("Ann robs Bo, and Bo’s dog bites Ann", trade)
-  == "Bo robs Ann, and Ann’s dog bites Bo"
-
-expect reworded("Anna, JoAnn and Annë go Boating", trade) == "Anna, JoAnn and Annë go Boating"
-expect reworded("Ann Lee", trade + [Swap { from: "Ann Lee", to: "Cy" }]) == "Cy"
-expect reworded("阿明走了", [Swap { from: "阿明", to: "小红" }]) == "小红走了"
-expect reworded("민수가 왔다", [Swap { from: "민수", to: "지아" }]) == "지아가 왔다"
-
 test "a stand-in takes over a part's needs and outcomes" {
   scene = recast(drowned_bell().scenes[13], [Swap { from: "Bryn", to: "Pike" }])
   expect scene.title == "Pike opens the vault" and scene.cast == ["Pike", "Tobit"]
