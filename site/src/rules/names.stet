@@ -2,7 +2,7 @@
 import text_search
 import ./change { Twist }
 import ./choices { Cause, Choice }
-import ./facts { Fact, Name }
+import ./facts { Fact, Name, is_true }
 import ./notebook { Notebook }
 import ./prose { reworded }
 import ./recasting { Swap, recast_fact }
@@ -68,8 +68,32 @@ pub fn is_in_use(book: Notebook, kind: Kind, name: Str) -> Bool {
     or book.saga.scenes.any(scene => names_in_scene(scene, kind).has(name))
 }
 
+// Who has an object, or knows a secret, when the story begins.
+pub fn first_keepers(saga: Saga, kind: Kind, name: Str) -> List<Name> {
+  saga.people.filter(
+    person => keeping(kind, person, name) is some(fact) and is_true(saga.opening, fact)
+  )
+}
+
+fn keeping(kind: Kind, person: Str, name: Str) -> Fact? {
+  match kind {
+    :person => none
+    :object => :holds(person, name)
+    :secret => :knows(person, name)
+  }
+}
+
+// Adds a name, or renames `existing`, and sets who has it or knows it when the story begins. If
+// `existing` is no longer listed, the name is added.
+pub fn save_name(edit book: Notebook, kind: Kind, existing: Name?, name: Str, keepers: [Name]) {
+  if existing is some(previous) { rename(edit book, kind, previous, name) }
+  if not names_of(book.saga, kind).has(name) { names_of(edit book.saga, kind).push(name) }
+  if kind == :person { return }
+  set_opening(edit book.saga, kind, name, keepers.filter_map(person => keeping(kind, person, name)))
+}
+
 // Replaces what the opening says about one name.
-pub fn set_opening(edit saga: Saga, kind: Kind, name: Str, opening: [Fact]) {
+fn set_opening(edit saga: Saga, kind: Kind, name: Str, opening: [Fact]) {
   saga.opening.retain(fact => name_in(fact, kind) != name)
   saga.opening.extend(opening)
 }

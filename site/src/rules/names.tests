@@ -27,6 +27,17 @@ test "renaming keeps every answer in force, and can be reversed" (seed: u64, kin
   expect renamed == book
 }
 
+test "saving a name adds or renames it, and replaces what the opening says of a thing alone" {
+  var book = Notebook.of(drowned_bell())
+  save_name(edit book, :secret, none, "the recipe", ["Bryn", "Pike"])
+  save_name(edit book, :object, "the Vault Key", "the Iron Key", ["Pike"])
+  save_name(edit book, :person, "Pike", "Roach", [])
+  expect book.saga.secrets.last() == "the recipe" and book.saga.people.size == 7
+  expect book.saga.objects[1] == "the Iron Key" and book.saga.objects.size == 4
+  expect first_keepers(book.saga, :secret, "the recipe") == ["Roach", "Bryn"]
+  expect first_keepers(book.saga, :object, "the Iron Key") == ["Roach"]
+}
+
 test "a name that only a what-if has is still in use" {
   var book = Notebook.of(drowned_bell())
   book.saga.people.push("Zed")

@@ -1,9 +1,8 @@
 // The story's people, objects and secrets, and the form for adding or editing one.
 import icons { Icon }
 import widgets/dialog
-import ../rules/facts { Fact, Name, is_true }
-import ../rules/names { Kind, is_in_use, is_taken, names_of, remove_name, rename, set_opening }
-import ../rules/saga { Saga }
+import ../rules/facts { Name }
+import ../rules/names { Kind, first_keepers, is_in_use, is_taken, names_of, remove_name, save_name }
 import ../rules/wording { capitalized, listed }
 import ../store
 import ./people_select { PeopleSelect }
@@ -19,21 +18,6 @@ table hint(kind: Kind) -> Str {
   :person => "The name that the scenes use"
   :object => "As in “Nessa has …”"
   :secret => "As in “Nessa knows …”"
-}
-
-// Who has an object, or knows a secret, when the story begins.
-fn first_keepers(story: Saga, kind: Kind, name: Str) -> List<Name> {
-  story.people.filter(
-    person => keeping(kind, person, name) is some(fact) and is_true(story.opening, fact)
-  )
-}
-
-fn keeping(kind: Kind, person: Str, name: Str) -> Fact? {
-  match kind {
-    :person => none
-    :object => :holds(person, name)
-    :secret => :knows(person, name)
-  }
 }
 
 pub view NameLists() {
@@ -88,14 +72,7 @@ view NameDialog(kind: Kind, existing: Name?, on.close) {
   live clashes = is_taken(store.saga, kind, @name, existing)
 
   fn save() {
-    (named, opening) = (copy @name, @keepers.filter_map(person => keeping(kind, person, @name)))
-    is_saved = store.change(book => {
-      if existing is some(previous) { rename(edit book, kind, previous, named) }
-      if not names_of(book.saga, kind).has(named) { names_of(edit book.saga, kind).push(named) }
-      if kind != :person { set_opening(edit book.saga, kind, named, opening) }
-    })
-
-    if is_saved { on.close() }
+    if store.change(book => save_name(edit book, kind, existing, @name, @keepers)) { on.close() }
   }
 
   fn delete(deleted: Str) {

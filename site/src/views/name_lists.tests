@@ -1,5 +1,5 @@
 import test_tabs { css, open_tab }
-import ../helpers { marked, pick, save_the_mentor, settle, stored, visit_scene }
+import ../helpers { marked, pick, rename, save_the_mentor, settle, stored, visit_scene }
 
 with test_tabs
 
@@ -62,7 +62,7 @@ test "a form that holds a name which another tab has changed can't spoil the not
   set_time_limit(120s)
   (first, second) = (open_tab("/?show=story"), open_tab("/?show=story"))
   first.click("Edit The eel fleet")
-  helpers.rename(second, "Pike", "Roach")
+  rename(second, "Pike", "Roach")
   first.click("Save")
   expect first.has_text(css(".toast"), "wasn't saved")
   first.reload()
@@ -78,11 +78,11 @@ fn crowning_with(name: Str) -> Text {
 test "renaming or recasting Don leaves Don't and O'Don alone" {
   set_time_limit(120s)
   tab = open_tab("/")
-  helpers.rename(tab, "Pike", "Don")
+  rename(tab, "Pike", "Don")
   tab.click("Edit A crown of salt")
   tab.type("What happens", crowning_with("Don"))
   tab.click("Save")
-  helpers.rename(tab, "Don", "Pike")
+  rename(tab, "Don", "Pike")
   expect stored(tab).saga.scenes[22].summary == crowning_with("Pike")
 
   for step in ["Undo", "What-ifs"] { tab.click(step) }
