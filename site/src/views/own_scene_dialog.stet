@@ -1,8 +1,7 @@
 // The form for adding or editing one of the writer's own scenes, which says what would follow.
 import widgets/dialog
-import ../rules/facts { Fact, SceneId }
+import ../rules/facts { SceneId }
 import ../rules/own_edits { OwnEdit, attempt_own, place_of, places, trial }
-import ../rules/scene_edits { Loss }
 import ../rules/scenes { Scene }
 import ../rules/steps { position_in }
 import ../rules/timeline { follow, revised_history }
@@ -10,10 +9,9 @@ import ../rules/titles { revised_titles, written_titles }
 import ../rules/what_if { WhatIf }
 import ../rules/wording { objection_text }
 import ../store
-import ./discard_question { may_discard }
-import ./fact_select { FactSelect }
 import ./forecast { Forecast }
-import ./people_select { PeopleSelect }
+import ./scene_fields { SceneFields }
+import ./scene_saving { edit_with_consent }
 import ./situation { Situation }
 import ./stale_warning { StaleWarning }
 
@@ -31,7 +29,7 @@ pub view OwnSceneDialog(what_if: WhatIf, writing: Writing, on.close) {
   // The words are kept apart, so that typing them doesn't follow the whole story again.
   var title = copy writing.scene.title
   var summary = copy writing.scene.summary
-  var scene = copy writing.scene
+  var draft = copy writing.scene
 
   live id = writing.scene.id
   live is_followed = what_if.change.obstacle(store.saga) is none
@@ -43,42 +41,26 @@ pub view OwnSceneDialog(what_if: WhatIf, writing: Writing, on.close) {
   }
 
   live after = if @picked is none { place_of(store.saga, what_if, @id) } else { @picked }
-  live possible = store.saga.possible_facts(@scene.cast)
-  live causes = @titles.all.filter(it => it.id != @id).map(it => Fact.happened(it.id))
 
-  live tried = trial(store.book, what_if, @scene.with_users_cast(), @picked)
+  live tried = trial(store.book, what_if, @draft.with_users_cast(), @picked)
   live position = position_in(@tried.timeline, @tried.id)
   live earlier = @tried.timeline[..(@position else 0)].list()
   live history = revised_history(store.saga, @earlier)
 
   fn save() {
-    written = Scene { ..@scene, title: @title.trim(), summary: @summary.trim() }
+    written = Scene { ..@draft, title: @title.trim(), summary: @summary.trim() }
     await make(:save(written.with_users_cast(), @picked))
   }
 
-  fn stored() -> Scene? { (try store.book.what_if(what_if.id)).own_scene(@id) }
-
-  // Another tab may save while the question is open, so each yes is followed by a fresh attempt.
-  // If that's refused, or the scene itself has changed, the form is left to say so.
+  // If it's refused, the form already shows the objection.
   fn make(own_edit: OwnEdit) {
-    seen = stored()
-    var agreed = List<Loss>()
-    loop {
-      store.catch_up()
-      if stored() != seen { return }
+    is_made = await edit_with_consent(
+      own_edit is :delete(_),
+      () => (try store.book.what_if(what_if.id)).own_scene(@id),
+      agreed => some(attempt_own(store.book, what_if.id, own_edit, agreed)) catch _ { none },
+    )
 
-      match attempt_own(store.book, what_if.id, own_edit, agreed) catch _ { return } {
-        :made(edited) => {
-          if store.change(book => book = copy edited) { await on.close() }
-          return
-        }
-        :question(lost) => {
-          is_deleting = own_edit is :delete(_)
-          if not await may_discard(lost, is_deleting, is_again: not agreed.is_empty()) { return }
-          agreed = lost
-        }
-      }
-    }
+    if is_made { await on.close() }
   }
 
   // A click outside would lose a half-filled form, so this kind of dialog ignores one.
@@ -105,21 +87,7 @@ pub view OwnSceneDialog(what_if: WhatIf, writing: Writing, on.close) {
       if @position is not none {
         <Situation history={@history} is_provisional={@earlier.any(step => step.is_open())}/>
       }
-      <PeopleSelect label="Who's in it" chosen={edit @scene.cast}/>
-      <FactSelect
-        titles={@titles}
-        label="What it needs"
-        phrasing={:need}
-        offered={@possible + @causes}
-        chosen={edit @scene.needs}
-      />
-      <FactSelect
-        titles={@titles}
-        label="What comes of it"
-        phrasing={:outcome}
-        offered={@possible}
-        chosen={edit @scene.outcomes}
-      />
+      <SceneFields titles={@titles} draft={edit @draft}/>
       <div class="forecast" role="status">
         if @tried.objection is some(objection) {
           <p class="danger">{objection_text(@titles, objection, @history)}</p>

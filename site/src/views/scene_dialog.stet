@@ -1,13 +1,11 @@
 // The form for adding or editing one of the original story's scenes.
 import widgets/dialog
-import ../rules/facts { Fact }
 import ../rules/saga { ChapterNumber }
-import ../rules/scene_edits { Loss, SceneEdit, attempt }
+import ../rules/scene_edits { SceneEdit, attempt }
 import ../rules/scenes { Scene }
 import ../store
-import ./discard_question { may_discard }
-import ./fact_select { FactSelect }
-import ./people_select { PeopleSelect }
+import ./scene_fields { SceneFields }
+import ./scene_saving { edit_with_consent }
 import ./stale_warning { StaleWarning }
 
 pub view SceneDialog(scene: Scene, on.close) {
@@ -16,8 +14,6 @@ pub view SceneDialog(scene: Scene, on.close) {
   var chapter = ChapterNumber.of(scene.chapter)
 
   live is_new = store.saga.position(scene.id) is none
-  live possible = store.saga.possible_facts(@draft.cast)
-  live causes = store.saga.scenes.filter(it => it.id != scene.id).map(it => Fact.happened(it.id))
 
   fn save() {
     number = @chapter else return
@@ -31,34 +27,14 @@ pub view SceneDialog(scene: Scene, on.close) {
     await make(:save(edited.with_users_cast()))
   }
 
-  // Another tab may save while the question is open, so each yes is followed by a fresh attempt.
   fn make(scene_edit: SceneEdit) {
-    seen = store.saga.scene(scene.id)
-    var agreed = List<Loss>()
-    loop {
-      store.catch_up()
+    is_made = await edit_with_consent(
+      scene_edit is :delete(_),
+      () => store.saga.scene(scene.id),
+      agreed => attempt(store.book, scene_edit, agreed),
+    )
 
-      // The form warns of this, but the question may have hidden the warning.
-      if store.saga.scene(scene.id) != seen { return }
-
-      match attempt(store.book, scene_edit, agreed) {
-        :made(edited) => {
-          if store.change(book => book = copy edited) { await on.close() }
-          return
-        }
-        :question(lost) => {
-          if not await may_discard(
-            lost,
-            is_deleting: scene_edit is :delete(_),
-            is_again: not agreed.is_empty(),
-          ) {
-            return
-          }
-
-          agreed = lost
-        }
-      }
-    }
+    if is_made { await on.close() }
   }
 
   // A click outside would lose a half-filled form, so this kind of dialog ignores one.
@@ -81,21 +57,7 @@ pub view SceneDialog(scene: Scene, on.close) {
           value={edit @draft.summary}
         ></textarea>
       </label>
-      <PeopleSelect label="Who's in it" chosen={edit @draft.cast}/>
-      <FactSelect
-        titles={store.original_titles}
-        label="What it needs"
-        phrasing={:need}
-        offered={@possible + @causes}
-        chosen={edit @draft.needs}
-      />
-      <FactSelect
-        titles={store.original_titles}
-        label="What comes of it"
-        phrasing={:outcome}
-        offered={@possible}
-        chosen={edit @draft.outcomes}
-      />
+      <SceneFields titles={store.original_titles} draft={edit @draft}/>
       if store.saga.scene(scene.id) != @opened_with { <StaleWarning/> }
       <div class="row">
         if not @is_new {
