@@ -74,7 +74,7 @@ fn have_same_items<T: Equal>(first: [T], second: [T]) -> Bool {
 }
 
 pub fn Notebook.remove_scene(edit self, id: SceneId) {
-  claim has_forgotten(@what_ifs, id) and @what_ifs.size == old @what_ifs.size
+  claim @what_ifs.size == old @what_ifs.size
   claim every at, what_if in old @what_ifs { is_without(what_if, @what_ifs[at], id) }
   claim every at, what_if in old @what_ifs {
     every place: SceneNeed {

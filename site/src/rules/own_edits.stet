@@ -4,7 +4,7 @@ import ./notebook { Notebook, is_reworked, works_alike }
 import ./saga { Saga }
 import ./scene_edits { Attempt, Loss, losses_in }
 import ./scenes { Scene }
-import ./steps { Step }
+import ./steps { Step, position_in }
 import ./timeline { follow }
 import ./weaving { lists, placed }
 import ./what_if { Answer, WhatIf, goes_with }
@@ -43,39 +43,64 @@ pub fn trial(book: Notebook, was: WhatIf, written: Scene, after: SceneId?) -> Tr
     it.scene.id == result.id or lists(result.what_if.own, it.scene)
   }
 
-  previous = was.own_scene(written.id)
-  id = if previous is none { book.last_id + 1 } else { written.id }
-  scene = Scene { ..written, id }
-  is_moved = after is not none and after != place_of(book.saga, was, id)
-  is_changed = previous is some(earlier) and is_reworked(earlier, scene)
-  is_only_reworded = previous is not none and not is_moved and not is_changed
+  scene = Scene { ..written, id: id_for(book, was, written) }
+  move_to = destination(book.saga, was, scene.id, after)
+  tried = judged(book.saga, rewritten(was, written), scene, move_to)
 
-  var what_if = was
-  if is_changed { what_if.forget_answers(id) }
+  // Rewording is never refused.
+  if move_to is none and is_reworded(was, written) {
+    Trial { ..tried, objection: none }
+  } else {
+    tried
+  }
+}
+
+fn id_for(book: Notebook, what_if: WhatIf, written: Scene) -> SceneId {
+  if what_if.is_own(written.id) { written.id } else { book.last_id + 1 }
+}
+
+// Returns none if the scene is to stay where it is.
+fn destination(saga: Saga, what_if: WhatIf, id: SceneId, after: SceneId?) -> SceneId? {
+  if (try after) == place_of(saga, what_if, id) { none } else { after }
+}
+
+fn is_reworded(what_if: WhatIf, written: Scene) -> Bool {
+  what_if.own_scene(written.id) is some(previous) and not is_reworked(previous, written)
+}
+
+// Replaces a scene that she already has, without moving it. If it no longer works as it did, the
+// answers about it go, and those that relied on it.
+fn rewritten(take what_if: WhatIf, written: Scene) -> WhatIf {
+  if what_if.own_scene(written.id) is some(previous) and is_reworked(previous, written) {
+    what_if.forget_answers(written.id)
+  }
+
   for edit own in what_if.own {
-    if own.scene.id == id { own.scene = scene }
+    if own.scene.id == written.id { own.scene = written }
   }
 
-  if was.change.obstacle(book.saga) is not none {
-    return Trial { what_if, id, objection: if is_only_reworded { none } else { :not_followed } }
+  what_if
+}
+
+// Puts the scene in its place, and follows the change to see whether it can happen there.
+fn judged(saga: Saga, what_if: WhatIf, scene: Scene, move_to: SceneId?) -> Trial {
+  now = with_scene_placed(saga, what_if, scene, move_to) catch refusal {
+    return Trial { what_if, id: scene.id, objection: refusal }
   }
 
-  if is_moved and after is some(place) {
-    what_if.own = placed(book.saga, was.change.scene, what_if.own, scene, place)
-      else return Trial { what_if, id, objection: :no_place }
-  } else if previous is none {
-    return Trial { what_if, id, objection: :no_place }
-  }
+  timeline = follow(saga, now)
+  at = position_in(timeline, scene.id) else panic("each of her scenes has a step")
+  Trial { what_if: now, id: scene.id, timeline, objection: objection(timeline, timeline[at]) }
+}
 
-  timeline = follow(book.saga, what_if)
-  step =
-    timeline.first_where(it => it.original.id == id) else panic("each of her scenes has a step")
-  Trial {
-    what_if,
-    id,
-    timeline,
-    objection: if is_only_reworded { none } else { objection(timeline, step) },
-  }
+fn with_scene_placed(saga: Saga, what_if: WhatIf, scene: Scene, move_to: SceneId?) -> WhatIf
+    fails Objection {
+  if what_if.change.obstacle(saga) is not none { fail Objection.not_followed }
+  if move_to is none and what_if.own_scene(scene.id) == scene { return what_if }
+
+  after = move_to else fail Objection.no_place
+  own = placed(saga, what_if.change.scene, what_if.own, scene, after) else fail Objection.no_place
+  WhatIf { ..what_if, own }
 }
 
 // An open scene comes first, since what's lacking may only be what that would have given.
