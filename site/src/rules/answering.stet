@@ -104,13 +104,7 @@ pub fn answered(saga: Saga, what_if: WhatIf, scene: SceneId, choice: Choice) -> 
     has_notes_of(what_if.notes, result.notes, scene, choice.causes())
   }
 
-  timeline = follow(saga, what_if)
-  at = what_if.story(saga).position(scene) else fail Refusal.not_asked
-  if timeline[at].fate is not :in_doubt { fail Refusal.not_asked }
-
-  var updated = what_if
-  updated.record(timeline, scene, checked(saga, timeline[..at], timeline[at].original, choice))
-  updated
+  with_answer(saga, what_if, scene, choice, may_replace: false)
 }
 
 // The what-if once this choice has replaced its answer about the scene. Another tab may have taken
@@ -135,13 +129,25 @@ pub fn amended(saga: Saga, what_if: WhatIf, scene: SceneId, choice: Choice) -> W
     has_notes_of(what_if.notes, result.notes, scene, choice.causes())
   }
 
+  with_answer(saga, what_if, scene, choice, may_replace: true)
+}
+
+// First answers and amended ones both come here, so they're refused for the same reasons.
+fn with_answer(
+  saga: Saga,
+  what_if: WhatIf,
+  scene: SceneId,
+  choice: Choice,
+  may_replace: Bool,
+) -> WhatIf fails Refusal {
   timeline = follow(saga, what_if)
   at = what_if.story(saga).position(scene) else fail Refusal.not_asked
-  if timeline[at].fate is not :settled(_) | :in_doubt { fail Refusal.not_asked }
+  fate = timeline[at].fate
+  if not (fate is :in_doubt or (may_replace and fate is :settled(_))) { fail Refusal.not_asked }
 
   answer = checked(saga, timeline[..at], timeline[at].original, choice)
   var updated = what_if
-  if timeline[at].fate is :settled(given) and given.without_notes() == choice.without_notes() {
+  if fate is :settled(given) and given.without_notes() == choice.without_notes() {
     // No scene relies on the words of a note, so there's nothing to reopen.
     updated.put(scene, answer)
   } else {
@@ -151,7 +157,6 @@ pub fn amended(saga: Saga, what_if: WhatIf, scene: SceneId, choice: Choice) -> W
   updated
 }
 
-// First answers and amended ones are both judged here, so they're refused for the same reasons.
 fn checked(saga: Saga, before: [Step], original: Scene, choice: Choice) -> Answer fails Refusal {
   if choice.doubled_up(original) is some(person) { fail Refusal.two_parts(person) }
 

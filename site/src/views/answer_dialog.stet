@@ -2,47 +2,25 @@
 import widgets/dialog
 import ../rules/answering { amended }
 import ../rules/choices { Choice }
-import ../rules/facts { SceneId }
 import ../rules/names { renamed_causes }
 import ../rules/picks { Picks, causes_for, filled_in }
 import ../rules/recasting { are_same_swaps, workable_recasts }
-import ../rules/steps { Step }
-import ../rules/timeline { revised_history }
-import ../rules/titles { Titles }
-import ../rules/what_if { WhatIf }
-import ../rules/wording { refusal_text }
+import ../rules/visit { Visit }
 import ../store
 import ./cause_fields { CauseFields }
 import ./recast_fields { RecastFields }
 import ./stale_warning { StaleWarning }
-import ./verdict { Verdict, VerdictText }
-
-fn judge(titles: Titles, what_if: WhatIf, id: SceneId, choice: Choice?) -> Verdict {
-  updated = amended(store.saga, what_if, id, choice else return :undecided) catch refusal {
-    return :refused(refusal_text(titles, refusal))
-  }
-
-  :accepted(updated)
-}
+import ./verdict { VerdictText, judging }
 
 // `given` is the answer as it was when the form opened.
-pub view AnswerDialog(
-  titles: Titles,
-  what_if: WhatIf,
-  timeline: [Step],
-  at: Int,
-  given: Choice,
-  on.close,
-) {
+pub view AnswerDialog(visit: Visit, given: Choice, on.close) {
   var opened_in = copy store.saga
 
-  live scene = timeline[at].original
-  live history = revised_history(store.saga, timeline[..at])
-  live recasts = workable_recasts(@scene, store.saga.people, @history)
+  live recasts = workable_recasts(visit.original(), store.saga.people, visit.history)
   live causes = renamed_causes(given.causes(), @opened_in, store.saga)
-  live fields = filled_in(@causes, @scene, store.saga.people, @history)
+  live fields = filled_in(@causes, visit.original(), store.saga.people, visit.history)
   live notes =
-    @causes.map(cause => cause.new_scene()?.summary else what_if.note(@scene.id, cause.need))
+    @causes.map(cause => cause.new_scene()?.summary else visit.what_if.note(visit.id(), cause.need))
 
   var swaps = given.swaps()
   var held = Picks(store.saga, @fields.picks)
@@ -54,46 +32,32 @@ pub view AnswerDialog(
     else => if @swaps.is_empty() { none } else { Choice.recast(@swaps) }
   }
 
-  // The notes are left out until she saves, so that typing doesn't follow the whole story again.
-  live decided = @choice.map(it => it.without_notes())
-  live verdict = judge(titles, what_if, @scene.id, @decided)
-
-  fn save() {
-    :accepted(updated) = judge(titles, what_if, @scene.id, @choice) else return
-    if store.change(book => book.update(updated)) { on.close() }
-  }
+  live judge = judging(visit, @choice, amended)
 
   // A click outside would lose what she has typed, so this kind of dialog ignores one.
   <dialog.AlertDialog class="roomy" aria-label="Your answer" on.close={on.close()}>
-    <form on.submit={save()}>
+    <form on.submit={if @judge.save() { on.close() }}>
       <hgroup>
         <p class="kicker">"Edit your answer"</p>
-        <h2>{@scene.title}</h2>
+        <h2>{visit.original().title}</h2>
       </hgroup>
       if given is :recast(_) {
-        <RecastFields scene={@scene} workable={@recasts} swaps={edit @swaps}/>
+        <RecastFields scene={visit.original()} workable={@recasts} swaps={edit @swaps}/>
       }
       <CauseFields
-        titles={titles}
+        titles={visit.titles}
         gaps={@fields.gaps}
         kept_notes={@notes}
         picks={@picks}
         on.pick={@held = value}
       />
       <div class="forecast" role="status">
-        <VerdictText
-          deed="Saving"
-          titles={titles}
-          what_if={what_if}
-          timeline={timeline}
-          scene={@scene.id}
-          verdict={@verdict}
-        />
+        <VerdictText deed="Saving" visit={visit} verdict={@judge.verdict}/>
       </div>
-      if timeline[at].fate != :settled(copy given) { <StaleWarning/> }
+      if visit.step().fate != :settled(copy given) { <StaleWarning/> }
       <div class="row">
         <button type="button" class="end" on.click={on.close()}>"Cancel"</button>
-        <button class="primary" disabled={@verdict is not :accepted(_)}>"Save"</button>
+        <button class="primary" disabled={not @judge.is_accepted}>"Save"</button>
       </div>
     </form>
   </dialog.AlertDialog>

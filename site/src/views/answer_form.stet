@@ -6,15 +6,11 @@ import ../rules/choices { Choice }
 import ../rules/facts { SceneId }
 import ../rules/picks { Picks, causes_for, first_pick }
 import ../rules/recasting { Swap, workable_recasts }
-import ../rules/steps { Step }
-import ../rules/timeline { revised_history }
-import ../rules/titles { Titles }
-import ../rules/what_if { WhatIf }
-import ../rules/wording { refusal_text }
+import ../rules/visit { Visit }
 import ../store
 import ./cause_fields { CauseFields }
 import ./recast_fields { RecastFields }
-import ./verdict { Verdict, VerdictText }
+import ./verdict { VerdictText, judging }
 
 table Remedy | label: Str             | hint: Str                       | tone: Literal {
   drop       | "Drop it"              | "The story goes on without it." | "is-dropped"
@@ -30,31 +26,14 @@ pub data Unsettled {
   at_hand: SceneId? = none,         // The scene that she's picking for, until she goes to another.
 }
 
-fn judge(titles: Titles, what_if: WhatIf, id: Int, choice: Choice?) -> Verdict {
-  updated = answered(store.saga, what_if, id, choice else return :undecided) catch refusal {
-    return :refused(refusal_text(titles, refusal))
-  }
-
-  :accepted(updated)
-}
-
-pub view AnswerForm(
-  titles: Titles,
-  what_if: WhatIf,
-  timeline: [Step],
-  at: Int,
-  edit unsettled: Unsettled,
-  on.done,
-) {
-  live scene = timeline[at].original
-  live history = revised_history(store.saga, timeline[..at])
-  live recasts = workable_recasts(@scene, store.saga.people, @history)
-  live lacking = gaps(@scene, store.saga.people, @history)
-  live kept_notes = @lacking.map(gap => what_if.note(@scene.id, gap.need))
-  live made = @unsettled.picks.get(@scene.id)?.renamed(store.saga) else []
+pub view AnswerForm(visit: Visit, edit unsettled: Unsettled, on.done) {
+  live recasts = workable_recasts(visit.original(), store.saga.people, visit.history)
+  live lacking = gaps(visit.original(), store.saga.people, visit.history)
+  live kept_notes = @lacking.map(gap => visit.what_if.note(visit.id(), gap.need))
+  live made = @unsettled.picks.get(visit.id())?.renamed(store.saga) else []
   live picks =
     @lacking.map(gap => @made.first_where(it => it.need == gap.need) else first_pick(gap))
-  live is_resumed = @unsettled.supplying.has(@scene.id) and @picks.all(pick => @made.has(pick))
+  live is_resumed = @unsettled.supplying.has(visit.id()) and @picks.all(pick => @made.has(pick))
 
   var remedy: Remedy? = if @is_resumed { :supply } else { none }
   var swaps: List<Swap> = @recasts.first() else []
@@ -66,14 +45,12 @@ pub view AnswerForm(
     some(:supply) => causes_for(@lacking, @picks, @kept_notes).map(causes => Choice.supply(causes))
   }
 
-  // The notes are left out until she settles, so that typing doesn't follow the whole story again.
-  live decided = @choice.map(it => it.without_notes())
-  live verdict = judge(titles, what_if, @scene.id, @decided)
+  live judge = judging(visit, @choice, answered)
 
   fn hold(picks: Picks) {
-    @unsettled.picks[@scene.id] = picks
-    @unsettled.supplying.add(@scene.id)
-    @unsettled.at_hand = @scene.id
+    @unsettled.picks[visit.id()] = picks
+    @unsettled.supplying.add(visit.id())
+    @unsettled.at_hand = visit.id()
   }
 
   fn choose(offered: Remedy) {
@@ -83,14 +60,13 @@ pub view AnswerForm(
     if offered == :supply {
       hold(Picks(store.saga, @picks))
     } else {
-      _ = @unsettled.supplying.swap_remove(@scene.id)
+      _ = @unsettled.supplying.swap_remove(visit.id())
     }
   }
 
   fn settle() {
-    id = @scene.id
-    :accepted(updated) = judge(titles, what_if, id, @choice) else return
-    if not store.change(book => book.update(updated)) { return }
+    id = visit.id()
+    if not @judge.save() { return }
     _ = @unsettled.picks.swap_remove(id)
     _ = @unsettled.supplying.swap_remove(id)
     on.done()
@@ -119,11 +95,11 @@ pub view AnswerForm(
       }
     </div>
     if @remedy == :recast {
-      <RecastFields scene={@scene} workable={@recasts} swaps={edit @swaps}/>
+      <RecastFields scene={visit.original()} workable={@recasts} swaps={edit @swaps}/>
     }
     if @remedy == :supply {
       <CauseFields
-        titles={titles}
+        titles={visit.titles}
         gaps={@lacking}
         kept_notes={@kept_notes}
         picks={@picks}
@@ -132,16 +108,9 @@ pub view AnswerForm(
     }
     <div class="verdict">
       <div role="status">
-        <VerdictText
-          deed="Settling"
-          titles={titles}
-          what_if={what_if}
-          timeline={timeline}
-          scene={@scene.id}
-          verdict={@verdict}
-        />
+        <VerdictText deed="Settling" visit={visit} verdict={@judge.verdict}/>
       </div>
-      <button class="primary" disabled={@verdict is not :accepted(_)}>"Settle this scene"</button>
+      <button class="primary" disabled={not @judge.is_accepted}>"Settle this scene"</button>
     </div>
   </form>
 }

@@ -2,13 +2,12 @@
 import icons { Icon }
 import ../rules/answering { reopened }
 import ../rules/choices { Choice }
-import ../rules/facts { Fact, SceneId }
+import ../rules/facts { SceneId }
 import ../rules/outline { mark_of, own_label }
 import ../rules/own_edits { places }
 import ../rules/steps { Step, own_providers, to_blame, unsettled_by }
-import ../rules/timeline { follow, revised_history }
-import ../rules/titles { Titles }
-import ../rules/what_if { WhatIf }
+import ../rules/timeline { follow }
+import ../rules/visit { Visit }
 import ../rules/wording { as_need, choice_text, instead }
 import ../store
 import ./answer_dialog { AnswerDialog }
@@ -18,10 +17,7 @@ import ./own_scene_dialog { Writing, new_scene_after }
 import ./particulars { Particulars }
 
 pub view SceneCard(
-  titles: Titles,
-  what_if: WhatIf,
-  timeline: [Step],
-  at: Int,
+  visit: Visit,
   edit unsettled: Unsettled,
   on.open: SceneId,
   on.write: Writing,
@@ -30,8 +26,8 @@ pub view SceneCard(
   // The form is drawn out here so that it stays open if another tab takes the answer back.
   var editing: Choice? = none
 
-  <article class="leaf scene-card is-{mark_of(timeline[at].fate).name}">
-    step = timeline[at]
+  <article class="leaf scene-card is-{mark_of(visit.step().fate).name}">
+    step = visit.step()
     <header>
       <p class="kicker">"Chapter {step.original.chapter}"</p>
       if step.is_own { <span class="mark is-own">{own_label}</span> }
@@ -48,47 +44,43 @@ pub view SceneCard(
         if step.fate is :altered { "In the original: " } {step.scene().summary}
       </p>
     }
-    <Doubts titles={titles} before={timeline[..at]} doubts={step.doubts} on.open={on.open(value)}/>
+    <Doubts visit={visit} on.open={on.open(value)}/>
     match step.fate {
       :as_written | :altered => {
         if step.told.is_empty() {
           <p>"In your version, this never happens."</p>
         } else {
-          <Particulars titles={titles} scene={step.scene()} original={step.original}/>
+          <Particulars titles={visit.titles} scene={step.scene()} original={step.original}/>
         }
         <Links
           heading="It gets what it needs from"
-          linked={own_providers(timeline[..at], step.original)}
+          linked={own_providers(visit.before(), step.original)}
           on.open={on.open(value)}
         />
       }
       :in_doubt => <AnswerForm
         key={step.doubts}
-        titles={titles}
-        what_if={what_if}
-        timeline={timeline}
-        at={at}
+        visit={visit}
         unsettled={edit @unsettled}
         on.done={on.done()}
       />
       :waiting => <Links
         heading="It may yet stand as written, but that waits for your answer on"
-        linked={timeline.filter(it => it.fate is :in_doubt and step.relies_on.has(it.original.id))}
+        linked={visit.timeline.filter(
+          it => it.fate is :in_doubt and step.relies_on.has(it.original.id)
+        )}
         on.open={on.open(value)}
       />
       :settled(choice) => <Settled
-        titles={titles}
-        what_if={what_if}
-        timeline={timeline}
-        step={step}
+        visit={visit}
         choice={choice}
         on.open={on.open(value)}
         on.amend={@editing = choice}
       />
     }
-    if not places(timeline[..=at]).is_empty() {
+    if not places(visit.timeline[..=visit.at]).is_empty() {
       <footer class="row">
-        if what_if.own_scene(step.original.id) is some(scene) {
+        if visit.what_if.own_scene(step.original.id) is some(scene) {
           <button class="ghost small" on.click={on.write(Writing { scene })}>
             <Icon name={icons.pencil}/>"Edit this scene"
           </button>
@@ -100,55 +92,38 @@ pub view SceneCard(
     }
   </article>
   if @editing is some(given) {
-    <AnswerDialog
-      titles={titles}
-      what_if={what_if}
-      timeline={timeline}
-      at={at}
-      given={given}
-      on.close={@editing = none}
-    />
+    <AnswerDialog visit={visit} given={given} on.close={@editing = none}/>
   }
 }
 
-view Doubts(titles: Titles, before: [Step], doubts: [Fact], on.open: SceneId) {
-  live history = revised_history(store.saga, before)
-
-  for at, need in doubts key at {
+view Doubts(visit: Visit, on.open: SceneId) {
+  for at, need in visit.step().doubts key at {
     <dl class="doubt">
-      <div><dt>"It needed"</dt><dd>{as_need(titles, need)}</dd></div>
-      <div><dt>"But now"</dt><dd class="instead">{instead(need, @history)}</dd></div>
-      if to_blame(before, need) is some(source) {
+      <div><dt>"It needed"</dt><dd>{as_need(visit.titles, need)}</dd></div>
+      <div><dt>"But now"</dt><dd class="instead">{instead(need, visit.history)}</dd></div>
+      if to_blame(visit.before(), need) is some(source) {
         <div>
           <dt>"Because of"</dt>
-          <dd><SceneLink step={before[source]} on.open={on.open(value)}/></dd>
+          <dd><SceneLink step={visit.timeline[source]} on.open={on.open(value)}/></dd>
         </div>
       }
     </dl>
   }
 }
 
-view Settled(
-  titles: Titles,
-  what_if: WhatIf,
-  timeline: [Step],
-  step: Step,
-  choice: Choice,
-  on.open: SceneId,
-  on.amend,
-) {
-  live taken_back = reopened(store.saga, what_if, step.original.id)
-  live reliant = unsettled_by(step.original.id, timeline, follow(store.saga, @taken_back))
+view Settled(visit: Visit, choice: Choice, on.open: SceneId, on.amend) {
+  live taken_back = reopened(store.saga, visit.what_if, visit.id())
+  live reliant = unsettled_by(visit.id(), visit.timeline, follow(store.saga, @taken_back))
 
   fn revise() {
     revised = copy @taken_back
-    if store.change(book => book.update(revised)) { on.open(step.original.id) }
+    if store.change(book => book.update(revised)) { on.open(visit.id()) }
   }
 
   <div class="answer">
     <h3>"Your answer"</h3>
-    <p>{choice_text(titles, choice)}</p>
-    for at, bridge in step.bridges() key at {
+    <p>{choice_text(visit.titles, choice)}</p>
+    for at, bridge in visit.step().bridges() key at {
       <p>
         <span class="mark is-new_scene">"New scene"</span>" "
         <i>{bridge.title}</i>
@@ -161,14 +136,7 @@ view Settled(
     linked={@reliant}
     on.open={on.open(value)}
   />
-  <Erasures
-    deed="Revising"
-    titles={titles}
-    what_if={what_if}
-    timeline={timeline}
-    updated={@taken_back}
-    scene={step.original.id}
-  />
+  <Erasures deed="Revising" visit={visit} updated={@taken_back}/>
   <div class="row">
     if choice is not :drop {
       <button on.click={on.amend()}><Icon name={icons.pencil}/>"Edit this answer"</button>

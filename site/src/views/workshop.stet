@@ -5,7 +5,8 @@ import ../rules/outline { Entry, Mark, entries, own_label }
 import ../rules/steps { position_in }
 import ../rules/storylines { ripples, thread_of }
 import ../rules/timeline { follow }
-import ../rules/titles { revised_titles, written_titles }
+import ../rules/titles { written_titles }
+import ../rules/visit { Visit }
 import ../rules/what_if { WhatIf }
 import ../rules/wording { obstacle_text, question }
 import ../store
@@ -76,7 +77,6 @@ view Revision(what_if: WhatIf, edit unsettled: Unsettled, on.write: Writing) {
   var opened: SceneId? = none
 
   live timeline = follow(store.saga, what_if)
-  live titles = revised_titles(@timeline)
   live all = entries(@timeline)
   live position = if @opened is some(id) and position_in(@timeline, id) is some(at) {
     some(at)
@@ -88,10 +88,11 @@ view Revision(what_if: WhatIf, edit unsettled: Unsettled, on.write: Writing) {
     @timeline.find_where(step => step.fate is :in_doubt)
   }
 
-  live current = @position.map(at => @timeline[at].original.id)
+  live visit = @position.map(at => Visit(store.saga, what_if, @timeline, at))
+  live current = @visit.map(it => it.id())
   live arcs = ripples(@timeline)
-  live at_issue = if @position is some(at) {
-    @timeline[at].doubts.filter_map(thread_of).first()
+  live at_issue = if @visit is some(visit) {
+    visit.step().doubts.filter_map(thread_of).first()
   } else {
     none
   }
@@ -109,13 +110,10 @@ view Revision(what_if: WhatIf, edit unsettled: Unsettled, on.write: Writing) {
   <div class="workshop">
     <div id="desk" tabindex="-1">
       <div id="desk-top"></div>
-      if @position is some(at) {
+      if @visit is some(visit) {
         <SceneCard
           key={@current}
-          titles={@titles}
-          what_if={what_if}
-          timeline={@timeline}
-          at={at}
+          visit={visit}
           unsettled={edit @unsettled}
           on.open={open(value)}
           on.write={on.write(value)}
