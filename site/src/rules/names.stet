@@ -118,7 +118,7 @@ pub fn remove_name(edit book: Notebook, kind: Kind, name: Str) {
 
 // The what-ifs follow the new name too, so they keep their answers, notes and scenes.
 pub fn rename(edit book: Notebook, kind: Kind, from: Str, to: Str) {
-  renaming = Renaming(book.saga, kind, from, to)
+  renaming = Renaming(Names.of(book.saga), kind, from, to)
   for edit name in names_of(edit book.saga, kind) { name = renaming.name(kind, name) }
   book.saga.opening = renaming.facts(book.saga.opening)
   book.saga.scenes = book.saga.scenes.map(scene => renaming.scene(scene))
@@ -130,14 +130,29 @@ pub fn rename(edit book: Notebook, kind: Kind, from: Str, to: Str) {
   }
 }
 
-// The renames that lead from one story's names to another's. A rename keeps a name's place in its
-// list, which tells it from a deletion.
-pub fn renamings(was: Saga, now: Saga) -> List<Renaming> {
+// The names that a story had at one time, by which something that's held outside the notebook can
+// follow a later rename.
+pub type Names { people: List<Name>, objects: List<Name>, secrets: List<Name> }
+
+pub fn Names.of(saga: Saga) -> Names {
+  Names { people: saga.people, objects: saga.objects, secrets: saga.secrets }
+}
+
+fn Names.listed(self, kind: Kind) -> [Name] {
+  match kind {
+    :person => @people
+    :object => @objects
+    :secret => @secrets
+  }
+}
+
+// A rename keeps a name's place in its list, which tells it from a deletion.
+pub fn renamings(was: Names, now: Names) -> List<Renaming> {
   var found = List<Renaming>()
   for kind in Kind.all {
-    for at, from in names_of(was, kind) {
-      to = names_of(now, kind).get(at) else break
-      if names_of(now, kind).has(from) or names_of(was, kind).has(to) { continue }
+    for at, from in was.listed(kind) {
+      to = now.listed(kind).get(at) else break
+      if now.listed(kind).has(from) or was.listed(kind).has(to) { continue }
       found.push(Renaming(was, kind, from, to))
     }
   }
@@ -145,16 +160,15 @@ pub fn renamings(was: Saga, now: Saga) -> List<Renaming> {
   found
 }
 
-pub fn renamed_causes(take causes: List<Cause>, was: Saga, now: Saga) -> List<Cause> {
-  for renaming in renamings(was, now) { causes = causes.map(cause => renaming.cause(cause)) }
-  causes
-}
-
 // `listed` has all the story's names, so that renaming Ann leaves Ann Lee and Ann's Staff alone.
 pub type Renaming { kind: Kind, swaps: List<Swap>, listed: List<Name> }
 
-fn Renaming.new(saga: Saga, kind: Kind, from: Str, to: Str) -> Renaming {
-  Renaming { kind, swaps: [Swap { from, to }], listed: saga.people + saga.objects + saga.secrets }
+fn Renaming.new(names: Names, kind: Kind, from: Str, to: Str) -> Renaming {
+  Renaming {
+    kind,
+    swaps: [Swap { from, to }],
+    listed: names.people + names.objects + names.secrets,
+  }
 }
 
 fn Renaming.name(self, kind: Kind, name: Str) -> Name {

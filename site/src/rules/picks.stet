@@ -2,7 +2,7 @@
 import ./bridges { Gap, gaps_for }
 import ./choices { Cause, Source, differ_only_in_notes }
 import ./facts { Fact, Name, SceneId }
-import ./names { renamings }
+import ./names { Names, renamings }
 import ./saga { Saga }
 import ./scenes { Scene }
 
@@ -16,6 +16,24 @@ pub fn first_pick(gap: Gap) -> Pick {
   Pick {
     need: gap.need,
     picked: if gap.bridges.first() is some(it) { :new_scene(it) } else { :nothing },
+  }
+}
+
+pub fn pick_of(cause: Cause) -> Pick {
+  claim result.cause() == cause
+
+  match cause.source {
+    :new_scene(scene) => Pick { need: cause.need, picked: :new_scene(scene) }
+    :earlier_scene(id) => Pick { need: cause.need, picked: :earlier_scene, earlier: id }
+  }
+}
+
+// It leaves out any note that she has typed, and may no longer be on offer.
+pub fn Pick.cause(self) -> Cause? {
+  match @picked {
+    :nothing => none
+    :new_scene(scene) => Cause { need: @need, source: :new_scene(scene) }
+    :earlier_scene => Cause { need: @need, source: :earlier_scene(try @earlier) }
   }
 }
 
@@ -40,19 +58,14 @@ fn offered_as(gap: Gap, picked: Scene) -> Scene? {
 }
 
 // A form's picks, with the names that the story had at the time, so that they can follow a rename.
-pub type Picks { names: Saga, all: List<Pick> }
+pub type Picks { names: Names, all: List<Pick> }
 
-pub fn Picks.new(saga: Saga, all: [Pick]) -> Picks {
-  Picks {
-    names: Saga { title: "", people: saga.people, objects: saga.objects, secrets: saga.secrets },
-    all,
-  }
-}
+pub fn Picks.new(saga: Saga, all: [Pick]) -> Picks { Picks { names: Names.of(saga), all } }
 
 // The words that she has typed stay as they are.
 pub fn Picks.renamed(self, saga: Saga) -> List<Pick> {
   var all = copy @all
-  for renaming in renamings(@names, saga) {
+  for renaming in renamings(@names, Names.of(saga)) {
     for edit pick in all {
       pick.need = renaming.fact(pick.need)
       if edit pick.picked is :new_scene(bridge) { bridge = renaming.scene(bridge) }
@@ -147,14 +160,8 @@ pub fn filled_in(causes: [Cause], scene: Scene, people: [Name], history: [Fact])
   var gaps = gaps_for(causes.map(cause => cause.need), scene, people, history)
   var picks = List<Pick>()
   for at, cause in causes {
-    match cause.source {
-      :new_scene(settled) => {
-        offer(edit gaps[at].bridges, settled)
-        picks.push(Pick { need: cause.need, picked: :new_scene(settled) })
-      }
-      :earlier_scene(id) =>
-        picks.push(Pick { need: cause.need, picked: :earlier_scene, earlier: id })
-    }
+    if cause.source is :new_scene(settled) { offer(edit gaps[at].bridges, settled) }
+    picks.push(pick_of(cause))
   }
 
   Filled { gaps, picks }

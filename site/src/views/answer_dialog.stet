@@ -2,32 +2,24 @@
 import widgets/dialog
 import ../rules/answering { amended }
 import ../rules/choices { Choice }
-import ../rules/names { renamed_causes }
-import ../rules/picks { Picks, causes_for, filled_in }
 import ../rules/recasting { are_same_swaps, workable_recasts }
 import ../rules/visit { Visit }
 import ../store
 import ./cause_fields { CauseFields }
+import ./picking { picking, unsettled_picks }
 import ./recast_fields { RecastFields }
 import ./stale_warning { StaleWarning }
 import ./verdict { VerdictText, judging }
 
 // `given` is the answer as it was when the form opened.
 pub view AnswerDialog(visit: Visit, given: Choice, on.close) {
-  var opened_in = copy store.saga
+  var swaps = given.swaps()
 
   live recasts = workable_recasts(visit.original(), store.saga.people, visit.history)
-  live causes = renamed_causes(given.causes(), @opened_in, store.saga)
-  live fields = filled_in(@causes, visit.original(), store.saga.people, visit.history)
-  live notes =
-    @causes.map(cause => cause.new_scene()?.summary else visit.what_if.note(visit.id(), cause.need))
-
-  var swaps = given.swaps()
-  var held = Picks(store.saga, @fields.picks)
-
-  live picks = @held.renamed(store.saga)
+  live unsettled = unsettled_picks()
+  live picker = picking(visit, @unsettled, given: given.causes())
   live choice: Choice? = match given {
-    :supply(_) => causes_for(@fields.gaps, @picks, @notes).map(it => Choice.supply(it))
+    :supply(_) => @picker.choice
     _ if are_same_swaps(@swaps, given.swaps()) => given
     else => if @swaps.is_empty() { none } else { Choice.recast(@swaps) }
   }
@@ -43,14 +35,9 @@ pub view AnswerDialog(visit: Visit, given: Choice, on.close) {
       </hgroup>
       if given is :recast(_) {
         <RecastFields scene={visit.original()} workable={@recasts} swaps={edit @swaps}/>
+      } else {
+        <CauseFields titles={visit.titles} picker={@picker}/>
       }
-      <CauseFields
-        titles={visit.titles}
-        gaps={@fields.gaps}
-        kept_notes={@notes}
-        picks={@picks}
-        on.pick={@held = value}
-      />
       <div class="forecast" role="status">
         <VerdictText deed="Saving" visit={visit} verdict={@judge.verdict}/>
       </div>

@@ -1,38 +1,18 @@
 // Choosing another cause for each thing that a scene lacks.
 import ../rules/bridges { Gap }
-import ../rules/picks { Pick, Picked, Picks }
+import ../rules/picks { Pick, Picked }
 import ../rules/titles { Titles }
 import ../rules/wording { as_need }
-import ../store
+import ./picking { picking }
 
-pub view CauseFields(
-  titles: Titles,
-  gaps: [Gap],
-  kept_notes: [Text],
-  picks: [Pick],
-  on.pick: Picks,
-) {
-  fn change(at: Int, pick: Pick) {
-    var all = picks.list()
-    all[at] = pick
-    on.pick(Picks(store.saga, all))
-  }
-
-  // A cause that comes back on offer isn't picked again behind her back.
-  live offered = List.filled_by(gaps.size, at => picks[at].within(gaps[at]))
-  task forget_what_has_gone {
-    restart on @offered
-
-    if @offered != picks { on.pick(Picks(store.saga, @offered)) }
-  }
-
-  for at, gap in gaps key at {
+pub view CauseFields(titles: Titles, picker: picking) {
+  for at, gap in picker.gaps key at {
     <GapFields
       titles={titles}
       gap={gap}
-      kept_note={kept_notes[at]}
-      pick={@offered[at]}
-      on.pick={change(at, value)}
+      kept_note={picker.kept_notes[at]}
+      pick={picker.picks[at]}
+      on.pick={picker.change(at, value)}
     />
   }
 }

@@ -4,8 +4,8 @@ import test_tabs { BrowserTab, css, open_tab }
 import ../helpers {
   about_to_settle, asked, burial, discovery, drown_orrin, earlier_reason, edit_answer, gift,
   give_as_reason, give_three_answers, marked, marsh_road, move_to_chapter, new_reason, note_field,
-  oath, open_what_if, picked, rename, revise, ringing, save_the_mentor, settle, stored, supply,
-  telling, theft, visit_scene,
+  oath, open_what_if, picked, price, rename, revise, ringing, save_the_mentor, settle, stored,
+  supply, telling, theft, visit_scene, write,
 }
 import ../rules/answering { reopened }
 import ../rules/bridges { gaps, gaps_for }
@@ -164,6 +164,18 @@ test "correcting a note still costs nothing after another tab renames someone in
   expect stored(tab).what_ifs[0].answers.keys() == [8, 9, 12, 13]
 }
 
+test "a note that she hasn't touched is as it was when another tab renames and undoes that" {
+  set_time_limit(180s)
+  tab = about_to_settle(discovery, "Maud says so.")
+  tab.click("Settle this scene")
+  edit_answer(tab, ringing)
+  other = open_tab("/")
+  rename(other, "Orrin", "Maud")
+  tab.click("Maud tells Nessa the Bell's true name")
+  other.click("Undo")
+  expect picked(tab) == [telling] and tab.value(note_field) == "Maud says so."
+}
+
 test "the form for editing drops a pick that's no longer on offer, and keeps her note" {
   set_time_limit(180s)
   tab = about_to_save(telling, "On the quay.")
@@ -239,6 +251,33 @@ test "a form that's drawn afresh doesn't go back to a cause that she turned from
   settle(tab, ["Drop it"])
   for step in ["Undo", supply] { tab.click(step) }
   expect picked(tab) == ["Orrin gives the Tide Lantern to Ness"] and tab.value(note_field) == ""
+}
+
+test "if her scene comes to lack something else, she chooses a remedy again, and her pick is there" {
+  set_time_limit(180s)
+  (tab, other) = about_to_take_the_lantern()
+  write(other, "Pike drowns", price, ["Pike"], outcome: "Pike dies")
+  other.click("Save")
+  expect asked(tab) == marsh_road
+    and picked(tab).is_empty()
+    and tab.is_disabled("Settle this scene")
+  tab.click(supply)
+  expect picked(tab) == ["Pike turns out to be alive", theft]
+  expect tab.value(css(".cause:nth-of-type(2) input")) == "By night."
+}
+
+test "her pick is there when she has tried another remedy" {
+  set_time_limit(180s)
+  (tab, _) = about_to_take_the_lantern()
+  for step in ["Recast it", supply] { tab.click(step) }
+  expect_still_taking_it(tab)
+}
+
+test "the form for editing an answer opens on that answer each time, whatever was cancelled" {
+  set_time_limit(180s)
+  tab = about_to_save(telling, "On the quay.")
+  for step in ["Cancel", "Edit this answer"] { tab.click(step) }
+  expect picked(tab) == [discovery] and tab.value(note_field) == ""
 }
 
 test "her picks outlast a visit to another card, and not one to another screen" {

@@ -11,14 +11,15 @@ import ../rules/visit { Visit }
 import ../rules/wording { as_need, choice_text, instead }
 import ../store
 import ./answer_dialog { AnswerDialog }
-import ./answer_form { AnswerForm, Unsettled }
+import ./answer_form { AnswerForm }
 import ./erasures { Erasures }
 import ./own_scene_dialog { Writing, new_scene_after }
 import ./particulars { Particulars }
+import ./picking { unsettled_picks }
 
 pub view SceneCard(
   visit: Visit,
-  edit unsettled: Unsettled,
+  unsettled: unsettled_picks,
   on.open: SceneId,
   on.write: Writing,
   on.done,
@@ -61,7 +62,7 @@ pub view SceneCard(
       :in_doubt => <AnswerForm
         key={step.doubts}
         visit={visit}
-        unsettled={edit @unsettled}
+        unsettled={unsettled}
         on.done={on.done()}
       />
       :waiting => <Links

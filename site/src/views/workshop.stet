@@ -11,9 +11,9 @@ import ../rules/what_if { WhatIf }
 import ../rules/wording { obstacle_text, question }
 import ../store
 import ./advice_card { AdviceCard }
-import ./answer_form { Unsettled }
 import ./own_scene_dialog { OwnSceneDialog, Writing, new_scene_after }
 import ./particulars { Particulars }
+import ./picking { unsettled_picks }
 import ./scene_card { SceneCard }
 import ./scene_list { SceneList }
 import ./story_map { StoryMap }
@@ -21,7 +21,8 @@ import ./story_map { StoryMap }
 pub view Workshop(id: Int) {
   // The form is drawn out here so that it stays open if another tab's edit stops the what-if.
   var writing: Writing? = none
-  var unsettled = Unsettled {}
+
+  live unsettled = unsettled_picks()
 
   <main class="screen">
     if store.book.what_if(id) is some(what_if) {
@@ -35,7 +36,7 @@ pub view Workshop(id: Int) {
         </p>
         <OwnScenes what_if={what_if} on.write={@writing = value}/>
       } else {
-        <Revision what_if={what_if} unsettled={edit @unsettled} on.write={@writing = value}/>
+        <Revision what_if={what_if} unsettled={@unsettled} on.write={@writing = value}/>
       }
       if @writing is some(writing) {
         <OwnSceneDialog what_if={what_if} writing={writing} on.close={@writing = none}/>
@@ -71,7 +72,7 @@ view OwnScenes(what_if: WhatIf, on.write: Writing) {
   }
 }
 
-view Revision(what_if: WhatIf, edit unsettled: Unsettled, on.write: Writing) {
+view Revision(what_if: WhatIf, unsettled: unsettled_picks, on.write: Writing) {
   // The scene that the writer went to. Without one, the page stays on the one that she's picking
   // causes for, or else visits the first that's in doubt.
   var opened: SceneId? = none
@@ -80,7 +81,7 @@ view Revision(what_if: WhatIf, edit unsettled: Unsettled, on.write: Writing) {
   live all = entries(@timeline)
   live position = if @opened is some(id) and position_in(@timeline, id) is some(at) {
     some(at)
-  } else if @unsettled.at_hand is some(id)
+  } else if unsettled.at_hand is some(id)
       and position_in(@timeline, id) is some(at)
       and @timeline[at].fate is :in_doubt {
     some(at)
@@ -99,7 +100,7 @@ view Revision(what_if: WhatIf, edit unsettled: Unsettled, on.write: Writing) {
 
   fn open(id: SceneId?) {
     @opened = id
-    @unsettled.at_hand = none
+    unsettled.look_away()
     Window.focus("desk")
     Window.scroll_into_view("desk-top")
   }
@@ -114,7 +115,7 @@ view Revision(what_if: WhatIf, edit unsettled: Unsettled, on.write: Writing) {
         <SceneCard
           key={@current}
           visit={visit}
-          unsettled={edit @unsettled}
+          unsettled={unsettled}
           on.open={open(value)}
           on.write={on.write(value)}
           on.done={open(none)}
