@@ -1,6 +1,5 @@
 // The form for editing the stand-ins or the causes of an answer, which says what would follow.
 import widgets/dialog
-import ../rules/answering { amended }
 import ../rules/choices { Choice }
 import ../rules/recasting { are_same_swaps, workable_recasts }
 import ../rules/visit { Visit }
@@ -24,7 +23,7 @@ pub view AnswerDialog(visit: Visit, given: Choice, on.close) {
     else => if @swaps.is_empty() { none } else { Choice.recast(@swaps) }
   }
 
-  live judge = judging(visit, @choice, amended)
+  live judge = judging(visit, @choice, is_editing: true)
 
   // A click outside would lose what she has typed, so this kind of dialog ignores one.
   <dialog.AlertDialog class="roomy" aria-label="Your answer" on.close={on.close()}>

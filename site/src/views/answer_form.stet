@@ -1,6 +1,5 @@
 // Asks whether to drop a scene, recast it or supply another cause, and says what would follow.
 import icons { Icon }
-import ../rules/answering { answered }
 import ../rules/choices { Choice }
 import ../rules/recasting { Swap, workable_recasts }
 import ../rules/visit { Visit }
@@ -23,7 +22,7 @@ pub view AnswerForm(visit: Visit, unsettled: unsettled_picks, on.done) {
     some(:supply) => @picker.choice
   }
 
-  live judge = judging(visit, @choice, answered)
+  live judge = judging(visit, @choice, is_editing: false)
 
   fn settle() {
     if not @judge.save() { return }

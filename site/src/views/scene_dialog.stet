@@ -10,20 +10,18 @@ import ./stale_warning { StaleWarning }
 
 pub view SceneDialog(scene: Scene, on.close) {
   var opened_with = store.saga.scene(scene.id)
-  var draft = copy scene
   var chapter = ChapterNumber.of(scene.chapter)
+
+  // The words are kept apart, so that typing them doesn't draw the other fields again.
+  var title = copy scene.title
+  var summary = copy scene.summary
+  var draft = copy scene
 
   live is_new = store.saga.position(scene.id) is none
 
   fn save() {
     number = @chapter else return
-    edited = Scene {
-      ..@draft,
-      chapter: number,
-      title: @draft.title.trim(),
-      summary: @draft.summary.trim(),
-    }
-
+    edited = Scene { ..@draft, chapter: number, title: @title.trim(), summary: @summary.trim() }
     await make(:save(edited.with_users_cast()))
   }
 
@@ -44,7 +42,7 @@ pub view SceneDialog(scene: Scene, on.close) {
         if @is_new { "A new scene" } else { "Edit this scene" }
       </h2>
       <div class="title-fields">
-        <label>"Title" <input autofocus value={edit @draft.title}/></label>
+        <label>"Title" <input autofocus value={edit @title}/></label>
         <label>"Chapter" <input inputmode="numeric" value={edit @chapter}/></label>
       </div>
       if @chapter is none {
@@ -54,7 +52,7 @@ pub view SceneDialog(scene: Scene, on.close) {
         "What happens"
         <textarea
           placeholder="If you use names, they'll change when the scene is recast."
-          value={edit @draft.summary}
+          value={edit @summary}
         ></textarea>
       </label>
       <SceneFields titles={store.original_titles} draft={edit @draft}/>
@@ -66,9 +64,7 @@ pub view SceneDialog(scene: Scene, on.close) {
           </button>
         }
         <button type="button" class="end" on.click={on.close()}>"Cancel"</button>
-        <button class="primary" disabled={@draft.title.is_blank() or @chapter is none}>
-          "Save"
-        </button>
+        <button class="primary" disabled={@title.is_blank() or @chapter is none}>"Save"</button>
       </div>
     </form>
   </dialog.AlertDialog>

@@ -1,8 +1,6 @@
 // Whether the answer in a form would be accepted, what it would lead to, and saving it.
-import ../rules/answering { Refusal }
+import ../rules/answering { Refusal, amended, answered }
 import ../rules/choices { Choice }
-import ../rules/facts { SceneId }
-import ../rules/saga { Saga }
 import ../rules/timeline { follow }
 import ../rules/visit { Visit }
 import ../rules/what_if { WhatIf }
@@ -13,27 +11,24 @@ import ./forecast { Forecast }
 
 pub type Verdict = undecided | refused(Refusal) | accepted(WhatIf)
 
-// `choice` is none until the form is filled in, and `rule` is `answered` or `amended`.
-pub helper judging(
-  visit: Visit,
-  choice: Choice?,
-  rule: fn(Saga, WhatIf, SceneId, Choice) -> WhatIf fails Refusal,
-) {
+fn with_choice(visit: Visit, choice: Choice, is_editing: Bool) -> WhatIf fails Refusal {
+  if is_editing {
+    return amended(store.saga, visit.what_if, visit.id(), choice)
+  }
+
+  answered(store.saga, visit.what_if, visit.id(), choice)
+}
+
+// `choice` is none until the form is filled in.
+pub helper judging(visit: Visit, choice: Choice?, is_editing: Bool) {
   // The verdict leaves out her notes, so that typing one doesn't follow the whole story again.
   live decided = choice.map(it => it.without_notes())
   pub live verdict = judge(@decided)
   pub live is_accepted = @verdict is :accepted(_)
 
-  fn judge(judged: Choice?) -> Verdict {
-    updated = rule(
-      store.saga,
-      visit.what_if,
-      visit.id(),
-      judged else return :undecided,
-    ) catch refusal {
-      return :refused(refusal)
-    }
-
+  fn judge(filled_in: Choice?) -> Verdict {
+    judged = filled_in else return :undecided
+    updated = with_choice(visit, judged, is_editing) catch refusal { return :refused(refusal) }
     :accepted(updated)
   }
 
