@@ -1,5 +1,8 @@
 import test_tabs { css, open_tab }
-import ./helpers { asked, marked, save_the_mentor, settle }
+import ./helpers {
+  asked, burial, gift, light, marked, marsh_road, new_reason, oath, ringing, save_the_mentor,
+  settle, stand, supply, telling, voice,
+}
 
 with test_tabs
 
@@ -19,6 +22,29 @@ test "a what-if shows what it puts in doubt, and is kept after a reload" {
   expect tab.texts(css(".tally li")) == ["As written 13", "The change 1", "In doubt 2", "At risk 8"]
   tab.click("What-ifs")
   expect tab.texts(css(".saved small")) == ["10 scenes still in danger"]
+}
+
+test "the example in README.md runs as shown" {
+  set_time_limit(120s)
+  answers: List<(Text, List<Text>)> = [
+    (burial, ["Drop it"]),
+    (oath, [supply, new_reason]),
+    (marsh_road, [supply, gift]),
+    (voice, ["Drop it"]),
+    (ringing, [supply, telling]),
+    (light, ["Drop it"]),
+  ]
+  tab = save_the_mentor()
+  for (title, clicks) in answers {
+    expect asked(tab) == title
+    for click in clicks { tab.click(click) }
+    tab.click("Settle this scene")
+  }
+
+  expect asked(tab) == "You have 3 new scenes to write"
+  expect tab.texts(css(".to-write li"))[1]
+    == "{gift} It has to show this: Nessa gets the Tide Lantern. "
+      + "Put it after “{stand}” (chapter 3), and before “{marsh_road}” (chapter 5)."
 }
 
 test "an address for a what-if that isn't there says so" {
