@@ -1,5 +1,9 @@
 import test_tabs { css }
-import ../helpers { asked, copied_outline, give_as_reason, have_pike_rest_instead, kill_pike, marsh_road, open_what_if, quotations, save_the_mentor, settle, supply, visit_scene, voice, with_orrin_resting, write }
+import ../helpers {
+  asked, copied_outline, give_as_reason, have_pike_rest_instead, kill_pike, marsh_road,
+  open_what_if, quotations, save_the_mentor, settle, supply, visit_scene, voice, with_orrin_resting,
+  write,
+}
 import ../rules/sessions { recast_notebook }
 import ../rules/timeline { follow }
 

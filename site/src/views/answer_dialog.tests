@@ -1,6 +1,11 @@
 import json
 import test_tabs { BrowserTab, css, open_tab }
-import ../helpers { asked, burial, copied_outline, discovery, earlier_reason, edit_answer, forecast, gift, has_no_dialog, have_pike_rest_instead, kill_pike, light, marked, marsh_road, new_reason, note_field, oath, pass_to_a_friend, picked, rename, revise, ringing, save_the_mentor, settle, stand, stored, supply, theft, visit_scene, with_orrin_resting }
+import ../helpers {
+  asked, burial, copied_outline, discovery, earlier_reason, edit_answer, forecast, gift,
+  has_no_dialog, have_pike_rest_instead, kill_pike, light, marked, marsh_road, new_reason,
+  note_field, oath, pass_to_a_friend, picked, rename, revise, ringing, save_the_mentor, settle,
+  stand, stored, supply, theft, visit_scene, with_orrin_resting,
+}
 
 with test_tabs
 

@@ -1,5 +1,9 @@
 import test_tabs { BrowserTab, css, open_tab }
-import ../helpers { about_to_settle, add_pike_to, asked, burial, copied_outline, discovery, drown_orrin, give_as_reason, give_three_answers, marsh_road, note_field, oath, pass_to_a_friend, picked, rename, revise, ringing, settle, stand, supply, telling, visit_scene, write }
+import ../helpers {
+  about_to_settle, add_pike_to, asked, burial, copied_outline, discovery, drown_orrin,
+  give_as_reason, give_three_answers, marsh_road, note_field, oath, pass_to_a_friend, picked,
+  rename, revise, ringing, settle, stand, supply, telling, visit_scene, write,
+}
 
 with test_tabs
 

@@ -1,6 +1,8 @@
 import json
 import test_tabs { BrowserTab, css, open_blank_tab, open_tab }
-import ../helpers { burial, give_three_answers, marked, marsh_road, oath, save_the_mentor, settle, stored }
+import ../helpers {
+  burial, give_three_answers, marked, marsh_road, oath, save_the_mentor, settle, stored,
+}
 import ../rules/change { Change }
 
 with test_tabs

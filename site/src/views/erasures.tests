@@ -1,6 +1,10 @@
 // What the page says of the other answers that settling, revising or editing one would erase.
 import test_tabs { BrowserTab, css }
-import ../helpers { add_handover, discovery, earlier_reason, edit_answer, gift, give_three_answers, handover, has_no_dialog, light, marked, marsh_road, new_reason, note_field, oath, open_what_if, pick, quotations, ringing, settle, stand, stored, supply, visit_scene, voice }
+import ../helpers {
+  add_handover, discovery, earlier_reason, edit_answer, gift, give_three_answers, handover,
+  has_no_dialog, light, marked, marsh_road, new_reason, note_field, oath, open_what_if, pick,
+  quotations, ringing, settle, stand, stored, supply, visit_scene, voice,
+}
 import ../rules/sessions { worked_notebook }
 import ../rules/steps { Step }
 import ../rules/timeline { follow }

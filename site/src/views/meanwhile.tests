@@ -1,7 +1,12 @@
 // Whatever changes while a form is open, a cause stays picked for just as long as it's on offer.
 import json
 import test_tabs { BrowserTab, css, open_tab }
-import ../helpers { about_to_settle, asked, burial, discovery, drown_orrin, earlier_reason, edit_answer, gift, give_as_reason, give_three_answers, marked, marsh_road, move_to_chapter, new_reason, note_field, oath, open_what_if, picked, price, rename, revise, ringing, save_the_mentor, settle, stored, supply, telling, theft, visit_scene, write }
+import ../helpers {
+  about_to_settle, asked, burial, discovery, drown_orrin, earlier_reason, edit_answer, gift,
+  give_as_reason, give_three_answers, marked, marsh_road, move_to_chapter, new_reason, note_field,
+  oath, open_what_if, picked, price, rename, revise, ringing, save_the_mentor, settle, stored,
+  supply, telling, theft, visit_scene, write,
+}
 import ../rules/answering { reopened }
 import ../rules/bridges { gaps, gaps_for }
 import ../rules/choices { Cause, is_motive }

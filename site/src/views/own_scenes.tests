@@ -1,5 +1,11 @@
 import test_tabs { BrowserTab, css, open_tab }
-import ../helpers { add_handover, asked, burial, copied_outline, forecast, gift, give_as_reason, handover, has_no_dialog, have_pike_rest_instead, marked, marsh_road, mentor_loses, move_to_chapter, note_field, oath, open_what_if, pass_to_a_friend, pick, place_field, price, question, rename, revise, save_the_mentor, settle, stand, stored, supply, visit_scene, voice, with_orrin_resting, write, write_handover }
+import ../helpers {
+  add_handover, asked, burial, copied_outline, forecast, gift, give_as_reason, handover,
+  has_no_dialog, have_pike_rest_instead, marked, marsh_road, mentor_loses, move_to_chapter,
+  note_field, oath, open_what_if, pass_to_a_friend, pick, place_field, price, question, rename,
+  revise, save_the_mentor, settle, stand, stored, supply, visit_scene, voice, with_orrin_resting,
+  write, write_handover,
+}
 import ../rules/notebook { Notebook }
 import ../rules/sample { drowned_bell }
 import ../rules/weaving { with_both_scenes }

@@ -1,6 +1,10 @@
 import json
 import test_tabs { css, open_tab }
-import ../helpers { add_pike_to, burial, earlier_reason, give_as_reason, give_three_answers, has_no_dialog, marked, marsh_road, mentor_loses, move_to_chapter, oath, question, revise, save_the_mentor, settle, stand, stored, supply }
+import ../helpers {
+  add_pike_to, burial, earlier_reason, give_as_reason, give_three_answers, has_no_dialog, marked,
+  marsh_road, mentor_loses, move_to_chapter, oath, question, revise, save_the_mentor, settle, stand,
+  stored, supply,
+}
 
 with test_tabs
 
